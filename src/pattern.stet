@@ -1,0 +1,44 @@
+import math
+
+// A natural way for the tower to sway. `damping` is a share of critical damping. `shape` says how
+// far each channel moves. It has length 1, and its overall sign means nothing.
+pub data Pattern { hz: F64, damping: F64, shape: List<F64> }
+
+// The modal assurance criterion: 1 for the same shape, and 0 for two with nothing in common.
+pub fn Pattern.likeness(self, other: Pattern) -> F64 { math.dot(@shape, other.shape).powi(2) }
+
+// How far apart two frequencies are. For near ones, it's their difference as a share of either.
+pub fn Pattern.detuning(self, other: Pattern) -> F64 { (@hz / other.hz).ln().abs() }
+
+pub fn average(patterns: [Pattern]) -> Pattern {
+  require not patterns.is_empty()
+
+  var shape = List.filled(patterns[0].shape.size, 0.0)
+  for pattern in patterns {
+    sign = 1.0.copysign(math.dot(pattern.shape, shape))
+    for i, item in pattern.shape { shape[i] += sign * item }
+  }
+
+  Pattern {
+    hz: math.sum_of(patterns, pattern => pattern.hz) / F64(patterns.size),
+    damping: math.sum_of(patterns, pattern => pattern.damping) / F64(patterns.size),
+    shape: unit_shape(shape),
+  }
+}
+
+// Scales a shape to length 1, with its largest movement positive.
+pub fn unit_shape(shape: [F64]) -> List<F64> {
+  largest = shape.max_by(item => item.abs()) else panic("a recording has a channel")
+  scaled = shape.map(item => item / largest)
+  length = math.dot(scaled, scaled).sqrt()
+  scaled.map(item => item / length)
+}
+
+test "shapes of opposite signs don't cancel in an average" {
+  mean = average([
+    Pattern { hz: 1.0, damping: 0.01, shape: [0.0, 1.0] },
+    Pattern { hz: 2.0, damping: 0.03, shape: [0.0, -1.0] },
+  ])
+
+  expect mean == Pattern { hz: 1.5, damping: 0.02, shape: [0.0, 1.0] }
+}

@@ -3,6 +3,7 @@ import parallel
 import ./channel { Channel }
 import ./matrix { Matrix, View }
 import ./recording { Recording }
+import ./statistics
 import ./timeline
 import ./window { Window, window_samples }
 
@@ -94,7 +95,7 @@ pub fn correlate(recording: Recording, max_hz: F64) -> Correlations {
 
 fn median_levels(windows: [Window]) -> List<F64> {
   List.filled_by(windows[0].levels.size, channel => {
-    windows.map(it => it.levels[channel]).sorted_by(level => level)[(windows.size - 1) / 2]
+    statistics.median(windows.map(it => it.levels[channel]))
   })
 }
 

@@ -1,0 +1,83 @@
+// A simulated tower for the tests: equal floors joined by springs, shaken by a random wind. It's
+// stepped through time, so it shares no mathematics with the code that it tests.
+import math { pi }
+import random
+import ./channel { Channel }
+import ./recording { Recording, Row }
+
+const steps_per_row = 4
+const rows_per_second = 25
+
+pub data Tower {
+  floors: Size = 12,
+  sensors: List<Size> = [3, 6, 9, 12],
+  lines: List<(Text, F64)> = [("x", 0.55), ("y", 0.62)],  // each direction's lowest frequency
+  stiffness: F64 = 1.0,  // scales every story, as the weather does
+  damage: List<(Size, F64)> = [],  // the share of its stiffness that the story below a floor keeps
+  noise: F64 = 0.1,  // of the sensors, as a share of the roof's movement
+}
+
+// The textbook frequency and shape of an undamaged tower's pattern. The lowest is number 1.
+pub fn Tower.exact_hz(self, lowest_hz: F64, number: Int) -> F64 {
+  lowest_hz * (@wave_number(number) / 2.0).sin() / (@wave_number(1) / 2.0).sin()
+}
+
+pub fn Tower.exact_shape(self, number: Int, floor: Int) -> F64 {
+  (@wave_number(number) * F64(floor)).sin()
+}
+
+fn Tower.wave_number(self, number: Int) -> F64 { pi * F64(2 * number - 1) / F64(2 * @floors + 1) }
+
+pub fn Tower.record(self, minutes: Size, seed: Int) -> Recording {
+  count = minutes * 60 * rows_per_second
+  var rng = random.new(seed), channels = List<Channel>(), series = List<List<F64>>()
+  for (line, lowest_hz) in @lines {
+    for floor in @sensors { channels.push(Channel { floor: i16(floor), line }) }
+    series.append(@shake(lowest_hz, count, edit rng))
+  }
+
+  Recording {
+    channels,
+    rows: List.filled_by(count, i => Row { time: i * 1_000_000 / rows_per_second, is_complete: true }),
+    readings: List.filled_by(count * series.size, k => series[k % series.size][k / series.size]),
+  }
+}
+
+// Returns each sensor's accelerations in one direction.
+fn Tower.shake(self, lowest_hz: F64, count: Size, edit rng: random.Rng) -> List<List<F64>> {
+  spring = (pi * lowest_hz / (@wave_number(1) / 2.0).sin()).powi(2) * @stiffness
+  var springs = List.filled(@floors + 1, spring)
+  for (floor, share) in @damage { springs[floor] *= share }
+
+  // Index 0 is the ground. Damping is 1.5% to 3% over the first five patterns.
+  dt = 1.0 / F64(rows_per_second * steps_per_row)
+  (drag, friction) = (0.025 * 2.0 * pi * lowest_hz, 0.005 / (2.0 * pi * lowest_hz))
+  var places = List.filled(@floors + 1, 0.0), speeds = copy places, pulls = copy places
+  var series = List.filled(@sensors.size, List<F64>())
+  for _ in 0..count {
+    for floor in 1..=@floors { speeds[floor] += rng.float() - 0.5 }
+    for _ in 0..steps_per_row {
+      var above = 0.0
+      for floor in reverse 1..@floors + 1 {
+        stretch = places[floor] - places[floor - 1] + friction * (speeds[floor] - speeds[floor - 1])
+        pulls[floor] = above - springs[floor] * stretch - drag * speeds[floor]
+        above = springs[floor] * stretch
+      }
+
+      for floor in 1..=@floors {
+        speeds[floor] += pulls[floor] * dt
+        places[floor] += speeds[floor] * dt
+      }
+    }
+
+    for i, floor in @sensors { series[i].push(pulls[floor]) }
+  }
+
+  roof = series[series.size - 1]
+  hiss = @noise * (math.dot(roof, roof) / F64(count)).sqrt()
+  for edit readings in series {
+    for edit reading in readings { reading += hiss * rng.normal() }
+  }
+
+  series
+}

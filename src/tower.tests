@@ -38,7 +38,10 @@ pub fn Tower.record(self, minutes: Size, seed: Int) -> Recording {
 
   Recording {
     channels,
-    rows: List.filled_by(count, i => Row { time: i * 1_000_000 / rows_per_second, is_complete: true }),
+    rows: List.filled_by(count, i => Row {
+      time: i * 1_000_000 / rows_per_second,
+      is_complete: true,
+    }),
     readings: List.filled_by(count * series.size, k => series[k % series.size][k / series.size]),
   }
 }
@@ -80,4 +83,19 @@ fn Tower.shake(self, lowest_hz: F64, count: Size, edit rng: random.Rng) -> List<
   }
 
   series
+}
+
+pub fn Tower.csv(self, minutes: Size, seed: Int) -> Text {
+  recording = @record(minutes, seed)
+  var text = "time,{recording.channels.map(channel => "{channel}").join(",")}\n"
+  for i, row in recording.rows {
+    text.add("{F64(row.time) / 1e6}")
+    for reading in recording.readings.chunk(i, recording.channels.size) {
+      text.add(",{Int(1000.0 * reading)}")
+    }
+
+    text.add("\n")
+  }
+
+  text
 }

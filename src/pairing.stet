@@ -1,0 +1,87 @@
+// Decides which earlier pattern each later one is.
+import ./pattern { Pattern }
+
+// Two patterns of one frequency can mix, as in a square tower. A mix is still half like one of
+// them.
+const min_likeness = 0.5
+
+// The positions of two patterns in their lists.
+pub data Pair { earlier: Size, later: Size }
+
+pub spec fn is_one_to_one(pairs: [Pair]) -> Bool {
+  every j in 0..pairs.size {
+    every i in 0..j {
+      pairs[i].earlier != pairs[j].earlier and pairs[i].later != pairs[j].later
+    }
+  }
+}
+
+// Pairs the closest patterns first, by shape and frequency together, so that two patterns that have
+// traded places in frequency keep their partners.
+pub fn pair(earlier: [Pattern], later: [Pattern], max_detuning: F64) -> List<Pair> {
+  claim is_one_to_one(result)
+  claim every it in result { it.earlier < earlier.size and it.later < later.size }
+  claim every it in result { fits(earlier[it.earlier], later[it.later], max_detuning) }
+
+  // Two patterns that fit are never both left without a partner.
+  claim every i in 0..earlier.size {
+    every j in 0..later.size {
+      if fits(earlier[i], later[j], max_detuning) {
+        result.any(it => it.earlier == i or it.later == j)
+      }
+    }
+  }
+
+  candidates = fitting_pairs(earlier, later, max_detuning)
+  choose(candidates.sorted_by(it => distance(earlier[it.earlier], later[it.later])))
+}
+
+fn fitting_pairs(earlier: [Pattern], later: [Pattern], max_detuning: F64) -> List<Pair> {
+  var pairs = List<Pair>()
+  for i, first in earlier {
+    invariant every a in 0..i {
+      every b in 0..later.size {
+        if fits(earlier[a], later[b], max_detuning) { pairs.has(Pair { earlier: a, later: b }) }
+      }
+    }
+
+    spec before = pairs
+    for j, second in later {
+      invariant every it in before { pairs.has(it) }
+      invariant every b in 0..j {
+        if fits(earlier[i], later[b], max_detuning) { pairs.has(Pair { earlier: i, later: b }) }
+      }
+
+      if fits(first, second, max_detuning) { pairs.push(Pair { earlier: i, later: j }) }
+    }
+  }
+
+  pairs
+}
+
+fn fits(first: Pattern, second: Pattern, max_detuning: F64) -> Bool {
+  first.likeness(second) >= min_likeness and first.detuning(second) <= max_detuning
+}
+
+fn distance(first: Pattern, second: Pattern) -> F64 {
+  1.0 - first.likeness(second) + first.detuning(second)
+}
+
+fn choose(best_first: [Pair]) -> List<Pair> {
+  claim is_one_to_one(result)
+  claim every chosen in result { best_first.has(chosen) }
+
+  // A candidate is only passed over if one of its patterns has a partner.
+  claim every candidate in best_first {
+    result.any(chosen => chosen.earlier == candidate.earlier or chosen.later == candidate.later)
+  }
+
+  var pairs = List<Pair>()
+  for candidate in best_first {
+    if not pairs.any(it => it.earlier == candidate.earlier or it.later == candidate.later) {
+      pairs.push(candidate)
+    }
+  }
+
+  pairs
+}

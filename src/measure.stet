@@ -43,20 +43,17 @@ pub fn Measure.of(earlier: [F64], later: F64, min_margin: F64) -> Measure {
   Measure { earlier, later, mean, low, high }
 }
 
+pub spec fn Measure.is_above_all(self) -> Bool { every value in @earlier { @later > value } }
+pub spec fn Measure.is_below_all(self) -> Bool { every value in @earlier { @later < value } }
+
 pub fn Measure.has_risen(self) -> Bool {
-  claim result == (@later > @high)
-  claim if result {
-    every value in @earlier { @later > value }
-  }
+  claim if result { @is_above_all() }
 
   @later > @high
 }
 
 pub fn Measure.has_fallen(self) -> Bool {
-  claim result == (@later < @low)
-  claim if result {
-    every value in @earlier { @later < value }
-  }
+  claim if result { @is_below_all() }
 
   @later < @low
 }

@@ -1,0 +1,78 @@
+import ./channel { Channel }
+import ./correlation { Coverage }
+
+// A pattern of two channels, whose shape points this many degrees from the first.
+fn toward(degrees: F64, hz: F64) -> Pattern {
+  Pattern { hz, damping: 0.02, shape: [degrees.to_radians().cos(), degrees.to_radians().sin()] }
+}
+
+fn survey_of(name: Str, patterns: [Pattern]) -> Survey {
+  Survey {
+    name,
+    channels: [Channel { floor: 5, line: "x" }, Channel { floor: 10, line: "x" }],
+    coverage: Coverage { seconds: 600.0, gaps: 0, windows: 7, skipped_windows: 0 },
+    max_hz: 5.0,
+    patterns: copy patterns,
+  }
+}
+
+// Five recordings of two patterns. The first varies by 1% and the second by 5%.
+fn usual_days() -> List<Survey> {
+  List.filled_by(5, day => {
+    off = F64(day - 2) / 2.0
+    survey_of("day{day}", [toward(60.0 + off, 1.0 + 0.01 * off), toward(-30.0, 3.0 + 0.15 * off)])
+  })
+}
+
+fn flags_after(patterns: [Pattern], earlier: [Survey]) -> List<List<Flag>> {
+  compare(earlier, survey_of("after", patterns)).changes.map(change => change.flags())
+}
+
+test "a drop is flagged in a steady pattern, and not in one that often varies as much" {
+  expect flags_after([toward(60.0, 0.95), toward(-30.0, 2.85)], usual_days()) == [[:slower], []]
+}
+
+test "a rise and a new shape are flagged, and a flipped sign isn't" {
+  expect flags_after([toward(240.0, 1.1), toward(-20.0, 3.0)], usual_days())
+    == [[:faster], [:reshaped]]
+}
+
+test "a missing pattern is flagged only if every earlier recording has it" {
+  var earlier = usual_days()
+  expect flags_after([toward(60.0, 1.0)], earlier) == [[], [:missing]]
+
+  earlier[0].patterns.truncate(1)
+  expect flags_after([toward(60.0, 1.0)], earlier) == [[], []]
+}
+
+test "a second pattern like a usual one is left unpaired" {
+  result = compare(usual_days(), survey_of("after", [toward(60.0, 0.9), toward(60.0, 1.0)]))
+  expect result.unpaired == [toward(60.0, 0.9)] and result.changes[0].flags().is_empty()
+}
+
+test "a later recording that's like an earlier one is never flagged" (
+  noise: [(i8, i8); 4],
+  day: u8,
+) {
+  earlier = List.filled_by(4, i => {
+    (turn, shift) = noise[i]
+    survey_of("day{i}", [toward(F64(turn) / 10.0, 1.0 + F64(shift) / 2000.0 + F64(i) * 1e-6)])
+  })
+
+  twin = Pattern { ..earlier[Int(day) % 4].patterns[0], damping: 0.03 }
+  expect flags_after([twin], earlier) == [[]]
+}
+
+test "recordings that can't be compared are refused" {
+  days = usual_days()
+  after = survey_of("after", [toward(60.0, 1.0)])
+  expect compare(days[..2], after) fails :too_few
+  expect compare(days, days[3]) fails :repeated("day3", "day3")
+  expect compare(days + [days[1]], after) fails :repeated("day1", "day1")
+  expect compare(days, Survey { ..after, channels: after.channels.reversed() }) fails :channels(
+    "day0"
+  )
+
+  strangers = List.filled_by(3, i => survey_of("day{i}", [toward(0.0, F64(i + 1))]))
+  expect compare(strangers, after) fails :no_baseline
+}

@@ -1,5 +1,6 @@
 // Compares the patterns after the earthquake with those of the earlier recordings.
 import ./baseline { Track }
+import ./floors { Span }
 import ./measure { Measure }
 import ./pairing
 import ./pattern { Pattern }
@@ -19,7 +20,7 @@ pub data Change { usual: Pattern, presence: Measure, shift: Shift? }
 pub data Shift { hz: Measure, shape: Measure }
 
 // `unpaired` has the later patterns that have no usual one to be compared with.
-pub data Comparison { changes: List<Change>, unpaired: List<Pattern> }
+pub data Comparison { changes: List<Change>, unpaired: List<Pattern>, spans: List<Span> }
 
 pub type Mismatch =
   | too_few
@@ -81,7 +82,7 @@ pub fn compare(earlier: [Survey], later: Survey) -> Comparison {
   }
 
   changes = List.filled_by(tracks.size, i => change_of(tracks[i], partners[i]))
-  Comparison { changes, unpaired }
+  Comparison { changes, unpaired, spans: floors.spans_of(later.channels, tracks, partners) }
 }
 
 // A repeated earlier recording would shrink the spread, and a later one among them would hide in

@@ -43,8 +43,13 @@ pub fn Measure.of(earlier: [F64], later: F64, min_margin: F64) -> Measure {
   Measure { earlier, later, mean, low, high }
 }
 
-pub spec fn Measure.is_above_all(self) -> Bool { every value in @earlier { @later > value } }
-pub spec fn Measure.is_below_all(self) -> Bool { every value in @earlier { @later < value } }
+pub spec fn Measure.is_above_all(self) -> Bool {
+  every value in @earlier { @later > value }
+}
+
+pub spec fn Measure.is_below_all(self) -> Bool {
+  every value in @earlier { @later < value }
+}
 
 pub fn Measure.has_risen(self) -> Bool {
   claim if result { @is_above_all() }

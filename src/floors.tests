@@ -1,0 +1,57 @@
+// The exact lowest pattern of equal floors on stories of these stiffnesses, by Stodola's iteration:
+// load each floor by its own movement, and see how the tower bends.
+fn lowest_pattern(stories: [F64]) -> Pattern {
+  var shape = List.filled(stories.size, 1.0), roof = 1.0
+  for _ in 0..100 {
+    var bent = List<F64>()
+    roof = 0.0
+    for i, stiffness in stories {
+      roof += math.sum(shape[i..]) / stiffness
+      bent.push(roof)
+    }
+
+    shape = bent.map(movement => movement / roof)
+  }
+
+  Pattern { hz: 1.0 / roof.sqrt(), damping: 0.02, shape: pattern.unit_shape(shape) }
+}
+
+fn spans_after(stories: [F64]) -> List<Span> {
+  channels = List.filled_by(stories.size, i => Channel { floor: i16(i + 1), line: "x" })
+  sightings: List<Pattern?> = List.filled_by(3, day => {
+    some(lowest_pattern(List.filled(stories.size, 1.0 + 0.03 * F64(day))))
+  })
+
+  spans_of(channels, [Track { sightings }], [lowest_pattern(stories)])
+}
+
+test "a story that loses a fifth of its stiffness is a quarter more flexible, and comes first" {
+  weak = each(0..5)
+  spans = spans_after(List.filled_by(5, i => if i == weak { 0.8 } else { 1.0 }))
+  expect spans[0].lower == weak and spans[0].upper == weak + 1
+  expect (spans[0].softening.later.exp() - 1.25).abs() < 1e-6
+  expect spans.map(span => span.softening.has_risen()) == [true, false, false, false, false]
+}
+
+test "the worse of two damaged stories comes first" {
+  spans = spans_after([1.0, 0.8, 1.0, 0.5, 1.0]).filter(span => span.softening.has_risen())
+  expect spans.map(span => Int(span.upper)) == [4, 2]
+}
+
+test "a tower that softens evenly has no floor singled out" {
+  expect not spans_after(List.filled(5, 0.7)).any(span => span.softening.has_risen())
+}
+
+test "one sensor, or a pattern that's gone, says nothing about floors" {
+  expect spans_after([0.5]).is_empty()
+
+  channels = [Channel { floor: 1, line: "x" }, Channel { floor: 2, line: "x" }]
+  track = Track { sightings: List.filled(3, some(lowest_pattern([1.0, 1.0]))) }
+  expect spans_of(channels, [track], [none]).is_empty()
+}
+
+test "a line starts at the ground, or at its sensor there or below" {
+  channels = ["-2x", "5x", "3y", "9y"].filter_map(name => Channel.parse(name))
+  expect Stack.of("x", channels) == Stack { floors: [-2, 5], channels: [0, 1] }
+  expect Stack.of("y", channels) == Stack { floors: [0, 3, 9], channels: [none, 2, 3] }
+}

@@ -41,7 +41,19 @@ pub Mismatch is Shown {
   }
 }
 
-pub type Flag = missing | slower | faster | reshaped
+pub table Flag | words: Str {
+  missing      | "MISSING"
+  slower       | "SLOWER"
+  faster       | "FASTER"
+  reshaped     | "NEW SHAPE"
+}
+
+// The spans to inspect, in order.
+pub fn Comparison.flagged_spans(self) -> List<Span> {
+  claim every span in result { span.softening.is_above_all() }
+
+  @spans.filter(span => span.softening.has_risen())
+}
 
 pub fn Change.flags(self) -> List<Flag> {
   // A flag means that the later recording is beyond every earlier one.

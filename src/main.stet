@@ -3,11 +3,12 @@ import cli
 import io
 import system
 import ./channel { Channel }
+import ./comparison
 import ./recording
 import ./report
 import ./survey { Hertz, Survey }
 
-// Finds a tower's sway patterns in recordings from its floors. It can't tell that one is safe.
+// Compares a tower's sway before and after an earthquake. It can't tell that a building is safe.
 data Options {
   max_hz: Hertz?,  // the fastest sway to look for (100 / the top floor, and at most 5, by default)
   ignore: List<ChannelName>,  // leave out this channel
@@ -15,13 +16,20 @@ data Options {
 }
 
 type Command =
-  | patterns(file: cli.File)  // list the sway patterns in one recording
+  | patterns(file: cli.File)                  // list the sway patterns in one recording
+  | compare(before: List<cli.File>, Compare)  // compare with three or more earlier recordings
+
+data Compare {
+  after: cli.File,  // the recording from after the earthquake
+}
 
 type ChannelName = Text where Channel.parse(it) is not none, "must be a channel, such as 12x"
 
 Options is cli.Cli {
   max_hz as "--max-hz HZ", ignore as "--ignore CHANNEL", command as "COMMAND"
 }
+
+Compare is cli.Cli { after as "--after FILE" }
 
 // Why there's no report, in the user's words.
 data Refusal { message: Text }
@@ -37,6 +45,12 @@ fn survey_file(file: cli.File, options: Options) -> Survey {
 fn run(options: Options) -> Text {
   match options.command {
     :patterns(file) => report.of_survey(survey_file(file, options))
+    :compare(before, compare) => {
+      later = survey_file(compare.after, options)
+      earlier = before.map(file => survey_file(file, options))
+      compared = comparison.compare(earlier, later) catch e { fail Refusal { message: "{e}" } }
+      report.of_comparison(compared, earlier, later)
+    }
   }
 }
 

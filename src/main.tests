@@ -64,3 +64,32 @@ test "a wrong command line exits with 2" with scenarios {
     expect run_command("--help").stdout.contains("usage")
   })
 }
+
+fn write_earlier_days(tower: Tower) {
+  for day in 1..=5 {
+    write_file("{day}.csv", Tower { ..tower, stiffness: 0.985 + 0.005 * F64(day) }.csv(10, day))
+  }
+}
+
+const compare_all = "compare --after now.csv 1.csv 2.csv 3.csv 4.csv 5.csv"
+
+test "compare points to the damaged floors, and flags nothing on an ordinary day" with scenarios {
+  set_time_limit(120s)
+  with_tool(() => {
+    write_earlier_days(small_tower())
+
+    write_file("now.csv", Tower { ..small_tower(), damage: [(3, 0.5)] }.csv(10, 6))
+    damaged = run_command(compare_all)
+    expect damaged.exit_code == 0 and damaged.stdout.starts_with("CHANGED")
+    expect damaged.stdout.contains("Look first at floors 2 to 4.\n")
+
+    write_file("now.csv", small_tower().csv(10, 7))
+    ordinary = run_command(compare_all)
+    expect ordinary.exit_code == 0 and ordinary.stdout.starts_with("No change beyond normal")
+
+    expect run_command("compare --after now.csv 1.csv 2.csv")
+      == refused("it takes 3 earlier recordings to know the normal variation")
+    expect run_command("compare --after 2.csv 1.csv 2.csv 3.csv")
+      == refused("2.csv and 2.csv are the same recording")
+  })
+}

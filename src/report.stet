@@ -1,5 +1,9 @@
 // Words the results for people.
 import unicode { Align }
+import ./channel { Channel }
+import ./comparison { Change, Comparison }
+import ./floors { Span }
+import ./pattern { Pattern }
 import ./survey { Survey }
 
 const caution = """
@@ -31,6 +35,110 @@ pub fn of_survey(survey: Survey) -> Text {
   with_caution(sections)
 }
 
+// The findings come first, for a reader in a hurry.
+pub fn of_comparison(compared: Comparison, earlier: [Survey], later: Survey) -> Text {
+  claim result.ends_with(caution)
+
+  var sections: List<Text> = [findings(compared), change_table(compared, later.channels)]
+  if not compared.spans.is_empty() { sections.push(span_table(compared.spans)) }
+  sections.push(coverage_table(earlier + [Survey { ..later, name: "{later.name} (after)" }]))
+  if earlier.all(survey => survey.coverage.seconds > 2.0 * later.coverage.seconds) {
+    sections.push("The later recording is much shorter than the others, so it may vary more.\n")
+  }
+
+  with_caution(sections)
+}
+
+fn findings(compared: Comparison) -> Text {
+  total = compared.changes.size
+  changed = compared.changes.count(change => not change.flags().is_empty())
+  unseen = compared.changes.count(change => change.shift is none)
+  suspects = compared.flagged_spans()
+
+  var text = if changed > 0 {
+    "CHANGED: {changed} of {total} sway patterns moved beyond normal variation.\n"
+  } else if not suspects.is_empty() {
+    "CHANGED: some floors became more flexible, beyond normal variation.\n"
+  } else if unseen == total {
+    "INCONCLUSIVE: nothing could be compared.\n"
+  } else {
+    "No change beyond normal variation was measured. That doesn't rule out damage.\n"
+  }
+
+  if unseen > 0 {
+    text.add("{unseen} of the {total} usual patterns couldn't be found.\n")
+  }
+
+  if not suspects.is_empty() {
+    places = Set.of(suspects.map(span => floors_of(span))).keys()
+    text.add("Look first at floors {places.join(", then ")}.\n")
+  } else if changed > 0 {
+    text.add("No floors stand out beyond normal variation, so the change may be anywhere.\n")
+    if compared.spans.first() is some(lead) {
+      text.add("As a weak lead, floors {floors_of(lead)} softened most.\n")
+    }
+  }
+
+  text
+}
+
+fn floors_of(span: Span) -> Text { "{span.lower} to {span.upper}" }
+
+fn change_table(compared: Comparison, channels: [Channel]) -> Text {
+  var rows: List<List<Text>> = [
+    ["Pattern", "Usual Hz", "Normal range", "After", "Change", "Shape change", "Normal to", ""],
+  ]
+
+  for i, change in compared.changes {
+    label = "{i + 1} ({main_line(change.usual, channels)})"
+    verdict = change.flags().map(flag => flag.words).join(", ")
+    rows.push(labeled(label, [change.usual.hz.to_fixed(3)] + shift_cells(change) + [verdict]))
+  }
+
+  var text = table_of(rows, 6)
+  if not compared.unpaired.is_empty() {
+    others = compared.unpaired.map(it => it.hz.to_fixed(3)).join(", ")
+    text.add("Also found, with no usual pattern to compare: {others} Hz\n")
+  }
+
+  text
+}
+
+fn shift_cells(change: Change) -> List<Text> {
+  shift = change.shift else return ["", "not found", "", "", ""]
+  [
+    "{shift.hz.low.to_fixed(3)} to {shift.hz.high.to_fixed(3)}",
+    shift.hz.later.to_fixed(3),
+    signed_percent(shift.hz.later / shift.hz.mean - 1.0),
+    percent(shift.shape.later),
+    percent(shift.shape.high),
+  ]
+}
+
+// The line of sensors that has the most of a pattern's movement.
+fn main_line(pattern: Pattern, channels: [Channel]) -> Text {
+  var shares = Map<Text, F64>()
+  for i, channel in channels {
+    shares.get_or_insert(channel.line, 0.0) += pattern.shape[i].powi(2)
+  }
+
+  (shares.entry_list().max_by(entry => entry.value) else panic("a recording has a channel")).key
+}
+
+fn span_table(spans: [Span]) -> Text {
+  var rows: List<List<Text>> = [["Floors", "Flexibility against other floors", "Normal to", ""]]
+  for span in spans {
+    rows.push([
+      "{floors_of(span)} ({span.line})",
+      signed_percent(span.softening.later.expm1()),
+      signed_percent(span.softening.high.expm1()),
+      if span.softening.has_risen() { "SOFTER" } else { "" },
+    ])
+  }
+
+  table_of(rows, 2)
+}
+
 fn with_caution(sections: [Text]) -> Text {
   claim result.ends_with(caution)
 
@@ -56,6 +164,10 @@ fn table_of(rows: [List<Text>], numbers: Size) -> Text {
 }
 
 fn percent(share: F64) -> Text { "{(100.0 * share).to_fixed(1)}%" }
+
+fn signed_percent(share: F64) -> Text {
+  (if share < 0.0 { "-" } else { "+" }) + percent(share.abs())
+}
 
 // Adding zero turns -0.00 into 0.00.
 fn two_places(number: F64) -> Text { (number.round_to(2) + 0.0).to_fixed(2) }

@@ -20,7 +20,12 @@ expect_text() {
 
 record() { python3 "$(dirname "$0")/../demo/record.py" "$@"; }
 
-record 1 > day1.csv
+for day in 1 2 3 4 5 6; do record $day > day$day.csv; done
+record 8 --damage 10 > after.csv
+
+expect_exit 0 "$PROGRAM" compare --after after.csv day*.csv
+expect_text out 'Look first at floors 8 to 12.'
+
 expect_exit 0 "$PROGRAM" patterns day1.csv
 expect_text out 'cannot tell whether the building is safe'
 awk '/^Frequency/ { ok = $3 > 0.41 && $3 < 0.43 && $4 > 0.50 && $4 < 0.52 } END { exit !ok }' out

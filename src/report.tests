@@ -1,0 +1,71 @@
+import ./correlation { Coverage }
+
+type Outcome = usual | slower | reshaped | missing | extra | short
+
+fn survey_of(name: Str, patterns: [Pattern], seconds: F64 = 1200.0) -> Survey {
+  Survey {
+    name,
+    channels: [Channel { floor: 5, line: "x" }, Channel { floor: 10, line: "x" }],
+    coverage: Coverage { seconds, gaps: 2, windows: 7, skipped_windows: 1 },
+    max_hz: 5.0,
+    patterns: copy patterns,
+  }
+}
+
+fn report_of(outcome: Outcome) -> Text {
+  usual = Pattern { hz: 1.0, damping: 0.02, shape: [0.6, 0.8] }
+  other = Pattern { hz: 3.0, damping: 0.02, shape: [0.8, -0.6] }
+  earlier = List.filled_by(3, day => {
+    survey_of("day{day}", [Pattern { ..usual, hz: 0.9995 + 0.0005 * F64(day) }])
+  })
+
+  later = match outcome {
+    :usual => survey_of("now", [Pattern { ..usual, hz: 1.005 }])
+    :slower => survey_of("now", [Pattern { ..usual, hz: 0.9 }])
+    :reshaped => survey_of("now", [Pattern { ..usual, hz: 0.9, shape: [0.28, 0.96] }])
+    :missing => survey_of("now", [other])
+    :extra => survey_of("now", [usual, other])
+    :short => survey_of("now", [Pattern { ..usual, hz: 1.005 }], 400.0)
+  }
+
+  of_comparison(comparison.compare(earlier, later), earlier, later)
+}
+
+test "a report with damage, in full" { expect report_of(:reshaped) == damage_report }
+
+const damage_report = """
+  CHANGED: 1 of 1 sway patterns moved beyond normal variation.
+  Look first at floors 5 to 10.
+
+  Pattern  Usual Hz    Normal range  After  Change  Shape change  Normal to
+  1 (x)       1.000  0.990 to 1.010  0.900  -10.0%         35.2%       5.0%  SLOWER, NEW SHAPE
+
+  Floors       Flexibility against other floors  Normal to
+  5 to 10 (x)                           +381.2%      +5.1%  SOFTER
+  0 to 5 (x)                              +0.0%      +5.1%
+
+  Recording    Minutes used  Gaps  Loud or stuck windows
+  day0                 20.0     2                      1
+  day1                 20.0     2                      1
+  day2                 20.0     2                      1
+  now (after)          20.0     2                      1
+
+  This report cannot tell whether the building is safe. Serious damage can leave its sway
+  unchanged. Only an engineer's inspection can clear it for use.
+
+  """
+
+test "each outcome is put in words" {
+  expect report_of(:usual).starts_with("No change beyond normal variation was measured. That does")
+  expect report_of(:slower).contains("No floors stand out")
+  expect report_of(:missing).starts_with("CHANGED") and report_of(:missing).contains("MISSING")
+  expect report_of(:extra).contains("no usual pattern to compare: 3.000 Hz")
+  expect report_of(:short).contains("much shorter") and not report_of(:usual).contains("shorter")
+}
+
+test "no outcome is worded as an all-clear" {
+  body = report_of(each(Outcome.all)).strip_suffix(caution) else panic("the caution is last")
+  for word in ["safe", "undamaged", "no damage", "sound", "intact", "clear", "okay", "occupy"] {
+    expect not body.lower_ascii().contains(word)
+  }
+}

@@ -9,8 +9,11 @@ const max_detuning = 0.15
 // A pattern above this share of the highest frequency could drift out of view, and seem to vanish.
 const band_share = 0.95
 
-// One pattern, with what each earlier recording showed of it.
-pub data Track { sightings: List<Pattern?> }
+// Patterns this close in frequency leak into each other's shapes, in a different mix each time.
+const mixing_detuning = 0.1
+
+// One pattern, with what each earlier recording showed of it, and the others that it may mix with.
+pub data Track { sightings: List<Pattern?>, neighbors: List<Pattern> = [] }
 
 pub fn Track.seen(self) -> List<Pattern> { @sightings.filter_map(sighting => copy sighting) }
 
@@ -30,6 +33,14 @@ pub fn tracks_through(recordings: [List<Pattern>], max_hz: F64) -> List<Track> {
         tracks.push(Track { sightings })
       }
     }
+  }
+
+  // The neighbors that were seen most come first, as their shapes are known best.
+  tracks.sort_by(track => -track.seen().size)
+  usual = tracks.map(track => track.usual())
+  for i, edit track in tracks {
+    others = usual[..i] + usual[i + 1..]
+    track.neighbors = others.filter(other => other.detuning(usual[i]) <= mixing_detuning)
   }
 
   tracks.retain(track => is_established(track) and track.usual().hz <= band_share * max_hz)

@@ -6,17 +6,24 @@ import ./pairing
 import ./pattern { Pattern }
 import ./survey { Survey }
 
-// This follows a pattern that has lost a third of its frequency. Beyond that, it's missing.
-const max_detuning = 0.41
+// This follows a pattern that has lost half of its frequency. Beyond that, it's missing.
+const max_detuning = 0.7
 
 // However well the earlier recordings agree, smaller changes than these are within normal.
 const min_frequency_margin = 0.01
 const min_shape_margin = 0.05
 
-// `presence` is 1 for a recording that has the pattern, and 0 for one that doesn't.
+// Two patterns this close in frequency, such as a square tower's two directions, may be found as
+// one.
+const merging_detuning = 0.03
+
+// What's found is then a mix of their shapes, with at most this much left over.
+const merging_remainder = 0.5
+
+// `presence` is 1 for a recording that has the pattern or one it may have merged with, or else 0.
 pub data Change { usual: Pattern, presence: Measure, shift: Shift? }
 
-// `shape` is the share of the movement that the usual shape doesn't explain.
+// `shape` is the share of the movement that the usual shape and its neighbors don't explain.
 pub data Shift { hz: Measure, shape: Measure }
 
 // `unpaired` has the later patterns that have no usual one to be compared with.
@@ -93,7 +100,7 @@ pub fn compare(earlier: [Survey], later: Survey) -> Comparison {
     }
   }
 
-  changes = List.filled_by(tracks.size, i => change_of(tracks[i], partners[i]))
+  changes = List.filled_by(tracks.size, i => change_of(tracks[i], partners[i], later.patterns))
   Comparison { changes, unpaired, spans: floors.spans_of(later.channels, tracks, partners) }
 }
 
@@ -110,29 +117,35 @@ fn check_comparable(earlier: [Survey], later: Survey) {
   }
 }
 
-fn change_of(track: Track, partner: Pattern?) -> Change {
+fn change_of(track: Track, partner: Pattern?, all_later: [Pattern]) -> Change {
+  usual = track.usual()
+  may_have_merged = all_later.any(found => {
+    found.detuning(usual) <= merging_detuning
+      and found.unexplained_by([usual] + track.neighbors) <= merging_remainder
+  })
+
+  seen = track.sightings.map(sighting => one_if(sighting is not none))
   Change {
-    usual: track.usual(),
-    presence: Measure.of(track.sightings.map(it => presence_of(it)), presence_of(partner), 0.0),
-    shift: partner.map(found => shift_of(track.seen(), found)),
+    usual,
+    presence: Measure.of(seen, one_if(partner is not none or may_have_merged), 0.0),
+    shift: partner.map(found => shift_of(track.seen(), found, track.neighbors)),
   }
 }
 
-fn presence_of(sighting: Pattern?) -> F64 {
-  if sighting is none { 0.0 } else { 1.0 }
+fn one_if(is_true: Bool) -> F64 {
+  if is_true { 1.0 } else { 0.0 }
 }
 
-fn shift_of(seen: [Pattern], found: Pattern) -> Shift {
+fn shift_of(seen: [Pattern], found: Pattern, neighbors: [Pattern]) -> Shift {
   usual = pattern.average(seen)
 
   // Each earlier shape is set against the others only, as the later one has no part in the average.
-  strays =
-    List.filled_by(seen.size, i => stray(seen[i], pattern.average(seen[..i] + seen[i + 1..])))
+  strays = List.filled_by(seen.size, i => {
+    seen[i].unexplained_by([pattern.average(seen[..i] + seen[i + 1..])] + neighbors)
+  })
+
   Shift {
     hz: Measure.of(seen.map(it => it.hz), found.hz, min_frequency_margin * usual.hz),
-    shape: Measure.of(strays, stray(found, usual), min_shape_margin),
+    shape: Measure.of(strays, found.unexplained_by([usual] + neighbors), min_shape_margin),
   }
 }
-
-// Rounding can take a likeness just over 1.
-fn stray(found: Pattern, usual: Pattern) -> F64 { max(1.0 - found.likeness(usual), 0.0).sqrt() }

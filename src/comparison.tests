@@ -76,3 +76,35 @@ test "recordings that can't be compared are refused" {
   strangers = List.filled_by(3, i => survey_of("day{i}", [toward(0.0, F64(i + 1))]))
   expect compare(strangers, after) fails :no_baseline
 }
+
+// A square tower's two directions, x and y, with two floors each. The mix turns x toward y.
+fn square(degrees: F64, hz: F64, floors: [F64] = [0.6, 0.8]) -> Pattern {
+  mix = toward(degrees, hz).shape
+  Pattern { hz, damping: 0.02, shape: mix.flat_map(part => floors.map(floor => part * floor)) }
+}
+
+test "a square tower's patterns may mix or merge, but a new shape up its height is flagged" {
+  channels = ["5x", "10x", "5y", "10y"].filter_map(name => Channel.parse(name))
+  earlier = List.filled_by(3, day => {
+    off = F64(day) / 1000.0
+    Survey { ..survey_of("day", [square(0.0, 1.0 + off), square(90.0, 1.01 + off)]), channels }
+  })
+
+  for (patterns, flags) in square_cases() {
+    changes = compare(earlier, Survey { ..survey_of("after", patterns), channels }).changes
+    expect changes.map(change => change.flags()) == flags
+  }
+}
+
+fn square_cases() -> List<(List<Pattern>, List<List<Flag>>)> {
+  [
+    ([square(30.0, 1.0), square(120.0, 1.01)], [[], []]),
+    ([square(30.0, 1.0)], [[], []]),
+    ([square(30.0, 1.0, [0.8, 0.6]), square(120.0, 1.01)], [[:reshaped], []]),
+    ([square(0.0, 0.6), square(90.0, 1.01)], [[:slower], []]),
+  ]
+}
+
+test "a wholly different shape at the usual frequency doesn't pass for a merged pattern" {
+  expect flags_after([toward(-60.0, 1.0), toward(-30.0, 3.0)], usual_days()) == [[:missing], []]
+}

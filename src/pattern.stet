@@ -1,5 +1,8 @@
 import math
 
+// A shape that's nearly a mix of others differs from them mostly by noise, so it adds no direction.
+const min_novelty = 0.2
+
 // A natural way for the tower to sway. `damping` is a share of critical damping. `shape` says how
 // far each channel moves. It has length 1, and its overall sign means nothing.
 pub data Pattern { hz: F64, damping: F64, shape: List<F64> }
@@ -9,6 +12,28 @@ pub fn Pattern.likeness(self, other: Pattern) -> F64 { math.dot(@shape, other.sh
 
 // How far apart two frequencies are. For near ones, it's their difference as a share of either.
 pub fn Pattern.detuning(self, other: Pattern) -> F64 { (@hz / other.hz).ln().abs() }
+
+// The length of the part of the shape that no mix of the others' shapes gives, from 0 to 1.
+pub fn Pattern.unexplained_by(self, others: [Pattern]) -> F64 {
+  var axes = List<List<F64>>()
+  for other in others {
+    rest = without(other.shape, axes)
+    if math.dot(rest, rest) >= min_novelty { axes.push(unit_shape(rest)) }
+  }
+
+  rest = without(@shape, axes)
+  math.dot(rest, rest).sqrt()
+}
+
+fn without(shape: [F64], axes: [List<F64>]) -> List<F64> {
+  var rest = copy shape
+  for axis in axes {
+    along = math.dot(rest, axis)
+    for i, item in axis { rest[i] -= along * item }
+  }
+
+  rest
+}
 
 pub fn average(patterns: [Pattern]) -> Pattern {
   require not patterns.is_empty()

@@ -119,9 +119,9 @@ fn check_comparable(earlier: [Survey], later: Survey) {
 
 fn change_of(track: Track, partner: Pattern?, all_later: [Pattern]) -> Change {
   usual = track.usual()
+  mixable = [usual] + track.neighbors
   may_have_merged = all_later.any(found => {
-    found.detuning(usual) <= merging_detuning
-      and found.unexplained_by([usual] + track.neighbors) <= merging_remainder
+    found.detuning(usual) <= merging_detuning and found.unexplained_by(mixable) <= merging_remainder
   })
 
   seen = track.sightings.map(sighting => one_if(sighting is not none))

@@ -4,7 +4,7 @@ import io
 import system
 import ./channel { Channel }
 import ./comparison
-import ./recording
+import ./recording { Parser, Recording }
 import ./report
 import ./survey { Hertz, Survey }
 
@@ -34,11 +34,17 @@ Compare is cli.Cli { after as "--after FILE" }
 // Why there's no report, in the user's words.
 data Refusal { message: Text }
 
+fn read_recording(file: cli.File, ignored: [ChannelName]) -> Recording {
+  var parser = Parser.new(ignored.filter_map(name => Channel.parse(name)))
+  for chunk in io.reader(file.path()) { parser.add(chunk) }
+  parser.finish()
+}
+
 fn survey_file(file: cli.File, options: Options) -> Survey {
-  csv = io.reader(file.path()).read_all() catch e { fail Refusal { message: "{e.unquoted()}" } }
-  ignored = options.ignore.filter_map(name => Channel.parse(name))
-  Survey.of(file.text(), recording.parse(csv, ignored), options.max_hz) catch e {
-    fail Refusal { message: "{file.text()}: {e}" }
+  Survey.of(file.text(), read_recording(file, options.ignore), options.max_hz) catch failure {
+    fail Refusal {
+      message: if failure is io.Error(e) { "{e.unquoted()}" } else { "{file.text()}: {failure}" },
+    }
   }
 }
 

@@ -1,11 +1,13 @@
 // Reads a recording from CSV. The header is `time` and then the channels' names, and each row has a
 // time and a reading for each channel.
+import parallel
 import time
 import ./channel { Channel }
 
 // Sums of squares of larger readings could overflow.
 const max_reading = 1e100
 const max_seconds = 1e12
+const pieces_per_batch = 32
 const byte_order_mark = "\u{feff}"
 
 // A time in microseconds. It may count from 1970 or from any other moment.
@@ -38,18 +40,116 @@ pub BadLine is Shown {
 // For each column after the time, `places` has its position in `channels`, or none to ignore it.
 data Layout { channels: List<Channel>, places: List<Size?> }
 
+// Takes a file in chunks, and parses a batch of its lines at a time. `layout` is none until the
+// header has come.
+pub type Parser {
+  ignored: List<Channel>,
+  batch_bytes: Size,
+  pending: List<u8> = [],
+  lines_done: Int = 0,
+  layout: Layout? = none,
+  recording: Recording = Recording { channels: [] },
+}
+
+// The rows of some whole lines, and how many lines those were, counting blank ones.
+data Piece { recording: Recording, lines: Int }
+
+pub fn Parser.new(ignored: [Channel], batch_bytes: Size = 1 << 22) -> Parser {
+  Parser { ignored: copy ignored, batch_bytes }
+}
+
+pub fn Parser.add(edit self, chunk: [u8]) {
+  if @pending.size + chunk.size >= @batch_bytes and chunk.find_last('\n') is some(end) {
+    @pending.extend(chunk[..end])
+    @parse_pending()
+    @pending.extend(chunk[end + 1..])
+  } else {
+    @pending.extend(chunk)
+  }
+}
+
 // The channels are sorted by line and floor, so the order of a file's columns doesn't matter.
-pub fn parse(csv: [u8], ignored: [Channel] = []) -> Recording {
-  (header, body) = csv.cut('\n')
-  layout = parse_header(header, ignored) catch mistake { fail BadLine { line_number: 1, mistake } }
-  var recording = Recording { channels: layout.channels }, line_number = 1
-  for line in (body else []).split('\n') {
-    line_number += 1
-    if line.trim().is_empty() { continue }
-    recording.add_row(line, layout.places) catch mistake { fail BadLine { line_number, mistake } }
+pub fn Parser.finish(take self) -> Recording {
+  var parser = take self
+  parser.parse_pending()
+  take parser.recording
+}
+
+fn Parser.parse_pending(edit self) {
+  var start = 0
+  if @layout is none {
+    header = @pending[..@pending.find_or_end('\n')]
+    layout = parse_header(header, @ignored) catch mistake {
+      fail BadLine { line_number: 1, mistake }
+    }
+
+    @recording.channels = layout.channels
+    @layout = layout
+    @lines_done = 1
+    start = header.size + 1
   }
 
-  recording
+  if @layout is some(layout) and start <= @pending.size {
+    last_time = @recording.rows.last()?.time
+    pieces = parse_on_all_cores(@pending[start..], layout, last_time)
+      else [parse_lines(@pending[start..], layout, last_time, @lines_done)]
+    for piece in pieces {
+      @recording.rows.extend(piece.recording.rows)
+      @recording.readings.extend(piece.recording.readings)
+      @lines_done += piece.lines
+    }
+  }
+
+  @pending.clear()
+}
+
+// Returns none if anything is wrong. A piece doesn't know its line numbers or the time before it,
+// so the caller then parses the lines in order, to find the first mistake.
+fn parse_on_all_cores(lines: [u8], layout: Layout, last_time: Micros?) -> List<Piece>? {
+  var bounds = List<(Size, Size)>(), start: Size = 0
+  while start <= lines.size {
+    target = min(start + lines.size / pieces_per_batch, lines.size)
+    end = target + lines[target..].find_or_end('\n')
+    bounds.push((start, end))
+    start = end + 1
+  }
+
+  pieces = parallel.map(
+    bounds,
+    ((from, to)) => parse_lines(lines[from..to], layout, none, 0),
+  ) catch _ {
+    return none
+  }
+
+  var latest = last_time
+  for piece in pieces {
+    first = piece.recording.rows.first() else continue
+    if not is_later(first.time, latest) { return none }
+    latest = piece.recording.rows.last()?.time
+  }
+
+  pieces
+}
+
+fn parse_lines(lines: [u8], layout: Layout, last_time: Micros?, lines_before: Int) -> Piece {
+  var recording = Recording { channels: layout.channels }, count = 0
+  for line in lines.split('\n') {
+    count += 1
+    if line.trim().is_empty() { continue }
+    recording.add_row(
+      line,
+      layout.places,
+      recording.rows.last()?.time else last_time,
+    ) catch mistake {
+      fail BadLine { line_number: lines_before + count, mistake }
+    }
+  }
+
+  Piece { recording, lines: count }
+}
+
+fn is_later(at: Micros, last_time: Micros?) -> Bool {
+  if last_time is some(before) { at > before } else { true }
 }
 
 fn parse_header(header: [u8], ignored: [Channel]) -> Layout {
@@ -66,10 +166,10 @@ fn parse_header(header: [u8], ignored: [Channel]) -> Layout {
   Layout { channels, places: columns.map(channel => channels.find(channel)) }
 }
 
-fn Recording.add_row(edit self, line: [u8], places: [Size?]) {
+fn Recording.add_row(edit self, line: [u8], places: [Size?], last_time: Micros?) {
   var cells = line.split(',')
   at = parse_time((cells.next() else fail Mistake.too_few_cells).trim()) else fail Mistake.bad_time
-  if @rows.last() is some(before) and at <= before.time { fail Mistake.time_not_later }
+  if not is_later(at, last_time) { fail Mistake.time_not_later }
 
   start = @readings.size
   @readings.grow_by(@channels.size, 0.0)

@@ -1,3 +1,9 @@
+fn parse(csv: [u8], ignored: [Channel] = []) -> Recording {
+  var parser = Parser.new(ignored)
+  parser.add(csv)
+  parser.finish()
+}
+
 test "channels are sorted by line and floor, along with their readings" {
   recording = parse("time,10x,2y,2x\n0,1,2,3\n0.01,4,5e-1,-6\n")
   expect recording.channels.map(channel => "{channel}") == ["2x", "10x", "2y"]
@@ -40,4 +46,39 @@ test refusal {
   "time,1x\n0,inf"        => (2, :bad_reading)
   "time,1x\n0,1e101"      => (2, :bad_reading)
   "time,1x\n0,1\n1,1.2.3" => (3, :bad_reading)
+}
+
+type Line = row | blank | same_time | bad_cell
+type Small = Int where 1 <= it <= 40
+
+test "chunks and batches don't change the rows or the first mistake" (
+  lines: List<Line>,
+  chunk_bytes: Small,
+  batch_bytes: Small,
+) {
+  var csv = "time,1x", readings = List<F64>(), first_bad: BadLine? = none
+  for i, line in [Line.row] + lines {
+    if line is :row { readings.push(F64(i)) }
+    csv.add(match line {
+      :row | :same_time => "\n{readings.size},{i}"
+      :blank => "\n"
+      :bad_cell => "\n9999,?"
+    })
+
+    if first_bad is none and line is :same_time | :bad_cell {
+      mistake: Mistake = if line is :same_time { :time_not_later } else { :bad_reading }
+      first_bad = BadLine { line_number: i + 2, mistake }
+    }
+  }
+
+  var parser = Parser.new([], batch_bytes)
+  recording = {
+    for chunk in csv.bytes.chunks(chunk_bytes) { parser.add(chunk) }
+    parser.finish()
+  } catch bad {
+    expect first_bad == bad
+    return
+  }
+
+  expect first_bad is none and recording.readings == readings
 }

@@ -2,9 +2,9 @@
 import parallel
 import ./channel { Channel }
 import ./matrix { Matrix, View }
-import ./recording { Recording }
+import ./recording { Recording, Row }
 import ./statistics
-import ./timeline
+import ./timeline { Timing }
 import ./window { Window, window_samples }
 
 pub const lags = 128
@@ -31,6 +31,7 @@ pub type Unusable =
   | rate_too_low(rate: F64)
   | rate_unsteady
   | stuck(Channel)
+  | patchy(Channel)
   | too_short(windows: Size, window_seconds: F64)
 
 pub Unusable is Shown {
@@ -43,6 +44,9 @@ pub Unusable is Shown {
       }
       :rate_unsteady => "its sampling rate isn't steady"
       :stuck(channel) => "channel {channel} is stuck: leave it out with --ignore {channel}"
+      :patchy(channel) => {
+        "channel {channel} lacks too many readings: leave it out with --ignore {channel}"
+      }
       :too_short(windows, seconds) => {
         "it needs {min_windows} quiet windows of {seconds.to_fixed(0)} s with no gap in them, and "
           + "has {windows}"
@@ -63,6 +67,10 @@ pub fn correlate(recording: Recording, max_hz: F64) -> Correlations {
   window_seconds = F64(length - 1) / timing.rate
 
   starts = timeline.window_starts(recording.rows, length, timing.usual_step)
+  if starts.size < min_windows and channel_to_blame(recording, length, timing) is some(patchy) {
+    fail Unusable.patchy(patchy)
+  }
+
   for start in starts {
     seconds = F64(recording.rows[start + length - 1].time - recording.rows[start].time) / 1e6
     if (seconds / window_seconds - 1.0).abs() > rate_tolerance { fail Unusable.rate_unsteady }
@@ -91,6 +99,19 @@ pub fn correlate(recording: Recording, max_hz: F64) -> Correlations {
     rate: timing.rate / F64(stride),
     coverage,
   }
+}
+
+// The channel that lacks the most readings, if there would be enough windows with none lacking.
+fn channel_to_blame(recording: Recording, length: Size, timing: Timing) -> Channel? {
+  filled = recording.rows.map(row => Row { ..row, is_complete: true })
+  if timeline.window_starts(filled, length, timing.usual_step).size < min_windows { return none }
+
+  var lacking = List.filled(recording.channels.size, 0)
+  for k, reading in recording.readings {
+    if reading.is_nan() { lacking[k % lacking.size] += 1 }
+  }
+
+  recording.channels[try lacking.find_max_by(count => count)]
 }
 
 fn median_levels(windows: [Window]) -> List<F64> {

@@ -1,5 +1,4 @@
 import random
-import ./recording { Row }
 
 // At this rate and the usual 5 Hz, a row is a sample, and the filter leaves it as it is.
 const step = 80_000
@@ -107,6 +106,14 @@ test "recordings that can't be used are refused" {
   var stuck = noise(2, 4 * length, 5)
   for row in 0..stuck.rows.size { stuck.readings[2 * row + 1] = 0.25 }
   expect correlate(stuck, 5.0) fails :stuck(Channel { floor: 2, .. })
+
+  var patchy = noise(2, 4 * length, 5)
+  for row in 0..patchy.rows.size by 500 {
+    patchy.readings[2 * row + 1] = F64.nan()
+    patchy.rows[row].is_complete = false
+  }
+
+  expect correlate(patchy, 5.0) fails :patchy(Channel { floor: 2, .. })
 
   var slowing = noise(2, 4 * length, 5)
   for i in 0..length { slowing.rows[3 * length + i].time += i * step / 10 }

@@ -35,7 +35,7 @@ pub fn low_pass(stride: Size) -> List<F64> {
   taps.map(tap => tap / total)
 }
 
-// This is the only code that reads a recording's readings, and it reads only the window's rows.
+// All that's averaged comes through here, and the filter sees only the window's own rows.
 pub fn Window.cut(recording: Recording, start: Size, stride: Size, usual_step: Int) -> Window {
   proved require timeline.has_no_gap(
     recording.rows,

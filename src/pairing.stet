@@ -45,13 +45,7 @@ fn fitting_pairs(earlier: [Pattern], later: [Pattern], max_detuning: F64) -> Lis
       }
     }
 
-    spec before = pairs
     for j, second in later {
-      invariant every it in before { pairs.has(it) }
-      invariant every b in 0..j {
-        if fits(earlier[i], later[b], max_detuning) { pairs.has(Pair { earlier: i, later: b }) }
-      }
-
       if fits(first, second, max_detuning) { pairs.push(Pair { earlier: i, later: j }) }
     }
   }

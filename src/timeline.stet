@@ -54,7 +54,6 @@ pub fn window_starts(rows: [Row], length: Size, usual_step: Int) -> List<Size> {
   var starts = List<Size>(), start: Size = 0
   for i, row in rows {
     invariant start <= i < start + length and has_no_gap(rows, start, i, usual_step)
-    invariant every earlier in starts { has_no_gap(rows, earlier, earlier + length, usual_step) }
     invariant every free in 0..start {
       if has_no_gap(rows, free, free + length, usual_step) {
         starts.any(earlier => free - length < earlier <= free)

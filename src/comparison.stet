@@ -13,8 +13,7 @@ const max_detuning = 0.7
 const min_frequency_margin = 0.01
 const min_shape_margin = 0.05
 
-// Two patterns this close in frequency, such as a square tower's two directions, may be found as
-// one.
+// Two patterns this close in frequency, as in a square tower, may be found as one.
 const merging_detuning = 0.03
 
 // What's found is then a mix of their shapes, with at most this much left over.
@@ -104,8 +103,7 @@ pub fn compare(earlier: [Survey], later: Survey) -> Comparison {
   Comparison { changes, unpaired, spans: floors.spans_of(later.channels, tracks, partners) }
 }
 
-// A repeated earlier recording would shrink the spread, and a later one among them would hide in
-// it.
+// A repeated earlier recording would shrink the spread, and the later one would hide in it.
 fn check_comparable(earlier: [Survey], later: Survey) {
   if earlier.size < measure.min_earlier { fail Mismatch.too_few }
   for i, survey in earlier {

@@ -69,8 +69,8 @@ fn Stack.of(line: Str, channels: [Channel]) -> Stack {
 fn Stack.softening(self, usual: [Pattern], sightings: [Pattern?]) -> List<F64>? {
   if @floors.size < 3 { return none }
 
-  // A pattern's waves shorten as its frequency rises, until the sensors are too far apart to
-  // follow.
+  // Waves shorten as the frequency rises. Those that the sensors are too far apart to follow would
+  // put the damage in the wrong span.
   lowest = try usual.first_where(it => @shows(it))
   max_hz = lowest.hz * F64(@floors.size - 1)
   var before = List<Pattern>(), now = List<Pattern>()

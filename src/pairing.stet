@@ -1,8 +1,7 @@
 // Decides which earlier pattern each later one is.
 import ./pattern { Pattern }
 
-// Two patterns of one frequency can mix, as in a square tower. A mix is still half like one of
-// them.
+// Two patterns of one frequency can mix, as in a square tower. A mix is still half like one.
 const min_likeness = 0.5
 
 // The positions of two patterns in their lists.

@@ -28,8 +28,7 @@ pub fn find(correlations: Correlations) -> List<Pole> {
   models.flat_map(poles => copy poles)
 }
 
-// Block (i, j) holds the correlations at lag i + j + 1. Lag 0 is left out, as sensor noise is in
-// it.
+// Block (i, j) holds the correlations at lag i + j + 1. Lag 0 has the sensors' noise in it.
 fn hankel(correlations: Correlations) -> Matrix {
   channels = correlations.scales.size
   Matrix.filled_by(block_rows * channels, block_rows * channels, (row, column) => {

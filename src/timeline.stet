@@ -24,8 +24,7 @@ pub fn timing_of(rows: [Row]) -> Timing? {
   Timing { usual_step, rate, gaps }
 }
 
-// A lost row doubles a step, and a clock's jitter changes it a little, so this splits the
-// difference.
+// A lost row doubles a step, and jitter only changes it a little, so the line is drawn halfway.
 fn is_jump(step: Int, usual_step: Int) -> Bool { step - usual_step > usual_step / 2 }
 
 // Says that the rows in start..end lack no reading, and that no row comes more than one and a half

@@ -5,7 +5,7 @@ import ./timeline
 
 pub const window_samples = 1024
 
-// The filter is flat up to 0.4 of the new rate, and lets nothing through that would fold below it.
+// The filter is flat up to 0.4 of the new rate, and takes 60 dB off all that would fold below it.
 pub const samples_per_cycle = 2.5
 const filter_samples = 28
 
@@ -22,7 +22,7 @@ pub fn rows_per_sample(rate: F64, max_hz: F64) -> Size? {
 pub fn rows_per_window(stride: Size) -> Size { (window_samples - 1 + filter_samples) * stride + 1 }
 
 // A sinc filter with a Blackman taper, which cuts off at half of the new rate.
-pub fn low_pass(stride: Size) -> List<F64> {
+fn low_pass(stride: Size) -> List<F64> {
   half = filter_samples * stride / 2
   taps = List.filled_by(2 * half + 1, i => {
     phase = pi * F64(i - half) / F64(stride)

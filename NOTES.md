@@ -1,5 +1,15 @@
 # Notes
 
+## Open questions
+
+- **How wide is "the baseline's spread"?** The spec doesn't say. It's the 99% prediction interval,
+  widened to hold every earlier value, and at least 1% in frequency, 5 points in shape and 5% in
+  flexibility. With some 25 quantities judged, some ordinary days get a flag (README.md has the
+  rates). A wider range would miss more damage. An engineer should review this on real recordings.
+- **Should the exit code tell whether anything was flagged?** It doesn't, so that no script can take
+  a 0 to mean that the building is safe.
+- **What format do the sensors write?** The spec names none, so the program reads its own CSV.
+
 ## Rules that must always hold
 
 1. The correlations are those of a plain, slow calculation, to within a small tolerance.
@@ -8,3 +18,25 @@
 4. A change is flagged only if it's beyond the spread of the earlier recordings.
 5. The report never declares a building safe.
 6. A recording that can't be used is refused with the reason, and never passes for "no change".
+
+## Other rules that a user would notice
+
+- A window is left out, and counted, if a channel is stuck in it or has over four times its median
+  level. A recording that's loud most of the time isn't noticed.
+- A recording is refused if a line is malformed, its times don't rise, its rate varies by over 0.2%
+  or is under 2.5 times `--max-hz`, a channel is mostly stuck, or it shows no pattern.
+- Compared recordings need the same channels, in any order, and may have different rates. One that's
+  given twice is refused. `--ignore` may name a channel that a file doesn't have.
+- A pattern has 0.1% to 15% damping, so a machine's steady hum isn't one. Damping is never flagged,
+  as it varies too much.
+- A pattern is compared only if three of the earlier recordings have it, and at least half of them,
+  and it's below 95% of `--max-hz`. Other patterns of the later recording are listed, not flagged.
+- Two patterns fit if their shapes are at least half alike, and their frequencies are within about a
+  factor of two. Between earlier recordings, it's about 15%.
+- A pattern that's not found is flagged only if every earlier recording had it, and it can't have
+  merged with one within 3% of its frequency.
+- Mixing between patterns within 10% of each other's frequency doesn't count as a new shape.
+- A span of floors is judged against the median span of its line, so a line needs two spans, and
+  even softening singles out no floor.
+- A line with no sensor at or below floor 0 starts at the ground, which is taken to be still.
+- If patterns changed but no span is flagged, the most softened one is named as a weak lead.

@@ -9,10 +9,10 @@ LOWEST_HZ = {"x": 0.42, "y": 0.51}
 RATE = 50
 
 
-def shake(lowest_hz, rows, weather, damaged_floor):
+def shake(lowest_hz, rows, weather, damaged_floor, kept):
     """Steps floors joined by springs through time, and yields the sensors' accelerations."""
     spring = weather * (math.pi * lowest_hz / math.sin(math.pi / (4 * FLOORS + 2))) ** 2
-    springs = [spring * (0.6 if floor == damaged_floor else 1) for floor in range(FLOORS + 1)]
+    springs = [spring * (kept if floor == damaged_floor else 1) for floor in range(FLOORS + 1)]
     omega = 2 * math.pi * lowest_hz
     drag, friction = 0.025 * omega, 0.005 / omega
     places, speeds, pulls = ([0.0] * (FLOORS + 1) for _ in range(3))
@@ -32,12 +32,14 @@ def shake(lowest_hz, rows, weather, damaged_floor):
 parser = argparse.ArgumentParser(description=__doc__)
 parser.add_argument("day", type=int, help="chooses the wind and the weather")
 parser.add_argument("--minutes", type=int, default=20)
-parser.add_argument("--damage", type=int, metavar="FLOOR", help="weaken the story below it by 40%%")
+parser.add_argument("--damage", type=int, metavar="FLOOR", help="weaken the story below it")
+parser.add_argument("--loss", type=int, default=40, metavar="PERCENT", help="of its stiffness")
 options = parser.parse_args()
 
 random.seed(options.day)
 weather = random.gauss(1, 0.01)
-lines = [shake(hz, options.minutes * 60 * RATE, weather, options.damage) for hz in LOWEST_HZ.values()]
+rows, kept = options.minutes * 60 * RATE, (100 - options.loss) / 100
+lines = [shake(hz, rows, weather, options.damage, kept) for hz in LOWEST_HZ.values()]
 print("time", *(f"{floor}{line}" for line in LOWEST_HZ for floor in SENSORS), sep=",")
 for row, (x, y) in enumerate(zip(*lines)):
     print(f"{row / RATE:.2f}", *(f"{reading:.4f}" for reading in x + y), sep=",")

@@ -3,6 +3,7 @@
 import math { pi }
 import random
 import ./channel { Channel }
+import ./pattern { Pattern }
 import ./recording { Recording, Row }
 
 const steps_per_row = 4
@@ -13,6 +14,7 @@ pub data Tower {
   sensors: List<Size> = [3, 6, 9, 12],
   lines: List<(Text, F64)> = [("x", 0.55), ("y", 0.62)],  // each direction's lowest frequency
   stiffness: F64 = 1.0,  // scales every story, as the weather does
+  taper: F64 = 1.0,  // how many times stiffer the lowest story is than the highest
   damage: List<(Size, F64)> = [],  // the share of its stiffness that the story below a floor keeps
   noise: F64 = 0.1,  // of the sensors, as a share of the roof's movement
 }
@@ -27,6 +29,49 @@ pub fn Tower.exact_shape(self, number: Int, floor: Int) -> F64 {
 }
 
 fn Tower.wave_number(self, number: Int) -> F64 { pi * F64(2 * number - 1) / F64(2 * @floors + 1) }
+
+// The stiffness of the story below each floor. `lowest_hz` holds if they're all like the highest.
+fn Tower.springs(self, lowest_hz: F64) -> List<F64> {
+  spring = (pi * lowest_hz / (@wave_number(1) / 2.0).sin()).powi(2) * @stiffness
+  var springs = List.filled_by(@floors + 1, floor => {
+    spring * (1.0 + (@taper - 1.0) * F64(@floors - floor) / F64(@floors - 1))
+  })
+
+  for (floor, share) in @damage { springs[floor] *= share }
+  springs
+}
+
+// The lowest patterns of the first line, by Stodola's iteration: load each floor by its own
+// movement, see how the tower bends, and take out the patterns that were found before.
+pub fn Tower.exact_patterns(self, count: Size) -> List<Pattern> {
+  springs = @springs(@lines[0].1)
+  var shapes = List<List<F64>>(), patterns = List<Pattern>()
+  for _ in 0..count {
+    var shape = List.filled_by(@floors + 1, floor => F64(floor).sqrt()), length = 1.0
+    for _ in 0..100 {
+      var shear = math.sum(shape)
+      for floor in 1..=@floors {
+        load = shape[floor]
+        shape[floor] = shape[floor - 1] + shear / springs[floor]
+        shear -= load
+      }
+
+      for lower in shapes {
+        along = math.dot(shape, lower)
+        for floor, movement in lower { shape[floor] -= along * movement }
+      }
+
+      length = math.dot(shape, shape).sqrt()
+      for edit movement in shape { movement /= length }
+    }
+
+    seen = pattern.unit_shape(@sensors.map(floor => shape[floor]))
+    patterns.push(Pattern { hz: 1.0 / (2.0 * pi * length.sqrt()), damping: 0.02, shape: seen })
+    shapes.push(shape)
+  }
+
+  patterns
+}
 
 pub fn Tower.record(self, minutes: Size, seed: Int) -> Recording {
   count = minutes * 60 * rows_per_second
@@ -48,9 +93,7 @@ pub fn Tower.record(self, minutes: Size, seed: Int) -> Recording {
 
 // Returns each sensor's accelerations in one direction.
 fn Tower.shake(self, lowest_hz: F64, count: Size, edit rng: random.Rng) -> List<List<F64>> {
-  spring = (pi * lowest_hz / (@wave_number(1) / 2.0).sin()).powi(2) * @stiffness
-  var springs = List.filled(@floors + 1, spring)
-  for (floor, share) in @damage { springs[floor] *= share }
+  springs = @springs(lowest_hz)
 
   // Index 0 is the ground. Damping is 1.5% to 3% over the first five patterns.
   dt = 1.0 / F64(rows_per_second * steps_per_row)

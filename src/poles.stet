@@ -8,6 +8,7 @@ import parallel
 import ./complex { Complex }
 import ./correlation { Correlations }
 import ./eigen { Eigenpair }
+import ./fitting
 import ./matrix { Matrix }
 import ./pattern { Pattern }
 import ./svd { Singular }
@@ -59,30 +60,10 @@ fn poles_of(states: [Singular], correlations: Correlations) -> List<Pole> {
 // The matrix that best takes each block of the vectors to the next, by least squares.
 fn transition(states: [Singular], channels: Size) -> List<List<F64>>? {
   overlap = (block_rows - 1) * channels
-  solve(
+  fitting.solve(
     states.map(row => states.map(it => math.dot(row.vector[..overlap], it.vector[..overlap]))),
     states.map(row => states.map(it => math.dot(row.vector[..overlap], it.vector[channels..]))),
   )
-}
-
-// Solves gram * x = right by Gauss-Jordan elimination. A Gram matrix needs no pivoting.
-fn solve(take gram: List<List<F64>>, take right: List<List<F64>>) -> List<List<F64>>? {
-  for k in 0..gram.size {
-    pivot = gram[k][k]
-    if pivot < 1e-9 { return none }
-    for edit item in gram[k] { item /= pivot }
-    for edit item in right[k] { item /= pivot }
-    for row in 0..gram.size {
-      if row == k { continue }
-      factor = gram[row][k]
-      for column in 0..gram.size {
-        gram[row][column] -= factor * gram[k][column]
-        right[row][column] -= factor * right[k][column]
-      }
-    }
-  }
-
-  right
 }
 
 // The singular value that the pole would have by itself.

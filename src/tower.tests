@@ -31,7 +31,7 @@ pub fn Tower.exact_shape(self, number: Int, floor: Int) -> F64 {
 fn Tower.wave_number(self, number: Int) -> F64 { pi * F64(2 * number - 1) / F64(2 * @floors + 1) }
 
 // The stiffness of the story below each floor. `lowest_hz` holds if they're all like the highest.
-fn Tower.springs(self, lowest_hz: F64) -> List<F64> {
+pub fn Tower.springs(self, lowest_hz: F64) -> List<F64> {
   spring = (pi * lowest_hz / (@wave_number(1) / 2.0).sin()).powi(2) * @stiffness
   var springs = List.filled_by(@floors + 1, floor => {
     spring * (1.0 + (@taper - 1.0) * F64(@floors - floor) / F64(@floors - 1))

@@ -13,6 +13,27 @@ pub fn Pattern.likeness(self, other: Pattern) -> F64 { math.dot(@shape, other.sh
 // How far apart two frequencies are. For near ones, it's their difference as a share of either.
 pub fn Pattern.detuning(self, other: Pattern) -> F64 { (@hz / other.hz).ln().abs() }
 
+// The same pattern, with the sign that's nearer to the other's.
+pub fn Pattern.facing(self, other: Pattern) -> Pattern {
+  sign = 1.0.copysign(math.dot(@shape, other.shape))
+  Pattern { ..self, shape: @shape.map(movement => sign * movement) }
+}
+
+// `hz` is the change in the logarithm of the frequency.
+pub data Difference { hz: F64, shape: List<F64> }
+
+pub fn Pattern.change_from(self, other: Pattern) -> Difference {
+  Difference {
+    hz: (@hz / other.hz).ln(),
+    shape: List.filled_by(@shape.size, i => @shape[i] - other.shape[i]),
+  }
+}
+
+// Lists the frequency's change and then the shape's, each divided by its unit.
+pub fn Difference.in_units(self, hz: F64, shape: F64) -> List<F64> {
+  List.filled_by(1 + @shape.size, i => if i == 0 { @hz / hz } else { @shape[i - 1] / shape })
+}
+
 // The length of the part of the shape that no mix of the others' shapes gives, from 0 to 1.
 pub fn Pattern.unexplained_by(self, others: [Pattern]) -> F64 {
   var axes = List<List<F64>>()

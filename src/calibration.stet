@@ -1,0 +1,147 @@
+// Builds a frame that sways as one line of sensors usually does. Floors are taken to weigh the
+// same, and the patterns tell how stiff each story is and how much of the tower is above the top
+// sensor.
+import math
+import ./fitting
+import ./frame { Frame, Story }
+import ./pattern { Pattern }
+
+// In a taller tower, each of the frame's stories stands for several, so that fitting stays quick.
+const story_budget = 64
+
+// However high the tower goes above the top sensor, that part is this many of the frame's stories.
+const crown_stories = 4
+
+// How closely a frame can be expected to match a real pattern.
+const hz_tolerance = 0.01
+const shape_tolerance = 0.02
+
+// A pattern is left out if it makes any be off by more than this many tolerances, as an RMS.
+const max_mismatch = 2.5
+
+// How much the logarithm of flexibility is expected to differ from one story to the next. The soil
+// under a sensor on the ground floor or below may be quite unlike a story.
+const story_variation = 0.2
+const soil_variation = 3.0
+
+// A usual pattern may come after this many of the frame's that the recordings don't show.
+const max_unseen = 2
+
+// The usual pattern at `position` is the frame's pattern of this `rank`.
+pub data Match { position: Size, rank: Size }
+
+pub data Calibration { frame: Frame, matches: List<Match> }
+
+// The frame's stories up to the top sensor, with the number of real ones that each stands for.
+data Layout { heights: List<F64>, sensors: List<Size>, has_soil: Bool }
+
+// `floors` has the sensors' floors, from the bottom up, and `usual` has the patterns as they see
+// them, lowest first. Those that no frame can have along with the lower ones, such as a twist, get
+// no match. Returns none if no pattern does.
+pub fn calibrate(floors: [i16], usual: [Pattern?]) -> Calibration? {
+  layout = Layout.of(floors)
+  var values = List<F64>(), matches = List<Match>()
+  for position, sighting in usual {
+    found = sighting else continue
+    (rank, start) = match matches.last() {
+      some(last) => (next_rank(layout.frame(values), last.rank, found), copy values)
+      none => layout.first_guess(found)
+    }
+
+    tried = matches + [Match { position, rank }]
+    fit = fitting.least_squares(start, trial => {
+      mismatches(layout.frame(trial), tried, usual).flat_map(errors => copy errors)
+        + layout.oddities(trial)
+    })
+
+    if mismatches(layout.frame(fit.values), tried, usual).all(errors => is_tolerable(errors)) {
+      values = fit.values
+      matches = tried
+    }
+  }
+
+  if matches.is_empty() { return none }
+  Calibration { frame: layout.frame(values), matches }
+}
+
+fn Layout.of(floors: [i16]) -> Layout {
+  has_soil = floors[0] <= 0
+  var below = if has_soil { Int(floors[0]) - 1 } else { 0 }
+  grouping = (Int(floors[floors.size - 1]) - below).ceil_div(story_budget)
+  var layout = Layout { heights: [], sensors: [], has_soil }
+  for floor in floors {
+    count = (Int(floor) - below).ceil_div(grouping)
+    layout.heights.grow_by(count, F64(Int(floor) - below) / F64(count))
+    layout.sensors.push(layout.heights.size - 1)
+    below = Int(floor)
+  }
+
+  layout
+}
+
+// `values` has the logarithm of each story's flexibility, and then the number of floors above the
+// top sensor. If that's negative, the roof is lighter than a floor.
+fn Layout.frame(self, values: [F64]) -> Frame {
+  top = @heights.size - 1
+  crown = values[top + 1]
+  heights =
+    @heights + List.filled(if crown > 0.0 { crown_stories } else { 0 }, crown / crown_stories)
+  var stories = List.filled_by(heights.size, i => Story {
+    mass: (heights[i] + if i + 1 < heights.size { heights[i + 1] } else { 1.0 }) / 2.0,
+    flexibility: heights[i] * values[min(i, top)].exp(),
+  })
+
+  if crown < 0.0 { stories[top].mass *= crown.exp() }
+  Frame { stories, sensors: @sensors }
+}
+
+// A few sensors can't tell every story's stiffness. These errors choose the plainest of the frames
+// that fit: one whose stiffness changes gradually, and that ends near the top sensor.
+fn Layout.oddities(self, values: [F64]) -> List<F64> {
+  var errors: List<F64> = [values[@heights.size] / (math.sum(@heights) / 4.0)]
+  for i in 1..@heights.size {
+    variation = if @has_soil and i == 1 { soil_variation } else { story_variation }
+    errors.push((values[i] - values[i - 1]) / variation)
+  }
+
+  errors
+}
+
+// The rank of the lowest usual pattern, and the values of an even frame that has its frequency.
+fn Layout.first_guess(self, lowest: Pattern) -> (Size, List<F64>) {
+  var values = List.filled(@heights.size + 1, 0.0)
+  if @has_soil { values[0] = -soil_variation }
+  even = @frame(values)
+
+  // To a few sensors, two ranks may look alike. The lower is then the likelier.
+  guesses = List.filled_by(min(1 + max_unseen, @heights.size), rank => even.pattern(rank, 1.0))
+  rank = least(guesses.size, it => 0.05 * F64(it) - guesses[it].likeness(lowest))
+  for edit value in values[..@heights.size] { value += 2.0 * (guesses[rank].hz / lowest.hz).ln() }
+  (rank, values)
+}
+
+// Two patterns may have one rank, as when a square tower's two directions mix.
+fn next_rank(frame: Frame, last: Size, found: Pattern) -> Size {
+  top = frame.sensors[frame.sensors.size - 1]
+  least(min(last + 1 + max_unseen, top) + 1, rank => {
+    modeled = frame.pattern(rank, found.hz)
+    2.0 * modeled.detuning(found) - modeled.likeness(found)
+  })
+}
+
+fn least(ranks: Size, distance: fn(Size) -> F64) -> Size {
+  List.filled_by(ranks, rank => distance(rank)).find_min_by(it => it) else panic("there's a story")
+}
+
+// How far each matched pattern is from the frame's, in tolerances.
+fn mismatches(frame: Frame, matches: [Match], usual: [Pattern?]) -> List<List<F64>> {
+  matches.map(it => {
+    found = usual[it.position] else panic("only a pattern that's there is matched")
+    modeled = frame.pattern(it.rank, found.hz)
+    found.facing(modeled).change_from(modeled).in_units(hz_tolerance, shape_tolerance)
+  })
+}
+
+fn is_tolerable(errors: [F64]) -> Bool {
+  (math.dot(errors, errors) / F64(errors.size)).sqrt() <= max_mismatch
+}

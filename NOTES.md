@@ -2,25 +2,24 @@
 
 ## Open questions
 
-- **How wide is "the baseline's spread"?** The spec doesn't say. It's the 99% prediction interval,
-  widened to hold every earlier value, and at least 1% in frequency, 5 points in shape and 5% in
-  flexibility. With some 25 quantities judged, some ordinary days get a flag (README.md has the
-  rates). A wider range would miss more damage. An engineer should review this on real recordings.
-- **Should the exit code tell whether anything was flagged?** It doesn't, so that no script can take
-  a 0 to mean that the building is safe.
-- **What format do the sensors write?** The spec names none, so the program reads its own CSV.
+None.
 
 ## Rules that must always hold
 
 1. The correlations are those of a plain, slow calculation, to within a small tolerance.
 2. No averaging window crosses a gap in a recording.
 3. Each sway pattern pairs with at most one earlier pattern, and no earlier pattern is used twice.
-4. A change is flagged only if it's beyond the spread of the earlier recordings.
+4. A change is flagged only if it's beyond the spread of the earlier recordings. That goes for
+   floors too.
 5. The report never declares a building safe.
 6. A recording that can't be used is refused with the reason, and never passes for "no change".
+7. One badly weakened story doesn't send the engineer first to other floors. Where the recordings
+   can't place a change, no floors are named.
 
 ## Other rules that a user would notice
 
+- A normal range is widened to hold every earlier value, and reaches at least 1% in frequency, 5
+  points in shape and 5% in flexibility.
 - A window is left out, and counted, if a channel is stuck in it or has over four times its median
   level. A recording that's loud most of the time isn't noticed.
 - A recording is refused if a line is malformed, its times don't rise, its rate varies by over 0.2%
@@ -36,7 +35,12 @@
 - A pattern that's not found is flagged only if every earlier recording had it, and it can't have
   merged with one within 3% of its frequency.
 - Mixing between patterns within 10% of each other's frequency doesn't count as a new shape.
-- A span of floors is judged against the median span of its line, so a line needs two spans, and
-  even softening singles out no floor.
+- A span of floors is judged against the rest of the tower, in each line by itself. So a line needs
+  two spans, and even softening singles out no floor.
+- A change is placed in a span if the best account of the patterns that spares the span is 400 times
+  less likely. A span isn't placed while a worse one in its line is in doubt.
+- A span is flagged only if it's placed and beyond its normal range. The table lists the placed
+  spans first, and otherwise the most softened.
 - A line with no sensor at or below floor 0 starts at the ground, which is taken to be still.
-- If patterns changed but no span is flagged, the most softened one is named as a weak lead.
+- If patterns changed but no span is flagged, the most softened of the placed spans is named as a
+  weak lead.

@@ -56,9 +56,16 @@ pub table Flag | words: Str {
 
 // The spans to inspect, in order.
 pub fn Comparison.flagged_spans(self) -> List<Span> {
-  claim every span in result { span.softening.is_above_all() }
+  claim every span in result { span.is_placed and span.softening.is_above_all() }
 
-  @spans.filter(span => span.softening.has_risen())
+  @spans.filter(span => span.is_flagged())
+}
+
+// The span to suggest when none is flagged.
+pub fn Comparison.weak_lead(self) -> Span? {
+  claim if result is some(span) { span.is_placed }
+
+  copy @spans.first_where(span => span.is_placed)
 }
 
 pub fn Change.flags(self) -> List<Flag> {

@@ -109,8 +109,13 @@ fn Case.fit(self, start: [Change], shift: F64) -> Account {
   })
 
   changes = resized(start, fit.values)
-  costs = math.sum_of(changes, it => place_cost + if it.size < 0.0 { stiffening_cost } else { 0.0 })
-  Account { changes, shift: fit.values[start.size], cost: fit.misfit + costs }
+  cost = fit.misfit + math.sum_of(changes, it => it.cost())
+  Account { changes, shift: fit.values[start.size], cost }
+}
+
+// Of two changes that fit alike, the smaller is the likelier.
+fn Change.cost(self) -> F64 {
+  place_cost + @size.abs() + if @size < 0.0 { stiffening_cost } else { 0.0 }
 }
 
 fn resized(changes: [Change], sizes: [F64]) -> List<Change> {

@@ -1,3 +1,5 @@
+import ./tower { Tower }
+
 // The exact lowest pattern of equal floors on stories of these stiffnesses, by Stodola's iteration:
 // load each floor by its own movement, and see how the tower bends.
 fn lowest_pattern(stories: [F64]) -> Pattern {
@@ -31,10 +33,11 @@ test "a story that loses a fifth of its stiffness is a quarter more flexible, an
   expect spans[0].lower == weak and spans[0].upper == weak + 1
   expect (spans[0].softening.later.exp() - 1.25).abs() < 1e-6
   expect spans.map(span => span.softening.has_risen()) == [true, false, false, false, false]
+  expect spans[0].is_flagged()
 }
 
 test "the worse of two damaged stories comes first" {
-  spans = spans_after([1.0, 0.8, 1.0, 0.5, 1.0]).filter(span => span.softening.has_risen())
+  spans = spans_after([1.0, 0.8, 1.0, 0.5, 1.0]).filter(span => span.is_flagged())
   expect spans.map(span => Int(span.upper)) == [4, 2]
 }
 
@@ -48,6 +51,34 @@ test "one sensor, or a pattern that's gone, says nothing about floors" {
   channels = [Channel { floor: 1, line: "x" }, Channel { floor: 2, line: "x" }]
   track = Track { sightings: List.filled(3, some(lowest_pattern([1.0, 1.0]))) }
   expect spans_of(channels, [track], [none]).is_empty()
+}
+
+// A line whose sensors are on these floors, and stand on every second story of a tower of eight.
+fn spans_on(floors: [i16], damage: [(Size, F64)]) -> List<Span> {
+  tower = Tower { floors: 8, sensors: [2, 4, 6, 8] }
+  tracks = tower.exact_patterns(3).map(it => Track { sightings: List.filled(3, some(copy it)) })
+  later = Tower { ..tower, damage: copy damage }.exact_patterns(3).map(it => some(copy it))
+  spans_of(floors.map(floor => Channel { floor, line: "x" }), tracks, later)
+}
+
+test "with a sensor in the basement, the spans start there, and softer soil isn't blamed on them" {
+  spans = spans_on([-2, 0, 2, 4], [(5, 0.5)])
+  expect spans.size == 3 and spans[0].lower == 0 and spans[0].upper == 2 and spans[0].is_flagged()
+  expect not spans_on([-2, 0, 2, 4], [(1, 0.5)]).any(span => span.is_placed)
+}
+
+test "any shapes on any floors give numbers, or no spans" (floors: [i16; 3], noise: [[i8; 4]; 8]) {
+  set_time_limit(120s)
+  channels = Set.of(floors).keys().sorted().map(floor => Channel { floor, line: "x" })
+  patterns: List<Pattern?> = List.filled_by(8, i => {
+    hz = F64(1 + 2 * (i / 4)) * (1.0 + F64(noise[i][3]) / 300.0)
+    shape = pattern.unit_shape(List.filled_by(channels.size, k => F64(noise[i][k]) + F64(k) + 0.5))
+    some(Pattern { hz, damping: 0.02, shape })
+  })
+
+  tracks = [Track { sightings: patterns[..3] }, Track { sightings: patterns[4..7] }]
+  spans = spans_of(channels, tracks, [patterns[3], patterns[7]])
+  expect spans.all(span => span.softening.later.is_finite() and span.softening.high.is_finite())
 }
 
 test "a line starts at the ground, or at its sensor there or below" {

@@ -17,7 +17,7 @@ const pooled_hz_weight = 4.0
 const pooled_shape_weight = 1.0
 
 // The frame may be wrong about a change of shape by this share of it.
-const model_error = 0.1
+const model_error = 0.05
 
 // The degrees of freedom of each pattern's errors, as Student's t. With so few, one pattern that's
 // badly measured or wrongly paired can't outweigh the rest.

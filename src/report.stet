@@ -74,7 +74,7 @@ fn findings(compared: Comparison) -> Text {
     text.add("Look first at floors {places.join(", then ")}.\n")
   } else if changed > 0 {
     text.add("No floors stand out beyond normal variation, so the change may be anywhere.\n")
-    if compared.spans.first() is some(lead) {
+    if compared.weak_lead() is some(lead) {
       text.add("As a weak lead, floors {floors_of(lead)} softened most.\n")
     }
   }
@@ -132,7 +132,7 @@ fn span_table(spans: [Span]) -> Text {
       "{floors_of(span)} ({span.line})",
       signed_percent(span.softening.later.expm1()),
       signed_percent(span.softening.high.expm1()),
-      if span.softening.has_risen() { "SOFTER" } else { "" },
+      if span.is_flagged() { "SOFTER" } else { "" },
     ])
   }
 

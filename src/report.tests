@@ -1,4 +1,5 @@
 import ./correlation { Coverage }
+import ./measure { Measure }
 
 type Outcome = usual | slower | reshaped | missing | extra | short
 
@@ -41,7 +42,7 @@ const damage_report = """
   1 (x)       1.000  0.990 to 1.010  0.900  -10.0%         35.2%       5.0%  SLOWER, NEW SHAPE
 
   Floors       Flexibility against other floors  Normal to
-  5 to 10 (x)                           +381.2%      +5.1%  SOFTER
+  5 to 10 (x)                           +464.2%      +5.1%  SOFTER
   0 to 5 (x)                              +0.0%      +5.1%
 
   Recording    Minutes used  Gaps  Loud or stuck windows
@@ -68,4 +69,25 @@ test "no outcome is worded as an all-clear" {
   for word in ["safe", "undamaged", "no damage", "sound", "intact", "clear", "okay", "occupy"] {
     expect not body.lower_ascii().contains(word)
   }
+}
+
+// The findings and the table of floors, if a pattern has slowed and one span softened this much.
+fn words_for(softening: F64, is_placed: Bool) -> Text {
+  usual = Pattern { hz: 1.0, damping: 0.02, shape: [0.6, 0.8] }
+  earlier = List.filled_by(3, day => {
+    survey_of("day{day}", [Pattern { ..usual, hz: 1.0 + 0.0005 * F64(day) }])
+  })
+
+  slowed = comparison.compare(earlier, survey_of("now", [Pattern { ..usual, hz: 0.9 }]))
+  measured = Measure.of([0.0, 0.0, 0.0], softening, 0.05)
+  span = Span { line: "x", lower: 5, upper: 10, softening: measured, is_placed }
+  findings(Comparison { ..slowed, spans: [span] }) + span_table([span])
+}
+
+test "a span is named only if it's placed, and flagged only if it's also beyond normal" {
+  (is_beyond, is_placed) = (each(false, true), each(false, true))
+  text = words_for(if is_beyond { 0.2 } else { 0.04 }, is_placed)
+  expect text.contains("Look first at floors 5 to 10.\n") == (is_placed and is_beyond)
+  expect text.contains("SOFTER") == (is_placed and is_beyond)
+  expect text.contains("As a weak lead, floors 5 to 10") == (is_placed and not is_beyond)
 }

@@ -44,9 +44,15 @@ written, **whatever it says**, 2 if the input was refused, and 3 if the report c
 Each window is filtered and downsampled. One SIMD matrix product then correlates every channel with
 every other at 128 delays. Stochastic subspace identification (SSI-COV) turns the correlations into
 frequencies and shapes. A normal range is the 99% prediction interval of the earlier recordings.
-Floors are ranked by how much more they bend under the load above them than they used to.
 
-On four cores, six hours of 40 channels at 100 Hz (670 MB) take 1.3 s and 0.8 GB of memory.
+To place a change, a model of floors and springs is fitted to each line's usual patterns. Each story
+of it is weakened in turn, alone and along with others, to see which best accounts for the later
+frequencies and shapes. A span of floors is *placed* if no account that spares it comes close, and
+only placed spans are named. So a span can be above its normal range in the table, and not be marked
+SOFTER.
+
+On four cores, six hours of 40 channels at 100 Hz (670 MB) take 1.3 s and 0.8 GB of memory. Placing
+damage adds little, unless dozens of stories have changed, when it takes a few seconds.
 
 ## How far to trust it
 
@@ -59,6 +65,8 @@ On four cores, six hours of 40 channels at 100 Hz (670 MB) take 1.3 s and 0.8 GB
 - A pattern or a span of floors is flagged only if its later value is beyond every one of its three
   or more earlier values. Working out those values, that real changes do get flagged, and putting
   the flags into words are only tested.
+- A span is flagged, or chosen as the weak lead, only if it's marked as placed. That the mark goes
+  to the floors that are really damaged is only tested.
 - Every report's text ends with the warning that it can't tell whether the building is safe. That
   no other line reads as an all-clear is only tested.
 
@@ -66,19 +74,33 @@ On four cores, six hours of 40 channels at 100 Hz (670 MB) take 1.3 s and 0.8 GB
 
 - The correlations match a plain version to 1e-5 of the channels' levels. The filter is tested
   separately.
-- The frequencies and shapes of simulated towers match the textbook's, noise has no patterns, and a
-  weakened story is found.
+- The frequencies and shapes of simulated towers match the textbook's, and noise has no patterns.
+- On towers of drawn heights, sensor spacings and tapers, the first floors named hold the weakened
+  story. Poor recordings name that story or no floors, and even softening names none. On a few fixed
+  towers, two damaged spans are both named.
 
-**Not tried on a real building.** Ranking floors assumes that they weigh the same and that the tower
-bends story by story, as a frame does. A stiff core makes the ranking less reliable, and nothing
-above the top sensor is ranked. A sensor that was moved or recalibrated looks like a new shape.
+**Where recordings can't place a change, the report names no floors.** It then says that the change
+may be anywhere, or that none was measured. That's likely when one story is a small part of a tall
+tower, when only one or two patterns a direction are found, or when the damage is above the top
+sensor. It never means that the floors are sound.
 
-In a one-off trial, one story of a simulated tower lost 30% of its stiffness, and there were six
-earlier recordings. These are shares of 96 runs:
+In this trial, each story of a simulated tower was weakened in turn, and there were six earlier
+recordings of 20 minutes. The last two columns say how often the first floors named, to look at or
+as a weak lead, were **right / none / wrong**. Each tower had 30 ordinary days, and one run for each
+story and loss, or four for the example. `slow/rates.py tmp/sway` repeats it.
 
-| Tower | Ordinary day flagged | Damage flagged | Right floors flagged first | Wrong ones |
+| Tower | Ordinary day flagged | With floors flagged | Story lost 40% | Story lost 60% |
 |-|-:|-:|-:|-:|
-| 12 floors, sensors on all | 5% | 100% | 100% | 0% |
-| 12 floors, sensors on 4 | 9% | 100% | 81% | 1% |
-| The same, with x and y at exactly one frequency | 43% | 100% | 54% | 18% |
-| 40 floors, sensors on 6 | 18% | 43% | 29% | 4% |
+| 20 floors, sensors on 5 (the example) | 3% | 0% | 100% / 0% / 0% | 100% / 0% / 0% |
+| 20 floors, sensors on 2 | 0% | 0% | 100% / 0% / 0% | 100% / 0% / 0% |
+| 12 floors, sensors on all | 0% | 0% | 100% / 0% / 0% | 100% / 0% / 0% |
+| 12 floors, sensors on 4 | 0% | 0% | 100% / 0% / 0% | 100% / 0% / 0% |
+| The same, with x and y at one frequency | 0% | 0% | 100% / 0% / 0% | 100% / 0% / 0% |
+| 24 floors, sensors on 5, base 3 times as stiff | 3% | 0% | 100% / 0% / 0% | 100% / 0% / 0% |
+| 40 floors, sensors on 6 | 7% | 0% | 98% / 2% / 0% | 100% / 0% / 0% |
+| 60 floors, sensors on 6, base twice as stiff | 10% | 0% | 25% / 75% / 0% | 93% / 7% / 0% |
+
+**Not tried on a real building.** The model assumes that floors weigh the same and that the tower
+bends story by story, as a frame does. With a stiff core, it mostly names no floors, and now and
+then wrong ones. A sensor that was moved or recalibrated looks like a new shape, and can get sound
+floors flagged.

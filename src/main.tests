@@ -56,6 +56,31 @@ test "a recording that can't be used gives the reason and no report" with scenar
   })
 }
 
+fn expect_refusal(command: Str, word: Str) {
+  result = run_command(command)
+  expect result.exit_code == 2 and result.stdout == "" and result.stderr.contains(word)
+}
+
+test "short, disordered, misnamed, slow and wholly ignored recordings are refused" with scenarios {
+  with_tool(() => {
+    for name in ["after", "a", "b", "c"] {
+      write_file("{name}.csv", "time,4x,8x\n0.00,0.1,0.2\n0.02,0.2,0.1\n0.04,0.1,0.3\n")
+    }
+
+    expect_refusal("compare --after after.csv a.csv b.csv c.csv", "windows")
+    expect_refusal("patterns --ignore 4x --ignore 8x a.csv", "channels")
+
+    write_file("a.csv", "time,4x,8x\n0.00,0.1,0.2\n0.02,0.2,0.1\n0.02,0.1,0.3\n")
+    expect_refusal("patterns a.csv", "later")
+
+    write_file("a.csv", "time,4x,roof\n0.00,0.1,0.2\n")
+    expect_refusal("patterns a.csv", "channel")
+
+    write_file("a.csv", "time,4x,8x\n0.0,0.1,0.2\n0.1,0.2,0.1\n0.2,0.1,0.3\n")
+    expect_refusal("patterns a.csv", "--max-hz")
+  })
+}
+
 test "a wrong command line exits with 2" with scenarios {
   with_tool(() => {
     expect run_command("patterns a.csv --max-hz 0").stderr.contains("must be from 0.01 to 1000")

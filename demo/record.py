@@ -3,8 +3,7 @@ import argparse
 import math
 import random
 
-LOWEST_HZ = {"x": 0.42, "y": 0.51}  # with 20 equal stories
-RATE = 50
+LOWEST_HZ = {"x": 0.42, "y": 0.51, "z": 0.68}  # with 20 equal stories
 
 
 def shake(lowest_hz, rows, weather, tower):
@@ -25,14 +24,16 @@ def shake(lowest_hz, rows, weather, tower):
             pulls[floor] = above - below - drag * speeds[floor]
             above = below
         for floor in range(1, floors + 1):
-            speeds[floor] += (pulls[floor] + gust / 3 + random.random() - 0.5) / RATE
-            places[floor] += speeds[floor] / RATE
+            speeds[floor] += (pulls[floor] + gust / 3 + random.random() - 0.5) / tower.rate
+            places[floor] += speeds[floor] / tower.rate
         yield [pulls[floor] + random.gauss(0, 0.05) for floor in tower.sensors]
 
 
 parser = argparse.ArgumentParser(description=__doc__)
 parser.add_argument("day", type=int, help="chooses the wind and the weather")
 parser.add_argument("--minutes", type=int, default=20)
+parser.add_argument("--rate", type=int, choices=[50, 100], default=50, help="rows a second")
+parser.add_argument("--lines", nargs="+", choices=LOWEST_HZ, default=["x", "y"])
 parser.add_argument("--floors", type=int, default=20)
 parser.add_argument("--sensors", type=int, nargs="+", default=[4, 8, 12, 16, 20], metavar="FLOOR")
 parser.add_argument("--taper", type=float, default=1, help="how many times stiffer the base is")
@@ -44,8 +45,9 @@ options = parser.parse_args()
 
 random.seed(options.day)
 weather = random.gauss(1, 0.01)
-lowest = [LOWEST_HZ["x" if options.square else line] * (20 / options.floors) for line in LOWEST_HZ]
-lines = [shake(hz, options.minutes * 60 * RATE, weather, options) for hz in lowest]
-print("time", *(f"{floor}{line}" for line in LOWEST_HZ for floor in options.sensors), sep=",")
-for row, (x, y) in enumerate(zip(*lines)):
-    print(f"{row / RATE:.2f}", *(f"{reading:.4f}" for reading in x + y), sep=",")
+names = options.lines
+lowest = [LOWEST_HZ["x" if options.square else name] * (20 / options.floors) for name in names]
+lines = [shake(hz, options.minutes * 60 * options.rate, weather, options) for hz in lowest]
+print("time", *(f"{floor}{name}" for name in names for floor in options.sensors), sep=",")
+for row, parts in enumerate(zip(*lines)):
+    print(f"{row / options.rate:.2f}", *(f"{it:.4f}" for part in parts for it in part), sep=",")

@@ -1,8 +1,9 @@
 // Correlates every channel with delayed copies of every other, averaged over the quiet windows.
 import parallel
 import ./channel { Channel }
-import ./matrix { Matrix, View }
+import ./fourier { Wave, lanes }
 import ./recording { Recording, Row }
+import ./spectrum { Spectrum }
 import ./statistics
 import ./timeline { Timing }
 import ./window { Window, window_samples }
@@ -16,15 +17,18 @@ const max_loudness = 4.0
 // The share by which a window's rate may differ from the recording's.
 const rate_tolerance = 0.002
 
-// The sum is split into a fixed number of parts, so that it's the same on any number of cores.
-const sum_parts = 8
+const window_blocks = window_samples / lags
+
+// This many windows go into one matrix product, and at most `max_summed` into one running sum.
+const batch_windows = 4
+const max_summed = 256
 
 // How much of a recording was used.
 pub data Coverage { seconds: F64, gaps: Int, windows: Size, skipped_windows: Size }
 
 // Each channel is divided by its scale, so that a floor that moves little counts like any other.
 // `rate` is in samples a second, and a lag is one sample.
-pub data Correlations { values: List<F64>, scales: List<F64>, rate: F64, coverage: Coverage }
+pub data Correlations { values: List<F32>, scales: List<F64>, rate: F64, coverage: Coverage }
 
 pub type Unusable =
   | no_rows
@@ -57,7 +61,7 @@ pub Unusable is Shown {
 
 // The mean of channel `early` times channel `late`, where `late` is read `lag` samples later.
 pub fn Correlations.at(self, early: Size, late: Size, lag: Size) -> F64 {
-  @values[(early * lags + lag) * @scales.size + late]
+  F64(@values[(early * lags + lag) * @scales.size + late])
 }
 
 pub fn correlate(recording: Recording, max_hz: F64) -> Correlations {
@@ -129,42 +133,92 @@ fn is_quiet(candidate: Window, scales: [F64]) -> Bool {
   true
 }
 
-// Each window is summed in F32, and the windows are added together in F64.
-fn average(windows: [Window], scales: [F64]) -> List<F64> {
-  channels = scales.size
-  var sums = parallel.fold(
-    windows.size,
-    sum_parts,
-    List.filled(channels * lags * channels, 0.0),
-    (edit total, i) => {
-      for k, sum in lagged_products(windows[i], scales).items { total[k] += F64(sum) }
-    },
-    (edit total, take part) => {
-      for k, sum in part { total[k] += sum }
-    },
-  )
-
-  for k, edit sum in sums {
-    lag = k / channels % lags
-    sum /= F64(windows.size * (window_samples - lag))
+fn average(take windows: List<Window>, scales: [F64]) -> List<F32> {
+  count = windows.size
+  var values = lagged_sums(windows, scales)
+  for row in 0..scales.size * lags {
+    share = F32(1.0 / F64(count * (window_samples - row % lags) * lags))
+    for edit value in values.chunk(row, scales.size) { value *= share }
   }
+
+  values
+}
+
+// The sums of products, times `lags`. Adding them up by halves keeps F32's errors from piling up.
+fn lagged_sums(take windows: List<Window>, scales: [F64]) -> List<F32> {
+  if windows.size > max_summed {
+    later = windows.split_off(windows.size / 2)
+    var sums = lagged_sums(windows, scales)
+    for k, sum in lagged_sums(later, scales) { sums[k] += sum }
+    return sums
+  }
+
+  channels = scales.size
+  products = cross_spectrum(windows, scales)
+  var sums = List.filled(channels * lags * channels, F32(0))
+  spectrum.each_signal(products, (early, first, waves) => {
+    for lag, wave in waves {
+      edit row = sums.chunk(early * lags + lag, channels)[first..]
+      if row.size >= lanes {
+        row[..lanes].copy_from(wave.re)
+      } else {
+        row.copy_from(wave.re[..row.size])
+      }
+    }
+  })
 
   sums
 }
 
-// In the window's samples, the numbers that follow sample t are its copies at every delay. So
-// overlapping rows make one product of all the pairs of channels at all the lags. The zeros at the
-// end keep a delayed copy from reaching past the window.
-fn lagged_products(source: Window, scales: [F64]) -> Matrix {
+// A window is cut into blocks of `lags` samples. A block's delayed copies lie within it and the
+// next block, so the product of the blocks with those pairs has all the pairs of channels at all
+// the lags.
+fn cross_spectrum(take windows: List<Window>, scales: [F64]) -> Spectrum {
   channels = scales.size
-  var items = List.filled((window_samples + lags) * channels, F32(0))
-  for t in 0..window_samples {
-    for c, scale in scales {
-      items[t * channels + c] = F32(source.samples[t * channels + c] / scale)
+  var products = spectrum.zeros(lags, channels, channels)
+  var blocks = spectrum.zeros(lags, batch_windows * window_blocks, channels)
+  while not windows.is_empty() {
+    batch = windows.split_off(max(windows.size - batch_windows, 0))
+    spectrum.set_signals(edit blocks, batch.size * window_blocks, (row, first, edit waves) => {
+      fill_block(batch[row / window_blocks], scales, row % window_blocks, first, edit waves)
+    })
+
+    groups = channels.ceil_div(lanes)
+    products.parallel_each((k, edit product) => {
+      now = blocks[k].waves[..batch.size * window_blocks * groups]
+      product.add_product(now, with_next_blocks(now, groups))
+    })
+  }
+
+  products
+}
+
+// Writes one block of 16 channels, each divided by its scale, as the first half of a signal.
+simd fn fill_block(source: Window, scales: [F64], block: Size, first: Size, edit waves: [Wave]) {
+  var gains = [F32(0); lanes]
+  for k in 0..min(lanes, scales.size - first) {
+    gains[k] = F32(source.levels[first + k] / scales[first + k])
+  }
+
+  for t, edit wave in waves {
+    samples = source.samples[(block * lags + t) * scales.size + first..][..lanes]
+    for k in 0..lanes { (wave.re[k], wave.im[k]) = (gains[k] * samples[k], 0.0) }
+  }
+}
+
+// Makes the next block the second half of each block's signal, which multiplies it by i. The last
+// block of a window gets none, so that no delayed copy reaches past the window.
+simd fn with_next_blocks(blocks: [Wave], groups: Size) -> List<Wave> {
+  var pairs = copy blocks
+  for start in 0..blocks.size by window_blocks * groups {
+    for at in start..start + (window_blocks - 1) * groups {
+      edit pair = pairs[at]
+      next = blocks[at + groups]
+      for k in 0..lanes {
+        (pair.re[k], pair.im[k]) = (pair.re[k] - next.im[k], pair.im[k] + next.re[k])
+      }
     }
   }
 
-  now = View { items, rows: window_samples, columns: channels, row_step: channels }
-  delayed = View { items, rows: window_samples, columns: lags * channels, row_step: channels }
-  matrix.product(now.transposed(), delayed)
+  pairs
 }

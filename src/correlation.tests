@@ -16,7 +16,7 @@ fn noise(channels: Size, rows: Size, seed: Int) -> Recording {
   Recording {
     channels: List.filled_by(channels, i => Channel { floor: i16(i + 1), line: "x" }),
     rows: List.filled_by(rows, i => Row { time: i * step, is_complete: true }),
-    readings: List.filled_by(plain.size, i => 9.81 + plain[i] * 0.1.powi(i % channels)),
+    readings: List.filled_by(plain.size, i => 9.81 + plain[i] * 0.1.powi(i % channels % 7)),
   }
 }
 
@@ -65,6 +65,14 @@ fn worst_error(result: Correlations, recording: Recording, starts: [Size]) -> F6
 test "the correlations match a plain version" {
   recording = noise(each(1, 2, 3, 7), 4 * length + 100, 1)
   starts = List.filled_by(4, i => Size(i * length))
+  expect worst_error(correlate(recording, 5.0), recording, starts) <= 1e-5
+}
+
+test "so do those of several vectors of channels, and of more windows than one sum takes" {
+  set_time_limit(120s)
+  (channels, windows) = each((17, 5), (1, max_summed + 3))
+  recording = noise(channels, windows * length, 1)
+  starts = List.filled_by(windows, i => Size(i * length))
   expect worst_error(correlate(recording, 5.0), recording, starts) <= 1e-5
 }
 

@@ -13,7 +13,7 @@ fn ringing(patterns: [Pattern]) -> Correlations {
   })
 
   coverage = Coverage { seconds: 600.0, gaps: 0, windows: 7, skipped_windows: 0 }
-  Correlations { values, scales, rate: 12.5, coverage }
+  Correlations { values: values.map(it => F32(it)), scales, rate: 12.5, coverage }
 }
 
 test "the model of the right order has the exact patterns" {

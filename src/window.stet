@@ -1,5 +1,6 @@
 // Turns a stretch of raw rows into a window: a fixed number of samples, at a rate that suits sway.
 import math { pi }
+import ./fourier
 import ./recording { Recording }
 import ./timeline
 
@@ -9,8 +10,9 @@ pub const window_samples = 1024
 pub const samples_per_cycle = 2.5
 const filter_samples = 28
 
-// `samples` has a number for each channel, sample by sample. `levels` has each channel's RMS.
-pub data Window { samples: List<F64>, levels: List<F64> }
+// `levels` has each channel's RMS. `samples` has a number for each channel, sample by sample, as a
+// share of its level. Some zeros follow, so that a vector can be loaded from anywhere in a sample.
+pub data Window { samples: List<F32>, levels: List<F64> }
 
 // How many rows make one sample, or none if the rate is too low to show `max_hz`.
 pub fn rows_per_sample(rate: F64, max_hz: F64) -> Size? {
@@ -51,7 +53,7 @@ pub fn Window.cut(recording: Recording, start: Size, stride: Size, usual_step: I
 
 fn Window.of(readings: [F64], channels: Size, stride: Size) -> Window {
   taps = low_pass(stride)
-  var samples = List.filled(window_samples * channels, 0.0), levels = List<F64>()
+  var samples = List.filled(window_samples * channels + fourier.lanes, F32(0)), levels = List<F64>()
   for channel in 0..channels {
     // Counting from the first reading makes a stuck sensor's level exactly zero.
     raw = List.filled_by(rows_per_window(stride), row => {
@@ -60,8 +62,10 @@ fn Window.of(readings: [F64], channels: Size, stride: Size) -> Window {
 
     var series = List.filled_by(window_samples, i => math.dot(taps, raw[i * stride..][..taps.size]))
     remove_trend(edit series)
-    levels.push((math.dot(series, series) / window_samples).sqrt())
-    for i, sample in series { samples[i * channels + channel] = sample }
+    level = (math.dot(series, series) / window_samples).sqrt()
+    levels.push(level)
+    if level == 0.0 { continue }
+    for i, sample in series { samples[i * channels + channel] = F32(sample / level) }
   }
 
   Window { samples, levels }

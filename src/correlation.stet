@@ -61,7 +61,12 @@ pub Unusable is Shown {
 
 // The mean of channel `early` times channel `late`, where `late` is read `lag` samples later.
 pub fn Correlations.at(self, early: Size, late: Size, lag: Size) -> F64 {
-  F64(@values[(early * lags + lag) * @scales.size + late])
+  F64(@row(early, lag)[late])
+}
+
+// The same, for each late channel.
+pub inline fn Correlations.row(self, early: Size, lag: Size) -> [F32] {
+  @values.chunk(early * lags + lag, @scales.size)
 }
 
 pub fn correlate(recording: Recording, max_hz: F64) -> Correlations {

@@ -26,6 +26,17 @@ fn angle_of(part: Size) -> F64 {
   if part <= 1 { pi / 4.0 } else { (angle_of(part / 2) + pi * F64(part % 2)) / 2.0 }
 }
 
+// Fills the lanes with the first items, and with zeros if there are too few.
+pub inline fn load(edit target: Lanes, items: [F32]) {
+  if items.size >= lanes {
+    for k in 0..lanes { target[k] = items[k] }
+  } else {
+    for k in 0..lanes {
+      target[k] = if k < items.size { items[k] } else { 0.0 }
+    }
+  }
+}
+
 // The frequencies come out in a scrambled order, which is the same for all signals of one size.
 pub simd fn forward(edit waves: [Wave]) {
   require waves.size.is_power_of_two(), waves.size <= max_size

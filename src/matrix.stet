@@ -1,92 +1,110 @@
-// Matrices of F32, and the SIMD product that does nearly all of the program's arithmetic.
+// Tall matrices of 48 columns, and their SIMD products. The items are kept in F32, but the products
+// are worked out in F64, so that a column with little in it isn't lost beside a large one.
 
-// A tile of the product takes 12 of AVX2's 16 registers, which leaves room for its operands.
-const tile_rows = 6
-pub const tile_columns = 16
+pub const width = 48
 
-// The items are stored row by row.
-pub data Matrix { rows: Size, columns: Size, items: List<F32> }
+const tile_rows = 8
+const tile_columns = 16
 
-// A matrix whose item (row, column) is items[row * row_step + column * column_step]. Its rows may
-// overlap, so a recording can stand for all of its delayed copies without being copied.
-pub data View { items: [F32], rows: Size, columns: Size, row_step: Size, column_step: Size = 1 }
+// This many rows are widened to F64 at a time, which keeps them in the nearest cache.
+const band_rows = 4 * tile_rows
 
-pub fn Matrix.filled_by(rows: Size, columns: Size, item: fn(Size, Size) -> F32) -> Matrix {
-  var items = List<F32>()
-  items.reserve(rows * columns)
-  for row in 0..rows {
-    for column in 0..columns { items.push(item(row, column)) }
+pub type Row = [F32; width]
+pub type Square = [[F64; width]; width]
+
+pub const zeros: Square = [[0.0; width]; width]
+
+type Band = [[F64; width]; band_rows]
+type Tile = [[F64; tile_columns]; tile_rows]
+
+// Item (i, j) is the dot product of column i of `left` and column j of `right`.
+pub simd fn column_products(left: [Row], right: [Row]) -> Square {
+  require left.size == right.size
+
+  var sums = zeros, first: Band = [[0.0; width]; band_rows], second = copy first
+  for start in 0..left.size by band_rows {
+    widen(left[start..], edit first)
+    widen(right[start..], edit second)
+    for top in 0..width by tile_rows {
+      for side in 0..width by tile_columns { add_tile(edit sums, top, side, first, second) }
+    }
   }
 
-  Matrix { rows, columns, items }
+  sums
 }
 
-pub fn Matrix.at(self, row: Size, column: Size) -> F32 { @items[row * @columns + column] }
-
-pub fn Matrix.view(self) -> View {
-  View { items: @items, rows: @rows, columns: @columns, row_step: @columns }
-}
-
-pub fn View.transposed(self) -> View {
-  View {
-    items: @items,
-    rows: @columns,
-    columns: @rows,
-    row_step: @column_step,
-    column_step: @row_step,
+// The same as `column_products(rows, rows)`, which is symmetric.
+pub simd fn gram(rows: [Row]) -> Square {
+  var sums = zeros, band: Band = [[0.0; width]; band_rows]
+  for start in 0..rows.size by band_rows {
+    widen(rows[start..], edit band)
+    for side in 0..width by tile_columns {
+      for top in 0..side + tile_columns by tile_rows { add_tile(edit sums, top, side, band, band) }
+    }
   }
+
+  for i in 1..width {
+    for j in 0..i { sums[i][j] = sums[j][i] }
+  }
+
+  sums
 }
 
-// The rows of `right` are loaded as vectors, so each has to be contiguous and fill whole tiles.
-pub simd fn product(left: View, right: View) -> Matrix {
-  require left.columns == right.rows
-  require right.column_step == 1, right.columns % tile_columns == 0
+// Replaces the matrix with its product with `mix`.
+pub simd fn multiply(edit rows: [Row], mix: Square) {
+  // A triangular matrix's zeros are skipped.
+  var depths = [0; width / tile_columns], band: Band = [[0.0; width]; band_rows]
+  for i, edit depth in depths {
+    depth = 1 + (mix.find_last_where(row => row.chunk(i, tile_columns).any(it => it != 0.0)) else 0)
+  }
 
-  var items = List.filled(left.rows * right.columns, F32(0))
-  for top in 0..left.rows by tile_rows {
-    band = pack_band(left, top)
-    for first in 0..right.columns by tile_columns {
-      tile = product_tile(band, right, first)
-      for row in 0..tile_rows {
-        if top + row < left.rows {
-          start = (top + row) * right.columns + first
-          edit lanes = items[start..start + tile_columns]
-          for k in 0..tile_columns { lanes[k] = tile[row][k] }
+  for start in 0..rows.size by band_rows {
+    widen(rows[start..], edit band)
+    for top in 0..band_rows by tile_rows {
+      for side in 0..width by tile_columns {
+        var tile: Tile = [[0.0; tile_columns]; tile_rows]
+        for depth in 0..depths[side / tile_columns] {
+          add_outer(edit tile, row => band[top + row][depth], mix[depth], side)
+        }
+
+        for row in 0..tile_rows {
+          if start + top + row < rows.size {
+            edit items = rows[start + top + row]
+            for k in 0..tile_columns { items[side + k] = F32(tile[row][k]) }
+          }
         }
       }
     }
   }
-
-  Matrix { rows: left.rows, columns: right.columns, items }
 }
 
-// Copies one tile's worth of rows, column by column, which is the order that the product reads them
-// in. Rows below the bottom of the matrix are zeros.
-fn pack_band(left: View, top: Size) -> List<[F32; tile_rows]> {
-  var band = List.filled(left.columns, [F32(0); tile_rows])
-  for column, edit factors in band {
-    for row in 0..min(tile_rows, left.rows - top) {
-      factors[row] = left.items[(top + row) * left.row_step + column * left.column_step]
-    }
+// Copies the first rows, and pads them with zeros if there are too few.
+inline fn widen(rows: [Row], edit band: Band) {
+  for i, row in rows.first_items(band_rows) {
+    for k in 0..width { band[i][k] = F64(row[k]) }
   }
 
-  band
+  for i in min(rows.size, band_rows)..band_rows { band[i] = [0.0; width] }
 }
 
-inline fn product_tile(
-  band: [[F32; tile_rows]],
-  right: View,
-  first: Size,
-) -> [[F32; tile_columns]; tile_rows] {
-  var sums = [[F32(0); tile_columns]; tile_rows], at = first
-  for factors in band {
-    lanes = right.items[at..at + tile_columns]
-    for row in 0..tile_rows {
-      for k in 0..tile_columns { sums[row][k] = factors[row].mul_add(lanes[k], sums[row][k]) }
-    }
+inline fn add_tile(edit sums: Square, top: Size, side: Size, left: Band, right: Band) {
+  require top + tile_rows <= width, side + tile_columns <= width
 
-    at += right.row_step
+  var tile: Tile = [[0.0; tile_columns]; tile_rows]
+  for depth in 0..band_rows {
+    add_outer(edit tile, row => left[depth][top + row], right[depth], side)
   }
 
-  sums
+  for row in 0..tile_rows {
+    for k in 0..tile_columns { sums[top + row][side + k] += tile[row][k] }
+  }
+}
+
+inline fn add_outer(edit tile: Tile, factor_of: fn(Size) -> F64, items: [F64; width], side: Size) {
+  require side + tile_columns <= width
+
+  for row in 0..tile_rows {
+    factor = factor_of(row)
+    for k in 0..tile_columns { tile[row][k] = factor.mul_add(items[side + k], tile[row][k]) }
+  }
 }

@@ -1,33 +1,44 @@
+import arrays
+import math
 import random
 
-type Side = Int where 0 <= it <= 20
-type Tiles = Int where 0 <= it <= 3
+type Height = Int where 0 <= it <= 70
 
-fn random_matrix(edit rng: random.Rng, rows: Size, columns: Size) -> Matrix {
-  Matrix.filled_by(rows, columns, (_, _) => F32(rng.normal()))
+fn noise(rows: Size, edit rng: random.Rng) -> List<Row> {
+  List.filled_by(rows, _ => arrays.map([0; width], _ => F32(rng.normal())))
 }
 
-test "the product matches a plain one" (rows: Side, depth: Side, tiles: Tiles, seed: u16) {
+test "the products of columns match plain ones" (rows: Height, seed: u16) {
   var rng = random.new(seed)
-  left = random_matrix(edit rng, rows, depth)
-  right = random_matrix(edit rng, depth, tiles * tile_columns)
-  flipped = Matrix.filled_by(depth, rows, (row, column) => left.at(column, row))
-
-  result = product(left.view(), right.view())
-  expect result.rows == rows and result.columns == right.columns
-  expect product(flipped.view().transposed(), right.view()) == result
-  for row in 0..rows {
-    for column in 0..right.columns {
-      var plain = 0.0
-      for k in 0..depth { plain += F64(left.at(row, k)) * F64(right.at(k, column)) }
-      expect (F64(result.at(row, column)) - plain).abs() <= 1e-4
+  (left, right) = (noise(rows, edit rng), noise(rows, edit rng))
+  products = column_products(left, right)
+  for i in 0..width {
+    for j in 0..width {
+      plain = math.sum_of_pairs(left, right, (a, b) => F64(a[i]) * F64(b[j]))
+      expect (products[i][j] - plain).abs() <= 1e-12
     }
   }
+
+  expect gram(left) == column_products(left, left)
 }
 
-test "rows may overlap" {
-  ramp = List.filled_by(17, i => F32(i))
-  ones = Matrix.filled_by(1, 2, (_, _) => 1.0)
-  result = product(ones.view(), View { items: ramp, rows: 2, columns: 16, row_step: 1 })
-  expect result.items == List.filled_by(16, i => F32(2 * i + 1))
+test "the product with a full or a triangular square matches a plain one" (
+  rows: Height,
+  is_triangular: Bool,
+  seed: u16,
+) {
+  var rng = random.new(seed), mix = zeros
+  for i, edit row in mix {
+    for edit item in row[if is_triangular { i } else { 0 }..] { item = rng.normal() }
+  }
+
+  before = noise(rows, edit rng)
+  var after = copy before
+  multiply(edit after, mix)
+  for i, row in before {
+    for j in 0..width {
+      plain = math.sum_of_pairs(row, mix, (item, factors) => F64(item) * factors[j])
+      expect (F64(after[i][j]) - plain).abs() <= 1e-5
+    }
+  }
 }

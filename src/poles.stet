@@ -9,11 +9,10 @@ import ./complex { Complex }
 import ./correlation { Correlations }
 import ./eigen { Eigenpair }
 import ./fitting
-import ./matrix { Matrix }
+import ./hankel { Hankel }
+import ./matrix { Square }
 import ./pattern { Pattern }
-import ./svd { Singular }
-
-const block_rows = correlation.lags / 2
+import ./svd { Basis }
 
 // A model of order n has 2n states, which is room for n poles.
 const max_order = 22
@@ -22,61 +21,72 @@ const max_order = 22
 // which all floors reach their extremes together, from 0.5 to 1.
 pub data Pole { pattern: Pattern, order: Size, strength: F64, in_step: F64 }
 
-pub fn find(correlations: Correlations) -> List<Pole> {
-  basis = svd.leading(hankel(correlations))
-  orders = min(max_order, basis.count(singular => singular.value > 0.0) / 2)
-  models = parallel.filled_by(orders, i => poles_of(basis[..2 * (i + 1)], correlations))
-  models.flat_map(poles => copy poles)
-}
+// The dot products of the vectors' blocks with the same blocks and with the next ones. A smaller
+// model uses their top left corners.
+data Overlaps { same: Square, next: Square }
 
-// Block (i, j) holds the correlations at lag i + j + 1. Lag 0 has the sensors' noise in it.
-fn hankel(correlations: Correlations) -> Matrix {
+pub fn find(correlations: Correlations) -> List<Pole> {
   channels = correlations.scales.size
-  Matrix.filled_by(block_rows * channels, block_rows * channels, (row, column) => {
-    F32(correlations.at(column % channels, row % channels, row / channels + column / channels + 1))
-  })
+  var source = Hankel.of(correlations)
+  basis = svd.leading(
+    svd.random_start(hankel.block_rows * channels),
+    (edit rows, is_transposed) => { source.apply(edit rows, is_transposed) },
+  )
+
+  early = basis.vectors[..basis.vectors.size - channels]
+  overlaps = Overlaps {
+    same: matrix.gram(early),
+    next: matrix.column_products(early, basis.vectors[channels..]),
+  }
+
+  orders = min(max_order, basis.values.count(value => value > 0.0) / 2)
+  parallel.filled_by(orders, i => poles_of(i + 1, basis, overlaps, correlations)).flatten()
 }
 
 // A model that can't be solved has no poles, which counts against the patterns of the others.
-fn poles_of(states: [Singular], correlations: Correlations) -> List<Pole> {
-  step = transition(states, correlations.scales.size) else return []
+fn poles_of(
+  order: Size,
+  basis: Basis,
+  overlaps: Overlaps,
+  correlations: Correlations,
+) -> List<Pole> {
+  step = transition(overlaps, 2 * order) else return []
   pairs = eigen.eigenpairs(step) else return []
   pairs.filter_map(pair => {
     // Each oscillation is a pair of conjugates, so one half will do.
     if pair.value.im <= 0.0 { return none }
 
     (decay, turn) = (-pair.value.abs().ln(), pair.value.angle())
-    (shape, in_step) = try real_shape(pair, states, correlations.scales)
+    (shape, in_step) = try real_shape(pair, basis, correlations.scales)
     hz = decay.hypot(turn) * correlations.rate / tau
     Pole {
       pattern: Pattern { hz, damping: decay / decay.hypot(turn), shape },
-      order: states.size / 2,
-      strength: size_of(pair, states),
+      order,
+      strength: size_of(pair, basis.values[..2 * order]),
       in_step,
     }
   })
 }
 
 // The matrix that best takes each block of the vectors to the next, by least squares.
-fn transition(states: [Singular], channels: Size) -> List<List<F64>>? {
-  overlap = (block_rows - 1) * channels
+fn transition(overlaps: Overlaps, states: Size) -> List<List<F64>>? {
   fitting.solve(
-    states.map(row => states.map(it => math.dot(row.vector[..overlap], it.vector[..overlap]))),
-    states.map(row => states.map(it => math.dot(row.vector[..overlap], it.vector[channels..]))),
+    overlaps.same[..states].map(row => copy row[..states]),
+    overlaps.next[..states].map(row => copy row[..states]),
   )
 }
 
 // The singular value that the pole would have by itself.
-fn size_of(pair: Eigenpair, states: [Singular]) -> F64 {
-  slack = math.sum_of_pairs(pair.vector, states, (part, it) => part.norm() / (it.value * it.value))
+fn size_of(pair: Eigenpair, values: [F64]) -> F64 {
+  slack = math.sum_of_pairs(pair.vector, values, (part, value) => part.norm() / (value * value))
   1.0 / slack.sqrt()
 }
 
 // The shape at the moment of its largest movement, and the share of the movement that this shows.
-fn real_shape(pair: Eigenpair, states: [Singular], scales: [F64]) -> (List<F64>, F64)? {
+fn real_shape(pair: Eigenpair, basis: Basis, scales: [F64]) -> (List<F64>, F64)? {
   var movement = List.filled(scales.size, Complex { re: 0.0 }), squares = Complex { re: 0.0 }
   for channel, edit item in movement {
-    for k, state in states { item += pair.vector[k] * state.vector[channel] }
+    for k, part in pair.vector { item += part * F64(basis.vectors[channel][k]) }
     squares += item * item
   }
 

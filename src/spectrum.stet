@@ -39,6 +39,21 @@ pub inline fn each_signal(source: [Matrix], use: fn(Size, Size, [Wave])) {
   }
 }
 
+pub fn Matrix.transposed(self) -> Matrix {
+  (groups, new_groups) = (@columns.ceil_div(lanes), @rows.ceil_div(lanes))
+  var waves = List.filled(@columns * new_groups, Wave {})
+  for column in 0..@columns {
+    for group, edit wave in waves.chunk(column, new_groups) {
+      for k in 0..min(lanes, @rows - group * lanes) {
+        source = @waves[(group * lanes + k) * groups + column / lanes]
+        (wave.re[k], wave.im[k]) = (source.re[column % lanes], source.im[column % lanes])
+      }
+    }
+  }
+
+  Matrix { rows: @columns, columns: @rows, waves }
+}
+
 // Adds the product of `left`'s conjugate transpose and `right`. Those are the waves of matrices
 // that have one height, and as many columns as this has rows and columns.
 pub simd fn Matrix.add_product(edit self, left: [Wave], right: [Wave]) {

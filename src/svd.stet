@@ -1,9 +1,10 @@
 // The largest singular values of a matrix and their left vectors, by subspace iteration.
+import arrays
 import math
 import random
-import ./matrix { Matrix, View }
+import ./matrix { Row, Square }
 
-pub const count = 3 * matrix.tile_columns
+pub const count = matrix.width
 
 // Each round trip through the matrix shrinks what's left of the smaller singular vectors.
 const round_trips = 2
@@ -12,35 +13,81 @@ const round_trips = 2
 const max_cosine = 1e-7
 const max_sweeps = 100
 
-// The vector has length 1, unless the value is 0.
-pub data Singular { value: F64, vector: List<F64> }
+// `values` are the largest first, and `vectors` has a column for each. A column has length 1,
+// unless its value is 0.
+pub data Basis { values: List<F64>, vectors: List<Row> }
 
-// Returns `count` of them, largest first. The last few are rough if the values level off there.
-pub fn leading(source: Matrix) -> List<Singular> {
-  require source.rows >= count, source.columns >= count
+data Singular { value: F64, vector: List<F64> }
 
-  var rng = random.new(1)  // The seed is fixed, so the same recording gives the same report.
-  start = Matrix.filled_by(source.columns, count, (_, _) => F32(rng.normal()))
-  var left = decompose(matrix.product(source.view(), start.view()))
-  for _ in 0..round_trips {
-    right = apply(source.view().transposed(), left)
-    left = apply(source.view(), right)
-  }
+// A tall matrix times `inverse` has orthonormal columns, and those times `triangle` give it back.
+// Both have zeros for a column that has no direction of its own.
+data Factors { triangle: Square, inverse: Square }
 
-  left
+// Where the iteration starts. The seed is fixed, so the same recording gives the same report.
+pub fn random_start(size: Size) -> List<Row> {
+  var rng = random.new(1)
+  List.filled_by(size, _ => arrays.map([0; count], _ => F32(rng.normal())))
 }
 
-fn apply(source: View, basis: [Singular]) -> List<Singular> {
-  columns = Matrix.filled_by(source.columns, count, (row, column) => F32(basis[column].vector[row]))
-  decompose(matrix.product(source, columns.view()))
+// Returns `count` of them. The last few are rough if the values level off there. `apply` replaces
+// rows with their product with the matrix, or with its transpose if it's passed true.
+pub fn leading(take start: List<Row>, apply: fn(edit List<Row>, Bool)) -> Basis {
+  require start.size >= count
+
+  apply(edit start, false)
+  for step in 0..2 * round_trips {
+    matrix.multiply(edit start, factors_of(start).inverse)
+    apply(edit start, step % 2 == 0)
+  }
+
+  // The small triangle has the tall matrix's values, and its vectors say how to mix the columns.
+  Factors { triangle, inverse } = factors_of(start)
+  singulars = decompose(List.filled_by(count, column => triangle.map(row => row[column])))
+  var mix = matrix.zeros
+  for i, edit row in mix {
+    for j, singular in singulars { row[j] = math.dot(inverse[i], singular.vector) }
+  }
+
+  matrix.multiply(edit start, mix)
+  Basis { values: singulars.map(it => it.value), vectors: start }
+}
+
+// Cholesky's method, on the products of the columns.
+simd fn factors_of(tall: [Row]) -> Factors {
+  var triangle = matrix.gram(tall), inverse = matrix.zeros, total = 0.0
+  for i, row in triangle { total += row[i] }
+
+  for i in 0..count {
+    pivot = triangle[i][i]
+    scale = if pivot > total * F64.epsilon() { 1.0 / pivot.sqrt() } else { 0.0 }
+    var row = triangle[i]
+    for k in 0..count {
+      row[k] = if k < i { 0.0 } else { row[k] * scale }
+    }
+
+    triangle[i] = row
+    inverse[i][i] = scale
+    for below in i + 1..count { subtract(edit triangle[below], row[below], row) }
+  }
+
+  for i in reverse 0..count {
+    var row = inverse[i]
+    for below in i + 1..count {
+      subtract(edit row, triangle[i][below] * inverse[i][i], inverse[below])
+    }
+
+    inverse[i] = row
+  }
+
+  Factors { triangle, inverse }
+}
+
+inline fn subtract(edit row: [F64; count], factor: F64, other: [F64; count]) {
+  for k in 0..count { row[k] -= factor * other[k] }
 }
 
 // One-sided Jacobi: rotates pairs of columns until all are orthogonal.
-fn decompose(tall: Matrix) -> List<Singular> {
-  var columns = List.filled_by(tall.columns, column => {
-    List.filled_by(tall.rows, row => F64(tall.at(row, column)))
-  })
-
+fn decompose(take columns: List<List<F64>>) -> List<Singular> {
   // A column whose square is this small is only rounding, and has no direction of its own.
   negligible = math.sum_of(columns, column => math.dot(column, column)) * F64.epsilon()
   var sweeps = 0

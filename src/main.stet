@@ -4,7 +4,7 @@ import io
 import system
 import ./channel { Channel }
 import ./comparison
-import ./recording { Parser, Recording }
+import ./recording { Layout, Parser, Recording }
 import ./report
 import ./survey { Hertz, Survey }
 
@@ -35,9 +35,16 @@ Compare is cli.Cli { after as "--after FILE" }
 data Refusal { message: Text }
 
 fn read_recording(file: cli.File, ignored: [ChannelName]) -> Recording {
-  var parser = Parser.new(ignored.filter_map(name => Channel.parse(name)))
-  for chunk in io.reader(file.path()) { parser.add(chunk) }
-  parser.finish()
+  var reader = io.reader(file.path())
+  header = reader.read_until('\n') else []
+  layout = Layout.of(header, ignored.filter_map(name => Channel.parse(name)))
+  var parser = Parser.new(layout), result = Recording { channels: layout.channels }
+  for chunk in take reader {
+    parser.add(chunk, (rows, groups) => result.extend(layout, rows, groups))
+  }
+
+  parser.finish((rows, groups) => result.extend(layout, rows, groups))
+  result
 }
 
 fn survey_file(file: cli.File, options: Options) -> Survey {

@@ -1,13 +1,17 @@
 // Reads a recording from CSV. The header is `time` and then the channels' names, and each row has a
 // time and a reading for each channel.
-import parallel
+import masks
 import time
+import ./cells { Cells, Line, lanes, margin }
 import ./channel { Channel }
 
 // Sums of squares of larger readings could overflow.
 const max_reading = 1e100
 const max_seconds = 1e12
-const pieces_per_batch = 32
+
+// Lines are taken about this many bytes at a time, so that their cells stay in the nearest cache.
+const batch_bytes = 4096
+
 const byte_order_mark = "\u{feff}"
 
 // A time in microseconds. It may count from 1970 or from any other moment.
@@ -16,8 +20,14 @@ pub type Micros = Int where -1_000_000_000_000_000_000 <= it <= 1_000_000_000_00
 // A row is complete if every channel has a reading in it.
 pub data Row { time: Micros, is_complete: Bool }
 
-// `readings` has a number for each channel, row by row. One that's missing is a NaN.
-pub data Recording { channels: List<Channel>, rows: List<Row> = [], readings: List<F64> = [] }
+// The numbers in eight columns of a row.
+pub type Group = [F64; lanes]
+
+// `columns` has each channel's column, where the time is column 0. `is_used` says of each column
+// whether it has to be read.
+pub data Layout { channels: List<Channel>, columns: List<Size>, is_used: List<Bool> }
+
+pub fn Layout.groups(self) -> Size { @is_used.size.ceil_div(lanes) }
 
 pub table Mistake  | message: Str {
   no_time_column   | "the header has to begin with the column \"time\""
@@ -37,121 +47,163 @@ pub BadLine is Shown {
   fn text(self) -> Text { "line {@line_number}: {@mistake.message}" }
 }
 
-// For each column after the time, `places` has its position in `channels`, or none to ignore it.
-data Layout { channels: List<Channel>, places: List<Size?> }
-
-// Takes a file in chunks, and parses a batch of its lines at a time. `layout` is none until the
-// header has come.
+// Takes the lines below the header in chunks, and passes on a few rows at a time. With the rows
+// come their groups, in which a missing reading is a NaN, and a column that isn't used has any
+// number.
 pub type Parser {
-  ignored: List<Channel>,
-  batch_bytes: Size,
-  pending: List<u8> = [],
-  lines_done: Int = 0,
-  layout: Layout? = none,
-  recording: Recording = Recording { channels: [] },
+  pub readonly layout: Layout,
+  pub readonly lines_done: Int = 1,
+  pub readonly last_time: Micros? = none,
+  pending: List<u8> = List.filled(margin, 0),  // a margin, and then what's left of the last chunk
+  cells: Cells = Cells {},
+  sizes: List<[Int; lanes]>,
+  rows: List<Row> = [],
+  groups: List<Group> = [],
 }
 
-// The rows of some whole lines, and how many lines those were, counting blank ones.
-data Piece { recording: Recording, lines: Int }
-
-pub fn Parser.new(ignored: [Channel], batch_bytes: Size = 1 << 22) -> Parser {
-  Parser { ignored: copy ignored, batch_bytes }
+pub fn Parser.new(layout: Layout) -> Parser {
+  Parser { layout, sizes: List.filled(layout.groups(), [0; lanes]) }
 }
 
-pub fn Parser.add(edit self, chunk: [u8]) {
-  if @pending.size + chunk.size >= @batch_bytes and chunk.find_last('\n') is some(end) {
-    @pending.extend(chunk[..end])
-    @parse_pending()
-    @pending.extend(chunk[end + 1..])
-  } else {
-    @pending.extend(chunk)
+// Most lines are parsed where they are. Those too near the chunk's ends are copied first.
+pub fn Parser.add(edit self, chunk: [u8], use: fn([Row], [Group])) {
+  var rest = chunk
+  if chunk.size > 2 * margin and chunk[margin..chunk.size - margin].find('\n') is some(first) {
+    last = chunk[..chunk.size - margin].find_last('\n') else panic("there's one")
+    @pending.extend(chunk[..=margin + first])
+    @parse_pending(use)
+    @parse(chunk, margin + first + 1, last + 1, use)
+    rest = chunk[last + 1..]
   }
+
+  if rest.find_last('\n') is some(last) {
+    @pending.extend(rest[..=last])
+    @parse_pending(use)
+    rest = rest[last + 1..]
+  }
+
+  @pending.extend(rest)
+}
+
+// Parses a last line that has no line feed.
+pub fn Parser.finish(edit self, use: fn([Row], [Group])) {
+  if @pending.size > margin { @add("\n", use) }
+}
+
+fn Parser.parse_pending(edit self, use: fn([Row], [Group])) {
+  var text = replace(edit @pending, [])
+  text.grow_by(margin, 0)
+  @parse(text, margin, text.size - margin, use)
+  text.truncate(margin)
+  @pending = text
+}
+
+fn Parser.parse(edit self, text: [u8], from: Size, to: Size, use: fn([Row], [Group])) {
+  var start = from
+  while start < to {
+    target = min(start + batch_bytes, to - 1)
+    end = target + text[target..to].find_or_end('\n') + 1
+    @cells.split(text, start, end)
+    @read_rows(text)
+    use(@rows, @groups[..@rows.size * @sizes.size])
+    start = end
+  }
+}
+
+simd fn Parser.read_rows(edit self, text: [u8]) {
+  (columns, width) = (@layout.is_used.size, @sizes.size)
+  @rows.clear()
+  for line in @cells.lines {
+    @lines_done += 1
+    if line.cells != columns {
+      refuse_unless_blank(text[line.start..line.end], @layout, @last_time) catch mistake {
+        fail BadLine { line_number: @lines_done, mistake }
+      }
+
+      continue
+    }
+
+    if @groups.size < (@rows.size + 1) * width { @groups.grow_by(width, [0.0; lanes]) }
+    edit numbers = @groups.chunk(@rows.size, width)
+    words = @cells.words[line.first..line.first + width * lanes]
+    explained = cells.read_numbers(words, columns, edit numbers, edit @sizes) + columns - 1
+    row = {
+      if explained == line.end - line.start {
+        Row { time: next_time(micros_of(numbers[0][0]), @last_time), is_complete: true }
+      } else {
+        mend_row(text[line.start..line.end], explained, @layout, @last_time, @sizes, edit numbers)
+      }
+    } catch mistake {
+      fail BadLine { line_number: @lines_done, mistake }
+    }
+
+    @last_time = row.time
+    @rows.push(row)
+  }
+}
+
+// Reads the cells that the vectors couldn't, until all of the line's bytes are explained.
+fn mend_row(
+  line: [u8],
+  explained: Int,
+  layout: Layout,
+  last_time: Micros?,
+  sizes: [[Int; lanes]],
+  edit numbers: [Group],
+) -> Row {
+  var end: Size = line.find_or_end(',')
+  at = if end == sizes[0][0] { micros_of(numbers[0][0]) } else { parse_time(line[..end].trim()) }
+  var row = Row { time: next_time(at, last_time), is_complete: true }
+  var unexplained = line.size - explained - (end - sizes[0][0]), column: Size = 1
+  while unexplained > 0 {
+    start = end + 1
+    end = cell_end(line, start)
+    surplus = end - start - sizes[column / lanes][column % lanes]
+    if surplus > 0 and layout.is_used[column] {
+      reading = parse_reading(line[start..end].trim())
+      numbers[column / lanes][column % lanes] = reading
+      if reading.is_nan() { row.is_complete = false }
+    }
+
+    unexplained -= surplus
+    column += 1
+  }
+
+  row
+}
+
+inline fn cell_end(line: [u8], start: Size) -> Size {
+  if start + 16 <= line.size {
+    commas = masks.bitmask_x16(k => line[start + k] == ',')
+    if commas != 0 { return start + commas.trailing_zeros() }
+  }
+
+  start + line[start..].find_or_end(',')
+}
+
+// The line has the wrong number of cells, but a mistake in one of them comes first.
+fn refuse_unless_blank(line: [u8], layout: Layout, last_time: Micros?) {
+  if line.trim().is_empty() { return }
+  found = line.split(',').list()
+  _ = next_time(parse_time(found[0].trim()), last_time)
+  for column in 1..min(found.size, layout.is_used.size) {
+    if layout.is_used[column] { _ = parse_reading(found[column].trim()) }
+  }
+
+  fail if found.size < layout.is_used.size { Mistake.too_few_cells } else { Mistake.too_many_cells }
+}
+
+inline fn next_time(parsed: Micros?, last_time: Micros?) -> Micros {
+  at = parsed else fail Mistake.bad_time
+  if last_time is some(before) and at <= before { fail Mistake.time_not_later }
+  at
+}
+
+pub fn Layout.of(header: [u8], ignored: [Channel]) -> Layout {
+  parse_header(header, ignored) catch mistake { fail BadLine { line_number: 1, mistake } }
 }
 
 // The channels are sorted by line and floor, so the order of a file's columns doesn't matter.
-pub fn Parser.finish(take self) -> Recording {
-  var parser = take self
-  parser.parse_pending()
-  take parser.recording
-}
-
-fn Parser.parse_pending(edit self) {
-  var start = 0
-  if @layout is none {
-    header = @pending[..@pending.find_or_end('\n')]
-    layout = parse_header(header, @ignored) catch mistake {
-      fail BadLine { line_number: 1, mistake }
-    }
-
-    @recording.channels = layout.channels
-    @layout = layout
-    @lines_done = 1
-    start = header.size + 1
-  }
-
-  if @layout is some(layout) and start <= @pending.size {
-    last_time = @recording.rows.last()?.time
-    pieces = parse_on_all_cores(@pending[start..], layout, last_time)
-      else [parse_lines(@pending[start..], layout, last_time, @lines_done)]
-    for piece in pieces {
-      @recording.rows.extend(piece.recording.rows)
-      @recording.readings.extend(piece.recording.readings)
-      @lines_done += piece.lines
-    }
-  }
-
-  @pending.clear()
-}
-
-// Returns none if anything is wrong. A piece doesn't know its line numbers or the time before it,
-// so the caller then parses the lines in order, to find the first mistake.
-fn parse_on_all_cores(lines: [u8], layout: Layout, last_time: Micros?) -> List<Piece>? {
-  var bounds = List<(Size, Size)>(), start: Size = 0
-  while start <= lines.size {
-    target = min(start + lines.size / pieces_per_batch, lines.size)
-    end = target + lines[target..].find_or_end('\n')
-    bounds.push((start, end))
-    start = end + 1
-  }
-
-  pieces = parallel.map(
-    bounds,
-    ((from, to)) => parse_lines(lines[from..to], layout, none, 0),
-  ) catch _ {
-    return none
-  }
-
-  var latest = last_time
-  for piece in pieces {
-    first = piece.recording.rows.first() else continue
-    if not is_later(first.time, latest) { return none }
-    latest = piece.recording.rows.last()?.time
-  }
-
-  pieces
-}
-
-fn parse_lines(lines: [u8], layout: Layout, last_time: Micros?, lines_before: Int) -> Piece {
-  var recording = Recording { channels: layout.channels }, count = 0
-  for line in lines.split('\n') {
-    count += 1
-    if line.trim().is_empty() { continue }
-    recording.add_row(
-      line,
-      layout.places,
-      recording.rows.last()?.time else last_time,
-    ) catch mistake {
-      fail BadLine { line_number: lines_before + count, mistake }
-    }
-  }
-
-  Piece { recording, lines: count }
-}
-
-fn is_later(at: Micros, last_time: Micros?) -> Bool {
-  if last_time is some(before) { at > before } else { true }
-}
-
 fn parse_header(header: [u8], ignored: [Channel]) -> Layout {
   text = header.utf8() else fail Mistake.no_time_column
   names = text.trim_prefix(byte_order_mark).split(',').map(name => name.trim().trim_chars("\""))
@@ -163,27 +215,18 @@ fn parse_header(header: [u8], ignored: [Channel]) -> Layout {
   var channels = columns.filter(channel => not ignored.has(channel))
   if channels.is_empty() { fail Mistake.no_channels }
   channels.sort_by(channel => (channel.line[..], channel.floor))
-  Layout { channels, places: columns.map(channel => channels.find(channel)) }
-}
-
-fn Recording.add_row(edit self, line: [u8], places: [Size?], last_time: Micros?) {
-  var cells = line.split(',')
-  at = parse_time((cells.next() else fail Mistake.too_few_cells).trim()) else fail Mistake.bad_time
-  if not is_later(at, last_time) { fail Mistake.time_not_later }
-
-  start = @readings.size
-  @readings.grow_by(@channels.size, 0.0)
-  for place in places {
-    cell = cells.next() else fail Mistake.too_few_cells
-    if place is some(channel) { @readings[start + channel] = parse_reading(cell.trim()) }
+  Layout {
+    channels,
+    columns: channels.map(channel => 1 + (columns.find(channel) else panic("it came from there"))),
+    is_used: [true] + columns.map(channel => not ignored.has(channel)),
   }
-
-  if cells.next() is not none { fail Mistake.too_many_cells }
-  @rows.push(Row { time: at, is_complete: not @readings[start..].any(it => it.is_nan()) })
 }
 
 fn parse_time(cell: [u8]) -> Micros? {
-  seconds = cell.to_float() else return Micros.of((try time.parse(cell)).micros())
+  micros_of(cell.to_float() else return Micros.of((try time.parse(cell)).micros()))
+}
+
+inline fn micros_of(seconds: F64) -> Micros? {
   if seconds.abs() <= max_seconds { Micros.of(try (seconds * 1e6).round().to_int()) } else { none }
 }
 
@@ -191,4 +234,14 @@ fn parse_reading(cell: [u8]) -> F64 {
   if cell.to_float() is some(reading) and reading.abs() <= max_reading { return reading }
   if cell.is_empty() or cell.equals_no_case_ascii("nan") { return F64.nan() }
   fail Mistake.bad_reading
+}
+
+// `readings` has a number for each channel, row by row. One that's missing is a NaN.
+pub data Recording { channels: List<Channel>, rows: List<Row> = [], readings: List<F64> = [] }
+
+pub fn Recording.extend(edit self, layout: Layout, rows: [Row], groups: [Group]) {
+  @rows.extend(rows)
+  for row in groups.chunks(layout.groups()) {
+    for column in layout.columns { @readings.push(row[column / lanes][column % lanes]) }
+  }
 }

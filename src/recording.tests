@@ -1,7 +1,46 @@
-fn parse(csv: [u8], ignored: [Channel] = []) -> Recording {
-  var parser = Parser.new(ignored)
-  parser.add(csv)
-  parser.finish()
+import sim
+
+fn parse(csv: [u8], ignored: [Channel] = [], chunk_bytes: Size = 1 << 20) -> Recording {
+  (header, lines) = csv.cut('\n')
+  layout = Layout.of(header, ignored)
+  var parser = Parser.new(layout), result = Recording { channels: layout.channels }
+  for chunk in (lines else "").chunks(chunk_bytes) {
+    parser.add(chunk, (rows, groups) => result.extend(layout, rows, groups))
+  }
+
+  parser.finish((rows, groups) => result.extend(layout, rows, groups))
+  result
+}
+
+// The plain version takes one cell at a time, from left to right.
+fn plain_parse(csv: [u8], ignored: [Channel]) -> Recording {
+  lines = csv.split('\n').list()
+  layout = Layout.of(lines[0], ignored)
+  var result = Recording { channels: layout.channels }
+  for i in 1..lines.size {
+    if lines[i].trim().is_empty() { continue }
+    result.add_row(lines[i], layout) catch mistake { fail BadLine { line_number: i + 1, mistake } }
+  }
+
+  result
+}
+
+fn Recording.add_row(edit self, line: [u8], layout: Layout) {
+  var parts = line.split(',')
+  at = parse_time((parts.next() else fail Mistake.too_few_cells).trim()) else fail Mistake.bad_time
+  if @rows.last() is some(before) and at <= before.time { fail Mistake.time_not_later }
+
+  start = @readings.size
+  @readings.grow_by(@channels.size, 0.0)
+  for column in 1..layout.is_used.size {
+    cell = parts.next() else fail Mistake.too_few_cells
+    if layout.columns.find(column) is some(channel) {
+      @readings[start + channel] = parse_reading(cell.trim())
+    }
+  }
+
+  if parts.next() is not none { fail Mistake.too_many_cells }
+  @rows.push(Row { time: at, is_complete: not @readings[start..].any(it => it.is_nan()) })
 }
 
 test "channels are sorted by line and floor, along with their readings" {
@@ -48,16 +87,12 @@ test refusal {
   "time,1x\n0,1\n1,1.2.3" => (3, :bad_reading)
 }
 
-type Line = row | blank | same_time | bad_cell
+type Kind = row | blank | same_time | bad_cell
 type Small = Int where 1 <= it <= 40
 
-test "chunks and batches don't change the rows or the first mistake" (
-  lines: List<Line>,
-  chunk_bytes: Small,
-  batch_bytes: Small,
-) {
+test "chunks don't change the rows or the first mistake" (lines: List<Kind>, chunk_bytes: Small) {
   var csv = "time,1x", readings = List<F64>(), first_bad: BadLine? = none
-  for i, line in [Line.row] + lines {
+  for i, line in [Kind.row] + lines {
     if line is :row { readings.push(F64(i)) }
     csv.add(match line {
       :row | :same_time => "\n{readings.size},{i}"
@@ -71,14 +106,63 @@ test "chunks and batches don't change the rows or the first mistake" (
     }
   }
 
-  var parser = Parser.new([], batch_bytes)
-  recording = {
-    for chunk in csv.bytes.chunks(chunk_bytes) { parser.add(chunk) }
-    parser.finish()
-  } catch bad {
+  recording = parse(csv, [], chunk_bytes) catch bad {
     expect first_bad == bad
     return
   }
 
   expect first_bad is none and recording.readings == readings
+}
+
+fn any_digits(most: Int) -> Text {
+  List.filled_by(Sim.below(most + 1), _ => "{Sim.below(10)}").join("")
+}
+
+fn any_reading() -> Text {
+  if Sim.below(12) == 0 {
+    return sim.one_of(["", " ", "NaN", " 1.5", "+2", "-1e-05", "7 ", "3\r"])
+  }
+
+  sim.one_of(["", "-"]) + sim.one_of([
+    "{Sim.below(10)}{any_digits(3)}.{any_digits(6)}",
+    ".5{any_digits(8)}",
+    "1{any_digits(9)}",
+  ])
+}
+
+// Lines of many lengths, of which about one in `rarity` has a byte changed.
+fn any_csv(columns: Int, lines: Int, rarity: Int) -> List<u8> {
+  var csv = copy "time".bytes
+  for column in 0..columns { csv.extend(",{columns - column}x") }
+  for i in 0..lines {
+    csv.extend(sim.one_of(["\n", "\n", "\r\n", "\n \n"]))
+    start = csv.size
+    date = "1970-01-01T00:{(i / 60).zero_pad(2)}:{(i % 60).zero_pad(2)}Z"
+    csv.extend(sim.one_of(["{i}", "{i}.{any_digits(9)}", date]))
+    for _ in 0..columns { csv.extend(",{any_reading()}") }
+    if Sim.below(rarity) == 0 {
+      csv[start + Sim.below(csv.size - start)] = sim.one_of(copy ",.-/: \n\ré\0".bytes)
+    }
+  }
+
+  csv
+}
+
+test "any lines give the plain version's rows, or its mistake" (columns: Small, size: u8, cut: u8) {
+  set_time_limit(120s)
+  csv = any_csv(columns, Int(size) % 50, 1 + Int(cut) % 60)
+  ignored = List.filled(Int(columns > 1 and size % 2 == 0), Channel { floor: 1, line: "x" })
+  chunk_bytes = 1 + Int(cut) * Int(cut)
+  plain = plain_parse(csv, ignored) catch bad {
+    _ = parse(csv, ignored, chunk_bytes) catch found {
+      expect found == bad
+      return
+    }
+
+    panic("a mistake was missed")
+  }
+
+  found = parse(csv, ignored, chunk_bytes)
+  expect found.rows == plain.rows
+  expect found.readings.map(it => it.bits()) == plain.readings.map(it => it.bits())
 }

@@ -2,10 +2,10 @@
 import parallel
 import ./channel { Channel }
 import ./fourier { Wave, lanes }
-import ./recording { Recording, Row }
+import ./recording { Recording }
 import ./spectrum { Spectrum }
 import ./statistics
-import ./timeline { Timing }
+import ./timeline { Timeline, Timing }
 import ./window { Window, window_samples }
 
 pub const lags = 128
@@ -70,23 +70,24 @@ pub inline fn Correlations.row(self, early: Size, lag: Size) -> [F32] {
 }
 
 pub fn correlate(recording: Recording, max_hz: F64) -> Correlations {
-  timing = timeline.timing_of(recording.rows) else fail Unusable.no_rows
+  rows = Timeline.of(recording.rows)
+  timing = rows.timing() else fail Unusable.no_rows
   stride = window.rows_per_sample(timing.rate, max_hz) else fail Unusable.rate_too_low(timing.rate)
   length = window.rows_per_window(stride)
   window_seconds = F64(length - 1) / timing.rate
 
-  starts = timeline.window_starts(recording.rows, length, timing.usual_step)
+  starts = rows.window_starts(length, timing.usual_step)
   if starts.size < min_windows and channel_to_blame(recording, length, timing) is some(patchy) {
     fail Unusable.patchy(patchy)
   }
 
   for start in starts {
-    seconds = F64(recording.rows[start + length - 1].time - recording.rows[start].time) / 1e6
+    seconds = F64(rows.time_of(start + length - 1) - rows.time_of(start)) / 1e6
     if (seconds / window_seconds - 1.0).abs() > rate_tolerance { fail Unusable.rate_unsteady }
   }
 
   var windows =
-    parallel.map(starts, start => Window.cut(recording, start, stride, timing.usual_step))
+    parallel.map(starts, start => Window.cut(recording, rows, start, stride, timing.usual_step))
   if windows.is_empty() { fail Unusable.too_short(0, window_seconds) }
 
   scales = median_levels(windows)
@@ -112,8 +113,8 @@ pub fn correlate(recording: Recording, max_hz: F64) -> Correlations {
 
 // The channel that lacks the most readings, if there would be enough windows with none lacking.
 fn channel_to_blame(recording: Recording, length: Size, timing: Timing) -> Channel? {
-  filled = recording.rows.map(row => Row { ..row, is_complete: true })
-  if timeline.window_starts(filled, length, timing.usual_step).size < min_windows { return none }
+  filled = Timeline.of(recording.rows).filled()
+  if filled.window_starts(length, timing.usual_step).size < min_windows { return none }
 
   var lacking = List.filled(recording.channels.size, 0)
   for k, reading in recording.readings {

@@ -1,4 +1,5 @@
 import random
+import ./recording { Row }
 
 // At this rate and the usual 5 Hz, a row is a sample, and the filter leaves it as it is.
 const step = 80_000

@@ -1,73 +1,143 @@
 // Finds a recording's sampling rate and its gaps, and fits averaging windows between the gaps.
-import ./recording { Row }
+import ./recording { Micros, Row }
+
+// The rows first..end, each of which comes `step` after the row before it. The last is at `time`.
+// A recording's first row has a step of 0.
+pub data Run { first: Size, end: Size, step: Int, time: Micros, is_complete: Bool }
+
+// All of a recording's rows, in order. With a steady clock, a few runs hold hours of them.
+pub type Timeline { pub readonly runs: List<Run> = [], pub readonly size: Size = 0 }
+  tested claim follow_each_other(@runs, @size)
+
+spec fn follow_each_other(runs: [Run], size: Int) -> Bool {
+  (if runs.is_empty() { size == 0 } else { runs[0].first == 0 and runs[runs.size - 1].end == size })
+    and every run in runs { run.first < run.end <= size }
+    and every i in 1..runs.size { runs[i - 1].end == runs[i].first }
+}
 
 // `usual_step` is the median time between rows, in microseconds. `rate` is in rows a second.
 pub data Timing { usual_step: Int, rate: F64, gaps: Int }
 
-// Returns none if there are too few rows to have a rate.
-pub fn timing_of(rows: [Row]) -> Timing? {
-  if rows.size < 2 { return none }
-  var steps = List.filled_by(rows.size - 1, i => rows[i + 1].time - rows[i].time)
-  steps.sort_by_int(step => step)
-  usual_step = steps[(steps.size - 1) / 2]
+pub fn Timeline.new() -> Timeline { Timeline {} }
 
-  // Times are often rounded, so the rate comes from the mean step and not from the median.
-  regular = steps[..steps.partition_point(step => not is_jump(step, usual_step))]
-  rate = 1e6 * F64(regular.size) / F64(regular.sum())
+pub fn Timeline.of(rows: [Row]) -> Timeline {
+  var timeline = Timeline {}
+  for row in rows { timeline.push(row) }
+  timeline
+}
 
-  var gaps = 0
-  for i in 1..rows.size {
-    is_cut = not rows[i].is_complete or is_jump(rows[i].time - rows[i - 1].time, usual_step)
-    if is_cut and rows[i - 1].is_complete { gaps += 1 }
+pub inline fn Timeline.push(edit self, row: Row) { @add(1, @step_to(row.time), row) }
+
+// Adds the rows of a later part of the recording.
+pub fn Timeline.extend(edit self, later: Timeline) {
+  for run in later.runs {
+    step = if run.first == 0 { @step_to(run.time) } else { run.step }
+    @add(run.end - run.first, step, Row { time: run.time, is_complete: run.is_complete })
+  }
+}
+
+pub inline fn Timeline.step_to(self, time: Micros) -> Int {
+  if @runs.last() is some(run) { time - run.time } else { 0 }
+}
+
+inline fn Timeline.add(edit self, count: Size, step: Int, last: Row) {
+  require count > 0
+
+  end = @size + count
+  if edit @runs.last() is some(run) and run.step == step and run.is_complete == last.is_complete {
+    (run.end, run.time) = (end, last.time)
+  } else {
+    @runs.push(Run { first: @size, end, step, time: last.time, is_complete: last.is_complete })
   }
 
-  Timing { usual_step, rate, gaps }
+  @size = end
+}
+
+pub fn Timeline.time_of(self, row: Size) -> Int {
+  require row < @size
+
+  run = @runs[@runs.partition_point(it => it.end <= row)]
+  run.time - (run.end - 1 - row) * run.step
+}
+
+// The same times, as if no reading were missing.
+pub fn Timeline.filled(self) -> Timeline {
+  Timeline { runs: @runs.map(run => Run { ..run, is_complete: true }), size: @size }
+}
+
+// Returns none if there are too few rows to have a rate.
+pub fn Timeline.timing(self) -> Timing? {
+  if @size < 2 { return none }
+  usual_step = @median_step()
+
+  // Times are often rounded, so the rate comes from the mean step and not from the median.
+  var regular_steps = 0, regular_time = 0, gaps = 0
+  for i in 1..@runs.size {
+    (run, count) = (@runs[i], @runs[i].end - @runs[i].first)
+    has_jumps = is_jump(run.step, usual_step)
+    if not has_jumps {
+      regular_steps += count
+      regular_time += count * run.step
+    }
+
+    if (has_jumps or not run.is_complete) and @runs[i - 1].is_complete { gaps += 1 }
+    if has_jumps and run.is_complete { gaps += count - 1 }
+  }
+
+  Timing { usual_step, rate: 1e6 * F64(regular_steps) / F64(regular_time), gaps }
+}
+
+fn Timeline.median_step(self) -> Int {
+  var steps = @runs[1..].map(run => (run.step, run.end - run.first)), passed = 0
+  steps.sort_by_int(it => it.0)
+  for (step, count) in steps {
+    passed += count
+    if passed > (@size - 2) / 2 { return step }
+  }
+
+  panic("there's a step")
 }
 
 // A lost row doubles a step, and jitter only changes it a little, so the line is drawn halfway.
-fn is_jump(step: Int, usual_step: Int) -> Bool { step - usual_step > usual_step / 2 }
+pub inline fn is_jump(step: Int, usual_step: Int) -> Bool { step - usual_step > usual_step / 2 }
 
 // Says that the rows in start..end lack no reading, and that no row comes more than one and a half
 // usual steps after the one before it.
-pub spec fn has_no_gap(rows: [Row], start: Int, end: Int, usual_step: Int) -> Bool {
-  0 <= start <= end <= rows.size
-    and every i in start..end { rows[i].is_complete }
-    and every i in start + 1..end { 2 * (rows[i].time - rows[i - 1].time) <= 3 * usual_step }
+pub spec fn Timeline.has_no_gap(self, start: Int, end: Int, usual_step: Int) -> Bool {
+  0 <= start <= end <= @size and every run in @runs { run.is_clear(start, end, usual_step) }
+}
+
+spec fn Run.is_clear(self, start: Int, end: Int, usual_step: Int) -> Bool {
+  (@is_complete or min(@end, end) <= max(@first, start))
+    and (2 * @step <= 3 * usual_step or min(@end, end) <= max(@first, start + 1))
 }
 
 // Returns the first row of each window of `length` rows.
-pub fn window_starts(rows: [Row], length: Size, usual_step: Int) -> List<Size> {
+pub fn Timeline.window_starts(self, length: Size, usual_step: Int) -> List<Size> {
   require length > 0, usual_step > 0
 
   // No window crosses a gap, and no row is in two windows.
-  claim every start in result { has_no_gap(rows, start, start + length, usual_step) }
-  claim every i in 1..result.size { result[i - 1] + length <= result[i] }
+  tested claim every start in result { @has_no_gap(start, start + length, usual_step) }
+  tested claim every i in 1..result.size { result[i - 1] + length <= result[i] }
 
   // No room for another window is left unused.
-  claim every free in 0..rows.size {
-    if has_no_gap(rows, free, free + length, usual_step) {
+  tested claim every free in 0..@size {
+    if @has_no_gap(free, free + length, usual_step) {
       result.any(start => free - length < start <= free)
     }
   }
 
   var starts = List<Size>(), start: Size = 0
-  for i, row in rows {
-    invariant start <= i < start + length and has_no_gap(rows, start, i, usual_step)
-    invariant every free in 0..start {
-      if has_no_gap(rows, free, free + length, usual_step) {
-        starts.any(earlier => free - length < earlier <= free)
-      }
+  for run in @runs {
+    if not run.is_complete {
+      start = run.end
+    } else if length > 1 and is_jump(run.step, usual_step) {
+      start = run.end - 1
     }
 
-    if not row.is_complete {
-      start = i + 1
-    } else if i > start and is_jump(row.time - rows[i - 1].time, usual_step) {
-      start = i
-    }
-
-    if i + 1 - start == length {
+    while start + length <= run.end {
       starts.push(start)
-      start = i + 1
+      start += length
     }
   }
 

@@ -3,6 +3,12 @@ type Length = Int where 1 <= it <= 4
 
 fn rows_at(times: [i32]) -> List<Row> { times.map(time => Row { time, is_complete: true }) }
 
+fn timing_of(rows: [Row]) -> Timing? { Timeline.of(rows).timing() }
+
+fn window_starts(rows: [Row], length: Size, usual_step: Int) -> List<Size> {
+  Timeline.of(rows).window_starts(length, usual_step)
+}
+
 test "windows start again after each gap" {
   var rows = rows_at([0, 10, 20, 30, 40, 60, 70, 80, 90, 100, 110, 120, 130])
   rows[9].is_complete = false
@@ -37,4 +43,43 @@ test "times that are rounded to milliseconds still give the rate" {
 
 test "fewer than two rows have no rate" {
   expect timing_of([]) is none and timing_of(rows_at([5])) is none
+}
+
+// The plain version looks at every row.
+fn plain_timing(rows: [Row]) -> Timing? {
+  if rows.size < 2 { return none }
+  var steps = List.filled_by(rows.size - 1, i => rows[i + 1].time - rows[i].time)
+  steps.sort_by_int(step => step)
+  usual_step = steps[(steps.size - 1) / 2]
+
+  // Times are often rounded, so the rate comes from the mean step and not from the median.
+  regular = steps[..steps.partition_point(step => not is_jump(step, usual_step))]
+  rate = 1e6 * F64(regular.size) / F64(regular.sum())
+
+  var gaps = 0
+  for i in 1..rows.size {
+    is_cut = not rows[i].is_complete or is_jump(rows[i].time - rows[i - 1].time, usual_step)
+    if is_cut and rows[i - 1].is_complete { gaps += 1 }
+  }
+
+  Timing { usual_step, rate, gaps }
+}
+
+type Step = Int where 1 <= it <= 4
+
+test "runs give the plain version's timing, even if they're joined from two parts" (
+  steps: List<(Step, Bool)>,
+  cut: u8,
+) {
+  var rows = List<Row>(), time: i32 = -5
+  for (step, is_complete) in steps {
+    time += i32(step)
+    rows.push(Row { time, is_complete })
+  }
+
+  middle = Int(cut) % (rows.size + 1)
+  var joined = Timeline.of(rows[..middle])
+  joined.extend(Timeline.of(rows[middle..]))
+  expect joined == Timeline.of(rows) and joined.timing() == plain_timing(rows)
+  for i, row in rows { expect joined.time_of(i) == row.time }
 }

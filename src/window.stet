@@ -2,7 +2,7 @@
 import math { pi }
 import ./fourier
 import ./recording { Recording }
-import ./timeline
+import ./timeline { Timeline }
 
 pub const window_samples = 1024
 
@@ -38,13 +38,14 @@ fn low_pass(stride: Size) -> List<F64> {
 }
 
 // All that's averaged comes through here, and the filter sees only the window's own rows.
-pub fn Window.cut(recording: Recording, start: Size, stride: Size, usual_step: Int) -> Window {
-  proved require timeline.has_no_gap(
-    recording.rows,
-    start,
-    start + rows_per_window(stride),
-    usual_step,
-  )
+pub fn Window.cut(
+  recording: Recording,
+  rows: Timeline,
+  start: Size,
+  stride: Size,
+  usual_step: Int,
+) -> Window {
+  proved require rows.has_no_gap(start, start + rows_per_window(stride), usual_step)
 
   channels = recording.channels.size
   end = start + rows_per_window(stride)

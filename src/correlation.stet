@@ -1,11 +1,10 @@
 // Correlates every channel with delayed copies of every other, averaged over the quiet windows.
-import parallel
 import ./channel { Channel }
+import ./digest { Cutting, Digest }
 import ./fourier { Wave, lanes }
-import ./recording { Recording }
 import ./spectrum { Spectrum }
 import ./statistics
-import ./timeline { Timeline, Timing }
+import ./timeline { Timing }
 import ./window { Window, window_samples }
 
 pub const lags = 128
@@ -69,8 +68,8 @@ pub inline fn Correlations.row(self, early: Size, lag: Size) -> [F32] {
   @values.chunk(early * lags + lag, @scales.size)
 }
 
-pub fn correlate(recording: Recording, max_hz: F64) -> Correlations {
-  rows = Timeline.of(recording.rows)
+pub fn correlate(take recording: Digest, max_hz: F64) -> Correlations {
+  rows = recording.timeline
   timing = rows.timing() else fail Unusable.no_rows
   stride = window.rows_per_sample(timing.rate, max_hz) else fail Unusable.rate_too_low(timing.rate)
   length = window.rows_per_window(stride)
@@ -86,12 +85,12 @@ pub fn correlate(recording: Recording, max_hz: F64) -> Correlations {
     if (seconds / window_seconds - 1.0).abs() > rate_tolerance { fail Unusable.rate_unsteady }
   }
 
-  var windows =
-    parallel.map(starts, start => Window.cut(recording, rows, start, stride, timing.usual_step))
+  channels = recording.layout.channels
+  var windows = recording.into_windows(starts, Cutting { stride, usual_step: timing.usual_step })
   if windows.is_empty() { fail Unusable.too_short(0, window_seconds) }
 
   scales = median_levels(windows)
-  if scales.find(0.0) is some(stuck) { fail Unusable.stuck(recording.channels[stuck]) }
+  if scales.find(0.0) is some(stuck) { fail Unusable.stuck(channels[stuck]) }
 
   windows.retain(candidate => is_quiet(candidate, scales))
   if windows.size < min_windows { fail Unusable.too_short(windows.size, window_seconds) }
@@ -112,16 +111,10 @@ pub fn correlate(recording: Recording, max_hz: F64) -> Correlations {
 }
 
 // The channel that lacks the most readings, if there would be enough windows with none lacking.
-fn channel_to_blame(recording: Recording, length: Size, timing: Timing) -> Channel? {
-  filled = Timeline.of(recording.rows).filled()
+fn channel_to_blame(recording: Digest, length: Size, timing: Timing) -> Channel? {
+  filled = recording.timeline.filled()
   if filled.window_starts(length, timing.usual_step).size < min_windows { return none }
-
-  var lacking = List.filled(recording.channels.size, 0)
-  for k, reading in recording.readings {
-    if reading.is_nan() { lacking[k % lacking.size] += 1 }
-  }
-
-  recording.channels[try lacking.find_max_by(count => count)]
+  recording.layout.channels[try recording.lacking.find_max_by(count => count)]
 }
 
 fn median_levels(windows: [Window]) -> List<F64> {

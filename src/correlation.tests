@@ -1,5 +1,6 @@
 import random
 import ./recording { Row }
+import ./whole { Recording }
 
 // At this rate and the usual 5 Hz, a row is a sample, and the filter leaves it as it is.
 const step = 80_000
@@ -66,7 +67,7 @@ fn worst_error(result: Correlations, recording: Recording, starts: [Size]) -> F6
 test "the correlations match a plain version" {
   recording = noise(each(1, 2, 3, 7), 4 * length + 100, 1)
   starts = List.filled_by(4, i => Size(i * length))
-  expect worst_error(correlate(recording, 5.0), recording, starts) <= 1e-5
+  expect worst_error(recording.correlations(5.0), recording, starts) <= 1e-5
 }
 
 test "so do those of several vectors of channels, and of more windows than one sum takes" {
@@ -74,11 +75,11 @@ test "so do those of several vectors of channels, and of more windows than one s
   (channels, windows) = each((17, 5), (1, max_summed + 3))
   recording = noise(channels, windows * length, 1)
   starts = List.filled_by(windows, i => Size(i * length))
-  expect worst_error(correlate(recording, 5.0), recording, starts) <= 1e-5
+  expect worst_error(recording.correlations(5.0), recording, starts) <= 1e-5
 }
 
 test "an echo shows up at its lag, in one direction" {
-  result = correlate(noise(2, 4 * length, 2), 5.0)
+  result = noise(2, 4 * length, 2).correlations(5.0)
   expect result.at(0, 1, 3) > 0.6 and result.at(1, 0, 3).abs() < 0.1
 }
 
@@ -90,7 +91,7 @@ test "nothing is averaged across a jump in time or a missing reading" {
   recording.rows[missing].is_complete = false
   recording.readings[2 * missing] = F64.nan()
 
-  result = correlate(recording, 5.0)
+  result = recording.correlations(5.0)
   expect result.coverage.gaps == 2 and result.coverage.windows == 4
   starts: List<Size> = [500, 500 + length, missing + 1, missing + 1 + length]
   expect worst_error(result, recording, starts) <= 1e-5
@@ -101,20 +102,20 @@ test "a loud window and a stuck one are left out" {
   recording.readings[2 * (length + 300)] = 1e4
   for row in 3 * length..4 * length { recording.readings[2 * row + 1] = 7.0 }
 
-  result = correlate(recording, 5.0)
+  result = recording.correlations(5.0)
   expect result.coverage.skipped_windows == 2
   expect worst_error(result, recording, [0, 2 * length, 4 * length, 5 * length]) <= 1e-5
 }
 
 test "recordings that can't be used are refused" {
-  expect correlate(noise(2, 1, 5), 5.0) fails :no_rows
-  expect correlate(noise(2, 100, 5), 5.0) fails :too_short(0, _)
-  expect correlate(noise(2, 4 * length - 1, 5), 5.0) fails :too_short(3, _)
-  expect correlate(noise(2, 4 * length, 5), 6.0) fails :rate_too_low(_)
+  expect noise(2, 1, 5).correlations(5.0) fails :no_rows
+  expect noise(2, 100, 5).correlations(5.0) fails :too_short(0, _)
+  expect noise(2, 4 * length - 1, 5).correlations(5.0) fails :too_short(3, _)
+  expect noise(2, 4 * length, 5).correlations(6.0) fails :rate_too_low(_)
 
   var stuck = noise(2, 4 * length, 5)
   for row in 0..stuck.rows.size { stuck.readings[2 * row + 1] = 0.25 }
-  expect correlate(stuck, 5.0) fails :stuck(Channel { floor: 2, .. })
+  expect stuck.correlations(5.0) fails :stuck(Channel { floor: 2, .. })
 
   var patchy = noise(2, 4 * length, 5)
   for row in 0..patchy.rows.size by 500 {
@@ -122,9 +123,9 @@ test "recordings that can't be used are refused" {
     patchy.rows[row].is_complete = false
   }
 
-  expect correlate(patchy, 5.0) fails :patchy(Channel { floor: 2, .. })
+  expect patchy.correlations(5.0) fails :patchy(Channel { floor: 2, .. })
 
   var slowing = noise(2, 4 * length, 5)
   for i in 0..length { slowing.rows[3 * length + i].time += i * step / 10 }
-  expect correlate(slowing, 4.0) fails :rate_unsteady
+  expect slowing.correlations(4.0) fails :rate_unsteady
 }

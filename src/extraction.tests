@@ -1,8 +1,8 @@
-import ./recording { Recording }
 import ./tower { Tower }
+import ./whole { Recording }
 
 fn found_in(recording: Recording, max_hz: F64 = 5.0) -> List<Pattern> {
-  patterns_in(correlation.correlate(recording, max_hz), max_hz)
+  patterns_in(recording.correlations(max_hz), max_hz)
 }
 
 test "a tower's patterns are the textbook ones, and there are no others" {

@@ -4,8 +4,8 @@ import io
 import system
 import ./channel { Channel }
 import ./comparison
-import ./recording { Layout, Parser, Recording }
 import ./report
+import ./source { Source }
 import ./survey { Hertz, Survey }
 
 // Compares a tower's sway before and after an earthquake. It can't tell that a building is safe.
@@ -34,21 +34,9 @@ Compare is cli.Cli { after as "--after FILE" }
 // Why there's no report, in the user's words.
 data Refusal { message: Text }
 
-fn read_recording(file: cli.File, ignored: [ChannelName]) -> Recording {
-  var reader = io.reader(file.path())
-  header = reader.read_until('\n') else []
-  layout = Layout.of(header, ignored.filter_map(name => Channel.parse(name)))
-  var parser = Parser.new(layout), result = Recording { channels: layout.channels }
-  for chunk in take reader {
-    parser.add(chunk, (rows, groups) => result.extend(layout, rows, groups))
-  }
-
-  parser.finish((rows, groups) => result.extend(layout, rows, groups))
-  result
-}
-
 fn survey_file(file: cli.File, options: Options) -> Survey {
-  Survey.of(file.text(), read_recording(file, options.ignore), options.max_hz) catch failure {
+  ignored = options.ignore.filter_map(name => Channel.parse(name))
+  Source.open(file.path(), ignored, options.max_hz).survey(file.text()) catch failure {
     fail Refusal {
       message: if failure is io.Error(e) { "{e.unquoted()}" } else { "{file.text()}: {failure}" },
     }

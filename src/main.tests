@@ -56,6 +56,16 @@ test "a recording that can't be used gives the reason and no report" with scenar
   })
 }
 
+test "a recording whose first rows are much slower gives the same patterns" with scenarios {
+  with_tool(() => {
+    csv = small_tower().csv(6, 1)
+    (header, some(rows)) = csv.cut('\n') else panic("it has rows")
+    slow = List.filled_by(2000, i => "{F64(i - 3000) * 0.08},1.000,2.000,\n").join("")
+    write_file("a.csv", "{header}\n{slow}{rows}")
+    expect run_command("patterns a.csv") == CommandResult { stdout: patterns_report }
+  })
+}
+
 fn expect_refusal(command: Str, word: Str) {
   result = run_command(command)
   expect result.exit_code == 2 and result.stdout == "" and result.stderr.contains(word)

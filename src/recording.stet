@@ -235,13 +235,3 @@ fn parse_reading(cell: [u8]) -> F64 {
   if cell.is_empty() or cell.equals_no_case_ascii("nan") { return F64.nan() }
   fail Mistake.bad_reading
 }
-
-// `readings` has a number for each channel, row by row. One that's missing is a NaN.
-pub data Recording { channels: List<Channel>, rows: List<Row> = [], readings: List<F64> = [] }
-
-pub fn Recording.extend(edit self, layout: Layout, rows: [Row], groups: [Group]) {
-  @rows.extend(rows)
-  for row in groups.chunks(layout.groups()) {
-    for column in layout.columns { @readings.push(row[column / lanes][column % lanes]) }
-  }
-}

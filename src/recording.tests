@@ -1,4 +1,5 @@
 import sim
+import ./whole { Recording }
 
 fn parse(csv: [u8], ignored: [Channel] = [], chunk_bytes: Size = 1 << 20) -> Recording {
   (header, lines) = csv.cut('\n')

@@ -1,9 +1,9 @@
 // Everything that's kept of one recording.
 import ./channel { Channel }
 import ./correlation { Coverage }
+import ./digest { Digest }
 import ./extraction
 import ./pattern { Pattern }
-import ./recording { Recording }
 
 pub type Hertz = F64 where 0.01 <= it <= 1000.0, "must be from 0.01 to 1000"
 
@@ -24,17 +24,17 @@ pub NoPatterns is Shown {
   }
 }
 
-pub fn Survey.of(name: Str, recording: Recording, chosen_hz: Hertz? = none) -> Survey {
-  max_hz = if chosen_hz is some(hz) { F64(hz) } else { usual_max_hz(recording.channels) }
+pub fn Survey.of(name: Str, take recording: Digest, max_hz: F64) -> Survey {
+  channels = recording.layout.channels
   correlations = correlation.correlate(recording, max_hz)
   patterns = extraction.patterns_in(correlations, max_hz)
   if patterns.is_empty() { fail NoPatterns { max_hz } }
-  Survey { name, channels: recording.channels, coverage: correlations.coverage, max_hz, patterns }
+  Survey { name, channels, coverage: correlations.coverage, max_hz, patterns }
 }
 
 // A tower of n floors sways at about 10 / n Hz, and has about five patterns a direction below ten
 // times that.
-fn usual_max_hz(channels: [Channel]) -> F64 {
+pub fn usual_max_hz(channels: [Channel]) -> F64 {
   top = channels.map(channel => channel.floor).max() else panic("a recording has a channel")
   if top <= 20 { 5.0 } else { 100.0 / F64(top) }
 }

@@ -4,7 +4,8 @@ import math { pi }
 import random
 import ./channel { Channel }
 import ./pattern { Pattern }
-import ./recording { Recording, Row }
+import ./recording { Row }
+import ./whole { Recording }
 
 const steps_per_row = 4
 const rows_per_second = 25

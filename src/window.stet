@@ -1,8 +1,9 @@
-// Turns a stretch of raw rows into a window: a fixed number of samples, at a rate that suits sway.
+// Turns rows into windows as they're read. A window is a fixed number of samples, at a rate that
+// suits sway.
 import math { pi }
+import ./cells { lanes }
 import ./fourier
-import ./recording { Recording }
-import ./timeline { Timeline }
+import ./recording { Group, Layout }
 
 pub const window_samples = 1024
 
@@ -10,9 +11,16 @@ pub const window_samples = 1024
 pub const samples_per_cycle = 2.5
 const filter_samples = 28
 
-// `levels` has each channel's RMS. `samples` has a number for each channel, sample by sample, as a
-// share of its level. Some zeros follow, so that a vector can be loaded from anywhere in a sample.
-pub data Window { samples: List<F32>, levels: List<F64> }
+const half_filter = filter_samples / 2
+
+// Sums are kept for the samples on both sides of a window too, so that its edges are no special
+// case.
+const series_size = window_samples + 2 * filter_samples
+
+// It begins at row `start`. `levels` has each channel's RMS. `samples` has a number for each
+// channel, sample by sample, as a share of its level. Some zeros follow, so that a vector can be
+// loaded from anywhere in a sample.
+pub data Window { start: Size, samples: List<F32>, levels: List<F64> }
 
 // How many rows make one sample, or none if the rate is too low to show `max_hz`.
 pub fn rows_per_sample(rate: F64, max_hz: F64) -> Size? {
@@ -22,6 +30,54 @@ pub fn rows_per_sample(rate: F64, max_hz: F64) -> Size? {
 
 // This includes the rows that the filter reads on both sides of the samples.
 pub fn rows_per_window(stride: Size) -> Size { (window_samples - 1 + filter_samples) * stride + 1 }
+
+// The filter takes a block of `stride` rows at a time, and adds it to the 28 samples that it
+// reaches. The filter is symmetric, so two rows that mirror each other in a block are taken
+// together: `even` has the weights of their sum in the first 14 samples, and `odd` those of their
+// difference.
+data Weights { even: [F64; half_filter], odd: [F64; half_filter] }
+
+// Makes one window after another. `origin` is the window's first row, and the others count from it,
+// which makes a stuck sensor's level exactly zero. `rows` says how many it has had. `block` and
+// `series` have a part for each group of columns.
+pub type Filter {
+  pub readonly stride: Size,
+  pub readonly rows: Size = 0,
+  phase: Size = 0,  // the next row's place in its block
+  blocks: Size = 0,
+  center: F64,
+  weights: List<Weights>,
+  origin: List<Group>,
+  block: List<Group>,
+  series: List<[Group; series_size]>,
+}
+
+pub fn Filter.new(stride: Size, groups: Size) -> Filter {
+  require stride > 0
+
+  taps = low_pass(stride)
+  weights = List.filled_by(stride / 2, pair => {
+    var it = Weights { even: [0.0; half_filter], odd: [0.0; half_filter] }
+    for i in 0..half_filter {
+      (near, far) = (taps[(i + 1) * stride - 1 - pair], taps[i * stride + 1 + pair])
+
+      // The middle row of a block is its own mirror image, and so is counted twice.
+      it.even[i] = (near + far) / if 2 * (pair + 1) == stride { 4.0 } else { 2.0 }
+      it.odd[i] = (near - far) / 2.0
+    }
+
+    it
+  })
+
+  Filter {
+    stride,
+    center: taps[half_filter * stride],
+    weights,
+    origin: List.filled(groups, [0.0; lanes]),
+    block: List.filled(groups * stride, [0.0; lanes]),
+    series: List.filled(groups, [[0.0; lanes]; series_size]),
+  }
+}
 
 // A sinc filter with a Blackman taper, which cuts off at half of the new rate.
 fn low_pass(stride: Size) -> List<F64> {
@@ -37,46 +93,109 @@ fn low_pass(stride: Size) -> List<F64> {
   taps.map(tap => tap / total)
 }
 
-// All that's averaged comes through here, and the filter sees only the window's own rows.
-pub fn Window.cut(
-  recording: Recording,
-  rows: Timeline,
-  start: Size,
-  stride: Size,
-  usual_step: Int,
-) -> Window {
-  proved require rows.has_no_gap(start, start + rows_per_window(stride), usual_step)
+// Forgets the rows so far, so that the next one begins a window.
+pub fn Filter.restart(edit self) { (@rows, @phase, @blocks) = (0, 0, 0) }
 
-  channels = recording.channels.size
-  end = start + rows_per_window(stride)
-  Window.of(recording.readings[start * channels..end * channels], channels, stride)
-}
+pub inline fn Filter.is_full(self) -> Bool { @rows == rows_per_window(@stride) }
 
-fn Window.of(readings: [F64], channels: Size, stride: Size) -> Window {
-  taps = low_pass(stride)
-  var samples = List.filled(window_samples * channels + fourier.lanes, F32(0)), levels = List<F64>()
-  for channel in 0..channels {
-    // Counting from the first reading makes a stuck sensor's level exactly zero.
-    raw = List.filled_by(rows_per_window(stride), row => {
-      readings[row * channels + channel] - readings[channel]
-    })
+pub inline fn Filter.add(edit self, row: [Group]) {
+  require row.size == @origin.size
 
-    var series = List.filled_by(window_samples, i => math.dot(taps, raw[i * stride..][..taps.size]))
-    remove_trend(edit series)
-    level = (math.dot(series, series) / window_samples).sqrt()
-    levels.push(level)
-    if level == 0.0 { continue }
-    for i, sample in series { samples[i * channels + channel] = F32(sample / level) }
+  if @rows == 0 { @origin.copy_from(row) }
+  edit slots = @block.chunk(@phase, row.size)
+  for group, origin in @origin {
+    for k in 0..lanes { slots[group][k] = row[group][k] - origin[k] }
   }
 
-  Window { samples, levels }
+  @rows += 1
+  @phase += 1
+  if @phase == @stride { @add_block() }
 }
 
-// Subtracts the straight line that fits best, which is a sensor's offset and drift.
-fn remove_trend(edit series: [F64]) {
-  middle = F64(series.size - 1) / 2.0
-  ramp = List.filled_by(series.size, i => F64(i) - middle)
-  mean = math.sum(series) / F64(series.size)
-  slope = math.dot(series, ramp) / math.dot(ramp, ramp)
-  for i, edit sample in series { sample -= mean + slope * ramp[i] }
+simd fn Filter.add_block(edit self) {
+  (groups, stride) = (@series.size, @stride)
+  for group, edit series in @series {
+    var evens = [[0.0; lanes]; half_filter], odds = [[0.0; lanes]; half_filter]
+    var early = groups + group, late = (stride - 1) * groups + group
+    for weights in @weights {
+      var sum = [0.0; lanes], difference = [0.0; lanes]
+      for k in 0..lanes { sum[k] = @block[early][k] + @block[late][k] }
+      for k in 0..lanes { difference[k] = @block[early][k] - @block[late][k] }
+      for i in 0..half_filter {
+        for k in 0..lanes { evens[i][k] = weights.even[i].mul_add(sum[k], evens[i][k]) }
+        for k in 0..lanes {
+          odds[i][k] = weights.odd[i].mul_add(difference[k], odds[i][k])
+        }
+      }
+
+      early += groups
+      late -= groups
+    }
+
+    // The last of these samples is new. A block's first row is on a zero of the sinc for all but
+    // one.
+    edit sums = series[@blocks..@blocks + filter_samples]
+    sums[filter_samples - 1] = [0.0; lanes]
+    for i in 0..half_filter {
+      for k in 0..lanes { sums[i][k] += evens[i][k] + odds[i][k] }
+      for k in 0..lanes { sums[filter_samples - 1 - i][k] += evens[i][k] - odds[i][k] }
+    }
+
+    for k in 0..lanes { sums[half_filter - 1][k] += @center * @block[group][k] }
+  }
+
+  @phase = 0
+  @blocks += 1
+}
+
+// Returns the window that has been filled, and restarts.
+pub simd fn Filter.finish(edit self, start: Size, layout: Layout) -> Window {
+  require @is_full()
+
+  channels = layout.columns.size
+  var group_levels = List<Group>()
+  for edit series in @series {
+    group_levels.push(normalize(edit series[filter_samples - 1..][..window_samples]))
+  }
+
+  var samples = List.filled(window_samples * channels + fourier.lanes, F32(0))
+  for t in 0..window_samples {
+    edit sample = samples.chunk(t, channels)
+    for channel, column in layout.columns {
+      sample[channel] = F32(@series[column / lanes][filter_samples - 1 + t][column % lanes])
+    }
+  }
+
+  @restart()
+  Window { start, samples, levels: layout.columns.map(it => group_levels[it / lanes][it % lanes]) }
+}
+
+// Subtracts the straight line that fits best, which is a sensor's offset and drift. Then divides
+// what's left by its RMS, and returns that.
+inline fn normalize(edit series: [Group]) -> Group {
+  size = F64(window_samples)
+  middle = (size - 1.0) / 2.0
+  var mean = [0.0; lanes], slope = [0.0; lanes], level = [0.0; lanes], gain = [0.0; lanes]
+  for t, sample in series {
+    for k in 0..lanes { mean[k] += sample[k] }
+    for k in 0..lanes { slope[k] += sample[k] * (F64(t) - middle) }
+  }
+
+  for k in 0..lanes { mean[k] /= size }
+  for k in 0..lanes { slope[k] /= size * (size * size - 1.0) / 12.0 }
+  for t, edit sample in series {
+    for k in 0..lanes { sample[k] -= mean[k] + slope[k] * (F64(t) - middle) }
+    for k in 0..lanes { level[k] += sample[k] * sample[k] }
+  }
+
+  for k in 0..lanes { level[k] = (level[k] / size).sqrt() }
+  for k in 0..lanes {
+    gain[k] = if level[k] == 0.0 { 0.0 } else { 1.0 / level[k] }
+  }
+
+  for edit sample in series {
+    for k in 0..lanes { sample[k] *= gain[k] }
+  }
+
+  level
 }

@@ -1,3 +1,59 @@
+import random
+import ./channel { Channel }
+import ./whole { Recording }
+
+// `readings` has a number for each channel, row by row. A false start comes first.
+fn Window.of(readings: [F64], channels: Size, stride: Size) -> Window {
+  source = Recording {
+    channels: List.filled_by(channels, i => Channel { floor: i16(i), line: "x" }),
+    readings: copy readings,
+  }
+
+  var filter = Filter.new(stride, source.layout().groups())
+  for row in 0..100 { filter.add(source.groups_of(row)) }
+  filter.restart()
+  for row in 0..rows_per_window(stride) { filter.add(source.groups_of(row)) }
+  filter.finish(0, source.layout())
+}
+
+// The plain version takes one channel at a time, and uses every tap.
+fn plain_series(readings: [F64], channels: Size, channel: Size, stride: Size) -> List<F64> {
+  taps = low_pass(stride)
+  raw = List.filled_by(
+    rows_per_window(stride),
+    row => readings[row * channels + channel] - readings[channel],
+  )
+  var series = List.filled_by(window_samples, i => math.dot(taps, raw[i * stride..][..taps.size]))
+  remove_trend(edit series)
+  series
+}
+
+fn remove_trend(edit series: [F64]) {
+  middle = F64(series.size - 1) / 2.0
+  ramp = List.filled_by(series.size, i => F64(i) - middle)
+  mean = math.sum(series) / F64(series.size)
+  slope = math.dot(series, ramp) / math.dot(ramp, ramp)
+  for i, edit sample in series { sample -= mean + slope * ramp[i] }
+}
+
+test "the samples are the plain version's, for odd and even strides" {
+  set_time_limit(120s)
+  (stride, channels) = each((1, 2), (2, 8), (3, 1), (4, 9), (7, 1), (16, 2))
+  var rng = random.new(stride)
+  readings = List.filled_by(rows_per_window(stride) * channels, i => {
+    (50.0 + 0.001 * F64(i) + rng.normal()) * 1e10.powi(i % channels)
+  })
+
+  found = Window.of(readings, channels, stride)
+  for channel, level in found.levels {
+    plain = plain_series(readings, channels, channel, stride)
+    expect (level / (math.dot(plain, plain) / window_samples).sqrt() - 1.0).abs() < 1e-12
+    for t, sample in plain {
+      expect (F64(found.samples[t * channels + channel]) - sample / level).abs() < 1e-6
+    }
+  }
+}
+
 // The level that's left of a signal that's recorded at 100 Hz and brought down to 12.5 Hz.
 fn level_of(signal: fn(F64) -> F64) -> F64 {
   Window.of(List.filled_by(rows_per_window(8), row => signal(F64(row) / 100.0)), 1, 8).levels[0]

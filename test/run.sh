@@ -30,6 +30,13 @@ expect_exit 0 "$PROGRAM" patterns day1.csv
 expect_text out 'cannot tell whether the building is safe'
 awk '/^Frequency/ { ok = $3 > 0.41 && $3 < 0.43 && $4 > 0.50 && $4 < 0.52 } END { exit !ok }' out
 
+# A pipe can only be read once, and an endless one is refused at its first mistake.
+grep -v '^day1.csv' out | tail -n +2 > from_file
+cat day1.csv | expect_exit 0 "$PROGRAM" patterns /dev/stdin
+grep -v '^/dev/stdin' out | tail -n +2 | cmp - from_file
+{ echo time,4x; yes 1,1; } | expect_exit 2 "$PROGRAM" patterns /dev/stdin
+expect_text err 'line 3'
+
 expect_exit 2 "$PROGRAM" patterns missing.csv
 expect_text err 'no such file or folder'
 

@@ -52,6 +52,29 @@ pub simd fn Digest.add(edit self, rows: [Row], groups: [Group]) {
   }
 }
 
+pub fn Digest.is_between_windows(self) -> Bool { @filter?.rows is none | 0 }
+
+// Frees the filter, unless it holds part of a window.
+pub fn Digest.rest(edit self) {
+  if @is_between_windows() { @filter = none }
+}
+
+// Says that reading the later rows here would have given the same windows, and no mistake.
+pub fn Digest.can_join(self, later: Digest) -> Bool {
+  first = later.timeline.runs.first() else return false
+  @is_between_windows() and (@timeline.size == 0 or @timeline.step_to(first.time) > 0)
+}
+
+pub fn Digest.join(edit self, take later: Digest) {
+  require @can_join(later), @cutting == later.cutting
+
+  for edit it in later.windows { it.start += @timeline.size }
+  @timeline.extend(later.timeline)
+  for channel, count in later.lacking { @lacking[channel] += count }
+  @windows.append(take later.windows)
+  @filter = take later.filter
+}
+
 // All that's averaged comes through here.
 pub fn Digest.into_windows(take self, starts: [Size], cutting: Cutting) -> List<Window> {
   proved require every start in starts {

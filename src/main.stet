@@ -4,6 +4,7 @@ import io
 import system
 import ./channel { Channel }
 import ./comparison
+import ./crew
 import ./report
 import ./source { Source }
 import ./survey { Hertz, Survey }
@@ -34,21 +35,56 @@ Compare is cli.Cli { after as "--after FILE" }
 // Why there's no report, in the user's words.
 data Refusal { message: Text }
 
-fn survey_file(file: cli.File, options: Options) -> Survey {
+// At most this many files are open at once.
+const open_files = 64
+
+fn open(file: cli.File, options: Options) -> Source {
   ignored = options.ignore.filter_map(name => Channel.parse(name))
-  Source.open(file.path(), ignored, options.max_hz).survey(file.text()) catch failure {
+  Source.open(file.text(), file.path(), ignored, options.max_hz)
+}
+
+fn survey_in_order(file: cli.File, options: Options) -> Survey {
+  open(file, options).survey() catch failure {
     fail Refusal {
       message: if failure is io.Error(e) { "{e.unquoted()}" } else { "{file.text()}: {failure}" },
     }
   }
 }
 
+// Opens the first files, up to one that's refused or that can only be read once.
+fn open_ahead(files: [cli.File], options: Options) -> List<Source> {
+  var sources = List<Source>()
+  for file in files.first_items(open_files) {
+    {
+      if io.stat(file.path())?.kind != :file { return sources }
+      sources.push(open(file, options))
+    } catch _ {
+      return sources
+    }
+  }
+
+  sources
+}
+
+// The first file that can't be used is the one that's refused.
+fn survey_files(files: [cli.File], options: Options) -> List<Survey> {
+  var surveys = List<Survey>()
+  while surveys.size < files.size {
+    rest = files[surveys.size..]
+    found = crew.survey_all(open_ahead(rest, options))
+    if found.is_empty() { surveys.push(survey_in_order(rest[0], options)) }
+    for i, it in found { surveys.push(it else survey_in_order(rest[i], options)) }
+  }
+
+  surveys
+}
+
 fn run(options: Options) -> Text {
   match options.command {
-    :patterns(file) => report.of_survey(survey_file(file, options))
+    :patterns(file) => report.of_survey(survey_files([file], options)[0])
     :compare(before, compare) => {
-      later = survey_file(compare.after, options)
-      earlier = before.map(file => survey_file(file, options))
+      surveys = survey_files([compare.after] + before, options)
+      (later, earlier) = (surveys[0], surveys[1..])
       compared = comparison.compare(earlier, later) catch e { fail Refusal { message: "{e}" } }
       report.of_comparison(compared, earlier, later)
     }

@@ -51,9 +51,9 @@ pub BadLine is Shown {
 // come their groups, in which a missing reading is a NaN, and a column that isn't used has any
 // number.
 pub type Parser {
-  pub readonly layout: Layout,
-  pub readonly lines_done: Int = 1,
-  pub readonly last_time: Micros? = none,
+  layout: Layout,
+  lines_done: Int = 1,
+  last_time: Micros?,
   pending: List<u8> = List.filled(margin, 0),  // a margin, and then what's left of the last chunk
   cells: Cells = Cells {},
   sizes: List<[Int; lanes]>,
@@ -61,8 +61,8 @@ pub type Parser {
   groups: List<Group> = [],
 }
 
-pub fn Parser.new(layout: Layout) -> Parser {
-  Parser { layout, sizes: List.filled(layout.groups(), [0; lanes]) }
+pub fn Parser.new(layout: Layout, last_time: Micros? = none) -> Parser {
+  Parser { layout, last_time, sizes: List.filled(layout.groups(), [0; lanes]) }
 }
 
 // Most lines are parsed where they are. Those too near the chunk's ends are copied first.
@@ -152,7 +152,7 @@ fn mend_row(
   edit numbers: [Group],
 ) -> Row {
   var end: Size = line.find_or_end(',')
-  at = if end == sizes[0][0] { micros_of(numbers[0][0]) } else { parse_time(line[..end].trim()) }
+  at = if end == sizes[0][0] { micros_of(numbers[0][0]) } else { time_in(line) }
   var row = Row { time: next_time(at, last_time), is_complete: true }
   var unexplained = line.size - explained - (end - sizes[0][0]), column: Size = 1
   while unexplained > 0 {
@@ -185,7 +185,7 @@ inline fn cell_end(line: [u8], start: Size) -> Size {
 fn refuse_unless_blank(line: [u8], layout: Layout, last_time: Micros?) {
   if line.trim().is_empty() { return }
   found = line.split(',').list()
-  _ = next_time(parse_time(found[0].trim()), last_time)
+  _ = next_time(time_in(line), last_time)
   for column in 1..min(found.size, layout.is_used.size) {
     if layout.is_used[column] { _ = parse_reading(found[column].trim()) }
   }
@@ -221,6 +221,8 @@ fn parse_header(header: [u8], ignored: [Channel]) -> Layout {
     is_used: [true] + columns.map(channel => not ignored.has(channel)),
   }
 }
+
+pub fn time_in(line: [u8]) -> Micros? { parse_time(line.cut(',').0.trim()) }
 
 fn parse_time(cell: [u8]) -> Micros? {
   micros_of(cell.to_float() else return Micros.of((try time.parse(cell)).micros()))

@@ -2,7 +2,7 @@
 import io
 import ./channel { Channel }
 import ./digest { Cutting, Digest, Miscut }
-import ./recording { Layout, Parser }
+import ./recording { Layout, Micros, Parser }
 import ./survey { Hertz, Survey }
 import ./window
 
@@ -12,32 +12,42 @@ const chunk_bytes = 1 << 17
 // The cutting is guessed from this many bytes of rows.
 const head_bytes = 1 << 15
 
+// The search for a row reads this many at each place, and gives up after this many places.
+const probe_rows = 16
+const max_jumps = 12
+
 // A pipe can't be read again, so what came through it is kept.
 type Bytes = in_file(io.File) | kept(List<u8>)
 
+// Where the rows would be if the file went on as it begins: the first is at `time`, each takes
+// about `row_bytes`, and a window has `length` of them.
+data Grid { time: Int, step: Int, row_bytes: Size, length: Size }
+
 // The rows are the bytes from `start` to `end`.
 pub type Source {
+  name: Text,
   bytes: Bytes,
   layout: Layout,
   start: Size,
   end: Size,
   max_hz: F64,
   guess: Cutting? = none,
+  grid: Grid? = none,
 }
 
-pub fn Source.open(path: Path, ignored: [Channel], chosen_hz: Hertz?) -> Source {
+pub fn Source.open(name: Str, path: Path, ignored: [Channel], chosen_hz: Hertz?) -> Source {
   file = io.open(path)
   var reader = file.reader()
   layout = Layout.of(reader.read_until('\n') else [], ignored)
   max_hz = if chosen_hz is some(hz) { F64(hz) } else { survey.usual_max_hz(layout.channels) }
   var source = if reader.size() is some(size) {
-    Source { bytes: :in_file(file), layout, start: reader.position(), end: size, max_hz }
+    Source { name, bytes: :in_file(file), layout, start: reader.position(), end: size, max_hz }
   } else {
     kept = read_rest(reader, layout)
-    Source { start: 0, end: kept.size, bytes: :kept(kept), layout, max_hz }
+    Source { name, start: 0, end: kept.size, bytes: :kept(kept), layout, max_hz }
   }
 
-  source.guess = source.guessed_cutting()
+  source.guess_from_head()
   source
 }
 
@@ -66,24 +76,38 @@ fn Source.each_chunk<E>(self, from: Size, to: Size, use: fn([u8]) fails E | io.E
   }
 }
 
-fn Source.guessed_cutting(self) -> Cutting? {
+fn Source.guess_from_head(edit self) {
+  size = min(head_bytes, @end - @start)
   var parser = Parser.new(@layout), head = Digest.new(@layout, none)
-  @each_chunk(@start, min(@start + head_bytes, @end), chunk => {
+  @each_chunk(@start, @start + size, chunk => {
     parser.add(chunk, (rows, groups) => head.add(rows, groups))
   })
 
-  timing = try head.timeline.timing()
-  stride = try window.rows_per_sample(timing.rate, @max_hz)
+  timing = head.timeline.timing() else return
+  stride = window.rows_per_sample(timing.rate, @max_hz) else return
 
   // A filter isn't made for a window that the file has no room for.
-  if window.rows_per_window(stride) > (@end - @start) / @layout.is_used.size { return none }
-  Cutting { stride, usual_step: timing.usual_step }
+  length = window.rows_per_window(stride)
+  if length > (@end - @start) / @layout.is_used.size { return }
+  @guess = Cutting { stride, usual_step: timing.usual_step }
+
+  // A first row is a run by itself, so one more means that all the steps are alike.
+  if head.timeline.runs is [first, rest] {
+    @grid = Grid { time: first.time, step: rest.step, row_bytes: size / rest.end, length }
+  }
+}
+
+// Adds the rows in from..to, which begin and end with a line.
+fn Source.read_into(self, edit digest: Digest, from: Size, to: Size) {
+  var parser = Parser.new(@layout, digest.timeline.runs.last()?.time)
+  @each_chunk(from, to, chunk => parser.add(chunk, (rows, groups) => digest.add(rows, groups)))
+  parser.finish((rows, groups) => digest.add(rows, groups))
+  digest.rest()
 }
 
 fn Source.digest(self, cutting: Cutting?) -> Digest {
-  var parser = Parser.new(@layout), result = Digest.new(@layout, cutting)
-  @each_chunk(@start, @end, chunk => parser.add(chunk, (rows, groups) => result.add(rows, groups)))
-  parser.finish((rows, groups) => result.add(rows, groups))
+  var result = Digest.new(@layout, cutting)
+  @read_into(edit result, @start, @end)
   result
 }
 
@@ -93,8 +117,88 @@ pub Changed is Shown {
   fn text(self) -> Text { "it changed while it was being read" }
 }
 
-pub fn Source.survey(self, name: Str) -> Survey {
-  Survey.of(name, @digest(@guess), @max_hz) catch Miscut(wanted) {
-    Survey.of(name, @digest(wanted.cutting), @max_hz) catch Miscut(_) { fail Changed {} }
+// Reads the file in order, so a failure is the first mistake in it.
+pub fn Source.survey(self) -> Survey { @survey_of(@digest(@guess)) }
+
+fn Source.survey_of(self, take guessed: Digest) -> Survey {
+  Survey.of(@name, guessed, @max_hz) catch Miscut(wanted) {
+    Survey.of(@name, @digest(wanted.cutting), @max_hz) catch Miscut(_) { fail Changed {} }
   }
+}
+
+// The rows of the bytes from..to, as if they were a recording by themselves.
+pub type Piece { from: Size, to: Size, digest: Digest, is_last: Bool }
+
+// After a gap, the windows are no longer where the later pieces expect them.
+pub fn Piece.can_be_followed(self) -> Bool { not @is_last and @digest.is_between_windows() }
+
+// Each piece has as many whole windows as make about `piece_bytes`, and at least one.
+fn Grid.piece_rows(self, piece_bytes: Size) -> Size {
+  max(piece_bytes / (@length * @row_bytes), 1) * @length
+}
+
+pub fn Source.piece_count(self, piece_bytes: Size) -> Size {
+  grid = @grid else return 1
+  max((@end - @start) / (grid.piece_rows(piece_bytes) * grid.row_bytes), 1)
+}
+
+// Returns none if its first row can't be found. The piece before then goes on to the file's end.
+pub fn Source.piece(self, number: Size, piece_bytes: Size) -> Piece? {
+  from = try @piece_start(number, piece_bytes)
+  to = @piece_start(number + 1, piece_bytes) else @end
+  if to < from { return none }
+  var digest = Digest.new(@layout, @guess)
+  @read_into(edit digest, from, to)
+  Piece { from, to, digest, is_last: to == @end }
+}
+
+fn Source.piece_start(self, number: Size, piece_bytes: Size) -> Size? {
+  if number == 0 { return @start }
+  if number >= @piece_count(piece_bytes) { return none }
+  grid = try @grid
+  @find_row(grid, number * grid.piece_rows(piece_bytes))
+}
+
+// Looks for the line that has this row's time, by jumping as far as the times say. Whatever it
+// returns is the start of a line.
+fn Source.find_row(self, grid: Grid, row: Size) -> Size? {
+  target = try grid.time.checked_add(try row.checked_mul(grid.step))
+  var at = @start + row * grid.row_bytes, row_bytes = F64(grid.row_bytes)
+  for _ in 0..max_jumps {
+    from = (at - probe_rows / 2 * grid.row_bytes).clamp(@start, @end)
+    var probe = List<u8>(), seen: Micros? = none
+    @each_chunk(from, min(from + probe_rows * grid.row_bytes, @end), chunk => probe.extend(chunk))
+
+    var start = probe.find_or_end('\n') + 1
+    while start < probe.size and probe[start..].find('\n') is some(size) {
+      if recording.time_in(probe[start..start + size]) is some(time) {
+        if time == target { return from + start }
+        (seen, at) = (time, from + start)
+      }
+
+      start += size + 1
+    }
+
+    rows_before = (F64(try seen) - F64(grid.time)) / F64(grid.step)
+    if rows_before > 0.0 { row_bytes = F64(at - @start) / rows_before }
+    at += try ((F64(row) - rows_before) * row_bytes).to_int(-@end, @end)
+  }
+
+  none
+}
+
+// Joins as many of the pieces as fit together, and reads the rest of the file in order.
+pub fn Source.survey_from(self, take pieces: List<Piece?>) -> Survey { @survey_of(@joined(pieces)) }
+
+fn Source.joined(self, take pieces: List<Piece?>) -> Digest {
+  var whole = Digest.new(@layout, @guess), end = @start
+  for it in take pieces {
+    some(piece) = take it else break
+    if piece.from != end or not whole.can_join(piece.digest) { break }
+    end = piece.to
+    whole.join(take piece.digest)
+  }
+
+  @read_into(edit whole, end, @end)
+  whole
 }

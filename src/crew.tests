@@ -1,0 +1,49 @@
+import system { FakeDisk }
+import ./tower { Tower }
+
+fn disk() -> FakeDisk {
+  tower = Tower { floors: 6, sensors: [3, 6], lines: [("x", 1.1)] }
+  var result = FakeDisk.new()
+  for day in 1..=3 { result.files["{day}.csv"] = tower.csv(8, day).into_bytes() }
+
+  // The second day loses a row in its third window, and the fourth is the first with a late
+  // mistake.
+  var lines = tower.csv(8, 2).lines().map(line => "{line}")
+  _ = lines.remove(5000)
+  result.files["2.csv"] = lines.join("\n").into_bytes()
+  result.files["4.csv"] = (tower.csv(8, 1) + "0,1,1\n").into_bytes()
+  result
+}
+
+with Fs, Disk, FileInfo, FileControl = disk()
+
+fn sources_of(days: [Int]) -> List<Source> {
+  days.map(day => Source.open("{day}.csv", "./{day}.csv", [], none))
+}
+
+test "cores that share the pieces give the surveys that one core gives" {
+  set_time_limit(120s)
+  sources = sources_of([1, 2, 3])
+  expect sources.all(it => it.piece_count(1) >= 4)
+  expect survey_all(sources, 1) == sources.map(it => some(it.survey()))
+}
+
+test "a file with a mistake has no survey, and those before it have theirs" {
+  set_time_limit(120s)
+  found = survey_all(sources_of([1, 4, 3]), 1)
+  expect found[0] is not none and found[1] is none
+}
+
+test "the pieces may come in any order, and the last one gets them all" {
+  sources = sources_of([2])
+  source = sources[0]
+  count = source.piece_count(1)
+  var shelf = Piles { piles: [Pile.new(count)], failed: 1 }
+  for piece in reverse 1..count {
+    expect shelf.put(Job { file: 0, piece }, source.piece(piece, 1)) is none
+  }
+
+  expect not shelf.is_wanted(Job { file: 0, piece: 3 })
+  pieces = shelf.put(Job { file: 0, piece: 0 }, source.piece(0, 1)) else panic("it's the last")
+  expect source.survey_from(pieces) == source.survey()
+}

@@ -1,0 +1,80 @@
+import random
+import sim
+import ./timeline
+
+// At this rate and the usual 5 Hz, a row is a sample.
+const step_ms = 80
+const length = 1052
+
+type Event = lost_row | long_gap | blank_reading | blank_line | same_time | bad_cell
+type Events = List<Event> where it.size <= 2
+
+// Rows grow longer as it goes on, so a search for one has to jump more than once.
+fn source_with(events: [(Int, Event)]) -> Source {
+  var rng = random.new(1), csv = "", ms = 0
+  for row in 0..5 * length + 300 {
+    event = events.first_where(it => it.0 == row)?.1
+    ms += step_ms * match event {
+      some(:lost_row) => 2
+      some(:long_gap) => length
+      some(:same_time) => 0
+      else => 1
+    }
+
+    reading = match event {
+      some(:blank_reading) => ""
+      some(:bad_cell) => "?"
+      else => rng.normal().to_fixed(2 + row / length)
+    }
+
+    csv.add("{F64(ms) / 1000.0},{reading}\n{if event == :blank_line { "\n" } else { "" }}")
+  }
+
+  var source = Source {
+    name: "a.csv",
+    bytes: :kept(copy csv.bytes),
+    layout: Layout.of("time,1x", []),
+    start: 0,
+    end: csv.size,
+    max_hz: 5.0,
+  }
+
+  source.guess_from_head()
+  source
+}
+
+fn Source.pieces(self) -> List<Piece?> { List.filled_by(@piece_count(1), i => @piece(i, 1)) }
+
+fn Source.in_pieces(self) -> Digest { @joined(@pieces()) }
+
+fn contents(take digest: Digest) -> (List<timeline.Run>, List<Int>, List<window.Window>) {
+  (runs, lacking) = (copy digest.timeline.runs, copy digest.lacking)
+  starts = digest.timeline.window_starts(length, 1000 * step_ms)
+  (runs, lacking, digest.into_windows(starts, Cutting { stride: 1, usual_step: 1000 * step_ms }))
+}
+
+test "a file with no gaps is read in pieces that all fit together" {
+  source = source_with([])
+  var end = 0, count = 0
+  for it in source.pieces() {
+    piece = it else break
+    expect piece.from == end and (piece.can_be_followed() or piece.is_last)
+    (end, count) = (piece.to, count + 1)
+  }
+
+  expect end == source.end and count >= 5
+}
+
+test "pieces give what reading in order gives, wherever the gaps and mistakes are" (
+  events: Events,
+) {
+  set_time_limit(120s)
+  placed = events.map(it => ((3 + Sim.below(3)) * length + sim.one_of([-1, 0, 1, 200]), it))
+  source = source_with(placed)
+  in_order = source.digest(source.guess) catch _ {
+    expect source.in_pieces() fails recording.BadLine { .. }
+    return
+  }
+
+  expect contents(source.in_pieces()) == contents(in_order)
+}

@@ -10,17 +10,17 @@ fn number_in(cell: Str) -> F64? {
     == [Line { start: margin + 1, end: margin + 3 + cell.size, first: 0, cells: 2 }]
 
   total = read_numbers(found.words[..lanes], 2, edit numbers, edit sizes)
-  expect total == 1 + sizes[0][1] and sizes[0][1] <= cell.size
-  if sizes[0][1] == cell.size { numbers[0][1] } else { none }
+  expect total == 8 + sizes[0][1] and sizes[0][1] <= 8 * cell.size
+  if sizes[0][1] == 8 * cell.size { numbers[0][1] } else { none }
 }
 
 test "decimals of up to eight characters are read" {
-  cell = each("7", "-0.1234", "-12.3456", "12345678", ".1234567", "-5.")
+  cell = each("7", "-0.1234", "-12.3456", "12345678", ".1234567", "-.5")
   expect number_in(cell) == cell.to_float()
 }
 
 test "other cells are left alone" {
-  expect number_in(each("12.345678", "-0.123456", "1.2.3", "1-2", "1e5", "-.", "")) is none
+  expect number_in(each("12.345678", "-0.123456", "1.2.3", "1-2", "1e5", "-.", "5.", "")) is none
 }
 
 test "a cell that's read at all is read as `to_float` reads it" (size: u8) {

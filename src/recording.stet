@@ -20,7 +20,7 @@ pub type Micros = Int where -1_000_000_000_000_000_000 <= it <= 1_000_000_000_00
 // A row is complete if every channel has a reading in it.
 pub data Row { time: Micros, is_complete: Bool }
 
-// The numbers in eight columns of a row.
+// The numbers in 16 columns of a row.
 pub type Group = [F64; lanes]
 
 // `columns` has each channel's column, where the time is column 0. `is_used` says of each column
@@ -55,7 +55,7 @@ pub type Parser {
   lines_done: Int = 1,
   last_time: Micros?,
   pending: List<u8> = List.filled(margin, 0),  // a margin, and then what's left of the last chunk
-  cells: Cells = Cells {},
+  cells: Cells = Cells.new(),
   sizes: List<[Int; lanes]>,
   rows: List<Row> = [],
   groups: List<Group> = [],
@@ -126,7 +126,7 @@ simd fn Parser.read_rows(edit self, text: [u8]) {
     if @groups.size < (@rows.size + 1) * width { @groups.grow_by(width, [0.0; lanes]) }
     edit numbers = @groups.chunk(@rows.size, width)
     words = @cells.words[line.first..line.first + width * lanes]
-    explained = cells.read_numbers(words, columns, edit numbers, edit @sizes) + columns - 1
+    explained = cells.read_numbers(words, columns, edit numbers, edit @sizes) / 8 + columns - 1
     row = {
       if explained == line.end - line.start {
         Row { time: next_time(micros_of(numbers[0][0]), @last_time), is_complete: true }
@@ -152,13 +152,13 @@ fn mend_row(
   edit numbers: [Group],
 ) -> Row {
   var end: Size = line.find_or_end(',')
-  at = if end == sizes[0][0] { micros_of(numbers[0][0]) } else { time_in(line) }
+  at = if end == sizes[0][0] / 8 { micros_of(numbers[0][0]) } else { time_in(line) }
   var row = Row { time: next_time(at, last_time), is_complete: true }
-  var unexplained = line.size - explained - (end - sizes[0][0]), column: Size = 1
+  var unexplained = line.size - explained - (end - sizes[0][0] / 8), column: Size = 1
   while unexplained > 0 {
     start = end + 1
     end = cell_end(line, start)
-    surplus = end - start - sizes[column / lanes][column % lanes]
+    surplus = end - start - sizes[column / lanes][column % lanes] / 8
     if surplus > 0 and layout.is_used[column] {
       reading = parse_reading(line[start..end].trim())
       numbers[column / lanes][column % lanes] = reading

@@ -35,7 +35,7 @@ pub fn rows_per_window(stride: Size) -> Size { (window_samples - 1 + filter_samp
 // reaches. The filter is symmetric, so two rows that mirror each other in a block are taken
 // together: `even` has the weights of their sum in the first 14 samples, and `odd` those of their
 // difference.
-data Weights { even: [F64; half_filter], odd: [F64; half_filter] }
+type Weights = [F64; half_filter]
 
 // Makes one window after another. `origin` is the window's first row, and the others count from it,
 // which makes a stuck sensor's level exactly zero. `rows` says how many it has had. `block` and
@@ -46,9 +46,11 @@ pub type Filter {
   phase: Size = 0,  // the next row's place in its block
   blocks: Size = 0,
   center: F64,
-  weights: List<Weights>,
+  evens: List<Weights>,
+  odds: List<Weights>,
   origin: List<Group>,
   block: List<Group>,
+  sums: List<[Group; half_filter]> = List.filled(2, [[0.0; lanes]; half_filter]),
   series: List<[Group; series_size]>,
 }
 
@@ -56,23 +58,23 @@ pub fn Filter.new(stride: Size, groups: Size) -> Filter {
   require stride > 0
 
   taps = low_pass(stride)
-  weights = List.filled_by(stride / 2, pair => {
-    var it = Weights { even: [0.0; half_filter], odd: [0.0; half_filter] }
+  var evens = List.filled(stride / 2, [0.0; half_filter]), odds = copy evens
+  for pair in 0..stride / 2 {
     for i in 0..half_filter {
       (near, far) = (taps[(i + 1) * stride - 1 - pair], taps[i * stride + 1 + pair])
 
       // The middle row of a block is its own mirror image, and so is counted twice.
-      it.even[i] = (near + far) / if 2 * (pair + 1) == stride { 4.0 } else { 2.0 }
-      it.odd[i] = (near - far) / 2.0
+      evens[pair][i] = (near + far) / if 2 * (pair + 1) == stride { 4.0 } else { 2.0 }
+      odds[pair][i] = (near - far) / 2.0
     }
+  }
 
-    it
-  })
-
+  odds.truncate((stride - 1) / 2)
   Filter {
     stride,
     center: taps[half_filter * stride],
-    weights,
+    evens,
+    odds,
     origin: List.filled(groups, [0.0; lanes]),
     block: List.filled(groups * stride, [0.0; lanes]),
     series: List.filled(groups, [[0.0; lanes]; series_size]),
@@ -113,39 +115,62 @@ pub inline fn Filter.add(edit self, row: [Group]) {
 }
 
 simd fn Filter.add_block(edit self) {
-  (groups, stride) = (@series.size, @stride)
+  (groups, last) = (@series.size, @block.size - @series.size)
   for group, edit series in @series {
-    var evens = [[0.0; lanes]; half_filter], odds = [[0.0; lanes]; half_filter]
-    var early = groups + group, late = (stride - 1) * groups + group
-    for weights in @weights {
-      var sum = [0.0; lanes], difference = [0.0; lanes]
-      for k in 0..lanes { sum[k] = @block[early][k] + @block[late][k] }
-      for k in 0..lanes { difference[k] = @block[early][k] - @block[late][k] }
-      for i in 0..half_filter {
-        for k in 0..lanes { evens[i][k] = weights.even[i].mul_add(sum[k], evens[i][k]) }
-        for k in 0..lanes {
-          odds[i][k] = weights.odd[i].mul_add(difference[k], odds[i][k])
-        }
-      }
+    rows = @block[group..=last + group]
+    weigh(rows, groups, @evens, (a, b) => a + b, edit @sums[0])
+    weigh(rows, groups, @odds, (a, b) => a - b, edit @sums[1])
+    spread(@sums[0], @sums[1], edit series[@blocks..@blocks + filter_samples])
 
-      early += groups
-      late -= groups
-    }
-
-    // The last of these samples is new. A block's first row is on a zero of the sinc for all but
-    // one.
-    edit sums = series[@blocks..@blocks + filter_samples]
-    sums[filter_samples - 1] = [0.0; lanes]
-    for i in 0..half_filter {
-      for k in 0..lanes { sums[i][k] += evens[i][k] + odds[i][k] }
-      for k in 0..lanes { sums[filter_samples - 1 - i][k] += evens[i][k] - odds[i][k] }
-    }
-
-    for k in 0..lanes { sums[half_filter - 1][k] += @center * @block[group][k] }
+    // A block's first row is on a zero of the sinc for all but one of the samples.
+    edit middle = series[@blocks + half_filter - 1]
+    for k in 0..lanes { middle[k] += @center * @block[group][k] }
   }
 
   @phase = 0
   @blocks += 1
+}
+
+// Folds every `step`th row after the first with its mirror image, and adds them up with each of 14
+// weights. The sums are in halves of a group, which stay in registers.
+inline fn weigh(
+  rows: [Group],
+  step: Size,
+  weights: [Weights],
+  fold: fn(F64, F64) -> F64,
+  edit results: [Group; half_filter],
+) {
+  var low = [[0.0; 8]; half_filter], high = [[0.0; 8]; half_filter]
+  var early: Int = step, late: Int = rows.size - 1
+  for factors in weights {
+    (first, second) = (rows[early], rows[late])
+    var lower = [0.0; 8], higher = [0.0; 8]
+    for k in 0..8 { lower[k] = fold(first[k], second[k]) }
+    for k in 0..8 { higher[k] = fold(first[8 + k], second[8 + k]) }
+    for i in 0..half_filter {
+      for k in 0..8 { low[i][k] = factors[i].mul_add(lower[k], low[i][k]) }
+      for k in 0..8 { high[i][k] = factors[i].mul_add(higher[k], high[i][k]) }
+    }
+
+    early += step
+    late -= step
+  }
+
+  for i in 0..half_filter {
+    for k in 0..8 { results[i][k] = low[i][k] }
+    for k in 0..8 { results[i][8 + k] = high[i][k] }
+  }
+}
+
+// Adds a block to the samples that it reaches, the last of which is new.
+inline fn spread(evens: [Group; half_filter], odds: [Group; half_filter], edit sums: [Group]) {
+  require sums.size == filter_samples
+
+  sums[filter_samples - 1] = [0.0; lanes]
+  for i in 0..half_filter {
+    for k in 0..lanes { sums[i][k] += evens[i][k] + odds[i][k] }
+    for k in 0..lanes { sums[filter_samples - 1 - i][k] += evens[i][k] - odds[i][k] }
+  }
 }
 
 // Returns the window that has been filled, and restarts.

@@ -135,11 +135,15 @@ fn least(ranks: Size, distance: fn(Size) -> F64) -> Size {
 
 // How far each matched pattern is from the frame's, in tolerances.
 fn mismatches(frame: Frame, matches: [Match], usual: [Pattern?]) -> List<List<F64>> {
-  matches.map(it => {
-    found = usual[it.position] else panic("only a pattern that's there is matched")
-    modeled = frame.pattern(it.rank, found.hz)
-    found.facing(modeled).change_from(modeled).in_units(hz_tolerance, shape_tolerance)
+  modeled = frame.patterns(matches.map(it => (it.rank, it.pattern_in(usual).hz)))
+  List.filled_by(matches.size, i => {
+    change = matches[i].pattern_in(usual).facing(modeled[i]).change_from(modeled[i])
+    change.in_units(hz_tolerance, shape_tolerance)
   })
+}
+
+fn Match.pattern_in(self, usual: [Pattern?]) -> read Pattern {
+  usual[@position] else panic("only a pattern that's there is matched")
 }
 
 fn is_tolerable(errors: [F64]) -> Bool {

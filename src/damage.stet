@@ -6,7 +6,7 @@ import math
 import parallel
 import ./fitting
 import ./frame { Frame }
-import ./model { Model, Sightings }
+import ./model { Evidence, Model, Sightings }
 
 // Costs are in the units of a misfit, where 2 more means e times less likely. Each changed place
 // has to earn its cost, and one that became stiffer has to earn more, as that's rare.
@@ -37,13 +37,15 @@ data Change { place: Place, size: F64 }
 data Account { changes: List<Change>, shift: F64, cost: F64 }
 
 // One recording to account for.
-data Case { model: read Model, sightings: read Sightings }
+data Case { model: read Model, evidence: read Evidence }
 
 // Returns a finding for the stretch below each sensor, or none if `later` has no modeled pattern.
 pub fn assess(model: Model, earlier: [Sightings], later: Sightings) -> List<Finding>? {
-  case = Case { model, sightings: later }
+  evidence = model.evidence(later)
+  case = Case { model, evidence }
   best = case.best_account(case.fit([], try model.typical_shift(later)))
   placed = case.placed_stretches(best)
+  days = earlier.filter_map(it => (model.evidence(it), try model.typical_shift(it)))
   parallel.filled_by(model.frame.sensors.size, stretch => {
     var changes = copy best.changes
     if not changes.any(it => it.place.stretch == stretch) {
@@ -53,8 +55,8 @@ pub fn assess(model: Model, earlier: [Sightings], later: Sightings) -> List<Find
     // The earlier recordings are measured at the same places, so that their spread is a fair one.
     unchanged = changes.map(it => Change { ..it, size: 0.0 })
     Finding {
-      earlier: earlier.filter_map(sightings => {
-        account = Case { model, sightings }.fit(unchanged, try model.typical_shift(sightings))
+      earlier: days.map(((day, shift)) => {
+        account = Case { model, evidence: day }.fit(unchanged, shift)
         softening(model.frame, account, stretch)
       }),
       later: softening(model.frame, case.fit(changes, best.shift), stretch),
@@ -87,7 +89,8 @@ fn places_in(frame: Frame) -> List<Place> {
 fn changed(frame: Frame, changes: [Change]) -> Frame {
   var result = copy frame
   for Change { place, size } in changes {
-    for edit story in result.stories[place.first..place.end] { story.flexibility *= size.exp() }
+    factor = size.exp()
+    for edit story in result.stories[place.first..place.end] { story.flexibility *= factor }
   }
 
   result
@@ -105,7 +108,7 @@ fn softening(frame: Frame, account: Account, stretch: Size) -> F64 {
 // Keeps the places, and finds the sizes and the shift that fit best, starting from these.
 fn Case.fit(self, start: [Change], shift: F64) -> Account {
   fit = fitting.least_squares(start.map(it => it.size) + [shift], values => {
-    @model.errors(@sightings, changed(@model.frame, resized(start, values)), values[start.size])
+    @evidence.errors(changed(@model.frame, resized(start, values)), values[start.size])
   })
 
   changes = resized(start, fit.values)

@@ -58,7 +58,7 @@ fn step(values: [F64], errors: [F64], slopes: [List<F64>], caution: F64) -> List
 }
 
 // Solves gram * x = right by Gauss-Jordan elimination. A Gram matrix needs no pivoting.
-pub fn solve(take gram: List<List<F64>>, take right: List<List<F64>>) -> List<List<F64>>? {
+pub simd fn solve(take gram: List<List<F64>>, take right: List<List<F64>>) -> List<List<F64>>? {
   for k in 0..gram.size {
     pivot = gram[k][k]
     if pivot < 1e-9 { return none }
@@ -67,10 +67,20 @@ pub fn solve(take gram: List<List<F64>>, take right: List<List<F64>>) -> List<Li
     for row in 0..gram.size {
       if row == k { continue }
       factor = gram[row][k]
-      for column in 0..gram.size { gram[row][column] -= factor * gram[k][column] }
-      for column in 0..right[k].size { right[row][column] -= factor * right[k][column] }
+      gram.edit_two(
+        row,
+        k,
+        (edit target, edit source) => subtract(edit target[k..], factor, source[k..]),
+      )
+      right.edit_two(row, k, (edit target, edit source) => subtract(edit target, factor, source))
     }
   }
 
   right
+}
+
+inline fn subtract(edit row: [F64], factor: F64, other: [F64]) {
+  require row.size == other.size
+
+  for i, edit item in row { item -= factor * other[i] }
 }

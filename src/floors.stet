@@ -1,6 +1,7 @@
 // Finds the spans of floors that have softened more than the rest of the tower. Each line of
 // sensors is judged by itself, against a model of the tower that's fitted to its usual patterns.
 import math
+import parallel
 import ./baseline { Track }
 import ./channel { Channel }
 import ./damage
@@ -33,12 +34,10 @@ data Stack { floors: List<i16>, channels: List<Size?> }
 pub fn spans_of(channels: [Channel], tracks: [Track], partners: [Pattern?]) -> List<Span> {
   require tracks.size == partners.size
 
-  var spans = List<Span>()
-  for line in Set.of(channels.map(channel => channel.line)) {
-    spans.append(Stack.of(line, channels).spans(line, tracks, partners) else continue)
-  }
-
-  spans.sorted_by(span => (not span.is_placed, -span.softening.later))
+  lines = Set.of(channels.map(channel => channel.line)).keys()
+  spans =
+    parallel.map(lines, line => Stack.of(line, channels).spans(line, tracks, partners) else [])
+  spans.flatten().sorted_by(span => (not span.is_placed, -span.softening.later))
 }
 
 // The channels of a line are sorted by floor.

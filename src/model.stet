@@ -4,7 +4,7 @@
 // the way that they change is compared with the way that the recording differs from the usual.
 import math
 import ./calibration
-import ./frame { Frame }
+import ./frame { Frame, Lanes, Sways, in_lanes, lanes }
 import ./pattern { Difference, Pattern }
 import ./statistics
 
@@ -92,32 +92,85 @@ pub fn Model.typical_shift(self, sightings: Sightings) -> F64? {
   if shifts.is_empty() { none } else { statistics.median(shifts) }
 }
 
+// Up to eight of the modeled patterns that one recording has, with a lane for each. `hz_change` is
+// how the logarithm of its frequency differs from the usual.
+data Bundle {
+  count: Size,
+  ranks: Lanes,
+  modeled_hz: Lanes,
+  hz_change: Lanes,
+  hz_noise: Lanes,
+  shape_noise: Lanes,
+  sensors: List<Movements>,
+}
+
+data Movements { found: Lanes, usual: Lanes, modeled: Lanes }
+
+// One recording, laid out to be set against many changed frames.
+pub type Evidence { bundles: List<Bundle> }
+
+pub fn Model.evidence(self, sightings: Sightings) -> Evidence {
+  seen = @modes.filter_map(mode => (copy mode, copy (try sightings[mode.position])))
+  Evidence {
+    bundles: seen.chunks(lanes).map(part => Bundle {
+      count: part.size,
+      ranks: in_lanes(part, ((mode, _)) => F64(mode.rank)),
+      modeled_hz: in_lanes(part, ((mode, _)) => mode.modeled.hz),
+      hz_change: in_lanes(part, ((mode, found)) => (found.hz / mode.usual.hz).ln()),
+      hz_noise: in_lanes(part, ((mode, _)) => mode.hz_noise),
+      shape_noise: in_lanes(part, ((mode, _)) => mode.shape_noise),
+      sensors: List.filled_by(@frame.sensors.size, i => Movements {
+        found: in_lanes(part, ((_, found)) => found.shape[i]),
+        usual: in_lanes(part, ((mode, _)) => mode.usual.shape[i]),
+        modeled: in_lanes(part, ((mode, _)) => mode.modeled.shape[i]),
+      }),
+    }),
+  }
+}
+
 // What's left unexplained if the frame has become `changed`, and the weather has added `shift` to
 // the logarithm of every frequency. The sum of the squares is -2 times the log of the likelihood.
-pub fn Model.errors(self, sightings: Sightings, changed: Frame, shift: F64) -> List<F64> {
+pub fn Evidence.errors(self, changed: Frame, shift: F64) -> List<F64> {
   var all = List<F64>()
-  for mode in @modes {
-    found = sightings[mode.position] else continue
-    predicted = changed.pattern(mode.rank, mode.modeled.hz)
-    expected = predicted.change_from(mode.modeled)
-    var left = found.facing(predicted).change_from(mode.usual)
-    reshaping = (math.dot(left.shape, left.shape) / F64(left.shape.size)).sqrt()
-
-    left.hz -= expected.hz + shift
-    for i, edit movement in left.shape { movement -= expected.shape[i] }
-    errors = left.in_units(mode.hz_noise, mode.shape_noise.hypot(model_error * reshaping))
-    all.append(with_heavy_tails(errors))
-  }
-
+  for bundle in @bundles { bundle.add_errors(changed, shift, edit all) }
   all
 }
 
-// A shape has length 1, so one of a pattern's errors follows from the others.
-fn with_heavy_tails(take errors: List<F64>) -> List<F64> {
-  squares = math.dot(errors, errors)
-  if squares == 0.0 { return errors }
+simd fn Bundle.add_errors(self, changed: Frame, shift: F64, edit all: List<F64>) {
+  Sways { hz, shape } = changed.sways(@ranks, @modeled_hz)
+  var left = take shape, sign = [0.0; lanes], reshaping = [0.0; lanes], squares = [0.0; lanes]
+  for i, it in @sensors {
+    for k in 0..lanes { sign[k] += it.found[k] * left[i][k] }
+  }
 
-  misfit = (tail_freedom + F64(errors.size - 1)) * (squares / tail_freedom).log1p()
-  for edit error in errors { error *= (misfit / squares).sqrt() }
-  errors
+  for k in 0..lanes { sign[k] = 1.0.copysign(sign[k]) }
+  for i, it in @sensors {
+    edit movement = left[i]
+    for k in 0..lanes {
+      change = sign[k] * it.found[k] - it.usual[k]
+      movement[k] = change - (movement[k] - it.modeled[k])
+      reshaping[k] += change * change
+      squares[k] += movement[k] * movement[k]
+    }
+  }
+
+  start = all.size
+  all.grow_by(@count * (1 + left.size), 0.0)
+  for k in 0..@count {
+    hz_error = (@hz_change[k] - ((hz[k] / @modeled_hz[k]).ln() + shift)) / @hz_noise[k]
+    variance = @shape_noise[k].powi(2) + model_error.powi(2) * reshaping[k] / F64(left.size)
+    weight = tail_weight(hz_error * hz_error + squares[k] / variance, left.size)
+    shape_weight = weight / variance.sqrt()
+
+    edit errors = all[start..].chunk(k, 1 + left.size)
+    errors[0] = weight * hz_error
+    for i, movement in left { errors[1 + i] = shape_weight * movement[k] }
+  }
+}
+
+// What to scale a pattern's errors by. A shape has length 1, so one of them follows from the
+// others, and they have as many degrees of freedom as there are sensors.
+fn tail_weight(squares: F64, sensors: Size) -> F64 {
+  if squares == 0.0 { return 1.0 }
+  ((tail_freedom + F64(sensors)) * (squares / tail_freedom).log1p() / squares).sqrt()
 }

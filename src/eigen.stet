@@ -1,7 +1,9 @@
 // Eigenvalues and eigenvectors of a small real matrix that needn't be symmetric, by the shifted QR
-// algorithm in complex numbers.
+// algorithm. It's begun in real numbers, and finished in complex ones.
 import math
 import ./complex { Complex }
+import ./matrix
+import ./triangle { Reduced }
 
 const zero = Complex { re: 0.0 }
 const one = Complex { re: 1.0 }
@@ -17,22 +19,44 @@ type Schur { size: Size, items: List<Complex>, basis: List<Complex> }
 // A unitary mix of two neighboring rows or columns, the first of which is `at`.
 data Rotation { at: Size, cosine: Complex, sine: Complex }
 
-// Returns none if the iteration doesn't settle.
-pub fn eigenpairs(rows: [List<F64>]) -> List<Eigenpair>? {
+// Returns the pairs whose values are wanted, or none if the iteration doesn't settle.
+pub fn eigenpairs(rows: [List<F64>], is_wanted: fn(Complex) -> Bool) -> List<Eigenpair>? {
+  require rows.size <= triangle.max_size
+
   size = rows.size
-  var schur = Schur {
-    size,
-    items: rows.flat_map(row => row.map(re => Complex { re })),
-    basis: List.filled_by(size * size, k => if k / size == k % size { one } else { zero }),
+  var real = Reduced { size, items: matrix.zeros, axes: matrix.zeros }
+  for i, row in rows {
+    real.items[i][..size].copy_from(row)
+    real.axes[i][i] = 1.0
   }
 
-  negligible = max(F64.epsilon() * length(schur.items), F64.smallest_normal())
-  schur.reduce_to_hessenberg()
+  total = math.sum_of(rows, row => math.dot(row, row)).sqrt()
+  negligible = max(F64.epsilon() * total, F64.smallest_normal())
+  real.reduce(negligible)
+
+  var schur = Schur {
+    size,
+    items: List.filled(size * size, zero),
+    basis: List.filled(size * size, zero),
+  }
+
+  for i in 0..size {
+    for j in 0..size {
+      schur.items[i * size + j].re = real.items[i][j]
+      schur.basis[i * size + j].re = real.axes[j][i]
+    }
+  }
+
   for last in reverse 1..size {
     if not schur.split_off(last, negligible) { return none }
   }
 
-  List.filled_by(size, k => schur.eigenpair(k, negligible))
+  var pairs = List<Eigenpair>()
+  for k in 0..size {
+    if is_wanted(schur.at(k, k)) { pairs.push(schur.eigenpair(k, negligible)) }
+  }
+
+  pairs
 }
 
 fn length(vector: [Complex]) -> F64 { math.sum_of(vector, item => item.norm()).sqrt() }
@@ -72,12 +96,6 @@ fn rotate_columns(edit items: [Complex], size: Size, rotation: Rotation) {
 fn Schur.clear(edit self, row: Size, column: Size) {
   @rotate(Rotation.clearing(row - 1, @at(row - 1, column), @at(row, column)))
   @items[row * @size + column] = zero
-}
-
-fn Schur.reduce_to_hessenberg(edit self) {
-  for column in 0..@size {
-    for row in reverse column + 2..@size { @clear(row, column) }
-  }
 }
 
 // Takes QR steps until row `last` has nothing left of its diagonal. Returns false if it gives up.

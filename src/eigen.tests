@@ -2,7 +2,9 @@ import random
 
 type Order = Int where 0 <= it <= 12
 
-fn solved(rows: [List<F64>]) -> List<Eigenpair> { eigenpairs(rows) else panic("it didn't settle") }
+fn solved(rows: [List<F64>]) -> List<Eigenpair> {
+  eigenpairs(rows, _ => true) else panic("it didn't settle")
+}
 
 fn is_eigenpair(rows: [List<F64>], pair: Eigenpair) -> Bool {
   for i, row in rows {
@@ -35,4 +37,26 @@ test "every 3 by 3 matrix of zeros and ones is solved, repeated values and all" 
 test "a quarter turn has the values i and -i" {
   heights = solved([[0.0, -1.0], [1.0, 0.0]]).map(pair => pair.value.im.round_to(12))
   expect heights.sorted_by(height => height) == [-1.0, 1.0]
+}
+
+// The plain version is in complex numbers all the way.
+fn plain_values(rows: [List<F64>]) -> List<Complex> {
+  size = rows.size
+  items = rows.flat_map(row => row.map(re => Complex { re }))
+  var schur = Schur { size, items, basis: List.filled(size * size, zero) }
+  for column in 0..size {
+    for row in reverse column + 2..size { schur.clear(row, column) }
+  }
+
+  for last in reverse 1..size { expect schur.split_off(last, 1e-15) }
+  List.filled_by(size, k => schur.at(k, k))
+}
+
+test "the values are the plain version's, up to the largest size" {
+  size = each(5, 44, triangle.max_size)
+  var rng = random.new(size)
+  rows = List.filled_by(size, _ => List.filled_by(size, _ => rng.normal()))
+  pairs = solved(rows)
+  expect pairs.size == size and pairs.all(pair => is_eigenpair(rows, pair))
+  for value in plain_values(rows) { expect pairs.any(pair => (pair.value - value).abs() < 1e-10) }
 }

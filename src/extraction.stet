@@ -47,6 +47,11 @@ fn is_plausible(pole: Pole) -> Bool {
 fn consensus(seed: Pole, strongest_first: [Pole]) -> Pattern? {
   var orders = Set<Size>(), members = List<Pattern>()
   for pole in strongest_first {
+    // This is a quicker test, and rules out nearly all that the next one does.
+    if (pole.pattern.hz - seed.pattern.hz).abs() > 2.0 * same_detuning * seed.pattern.hz {
+      continue
+    }
+
     if pole.pattern.detuning(seed.pattern) > same_detuning or orders.has(pole.order) { continue }
     if pole.pattern.likeness(seed.pattern) < same_likeness { continue }
     orders.add(pole.order)
@@ -79,17 +84,21 @@ fn is_peak(candidate: Pattern, correlations: Correlations) -> Bool {
   power(along, turn) > min_prominence * sides.abs()
 }
 
-// The correlation, at each lag, of the part of the movement that has this shape.
-fn autocorrelation(shape: [F64], correlations: Correlations) -> List<F64> {
-  weights = List.filled_by(shape.size, channel => shape[channel] / correlations.scales[channel])
-  List.filled_by(lags, lag => {
-    var sum = 0.0
-    for early, first in weights {
-      for late, second in weights { sum += first * second * correlations.at(early, late, lag) }
-    }
+// The correlation, at each lag, of the part of the movement that has this shape. Its scale is
+// arbitrary.
+simd fn autocorrelation(shape: [F64], correlations: Correlations) -> List<F64> {
+  channels = shape.size
+  weights = pattern.unit_shape(List.filled_by(channels, i => shape[i] / correlations.scales[i]))
+  var sums = List.filled(lags * channels, F32(0))
+  for early, weight in weights {
+    (factor, values) = (F32(weight), correlations.values.chunk(early, sums.size))
+    for k, edit sum in sums { sum = factor.mul_add(values[k], sum) }
+  }
 
-    sum
-  })
+  List.filled_by(
+    lags,
+    lag => math.sum_of_pairs(weights, sums.chunk(lag, channels), (a, b) => a * F64(b)),
+  )
 }
 
 // The spectrum at `turn` radians a sample. Parzen's taper keeps a strong peak from making ripples.

@@ -51,11 +51,10 @@ fn poles_of(
   correlations: Correlations,
 ) -> List<Pole> {
   step = transition(overlaps, 2 * order) else return []
-  pairs = eigen.eigenpairs(step) else return []
-  pairs.filter_map(pair => {
-    // Each oscillation is a pair of conjugates, so one half will do.
-    if pair.value.im <= 0.0 { return none }
 
+  // Each oscillation is a pair of conjugates, so one half will do.
+  pairs = eigen.eigenpairs(step, value => value.im > 0.0) else return []
+  pairs.filter_map(pair => {
     (decay, turn) = (-pair.value.abs().ln(), pair.value.angle())
     (shape, in_step) = try real_shape(pair, basis, correlations.scales)
     hz = decay.hypot(turn) * correlations.rate / tau

@@ -53,37 +53,39 @@ pub fn leading(take start: List<Row>, apply: fn(edit List<Row>, Bool)) -> Basis 
 }
 
 // Cholesky's method, on the products of the columns.
-simd fn factors_of(tall: [Row]) -> Factors {
-  var triangle = matrix.gram(tall), inverse = matrix.zeros, total = 0.0
+fn factors_of(tall: [Row]) -> Factors {
+  var factors = Factors { triangle: matrix.gram(tall), inverse: matrix.zeros }
+  factor(edit factors.triangle, edit factors.inverse)
+  factors
+}
+
+simd fn factor(edit triangle: [[F64; count]], edit inverse: [[F64; count]]) {
+  require triangle.size <= count, inverse.size == triangle.size
+
+  var total = 0.0
   for i, row in triangle { total += row[i] }
 
-  for i in 0..count {
+  for i in 0..triangle.size {
     pivot = triangle[i][i]
-    scale = if pivot > total * F64.epsilon() { 1.0 / pivot.sqrt() } else { 0.0 }
-    var row = triangle[i]
-    for k in 0..count {
-      row[k] = if k < i { 0.0 } else { row[k] * scale }
-    }
-
-    triangle[i] = row
-    inverse[i][i] = scale
-    for below in i + 1..count { subtract(edit triangle[below], row[below], row) }
+    inverse[i][i] = if pivot > total * F64.epsilon() { 1.0 / pivot.sqrt() } else { 0.0 }
+    triangle[i][..i].fill(0.0)
+    for edit item in triangle[i] { item *= inverse[i][i] }
+    row = copy triangle[i]
+    for below in i + 1..triangle.size { subtract(edit triangle[below], row[below], row) }
   }
 
-  for i in reverse 0..count {
+  for i in reverse 0..triangle.size {
     var row = inverse[i]
-    for below in i + 1..count {
+    for below in i + 1..triangle.size {
       subtract(edit row, triangle[i][below] * inverse[i][i], inverse[below])
     }
 
     inverse[i] = row
   }
-
-  Factors { triangle, inverse }
 }
 
-inline fn subtract(edit row: [F64; count], factor: F64, other: [F64; count]) {
-  for k in 0..count { row[k] -= factor * other[k] }
+inline fn subtract(edit row: [F64; count], times: F64, other: [F64; count]) {
+  for k in 0..count { row[k] -= times * other[k] }
 }
 
 // One-sided Jacobi: rotates pairs of columns until all are orthogonal.

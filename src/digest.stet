@@ -2,7 +2,7 @@
 //
 // Where the windows belong depends on the usual step of the whole recording, so they're cut by a
 // guess. They're only given out if they're where the timeline puts them.
-import ./cells { lanes }
+import ./decimals { lanes }
 import ./recording { Group, Layout, Row }
 import ./timeline { Timeline }
 import ./window { Filter, Window }

@@ -2,8 +2,9 @@
 // time and a reading for each channel.
 import masks
 import time
-import ./cells { Cells, Line, lanes, margin }
+import ./cells { Cells, margin }
 import ./channel { Channel }
+import ./decimals { Formats, lanes }
 
 // Sums of squares of larger readings could overflow.
 const max_reading = 1e100
@@ -11,6 +12,9 @@ const max_seconds = 1e12
 
 // Lines are taken about this many bytes at a time, so that their cells stay in the nearest cache.
 const batch_bytes = 4096
+
+// Once a row's points aren't where they were, they're looked for in each of this many rows.
+const learning_rows = 64
 
 const byte_order_mark = "\u{feff}"
 
@@ -56,13 +60,16 @@ pub type Parser {
   last_time: Micros?,
   pending: List<u8> = List.filled(margin, 0),  // a margin, and then what's left of the last chunk
   cells: Cells = Cells.new(),
+  formats: List<Formats>,
+  rows_to_learn: Size = 1,
   sizes: List<[Int; lanes]>,
   rows: List<Row> = [],
   groups: List<Group> = [],
 }
 
 pub fn Parser.new(layout: Layout, last_time: Micros? = none) -> Parser {
-  Parser { layout, last_time, sizes: List.filled(layout.groups(), [0; lanes]) }
+  formats = List.filled(2 * layout.groups(), Formats {})
+  Parser { layout, last_time, formats, sizes: List.filled(layout.groups(), [0; lanes]) }
 }
 
 // Most lines are parsed where they are. Those too near the chunk's ends are copied first.
@@ -126,7 +133,20 @@ simd fn Parser.read_rows(edit self, text: [u8]) {
     if @groups.size < (@rows.size + 1) * width { @groups.grow_by(width, [0.0; lanes]) }
     edit numbers = @groups.chunk(@rows.size, width)
     words = @cells.words[line.first..line.first + width * lanes]
-    explained = cells.read_numbers(words, columns, edit numbers, edit @sizes) / 8 + columns - 1
+    var bits = 0
+    loop {
+      is_learning = @rows_to_learn > 0
+      if is_learning {
+        decimals.learn_formats(words, edit @formats)
+        @rows_to_learn -= 1
+      }
+
+      bits = decimals.read_numbers(words, @formats, columns, edit numbers, edit @sizes)
+      if bits >= 0 or is_learning { break }
+      @rows_to_learn = learning_rows
+    }
+
+    explained = bits / 8 + columns - 1
     row = {
       if explained == line.end - line.start {
         Row { time: next_time(micros_of(numbers[0][0]), @last_time), is_complete: true }

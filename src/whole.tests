@@ -1,5 +1,5 @@
 // A recording that's held whole in memory, so that tests can make one up and change it.
-import ./cells { lanes }
+import ./decimals { lanes }
 import ./channel { Channel }
 import ./correlation { Correlations }
 import ./digest { Cutting, Digest, Miscut }

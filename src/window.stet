@@ -1,7 +1,8 @@
 // Turns rows into windows as they're read. A window is a fixed number of samples, at a rate that
 // suits sway.
+import hint
 import math { pi }
-import ./cells { lanes }
+import ./decimals { lanes }
 import ./fourier
 import ./recording { Group, Layout }
 
@@ -12,6 +13,7 @@ pub const samples_per_cycle = 2.5
 const filter_samples = 28
 
 const half_filter = filter_samples / 2
+const tile_samples = half_filter / 2
 
 // Sums are kept for the samples on both sides of a window too, so that its edges are no special
 // case.
@@ -33,9 +35,9 @@ pub fn rows_per_window(stride: Size) -> Size { (window_samples - 1 + filter_samp
 
 // The filter takes a block of `stride` rows at a time, and adds it to the 28 samples that it
 // reaches. The filter is symmetric, so two rows that mirror each other in a block are taken
-// together: `even` has the weights of their sum in the first 14 samples, and `odd` those of their
-// difference.
-type Weights = [F64; half_filter]
+// together, for two samples that do. For each such pair of rows, `evens` has the weights of their
+// sum in seven of the first 14 samples, and `odds` those of their difference.
+data Tile { evens: List<[F64; tile_samples]>, odds: List<[F64; tile_samples]> }
 
 // Makes one window after another. `origin` is the window's first row, and the others count from it,
 // which makes a stuck sensor's level exactly zero. `rows` says how many it has had. `block` and
@@ -46,11 +48,9 @@ pub type Filter {
   phase: Size = 0,  // the next row's place in its block
   blocks: Size = 0,
   center: F64,
-  evens: List<Weights>,
-  odds: List<Weights>,
+  tiles: [Tile; 2],
   origin: List<Group>,
   block: List<Group>,
-  sums: List<[Group; half_filter]> = List.filled(2, [[0.0; lanes]; half_filter]),
   series: List<[Group; series_size]>,
 }
 
@@ -58,10 +58,22 @@ pub fn Filter.new(stride: Size, groups: Size) -> Filter {
   require stride > 0
 
   taps = low_pass(stride)
-  var evens = List.filled(stride / 2, [0.0; half_filter]), odds = copy evens
+  Filter {
+    stride,
+    center: taps[half_filter * stride],
+    tiles: [Tile.of(taps, stride, 0), Tile.of(taps, stride, tile_samples)],
+    origin: List.filled(groups, [0.0; lanes]),
+    block: List.filled(groups * stride, [0.0; lanes]),
+    series: List.filled(groups, [[0.0; lanes]; series_size]),
+  }
+}
+
+fn Tile.of(taps: [F64], stride: Size, first: Size) -> Tile {
+  var evens = List.filled(stride / 2, [0.0; tile_samples]), odds = copy evens
   for pair in 0..stride / 2 {
-    for i in 0..half_filter {
-      (near, far) = (taps[(i + 1) * stride - 1 - pair], taps[i * stride + 1 + pair])
+    for i in 0..tile_samples {
+      start = (first + i) * stride
+      (near, far) = (taps[start + stride - 1 - pair], taps[start + 1 + pair])
 
       // The middle row of a block is its own mirror image, and so is counted twice.
       evens[pair][i] = (near + far) / if 2 * (pair + 1) == stride { 4.0 } else { 2.0 }
@@ -70,15 +82,7 @@ pub fn Filter.new(stride: Size, groups: Size) -> Filter {
   }
 
   odds.truncate((stride - 1) / 2)
-  Filter {
-    stride,
-    center: taps[half_filter * stride],
-    evens,
-    odds,
-    origin: List.filled(groups, [0.0; lanes]),
-    block: List.filled(groups * stride, [0.0; lanes]),
-    series: List.filled(groups, [[0.0; lanes]; series_size]),
-  }
+  Tile { evens, odds }
 }
 
 // A sinc filter with a Blackman taper, which cuts off at half of the new rate.
@@ -118,58 +122,66 @@ simd fn Filter.add_block(edit self) {
   (groups, last) = (@series.size, @block.size - @series.size)
   for group, edit series in @series {
     rows = @block[group..=last + group]
-    weigh(rows, groups, @evens, (a, b) => a + b, edit @sums[0])
-    weigh(rows, groups, @odds, (a, b) => a - b, edit @sums[1])
-    spread(@sums[0], @sums[1], edit series[@blocks..@blocks + filter_samples])
+    edit sums = series[@blocks..@blocks + filter_samples]
 
-    // A block's first row is on a zero of the sinc for all but one of the samples.
-    edit middle = series[@blocks + half_filter - 1]
-    for k in 0..lanes { middle[k] += @center * @block[group][k] }
+    // The last of these samples is new. A block's first row is on a zero of the sinc for all but
+    // one.
+    sums[filter_samples - 1] = [0.0; lanes]
+    for k in 0..lanes { sums[half_filter - 1][k] += @center * rows[0][k] }
+    add_tile(rows, groups, @tiles[0], edit sums[..tile_samples], edit sums[3 * tile_samples..])
+    edit inner = sums[tile_samples..3 * tile_samples]
+    add_tile(rows, groups, @tiles[1], edit inner[..tile_samples], edit inner[tile_samples..])
   }
 
   @phase = 0
   @blocks += 1
 }
 
-// Folds every `step`th row after the first with its mirror image, and adds them up with each of 14
-// weights. The sums are in halves of a group, which stay in registers.
-inline fn weigh(
-  rows: [Group],
-  step: Size,
-  weights: [Weights],
-  fold: fn(F64, F64) -> F64,
-  edit results: [Group; half_filter],
-) {
-  var low = [[0.0; 8]; half_filter], high = [[0.0; 8]; half_filter]
-  var early: Int = step, late: Int = rows.size - 1
-  for factors in weights {
-    (first, second) = (rows[early], rows[late])
-    var lower = [0.0; 8], higher = [0.0; 8]
-    for k in 0..8 { lower[k] = fold(first[k], second[k]) }
-    for k in 0..8 { higher[k] = fold(first[8 + k], second[8 + k]) }
-    for i in 0..half_filter {
-      for k in 0..8 { low[i][k] = factors[i].mul_add(lower[k], low[i][k]) }
-      for k in 0..8 { high[i][k] = factors[i].mul_add(higher[k], high[i][k]) }
+// Folds every `step`th row after the first with its mirror image. Each sum is in two halves, which
+// stay in registers.
+simd fn add_tile(rows: [Group], step: Size, tile: Tile, edit early: [Group], edit late: [Group]) {
+  require early.size == tile_samples, late.size == tile_samples
+
+  hint.no_inline()
+  var evens = [[0.0; 8]; 2 * tile_samples], odds = [[0.0; 8]; 2 * tile_samples]
+  add_weighted(edit evens, rows, step, tile.evens, (a, b) => a + b)
+  add_weighted(edit odds, rows, step, tile.odds, (a, b) => a - b)
+  for i in 0..tile_samples {
+    for half in 0..2 {
+      var sum = [0.0; 8], difference = [0.0; 8]
+      for k in 0..8 { sum[k] = evens[2 * i + half][k] + odds[2 * i + half][k] }
+      for k in 0..8 {
+        difference[k] = evens[2 * i + half][k] - odds[2 * i + half][k]
+      }
+
+      for k in 0..8 { early[i][8 * half + k] += sum[k] }
+      for k in 0..8 { late[tile_samples - 1 - i][8 * half + k] += difference[k] }
     }
-
-    early += step
-    late -= step
-  }
-
-  for i in 0..half_filter {
-    for k in 0..8 { results[i][k] = low[i][k] }
-    for k in 0..8 { results[i][8 + k] = high[i][k] }
   }
 }
 
-// Adds a block to the samples that it reaches, the last of which is new.
-inline fn spread(evens: [Group; half_filter], odds: [Group; half_filter], edit sums: [Group]) {
-  require sums.size == filter_samples
+inline fn add_weighted(
+  edit sums: [[F64; 8]; 2 * tile_samples],
+  rows: [Group],
+  step: Size,
+  weights: [[F64; tile_samples]],
+  fold: fn(F64, F64) -> F64,
+) {
+  var near: Int = step, far: Int = rows.size - 1
+  for factors in weights {
+    (first, second) = (rows[near], rows[far])
+    var low = [0.0; 8], high = [0.0; 8]
+    for k in 0..8 { low[k] = fold(first[k], second[k]) }
+    for k in 0..8 { high[k] = fold(first[8 + k], second[8 + k]) }
+    for i in 0..tile_samples {
+      for k in 0..8 { sums[2 * i][k] = factors[i].mul_add(low[k], sums[2 * i][k]) }
+      for k in 0..8 {
+        sums[2 * i + 1][k] = factors[i].mul_add(high[k], sums[2 * i + 1][k])
+      }
+    }
 
-  sums[filter_samples - 1] = [0.0; lanes]
-  for i in 0..half_filter {
-    for k in 0..lanes { sums[i][k] += evens[i][k] + odds[i][k] }
-    for k in 0..lanes { sums[filter_samples - 1 - i][k] += evens[i][k] - odds[i][k] }
+    near += step
+    far -= step
   }
 }
 
@@ -184,11 +196,15 @@ pub simd fn Filter.finish(edit self, start: Size, layout: Layout) -> Window {
   }
 
   var samples = List.filled(window_samples * channels + fourier.lanes, F32(0))
+  var row = List.filled(@series.size * lanes, F32(0))
   for t in 0..window_samples {
-    edit sample = samples.chunk(t, channels)
-    for channel, column in layout.columns {
-      sample[channel] = F32(@series[column / lanes][filter_samples - 1 + t][column % lanes])
+    for group, series in @series {
+      edit part = row.chunk(group, lanes)
+      for k in 0..lanes { part[k] = F32(series[filter_samples - 1 + t][k]) }
     }
+
+    edit sample = samples.chunk(t, channels)
+    for channel, column in layout.columns { sample[channel] = row[column] }
   }
 
   @restart()

@@ -1,0 +1,161 @@
+// Reads short decimal numbers with vectors, such as 12, -0.5 or .25, exactly as `to_float` would.
+//
+// Each comes as a word, which has its last eight characters, with the very last as the lowest byte.
+// A *flag* is the lowest bit of a byte. Taking 1 from some flags sets all the bits below the first.
+import masks
+
+// How many numbers are read at once, which is two of the widest vectors.
+pub const lanes = 16
+
+// The size of a word that doesn't end with a number of its format. It makes a row's sum negative.
+pub const no_size = -(1 << 32)
+
+const every_byte: u64 = 0x0101_0101_0101_0101
+const powers_of_ten = [1.0, 1e1, 1e2, 1e3, 1e4, 1e5, 1e6, 1e7]
+const tens: [i8; 64] = alternating()
+
+fn alternating() -> [i8; 64] {
+  var all = [i8(1); 64]
+  for k in 0..32 { all[2 * k + 1] = 10 }
+  all
+}
+
+type Words = [u64; 8]
+
+// Where the points are in eight columns, which is usually the same from row to row. `zeros` has the
+// characters of a number that's all zeros, and `limits` how far each may differ from that.
+// `fractions` has the bits below the point, and `needed` flags the bytes that can't be left out.
+pub data Formats {
+  zeros: Words = [0; 8],
+  limits: Words = [0; 8],
+  fractions: Words = [0; 8],
+  needed: Words = [0; 8],
+  divisors: [F64; 8] = [1.0; 8],
+}
+
+// Eight numbers, each as its digits and what to divide them by.
+data Decimals { digits: Words, divisors: [F64; 8], sizes: [Int; 8] }
+
+pub inline fn learn_formats(words: [u64], edit formats: [Formats]) {
+  require words.size == 8 * formats.size
+
+  for i, edit it in formats {
+    var chars = [u8(0); 64]
+    for k in 0..8 { chars.store_le64(8 * k, words[8 * i + k]) }
+    others = flags(k => chars[k] -% '0' > 9)
+    points = flags(k => chars[k] == '.')
+    for k in 0..8 {
+      // A point needs a digit after it, or a point alone would pass for a number.
+      point = points[k] & ~(others[k] -% 1) & ~1
+      it.zeros[k] = (every_byte * '0') -% (point <<% 1)
+      it.limits[k] = (every_byte * 9) ^ point ^ (point <<% 3)
+      it.fractions[k] = point -% 1
+      it.needed[k] = if point == 0 { 1 } else { point | (point -% 1) }
+      it.divisors[k] = powers_of_ten[((point -% 1) & every_byte).count_ones() & 7]
+    }
+  }
+}
+
+// Reads the number that each word ends with, if it has the word's format. `sizes` gets how many
+// bits it takes up. So a cell is that number if it has that size, and is otherwise longer. Returns
+// the sum of the first `count` sizes.
+pub inline fn read_numbers(
+  words: [u64],
+  formats: [Formats],
+  count: Size,
+  edit numbers: [[F64; lanes]],
+  edit sizes: [[Int; lanes]],
+) -> Int {
+  require words.size == lanes * numbers.size, formats.size == 2 * numbers.size
+  require sizes.size == numbers.size
+
+  // Only the last group has lanes that mustn't count, so each group's are added one turn late.
+  var totals = [0; 8], low = [0; 8], high = [0; 8]
+  for group in 0..numbers.size {
+    for k in 0..8 { totals[k] +%= low[k] +% high[k] }
+    at = group * lanes
+    first = cut_out(words[at..at + 8], formats[2 * group])
+    second = cut_out(words[at + 8..at + 16], formats[2 * group + 1])
+    (low, high) = (first.sizes, second.sizes)
+    (lower, higher) = (first.values(), second.values())
+    for k in 0..8 { (numbers[group][k], sizes[group][k]) = (lower[k], low[k]) }
+    for k in 0..8 {
+      (numbers[group][8 + k], sizes[group][8 + k]) = (higher[k], high[k])
+    }
+  }
+
+  in_last = count - (numbers.size - 1) * lanes
+  for k in 0..8 {
+    totals[k] +%= if k < in_last { low[k] } else { 0 }
+  }
+
+  for k in 0..8 {
+    totals[k] +%= if 8 + k < in_last { high[k] } else { 0 }
+  }
+
+  var total = 0
+  for k in 0..8 { total +%= totals[k] }
+  total
+}
+
+inline fn cut_out(words: [u64], formats: Formats) -> Decimals {
+  require words.size == 8
+
+  // This turns each digit into its value, and the point into a zero.
+  var chars = [u8(0); 64], limits = [u8(0); 64]
+  for k in 0..8 { chars.store_le64(8 * k, words[k] ^ formats.zeros[k]) }
+  for k in 0..8 { limits.store_le64(8 * k, formats.limits[k]) }
+  stops = flags(k => chars[k] > limits[k])
+  signs = flags(k => chars[k] == '-' ^ '0')
+
+  var digits = [u64(0); 8], divisors = [0.0; 8], sizes = [0; 8]
+  for k in 0..8 {
+    below = stops[k] -% 1
+    (number, fraction) = (below & ~stops[k], formats.fractions[k])
+    kept = chars.load_le64(8 * k) & number
+    digits[k] = (kept & fraction) | ((kept >> 8) & ~fraction)
+
+    is_negative = signs[k] & (below ^ stops[k]) != 0
+    divisors[k] = if is_negative { -formats.divisors[k] } else { formats.divisors[k] }
+    size = if is_negative { number.count_ones() + 8 } else { number.count_ones() }
+    sizes[k] = if stops[k] & formats.needed[k] == 0 { size } else { no_size }
+  }
+
+  Decimals { digits, divisors, sizes }
+}
+
+inline fn flags(is_set: fn(masks.Lane64) -> Bool) -> Words {
+  var bytes = [u8(0); 64], words = [u64(0); 8]
+  for k in 0..64 {
+    bytes[k] = if is_set(k) { 1 } else { 0 }
+  }
+
+  for k in 0..8 { words[k] = bytes.load_le64(8 * k) }
+  words
+}
+
+// Joins the digits in pairs, fours and eights. The lowest byte has the last digit.
+inline fn Decimals.values(self) -> [F64; 8] {
+  var bytes = [u8(0); 64], pairs = [i16(0); 32], fours = [i32(0); 16]
+  for k in 0..8 { bytes.store_le64(8 * k, @digits[k]) }
+  for k in 0..32 {
+    pairs[k] = i16(
+      (i32(bytes[2 * k]) * i32(tens[2 * k]) + i32(bytes[2 * k + 1]) * i32(tens[2 * k + 1])).clamp(
+        -32768,
+        32767,
+      )
+    )
+  }
+
+  for k in 0..16 { fours[k] = i32(pairs[2 * k]) + i32(pairs[2 * k + 1]) * 100 }
+  for k in 0..16 { bytes.store_le32(4 * k, u32.wrap(fours[k])) }
+
+  // Both numbers are exact, so the quotient is the nearest F64.
+  var numbers = [0.0; 8]
+  for k in 0..8 {
+    both = bytes.load_le64(8 * k)
+    numbers[k] = F64(Int((both & 0xffff_ffff) + (both >> 32) * 10_000)) / @divisors[k]
+  }
+
+  numbers
+}

@@ -103,7 +103,7 @@ pub fn correlate(take recording: Digest, max_hz: F64) -> Correlations {
   }
 
   Correlations {
-    values: average(windows, scales),
+    values: average(windows, scales, coverage.windows),
     scales,
     rate: timing.rate / F64(stride),
     coverage,
@@ -132,41 +132,39 @@ fn is_quiet(candidate: Window, scales: [F64]) -> Bool {
   true
 }
 
-fn average(take windows: List<Window>, scales: [F64]) -> List<F32> {
-  count = windows.size
-  var values = lagged_sums(windows, scales)
-  for row in 0..scales.size * lags {
-    share = F32(1.0 / F64(count * (window_samples - row % lags) * lags))
-    for edit value in values.chunk(row, scales.size) { value *= share }
-  }
-
-  values
-}
-
-// The sums of products, times `lags`. Adding them up by halves keeps F32's errors from piling up.
-fn lagged_sums(take windows: List<Window>, scales: [F64]) -> List<F32> {
+// The means of the products, if there are `count` windows in all. Adding them up by halves keeps
+// F32's errors from piling up.
+fn average(take windows: List<Window>, scales: [F64], count: Size) -> List<F32> {
   if windows.size > max_summed {
     later = windows.split_off(windows.size / 2)
-    var sums = lagged_sums(windows, scales)
-    for k, sum in lagged_sums(later, scales) { sums[k] += sum }
-    return sums
+    var means = average(windows, scales, count)
+    for k, mean in average(later, scales, count) { means[k] += mean }
+    return means
   }
 
   channels = scales.size
   products = cross_spectrum(windows, scales)
-  var sums = List.filled(channels * lags * channels, F32(0))
-  spectrum.each_signal(products, (early, first, waves) => {
-    for lag, wave in waves {
-      edit row = sums.chunk(early * lags + lag, channels)[first..]
-      if row.size >= lanes {
-        row[..lanes].copy_from(wave.re)
-      } else {
-        row.copy_from(wave.re[..row.size])
-      }
-    }
+  shares = List.filled_by(lags, lag => F32(1.0 / F64(count * (window_samples - lag) * lags)))
+  var means = List.filled(channels * lags * channels, F32(0))
+  means.parallel_chunks(lags * channels, (start, edit part) => {
+    spectrum.each_signal(products, start / part.size, (first, waves) => {
+      store_lags(waves, shares, first, edit part)
+    })
   })
 
-  sums
+  means
+}
+
+simd fn store_lags(waves: [Wave], shares: [F32], first: Size, edit means: [F32]) {
+  channels = means.size / lags
+  for lag, wave in waves {
+    edit row = means.chunk(lag, channels)[first..]
+    if row.size >= lanes {
+      for k in 0..lanes { row[k] = wave.re[k] * shares[lag] }
+    } else {
+      for k, edit mean in row { mean = wave.re[k] * shares[lag] }
+    }
+  }
 }
 
 // A window is cut into blocks of `lags` samples. A block's delayed copies lie within it and the
@@ -175,16 +173,17 @@ fn lagged_sums(take windows: List<Window>, scales: [F64]) -> List<F32> {
 fn cross_spectrum(take windows: List<Window>, scales: [F64]) -> Spectrum {
   channels = scales.size
   var products = spectrum.zeros(lags, channels, channels)
-  var blocks = spectrum.zeros(lags, batch_windows * window_blocks, channels)
+  groups = channels.ceil_div(lanes)
+  var room = List.filled(batch_windows * window_blocks * groups * lags, Wave {})
   while not windows.is_empty() {
     batch = windows.split_off(max(windows.size - batch_windows, 0))
-    spectrum.set_signals(edit blocks, batch.size * window_blocks, (row, first, edit waves) => {
+    edit blocks = room[..batch.size * window_blocks * groups * lags]
+    spectrum.transform(edit blocks, lags, channels, (row, first, edit waves) => {
       fill_block(batch[row / window_blocks], scales, row % window_blocks, first, edit waves)
     })
 
-    groups = channels.ceil_div(lanes)
     products.parallel_each((k, edit product) => {
-      now = blocks[k].waves[..batch.size * window_blocks * groups]
+      now = spectrum.at_frequency(blocks, lags, k)
       product.add_product(now, with_next_blocks(now, groups))
     })
   }

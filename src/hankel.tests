@@ -15,10 +15,10 @@ test "the products are those of the matrix that's written out" {
 
   size = block_rows * channels
   before = List.filled_by(size, _ => arrays.map([0; matrix.width], _ => F32(rng.normal())))
-  var hankel = Hankel.of(correlations), after = copy before
+  var hankel = Hankel.of(correlations), after = by_channel(before)
   hankel.apply(edit after, is_transposed)
 
-  for i, found in after {
+  for i, found in by_block(after) {
     var plain = [0.0; matrix.width]
     for j, factors in before {
       (row, column) = if is_transposed { (j, i) } else { (i, j) }

@@ -1,6 +1,8 @@
 // Tall matrices of 48 columns, and their SIMD products. The items are kept in F32, but the products
 // are worked out in F64, so that a column with little in it isn't lost beside a large one.
 
+import hint
+
 pub const width = 48
 
 const tile_rows = 8
@@ -9,60 +11,95 @@ const tile_columns = 16
 // This many rows are widened to F64 at a time, which keeps them in the nearest cache.
 const band_rows = 4 * tile_rows
 
+// A core takes this many rows at a time. It's fixed, so that sums are the same on any number of
+// cores.
+const part_rows = 15 * band_rows
+
 pub type Row = [F32; width]
 pub type Square = [[F64; width]; width]
 
 pub const zeros: Square = [[0.0; width]; width]
 
-type Band = [[F64; width]; band_rows]
-type Tile = [[F64; tile_columns]; tile_rows]
+type Wide = [F64; width]
+type Band = [Wide; band_rows]
+
+// Each row is in two halves, which stay in registers.
+type Tile = [[F64; 8]; 2 * tile_rows]
 
 // Item (i, j) is the dot product of column i of `left` and column j of `right`.
-pub simd fn column_products(left: [Row], right: [Row]) -> Square {
+pub fn column_products(left: [Row], right: [Row]) -> Square {
   require left.size == right.size
 
-  var sums = zeros, first: Band = [[0.0; width]; band_rows], second = copy first
-  for start in 0..left.size by band_rows {
-    widen(left[start..], edit first)
-    widen(right[start..], edit second)
-    for top in 0..width by tile_rows {
-      for side in 0..width by tile_columns { add_tile(edit sums, top, side, first, second) }
-    }
-  }
-
-  sums
+  products_in_parts(left, right, false)
 }
 
 // The same as `column_products(rows, rows)`, which is symmetric.
-pub simd fn gram(rows: [Row]) -> Square {
-  var sums = zeros, band: Band = [[0.0; width]; band_rows]
-  for start in 0..rows.size by band_rows {
-    widen(rows[start..], edit band)
-    for side in 0..width by tile_columns {
-      for top in 0..side + tile_columns by tile_rows { add_tile(edit sums, top, side, band, band) }
-    }
-  }
-
-  for i in 1..width {
-    for j in 0..i { sums[i][j] = sums[j][i] }
+pub fn gram(rows: [Row]) -> Square {
+  var sums = products_in_parts(rows, rows, true)
+  for i, row in copy sums[..] {
+    for j in i + 1..width { sums[j][i] = row[j] }
   }
 
   sums
 }
 
-// Replaces the matrix with its product with `mix`.
-pub simd fn multiply(edit rows: [Row], mix: Square) {
-  // A triangular matrix's zeros are skipped.
-  var depths = [0; width / tile_columns], band: Band = [[0.0; width]; band_rows]
-  for i, edit depth in depths {
-    depth = 1 + (mix.find_last_where(row => row.chunk(i, tile_columns).any(it => it != 0.0)) else 0)
+fn products_in_parts(left: [Row], right: [Row], is_symmetric: Bool) -> Square {
+  var parts = List.filled(left.size.ceil_div(part_rows), zeros), total = zeros
+  parts.parallel_each((i, edit sums) => {
+    add_products(
+      edit sums,
+      left.chunk_up_to(i, part_rows),
+      right.chunk_up_to(i, part_rows),
+      is_symmetric,
+    )
+  })
+
+  for sums in parts {
+    for i, row in sums[..] {
+      for k in 0..width { total[i][k] += row[k] }
+    }
   }
 
+  total
+}
+
+// Tiles that are below the diagonal of a symmetric result are skipped.
+simd fn add_products(edit sums: Square, left: [Row], right: [Row], is_symmetric: Bool) {
+  var first: Band = [[0.0; width]; band_rows], second = copy first
+  for start in 0..left.size by band_rows {
+    widen(left[start..], edit first)
+    if is_symmetric {
+      for side in 0..width by tile_columns {
+        for top in 0..side + tile_columns by tile_rows {
+          add_tile(edit sums, top, side, first, first)
+        }
+      }
+    } else {
+      widen(right[start..], edit second)
+      for side in 0..width by tile_columns {
+        for top in 0..width by tile_rows { add_tile(edit sums, top, side, first, second) }
+      }
+    }
+  }
+}
+
+// Replaces the matrix with its product with `mix`.
+pub fn multiply(edit rows: [Row], mix: Square) {
+  // A triangular matrix's zeros are skipped.
+  depths = List.filled_by(width / tile_columns, i => {
+    1 + (mix.find_last_where(row => row.chunk(i, tile_columns).any(it => it != 0.0)) else 0)
+  })
+
+  rows.parallel_chunks(part_rows, (_, edit part) => multiply_part(edit part, mix, depths))
+}
+
+simd fn multiply_part(edit rows: [Row], mix: Square, depths: [Int]) {
+  var band: Band = [[0.0; width]; band_rows]
   for start in 0..rows.size by band_rows {
     widen(rows[start..], edit band)
     for top in 0..band_rows by tile_rows {
       for side in 0..width by tile_columns {
-        var tile: Tile = [[0.0; tile_columns]; tile_rows]
+        var tile: Tile = [[0.0; 8]; 2 * tile_rows]
         for depth in 0..depths[side / tile_columns] {
           add_outer(edit tile, row => band[top + row][depth], mix[depth], side)
         }
@@ -70,7 +107,8 @@ pub simd fn multiply(edit rows: [Row], mix: Square) {
         for row in 0..tile_rows {
           if start + top + row < rows.size {
             edit items = rows[start + top + row]
-            for k in 0..tile_columns { items[side + k] = F32(tile[row][k]) }
+            for k in 0..8 { items[side + k] = F32(tile[2 * row][k]) }
+            for k in 0..8 { items[side + 8 + k] = F32(tile[2 * row + 1][k]) }
           }
         }
       }
@@ -87,24 +125,31 @@ inline fn widen(rows: [Row], edit band: Band) {
   for i in min(rows.size, band_rows)..band_rows { band[i] = [0.0; width] }
 }
 
-inline fn add_tile(edit sums: Square, top: Size, side: Size, left: Band, right: Band) {
-  require top + tile_rows <= width, side + tile_columns <= width
+simd fn add_tile(edit sums: Square, top: Size, side: Size, left: [Wide], right: [Wide]) {
+  require top + tile_rows <= width, side + tile_columns <= width, left.size == right.size
 
-  var tile: Tile = [[0.0; tile_columns]; tile_rows]
-  for depth in 0..band_rows {
+  hint.no_inline()
+  var tile: Tile = [[0.0; 8]; 2 * tile_rows]
+  for depth in 0..left.size {
     add_outer(edit tile, row => left[depth][top + row], right[depth], side)
   }
 
   for row in 0..tile_rows {
-    for k in 0..tile_columns { sums[top + row][side + k] += tile[row][k] }
+    edit items = sums[top + row]
+    for k in 0..8 { items[side + k] += tile[2 * row][k] }
+    for k in 0..8 { items[side + 8 + k] += tile[2 * row + 1][k] }
   }
 }
 
-inline fn add_outer(edit tile: Tile, factor_of: fn(Size) -> F64, items: [F64; width], side: Size) {
+inline fn add_outer(edit tile: Tile, factor_of: fn(Size) -> F64, items: Wide, side: Size) {
   require side + tile_columns <= width
 
   for row in 0..tile_rows {
     factor = factor_of(row)
-    for k in 0..tile_columns { tile[row][k] = factor.mul_add(items[side + k], tile[row][k]) }
+    for i in 2 * row..2 * row + 2 {
+      for k in 0..8 {
+        tile[i][k] = factor.mul_add(items[side + i % 2 * 8 + k], tile[i][k])
+      }
+    }
   }
 }

@@ -42,3 +42,10 @@ test "the product with a full or a triangular square matches a plain one" (
     }
   }
 }
+
+test "a matrix of several parts is covered once" {
+  var rows = List.filled(2 * part_rows + 5, [F32(1); width])
+  expect gram(rows) == [[F64(rows.size); width]; width]
+  multiply(edit rows, [[0.5; width]; width])
+  expect rows.all(row => row == [F32(24); width])
+}

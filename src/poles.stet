@@ -27,12 +27,7 @@ data Overlaps { same: Square, next: Square }
 
 pub fn find(correlations: Correlations) -> List<Pole> {
   channels = correlations.scales.size
-  var source = Hankel.of(correlations)
-  basis = svd.leading(
-    svd.random_start(hankel.block_rows * channels),
-    (edit rows, is_transposed) => { source.apply(edit rows, is_transposed) },
-  )
-
+  basis = basis_of(correlations)
   early = basis.vectors[..basis.vectors.size - channels]
   overlaps = Overlaps {
     same: matrix.gram(early),
@@ -41,6 +36,13 @@ pub fn find(correlations: Correlations) -> List<Pole> {
 
   orders = min(max_order, basis.values.count(value => value > 0.0) / 2)
   parallel.filled_by(orders, i => poles_of(i + 1, basis, overlaps, correlations)).flatten()
+}
+
+fn basis_of(correlations: Correlations) -> Basis {
+  start = hankel.by_channel(svd.random_start(hankel.block_rows * correlations.scales.size))
+  var source = Hankel.of(correlations)
+  found = svd.leading(start, (edit rows, is_transposed) => source.apply(edit rows, is_transposed))
+  Basis { values: found.values, vectors: hankel.by_block(found.vectors) }
 }
 
 // A model that can't be solved has no poles, which counts against the patterns of the others.

@@ -11,7 +11,7 @@ const max_reading = 1e100
 const max_seconds = 1e12
 
 // Lines are taken about this many bytes at a time, so that their cells stay in the nearest cache.
-const batch_bytes = 4096
+const batch_bytes = 8192
 
 // Once a row's points aren't where they were, they're looked for in each of this many rows.
 const learning_rows = 64

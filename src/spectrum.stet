@@ -1,5 +1,6 @@
 // Matrices of signals, kept as one complex matrix for each frequency. Correlating two of them at
 // all delays then takes one small SIMD matrix product for each frequency.
+import parallel
 import ./fourier { Wave, lanes }
 
 const tile_rows = 4
@@ -11,31 +12,42 @@ pub data Matrix { rows: Size, columns: Size, waves: List<Wave> }
 pub type Spectrum = List<Matrix>
 
 pub fn zeros(frequencies: Size, rows: Size, columns: Size) -> Spectrum {
-  List.filled_by(frequencies, _ => {
+  parallel.filled_by(frequencies, _ => {
     Matrix { rows, columns, waves: List.filled(rows * columns.ceil_div(lanes), Wave {}) }
   })
 }
 
-// Sets the first `rows` rows. `fill` gets a row and the first of 16 columns, and writes their
-// signals in the form that `fourier.forward` takes.
-pub inline fn set_signals(edit target: [Matrix], rows: Size, fill: fn(Size, Size, edit [Wave])) {
-  groups = target[0].columns.ceil_div(lanes)
-  var signals = List.filled(target.size, Wave {})
-  for at in 0..rows * groups {
-    fill(at / groups, at % groups * lanes, edit signals)
-    fourier.forward(edit signals)
-    for k, edit matrix in target { matrix.waves[at] = signals[k] }
-  }
+// Makes the transforms of a matrix of signals, one after another and row by row. `fill` gets a row
+// and the first of 16 columns, and writes their signals in the form that `fourier.forward` takes.
+pub inline fn transform(
+  edit waves: [Wave],
+  frequencies: Size,
+  columns: Size,
+  fill: pure fn(Size, Size, edit [Wave]),
+) {
+  groups = columns.ceil_div(lanes)
+  waves.parallel_chunks(groups * frequencies, (start, edit row) => {
+    for group in 0..groups {
+      edit signals = row.chunk(group, frequencies)
+      fill(start / row.size, group * lanes, edit signals)
+      fourier.forward(edit signals)
+    }
+  })
 }
 
-// Passes the signals to `use` in the same way. They're `source.size` times too large.
-pub inline fn each_signal(source: [Matrix], use: fn(Size, Size, [Wave])) {
+// Picks one frequency's matrix out of those transforms.
+pub simd fn at_frequency(transforms: [Wave], frequencies: Size, frequency: Size) -> List<Wave> {
+  List.filled_by(transforms.size / frequencies, i => transforms[i * frequencies + frequency])
+}
+
+// Passes one row's signals to `use`, 16 columns at a time. They're `source.size` times too large.
+pub inline fn each_signal(source: [Matrix], row: Size, use: fn(Size, [Wave])) {
   groups = source[0].columns.ceil_div(lanes)
   var signals = List.filled(source.size, Wave {})
-  for at in 0..source[0].rows * groups {
-    for k, matrix in source { signals[k] = matrix.waves[at] }
+  for group in 0..groups {
+    for k, matrix in source { signals[k] = matrix.waves[row * groups + group] }
     fourier.backward(edit signals)
-    use(at / groups, at % groups * lanes, signals)
+    use(group * lanes, signals)
   }
 }
 

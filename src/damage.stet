@@ -5,7 +5,7 @@
 import math
 import parallel
 import ./fitting
-import ./frame { Frame }
+import ./frame { Frame, Lanes }
 import ./model { Evidence, Model, Sightings }
 
 // Costs are in the units of a misfit, where 2 more means e times less likely. Each changed place
@@ -107,8 +107,13 @@ fn softening(frame: Frame, account: Account, stretch: Size) -> F64 {
 
 // Keeps the places, and finds the sizes and the shift that fit best, starting from these.
 fn Case.fit(self, start: [Change], shift: F64) -> Account {
+  var guesses = List<Lanes>()
   fit = fitting.least_squares(start.map(it => it.size) + [shift], values => {
-    @evidence.errors(changed(@model.frame, resized(start, values)), values[start.size])
+    @evidence.errors(
+      changed(@model.frame, resized(start, values)),
+      values[start.size],
+      edit guesses,
+    )
   })
 
   changes = resized(start, fit.values)

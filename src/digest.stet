@@ -27,27 +27,50 @@ pub fn Digest.new(layout: Layout, cutting: Cutting?) -> Digest {
   Digest { layout, lacking: List.filled(layout.channels.size, 0), cutting }
 }
 
-pub simd fn Digest.add(edit self, rows: [Row], groups: [Group]) {
+pub fn Digest.add(edit self, rows: [Row], groups: [Group]) {
   width = @layout.groups()
   if @filter is none and @cutting is some(cutting) { @filter = Filter.new(cutting.stride, width) }
-  usual_step = @cutting?.usual_step else 0
 
-  for i, row in rows {
-    numbers = groups.chunk(i, width)
-    has_jumped = timeline.is_jump(@timeline.step_to(row.time), usual_step)
-    @timeline.push(row)
-    if not row.is_complete {
-      for channel, column in @layout.columns {
-        if numbers[column / lanes][column % lanes].is_nan() { @lacking[channel] += 1 }
-      }
+  var start: Size = 0
+  while start < rows.size {
+    (step, is_complete) = (@timeline.step_to(rows[start].time), rows[start].is_complete)
+    has_jumped = timeline.is_jump(step, @cutting?.usual_step else 0)
+
+    // Rows that are alike go together, unless each of them begins a window anew.
+    var end = start + 1
+    while end < rows.size
+        and not has_jumped
+        and rows[end].is_complete == is_complete
+        and rows[end].time - rows[end - 1].time == step {
+      end += 1
     }
 
-    if edit @filter is some(filter) {
-      if has_jumped or not row.is_complete { filter.restart() }
-      if row.is_complete { filter.add(numbers) }
-      if filter.is_full() {
-        @windows.push(filter.finish(@timeline.size - filter.rows, @layout))
-      }
+    first = @timeline.size
+    @timeline.add(end - start, step, rows[end - 1])
+    if edit @filter is some(filter) and (has_jumped or not is_complete) { filter.restart() }
+    numbers = groups[start * width..end * width]
+    if is_complete { @cut(numbers, first) } else { @count_lacking(numbers) }
+    start = end
+  }
+}
+
+// `numbers` has the groups of some rows, the first of which is row `first`.
+fn Digest.cut(edit self, numbers: [Group], first: Size) {
+  edit filter = @filter else return
+  width = @layout.groups()
+  var done: Size = 0
+  while done * width < numbers.size {
+    done += filter.add(numbers[done * width..])
+    if filter.is_full() {
+      @windows.push(filter.finish(first + done - filter.rows, @layout))
+    }
+  }
+}
+
+fn Digest.count_lacking(edit self, numbers: [Group]) {
+  for row in numbers.chunks(@layout.groups()) {
+    for channel, column in @layout.columns {
+      if row[column / lanes][column % lanes].is_nan() { @lacking[channel] += 1 }
     }
   }
 }

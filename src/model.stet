@@ -130,14 +130,25 @@ pub fn Model.evidence(self, sightings: Sightings) -> Evidence {
 
 // What's left unexplained if the frame has become `changed`, and the weather has added `shift` to
 // the logarithm of every frequency. The sum of the squares is -2 times the log of the likelihood.
-pub fn Evidence.errors(self, changed: Frame, shift: F64) -> List<F64> {
+// The search for the frequencies begins at `guesses`, which keeps them for the next call.
+pub fn Evidence.errors(self, changed: Frame, shift: F64, edit guesses: List<Lanes>) -> List<F64> {
+  if guesses.is_empty() { guesses = @bundles.map(bundle => bundle.modeled_hz) }
+
   var all = List<F64>()
-  for bundle in @bundles { bundle.add_errors(changed, shift, edit all) }
+  for i, bundle in @bundles { bundle.add_errors(changed, shift, edit guesses[i], edit all) }
   all
 }
 
-simd fn Bundle.add_errors(self, changed: Frame, shift: F64, edit all: List<F64>) {
-  Sways { hz, shape } = changed.sways(@ranks, @modeled_hz)
+simd fn Bundle.add_errors(
+  self,
+  changed: Frame,
+  shift: F64,
+  edit guess: Lanes,
+  edit all: List<F64>,
+) {
+  Sways { hz, shape } = changed.sways(@ranks, guess)
+  if hz.all(it => it.is_finite() and it > 0.0) { guess = hz }
+
   var left = take shape, sign = [0.0; lanes], reshaping = [0.0; lanes], squares = [0.0; lanes]
   for i, it in @sensors {
     for k in 0..lanes { sign[k] += it.found[k] * left[i][k] }

@@ -6,8 +6,17 @@ fn model_from(earlier: [Sightings]) -> Model {
   Model.of([3, 6, 9, 12], sightings_of(Tower {}), earlier) else panic("a tower has a frame")
 }
 
+// The search begins from the frequencies of another frame, as it does in a fit.
+fn Model.errors(self, sightings: Sightings, changed: Frame, shift: F64) -> List<F64> {
+  evidence = @evidence(sightings)
+  var guesses = List<Lanes>(), other = copy @frame
+  other.stories[0].flexibility *= 30.0
+  _ = evidence.errors(other, 0.0, edit guesses)
+  evidence.errors(changed, shift, edit guesses)
+}
+
 fn Model.misfit(self, sightings: Sightings, changed: Frame, shift: F64 = 0.0) -> F64 {
-  errors = @evidence(sightings).errors(changed, shift)
+  errors = @errors(sightings, changed, shift)
   math.dot(errors, errors)
 }
 
@@ -37,8 +46,7 @@ test "a pattern that's far off counts for little more than one that's clearly of
 test "a recording with none of the patterns has no shift and no errors" {
   model = model_from(List.filled(3, sightings_of(Tower {})))
   nothing: Sightings = List.filled(4, none)
-  expect model.typical_shift(nothing) is none
-    and model.evidence(nothing).errors(model.frame, 0.0).is_empty()
+  expect model.typical_shift(nothing) is none and model.errors(nothing, model.frame, 0.0).is_empty()
 }
 
 // The plain version takes one pattern at a time.
@@ -80,8 +88,7 @@ test "the errors are the plain version's, with more patterns than a vector holds
   for position in 0..each(0, 4) { later[2 * position] = none }
   var changed = copy model.frame
   changed.stories[9].flexibility *= 1.5
-  (found, plain) =
-    (model.evidence(later).errors(changed, 0.01), model.plain_errors(later, changed, 0.01))
+  (found, plain) = (model.errors(later, changed, 0.01), model.plain_errors(later, changed, 0.01))
   expect found.size == plain.size
   for i, error in found { expect (error - plain[i]).abs() < 1e-9 }
 }

@@ -20,14 +20,6 @@ pub data Timing { usual_step: Int, rate: F64, gaps: Int }
 
 pub fn Timeline.new() -> Timeline { Timeline {} }
 
-pub fn Timeline.of(rows: [Row]) -> Timeline {
-  var timeline = Timeline {}
-  for row in rows { timeline.push(row) }
-  timeline
-}
-
-pub inline fn Timeline.push(edit self, row: Row) { @add(1, @step_to(row.time), row) }
-
 // Adds the rows of a later part of the recording.
 pub fn Timeline.extend(edit self, later: Timeline) {
   for run in later.runs {
@@ -36,11 +28,12 @@ pub fn Timeline.extend(edit self, later: Timeline) {
   }
 }
 
-pub inline fn Timeline.step_to(self, time: Micros) -> Int {
+pub fn Timeline.step_to(self, time: Micros) -> Int {
   if @runs.last() is some(run) { time - run.time } else { 0 }
 }
 
-inline fn Timeline.add(edit self, count: Size, step: Int, last: Row) {
+// Adds `count` rows, each of which comes `step` after the row before it.
+pub fn Timeline.add(edit self, count: Size, step: Int, last: Row) {
   require count > 0
 
   end = @size + count

@@ -3,6 +3,12 @@ type Length = Int where 1 <= it <= 4
 
 fn rows_at(times: [i32]) -> List<Row> { times.map(time => Row { time, is_complete: true }) }
 
+fn Timeline.of(rows: [Row]) -> Timeline {
+  var timeline = Timeline.new()
+  for row in rows { timeline.add(1, timeline.step_to(row.time), row) }
+  timeline
+}
+
 fn timing_of(rows: [Row]) -> Timing? { Timeline.of(rows).timing() }
 
 fn window_starts(rows: [Row], length: Size, usual_step: Int) -> List<Size> {

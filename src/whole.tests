@@ -35,7 +35,11 @@ pub fn Recording.groups_of(self, row: Size) -> List<Group> {
 
 pub fn Recording.digest(self, cutting: Cutting?) -> Digest {
   var result = Digest.new(@layout(), cutting)
-  for i, row in @rows { result.add([row], @groups_of(i)) }
+  for start in 0..@rows.size by 37 {
+    rows = @rows[start..].first_items(37)
+    result.add(rows, List.filled_by(rows.size, i => @groups_of(start + i)).flatten())
+  }
+
   result
 }
 

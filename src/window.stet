@@ -1,5 +1,6 @@
 // Turns rows into windows as they're read. A window is a fixed number of samples, at a rate that
 // suits sway.
+import arrays
 import hint
 import math { pi }
 import ./decimals { lanes }
@@ -104,18 +105,25 @@ pub fn Filter.restart(edit self) { (@rows, @phase, @blocks) = (0, 0, 0) }
 
 pub inline fn Filter.is_full(self) -> Bool { @rows == rows_per_window(@stride) }
 
-pub inline fn Filter.add(edit self, row: [Group]) {
-  require row.size == @origin.size
+// Takes the groups of some rows, up to the end of a block or a window. Returns how many rows it
+// took.
+pub simd fn Filter.add(edit self, numbers: [Group]) -> Size {
+  width = @origin.size
+  if @rows == 0 { @origin.copy_from(numbers[..width]) }
 
-  if @rows == 0 { @origin.copy_from(row) }
-  edit slots = @block.chunk(@phase, row.size)
-  for group, origin in @origin {
-    for k in 0..lanes { slots[group][k] = row[group][k] - origin[k] }
+  count = min(numbers.size / width, min(@stride - @phase, rows_per_window(@stride) - @rows))
+  edit slots = @block[@phase * width..(@phase + count) * width]
+  for group, it in @origin {
+    origin = copy it
+    for at in group..slots.size by width {
+      for k in 0..lanes { slots[at][k] = numbers[at][k] - origin[k] }
+    }
   }
 
-  @rows += 1
-  @phase += 1
+  @rows += count
+  @phase += count
   if @phase == @stride { @add_block() }
+  count
 }
 
 simd fn Filter.add_block(edit self) {
@@ -192,15 +200,19 @@ pub simd fn Filter.finish(edit self, start: Size, layout: Layout) -> Window {
   channels = layout.columns.size
   var group_levels = List<Group>()
   for edit series in @series {
-    group_levels.push(normalize(edit series[filter_samples - 1..][..window_samples]))
+    group_levels.push(detrend(edit series[filter_samples - 1..][..window_samples]))
   }
 
+  gains =
+    group_levels.map(levels => arrays.map(levels, it => if it == 0.0 { 0.0 } else { 1.0 / it }))
   var samples = List.filled(window_samples * channels + fourier.lanes, F32(0))
   var row = List.filled(@series.size * lanes, F32(0))
   for t in 0..window_samples {
     for group, series in @series {
       edit part = row.chunk(group, lanes)
-      for k in 0..lanes { part[k] = F32(series[filter_samples - 1 + t][k]) }
+      for k in 0..lanes {
+        part[k] = F32(series[filter_samples - 1 + t][k] * gains[group][k])
+      }
     }
 
     edit sample = samples.chunk(t, channels)
@@ -211,12 +223,12 @@ pub simd fn Filter.finish(edit self, start: Size, layout: Layout) -> Window {
   Window { start, samples, levels: layout.columns.map(it => group_levels[it / lanes][it % lanes]) }
 }
 
-// Subtracts the straight line that fits best, which is a sensor's offset and drift. Then divides
-// what's left by its RMS, and returns that.
-inline fn normalize(edit series: [Group]) -> Group {
+// Subtracts the straight line that fits best, which is a sensor's offset and drift. Returns the RMS
+// of what's left.
+inline fn detrend(edit series: [Group]) -> Group {
   size = F64(window_samples)
   middle = (size - 1.0) / 2.0
-  var mean = [0.0; lanes], slope = [0.0; lanes], level = [0.0; lanes], gain = [0.0; lanes]
+  var mean = [0.0; lanes], slope = [0.0; lanes], level = [0.0; lanes]
   for t, sample in series {
     for k in 0..lanes { mean[k] += sample[k] }
     for k in 0..lanes { slope[k] += sample[k] * (F64(t) - middle) }
@@ -230,13 +242,5 @@ inline fn normalize(edit series: [Group]) -> Group {
   }
 
   for k in 0..lanes { level[k] = (level[k] / size).sqrt() }
-  for k in 0..lanes {
-    gain[k] = if level[k] == 0.0 { 0.0 } else { 1.0 / level[k] }
-  }
-
-  for edit sample in series {
-    for k in 0..lanes { sample[k] *= gain[k] }
-  }
-
   level
 }

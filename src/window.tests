@@ -10,9 +10,9 @@ fn Window.of(readings: [F64], channels: Size, stride: Size) -> Window {
   }
 
   var filter = Filter.new(stride, source.layout().groups())
-  for row in 0..100 { filter.add(source.groups_of(row)) }
+  for row in 0..100 { _ = filter.add(source.groups_of(row)) }
   filter.restart()
-  for row in 0..rows_per_window(stride) { filter.add(source.groups_of(row)) }
+  for row in 0..rows_per_window(stride) { _ = filter.add(source.groups_of(row)) }
   filter.finish(0, source.layout())
 }
 

@@ -19,7 +19,7 @@ const rate_tolerance = 0.002
 const window_blocks = window_samples / lags
 
 // This many windows go into one matrix product, and at most `max_summed` into one running sum.
-const batch_windows = 4
+const batch_windows = 3
 const max_summed = 256
 
 // How much of a recording was used.

@@ -10,7 +10,8 @@ import ./spectrum { Matrix, Spectrum }
 pub const block_rows = lags / 2
 
 // `across` is the spectrum of the correlations with a row for each early channel, and `down` has
-// one for each late channel. The others are room for a product's second factor and its result.
+// one for each late channel. The others are room for 16 columns of a product's second factor, and
+// of its result.
 pub type Hankel { across: Spectrum, down: Spectrum, factor: List<Wave>, product: Spectrum }
 
 pub fn Hankel.of(correlations: Correlations) -> Hankel {
@@ -19,8 +20,8 @@ pub fn Hankel.of(correlations: Correlations) -> Hankel {
   Hankel {
     down: parallel.map(across, it => it.transposed()),
     across,
-    factor: List.filled(channels * matrix.width / lanes * block_rows, Wave {}),
-    product: spectrum.zeros(block_rows, channels, matrix.width),
+    factor: List.filled(channels * block_rows, Wave {}),
+    product: spectrum.zeros(block_rows, channels, lanes),
   }
 }
 
@@ -60,7 +61,11 @@ fn transposed(rows: [Row], parts: Size) -> List<Row> {
 pub fn Hankel.apply(edit self, edit rows: [Row], is_transposed: Bool) {
   require rows.size == block_rows * @across[0].rows
 
-  spectrum.transform(edit @factor, block_rows, matrix.width, (channel, first, edit waves) => {
+  for first in 0..matrix.width by lanes { @apply_to_columns(edit rows, first, is_transposed) }
+}
+
+fn Hankel.apply_to_columns(edit self, edit rows: [Row], first: Size, is_transposed: Bool) {
+  spectrum.transform(edit @factor, block_rows, lanes, (channel, _, edit waves) => {
     load_blocks(rows.chunk(channel, block_rows), first, edit waves)
   })
 
@@ -71,7 +76,7 @@ pub fn Hankel.apply(edit self, edit rows: [Row], is_transposed: Bool) {
   })
 
   rows.parallel_chunks(block_rows, (start, edit blocks) => {
-    spectrum.each_signal(@product, start / block_rows, (first, waves) => {
+    spectrum.each_signal(@product, start / block_rows, (_, waves) => {
       store_blocks(waves, first, edit blocks)
     })
   })

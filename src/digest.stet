@@ -104,7 +104,7 @@ pub fn Digest.into_windows(take self, starts: [Size], cutting: Cutting) -> List<
     @timeline.has_no_gap(start, start + window.rows_per_window(cutting.stride), cutting.usual_step)
   }
 
-  tested claim if succeeds { result.map(it => it.start) == starts }
+  claim if succeeds { result.map(it => it.start) == starts }
 
   if starts.is_empty() { return [] }
   if @cutting?.stride != cutting.stride or @windows.map(it => it.start) != starts {

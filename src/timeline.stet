@@ -7,12 +7,15 @@ pub data Run { first: Size, end: Size, step: Int, time: Micros, is_complete: Boo
 
 // All of a recording's rows, in order. With a steady clock, a few runs hold hours of them.
 pub type Timeline { pub readonly runs: List<Run> = [], pub readonly size: Size = 0 }
-  tested claim follow_each_other(@runs, @size)
+  claim follow_each_other(@runs, @size)
 
 spec fn follow_each_other(runs: [Run], size: Int) -> Bool {
   (if runs.is_empty() { size == 0 } else { runs[0].first == 0 and runs[runs.size - 1].end == size })
     and every run in runs { run.first < run.end <= size }
     and every i in 1..runs.size { runs[i - 1].end == runs[i].first }
+    and every j in 0..runs.size {
+      every i in 0..j { runs[i].end <= runs[j].first }
+    }
 }
 
 // `usual_step` is the median time between rows, in microseconds. `rate` is in rows a second.
@@ -110,18 +113,22 @@ pub fn Timeline.window_starts(self, length: Size, usual_step: Int) -> List<Size>
   require length > 0, usual_step > 0
 
   // No window crosses a gap, and no row is in two windows.
-  tested claim every start in result { @has_no_gap(start, start + length, usual_step) }
-  tested claim every i in 1..result.size { result[i - 1] + length <= result[i] }
+  claim every start in result { @has_no_gap(start, start + length, usual_step) }
+  claim every i in 1..result.size { result[i - 1] + length <= result[i] }
 
   // No room for another window is left unused.
-  tested claim every free in 0..@size {
+  claim every free in 0..@size {
     if @has_no_gap(free, free + length, usual_step) {
       result.any(start => free - length < start <= free)
     }
   }
 
   var starts = List<Size>(), start: Size = 0
-  for run in @runs {
+  for i, run in @runs {
+    invariant start <= @rows_before(i) < start + length
+    invariant @has_no_gap(start, @rows_before(i), usual_step)
+    invariant @are_placed(starts, start, length, usual_step)
+
     if not run.is_complete {
       start = run.end
     } else if length > 1 and is_jump(run.step, usual_step) {
@@ -129,10 +136,36 @@ pub fn Timeline.window_starts(self, length: Size, usual_step: Int) -> List<Size>
     }
 
     while start + length <= run.end {
+      invariant start <= run.end
+      invariant if length == 1 {
+        run.first <= start and (run.is_complete or start == run.end)
+      } else {
+        @has_no_gap(start, run.end, usual_step)
+      }
+
+      invariant @are_placed(starts, start, length, usual_step)
+
       starts.push(start)
       start += length
     }
   }
 
   starts
+}
+
+spec fn Timeline.rows_before(self, run: Int) -> Int {
+  if 0 <= run < @runs.size { @runs[run].first } else { @size }
+}
+
+// What `window_starts` claims, of the rows before `end`.
+spec fn Timeline.are_placed(self, starts: [Size], end: Int, length: Int, usual_step: Int) -> Bool {
+  every start in starts {
+    start + length <= end and @has_no_gap(start, start + length, usual_step)
+  }
+    and every i in 1..starts.size { starts[i - 1] + length <= starts[i] }
+    and every free in 0..end {
+      if @has_no_gap(free, free + length, usual_step) {
+        starts.any(start => free - length < start <= free)
+      }
+    }
 }

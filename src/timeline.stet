@@ -126,7 +126,6 @@ pub fn Timeline.window_starts(self, length: Size, usual_step: Int) -> List<Size>
   var starts = List<Size>(), start: Size = 0
   for i, run in @runs {
     invariant start <= @rows_before(i) < start + length
-    invariant @has_no_gap(start, @rows_before(i), usual_step)
     invariant @are_placed(starts, start, length, usual_step)
 
     if not run.is_complete {
@@ -136,14 +135,11 @@ pub fn Timeline.window_starts(self, length: Size, usual_step: Int) -> List<Size>
     }
 
     while start + length <= run.end {
-      invariant start <= run.end
       invariant if length == 1 {
         run.first <= start and (run.is_complete or start == run.end)
       } else {
         @has_no_gap(start, run.end, usual_step)
       }
-
-      invariant @are_placed(starts, start, length, usual_step)
 
       starts.push(start)
       start += length

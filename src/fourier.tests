@@ -1,11 +1,14 @@
-import arrays
 import random
 
 fn noise(size: Size, edit rng: random.Rng) -> List<Wave> {
-  List.filled_by(size, _ => Wave {
-    re: arrays.map([0; lanes], _ => F32(rng.normal())),
-    im: arrays.map([0; lanes], _ => F32(rng.normal())),
-  })
+  var waves = List.filled(size, Wave {})
+  for edit wave in waves {
+    for k in 0..lanes {
+      (wave.re[k], wave.im[k]) = (F32(rng.normal()), F32(rng.normal()))
+    }
+  }
+
+  waves
 }
 
 fn signal(waves: [Wave], lane: Size) -> List<F64> {

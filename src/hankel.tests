@@ -1,4 +1,3 @@
-import arrays
 import random
 import ./correlation { Coverage }
 
@@ -14,7 +13,7 @@ test "the products are those of the matrix that's written out" {
   }
 
   size = block_rows * channels
-  before = List.filled_by(size, _ => arrays.map([0; matrix.width], _ => F32(rng.normal())))
+  before = matrix.rows_by(size, () => F32(rng.normal()))
   var hankel = Hankel.of(correlations), after = by_channel(before)
   hankel.apply(edit after, is_transposed)
 

@@ -1,8 +1,6 @@
 // Tall matrices of 48 columns, and their SIMD products. The items are kept in F32, but the products
 // are worked out in F64, so that a column with little in it isn't lost beside a large one.
 
-import hint
-
 pub const width = 48
 
 const tile_rows = 8
@@ -25,6 +23,15 @@ type Band = [Wide; band_rows]
 
 // Each row is in two halves, which stay in registers.
 type Tile = [[F64; 8]; 2 * tile_rows]
+
+pub fn rows_by(size: Size, item: fn() -> F32) -> List<Row> {
+  var rows = List.filled(size, [F32(0); width])
+  for edit row in rows {
+    for edit it in row { it = item() }
+  }
+
+  rows
+}
 
 // Item (i, j) is the dot product of column i of `left` and column j of `right`.
 pub fn column_products(left: [Row], right: [Row]) -> Square {
@@ -65,19 +72,15 @@ fn products_in_parts(left: [Row], right: [Row], is_symmetric: Bool) -> Square {
 
 // Tiles that are below the diagonal of a symmetric result are skipped.
 simd fn add_products(edit sums: Square, left: [Row], right: [Row], is_symmetric: Bool) {
-  var first: Band = [[0.0; width]; band_rows], second = copy first
+  var bands = List.filled(if is_symmetric { 1 } else { 2 }, [[0.0; width]; band_rows])
   for start in 0..left.size by band_rows {
-    widen(left[start..], edit first)
-    if is_symmetric {
-      for side in 0..width by tile_columns {
-        for top in 0..side + tile_columns by tile_rows {
-          add_tile(edit sums, top, side, first, first)
-        }
-      }
-    } else {
-      widen(right[start..], edit second)
-      for side in 0..width by tile_columns {
-        for top in 0..width by tile_rows { add_tile(edit sums, top, side, first, second) }
+    for i, edit band in bands {
+      widen(if i == 0 { left[start..] } else { right[start..] }, edit band)
+    }
+
+    for side in 0..width by tile_columns {
+      for top in 0..(if is_symmetric { side + tile_columns } else { width }) by tile_rows {
+        add_tile(edit sums, top, side, bands[0], bands[bands.size - 1])
       }
     }
   }
@@ -128,7 +131,6 @@ inline fn widen(rows: [Row], edit band: Band) {
 simd fn add_tile(edit sums: Square, top: Size, side: Size, left: [Wide], right: [Wide]) {
   require top + tile_rows <= width, side + tile_columns <= width, left.size == right.size
 
-  hint.no_inline()
   var tile: Tile = [[0.0; 8]; 2 * tile_rows]
   for depth in 0..left.size {
     add_outer(edit tile, row => left[depth][top + row], right[depth], side)

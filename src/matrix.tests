@@ -1,12 +1,9 @@
-import arrays
 import math
 import random
 
 type Height = Int where 0 <= it <= 70
 
-fn noise(rows: Size, edit rng: random.Rng) -> List<Row> {
-  List.filled_by(rows, _ => arrays.map([0; width], _ => F32(rng.normal())))
-}
+fn noise(rows: Size, edit rng: random.Rng) -> List<Row> { rows_by(rows, () => F32(rng.normal())) }
 
 test "the products of columns match plain ones" (rows: Height, seed: u16) {
   var rng = random.new(seed)

@@ -1,5 +1,4 @@
 // The largest singular values of a matrix and their left vectors, by subspace iteration.
-import arrays
 import math
 import random
 import ./matrix { Row, Square }
@@ -26,7 +25,7 @@ data Factors { triangle: Square, inverse: Square }
 // Where the iteration starts. The seed is fixed, so the same recording gives the same report.
 pub fn random_start(size: Size) -> List<Row> {
   var rng = random.new(1)
-  List.filled_by(size, _ => arrays.map([0; count], _ => F32(rng.normal())))
+  matrix.rows_by(size, () => F32(rng.normal()))
 }
 
 // Returns `count` of them. The last few are rough if the values level off there. `apply` replaces

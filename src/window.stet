@@ -1,7 +1,5 @@
 // Turns rows into windows as they're read. A window is a fixed number of samples, at a rate that
 // suits sway.
-import arrays
-import hint
 import math { pi }
 import ./decimals { lanes }
 import ./fourier
@@ -150,7 +148,6 @@ simd fn Filter.add_block(edit self) {
 simd fn add_tile(rows: [Group], step: Size, tile: Tile, edit early: [Group], edit late: [Group]) {
   require early.size == tile_samples, late.size == tile_samples
 
-  hint.no_inline()
   var evens = [[0.0; 8]; 2 * tile_samples], odds = [[0.0; 8]; 2 * tile_samples]
   add_weighted(edit evens, rows, step, tile.evens, (a, b) => a + b)
   add_weighted(edit odds, rows, step, tile.odds, (a, b) => a - b)
@@ -203,8 +200,13 @@ pub simd fn Filter.finish(edit self, start: Size, layout: Layout) -> Window {
     group_levels.push(detrend(edit series[filter_samples - 1..][..window_samples]))
   }
 
-  gains =
-    group_levels.map(levels => arrays.map(levels, it => if it == 0.0 { 0.0 } else { 1.0 / it }))
+  var gains = copy group_levels
+  for edit group in gains {
+    for edit it in group {
+      it = if it == 0.0 { 0.0 } else { 1.0 / it }
+    }
+  }
+
   var samples = List.filled(window_samples * channels + fourier.lanes, F32(0))
   var row = List.filled(@series.size * lanes, F32(0))
   for t in 0..window_samples {

@@ -10,15 +10,11 @@ pub const lanes = 16
 // The size of a word that doesn't end with a number of its format. It makes a row's sum negative.
 pub const no_size = -(1 << 32)
 
+// How many bits of a word its number takes up, or `no_size`.
+type Bits = Int where no_size <= it <= 72
+
 const every_byte: u64 = 0x0101_0101_0101_0101
 const powers_of_ten = [1.0, 1e1, 1e2, 1e3, 1e4, 1e5, 1e6, 1e7]
-const tens: [i8; 64] = alternating()
-
-fn alternating() -> [i8; 64] {
-  var all = [i8(1); 64]
-  for k in 0..32 { all[2 * k + 1] = 10 }
-  all
-}
 
 type Words = [u64; 8]
 
@@ -34,7 +30,7 @@ pub data Formats {
 }
 
 // Eight numbers, each as its digits and what to divide them by.
-data Decimals { digits: Words, divisors: [F64; 8], sizes: [Int; 8] }
+data Decimals { digits: Words, divisors: [F64; 8], sizes: [Bits; 8] }
 
 pub inline fn learn_formats(words: [u64], edit formats: [Formats]) {
   require words.size == 8 * formats.size
@@ -69,32 +65,30 @@ pub inline fn read_numbers(
   require words.size == lanes * numbers.size, formats.size == 2 * numbers.size
   require sizes.size == numbers.size
 
-  // Only the last group has lanes that mustn't count, so each group's are added one turn late.
-  var totals = [0; 8], low = [0; 8], high = [0; 8]
+  var total = 0
   for group in 0..numbers.size {
-    for k in 0..8 { totals[k] +%= low[k] +% high[k] }
     at = group * lanes
     first = cut_out(words[at..at + 8], formats[2 * group])
     second = cut_out(words[at + 8..at + 16], formats[2 * group + 1])
-    (low, high) = (first.sizes, second.sizes)
     (lower, higher) = (first.values(), second.values())
-    for k in 0..8 { (numbers[group][k], sizes[group][k]) = (lower[k], low[k]) }
     for k in 0..8 {
-      (numbers[group][8 + k], sizes[group][8 + k]) = (higher[k], high[k])
+      (numbers[group][k], sizes[group][k]) = (lower[k], first.sizes[k])
     }
+
+    for k in 0..8 {
+      (numbers[group][8 + k], sizes[group][8 + k]) = (higher[k], second.sizes[k])
+    }
+
+    var sum = 0
+    for k in 0..8 {
+      low = if k < count - at { first.sizes[k] } else { 0 }
+      high = if 8 + k < count - at { second.sizes[k] } else { 0 }
+      sum += low + high
+    }
+
+    total += sum
   }
 
-  in_last = count - (numbers.size - 1) * lanes
-  for k in 0..8 {
-    totals[k] +%= if k < in_last { low[k] } else { 0 }
-  }
-
-  for k in 0..8 {
-    totals[k] +%= if 8 + k < in_last { high[k] } else { 0 }
-  }
-
-  var total = 0
-  for k in 0..8 { total +%= totals[k] }
   total
 }
 
@@ -108,7 +102,7 @@ inline fn cut_out(words: [u64], formats: Formats) -> Decimals {
   stops = flags(k => chars[k] > limits[k])
   signs = flags(k => chars[k] == '-' ^ '0')
 
-  var digits = [u64(0); 8], divisors = [0.0; 8], sizes = [0; 8]
+  var digits = [u64(0); 8], divisors = [0.0; 8], sizes = [Bits(0); 8]
   for k in 0..8 {
     below = stops[k] -% 1
     (number, fraction) = (below & ~stops[k], formats.fractions[k])
@@ -139,16 +133,12 @@ inline fn Decimals.values(self) -> [F64; 8] {
   var bytes = [u8(0); 64], pairs = [i16(0); 32], fours = [i32(0); 16]
   for k in 0..8 { bytes.store_le64(8 * k, @digits[k]) }
   for k in 0..32 {
-    pairs[k] = i16(
-      (i32(bytes[2 * k]) * i32(tens[2 * k]) + i32(bytes[2 * k + 1]) * i32(tens[2 * k + 1])).clamp(
-        -32768,
-        32767,
-      )
-    )
+    both = bytes.load_le16(2 * k)
+    pairs[k] = i16((both & 0xff) + (both >> 8) * 10)
   }
 
   for k in 0..16 { fours[k] = i32(pairs[2 * k]) + i32(pairs[2 * k + 1]) * 100 }
-  for k in 0..16 { bytes.store_le32(4 * k, u32.wrap(fours[k])) }
+  for k in 0..16 { bytes.store_le32(4 * k, u32(fours[k])) }
 
   // Both numbers are exact, so the quotient is the nearest F64.
   var numbers = [0.0; 8]

@@ -134,6 +134,8 @@ simd fn Parser.read_rows(edit self, text: [u8]) {
     edit numbers = @groups.chunk(@rows.size, width)
     words = @cells.words[line.first..line.first + width * lanes]
     var bits = 0
+
+    // A row that doesn't fit the remembered formats is read again with its own.
     loop {
       is_learning = @rows_to_learn > 0
       if is_learning {
@@ -151,6 +153,8 @@ simd fn Parser.read_rows(edit self, text: [u8]) {
       if explained == line.end - line.start {
         Row { time: next_time(micros_of(numbers[0][0]), @last_time), is_complete: true }
       } else {
+        // A format that came from a blank or a whole number fits the end of every later cell.
+        if @lines_done % learning_rows == 0 { @rows_to_learn = max(@rows_to_learn, 1) }
         mend_row(text[line.start..line.end], explained, @layout, @last_time, @sizes, edit numbers)
       }
     } catch mistake {

@@ -11,6 +11,9 @@ pub const window_samples = 1024
 pub const samples_per_cycle = 2.5
 const filter_samples = 28
 
+// About the weight of a row that's on a zero of the sinc, which rounding keeps from being zero.
+const leak = 1e-17
+
 const half_filter = filter_samples / 2
 const tile_samples = half_filter / 2
 
@@ -39,8 +42,9 @@ pub fn rows_per_window(stride: Size) -> Size { (window_samples - 1 + filter_samp
 data Tile { evens: List<[F64; tile_samples]>, odds: List<[F64; tile_samples]> }
 
 // Makes one window after another. `origin` is the window's first row, and the others count from it,
-// which makes a stuck sensor's level exactly zero. `rows` says how many it has had. `block` and
-// `series` have a part for each group of columns.
+// which makes a stuck sensor's level exactly zero. `rows` says how many it has had. `squares` has
+// the sum of the squares of the blocks' first rows. Each list of groups has a part for each group
+// of columns.
 pub type Filter {
   pub readonly stride: Size,
   pub readonly rows: Size = 0,
@@ -49,6 +53,7 @@ pub type Filter {
   center: F64,
   tiles: [Tile; 2],
   origin: List<Group>,
+  squares: List<Group>,
   block: List<Group>,
   series: List<[Group; series_size]>,
 }
@@ -62,6 +67,7 @@ pub fn Filter.new(stride: Size, groups: Size) -> Filter {
     center: taps[half_filter * stride],
     tiles: [Tile.of(taps, stride, 0), Tile.of(taps, stride, tile_samples)],
     origin: List.filled(groups, [0.0; lanes]),
+    squares: List.filled(groups, [0.0; lanes]),
     block: List.filled(groups * stride, [0.0; lanes]),
     series: List.filled(groups, [[0.0; lanes]; series_size]),
   }
@@ -107,7 +113,10 @@ pub inline fn Filter.is_full(self) -> Bool { @rows == rows_per_window(@stride) }
 // took.
 pub simd fn Filter.add(edit self, numbers: [Group]) -> Size {
   width = @origin.size
-  if @rows == 0 { @origin.copy_from(numbers[..width]) }
+  if @rows == 0 {
+    @origin.copy_from(numbers[..width])
+    @squares.fill([0.0; lanes])
+  }
 
   count = min(numbers.size / width, min(@stride - @phase, rows_per_window(@stride) - @rows))
   edit slots = @block[@phase * width..(@phase + count) * width]
@@ -134,6 +143,7 @@ simd fn Filter.add_block(edit self) {
     // one.
     sums[filter_samples - 1] = [0.0; lanes]
     for k in 0..lanes { sums[half_filter - 1][k] += @center * rows[0][k] }
+    for k in 0..lanes { @squares[group][k] += rows[0][k] * rows[0][k] }
     add_tile(rows, groups, @tiles[0], edit sums[..tile_samples], edit sums[3 * tile_samples..])
     edit inner = sums[tile_samples..3 * tile_samples]
     add_tile(rows, groups, @tiles[1], edit inner[..tile_samples], edit inner[tile_samples..])
@@ -196,8 +206,18 @@ pub simd fn Filter.finish(edit self, start: Size, layout: Layout) -> Window {
 
   channels = layout.columns.size
   var group_levels = List<Group>()
-  for edit series in @series {
-    group_levels.push(detrend(edit series[filter_samples - 1..][..window_samples]))
+  for group, edit series in @series {
+    var levels = detrend(edit series[filter_samples - 1..][..window_samples])
+
+    // A sensor wasn't stuck if it moved in rows that the filter skips. The window's last row is
+    // one, and is at the start of `block`.
+    for k, edit level in levels {
+      if level == 0.0 {
+        level = leak * (@squares[group][k] + @block[group][k].powi(2)).sqrt()
+      }
+    }
+
+    group_levels.push(levels)
   }
 
   var gains = copy group_levels

@@ -76,6 +76,18 @@ test "an offset and a drift are removed" {
   expect level_of(_ => 9.81) == 0.0
 }
 
+test "a sensor is stuck only if it never moves, as in the plain version" {
+  stride = each(1, 2, 8)
+  rows = rows_per_window(stride)
+  var readings = List.filled(rows, 0.25)
+  expect Window.of(readings, 1, stride).levels[0] == 0.0
+
+  readings[each(stride, rows - 1 - 3 * stride, rows - 1)] = 0.5
+  plain = plain_series(readings, 1, 0, stride)
+  expect math.dot(plain, plain) > 0.0
+  expect 0.0 < Window.of(readings, 1, stride).levels[0] < 1e-15
+}
+
 test rows_per_sample {
   100.0, 5.0  => 8
   99.999, 5.0 => 8

@@ -2,7 +2,9 @@
 
 ## Open questions
 
-None.
+- SPEC.md has the channels correlated "through SIMD matrix products". Does that allow a Fourier
+  transform around them? It's taken to: there's a product for each frequency, in place of one over
+  the samples, which gives the same correlations for a thirtieth of the arithmetic.
 
 ## Rules that must always hold
 
@@ -24,6 +26,7 @@ None.
   level. A recording that's loud most of the time isn't noticed.
 - A recording is refused if a line is malformed, its times don't rise, its rate varies by over 0.2%
   or is under 2.5 times `--max-hz`, a channel is mostly stuck, or it shows no pattern.
+- A file that changes while it's being read may be refused.
 - Compared recordings need the same channels, in any order, and may have different rates. One that's
   given twice is refused. `--ignore` may name a channel that a file doesn't have.
 - A pattern has 0.1% to 15% damping, so a machine's steady hum isn't one. Damping is never flagged,

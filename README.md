@@ -41,9 +41,11 @@ written, **whatever it says**, 2 if the input was refused, and 3 if the report c
 
 ## How it works
 
-Each window is filtered and downsampled. One SIMD matrix product then correlates every channel with
-every other at 128 delays. Stochastic subspace identification (SSI-COV) turns the correlations into
-frequencies and shapes. A normal range is the 99% prediction interval of the earlier recordings.
+Rows are filtered and downsampled as they're read, and only the windows are kept. Every channel is
+then correlated with every other at 128 delays: blocks of samples go through a Fourier transform,
+and each frequency takes a SIMD matrix product. Stochastic subspace identification (SSI-COV) turns
+the correlations into frequencies and shapes. A normal range is the 99% prediction interval of the
+earlier recordings.
 
 To place a change, a model of floors and springs is fitted to each line's usual patterns. Each story
 of it is weakened in turn, alone and along with others, to see which best accounts for the later
@@ -51,15 +53,25 @@ frequencies and shapes. A span of floors is *placed* if no account that spares i
 only placed spans are named. So a span can be above its normal range in the table, and not be marked
 SOFTER.
 
-On four cores, six hours of 40 channels at 100 Hz (670 MB) take 1.3 s and 0.8 GB of memory. Placing
-damage adds little, unless dozens of stories have changed, when it takes a few seconds.
+## Speed
+
+On four cores with AVX-512, comparing 13 recordings of an hour of 60 channels at 100 Hz (2.1 GB,
+in the system's cache) takes 0.2 to 0.3 s and 33 MB of memory. With AVX2 it takes about twice as
+long. `slow/load.sh tmp/load tmp/sway` repeats it. Some recordings are slower:
+
+- Cells of over eight characters, or with an exponent, take several times as long to read.
+- After a gap, or with uneven times, the rest of a file is read by one core. A file whose first rows
+  mislead about its rate is read twice.
+- A pipe is read by one core, and is kept whole in memory.
 
 ## How far to trust it
 
 **Proved**
 
-- No averaging window has a row that's marked incomplete, or a step in time of over 1.5 times the
-  usual one. Marking the rows and finding the usual step are only tested.
+- No window is placed over a row that's marked incomplete, or a step in time of over 1.5 times the
+  usual one. That the averaged windows begin at those places is checked on every call. Recording the
+  rows' marks and steps, finding the usual step, and that a window's samples come from its own rows
+  are only tested.
 - Each pattern pairs with at most one earlier pattern, and no earlier one is used twice. Two that
   fit each other are never both left unpaired. What fits, and which fits best, are only tested.
 - A pattern or a span of floors is flagged only if its later value is beyond every one of its three
@@ -74,6 +86,8 @@ damage adds little, unless dozens of stories have changed, when it takes a few s
 
 - The correlations match a plain version to 1e-5 of the channels' levels. The filter is tested
   separately.
+- The fast forms of the parser, the filter, the singular vectors, the eigenvalues and the model of
+  floors match plain ones. Reading a file in pieces on several cores matches reading it in order.
 - The frequencies and shapes of simulated towers match the textbook's, and noise has no patterns.
 - On towers of drawn heights, sensor spacings and tapers, the first floors named hold the weakened
   story. Poor recordings name that story or no floors, and even softening names none. On a few fixed

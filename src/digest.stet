@@ -46,7 +46,7 @@ pub fn Digest.add(edit self, rows: [Row], groups: [Group]) {
     }
 
     first = @timeline.size
-    @timeline.add(end - start, step, rows[end - 1])
+    @timeline.add(rows[start..end])
     if edit @filter is some(filter) and (has_jumped or not is_complete) { filter.restart() }
     numbers = groups[start * width..end * width]
     if is_complete { @cut(numbers, first) } else { @count_lacking(numbers) }

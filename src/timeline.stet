@@ -5,9 +5,32 @@ import ./recording { Micros, Row }
 // A recording's first row has a step of 0.
 pub data Run { first: Size, end: Size, step: Int, time: Micros, is_complete: Bool }
 
-// All of a recording's rows, in order. With a steady clock, a few runs hold hours of them.
-pub type Timeline { pub readonly runs: List<Run> = [], pub readonly size: Size = 0 }
+// All of a recording's rows, in order. With a steady clock, a few runs hold hours of them. Only
+// proofs keep the `rows` themselves.
+pub type Timeline {
+  pub readonly runs: List<Run> = [],
+  pub readonly size: Size = 0,
+  pub readonly rows: ProofOnly<List<Row>> = proof_only([]),
+}
   claim follow_each_other(@runs, @size)
+
+  // The runs have each row's own step and mark.
+  claim @rows.size == @size and every run in @runs { run.describes(@rows) }
+
+  // The times rise, so the first row is a run by itself.
+  claim every run in @runs {
+    if run.first == 0 { run.end == 1 } else { run.step > 0 }
+  }
+
+spec fn Run.describes(self, rows: [Row]) -> Bool {
+  @first < @end <= rows.size and rows[@end - 1].time == @time and every i in @first..@end {
+    rows[i].is_complete == @is_complete and step_before(rows, i) == @step
+  }
+}
+
+spec fn step_before(rows: [Row], i: Int) -> Int {
+  if 0 < i < rows.size { rows[i].time - rows[i - 1].time } else { 0 }
+}
 
 spec fn follow_each_other(runs: [Run], size: Int) -> Bool {
   (if runs.is_empty() { size == 0 } else { runs[0].first == 0 and runs[runs.size - 1].end == size })
@@ -25,19 +48,44 @@ pub fn Timeline.new() -> Timeline { Timeline {} }
 
 // Adds the rows of a later part of the recording.
 pub fn Timeline.extend(edit self, later: Timeline) {
-  for run in later.runs {
+  claim @rows == old @rows + later.rows
+
+  for i, run in later.runs {
+    invariant @rows == old @rows + later.rows[..later.rows_before(i)]
+
     step = if run.first == 0 { @step_to(run.time) } else { run.step }
-    @add(run.end - run.first, step, Row { time: run.time, is_complete: run.is_complete })
+    last = Row { time: run.time, is_complete: run.is_complete }
+    @add_run(run.end - run.first, step, last, proof_only(later.rows[run.first..run.end]))
   }
 }
 
 pub fn Timeline.step_to(self, time: Micros) -> Int {
+  claim result == if @size == 0 { 0 } else { time - @rows[@size - 1].time }
+
   if @runs.last() is some(run) { time - run.time } else { 0 }
 }
 
-// Adds `count` rows, each of which comes `step` after the row before it.
-pub fn Timeline.add(edit self, count: Size, step: Int, last: Row) {
-  require count > 0
+// Adds rows that have the same step and the same mark.
+pub fn Timeline.add(edit self, rows: [Row]) {
+  require not rows.is_empty()
+  proved require are_alike(rows, @step_to(rows[0].time), rows[0].is_complete)
+
+  claim @rows == old @rows + rows
+
+  @add_run(rows.size, @step_to(rows[0].time), rows[rows.size - 1], proof_only(rows))
+}
+
+pub spec fn are_alike(rows: [Row], step: Int, is_complete: Bool) -> Bool {
+  every row in rows { row.is_complete == is_complete }
+    and every i in 1..rows.size { rows[i].time - rows[i - 1].time == step }
+}
+
+fn Timeline.add_run(edit self, count: Size, step: Int, last: Row, rows: ProofOnly<List<Row>>) {
+  require count > 0, if @size == 0 { count == 1 } else { step > 0 }
+  proved require rows.size == count and rows[count - 1] == last
+  proved require step == @step_to(rows[0].time) and are_alike(rows, step, last.is_complete)
+
+  claim @rows == old @rows + rows
 
   end = @size + count
   if edit @runs.last() is some(run) and run.step == step and run.is_complete == last.is_complete {
@@ -47,6 +95,7 @@ pub fn Timeline.add(edit self, count: Size, step: Int, last: Row) {
   }
 
   @size = end
+  @rows = proof_only(@rows + rows)
 }
 
 pub fn Timeline.time_of(self, row: Size) -> Int {
@@ -58,7 +107,11 @@ pub fn Timeline.time_of(self, row: Size) -> Int {
 
 // The same times, as if no reading were missing.
 pub fn Timeline.filled(self) -> Timeline {
-  Timeline { runs: @runs.map(run => Run { ..run, is_complete: true }), size: @size }
+  Timeline {
+    runs: @runs.map(run => Run { ..run, is_complete: true }),
+    size: @size,
+    rows: proof_only(@rows.map(row => Row { ..row, is_complete: true })),
+  }
 }
 
 // Returns none if there are too few rows to have a rate.
@@ -100,12 +153,9 @@ pub inline fn is_jump(step: Int, usual_step: Int) -> Bool { step - usual_step > 
 // Says that the rows in start..end lack no reading, and that no row comes more than one and a half
 // usual steps after the one before it.
 pub spec fn Timeline.has_no_gap(self, start: Int, end: Int, usual_step: Int) -> Bool {
-  0 <= start <= end <= @size and every run in @runs { run.is_clear(start, end, usual_step) }
-}
-
-spec fn Run.is_clear(self, start: Int, end: Int, usual_step: Int) -> Bool {
-  (@is_complete or min(@end, end) <= max(@first, start))
-    and (2 * @step <= 3 * usual_step or min(@end, end) <= max(@first, start + 1))
+  0 <= start <= end <= @rows.size
+    and every i in start..end { @rows[i].is_complete }
+    and every i in start + 1..end { 2 * (@rows[i].time - @rows[i - 1].time) <= 3 * usual_step }
 }
 
 // Returns the first row of each window of `length` rows.

@@ -5,7 +5,7 @@ fn rows_at(times: [i32]) -> List<Row> { times.map(time => Row { time, is_complet
 
 fn Timeline.of(rows: [Row]) -> Timeline {
   var timeline = Timeline.new()
-  for row in rows { timeline.add(1, timeline.step_to(row.time), row) }
+  for row in rows { timeline.add([row]) }
   timeline
 }
 
@@ -86,6 +86,7 @@ test "runs give the plain version's timing, even if they're joined from two part
   middle = Int(cut) % (rows.size + 1)
   var joined = Timeline.of(rows[..middle])
   joined.extend(Timeline.of(rows[middle..]))
-  expect joined == Timeline.of(rows) and joined.timing() == plain_timing(rows)
+  expect joined.runs == Timeline.of(rows).runs and joined.size == rows.size
+  expect joined.timing() == plain_timing(rows)
   for i, row in rows { expect joined.time_of(i) == row.time }
 }

@@ -116,6 +116,9 @@ pub fn Timeline.filled(self) -> Timeline {
 
 // Returns none if there are too few rows to have a rate.
 pub fn Timeline.timing(self) -> Timing? {
+  claim (result is none) == (@size < 2)
+  claim if result is some(it) { @is_median_step(it.usual_step) }
+
   if @size < 2 { return none }
   usual_step = @median_step()
 
@@ -136,15 +139,66 @@ pub fn Timeline.timing(self) -> Timing? {
   Timing { usual_step, rate: 1e6 * F64(regular_steps) / F64(regular_time), gaps }
 }
 
+// At least half of the steps are no longer than this one, and more than half are no shorter.
+pub spec fn Timeline.is_median_step(self, step: Int) -> Bool {
+  2 * steps_up_to(@rows, @size, step) >= @size - 1
+    and 2 * steps_up_to(@rows, @size, step - 1) < @size - 1
+}
+
+// How many of the steps between the first `end` rows are no longer than `limit`.
+spec fn steps_up_to(rows: [Row], end: Int, limit: Int) -> Int {
+  range_list(1, end).count(i => step_before(rows, i) <= limit)
+}
+
 fn Timeline.median_step(self) -> Int {
-  var steps = @runs[1..].map(run => (run.step, run.end - run.first)), passed = 0
+  require @size >= 2
+
+  claim @is_median_step(result)
+
+  var steps = @runs[1..].map(run => (run.step, Size(run.end - run.first))), passed = 0
   steps.sort_by_int(it => it.0)
-  for (step, count) in steps {
+  for i, (step, count) in steps {
+    invariant passed == steps[..i].sum(it => it.1) and passed <= (@size - 2) / 2
+
     passed += count
-    if passed > (@size - 2) / 2 { return step }
+    if passed > (@size - 2) / 2 {
+      proof count_by_runs(self, @runs.size, step)
+      proof count_by_runs(self, @runs.size, step - 1)
+      prove counted_up_to(steps, step) == rows_up_to(@runs[1..], step)
+      prove counted_up_to(steps, step - 1) == rows_up_to(@runs[1..], step - 1)
+      prove counted_up_to(steps[..i + 1], step) == passed
+      prove counted_up_to(steps[i + 1..], step) >= 0
+      prove counted_up_to(steps, step) >= passed
+      prove counted_up_to(steps[i..], step - 1) == 0
+      prove counted_up_to(steps[..i], step - 1) <= steps[..i].sum(it => it.1)
+      prove counted_up_to(steps, step - 1) <= (@size - 2) / 2
+      return step
+    }
   }
 
   panic("there's a step")
+}
+
+spec fn counted_up_to(steps: [(Int, Size)], limit: Int) -> Int {
+  steps.sum(it => if it.0 <= limit { it.1 } else { 0 })
+}
+
+spec fn rows_up_to(runs: [Run], limit: Int) -> Int {
+  runs.sum(run => if run.step <= limit { run.end - run.first } else { 0 })
+}
+
+proof fn count_by_runs(timeline: Timeline, count: Int, limit: Int) {
+  require 1 <= count <= timeline.runs.size
+
+  claim rows_up_to(timeline.runs[1..count], limit)
+    == steps_up_to(timeline.rows, timeline.runs[count - 1].end, limit)
+
+  if count > 1 {
+    count_by_runs(timeline, count - 1, limit)
+    run = timeline.runs[count - 1]
+    prove range_list(run.first, run.end).count(i => step_before(timeline.rows, i) <= limit)
+      == if run.step <= limit { run.end - run.first } else { 0 }
+  }
 }
 
 // A lost row doubles a step, and jitter only changes it a little, so the line is drawn halfway.

@@ -41,35 +41,55 @@ pub fn rows_per_window(stride: Size) -> Size { (window_samples - 1 + filter_samp
 // sum in seven of the first 14 samples, and `odds` those of their difference.
 data Tile { evens: List<[F64; tile_samples]>, odds: List<[F64; tile_samples]> }
 
+data Weights { center: F64, tiles: [Tile; 2] }
+
+// What the blocks so far add up to, for one group of columns. `squares` has the sum of the squares
+// of their first rows.
+data Sums { series: List<Group>, squares: Group }
+
 // Makes one window after another. `origin` is the window's first row, and the others count from it,
-// which makes a stuck sensor's level exactly zero. `rows` says how many it has had. `squares` has
-// the sum of the squares of the blocks' first rows. Each list of groups has a part for each group
-// of columns.
+// which makes a stuck sensor's level exactly zero. `rows` says how many it has had. Each list has a
+// part for each of the `width` groups of columns.
 pub type Filter {
   pub readonly stride: Size,
+  pub readonly width: Size,
   pub readonly rows: Size = 0,
   phase: Size = 0,  // the next row's place in its block
-  blocks: Size = 0,
-  center: F64,
-  tiles: [Tile; 2],
+  weights: Weights,
   origin: List<Group>,
-  squares: List<Group>,
   block: List<Group>,
-  series: List<[Group; series_size]>,
+  sums: List<Sums>,
 }
 
-pub fn Filter.new(stride: Size, groups: Size) -> Filter {
-  require stride > 0
+pub fn Filter.new(stride: Size, width: Size) -> Filter {
+  require stride > 0, width > 0
 
-  taps = low_pass(stride)
+  var sums = List.filled(width, Sums { series: [], squares: [0.0; lanes] })
+  for edit it in sums { it.series.reserve(series_size) }
+  clear(edit sums)
   Filter {
     stride,
+    width,
+    weights: Weights.of(stride),
+    origin: List.filled(width, [0.0; lanes]),
+    block: List.filled(width * stride, [0.0; lanes]),
+    sums,
+  }
+}
+
+fn clear(edit sums: [Sums]) {
+  for edit it in sums {
+    it.series.clear()
+    it.series.grow_by(filter_samples - 1, [0.0; lanes])
+    it.squares = [0.0; lanes]
+  }
+}
+
+fn Weights.of(stride: Size) -> Weights {
+  taps = low_pass(stride)
+  Weights {
     center: taps[half_filter * stride],
     tiles: [Tile.of(taps, stride, 0), Tile.of(taps, stride, tile_samples)],
-    origin: List.filled(groups, [0.0; lanes]),
-    squares: List.filled(groups, [0.0; lanes]),
-    block: List.filled(groups * stride, [0.0; lanes]),
-    series: List.filled(groups, [[0.0; lanes]; series_size]),
   }
 }
 
@@ -105,52 +125,59 @@ fn low_pass(stride: Size) -> List<F64> {
 }
 
 // Forgets the rows so far, so that the next one begins a window.
-pub fn Filter.restart(edit self) { (@rows, @phase, @blocks) = (0, 0, 0) }
+pub fn Filter.restart(edit self) {
+  if @rows > 0 { clear(edit @sums) }
+  (@rows, @phase) = (0, 0)
+}
 
 pub inline fn Filter.is_full(self) -> Bool { @rows == rows_per_window(@stride) }
 
 // Takes the groups of some rows, up to the end of a block or a window. Returns how many rows it
 // took.
 pub simd fn Filter.add(edit self, numbers: [Group]) -> Size {
-  width = @origin.size
-  if @rows == 0 {
-    @origin.copy_from(numbers[..width])
-    @squares.fill([0.0; lanes])
-  }
+  if @rows == 0 { @origin.copy_from(numbers[..@width]) }
 
-  count = min(numbers.size / width, min(@stride - @phase, rows_per_window(@stride) - @rows))
-  edit slots = @block[@phase * width..(@phase + count) * width]
-  for group, it in @origin {
-    origin = copy it
-    for at in group..slots.size by width {
-      for k in 0..lanes { slots[at][k] = numbers[at][k] - origin[k] }
-    }
-  }
-
+  count = min(numbers.size / @width, min(@stride - @phase, rows_per_window(@stride) - @rows))
+  subtract(numbers, @origin, edit @block[@phase * @width..(@phase + count) * @width])
   @rows += count
   @phase += count
-  if @phase == @stride { @add_block() }
+  if @phase == @stride {
+    add_block(@block, @weights, edit @sums)
+    @phase = 0
+  }
+
   count
 }
 
-simd fn Filter.add_block(edit self) {
-  (groups, last) = (@series.size, @block.size - @series.size)
-  for group, edit series in @series {
-    rows = @block[group..=last + group]
-    edit sums = series[@blocks..@blocks + filter_samples]
-
-    // The last of these samples is new. A block's first row is on a zero of the sinc for all but
-    // one.
-    sums[filter_samples - 1] = [0.0; lanes]
-    for k in 0..lanes { sums[half_filter - 1][k] += @center * rows[0][k] }
-    for k in 0..lanes { @squares[group][k] += rows[0][k] * rows[0][k] }
-    add_tile(rows, groups, @tiles[0], edit sums[..tile_samples], edit sums[3 * tile_samples..])
-    edit inner = sums[tile_samples..3 * tile_samples]
-    add_tile(rows, groups, @tiles[1], edit inner[..tile_samples], edit inner[tile_samples..])
+inline fn subtract(numbers: [Group], origin: [Group], edit slots: [Group]) {
+  for group, it in origin {
+    first = copy it
+    for at in group..slots.size by origin.size {
+      for k in 0..lanes { slots[at][k] = numbers[at][k] - first[k] }
+    }
   }
+}
 
-  @phase = 0
-  @blocks += 1
+simd fn add_block(block: [Group], weights: Weights, edit all: [Sums]) {
+  (width, last) = (all.size, block.size - all.size)
+  for group, edit it in all {
+    rows = block[group..=last + group]
+    it.series.push([0.0; lanes])
+    edit sums = it.series[it.series.size - filter_samples..]
+
+    // A block's first row is on a zero of the sinc for all but one of these samples.
+    for k in 0..lanes { sums[half_filter - 1][k] += weights.center * rows[0][k] }
+    for k in 0..lanes { it.squares[k] += rows[0][k] * rows[0][k] }
+    add_tile(
+      rows,
+      width,
+      weights.tiles[0],
+      edit sums[..tile_samples],
+      edit sums[3 * tile_samples..],
+    )
+    edit inner = sums[tile_samples..3 * tile_samples]
+    add_tile(rows, width, weights.tiles[1], edit inner[..tile_samples], edit inner[tile_samples..])
+  }
 }
 
 // Folds every `step`th row after the first with its mirror image. Each sum is in two halves, which
@@ -201,19 +228,26 @@ inline fn add_weighted(
 }
 
 // Returns the window that has been filled, and restarts.
-pub simd fn Filter.finish(edit self, start: Size, layout: Layout) -> Window {
+pub fn Filter.finish(edit self, start: Size, layout: Layout) -> Window {
   require @is_full()
 
+  signal = signal_of(edit @sums, @block[..@width], layout)
+  @restart()
+  Window { start, samples: take signal.samples, levels: take signal.levels }
+}
+
+data Signal { samples: List<F32>, levels: List<F64> }
+
+simd fn signal_of(edit sums: [Sums], last_row: [Group], layout: Layout) -> Signal {
   channels = layout.columns.size
   var group_levels = List<Group>()
-  for group, edit series in @series {
-    var levels = detrend(edit series[filter_samples - 1..][..window_samples])
+  for group, edit it in sums {
+    var levels = detrend(edit it.series[filter_samples - 1..][..window_samples])
 
-    // A sensor wasn't stuck if it moved in rows that the filter skips. The window's last row is
-    // one, and is at the start of `block`.
+    // A sensor wasn't stuck if it moved in rows that the filter skips. The last row is one.
     for k, edit level in levels {
       if level == 0.0 {
-        level = leak * (@squares[group][k] + @block[group][k].powi(2)).sqrt()
+        level = leak * (it.squares[k] + last_row[group][k].powi(2)).sqrt()
       }
     }
 
@@ -228,12 +262,12 @@ pub simd fn Filter.finish(edit self, start: Size, layout: Layout) -> Window {
   }
 
   var samples = List.filled(window_samples * channels + fourier.lanes, F32(0))
-  var row = List.filled(@series.size * lanes, F32(0))
+  var row = List.filled(sums.size * lanes, F32(0))
   for t in 0..window_samples {
-    for group, series in @series {
+    for group, it in sums {
       edit part = row.chunk(group, lanes)
       for k in 0..lanes {
-        part[k] = F32(series[filter_samples - 1 + t][k] * gains[group][k])
+        part[k] = F32(it.series[filter_samples - 1 + t][k] * gains[group][k])
       }
     }
 
@@ -241,8 +275,7 @@ pub simd fn Filter.finish(edit self, start: Size, layout: Layout) -> Window {
     for channel, column in layout.columns { sample[channel] = row[column] }
   }
 
-  @restart()
-  Window { start, samples, levels: layout.columns.map(it => group_levels[it / lanes][it % lanes]) }
+  Signal { samples, levels: layout.columns.map(it => group_levels[it / lanes][it % lanes]) }
 }
 
 // Subtracts the straight line that fits best, which is a sensor's offset and drift. Returns the RMS

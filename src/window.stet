@@ -1,5 +1,7 @@
 // Turns rows into windows as they're read. A window is a fixed number of samples, at a rate that
 // suits sway.
+part window_proofs
+
 import math { pi }
 import ./decimals { lanes }
 import ./fourier
@@ -26,6 +28,21 @@ const series_size = window_samples + 2 * filter_samples
 // loaded from anywhere in a sample.
 pub data Window { start: Size, samples: List<F32>, levels: List<F64> }
 
+// Says that the samples and levels are a function of these rows' groups, which sees no others.
+pub spec fn Window.is_made_of(
+  self,
+  groups: [Group],
+  stride: Size,
+  width: Size,
+  layout: Layout,
+) -> Bool {
+  opaque
+
+  signal_of_rows(groups, stride, width, layout) is some(signal)
+    and identical(@samples, signal.samples)
+    and identical(@levels, signal.levels)
+}
+
 // How many rows make one sample, or none if the rate is too low to show `max_hz`.
 pub fn rows_per_sample(rate: F64, max_hz: F64) -> Size? {
   // The margin keeps a clock that's a little slow from changing the answer.
@@ -49,7 +66,7 @@ data Sums { series: List<Group>, squares: Group }
 
 // Makes one window after another. `origin` is the window's first row, and the others count from it,
 // which makes a stuck sensor's level exactly zero. `rows` says how many it has had. Each list has a
-// part for each of the `width` groups of columns.
+// part for each of the `width` groups of columns. Only proofs keep `taken`, the rows' groups.
 pub type Filter {
   pub readonly stride: Size,
   pub readonly width: Size,
@@ -59,10 +76,22 @@ pub type Filter {
   origin: List<Group>,
   block: List<Group>,
   sums: List<Sums>,
+  pub readonly taken: ProofOnly<List<Group>> = proof_only([]),
 }
+  claim @phase < @stride and @phase == @rows % @stride and @width > 0
+  claim @taken.size == @rows * @width and @origin.size == @width and @block.size == @stride * @width
+  claim @sums.size == @width
+
+  // All that it holds comes from the rows that it has taken since it restarted.
+  claim weights_for(@stride) is some(weights) and identical(@weights, weights)
+  claim if @rows > 0 { identical(@origin, @taken[..@width]) }
+  claim holds_last(@block, centered(@taken, @width), rows_in_block(@rows, @phase, @stride) * @width)
+  claim are_sums_of(@sums, centered(@taken, @width)[..(@rows - @phase) * @width], @stride, @width)
 
 pub fn Filter.new(stride: Size, width: Size) -> Filter {
   require stride > 0, width > 0
+
+  claim result.stride == stride and result.width == width and result.rows == 0
 
   var sums = List.filled(width, Sums { series: [], squares: [0.0; lanes] })
   for edit it in sums { it.series.reserve(series_size) }
@@ -78,6 +107,8 @@ pub fn Filter.new(stride: Size, width: Size) -> Filter {
 }
 
 fn clear(edit sums: [Sums]) {
+  claim identical(sums, cleared(sums.size))
+
   for edit it in sums {
     it.series.clear()
     it.series.grow_by(filter_samples - 1, [0.0; lanes])
@@ -126,8 +157,10 @@ fn low_pass(stride: Size) -> List<F64> {
 
 // Forgets the rows so far, so that the next one begins a window.
 pub fn Filter.restart(edit self) {
+  claim @rows == 0 and @stride == old @stride and @width == old @width
+
   if @rows > 0 { clear(edit @sums) }
-  (@rows, @phase) = (0, 0)
+  (@rows, @phase, @taken) = (0, 0, proof_only([]))
 }
 
 pub inline fn Filter.is_full(self) -> Bool { @rows == rows_per_window(@stride) }
@@ -135,14 +168,31 @@ pub inline fn Filter.is_full(self) -> Bool { @rows == rows_per_window(@stride) }
 // Takes the groups of some rows, up to the end of a block or a window. Returns how many rows it
 // took.
 pub simd fn Filter.add(edit self, numbers: [Group]) -> Size {
+  claim @rows == old @rows + result and @stride == old @stride and @width == old @width
+  claim result * @width <= numbers.size
+  claim identical(@taken, old @taken + numbers[..result * @width])
+
   if @rows == 0 { @origin.copy_from(numbers[..@width]) }
 
   count = min(numbers.size / @width, min(@stride - @phase, rows_per_window(@stride) - @rows))
+  spec before = centered(@taken, @width)
+  spec done = (@rows - @phase) * @width
   subtract(numbers, @origin, edit @block[@phase * @width..(@phase + count) * @width])
+  @taken = proof_only(@taken + numbers[..count * @width])
+  spec after = centered(@taken, @width)
+  prove identical(after[..before.size], before)
+  prove identical(after[..done], before[..done])
+  prove every at in 0..count * @width { (@rows * @width + at) % @width == at % @width }
+  prove identical(after[before.size..], @block[@phase * @width..(@phase + count) * @width])
+  prove identical(after[done..], @block[..(@phase + count) * @width])
   @rows += count
   @phase += count
   if @phase == @stride {
+    spec sums = @sums
+    prove identical(after[done..], @block)
     add_block(@block, @weights, edit @sums)
+    prove with_block(sums, @block, @weights) is some(it) and identical(it, @sums)
+    prove are_sums_of(@sums, after, @stride, @width)
     @phase = 0
   }
 
@@ -150,12 +200,37 @@ pub simd fn Filter.add(edit self, numbers: [Group]) -> Size {
 }
 
 inline fn subtract(numbers: [Group], origin: [Group], edit slots: [Group]) {
+  require origin.size > 0, slots.size <= numbers.size
+
+  claim every at in 0..slots.size {
+    identical(slots[at], difference(numbers[at], origin[at % origin.size]))
+  }
+
   for group, it in origin {
+    invariant every at in 0..slots.size {
+      if at % origin.size < group {
+        identical(slots[at], difference(numbers[at], origin[at % origin.size]))
+      }
+    }
+
     first = copy it
     for at in group..slots.size by origin.size {
-      for k in 0..lanes { slots[at][k] = numbers[at][k] - first[k] }
+      invariant at % origin.size == group
+      invariant every i in 0..slots.size {
+        if i % origin.size < group or (i % origin.size == group and i < at) {
+          identical(slots[i], difference(numbers[i], origin[i % origin.size]))
+        }
+      }
+
+      slots[at] = difference(numbers[at], first)
     }
   }
+}
+
+inline fn difference(reading: Group, origin: Group) -> Group {
+  var result = [0.0; lanes]
+  for k in 0..lanes { result[k] = reading[k] - origin[k] }
+  result
 }
 
 simd fn add_block(block: [Group], weights: Weights, edit all: [Sums]) {
@@ -231,8 +306,12 @@ inline fn add_weighted(
 pub fn Filter.finish(edit self, start: Size, layout: Layout) -> Window {
   require @is_full()
 
+  claim result.start == start and result.is_made_of(old @taken, @stride, @width, layout)
+  claim @rows == 0 and @stride == old @stride and @width == old @width
+
   signal = signal_of(edit @sums, @block[..@width], layout)
-  @restart()
+  clear(edit @sums)
+  (@rows, @phase, @taken) = (0, 0, proof_only([]))
   Window { start, samples: take signal.samples, levels: take signal.levels }
 }
 

@@ -86,7 +86,9 @@ pub fn correlate(take recording: Digest, max_hz: F64) -> Correlations {
   }
 
   channels = recording.layout.channels
-  var windows = recording.into_windows(starts, Cutting { stride, usual_step: timing.usual_step })
+  cutting = Cutting { stride, usual_step: timing.usual_step }
+  spec whole = recording
+  var windows = recording.into_windows(starts, cutting)
   if windows.is_empty() { fail Unusable.too_short(0, window_seconds) }
 
   scales = median_levels(windows)
@@ -103,7 +105,7 @@ pub fn correlate(take recording: Digest, max_hz: F64) -> Correlations {
   }
 
   Correlations {
-    values: average(windows, scales, coverage.windows),
+    values: average_unbroken(windows, scales, cutting, proof_only(whole)),
     scales,
     rate: timing.rate / F64(stride),
     coverage,
@@ -130,6 +132,20 @@ fn is_quiet(candidate: Window, scales: [F64]) -> Bool {
   }
 
   true
+}
+
+// No averaged window crosses a gap, going by the recording's own median step.
+fn average_unbroken(
+  take windows: List<Window>,
+  scales: [F64],
+  cutting: Cutting,
+  whole: ProofOnly<Digest>,
+) -> List<F32> {
+  proved require whole.timeline.is_median_step(cutting.usual_step)
+  proved require every it in windows { whole.has_unbroken(it, cutting) }
+
+  count = windows.size
+  average(windows, scales, count)
 }
 
 // The means of the products, if there are `count` windows in all. Adding them up by halves keeps

@@ -13,26 +13,57 @@ pub data Cutting { stride: Size where it > 0, usual_step: Int }
 // The guess was wrong, and the recording has to be read again with this cutting.
 pub data Miscut { cutting: Cutting }
 
-// `lacking` counts each channel's missing readings. With no `cutting`, there are no windows.
+// `lacking` counts each channel's missing readings. With no `cutting`, there are no windows. Only
+// proofs keep `numbers`, which has the groups of all the rows.
 pub type Digest {
   pub readonly layout: Layout,
   pub readonly timeline: Timeline = Timeline.new(),
   pub readonly lacking: List<Int>,
+  pub readonly numbers: ProofOnly<List<Group>> = proof_only([]),
   cutting: Cutting?,
   filter: Filter? = none,
   windows: List<Window> = [],
 }
+  claim @numbers.size == @timeline.size * @layout.groups()
+
+  // Each window is made of its own rows, and the filter has had just the latest ones.
+  claim every it in @windows {
+    @cutting is some(cutting) and it.is_cut_from(@numbers, cutting.stride, @layout)
+  }
+  claim if @filter is some(filter) {
+    @cutting?.stride == filter.stride and has_reached(filter, @timeline.size, @numbers, @layout)
+  }
+
+// Says that what the filter has taken is the rows just before row `end`.
+spec fn has_reached(filter: Filter, end: Int, numbers: [Group], layout: Layout) -> Bool {
+  (from, to) = ((end - filter.rows) * filter.width, end * filter.width)
+  filter.width == layout.groups()
+    and 0 <= from <= to <= numbers.size
+    and identical(filter.taken, numbers[from..to])
+}
 
 pub fn Digest.new(layout: Layout, cutting: Cutting?) -> Digest {
+  claim result.timeline.size == 0 and result.layout == layout
+
   Digest { layout, lacking: List.filled(layout.channels.size, 0), cutting }
 }
 
 pub fn Digest.add(edit self, rows: [Row], groups: [Group]) {
+  require groups.size == rows.size * @layout.groups()
+
+  // Each row keeps its own time, mark and readings.
+  claim @timeline.rows == old @timeline.rows + rows
+  claim identical(@numbers, old @numbers + groups) and @layout == old @layout
+
   width = @layout.groups()
   if @filter is none and @cutting is some(cutting) { @filter = Filter.new(cutting.stride, width) }
 
   var start: Size = 0
   while start < rows.size {
+    invariant start <= rows.size and @layout == old @layout
+    invariant @timeline.rows == old @timeline.rows + rows[..start]
+    invariant identical(@numbers, old @numbers + groups[..start * width])
+
     (step, is_complete) = (@timeline.step_to(rows[start].time), rows[start].is_complete)
     has_jumped = timeline.is_jump(step, @cutting?.usual_step else 0)
 
@@ -45,22 +76,42 @@ pub fn Digest.add(edit self, rows: [Row], groups: [Group]) {
       end += 1
     }
 
-    first = @timeline.size
-    @timeline.add(rows[start..end])
-    if edit @filter is some(filter) and (has_jumped or not is_complete) { filter.restart() }
     numbers = groups[start * width..end * width]
-    if is_complete { @cut(numbers, first) } else { @count_lacking(numbers) }
+    if edit @filter is some(filter) and (has_jumped or not is_complete) { filter.restart() }
+    if not is_complete { @count_lacking(numbers) }
+    @add_alike(rows[start..end], numbers)
     start = end
   }
 }
 
-// `numbers` has the groups of some rows, the first of which is row `first`.
-fn Digest.cut(edit self, numbers: [Group], first: Size) {
+fn Digest.add_alike(edit self, rows: [Row], groups: [Group]) {
+  require not rows.is_empty()
+  proved require groups.size == rows.size * @layout.groups()
+  proved require timeline.are_alike(rows, @timeline.step_to(rows[0].time), rows[0].is_complete)
+  proved require rows[0].is_complete or @filter?.rows is none | 0
+
+  claim @timeline.rows == old @timeline.rows + rows
+  claim identical(@numbers, old @numbers + groups) and @layout == old @layout
+
+  (first, width) = (@timeline.size, @layout.groups())
+  @timeline.add(rows)
+  @numbers = proof_only(@numbers + groups)
+  prove every it in @windows {
+    @cutting is some(cutting) and it.is_cut_from(@numbers, cutting.stride, @layout)
+  } by {
+    stays_cut(it, it, [], old @numbers, groups, @cutting?.stride else 0, @layout)
+  }
+
+  if not rows[0].is_complete { return }
   edit filter = @filter else return
-  width = @layout.groups()
   var done: Size = 0
-  while done * width < numbers.size {
-    done += filter.add(numbers[done * width..])
+  while done < rows.size {
+    invariant done <= rows.size and @cutting?.stride == filter.stride
+    invariant has_reached(filter, first + done, @numbers, @layout)
+    invariant every it in @windows { it.is_cut_from(@numbers, filter.stride, @layout) }
+
+    done += filter.add(groups[done * width..])
+    prove has_reached(filter, first + done, @numbers, @layout)
     if filter.is_full() {
       @windows.push(filter.finish(first + done - filter.rows, @layout))
     }
@@ -89,22 +140,39 @@ pub fn Digest.can_join(self, later: Digest) -> Bool {
 }
 
 pub fn Digest.join(edit self, take later: Digest) {
-  require @can_join(later), @cutting == later.cutting
+  require @can_join(later), @cutting == later.cutting, @layout == later.layout
 
-  for edit it in later.windows { it.start += @timeline.size }
+  claim @timeline.rows == old @timeline.rows + (old later).timeline.rows
+  claim identical(@numbers, old @numbers + (old later).numbers) and @layout == old @layout
+
+  spec (stride, unmoved, numbers) = (@cutting?.stride else 0, later.windows, later.numbers)
+  var windows = take later.windows
+  for edit it in windows { it.start += @timeline.size }
+  prove every it in @windows { it.is_cut_from(@numbers + numbers, stride, @layout) } by {
+    stays_cut(it, it, [], @numbers, numbers, stride, @layout)
+  }
+
+  prove every i, it in windows { it.is_cut_from(@numbers + numbers, stride, @layout) } by {
+    stays_cut(unmoved[i], it, @numbers, numbers, [], stride, @layout)
+  }
+
+  @numbers = proof_only(@numbers + numbers)
+  @windows.append(windows)
   @timeline.extend(later.timeline)
   for channel, count in later.lacking { @lacking[channel] += count }
-  @windows.append(take later.windows)
   @filter = take later.filter
 }
 
 // All that's averaged comes through here.
 pub fn Digest.into_windows(take self, starts: [Size], cutting: Cutting) -> List<Window> {
   proved require every start in starts {
-    @timeline.has_no_gap(start, start + window.rows_per_window(cutting.stride), cutting.usual_step)
+    @timeline.has_no_gap(start, start + window.window_rows(cutting.stride), cutting.usual_step)
   }
 
   claim if succeeds { result.map(it => it.start) == starts }
+  claim if succeeds {
+    every it in result { (old self).has_unbroken(it, cutting) }
+  }
 
   if starts.is_empty() { return [] }
   if @cutting?.stride != cutting.stride or @windows.map(it => it.start) != starts {
@@ -112,4 +180,38 @@ pub fn Digest.into_windows(take self, starts: [Size], cutting: Cutting) -> List<
   }
 
   take @windows
+}
+
+// Says that the window is made of a stretch of this recording's rows that has no gap in it.
+pub spec fn Digest.has_unbroken(self, it: Window, cutting: Cutting) -> Bool {
+  it.is_cut_from(@numbers, cutting.stride, @layout)
+    and @timeline.has_no_gap(
+      it.start,
+      it.start + window.window_rows(cutting.stride),
+      cutting.usual_step,
+    )
+}
+
+// Adding rows on either side of a window's recording only moves its start.
+proof fn stays_cut(
+  cut: Window,
+  moved: Window,
+  before: [Group],
+  numbers: [Group],
+  after: [Group],
+  stride: Size,
+  layout: Layout,
+) {
+  require cut.is_cut_from(numbers, stride, layout)
+  require identical(moved.samples, cut.samples) and identical(moved.levels, cut.levels)
+  require (moved.start - cut.start) * layout.groups() == before.size
+
+  claim moved.is_cut_from(before + numbers + after, stride, layout)
+
+  from = cut.start * layout.groups()
+  to = from + window.window_rows(stride) * layout.groups()
+  prove identical(
+    (before + numbers + after)[before.size + from..before.size + to],
+    numbers[from..to],
+  )
 }

@@ -28,19 +28,27 @@ const series_size = window_samples + 2 * filter_samples
 // loaded from anywhere in a sample.
 pub data Window { start: Size, samples: List<F32>, levels: List<F64> }
 
-// Says that the samples and levels are a function of these rows' groups, which sees no others.
-pub spec fn Window.is_made_of(
-  self,
+// `numbers` has the groups of all of a recording's rows. Says that the samples and the levels are a
+// function of just one window's worth of them, from row `start` on.
+pub spec fn Window.is_cut_from(self, numbers: [Group], stride: Size, layout: Layout) -> Bool {
+  from = @start * layout.groups()
+  to = from + window_rows(stride) * layout.groups()
+  0 <= from <= to <= numbers.size
+    and are_made_of(@samples, @levels, numbers[from..to], stride, layout)
+}
+
+pub spec fn are_made_of(
+  samples: [F32],
+  levels: [F64],
   groups: [Group],
   stride: Size,
-  width: Size,
   layout: Layout,
 ) -> Bool {
   opaque
 
-  signal_of_rows(groups, stride, width, layout) is some(signal)
-    and identical(@samples, signal.samples)
-    and identical(@levels, signal.levels)
+  signal_of_rows(groups, stride, layout.groups(), layout) is some(signal)
+    and identical(samples, signal.samples)
+    and identical(levels, signal.levels)
 }
 
 // How many rows make one sample, or none if the rate is too low to show `max_hz`.
@@ -50,7 +58,14 @@ pub fn rows_per_sample(rate: F64, max_hz: F64) -> Size? {
 }
 
 // This includes the rows that the filter reads on both sides of the samples.
-pub fn rows_per_window(stride: Size) -> Size { (window_samples - 1 + filter_samples) * stride + 1 }
+pub fn rows_per_window(stride: Size) -> Size {
+  claim result == window_rows(stride)
+
+  (window_samples - 1 + filter_samples) * stride + 1
+}
+
+// The same for proofs, where it can't overflow.
+pub spec fn window_rows(stride: Int) -> Int { (window_samples - 1 + filter_samples) * stride + 1 }
 
 // The filter takes a block of `stride` rows at a time, and adds it to the 28 samples that it
 // reaches. The filter is symmetric, so two rows that mirror each other in a block are taken
@@ -305,8 +320,10 @@ inline fn add_weighted(
 // Returns the window that has been filled, and restarts.
 pub fn Filter.finish(edit self, start: Size, layout: Layout) -> Window {
   require @is_full()
+  proved require @width == layout.groups()
 
-  claim result.start == start and result.is_made_of(old @taken, @stride, @width, layout)
+  claim result.start == start
+    and are_made_of(result.samples, result.levels, old @taken, @stride, layout)
   claim @rows == 0 and @stride == old @stride and @width == old @width
 
   signal = signal_of(edit @sums, @block[..@width], layout)

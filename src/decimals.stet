@@ -14,8 +14,9 @@ pub const no_size = -(1 << 32)
 type Bits = Int where no_size <= it <= 72
 
 const every_byte: u64 = 0x0101_0101_0101_0101
-const powers_of_ten = [1.0, 1e1, 1e2, 1e3, 1e4, 1e5, 1e6, 1e7]
+const powers_of_ten: [Power; 8] = [1.0, 1e1, 1e2, 1e3, 1e4, 1e5, 1e6, 1e7]
 
+type Power = F64 where 1.0 <= it <= 1e7
 type Words = [u64; 8]
 
 // Where the points are in eight columns, which is usually the same from row to row. `zeros` has the
@@ -26,7 +27,7 @@ pub data Formats {
   limits: Words = [0; 8],
   fractions: Words = [0; 8],
   needed: Words = [0; 8],
-  divisors: [F64; 8] = [1.0; 8],
+  divisors: [Power; 8] = [1.0; 8],
 }
 
 // Eight numbers, each as its digits and what to divide them by.
@@ -65,8 +66,16 @@ pub inline fn read_numbers(
   require words.size == lanes * numbers.size, formats.size == 2 * numbers.size
   require sizes.size == numbers.size
 
+  claim every group in numbers {
+    every number in group { not number.is_nan() }
+  }
+
   var total = 0
   for group in 0..numbers.size {
+    invariant every i in 0..group {
+      every number in numbers[i] { not number.is_nan() }
+    }
+
     at = group * lanes
     first = cut_out(words[at..at + 8], formats[2 * group])
     second = cut_out(words[at + 8..at + 16], formats[2 * group + 1])
@@ -94,6 +103,8 @@ pub inline fn read_numbers(
 
 inline fn cut_out(words: [u64], formats: Formats) -> Decimals {
   require words.size == 8
+
+  claim every it in result.divisors { 1.0 <= it.abs() <= 1e7 }
 
   // This turns each digit into its value, and the point into a zero.
   var chars = [u8(0); 64], limits = [u8(0); 64]
@@ -130,6 +141,10 @@ inline fn flags(is_set: fn(masks.Lane64) -> Bool) -> Words {
 
 // Joins the digits in pairs, fours and eights. The lowest byte has the last digit.
 inline fn Decimals.values(self) -> [F64; 8] {
+  proved require every it in @divisors { 1.0 <= it.abs() <= 1e7 }
+
+  claim every number in result { not number.is_nan() }
+
   var bytes = [u8(0); 64], pairs = [i16(0); 32], fours = [i32(0); 16]
   for k in 0..8 { bytes.store_le64(8 * k, @digits[k]) }
   for k in 0..32 {

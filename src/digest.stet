@@ -26,6 +26,9 @@ pub type Digest {
 }
   claim @numbers.size == @timeline.size * @layout.groups()
 
+  // A row with a missing reading is marked incomplete, and no other is.
+  claim @layout.are_marked(@timeline.rows, @numbers)
+
   // Each window is made of its own rows, and the filter has had just the latest ones.
   claim every it in @windows {
     @cutting is some(cutting) and it.is_cut_from(@numbers, cutting.stride, @layout)
@@ -50,6 +53,7 @@ pub fn Digest.new(layout: Layout, cutting: Cutting?) -> Digest {
 
 pub fn Digest.add(edit self, rows: [Row], groups: [Group]) {
   require groups.size == rows.size * @layout.groups()
+  proved require @layout.are_marked(rows, groups)
 
   // Each row keeps its own time, mark and readings.
   claim @timeline.rows == old @timeline.rows + rows
@@ -79,6 +83,7 @@ pub fn Digest.add(edit self, rows: [Row], groups: [Group]) {
     numbers = groups[start * width..end * width]
     if edit @filter is some(filter) and (has_jumped or not is_complete) { filter.restart() }
     if not is_complete { @count_lacking(numbers) }
+    proof recording.part_is_marked(@layout, rows, groups, start, end)
     @add_alike(rows[start..end], numbers)
     start = end
   }
@@ -86,7 +91,7 @@ pub fn Digest.add(edit self, rows: [Row], groups: [Group]) {
 
 fn Digest.add_alike(edit self, rows: [Row], groups: [Group]) {
   require not rows.is_empty()
-  proved require groups.size == rows.size * @layout.groups()
+  proved require groups.size == rows.size * @layout.groups() and @layout.are_marked(rows, groups)
   proved require timeline.are_alike(rows, @timeline.step_to(rows[0].time), rows[0].is_complete)
   proved require rows[0].is_complete or @filter?.rows is none | 0
 
@@ -94,6 +99,7 @@ fn Digest.add_alike(edit self, rows: [Row], groups: [Group]) {
   claim identical(@numbers, old @numbers + groups) and @layout == old @layout
 
   (first, width) = (@timeline.size, @layout.groups())
+  proof recording.both_are_marked(@layout, @timeline.rows, @numbers, rows, groups)
   @timeline.add(rows)
   @numbers = proof_only(@numbers + groups)
   prove every it in @windows {
@@ -146,6 +152,7 @@ pub fn Digest.join(edit self, take later: Digest) {
   claim identical(@numbers, old @numbers + (old later).numbers) and @layout == old @layout
 
   spec (stride, unmoved, numbers) = (@cutting?.stride else 0, later.windows, later.numbers)
+  proof recording.both_are_marked(@layout, @timeline.rows, @numbers, later.timeline.rows, numbers)
   var windows = take later.windows
   for edit it in windows { it.start += @timeline.size }
   prove every it in @windows { it.is_cut_from(@numbers + numbers, stride, @layout) } by {

@@ -33,6 +33,62 @@ pub data Layout { channels: List<Channel>, columns: List<Size>, is_used: List<Bo
 
 pub fn Layout.groups(self) -> Size { @is_used.size.ceil_div(lanes) }
 
+// Says that each row is marked complete if, and only if, it lacks no reading that's used.
+pub spec fn Layout.are_marked(self, rows: [Row], groups: [Group]) -> Bool {
+  rows.size * @groups() <= groups.size and every i, row in rows {
+    row.is_complete == @lacks_none(groups[i * @groups()..(i + 1) * @groups()])
+  }
+}
+
+// `numbers` has the groups of one row.
+pub spec fn Layout.lacks_none(self, numbers: [Group]) -> Bool {
+  @is_used.size <= lanes * numbers.size and every column in 1..@is_used.size {
+    not (@is_used[column] and numbers[column / lanes][column % lanes].is_nan())
+  }
+}
+
+pub proof fn part_is_marked(layout: Layout, rows: [Row], groups: [Group], start: Int, end: Int) {
+  require layout.are_marked(rows, groups), 0 <= start <= end <= rows.size
+
+  claim layout.are_marked(rows[start..end], groups[start * layout.groups()..end * layout.groups()])
+
+  width = layout.groups()
+  prove every i in 0..end - start {
+    identical(
+      groups[start * width..end * width][i * width..(i + 1) * width],
+      groups[(start + i) * width..(start + i + 1) * width],
+    )
+  }
+}
+
+pub proof fn both_are_marked(
+  layout: Layout,
+  rows: [Row],
+  groups: [Group],
+  more_rows: [Row],
+  more_groups: [Group],
+) {
+  require layout.are_marked(rows, groups), layout.are_marked(more_rows, more_groups)
+  require groups.size == rows.size * layout.groups()
+
+  claim layout.are_marked(rows + more_rows, groups + more_groups)
+
+  width = layout.groups()
+  prove every i in 0..rows.size {
+    identical(
+      (groups + more_groups)[i * width..(i + 1) * width],
+      groups[i * width..(i + 1) * width],
+    )
+  }
+
+  prove every i in rows.size..rows.size + more_rows.size {
+    identical(
+      (groups + more_groups)[i * width..(i + 1) * width],
+      more_groups[(i - rows.size) * width..(i - rows.size + 1) * width],
+    )
+  }
+}
+
 pub table Mistake  | message: Str {
   no_time_column   | "the header has to begin with the column \"time\""
   bad_channel      | "a channel's name is a floor and then a direction, such as 12x"
@@ -55,7 +111,7 @@ pub BadLine is Shown {
 // come their groups, in which a missing reading is a NaN, and a column that isn't used has any
 // number.
 pub type Parser {
-  layout: Layout,
+  pub readonly layout: Layout,
   lines_done: Int = 1,
   last_time: Micros?,
   pending: List<u8> = List.filled(margin, 0),  // a margin, and then what's left of the last chunk
@@ -66,6 +122,7 @@ pub type Parser {
   rows: List<Row> = [],
   groups: List<Group> = [],
 }
+  claim @sizes.size == @layout.groups()
 
 pub fn Parser.new(layout: Layout, last_time: Micros? = none) -> Parser {
   formats = List.filled(2 * layout.groups(), Formats {})
@@ -118,9 +175,13 @@ fn Parser.parse(edit self, text: [u8], from: Size, to: Size, use: fn([Row], [Gro
 }
 
 simd fn Parser.read_rows(edit self, text: [u8]) {
+  claim if succeeds { @layout.are_marked(@rows, @groups) }
+
   (columns, width) = (@layout.is_used.size, @sizes.size)
   @rows.clear()
   for line in @cells.lines {
+    invariant @layout.are_marked(@rows, @groups) and @sizes.size == width
+
     @lines_done += 1
     if line.cells != columns {
       refuse_unless_blank(text[line.start..line.end], @layout, @last_time) catch mistake {
@@ -175,11 +236,20 @@ fn mend_row(
   sizes: [[Int; lanes]],
   edit numbers: [Group],
 ) -> Row {
+  proved require layout.lacks_none(numbers)
+
+  claim if succeeds { result.is_complete == layout.lacks_none(numbers) }
+
   var end: Size = line.find_or_end(',')
   at = if end == sizes[0][0] / 8 { micros_of(numbers[0][0]) } else { time_in(line) }
   var row = Row { time: next_time(at, last_time), is_complete: true }
   var unexplained = line.size - explained - (end - sizes[0][0] / 8), column: Size = 1
   while unexplained > 0 {
+    invariant column >= 1 and row.is_complete == layout.lacks_none(numbers)
+    invariant every later in column..layout.is_used.size {
+      not (layout.is_used[later] and numbers[later / lanes][later % lanes].is_nan())
+    }
+
     start = end + 1
     end = cell_end(line, start)
     surplus = end - start - sizes[column / lanes][column % lanes] / 8
@@ -229,6 +299,11 @@ pub fn Layout.of(header: [u8], ignored: [Channel]) -> Layout {
 
 // The channels are sorted by line and floor, so the order of a file's columns doesn't matter.
 fn parse_header(header: [u8], ignored: [Channel]) -> Layout {
+  // Every channel's column is read, so none of its missing readings is overlooked.
+  claim if succeeds {
+    every column in result.columns { 1 <= column < result.is_used.size and result.is_used[column] }
+  }
+
   text = header.utf8() else fail Mistake.no_time_column
   names = text.trim_prefix(byte_order_mark).split(',').map(name => name.trim().trim_chars("\""))
   if not names[0].equals_no_case_ascii("time") { fail Mistake.no_time_column }
@@ -257,6 +332,9 @@ inline fn micros_of(seconds: F64) -> Micros? {
 }
 
 fn parse_reading(cell: [u8]) -> F64 {
+  // A blank is a missing reading, and never a zero.
+  claim if cell.is_empty() { succeeds and result.is_nan() }
+
   if cell.to_float() is some(reading) and reading.abs() <= max_reading { return reading }
   if cell.is_empty() or cell.equals_no_case_ascii("nan") { return F64.nan() }
   fail Mistake.bad_reading

@@ -167,3 +167,23 @@ test "any lines give the plain version's rows, or its mistake" (columns: Small, 
   expect found.rows == plain.rows
   expect found.readings.map(it => it.bits()) == plain.readings.map(it => it.bits())
 }
+
+// The other rows are all read by the vectors, so nothing else sends this one to `mend_row`.
+test "a missing reading among regular ones marks just its row, in any column" {
+  set_time_limit(120s)
+  (usual, missing) = (each("7", "-0.1234", "12345678"), each("", " ", "NaN", "nan"))
+  (columns, ending) = each((1, "\n"), (15, "\r\n"), (16, "\n"), (60, "\n"), (60, "\r\n"))
+  var csv = "time" + List.filled_by(columns, i => ",{i + 1}x").join("")
+  for row in 0..3 * columns {
+    csv.add("{ending}{row}")
+    for column in 0..columns {
+      csv.add(",{if row == 3 * column + 1 { missing } else { usual }}")
+    }
+  }
+
+  found = parse(csv + ending)
+  expect found.rows.map(row => row.is_complete) == List.filled_by(3 * columns, row => row % 3 != 1)
+  for at, reading in found.readings {
+    expect reading.is_nan() == (at / columns == 3 * (at % columns) + 1)
+  }
+}

@@ -99,7 +99,7 @@ fn Source.guess_from_head(edit self) {
 
 // Adds the rows in from..to, which begin and end with a line.
 fn Source.read_into(self, edit digest: Digest, from: Size, to: Size) {
-  var parser = Parser.new(@layout, digest.timeline.runs.last()?.time)
+  var parser = Parser.new(digest.layout, digest.timeline.runs.last()?.time)
   @each_chunk(from, to, chunk => parser.add(chunk, (rows, groups) => digest.add(rows, groups)))
   parser.finish((rows, groups) => digest.add(rows, groups))
   digest.rest()

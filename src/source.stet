@@ -1,6 +1,7 @@
 // A recording's file, which can be read in parts, and more than once.
 import io
 import ./channel { Channel }
+import ./correlation { Correlations }
 import ./digest { Cutting, Digest, Miscut }
 import ./recording { Layout, Micros, Parser }
 import ./survey { Hertz, Survey }
@@ -27,7 +28,7 @@ data Grid { time: Int, step: Int, row_bytes: Size, length: Size }
 pub type Source {
   name: Text,
   bytes: Bytes,
-  layout: Layout,
+  pub readonly layout: Layout,
   start: Size,
   end: Size,
   max_hz: F64,
@@ -118,13 +119,7 @@ pub Changed is Shown {
 }
 
 // Reads the file in order, so a failure is the first mistake in it.
-pub fn Source.survey(self) -> Survey { @survey_of(@digest(@guess)) }
-
-fn Source.survey_of(self, take guessed: Digest) -> Survey {
-  Survey.of(@name, guessed, @max_hz) catch Miscut(wanted) {
-    Survey.of(@name, @digest(wanted.cutting), @max_hz) catch Miscut(_) { fail Changed {} }
-  }
-}
+pub fn Source.survey(self) -> Survey { @survey_from([]) }
 
 // The rows of the bytes from..to, as if they were a recording by themselves.
 pub type Piece { from: Size, to: Size, digest: Digest, is_last: Bool }
@@ -187,9 +182,17 @@ fn Source.find_row(self, grid: Grid, row: Size) -> Size? {
   none
 }
 
-// Joins as many of the pieces as fit together, and reads the rest of the file in order.
-pub fn Source.survey_from(self, take pieces: List<Piece?>) -> Survey { @survey_of(@joined(pieces)) }
+pub fn Source.survey_from(self, take pieces: List<Piece?>) -> Survey {
+  Survey.of(@name, @layout.channels, @correlations_from(pieces), @max_hz)
+}
 
+pub fn Source.correlations_from(self, take pieces: List<Piece?>) -> Correlations {
+  correlation.correlate(@joined(pieces), @max_hz) catch Miscut(wanted) {
+    correlation.correlate(@digest(wanted.cutting), @max_hz) catch Miscut(_) { fail Changed {} }
+  }
+}
+
+// Joins as many of the pieces as fit together, and reads the rest of the file in order.
 fn Source.joined(self, take pieces: List<Piece?>) -> Digest {
   var whole = Digest.new(@layout, @guess), end = @start
   for it in take pieces {

@@ -1,7 +1,6 @@
 // Everything that's kept of one recording.
 import ./channel { Channel }
-import ./correlation { Coverage }
-import ./digest { Digest }
+import ./correlation { Correlations, Coverage }
 import ./extraction
 import ./pattern { Pattern }
 
@@ -24,9 +23,12 @@ pub NoPatterns is Shown {
   }
 }
 
-pub fn Survey.of(name: Str, take recording: Digest, max_hz: F64) -> Survey {
-  channels = recording.layout.channels
-  correlations = correlation.correlate(recording, max_hz)
+pub fn Survey.of(
+  name: Str,
+  channels: List<Channel>,
+  correlations: Correlations,
+  max_hz: F64,
+) -> Survey {
   patterns = extraction.patterns_in(correlations, max_hz)
   if patterns.is_empty() { fail NoPatterns { max_hz } }
   Survey { name, channels, coverage: correlations.coverage, max_hz, patterns }

@@ -1,6 +1,6 @@
 // Follows each pattern through the earlier recordings.
 import ./measure
-import ./pairing
+import ./pairing { Matching, is_sighting_of, times_in }
 import ./pattern { Pattern }
 
 // Weather and load move a frequency by a few percent, and never by this much.
@@ -21,19 +21,16 @@ pub fn Track.usual(self) -> Pattern { pattern.average(@seen()) }
 
 // Returns the patterns that were seen often enough to know their spread, lowest first.
 pub fn tracks_through(recordings: [List<Pattern>], max_hz: F64) -> List<Track> {
-  var tracks = List<Track>()
-  for index, patterns in recordings {
-    pairs = pairing.pair(tracks.map(track => track.usual()), patterns, max_detuning)
-    for position, found in patterns {
-      if pairs.first_where(pair => pair.later == position) is some(pair) {
-        tracks[pair.earlier].sightings[index] = found
-      } else {
-        var sightings = List<Pattern?>.filled(recordings.size, none)
-        sightings[index] = found
-        tracks.push(Track { sightings })
-      }
+  claim every track in result { track.sightings.size == recordings.size }
+
+  // No pattern of a recording is in two tracks, and a track has none from elsewhere.
+  claim every index, patterns in recordings {
+    every wanted: Pattern {
+      times_tracked(result, index, wanted) <= times_in(patterns, wanted)
     }
   }
+
+  var tracks = follow(recordings)
 
   // The neighbors that were seen most come first, as their shapes are known best.
   tracks.sort_by(track => -track.seen().size)
@@ -45,6 +42,68 @@ pub fn tracks_through(recordings: [List<Pattern>], max_hz: F64) -> List<Track> {
 
   tracks.retain(track => is_established(track) and track.usual().hz <= band_share * max_hz)
   tracks.sorted_by(track => track.usual().hz)
+}
+
+pub spec fn times_tracked(tracks: [Track], index: Int, wanted: Pattern) -> Int {
+  tracks.count(
+    track => 0 <= index < track.sightings.size and is_sighting_of(track.sightings[index], wanted)
+  )
+}
+
+fn follow(recordings: [List<Pattern>]) -> List<Track> {
+  claim every track in result { track.sightings.size == recordings.size }
+
+  // Each pattern of each recording is in exactly one track.
+  claim every index, patterns in recordings {
+    every wanted: Pattern {
+      times_tracked(result, index, wanted) == times_in(patterns, wanted)
+    }
+  }
+
+  var tracks = List<Track>()
+  for index, patterns in recordings {
+    invariant every track in tracks { track.sightings.size == recordings.size }
+    invariant every i in 0..index {
+      every wanted: Pattern {
+        times_tracked(tracks, i, wanted) == times_in(recordings[i], wanted)
+      }
+    }
+
+    add_sightings(
+      edit tracks,
+      index,
+      recordings.size,
+      pairing.match_up(tracks.map(track => track.usual()), patterns, max_detuning),
+    )
+  }
+
+  tracks
+}
+
+// Fills in what recording `index` of `count` showed. A pattern that has no track begins one.
+fn add_sightings(edit tracks: List<Track>, index: Size, count: Size, matching: Matching) {
+  require index < count, matching.partners.size == tracks.size
+  proved require every track in tracks { track.sightings.size == count }
+
+  claim every track in tracks { track.sightings.size == count }
+  claim every wanted: Pattern {
+    times_tracked(tracks, index, wanted)
+      == matching.partners.count(it => is_sighting_of(it, wanted))
+        + times_in(matching.unpaired, wanted)
+  }
+
+  claim every i in 0..index {
+    every wanted: Pattern {
+      times_tracked(tracks, i, wanted) == times_tracked(old tracks, i, wanted)
+    }
+  }
+
+  for i, edit track in tracks { track.sightings[index] = matching.partners[i] }
+  for found in matching.unpaired {
+    var sightings = List<Pattern?>.filled(count, none)
+    sightings[index] = found
+    tracks.push(Track { sightings })
+  }
 }
 
 fn is_established(track: Track) -> Bool {

@@ -18,3 +18,8 @@ test "a pattern needs three recordings, and half of them all" {
 test "a pattern at the top of the band isn't followed" {
   expect tracked([[4.9], [4.9], [4.9]]).is_empty()
 }
+
+test "two patterns that fit one track don't share it, even if they're equal" {
+  expect tracked([[1.0, 1.0], [1.0, 1.0], [1.0, 1.0], [1.0]])
+    == [[1.0, 1.0, 1.0, 1.0], [1.0, 1.0, 1.0, none]]
+}

@@ -2,7 +2,7 @@
 import ./baseline { Track }
 import ./floors { Span }
 import ./measure { Measure }
-import ./pairing
+import ./pairing { Matching, is_sighting_of, times_in }
 import ./pattern { Pattern }
 import ./survey { Survey }
 
@@ -19,8 +19,15 @@ const merging_detuning = 0.03
 // What's found is then a mix of their shapes, with at most this much left over.
 const merging_remainder = 0.5
 
-// `presence` is 1 for a recording that has the pattern or one it may have merged with, or else 0.
-pub data Change { usual: Pattern, presence: Measure, shift: Shift? }
+// How the pattern of a `track` differs in its later `partner`. `presence` is 1 for a recording that
+// has the pattern or one it may have merged with, or else 0.
+pub data Change {
+  track: Track,
+  partner: Pattern?,
+  usual: Pattern,
+  presence: Measure,
+  shift: Shift?,
+}
 
 // `shape` is the share of the movement that the usual shape and its neighbors don't explain.
 pub data Shift { hz: Measure, shape: Measure }
@@ -93,21 +100,45 @@ spec fn is_beyond_spread(change: Change, flag: Flag) -> Bool {
 }
 
 pub fn compare(earlier: [Survey], later: Survey) -> Comparison {
+  // Each later pattern is compared with one usual pattern, or is listed as unpaired.
+  claim if succeeds {
+    every wanted: Pattern {
+      result.changes.count(it => is_sighting_of(it.partner, wanted))
+          + times_in(result.unpaired, wanted)
+        == times_in(later.patterns, wanted)
+    }
+  }
+
+  // No earlier pattern is used twice.
+  claim if succeeds {
+    every index, survey in earlier {
+      every wanted: Pattern {
+        baseline.times_tracked(result.changes.map(it => it.track), index, wanted)
+          <= times_in(survey.patterns, wanted)
+      }
+    }
+  }
+
+  claim if succeeds {
+    every change in result.changes { change.has_own_frequencies() }
+  }
+
   check_comparable(earlier, later)
   tracks = baseline.tracks_through(earlier.map(survey => survey.patterns), later.max_hz)
   if tracks.is_empty() { fail Mismatch.no_baseline }
 
-  pairs = pairing.pair(tracks.map(track => track.usual()), later.patterns, max_detuning)
-  var partners = List<Pattern?>.filled(tracks.size, none), unpaired = List<Pattern>()
-  for position, found in later.patterns {
-    match pairs.first_where(pair => pair.later == position) {
-      some(pair) => partners[pair.earlier] = found
-      none => unpaired.push(found)
-    }
-  }
-
+  Matching { partners, unpaired } =
+    pairing.match_up(tracks.map(track => track.usual()), later.patterns, max_detuning)
   changes = List.filled_by(tracks.size, i => change_of(tracks[i], partners[i], later.patterns))
   Comparison { changes, unpaired, spans: floors.spans_of(later.channels, tracks, partners) }
+}
+
+// Says that the frequencies that are compared are those of the track and of its partner.
+spec fn Change.has_own_frequencies(self) -> Bool {
+  some(found) = @partner else return @shift is none
+  @shift is some(shift)
+    and identical(shift.hz.later, found.hz)
+    and identical(shift.hz.earlier, @track.seen().map(it => it.hz))
 }
 
 // A repeated earlier recording would shrink the spread, and the later one would hide in it.
@@ -123,6 +154,9 @@ fn check_comparable(earlier: [Survey], later: Survey) {
 }
 
 fn change_of(track: Track, partner: Pattern?, all_later: [Pattern]) -> Change {
+  claim identical(result.track, track) and identical(result.partner, partner)
+  claim result.has_own_frequencies()
+
   usual = track.usual()
   mixable = [usual] + track.neighbors
   may_have_merged = all_later.any(found => {
@@ -131,6 +165,8 @@ fn change_of(track: Track, partner: Pattern?, all_later: [Pattern]) -> Change {
 
   seen = track.sightings.map(sighting => one_if(sighting is not none))
   Change {
+    track,
+    partner,
     usual,
     presence: Measure.of(seen, one_if(partner is not none or may_have_merged), 0.0),
     shift: partner.map(found => shift_of(track.seen(), found, track.neighbors)),

@@ -108,3 +108,13 @@ fn square_cases() -> List<(List<Pattern>, List<List<Flag>>)> {
 test "a wholly different shape at the usual frequency doesn't pass for a merged pattern" {
   expect flags_after([toward(-60.0, 1.0), toward(-30.0, 3.0)], usual_days()) == [[:missing], []]
 }
+
+test "a later pattern that fits two usual ones is compared with the nearer one only" {
+  earlier = List.filled_by(3, day => {
+    survey_of("day", [toward(60.0, 1.0 + F64(day) / 1000.0), toward(60.0, 1.3)])
+  })
+
+  result = compare(earlier, survey_of("after", [toward(60.0, 1.25)]))
+  expect result.changes.map(change => change.shift?.hz.later) == [none, 1.25]
+  expect result.unpaired.is_empty()
+}

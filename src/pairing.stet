@@ -5,9 +5,9 @@ import ./pattern { Pattern }
 const min_likeness = 0.5
 
 // The positions of two patterns in their lists.
-pub data Pair { earlier: Size, later: Size }
+data Pair { earlier: Size, later: Size }
 
-pub spec fn is_one_to_one(pairs: [Pair]) -> Bool {
+spec fn is_one_to_one(pairs: [Pair]) -> Bool {
   every j in 0..pairs.size {
     every i in 0..j {
       pairs[i].earlier != pairs[j].earlier and pairs[i].later != pairs[j].later
@@ -15,9 +15,55 @@ pub spec fn is_one_to_one(pairs: [Pair]) -> Bool {
   }
 }
 
+// `partners` has the later pattern of each earlier one, and `unpaired` has the other later ones.
+pub data Matching { partners: List<Pattern?>, unpaired: List<Pattern> }
+
+// These count copies, so they also tell apart two patterns that happen to be equal.
+pub spec fn times_in(patterns: [Pattern], wanted: Pattern) -> Int {
+  patterns.count(it => identical(it, wanted))
+}
+
+pub spec fn is_sighting_of(sighting: Pattern?, wanted: Pattern) -> Bool {
+  sighting is some(it) and identical(it, wanted)
+}
+
+pub fn match_up(earlier: [Pattern], later: [Pattern], max_detuning: F64) -> Matching {
+  claim result.partners.size == earlier.size
+  claim every i, partner in result.partners {
+    if partner is some(it) { fits(earlier[i], it, max_detuning) }
+  }
+
+  // Each later pattern is the partner of one earlier pattern, or is unpaired. None is lost.
+  claim every wanted: Pattern {
+    result.partners.count(it => is_sighting_of(it, wanted)) + times_in(result.unpaired, wanted)
+      == times_in(later, wanted)
+  }
+
+  pairs = pair(earlier, later, max_detuning)
+  var partners = List<Pattern?>.filled(earlier.size, none), unpaired = List<Pattern>()
+  for position, found in later {
+    invariant partners.size == earlier.size
+    invariant every it in pairs {
+      if it.later >= position { partners[it.earlier] is none }
+    }
+
+    invariant every wanted: Pattern {
+      partners.count(it => is_sighting_of(it, wanted)) + times_in(unpaired, wanted)
+        == times_in(later[..position], wanted)
+    }
+
+    match pairs.first_where(it => it.later == position) {
+      some(it) => partners[it.earlier] = found
+      none => unpaired.push(found)
+    }
+  }
+
+  Matching { partners, unpaired }
+}
+
 // Pairs the closest patterns first, by shape and frequency together, so that two patterns that have
 // traded places in frequency keep their partners.
-pub fn pair(earlier: [Pattern], later: [Pattern], max_detuning: F64) -> List<Pair> {
+fn pair(earlier: [Pattern], later: [Pattern], max_detuning: F64) -> List<Pair> {
   claim is_one_to_one(result)
   claim every it in result { it.earlier < earlier.size and it.later < later.size }
   claim every it in result { fits(earlier[it.earlier], later[it.later], max_detuning) }

@@ -64,6 +64,10 @@ pub table Flag | words: Str {
 // The spans to inspect, in order.
 pub fn Comparison.flagged_spans(self) -> List<Span> {
   claim every span in result { span.is_placed and span.softening.is_above_all() }
+  claim identical(
+    result,
+    @spans.filter(it => it.is_placed and it.softening.later > it.softening.high),
+  )
 
   @spans.filter(span => span.is_flagged())
 }
@@ -78,6 +82,9 @@ pub fn Comparison.weak_lead(self) -> Span? {
 pub fn Change.flags(self) -> List<Flag> {
   // A flag means that the later recording is beyond every earlier one.
   claim every flag in result { is_beyond_spread(self, flag) }
+
+  // There's a flag just when the later recording is outside the normal range.
+  claim every flag: Flag { result.has(flag) == is_outside_range(self, flag) }
 
   var flags = List<Flag>()
   if @presence.has_fallen() { flags.push(:missing) }
@@ -96,6 +103,15 @@ spec fn is_beyond_spread(change: Change, flag: Flag) -> Bool {
     :slower => change.shift is some(shift) and shift.hz.is_below_all()
     :faster => change.shift is some(shift) and shift.hz.is_above_all()
     :reshaped => change.shift is some(shift) and shift.shape.is_above_all()
+  }
+}
+
+pub spec fn is_outside_range(change: Change, flag: Flag) -> Bool {
+  match flag {
+    :missing => change.presence.later < change.presence.low
+    :slower => change.shift is some(shift) and shift.hz.later < shift.hz.low
+    :faster => change.shift is some(shift) and shift.hz.later > shift.hz.high
+    :reshaped => change.shift is some(shift) and shift.shape.later > shift.shape.high
   }
 }
 

@@ -21,6 +21,7 @@ const min_share = 0.1
 pub data Span { line: Text, lower: i16, upper: i16, softening: Measure, is_placed: Bool }
 
 pub fn Span.is_flagged(self) -> Bool {
+  claim result == (@is_placed and @softening.later > @softening.high)
   claim if result { @is_placed and @softening.is_above_all() }
 
   @is_placed and @softening.has_risen()

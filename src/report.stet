@@ -50,6 +50,11 @@ pub fn of_comparison(compared: Comparison, earlier: [Survey], later: Survey) -> 
 }
 
 fn findings(compared: Comparison) -> Text {
+  // The headline is CHANGED just when something is flagged.
+  claim result.starts_with("CHANGED")
+    == (compared.changes.any(change => not change.flags().is_empty())
+      or compared.spans.any(span => span.is_flagged()))
+
   total = compared.changes.size
   changed = compared.changes.count(change => not change.flags().is_empty())
   unseen = compared.changes.count(change => change.shift is none)

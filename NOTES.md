@@ -22,6 +22,8 @@
 
 - A normal range is widened to hold every earlier value, and reaches at least 1% in frequency, 5
   points in shape and 5% in flexibility.
+- A figure that's outside its normal range gets as many more digits as it takes to show that, and so
+  does the range.
 - A window is left out, and counted, if a channel is stuck in it or has over four times its median
   level. A recording that's loud most of the time isn't noticed.
 - A recording is refused if a line is malformed, its times don't rise, its rate varies by over 0.2%

@@ -1,8 +1,9 @@
 // Words the results for people.
 import unicode { Align }
 import ./channel { Channel }
-import ./comparison { Change, Comparison }
+import ./comparison { Change, Comparison, Shift }
 import ./floors { Span }
+import ./measure { Measure }
 import ./pattern { Pattern }
 import ./survey { Survey }
 
@@ -11,6 +12,11 @@ const caution = """
   unchanged. Only an engineer's inspection can clear it for use.
 
   """
+
+// This is more than an F64 has, for a figure of any usual size.
+const max_places = 30
+
+type Places = Int where 0 <= it <= max_places
 
 // Lists one recording's patterns, with a column for each.
 pub fn of_survey(survey: Survey) -> Text {
@@ -110,14 +116,57 @@ fn change_table(compared: Comparison, channels: [Channel]) -> Text {
 }
 
 fn shift_cells(change: Change) -> List<Text> {
-  shift = change.shift else return ["", "not found", "", "", ""]
+  // These are the values and the normal ranges that the flags are decided by.
+  claim if change.shift is some(Shift { hz, shape }) {
+    result.size == 5
+      and result[0] == range_of(hz, hz_places(hz))
+      and result[1] == hz.later.to_fixed(hz_places(hz))
+      and result[3] == percent(shape.later, percent_places(shape.later, shape.high))
+      and result[4] == percent(shape.high, percent_places(shape.later, shape.high))
+  }
+
+  Shift { hz, shape } = change.shift else return ["", "not found", "", "", ""]
+  places = percent_places(shape.later, shape.high)
   [
-    "{shift.hz.low.to_fixed(3)} to {shift.hz.high.to_fixed(3)}",
-    shift.hz.later.to_fixed(3),
-    signed_percent(shift.hz.later / shift.hz.mean - 1.0),
-    percent(shift.shape.later),
-    percent(shift.shape.high),
+    range_of(hz, hz_places(hz)),
+    hz.later.to_fixed(hz_places(hz)),
+    signed_percent(hz.later / hz.mean - 1.0),
+    percent(shape.later, places),
+    percent(shape.high, places),
   ]
+}
+
+fn range_of(hz: Measure, places: Places) -> Text {
+  "{hz.low.to_fixed(places)} to {hz.high.to_fixed(places)}"
+}
+
+fn hz_places(hz: Measure) -> Places {
+  if hz.has_fallen() {
+    places_to_show(hz.low, hz.later, 3)
+  } else {
+    places_to_show(hz.later, hz.high, 3)
+  }
+}
+
+fn percent_places(later: F64, high: F64) -> Places {
+  places_to_show(100.0 * later, 100.0 * high, 1)
+}
+
+// A flagged value mustn't be rounded onto the edge of its normal range. So if `number` is above
+// `limit`, they get as many places as it takes to show that.
+fn places_to_show(number: F64, limit: F64, usual: Places) -> Places {
+  claim if number > limit and result < max_places {
+    number.to_fixed(result) != limit.to_fixed(result)
+  }
+
+  var places = usual
+  while number > limit
+      and places < max_places
+      and number.to_fixed(places) == limit.to_fixed(places) {
+    places += 1
+  }
+
+  places
 }
 
 // The line of sensors that has the most of a pattern's movement.
@@ -132,16 +181,27 @@ fn main_line(pattern: Pattern, channels: [Channel]) -> Text {
 
 fn span_table(spans: [Span]) -> Text {
   var rows: List<List<Text>> = [["Floors", "Flexibility against other floors", "Normal to", ""]]
-  for span in spans {
-    rows.push([
-      "{floors_of(span)} ({span.line})",
-      signed_percent(span.softening.later.expm1()),
-      signed_percent(span.softening.high.expm1()),
-      if span.is_flagged() { "SOFTER" } else { "" },
-    ])
-  }
-
+  for span in spans { rows.push(span_cells(span)) }
   table_of(rows, 2)
+}
+
+fn span_cells(span: Span) -> List<Text> {
+  // It's marked just when it's placed, and above the limit that the row shows.
+  claim result.size == 4
+    and (result[3] == "SOFTER") == (span.is_placed and span.softening.later > span.softening.high)
+    and any places in 1..=max_places {
+      result[1] == signed_percent(span.softening.later.expm1(), places)
+        and result[2] == signed_percent(span.softening.high.expm1(), places)
+    }
+
+  (later, high) = (span.softening.later.expm1(), span.softening.high.expm1())
+  places = percent_places(later, high)
+  [
+    "{floors_of(span)} ({span.line})",
+    signed_percent(later, places),
+    signed_percent(high, places),
+    if span.is_flagged() { "SOFTER" } else { "" },
+  ]
 }
 
 fn with_caution(sections: [Text]) -> Text {
@@ -168,10 +228,10 @@ fn table_of(rows: [List<Text>], numbers: Size) -> Text {
   unicode.format_table(rows, [Align.left] + List.filled(numbers, Align.right))
 }
 
-fn percent(share: F64) -> Text { "{(100.0 * share).to_fixed(1)}%" }
+fn percent(share: F64, places: Places = 1) -> Text { "{(100.0 * share).to_fixed(places)}%" }
 
-fn signed_percent(share: F64) -> Text {
-  (if share < 0.0 { "-" } else { "+" }) + percent(share.abs())
+fn signed_percent(share: F64, places: Places = 1) -> Text {
+  (if share < 0.0 { "-" } else { "+" }) + percent(share.abs(), places)
 }
 
 // Adding zero turns -0.00 into 0.00.

@@ -1,5 +1,4 @@
 import ./correlation { Coverage }
-import ./measure { Measure }
 
 type Outcome = usual | slower | reshaped | missing | extra | short
 
@@ -90,4 +89,44 @@ test "a span is named only if it's placed, and flagged only if it's also beyond 
   expect text.contains("Look first at floors 5 to 10.\n") == (is_placed and is_beyond)
   expect text.contains("SOFTER") == (is_placed and is_beyond)
   expect text.contains("As a weak lead, floors 5 to 10") == (is_placed and not is_beyond)
+}
+
+// The cells of the table row that begins with `label`.
+fn cells_of(report: Str, label: Str) -> List<Text> {
+  line = report.lines().first_where(it => it.starts_with(label)) else panic("there's such a row")
+  line.split_text("  ").map(cell => "{cell.trim()}").filter(cell => not cell.is_empty())
+}
+
+fn number_in(cell: Str) -> F64 { cell.trim_suffix("%").to_float() else panic("it's a number") }
+
+// A step of one is far too small for the usual digits to show.
+fn near(edge: F64, steps: i8, scale: u8) -> F64 { edge + F64(steps) * 0.1.powi(3 + Int(scale) % 9) }
+
+test "a pattern is flagged just when its printed figure is outside the printed range" (
+  is_low: Bool,
+  hz: (i8, u8),
+  shape: (i8, u8),
+) {
+  usual = Pattern { hz: 0.1437, damping: 0.02, shape: [0.6, 0.8] }
+  earlier = List.filled_by(3, day => {
+    survey_of("day{day}", [Pattern { ..usual, hz: usual.hz + 1e-5 * F64(day - 1) }])
+  })
+
+  angle = 0.8.atan2(0.6) + near(0.05, shape.0, shape.1).asin()
+  edge = usual.hz * if is_low { 0.99 } else { 1.01 }
+  found = Pattern { ..usual, hz: near(edge, hz.0 / 4, hz.1), shape: [angle.cos(), angle.sin()] }
+  later = survey_of("now", [found])
+  report = of_comparison(comparison.compare(earlier, later), earlier, later)
+
+  cells = cells_of(report, "1 (x)")
+  (low, some(high)) = cells[2].cut_text(" to ") else panic("it's a range")
+  expect report.contains("SLOWER") == (number_in(cells[3]) < number_in(low))
+  expect report.contains("FASTER") == (number_in(cells[3]) > number_in(high))
+  expect report.contains("NEW SHAPE") == (number_in(cells[5]) > number_in(cells[6]))
+}
+
+test "so is a placed span" (steps: i8, scale: u8) {
+  text = words_for(near(0.05, steps, scale), true)
+  cells = cells_of(text, "5 to 10 (x)")
+  expect text.contains("SOFTER") == (number_in(cells[1]) > number_in(cells[2]))
 }

@@ -1,6 +1,6 @@
-// Builds a frame that sways as one line of sensors usually does. Floors are taken to weigh the
-// same, and the patterns tell how stiff each story is and how much of the tower is above the top
-// sensor.
+// Builds a frame that sways as one line of sensors usually does. The patterns tell how stiff each
+// story is and how much of the tower is above the top sensor. Floors are taken to weigh the same,
+// unless the patterns tell otherwise.
 import math
 import ./fitting
 import ./frame { Frame, Story }
@@ -24,23 +24,46 @@ const max_mismatch = 2.5
 const story_variation = 0.2
 const soil_variation = 3.0
 
+// How much the logarithm of a floor's weight is expected to differ from the next floor's, and from
+// the usual one.
+const weight_step = 0.4
+const weight_variation = 1.0
+
+// Floors get weights of their own if that takes this much off the misfit.
+const weights_cost = 8.0
+
+// A pattern that's left out counts as this much misfit.
+const unmatched_cost = 15.0
+
+// A pattern that's this like a lower one may be its twist, and may only add this much misfit.
+const twist_likeness = 0.95
+const twist_allowance = 3.0
+
 // A usual pattern may come after this many of the frame's that the recordings don't show.
 const max_unseen = 2
 
 // The usual pattern at `position` is the frame's pattern of this `rank`.
 pub data Match { position: Size, rank: Size }
 
-pub data Calibration { frame: Frame, matches: List<Match> }
+pub data Calibration { frame: Frame, matches: List<Match>, misfit: F64 }
 
 // The frame's stories up to the top sensor, with the number of real ones that each stands for.
-data Layout { heights: List<F64>, sensors: List<Size>, has_soil: Bool }
+data Layout { heights: List<F64>, sensors: List<Size>, has_soil: Bool, has_weights: Bool = false }
 
 // `floors` has the sensors' floors, from the bottom up, and `usual` has the patterns as they see
 // them, lowest first. Those that no frame can have along with the lower ones, such as a twist, get
 // no match. Returns none if no pattern does.
 pub fn calibrate(floors: [i16], usual: [Pattern?]) -> Calibration? {
   layout = Layout.of(floors)
-  var values = List<F64>(), matches = List<Match>()
+  even = try fit_frame(layout, usual)
+  if even.misfit <= weights_cost { return even }
+  weighted = fit_frame(Layout { ..layout, has_weights: true }, usual) else return even
+  if weighted.misfit + weights_cost < even.misfit { weighted } else { even }
+}
+
+// Takes the patterns one at a time, and keeps each that the frame can be made to have too.
+fn fit_frame(layout: Layout, usual: [Pattern?]) -> Calibration? {
+  var values = List<F64>(), matches = List<Match>(), misfit = 0.0
   for position, sighting in usual {
     found = sighting else continue
     (rank, start) = match matches.last() {
@@ -54,14 +77,24 @@ pub fn calibrate(floors: [i16], usual: [Pattern?]) -> Calibration? {
         + layout.oddities(trial)
     })
 
+    // With odd enough weights a frame can have almost any pattern, even a twist.
+    may_be_twist = matches.any(it => it.pattern_in(usual).likeness(found) >= twist_likeness)
+    allowance = if may_be_twist { twist_allowance } else { unmatched_cost }
+    if layout.has_weights and fit.misfit > misfit + allowance { continue }
     if mismatches(layout.frame(fit.values), tried, usual).all(errors => is_tolerable(errors)) {
       values = fit.values
       matches = tried
+      misfit = fit.misfit
     }
   }
 
   if matches.is_empty() { return none }
-  Calibration { frame: layout.frame(values), matches }
+  unmatched = usual.count(it => it is not none) - matches.size
+  Calibration {
+    frame: layout.frame(values),
+    matches,
+    misfit: misfit + unmatched_cost * F64(unmatched),
+  }
 }
 
 fn Layout.of(floors: [i16]) -> Layout {
@@ -80,7 +113,8 @@ fn Layout.of(floors: [i16]) -> Layout {
 }
 
 // `values` has the logarithm of each story's flexibility, and then the number of floors above the
-// top sensor. If that's negative, the roof is lighter than a floor.
+// top sensor. If that's negative, the roof is lighter than a floor. If the layout `has_weights`,
+// the logarithm of each floor's weight follows.
 fn Layout.frame(self, values: [F64]) -> Frame {
   top = @heights.size - 1
   crown = values[top + 1]
@@ -90,6 +124,10 @@ fn Layout.frame(self, values: [F64]) -> Frame {
     mass: (heights[i] + if i + 1 < heights.size { heights[i + 1] } else { 1.0 }) / 2.0,
     flexibility: heights[i] * values[min(i, top)].exp(),
   })
+
+  if @has_weights {
+    for i, edit story in stories { story.mass *= values[top + 2 + min(i, top)].exp() }
+  }
 
   if crown < 0.0 { stories[top].mass *= crown.exp() }
   Frame { stories, sensors: @sensors }
@@ -104,12 +142,18 @@ fn Layout.oddities(self, values: [F64]) -> List<F64> {
     errors.push((values[i] - values[i - 1]) / variation)
   }
 
+  weights = values[@heights.size + 1..]
+  for i, weight in weights {
+    errors.push(weight / weight_variation)
+    if i > 0 { errors.push((weight - weights[i - 1]) / weight_step) }
+  }
+
   errors
 }
 
 // The rank of the lowest usual pattern, and the values of an even frame that has its frequency.
 fn Layout.first_guess(self, lowest: Pattern) -> (Size, List<F64>) {
-  var values = List.filled(@heights.size + 1, 0.0)
+  var values = List.filled(@heights.size + 1 + if @has_weights { @heights.size } else { 0 }, 0.0)
   if @has_soil { values[0] = -soil_variation }
   even = @frame(values)
 

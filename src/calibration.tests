@@ -18,6 +18,16 @@ test "a tower that's stiffer lower down gets a frame that is too" {
   }
 }
 
+test "a podium gets heavier floors, and an even tower doesn't" {
+  times = each(1.0, 3.0)
+  tower = Tower { weights: [(1, times), (2, times), (3, times), (4, times)] }
+  result = calibrated(tower, tower.exact_patterns(5))
+  expect result.ranks() == [0, 1, 2, 3, 4]
+
+  ratio = result.frame.stories[1].mass / result.frame.stories[8].mass
+  expect if times == 1.0 { ratio == 1.0 } else { (ratio / times - 1.0).abs() < 0.2 }
+}
+
 test "the floors above the top sensor are found" {
   tower = Tower { floors: each(12, 15, 20) }
   stories = calibrated(tower, tower.exact_patterns(4)).frame.stories
@@ -34,6 +44,13 @@ test "a twist, which has a sway's shape at another frequency, is left out" {
   patterns.insert(1, Pattern { ..patterns[0], hz: 1.6 * patterns[0].hz })
   expect calibrated(Tower {}, patterns).matches.map(it => it.position) == [0, 2, 3]
   expect calibrate([3, 6], [none]) is none
+}
+
+test "nor is a twist taken in by making up weights" {
+  tower = Tower { floors: 9, sensors: [2, 4, 9], taper: 2.0 }
+  sways = tower.exact_patterns(3)
+  patterns = (sways + sways.map(it => Pattern { ..it, hz: 1.8 * it.hz })).sorted_by(it => it.hz)
+  expect calibrated(tower, patterns).matches.map(it => patterns[it.position]) == sways
 }
 
 test "a sensor on the ground floor stands on soil, which may be rigid or soft" {

@@ -112,3 +112,82 @@ test "a stiffened story doesn't make the others look weak" {
   tower = Tower { floors: 20, sensors: [4, 8, 12, 16, 20] }
   expect named(tower, Tower { ..tower, damage: [(each(1, 8, 13), 2.0)] }, 1).is_empty()
 }
+
+type Weights = uneven | plant_floor | heavy_roof | light_roof | podium | setback | lighter_upward
+
+// The floors first..=last weigh this many times as much as the others.
+fn Tower.with_weight(self, first: Int, last: Int, times: F64) -> Tower {
+  Tower { ..self, weights: List.filled_by(last + 1 - first, i => (Size(first + i), times)) }
+}
+
+fn Design.weighted(self, weights: Weights) -> Tower {
+  var rng = random.new(@seed)
+  tower = @tower()
+  (top, floor) = (tower.floors, 1 + rng.below(tower.floors))
+  match weights {
+    :uneven => Tower {
+      ..tower,
+      weights: List.filled_by(top, i => (Size(i + 1), 0.5 + 1.5 * rng.float())),
+    }
+    :plant_floor => tower.with_weight(floor, floor, 2.0 + rng.float())
+    :heavy_roof => tower.with_weight(top, top, 3.0)
+    :light_roof => tower.with_weight(top, top, 0.4)
+    :podium => tower.with_weight(1, 1 + floor / 3, 3.0)
+    :setback => tower.with_weight(floor, top, 0.5)
+    :lighter_upward => Tower {
+      ..tower,
+      weights: List.filled_by(top, i => (Size(i + 1), 2.0 - F64(i) / F64(top))),
+    }
+  }
+}
+
+test "whatever the floors weigh, the weakened story is named first, or no floors are" (
+  design: Design,
+  weights: Weights,
+  pick: u8,
+  loss: Loss,
+  poverty: u8?,
+) {
+  set_time_limit(120s)
+  tower = design.weighted(weights)
+  story = 1 + Int(pick) % tower.floors
+  (blur, count) = poverty.map(it => (F64(2 + Int(it) % 7), 1 + Int(it) % 3)) else (1.0, 5)
+  first = named(tower, tower.weakened([story], loss), design.seed, blur, count).first()
+  expect first is none or first == tower.floors_around(story)
+}
+
+test "whatever the floors weigh, an ordinary day or even softening names none" (
+  design: Design,
+  weights: Weights,
+  is_softer: Bool,
+) {
+  set_time_limit(120s)
+  tower = design.weighted(weights)
+  after = Tower { ..tower, stiffness: if is_softer { 0.8 } else { 1.0 } }
+  expect named(tower, after, design.seed).is_empty()
+}
+
+test "whatever the floors weigh, good recordings place each story below the top one" {
+  set_time_limit(120s)
+  tower = Design { spans: [3, 4, 3, 4], taper: 2, seed: 1 }.weighted(each(Weights.all))
+  story = each(1..14)
+  expect named(tower, tower.weakened([story], 50), 1).first() == tower.floors_around(story)
+}
+
+fn tower_with(sensors: List<Size>, taper: F64) -> Tower {
+  Tower { floors: sensors[sensors.size - 1], sensors, taper }
+}
+
+// A frame whose floors all weigh the same blames other floors for each of these.
+test "a plant floor, a podium or a setback doesn't mislead" {
+  (tower, story, loss, seed) = each(
+    (tower_with([3, 8, 10], 3.0).with_weight(7, 7, 2.0), 7, 46, 20_901),
+    (tower_with([4, 7, 13, 18, 23], 3.0).with_weight(5, 5, 3.0), 5, 58, 21_389),
+    (tower_with([6, 10, 14, 17, 21], 1.0).with_weight(1, 7, 3.0), 5, 43, 20_341),
+    (tower_with([6, 12, 14, 16, 21, 27], 3.0).with_weight(1, 7, 3.0), 12, 56, 21_806),
+    (tower_with([6, 10, 14, 16], 2.0).with_weight(13, 16, 0.5), 5, 56, 20_056),
+    (tower_with([4, 9, 14, 18, 24], 2.0).with_weight(12, 24, 0.5), 1, 48, 22_333),
+  )
+
+  expect named(tower, tower.weakened([story], loss), seed).first() == tower.floors_around(story)
+}

@@ -1,4 +1,4 @@
-// A simulated tower for the tests: equal floors joined by springs, shaken by a random wind. It's
+// A simulated tower for the tests: floors joined by springs, shaken by a random wind. It's
 // stepped through time, so it shares no mathematics with the code that it tests.
 import math { pi }
 import random
@@ -17,6 +17,7 @@ pub data Tower {
   stiffness: F64 = 1.0,  // scales every story, as the weather does
   taper: F64 = 1.0,  // how many times stiffer the lowest story is than the highest
   damage: List<(Size, F64)> = [],  // the share of its stiffness that the story below a floor keeps
+  weights: List<(Size, F64)> = [],  // how many times heavier a floor is than the usual one
   noise: F64 = 0.1,  // of the sensors, as a share of the roof's movement
 }
 
@@ -42,27 +43,33 @@ pub fn Tower.springs(self, lowest_hz: F64) -> List<F64> {
   springs
 }
 
+fn Tower.masses(self) -> List<F64> {
+  var masses = List.filled(@floors + 1, 1.0)
+  for (floor, share) in @weights { masses[floor] *= share }
+  masses
+}
+
 // The lowest patterns of the first line, by Stodola's iteration: load each floor by its own
 // movement, see how the tower bends, and take out the patterns that were found before.
 pub fn Tower.exact_patterns(self, count: Size) -> List<Pattern> {
-  springs = @springs(@lines[0].1)
+  (springs, masses) = (@springs(@lines[0].1), @masses())
   var shapes = List<List<F64>>(), patterns = List<Pattern>()
   for _ in 0..count {
     var shape = List.filled_by(@floors + 1, floor => F64(floor).sqrt()), length = 1.0
     for _ in 0..100 {
-      var shear = math.sum(shape)
+      var shear = math.dot(masses, shape)
       for floor in 1..=@floors {
-        load = shape[floor]
+        load = masses[floor] * shape[floor]
         shape[floor] = shape[floor - 1] + shear / springs[floor]
         shear -= load
       }
 
       for lower in shapes {
-        along = math.dot(shape, lower)
+        along = weighted_dot(masses, shape, lower)
         for floor, movement in lower { shape[floor] -= along * movement }
       }
 
-      length = math.dot(shape, shape).sqrt()
+      length = weighted_dot(masses, shape, shape).sqrt()
       for edit movement in shape { movement /= length }
     }
 
@@ -72,6 +79,12 @@ pub fn Tower.exact_patterns(self, count: Size) -> List<Pattern> {
   }
 
   patterns
+}
+
+fn weighted_dot(masses: [F64], first: [F64], second: [F64]) -> F64 {
+  var sum = 0.0
+  for floor, mass in masses { sum += mass * first[floor] * second[floor] }
+  sum
 }
 
 pub fn Tower.record(self, minutes: Size, seed: Int) -> Recording {
@@ -94,7 +107,7 @@ pub fn Tower.record(self, minutes: Size, seed: Int) -> Recording {
 
 // Returns each sensor's accelerations in one direction.
 fn Tower.shake(self, lowest_hz: F64, count: Size, edit rng: random.Rng) -> List<List<F64>> {
-  springs = @springs(lowest_hz)
+  (springs, masses) = (@springs(lowest_hz), @masses())
 
   // Index 0 is the ground. Damping is 1.5% to 3% over the first five patterns.
   dt = 1.0 / F64(rows_per_second * steps_per_row)
@@ -107,7 +120,7 @@ fn Tower.shake(self, lowest_hz: F64, count: Size, edit rng: random.Rng) -> List<
       var above = 0.0
       for floor in reverse 1..@floors + 1 {
         stretch = places[floor] - places[floor - 1] + friction * (speeds[floor] - speeds[floor - 1])
-        pulls[floor] = above - springs[floor] * stretch - drag * speeds[floor]
+        pulls[floor] = (above - springs[floor] * stretch) / masses[floor] - drag * speeds[floor]
         above = springs[floor] * stretch
       }
 

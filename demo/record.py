@@ -13,6 +13,7 @@ def shake(lowest_hz, rows, weather, tower):
     springs = [spring * (1 - (1 - 1 / tower.taper) * floor / floors) for floor in range(floors + 1)]
     for floor in tower.damage:
         springs[floor] *= (100 - tower.loss) / 100
+    masses = [tower.weight if floor in tower.odd_floors else 1 for floor in range(floors + 1)]
     omega = 2 * math.pi * lowest_hz
     drag, friction = 0.025 * omega, 0.005 / omega
     places, speeds, pulls = ([0.0] * (floors + 1) for _ in range(3))
@@ -21,7 +22,7 @@ def shake(lowest_hz, rows, weather, tower):
         for floor in range(floors, 0, -1):
             stretch = places[floor] - places[floor - 1]
             below = springs[floor] * (stretch + friction * (speeds[floor] - speeds[floor - 1]))
-            pulls[floor] = above - below - drag * speeds[floor]
+            pulls[floor] = (above - below) / masses[floor] - drag * speeds[floor]
             above = below
         for floor in range(1, floors + 1):
             speeds[floor] += (pulls[floor] + gust / 3 + random.random() - 0.5) / tower.rate
@@ -37,6 +38,9 @@ parser.add_argument("--lines", nargs="+", choices=LOWEST_HZ, default=["x", "y"])
 parser.add_argument("--floors", type=int, default=20)
 parser.add_argument("--sensors", type=int, nargs="+", default=[4, 8, 12, 16, 20], metavar="FLOOR")
 parser.add_argument("--taper", type=float, default=1, help="how many times stiffer the base is")
+parser.add_argument("--odd-floors", type=int, nargs="+", default=[], metavar="FLOOR",
+                    help="give it another weight")
+parser.add_argument("--weight", type=float, default=3, help="how many times as heavy they are")
 parser.add_argument("--square", action="store_true", help="give x and y the same frequencies")
 parser.add_argument("--damage", type=int, nargs="+", default=[], metavar="FLOOR",
                     help="weaken the story below it")

@@ -1,5 +1,5 @@
 #!/usr/bin/env python3
-"""Measures the README's table of rates, in about 15 minutes: slow/rates.py tmp/sway
+"""Measures the README's table of rates, in about 20 minutes: slow/rates.py tmp/sway
 
 Given several builds, it tries them all on the same recordings. It fails if the last one names wrong
 floors first, or doesn't place a story of the example tower other than the top one.
@@ -26,6 +26,12 @@ TOWERS = [
     ("24 floors, sensors on 5, base 3 times as stiff", 24, [3, 8, 14, 19, 24], ["--taper", 3]),
     ("40 floors, sensors on 6", 40, [7, 14, 20, 27, 34, 40], []),
     ("60 floors, sensors on 6, base twice as stiff", 60, range(10, 61, 10), ["--taper", 2]),
+    ("The example, with floors 1 to 5 three times as heavy", 20, [4, 8, 12, 16, 20],
+     ["--odd-floors", *range(1, 6)]),
+    ("The example, with floor 10 three times as heavy", 20, [4, 8, 12, 16, 20],
+     ["--odd-floors", 10]),
+    ("The example, with floors 13 to 20 half as heavy", 20, [4, 8, 12, 16, 20],
+     ["--odd-floors", *range(13, 21), "--weight", 0.5]),
 ]
 
 

@@ -3,7 +3,8 @@
 # that's next to a sensor is the hardest to place.
 set -eu
 
-record() { python3 "$(dirname "$0")/../demo/record.py" "$@"; }
+tower=
+record() { python3 "$(dirname "$0")/../demo/record.py" "$@" $tower; }
 
 failed=0
 expect_first() {
@@ -24,4 +25,12 @@ expect_first 12 40 '8 to 12'
 expect_first 16 40 '12 to 16'
 expect_first 16 60 '12 to 16'
 expect_first 20 40 '16 to 20'
+
+# The same tower, with a podium of heavy floors.
+tower='--odd-floors 1 2 3 4 5'
+for day in 1 2 3 4 5 6; do record $day > day$day.csv; done
+
+expect_first 3 40 '0 to 4'
+expect_first 5 40 '4 to 8'
+expect_first 13 60 '12 to 16'
 exit $failed

@@ -1,5 +1,5 @@
 #!/usr/bin/env python3
-"""Measures the README's table of rates, in about 20 minutes: slow/rates.py tmp/sway
+"""Measures the README's table of rates, in about 15 minutes: slow/rates.py tmp/sway
 
 Given several builds, it tries them all on the same recordings. It fails if the last one names wrong
 floors first, or doesn't place a story of the example tower other than the top one.
@@ -30,8 +30,8 @@ TOWERS = [
      ["--odd-floors", *range(1, 6)]),
     ("The example, with floor 10 three times as heavy", 20, [4, 8, 12, 16, 20],
      ["--odd-floors", 10]),
-    ("The example, with floors 13 to 20 half as heavy", 20, [4, 8, 12, 16, 20],
-     ["--odd-floors", *range(13, 21), "--weight", 0.5]),
+    ("The example, with floors 1 to 12 twice as heavy", 20, [4, 8, 12, 16, 20],
+     ["--odd-floors", *range(1, 13), "--weight", 2]),
 ]
 
 

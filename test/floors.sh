@@ -31,6 +31,6 @@ tower='--odd-floors 1 2 3 4 5'
 for day in 1 2 3 4 5 6; do record $day > day$day.csv; done
 
 expect_first 3 40 '0 to 4'
-expect_first 5 40 '4 to 8'
-expect_first 13 60 '12 to 16'
+expect_first 6 40 '4 to 8'
+expect_first 9 40 '8 to 12'
 exit $failed

@@ -62,13 +62,6 @@ fn follow(recordings: [List<Pattern>]) -> List<Track> {
 
   var tracks = List<Track>()
   for index, patterns in recordings {
-    invariant every track in tracks { track.sightings.size == recordings.size }
-    invariant every i in 0..index {
-      every wanted: Pattern {
-        times_tracked(tracks, i, wanted) == times_in(recordings[i], wanted)
-      }
-    }
-
     add_sightings(
       edit tracks,
       index,

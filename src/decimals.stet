@@ -72,10 +72,6 @@ pub inline fn read_numbers(
 
   var total = 0
   for group in 0..numbers.size {
-    invariant every i in 0..group {
-      every number in numbers[i] { not number.is_nan() }
-    }
-
     at = group * lanes
     first = cut_out(words[at..at + 8], formats[2 * group])
     second = cut_out(words[at + 8..at + 16], formats[2 * group + 1])

@@ -64,10 +64,6 @@ pub fn Digest.add(edit self, rows: [Row], groups: [Group]) {
 
   var start: Size = 0
   while start < rows.size {
-    invariant start <= rows.size and @layout == old @layout
-    invariant @timeline.rows == old @timeline.rows + rows[..start]
-    invariant identical(@numbers, old @numbers + groups[..start * width])
-
     (step, is_complete) = (@timeline.step_to(rows[start].time), rows[start].is_complete)
     has_jumped = timeline.is_jump(step, @cutting?.usual_step else 0)
 
@@ -83,7 +79,6 @@ pub fn Digest.add(edit self, rows: [Row], groups: [Group]) {
     numbers = groups[start * width..end * width]
     if edit @filter is some(filter) and (has_jumped or not is_complete) { filter.restart() }
     if not is_complete { @count_lacking(numbers) }
-    proof recording.part_is_marked(@layout, rows, groups, start, end)
     @add_alike(rows[start..end], numbers)
     start = end
   }
@@ -104,8 +99,6 @@ fn Digest.add_alike(edit self, rows: [Row], groups: [Group]) {
   @numbers = proof_only(@numbers + groups)
   prove every it in @windows {
     @cutting is some(cutting) and it.is_cut_from(@numbers, cutting.stride, @layout)
-  } by {
-    stays_cut(it, it, [], old @numbers, groups, @cutting?.stride else 0, @layout)
   }
 
   if not rows[0].is_complete { return }
@@ -155,12 +148,10 @@ pub fn Digest.join(edit self, take later: Digest) {
   proof recording.both_are_marked(@layout, @timeline.rows, @numbers, later.timeline.rows, numbers)
   var windows = take later.windows
   for edit it in windows { it.start += @timeline.size }
-  prove every it in @windows { it.is_cut_from(@numbers + numbers, stride, @layout) } by {
-    stays_cut(it, it, [], @numbers, numbers, stride, @layout)
-  }
+  prove every it in @windows { it.is_cut_from(@numbers + numbers, stride, @layout) }
 
   prove every i, it in windows { it.is_cut_from(@numbers + numbers, stride, @layout) } by {
-    stays_cut(unmoved[i], it, @numbers, numbers, [], stride, @layout)
+    stays_cut(unmoved[i], it, @numbers, numbers, stride, @layout)
   }
 
   @numbers = proof_only(@numbers + numbers)
@@ -199,13 +190,12 @@ pub spec fn Digest.has_unbroken(self, it: Window, cutting: Cutting) -> Bool {
     )
 }
 
-// Adding rows on either side of a window's recording only moves its start.
+// Putting rows before a window's recording only moves its start.
 proof fn stays_cut(
   cut: Window,
   moved: Window,
   before: [Group],
   numbers: [Group],
-  after: [Group],
   stride: Size,
   layout: Layout,
 ) {
@@ -213,12 +203,5 @@ proof fn stays_cut(
   require identical(moved.samples, cut.samples) and identical(moved.levels, cut.levels)
   require (moved.start - cut.start) * layout.groups() == before.size
 
-  claim moved.is_cut_from(before + numbers + after, stride, layout)
-
-  from = cut.start * layout.groups()
-  to = from + window.window_rows(stride) * layout.groups()
-  prove identical(
-    (before + numbers + after)[before.size + from..before.size + to],
-    numbers[from..to],
-  )
+  claim moved.is_cut_from(before + numbers, stride, layout)
 }

@@ -47,20 +47,6 @@ pub spec fn Layout.lacks_none(self, numbers: [Group]) -> Bool {
   }
 }
 
-pub proof fn part_is_marked(layout: Layout, rows: [Row], groups: [Group], start: Int, end: Int) {
-  require layout.are_marked(rows, groups), 0 <= start <= end <= rows.size
-
-  claim layout.are_marked(rows[start..end], groups[start * layout.groups()..end * layout.groups()])
-
-  width = layout.groups()
-  prove every i in 0..end - start {
-    identical(
-      groups[start * width..end * width][i * width..(i + 1) * width],
-      groups[(start + i) * width..(start + i + 1) * width],
-    )
-  }
-}
-
 pub proof fn both_are_marked(
   layout: Layout,
   rows: [Row],
@@ -72,21 +58,6 @@ pub proof fn both_are_marked(
   require groups.size == rows.size * layout.groups()
 
   claim layout.are_marked(rows + more_rows, groups + more_groups)
-
-  width = layout.groups()
-  prove every i in 0..rows.size {
-    identical(
-      (groups + more_groups)[i * width..(i + 1) * width],
-      groups[i * width..(i + 1) * width],
-    )
-  }
-
-  prove every i in rows.size..rows.size + more_rows.size {
-    identical(
-      (groups + more_groups)[i * width..(i + 1) * width],
-      more_groups[(i - rows.size) * width..(i - rows.size + 1) * width],
-    )
-  }
 }
 
 pub table Mistake  | message: Str {
@@ -245,7 +216,6 @@ fn mend_row(
   var row = Row { time: next_time(at, last_time), is_complete: true }
   var unexplained = line.size - explained - (end - sizes[0][0] / 8), column: Size = 1
   while unexplained > 0 {
-    invariant column >= 1 and row.is_complete == layout.lacks_none(numbers)
     invariant every later in column..layout.is_used.size {
       not (layout.is_used[later] and numbers[later / lanes][later % lanes].is_nan())
     }

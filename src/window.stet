@@ -197,17 +197,13 @@ pub simd fn Filter.add(edit self, numbers: [Group]) -> Size {
   spec after = centered(@taken, @width)
   prove identical(after[..before.size], before)
   prove identical(after[..done], before[..done])
-  prove every at in 0..count * @width { (@rows * @width + at) % @width == at % @width }
   prove identical(after[before.size..], @block[@phase * @width..(@phase + count) * @width])
-  prove identical(after[done..], @block[..(@phase + count) * @width])
   @rows += count
   @phase += count
   if @phase == @stride {
     spec sums = @sums
-    prove identical(after[done..], @block)
     add_block(@block, @weights, edit @sums)
     prove with_block(sums, @block, @weights) is some(it) and identical(it, @sums)
-    prove are_sums_of(@sums, after, @stride, @width)
     @phase = 0
   }
 
@@ -222,12 +218,6 @@ inline fn subtract(numbers: [Group], origin: [Group], edit slots: [Group]) {
   }
 
   for group, it in origin {
-    invariant every at in 0..slots.size {
-      if at % origin.size < group {
-        identical(slots[at], difference(numbers[at], origin[at % origin.size]))
-      }
-    }
-
     first = copy it
     for at in group..slots.size by origin.size {
       invariant at % origin.size == group

@@ -174,7 +174,8 @@ fn low_pass(stride: Size) -> List<F64> {
 pub fn Filter.restart(edit self) {
   claim @rows == 0 and @stride == old @stride and @width == old @width
 
-  if @rows > 0 { clear(edit @sums) }
+  // Between close gaps, no block gets as far as the sums.
+  if @rows >= @stride { clear(edit @sums) }
   (@rows, @phase, @taken) = (0, 0, proof_only([]))
 }
 

@@ -139,6 +139,15 @@ pub fn compare(earlier: [Survey], later: Survey) -> Comparison {
     every change in result.changes { change.has_own_frequencies() }
   }
 
+  // A usual pattern and a later one that fit are never both left over.
+  claim if succeeds {
+    every change in result.changes {
+      every found in result.unpaired {
+        change.partner is not none or not pairing.fits(change.usual, found, max_detuning)
+      }
+    }
+  }
+
   check_comparable(earlier, later)
   tracks = baseline.tracks_through(earlier.map(survey => survey.patterns), later.max_hz)
   if tracks.is_empty() { fail Mismatch.no_baseline }
@@ -171,7 +180,7 @@ fn check_comparable(earlier: [Survey], later: Survey) {
 
 fn change_of(track: Track, partner: Pattern?, all_later: [Pattern]) -> Change {
   claim identical(result.track, track) and identical(result.partner, partner)
-  claim result.has_own_frequencies()
+  claim result.has_own_frequencies() and identical(result.usual, track.usual())
 
   usual = track.usual()
   mixable = [usual] + track.neighbors

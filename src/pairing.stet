@@ -39,10 +39,27 @@ pub fn match_up(earlier: [Pattern], later: [Pattern], max_detuning: F64) -> Matc
       == times_in(later, wanted)
   }
 
+  // Two patterns that fit are never both left over.
+  claim every i, partner in result.partners {
+    every found in result.unpaired {
+      partner is not none or not fits(earlier[i], found, max_detuning)
+    }
+  }
+
   pairs = pair(earlier, later, max_detuning)
   var partners = List<Pattern?>.filled(earlier.size, none), unpaired = List<Pattern>()
   for position, found in later {
     invariant partners.size == earlier.size
+    invariant every it in pairs {
+      if it.later < position { partners[it.earlier] is not none }
+    }
+
+    invariant every left in unpaired {
+      every i in 0..earlier.size {
+        if fits(earlier[i], left, max_detuning) { pairs.any(it => it.earlier == i) }
+      }
+    }
+
     invariant every it in pairs {
       if it.later >= position { partners[it.earlier] is none }
     }
@@ -98,7 +115,7 @@ fn fitting_pairs(earlier: [Pattern], later: [Pattern], max_detuning: F64) -> Lis
   pairs
 }
 
-fn fits(first: Pattern, second: Pattern, max_detuning: F64) -> Bool {
+pub fn fits(first: Pattern, second: Pattern, max_detuning: F64) -> Bool {
   first.likeness(second) >= min_likeness and first.detuning(second) <= max_detuning
 }
 

@@ -169,7 +169,6 @@ fn Timeline.median_step(self) -> Int {
       prove counted_up_to(steps[..i + 1], step) == passed
       prove counted_up_to(steps, step) >= passed
       prove counted_up_to(steps[i..], step - 1) == 0
-      prove counted_up_to(steps[..i], step - 1) <= steps[..i].sum(it => it.1)
       prove counted_up_to(steps, step - 1) <= (@size - 2) / 2
       return step
     }

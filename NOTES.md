@@ -42,8 +42,8 @@
 - Mixing between patterns within 10% of each other's frequency doesn't count as a new shape.
 - A span of floors is judged against the rest of the tower, in each line by itself. So a line needs
   two spans, and even softening singles out no floor.
-- Floors are taken to weigh the same, unless weights of their own fit a line's usual patterns clearly
-  better.
+- Floors are taken to weigh the same, unless weights of their own fit a line's usual patterns
+  clearly better.
 - A change is placed in a span if the best account of the patterns that spares the span is 400 times
   less likely. A span isn't placed while a worse one in its line is in doubt.
 - A span is flagged only if it's placed and beyond its normal range. The table lists the placed

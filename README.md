@@ -47,11 +47,11 @@ and each frequency takes a SIMD matrix product. Stochastic subspace identificati
 the correlations into frequencies and shapes. A normal range is the 99% prediction interval of the
 earlier recordings.
 
-To place a change, a model of floors and springs is fitted to each line's usual patterns. Each story
-of it is weakened in turn, alone and along with others, to see which best accounts for the later
-frequencies and shapes. A span of floors is *placed* if no account that spares it comes close, and
-only placed spans are named. So a span can be above its normal range in the table, and not be marked
-SOFTER.
+To place a change, a model of floors and springs is fitted to each line's usual patterns. Its floors
+weigh the same, unless the patterns clearly say otherwise. Each story of it is weakened in turn,
+alone and along with others, to see which best accounts for the later frequencies and shapes. A span
+of floors is *placed* if no account that spares it comes close, and only placed spans are named. So
+a span can be above its normal range in the table, and not be marked SOFTER.
 
 ## Speed
 
@@ -62,21 +62,32 @@ long. `slow/load.sh tmp/load tmp/sway` repeats it. Some recordings are slower:
 - Cells of over eight characters, or with an exponent, take several times as long to read.
 - After a gap, or with uneven times, the rest of a file is read by one core. A file whose first rows
   mislead about its rate is read twice.
+- If the floors don't weigh the same, the model is fitted twice, which takes some 25 ms more for 60
+  floors.
 - A pipe is read by one core, and is kept whole in memory.
 
 ## How far to trust it
 
 **Proved**
 
-- No window is placed over a row that's marked incomplete, or a step in time of over 1.5 times the
-  usual one. That the averaged windows begin at those places is checked on every call. Recording the
-  rows' marks and steps, finding the usual step, and that a window's samples come from its own rows
-  are only tested.
-- Each pattern pairs with at most one earlier pattern, and no earlier one is used twice. Two that
-  fit each other are never both left unpaired. What fits, and which fits best, are only tested.
-- A pattern or a span of floors is flagged only if its later value is beyond every one of its three
-  or more earlier values. Working out those values, that real changes do get flagged, and putting
-  the flags into words are only tested.
+- No averaged window crosses a gap. Its rows lack no reading, and none comes over 1.5 times the
+  recording's median step after the one before. Its samples are made of those rows and no others,
+  however many rows make a sample, and whether the file is read in order or in pieces. Windows are
+  cut by a guess, and that they begin at the proved places is checked on every call. The filter's
+  arithmetic, and that a delayed copy stops at its window's end, are only tested.
+- Each row that comes from the parser keeps its own time and readings. It's marked incomplete if,
+  and only if, a channel that's used has a missing reading in it. The proof starts from the parsed
+  numbers: that a file's text gives the right rows, and that a blank or `NaN` cell always gives a
+  missing reading, are only tested.
+- Each later pattern is compared with one usual pattern, or is kept as unpaired, and none is lost.
+  No pattern of an earlier recording is part of two usual ones. Two that fit each other are never
+  both left unpaired. What fits, and which fits best, are only tested.
+- A pattern is flagged if, and only if, its later value is outside its normal range, and so is a
+  placed span if it's above its range. That range holds every one of three or more earlier values.
+  The cells of its row in the report are made from that same value and range, and the findings begin
+  with CHANGED just when something is flagged. MISSING has no printed range. How wide a range is,
+  working out the values, the words for a pattern's flags, laying out the tables, and that rounding
+  never hides which side of its range a figure is on are only tested.
 - A span is flagged, or chosen as the weak lead, only if it's marked as placed. That the mark goes
   to the floors that are really damaged is only tested.
 - Every report's text ends with the warning that it can't tell whether the building is safe. That
@@ -84,14 +95,17 @@ long. `slow/load.sh tmp/load tmp/sway` repeats it. Some recordings are slower:
 
 **Tested**
 
-- The correlations match a plain version to 1e-5 of the channels' levels. The filter is tested
-  separately.
+- The correlations match a plain version to 1e-5 of the channels' levels. That's tested from a
+  file's text, at 50 to 200 rows a second and with up to 60 channels, with gaps of each kind, and
+  both in order and in pieces.
 - The fast forms of the parser, the filter, the singular vectors, the eigenvalues and the model of
   floors match plain ones. Reading a file in pieces on several cores matches reading it in order.
 - The frequencies and shapes of simulated towers match the textbook's, and noise has no patterns.
 - On towers of drawn heights, sensor spacings and tapers, the first floors named hold the weakened
   story. Poor recordings name that story or no floors, and even softening names none. On a few fixed
   towers, two damaged spans are both named.
+- With a podium, a setback, a plant floor, or floors of drawn weights, the weakened story is named
+  first, or no floors are. Even softening names none.
 
 **Where recordings can't place a change, the report names no floors.** It then says that the change
 may be anywhere, or that none was measured. That's likely when one story is a small part of a tall
@@ -113,8 +127,14 @@ story and loss, or four for the example. `slow/rates.py tmp/sway` repeats it.
 | 24 floors, sensors on 5, base 3 times as stiff | 3% | 0% | 100% / 0% / 0% | 100% / 0% / 0% |
 | 40 floors, sensors on 6 | 7% | 0% | 98% / 2% / 0% | 100% / 0% / 0% |
 | 60 floors, sensors on 6, base twice as stiff | 10% | 0% | 25% / 75% / 0% | 93% / 7% / 0% |
+| The example, with floors 1 to 5 three times as heavy | 3% | 0% | 100% / 0% / 0% | 100% / 0% / 0% |
+| The example, with floor 10 three times as heavy | 0% | 0% | 100% / 0% / 0% | 100% / 0% / 0% |
+| The example, with floors 1 to 12 twice as heavy | 0% | 0% | 100% / 0% / 0% | 100% / 0% / 0% |
 
-**Not tried on a real building.** The model assumes that floors weigh the same and that the tower
-bends story by story, as a frame does. With a stiff core, it mostly names no floors, and now and
-then wrong ones. A sensor that was moved or recalibrated looks like a new shape, and can get sound
-floors flagged.
+Wrong floors are rare, but not ruled out. On drawn towers with poor recordings, they were named
+first about once in 10,000 runs, and once in 1,000 if the sensors also saw the tower twist.
+
+**Not tried on a real building.** The model assumes that the tower bends story by story, as a frame
+does. With a stiff core, it mostly names no floors, but named wrong ones in up to 9% of simulated
+runs. A sensor that was moved or recalibrated looks like a new shape, and can get sound floors
+flagged.

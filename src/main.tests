@@ -128,3 +128,13 @@ test "compare points to the damaged floors, and flags nothing on an ordinary day
       == refused("2.csv and 2.csv are the same recording")
   })
 }
+
+test "an ordinary day that's recorded at a lower rate isn't flagged" with scenarios {
+  set_time_limit(120s)
+  with_tool(() => {
+    tower = Tower { floors: 20, sensors: [4, 8, 12, 16, 20], lines: [("x", 0.42), ("y", 0.51)] }
+    write_earlier_days(tower)
+    write_file("now.csv", Tower { ..tower, rate: 24 }.csv(10, 6))
+    expect run_command(compare_all).stdout.starts_with("No change beyond normal")
+  })
+}

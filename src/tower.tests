@@ -8,7 +8,6 @@ import ./recording { Row }
 import ./whole { Recording }
 
 const steps_per_row = 4
-const rows_per_second = 25
 
 pub data Tower {
   floors: Size = 12,
@@ -19,6 +18,7 @@ pub data Tower {
   damage: List<(Size, F64)> = [],  // the share of its stiffness that the story below a floor keeps
   weights: List<(Size, F64)> = [],  // how many times heavier a floor is than the usual one
   noise: F64 = 0.1,  // of the sensors, as a share of the roof's movement
+  rate: Size = 25,  // rows a second
 }
 
 // The textbook frequency and shape of an undamaged tower's pattern. The lowest is number 1.
@@ -88,7 +88,7 @@ fn weighted_dot(masses: [F64], first: [F64], second: [F64]) -> F64 {
 }
 
 pub fn Tower.record(self, minutes: Size, seed: Int) -> Recording {
-  count = minutes * 60 * rows_per_second
+  count = minutes * 60 * @rate
   var rng = random.new(seed), channels = List<Channel>(), series = List<List<F64>>()
   for (line, lowest_hz) in @lines {
     for floor in @sensors { channels.push(Channel { floor: i16(floor), line }) }
@@ -97,10 +97,7 @@ pub fn Tower.record(self, minutes: Size, seed: Int) -> Recording {
 
   Recording {
     channels,
-    rows: List.filled_by(count, i => Row {
-      time: i * 1_000_000 / rows_per_second,
-      is_complete: true,
-    }),
+    rows: List.filled_by(count, i => Row { time: i * 1_000_000 / @rate, is_complete: true }),
     readings: List.filled_by(count * series.size, k => series[k % series.size][k / series.size]),
   }
 }
@@ -110,7 +107,7 @@ fn Tower.shake(self, lowest_hz: F64, count: Size, edit rng: random.Rng) -> List<
   (springs, masses) = (@springs(lowest_hz), @masses())
 
   // Index 0 is the ground. Damping is 1.5% to 3% over the first five patterns.
-  dt = 1.0 / F64(rows_per_second * steps_per_row)
+  dt = 1.0 / F64(@rate * steps_per_row)
   (drag, friction) = (0.025 * 2.0 * pi * lowest_hz, 0.005 / (2.0 * pi * lowest_hz))
   var places = List.filled(@floors + 1, 0.0), speeds = copy places, pulls = copy places
   var series = List.filled(@sensors.size, List<F64>())

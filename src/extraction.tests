@@ -1,3 +1,5 @@
+import random
+import ./correlation { Coverage }
 import ./tower { Tower }
 import ./whole { Recording }
 
@@ -44,4 +46,61 @@ test "a machine's steady hum isn't a pattern" {
 
   found = found_in(recording)
   expect found.size == without.size and found.all(it => (it.hz - 1.7).abs() > 0.5)
+}
+
+// Each of the tower's textbook patterns that a recording at this rate can hold, lowest first.
+fn Tower.patterns_below(self, hz: F64) -> List<Pattern> {
+  var all = List<Pattern>()
+  for (line, lowest_hz) in @lines {
+    for number in 1..=@floors {
+      shape = @lines.flat_map(((other, _)) => {
+        @sensors.map(floor => if other == line { @exact_shape(number, floor) } else { 0.0 })
+      })
+
+      all.push(Pattern {
+        hz: @exact_hz(lowest_hz, number),
+        damping: 0.015,
+        shape: pattern.unit_shape(shape),
+      })
+    }
+  }
+
+  all.filter(it => it.hz < hz).sorted_by(it => it.hz)
+}
+
+// What a very long recording would give, if each pattern were as strong as any other.
+fn correlations_of(patterns: [Pattern], rate: F64) -> Correlations {
+  channels = patterns[0].shape.size
+  var rng = random.new(1)
+  var values = List.filled_by(channels * lags * channels, _ => F32(0.001 * rng.normal()))
+  for it in patterns {
+    for lag in 0..lags {
+      angle = tau * it.hz * F64(lag) / rate
+      swing = (-it.damping * angle).exp() * (angle * (1.0 - it.damping.powi(2)).sqrt()).cos()
+      for early, first in it.shape {
+        for late, edit value in values.chunk(early * lags + lag, channels) {
+          value += F32(swing * first * it.shape[late])
+        }
+      }
+    }
+  }
+
+  coverage = Coverage { seconds: 600.0, gaps: 0, windows: 7, skipped_windows: 0 }
+  Correlations { values, scales: List.filled(channels, 1.0), rate, coverage }
+}
+
+// A sample is a whole number of rows, so there are from 2.5 to 5 in a cycle of the fastest sway.
+// The margins are half of the least normal range in frequency, and the whole of it in shape.
+test "the same patterns are found at every rate, whatever faster sway comes with it" {
+  set_time_limit(120s)
+  lines: List<(Text, F64)> = [("x", 0.42), ("y", 0.51), ("z", 0.68)]
+  tower = Tower { floors: 20, sensors: [4, 8, 12, 16, 20], lines: copy lines[..each(1..=3)] }
+  rate = 12.5 + F64(each(0..=12))
+  found = patterns_in(correlations_of(tower.patterns_below(rate / 2.0), rate), 5.0)
+
+  wanted = tower.patterns_below(5.0)
+  expect found.size == wanted.size
+  for exact in wanted {
+    expect found.any(it => it.detuning(exact) < 0.005 and it.unexplained_by([exact]) < 0.05)
+  }
 }

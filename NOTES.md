@@ -31,6 +31,8 @@
 - A file that changes while it's being read may be refused.
 - Compared recordings need the same channels, in any order, and may have different rates. One that's
   given twice is refused. `--ignore` may name a channel that a file doesn't have.
+- A recording shows at most about 22 patterns, in all of its lines together. Sway that's well above
+  `--max-hz` doesn't count toward that, whatever the recording's rate.
 - A pattern has 0.1% to 15% damping, so a machine's steady hum isn't one. Damping is never flagged,
   as it varies too much.
 - A pattern is compared only if three of the earlier recordings have it, and at least half of them,

@@ -25,7 +25,7 @@ const echo_likeness = 0.7
 
 // Returns the patterns up to `max_hz`, lowest first.
 pub fn patterns_in(correlations: Correlations, max_hz: F64) -> List<Pattern> {
-  var candidates = poles.find(correlations).filter(pole => is_plausible(pole))
+  var candidates = poles.find(correlations, max_hz).filter(pole => is_plausible(pole))
   candidates.sort_by(pole => -pole.strength)
 
   var found = List<Pattern>()

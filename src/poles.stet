@@ -5,6 +5,7 @@
 // them, and the matrix that moves those vectors on by one lag has the patterns as its eigenvectors.
 import math { tau }
 import parallel
+import ./band { Band }
 import ./complex { Complex }
 import ./correlation { Correlations }
 import ./eigen { Eigenpair }
@@ -25,9 +26,10 @@ pub data Pole { pattern: Pattern, order: Size, strength: F64, in_step: F64 }
 // model uses their top left corners.
 data Overlaps { same: Square, next: Square }
 
-pub fn find(correlations: Correlations) -> List<Pole> {
+// The models spend their poles on sway up to about `max_hz`.
+pub fn find(correlations: Correlations, max_hz: F64) -> List<Pole> {
   channels = correlations.scales.size
-  basis = basis_of(correlations)
+  basis = basis_of(correlations, max_hz)
   early = basis.vectors[..basis.vectors.size - channels]
   overlaps = Overlaps {
     same: matrix.gram(early),
@@ -38,10 +40,16 @@ pub fn find(correlations: Correlations) -> List<Pole> {
   parallel.filled_by(orders, i => poles_of(i + 1, basis, overlaps, correlations)).flatten()
 }
 
-fn basis_of(correlations: Correlations) -> Basis {
+fn basis_of(correlations: Correlations, max_hz: F64) -> Basis {
   start = hankel.by_channel(svd.random_start(hankel.block_rows * correlations.scales.size))
   var source = Hankel.of(correlations)
-  found = svd.leading(start, (edit rows, is_transposed) => source.apply(edit rows, is_transposed))
+  filter = Band.of(correlations.rate, max_hz)
+  found = svd.leading(start, (edit rows, is_transposed) => {
+    if filter is some(it) and not is_transposed { it.apply(edit rows, false) }
+    source.apply(edit rows, is_transposed)
+    if filter is some(it) and is_transposed { it.apply(edit rows, true) }
+  })
+
   Basis { values: found.values, vectors: hankel.by_block(found.vectors) }
 }
 

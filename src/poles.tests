@@ -22,7 +22,11 @@ test "the model of the right order has the exact patterns" {
     Pattern { hz: 1.3, damping: 0.05, shape: [0.8, -0.6] },
   ]
 
-  found = find(ringing(patterns)).filter(pole => pole.order == 2).sorted_by(pole => pole.pattern.hz)
+  // Below 5 Hz, the columns are filtered.
+  max_hz = each(5.0, 2.6)
+  found = find(ringing(patterns), max_hz)
+    .filter(pole => pole.order == 2)
+    .sorted_by(pole => pole.pattern.hz)
   expect found.size == 2
   for i, pole in found {
     expect pole.pattern.detuning(patterns[i]) < 1e-5
@@ -31,4 +35,4 @@ test "the model of the right order has the exact patterns" {
   }
 }
 
-test "correlations of zero have no poles" { expect find(ringing([])).is_empty() }
+test "correlations of zero have no poles" { expect find(ringing([]), 5.0).is_empty() }

@@ -138,3 +138,30 @@ test "an ordinary day that's recorded at a lower rate isn't flagged" with scenar
     expect run_command(compare_all).stdout.starts_with("No change beyond normal")
   })
 }
+
+// Replaces the cells of each row for which `is_hit` of its time, in the columns from `first` to
+// `last`. `cell` is given what that column had in the row before.
+fn spoiled(
+  csv: Str,
+  first: Size,
+  last: Size,
+  is_hit: fn(F64) -> Bool,
+  cell: fn(Str) -> Text,
+) -> Text {
+  var rows = csv.lines().map(line => line.split(',').map(it => "{it}"))
+  for i in 2..rows.size {
+    if not is_hit(rows[i][0].to_float() else panic("a row has a time")) { continue }
+    for column in first..=last { rows[i][column] = cell(rows[i - 1][column]) }
+  }
+
+  rows.map(row => row.join(",") + "\n").join("")
+}
+
+test "a sensor that's frozen for most of each minute is refused" with scenarios {
+  with_tool(() => {
+    csv = small_tower().csv(6, 1)
+    write_file("a.csv", spoiled(csv, 2, 2, time => time % 60.0 > 10.0, before => "{before}"))
+    expect run_command("patterns a.csv")
+      == refused("a.csv: channel 4x is stuck: leave it out with --ignore 4x")
+  })
+}

@@ -129,3 +129,14 @@ test "recordings that can't be used are refused" {
   for i in 0..length { slowing.rows[3 * length + i].time += i * step / 10 }
   expect slowing.correlations(4.0) fails :rate_unsteady
 }
+
+test "no one channel is blamed if they're all stuck" {
+  var frozen = noise(2, 4 * length, 5)
+  frozen.readings.fill(0.25)
+  _ = frozen.correlations(5.0) catch e {
+    expect "{e}" == "all of its channels are stuck"
+    return
+  }
+
+  panic("it's refused")
+}

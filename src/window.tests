@@ -94,3 +94,42 @@ test rows_per_sample {
   20.0, 5.0   => 1
   10.0, 5.0   => none
 }
+
+type Stride = Int where 1 <= it <= 5
+type Spell = Int where 12 <= it <= 1000
+
+// `spell` is in samples, and 12 of them take about a second.
+test "a sensor is stuck if it's frozen for a tenth of the window, in spells of any length" (
+  stride: Stride,
+  spell: Spell,
+  start: u16,
+  victim: u8,
+  gives_zeros: Bool,
+) {
+  set_time_limit(120s)
+  (channels, rows, length) = (17, rows_per_window(stride), spell * stride)
+  var rng = random.new(start)
+  var readings = List.filled_by(rows * channels, _ => 9.81 + rng.normal())
+
+  spells = (rows / 10).ceil_div(length)
+  room = (rows - 1) / spells
+  for i in 0..spells {
+    first = 1 + i * room + Int(start) % (room - length)
+    for row in first..first + length {
+      at = row * channels + Int(victim) % channels
+      readings[at] = if gives_zeros { 0.0 } else { readings[at - channels] }
+    }
+  }
+
+  for channel, level in Window.of(readings, channels, stride).levels {
+    expect (level == 0.0) == (channel == Int(victim) % channels)
+  }
+}
+
+test "a coarse sensor that often repeats a reading isn't stuck, nor is one that froze briefly" {
+  stride = each(1, 2, 8)
+  var rng = random.new(each(1..=5))
+  var readings = List.filled_by(rows_per_window(stride), _ => (0.7 * rng.normal()).round())
+  readings[500 * stride..530 * stride].fill(0.0)
+  expect Window.of(readings, 1, stride).levels[0] > 0.0
+}

@@ -26,8 +26,11 @@
   does the range.
 - A window is left out, and counted, if a channel is stuck in it or has over four times its median
   level. A recording that's loud most of the time isn't noticed.
+- A channel is stuck in a window if it's frozen for over 5% of it. It's frozen while it gives one
+  reading for about four cycles of `--max-hz` or longer, which is 0.8 s at 5 Hz. So a sensor whose
+  movement is under about half of its last digit is stuck too.
 - A recording is refused if a line is malformed, its times don't rise, its rate varies by over 0.2%
-  or is under 2.5 times `--max-hz`, a channel is mostly stuck, or it shows no pattern.
+  or is under 2.5 times `--max-hz`, a channel is stuck in half of its windows, or it shows no pattern.
 - A file that changes while it's being read may be refused.
 - Compared recordings need the same channels, in any order, and may have different rates. One that's
   given twice is refused. `--ignore` may name a channel that a file doesn't have.

@@ -34,6 +34,7 @@ pub type Unusable =
   | rate_too_low(rate: F64)
   | rate_unsteady
   | stuck(Channel)
+  | all_stuck
   | patchy(Channel)
   | too_short(windows: Size, window_seconds: F64)
 
@@ -47,6 +48,7 @@ pub Unusable is Shown {
       }
       :rate_unsteady => "its sampling rate isn't steady"
       :stuck(channel) => "channel {channel} is stuck: leave it out with --ignore {channel}"
+      :all_stuck => "all of its channels are stuck"
       :patchy(channel) => {
         "channel {channel} lacks too many readings: leave it out with --ignore {channel}"
       }
@@ -92,6 +94,7 @@ pub fn correlate(take recording: Digest, max_hz: F64) -> Correlations {
   if windows.is_empty() { fail Unusable.too_short(0, window_seconds) }
 
   scales = median_levels(windows)
+  if scales.all(scale => scale == 0.0) { fail Unusable.all_stuck }
   if scales.find(0.0) is some(stuck) { fail Unusable.stuck(channels[stuck]) }
 
   windows.retain(candidate => is_quiet(candidate, scales))

@@ -13,8 +13,10 @@ pub const window_samples = 1024
 pub const samples_per_cycle = 2.5
 const filter_samples = 28
 
-// About the weight of a row that's on a zero of the sinc, which rounding keeps from being zero.
-const leak = 1e-17
+// A sensor is frozen while it gives one reading for at least this many samples, which a coarse one
+// seldom does by chance. It's stuck in a window if that adds up to more than `max_frozen` samples.
+const min_spell = 10.0
+const max_frozen = 0.05 * window_samples
 
 const half_filter = filter_samples / 2
 const tile_samples = half_filter / 2
@@ -23,9 +25,9 @@ const tile_samples = half_filter / 2
 // case.
 const series_size = window_samples + 2 * filter_samples
 
-// It begins at row `start`. `levels` has each channel's RMS. `samples` has a number for each
-// channel, sample by sample, as a share of its level. Some zeros follow, so that a vector can be
-// loaded from anywhere in a sample.
+// It begins at row `start`. `levels` has each channel's RMS, or zero if it's stuck. `samples` has a
+// number for each channel, sample by sample, as a share of its level. Some zeros follow, so that a
+// vector can be loaded from anywhere in a sample.
 pub data Window { start: Size, samples: List<F32>, levels: List<F64> }
 
 // `numbers` has the groups of all of a recording's rows. Says that the samples and the levels are a
@@ -75,12 +77,19 @@ data Tile { evens: List<[F64; tile_samples]>, odds: List<[F64; tile_samples]> }
 
 data Weights { center: F64, tiles: [Tile; 2] }
 
-// What the blocks so far add up to, for one group of columns. `squares` has the sum of the squares
-// of their first rows.
-data Sums { series: List<Group>, squares: Group }
+// What the blocks so far add up to, for one group of columns.
+data Sums { series: List<Group>, freezes: Freezes = Freezes {} }
+
+// `held` is the latest block's first row. `spell` counts the latest blocks that have only repeated
+// a reading, and `frozen` all the blocks of spells that were long enough.
+data Freezes {
+  held: Group = [0.0; lanes],
+  spell: Group = [0.0; lanes],
+  frozen: Group = [0.0; lanes],
+}
 
 // Makes one window after another. `origin` is the window's first row, and the others count from it,
-// which makes a stuck sensor's level exactly zero. `rows` says how many it has had. Each list has a
+// so that a large offset costs no precision. `rows` says how many it has had. Each list has a
 // part for each of the `width` groups of columns. Only proofs keep `taken`, the rows' groups.
 pub type Filter {
   pub readonly stride: Size,
@@ -100,7 +109,7 @@ pub type Filter {
   // All that it holds comes from the rows that it has taken since it restarted.
   claim weights_for(@stride) is some(weights) and identical(@weights, weights)
   claim if @rows > 0 { identical(@origin, @taken[..@width]) }
-  claim holds_last(@block, centered(@taken, @width), rows_in_block(@rows, @phase, @stride) * @width)
+  claim holds_last(@block, centered(@taken, @width), @phase * @width)
   claim are_sums_of(@sums, centered(@taken, @width)[..(@rows - @phase) * @width], @stride, @width)
 
 pub fn Filter.new(stride: Size, width: Size) -> Filter {
@@ -108,7 +117,7 @@ pub fn Filter.new(stride: Size, width: Size) -> Filter {
 
   claim result.stride == stride and result.width == width and result.rows == 0
 
-  var sums = List.filled(width, Sums { series: [], squares: [0.0; lanes] })
+  var sums = List.filled(width, Sums { series: [] })
   for edit it in sums { it.series.reserve(series_size) }
   clear(edit sums)
   Filter {
@@ -127,7 +136,7 @@ fn clear(edit sums: [Sums]) {
   for edit it in sums {
     it.series.clear()
     it.series.grow_by(filter_samples - 1, [0.0; lanes])
-    it.squares = [0.0; lanes]
+    it.freezes = Freezes {}
   }
 }
 
@@ -243,12 +252,12 @@ simd fn add_block(block: [Group], weights: Weights, edit all: [Sums]) {
   (width, last) = (all.size, block.size - all.size)
   for group, edit it in all {
     rows = block[group..=last + group]
+    it.freezes.add(rows, width)
     it.series.push([0.0; lanes])
     edit sums = it.series[it.series.size - filter_samples..]
 
     // A block's first row is on a zero of the sinc for all but one of these samples.
     for k in 0..lanes { sums[half_filter - 1][k] += weights.center * rows[0][k] }
-    for k in 0..lanes { it.squares[k] += rows[0][k] * rows[0][k] }
     add_tile(
       rows,
       width,
@@ -258,6 +267,21 @@ simd fn add_block(block: [Group], weights: Weights, edit all: [Sums]) {
     )
     edit inner = sums[tile_samples..3 * tile_samples]
     add_tile(rows, width, weights.tiles[1], edit inner[..tile_samples], edit inner[tile_samples..])
+  }
+}
+
+// The block is every `step`th row.
+inline fn Freezes.add(edit self, rows: [Group], step: Size) {
+  var moved = [0.0; lanes]
+  for at in 0..rows.size by step {
+    for k in 0..lanes { moved[k] += (rows[at][k] - @held[k]).abs() }
+  }
+
+  @held = rows[0]
+  for k in 0..lanes {
+    spell = if moved[k] == 0.0 { @spell[k] + 1.0 } else { 0.0 }
+    @frozen[k] += if spell > min_spell { 1.0 } else if spell == min_spell { spell } else { 0.0 }
+    @spell[k] = spell
   }
 }
 
@@ -317,7 +341,7 @@ pub fn Filter.finish(edit self, start: Size, layout: Layout) -> Window {
     and are_made_of(result.samples, result.levels, old @taken, @stride, layout)
   claim @rows == 0 and @stride == old @stride and @width == old @width
 
-  signal = signal_of(edit @sums, @block[..@width], layout)
+  signal = signal_of(edit @sums, layout)
   clear(edit @sums)
   (@rows, @phase, @taken) = (0, 0, proof_only([]))
   Window { start, samples: take signal.samples, levels: take signal.levels }
@@ -325,17 +349,13 @@ pub fn Filter.finish(edit self, start: Size, layout: Layout) -> Window {
 
 data Signal { samples: List<F32>, levels: List<F64> }
 
-simd fn signal_of(edit sums: [Sums], last_row: [Group], layout: Layout) -> Signal {
+simd fn signal_of(edit sums: [Sums], layout: Layout) -> Signal {
   channels = layout.columns.size
   var group_levels = List<Group>()
-  for group, edit it in sums {
+  for edit it in sums {
     var levels = detrend(edit it.series[filter_samples - 1..][..window_samples])
-
-    // A sensor wasn't stuck if it moved in rows that the filter skips. The last row is one.
     for k, edit level in levels {
-      if level == 0.0 {
-        level = leak * (it.squares[k] + last_row[group][k].powi(2)).sqrt()
-      }
+      if it.freezes.frozen[k] > max_frozen { level = 0.0 }
     }
 
     group_levels.push(levels)

@@ -76,16 +76,14 @@ test "an offset and a drift are removed" {
   expect level_of(_ => 9.81) == 0.0
 }
 
-test "a sensor is stuck only if it never moves, as in the plain version" {
+test "a sensor that never moves, or only flickers once, is stuck" {
   stride = each(1, 2, 8)
   rows = rows_per_window(stride)
   var readings = List.filled(rows, 0.25)
   expect Window.of(readings, 1, stride).levels[0] == 0.0
 
-  readings[each(stride, rows - 1 - 3 * stride, rows - 1)] = 0.5
-  plain = plain_series(readings, 1, 0, stride)
-  expect math.dot(plain, plain) > 0.0
-  expect 0.0 < Window.of(readings, 1, stride).levels[0] < 1e-15
+  readings[each(stride, rows / 2, rows - 1 - 3 * stride, rows - 1)] = 0.5
+  expect Window.of(readings, 1, stride).levels[0] == 0.0
 }
 
 test rows_per_sample {
@@ -129,7 +127,9 @@ test "a sensor is stuck if it's frozen for a tenth of the window, in spells of a
 test "a coarse sensor that often repeats a reading isn't stuck, nor is one that froze briefly" {
   stride = each(1, 2, 8)
   var rng = random.new(each(1..=5))
-  var readings = List.filled_by(rows_per_window(stride), _ => (0.7 * rng.normal()).round())
+  var readings = List.filled_by(rows_per_window(stride), _ => 0.7 * rng.normal())
+  expect Window.of(readings.map(it => it.round()), 1, stride).levels[0] > 0.0
+
   readings[500 * stride..530 * stride].fill(0.0)
   expect Window.of(readings, 1, stride).levels[0] > 0.0
 }

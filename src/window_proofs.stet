@@ -10,10 +10,6 @@ spec fn centered(groups: [Group], width: Size) -> [Group] {
   range_list(0, groups.size).map(at => difference(groups[at], groups[at % width]))
 }
 
-spec fn rows_in_block(rows: Int, phase: Int, stride: Int) -> Int {
-  if phase == 0 and rows > 0 { stride } else { phase }
-}
-
 spec fn holds_last(block: [Group], groups: [Group], count: Int) -> Bool {
   0 <= count <= min(block.size, groups.size)
     and identical(block[..count], groups[groups.size - count..])
@@ -21,10 +17,7 @@ spec fn holds_last(block: [Group], groups: [Group], count: Int) -> Bool {
 
 spec fn cleared(width: Size) -> List<Sums> { range_list(0, width).map(_ => no_sums) }
 
-const no_sums = Sums {
-  series: List.filled(filter_samples - 1, [0.0; lanes]),
-  squares: [0.0; lanes],
-}
+const no_sums = Sums { series: List.filled(filter_samples - 1, [0.0; lanes]) }
 
 spec fn are_sums_of(sums: [Sums], blocks: [Group], stride: Size, width: Size) -> Bool {
   sums_of(blocks, stride, width) is some(it) and identical(sums, it)
@@ -37,12 +30,7 @@ spec fn signal_of_rows(groups: [Group], stride: Size, width: Size, layout: Layou
   // A window's last row begins a block, which it only fills if a block is one row.
   (rows, last) = (centered(groups, width), groups.size - width)
   sums = try sums_of(if stride == 1 { rows } else { rows[..last] }, stride, width)
-  last_row = rows[last..]
-  if sums.size <= Size.max_items() and last_row.size <= Size.max_items() {
-    signal_from(sums, last_row, layout)
-  } else {
-    none
-  }
+  if sums.size <= Size.max_items() { signal_from(sums, layout) } else { none }
 }
 
 spec fn sums_of(blocks: [Group], stride: Size, width: Size) -> List<Sums>? {
@@ -66,6 +54,4 @@ fn with_block(take sums: List<Sums>, block: [Group], weights: Weights) -> List<S
   sums
 }
 
-fn signal_from(take sums: List<Sums>, last_row: [Group], layout: Layout) -> Signal? {
-  signal_of(edit sums, last_row, layout)
-}
+fn signal_from(take sums: List<Sums>, layout: Layout) -> Signal? { signal_of(edit sums, layout) }

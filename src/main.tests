@@ -1,4 +1,5 @@
 // These tests run the real main on a simulated machine.
+import random
 import server/scenarios { CommandResult, run_command, write_file }
 import ./tower { Tower }
 
@@ -163,5 +164,19 @@ test "a sensor that's frozen for most of each minute is refused" with scenarios 
     write_file("a.csv", spoiled(csv, 2, 2, time => time % 60.0 > 10.0, before => "{before}"))
     expect run_command("patterns a.csv")
       == refused("a.csv: channel 4x is stuck: leave it out with --ignore 4x")
+  })
+}
+
+test "a square tower whose y sensors only hiss isn't reported as unchanged" with scenarios {
+  set_time_limit(120s)
+  with_tool(() => {
+    tower = Tower { ..small_tower(), lines: [("x", 1.1), ("y", 1.1)] }
+    write_earlier_days(tower)
+
+    var rng = random.new(1)
+    hissing = spoiled(tower.csv(10, 6), 4, 6, _ => true, _ => "{rng.below(1000)}")
+    write_file("now.csv", hissing)
+    report = run_command(compare_all).stdout
+    expect report.starts_with("INCONCLUSIVE") and report.contains("line y")
   })
 }

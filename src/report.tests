@@ -130,3 +130,38 @@ test "so is a placed span" (steps: i8, scale: u8) {
   cells = cells_of(text, "5 to 10 (x)")
   expect text.contains("SOFTER") == (number_in(cells[1]) > number_in(cells[2]))
 }
+
+// The two lowest patterns of line `moving`, on a day whose weather scales them by `weather`.
+fn line_patterns(moving: Size, lines: Size, lowest_hz: F64, weather: F64) -> List<Pattern> {
+  [(1.0, [0.6, 0.8]), (3.0, [0.8, -0.6])].map(((times, shape)) => Pattern {
+    hz: times * lowest_hz * weather,
+    damping: 0.02,
+    shape: List.filled_by(2 * lines, i => if i / 2 == moving { shape[i % 2] } else { 0.0 }),
+  })
+}
+
+// `lapses` says which earlier recordings lack the line too, and `apart` how the lines' frequencies
+// differ. Those are what can keep a lost pattern from being flagged.
+test "a report says no change only if something was compared in every line" (
+  is_lost: [Bool; 3],
+  lapses: [[Bool; 3]; 2],
+  apart: u8,
+) {
+  names = ["x", "y", "z"]
+  channels = names.flat_map(line => [Channel { floor: 5, line }, Channel { floor: 10, line }])
+  days = List.filled_by(6, day => {
+    lacks = if day == 5 { is_lost } else { lapses.get(day) else [false; 3] }
+    patterns = List.filled_by(3, line => {
+      lowest_hz = 1.0 + F64(line * Int(apart)) / 2000.0
+      if lacks[line] { [] } else { line_patterns(line, 3, lowest_hz, 1.0 + F64(day) / 1000.0) }
+    })
+
+    // A pattern of the day's own keeps two days that lack all the lines apart.
+    own = Pattern { ..line_patterns(0, 3, 1.0, 1.0)[0], hz: 10.0 * 2.0.powi(day) }
+    Survey { ..survey_of("day{day}", patterns.flatten() + [own]), channels }
+  })
+
+  report = of_comparison(comparison.compare(days[..5], days[5]), days[..5], days[5])
+  expect report.starts_with("No change") == not is_lost.has(true)
+  for i, line in names { expect report.contains("line {line}") == is_lost[i] }
+}

@@ -44,6 +44,8 @@
   factor of two. Between earlier recordings, it's about 15%.
 - A pattern that's not found is flagged only if every earlier recording had it, and it can't have
   merged with one within 3% of its frequency.
+- If nothing is flagged, and no pattern could be compared in a line of sensors that usually shows
+  one, the report is INCONCLUSIVE. Such a line is named, whatever else was found.
 - Mixing between patterns within 10% of each other's frequency doesn't count as a new shape.
 - A span of floors is judged against the rest of the tower, in each line by itself. So a line needs
   two spans, and even softening singles out no floor.

@@ -19,6 +19,9 @@ pub fn Channel.parse(name: Str) -> Channel? {
   Channel { floor, line }
 }
 
+// The names of the lines, each once.
+pub fn lines_of(channels: [Channel]) -> List<Text> { Set.of(channels.map(it => it.line)).keys() }
+
 test Channel.parse {
   "12x"       => Channel { floor: 12, line: "x" }
   "-1north_2" => Channel { floor: -1, line: "north_2" }

@@ -1,9 +1,10 @@
 // Compares the patterns after the earthquake with those of the earlier recordings.
 import ./baseline { Track }
+import ./channel { Channel }
 import ./floors { Span }
 import ./measure { Measure }
 import ./pairing { Matching, is_sighting_of, times_in }
-import ./pattern { Pattern }
+import ./pattern { Pattern, min_share }
 import ./survey { Survey }
 
 // This follows a pattern that has lost half of its frequency. Beyond that, it's missing.
@@ -32,8 +33,14 @@ pub data Change {
 // `shape` is the share of the movement that the usual shape and its neighbors don't explain.
 pub data Shift { hz: Measure, shape: Measure }
 
-// `unpaired` has the later patterns that have no usual one to be compared with.
-pub data Comparison { changes: List<Change>, unpaired: List<Pattern>, spans: List<Span> }
+// `unpaired` has the later patterns that have no usual one to be compared with. `lost_lines` has
+// the lines of sensors that usually show sway, and in which nothing could be compared.
+pub data Comparison {
+  changes: List<Change>,
+  unpaired: List<Pattern>,
+  lost_lines: List<Text>,
+  spans: List<Span>,
+}
 
 pub type Mismatch =
   | too_few
@@ -155,7 +162,17 @@ pub fn compare(earlier: [Survey], later: Survey) -> Comparison {
   Matching { partners, unpaired } =
     pairing.match_up(tracks.map(track => track.usual()), later.patterns, max_detuning)
   changes = List.filled_by(tracks.size, i => change_of(tracks[i], partners[i], later.patterns))
-  Comparison { changes, unpaired, spans: floors.spans_of(later.channels, tracks, partners) }
+  lost_lines = channel.lines_of(later.channels).filter(it => is_lost(it, later.channels, changes))
+  spans = floors.spans_of(later.channels, tracks, partners)
+  Comparison { changes, unpaired, lost_lines, spans }
+}
+
+// The usual share has to be well above the least, so that a line isn't lost by chance.
+fn is_lost(line: Str, channels: [Channel], changes: [Change]) -> Bool {
+  changes.any(it => it.usual.share_in(line, channels) >= 2.0 * min_share)
+    and not changes.any(
+      it => it.partner is some(found) and found.share_in(line, channels) >= min_share
+    )
 }
 
 // Says that the frequencies that are compared are those of the track and of its partner.

@@ -7,13 +7,10 @@ import ./channel { Channel }
 import ./damage
 import ./measure { Measure }
 import ./model { Model, Sightings }
-import ./pattern { Pattern }
+import ./pattern { Pattern, min_share }
 
 // However well the earlier recordings agree, a smaller rise in flexibility is within normal.
 const min_margin = 0.05
-
-// A pattern with less of its movement in a line says nothing about that line.
-const min_share = 0.1
 
 // The stories between two sensors of a line, or between the ground and its lowest sensor.
 // `softening` is the logarithm of how many times more flexible they are than usual. Unless the span
@@ -35,7 +32,7 @@ data Stack { floors: List<i16>, channels: List<Size?> }
 pub fn spans_of(channels: [Channel], tracks: [Track], partners: [Pattern?]) -> List<Span> {
   require tracks.size == partners.size
 
-  lines = Set.of(channels.map(channel => channel.line)).keys()
+  lines = channel.lines_of(channels)
   spans =
     parallel.map(lines, line => Stack.of(line, channels).spans(line, tracks, partners) else [])
   spans.flatten().sorted_by(span => (not span.is_placed, -span.softening.later))

@@ -1,7 +1,11 @@
 import math
+import ./channel { Channel }
 
 // A shape that's nearly a mix of others differs from them mostly by noise, so it adds no direction.
 const min_novelty = 0.2
+
+// A pattern with less of its movement in a line says nothing about that line.
+pub const min_share = 0.1
 
 // A natural way for the tower to sway. `damping` is a share of critical damping. `shape` says how
 // far each channel moves. It has length 1, and its overall sign means nothing.
@@ -12,6 +16,11 @@ pub fn Pattern.likeness(self, other: Pattern) -> F64 { math.dot(@shape, other.sh
 
 // How far apart two frequencies are. For near ones, it's their difference as a share of either.
 pub fn Pattern.detuning(self, other: Pattern) -> F64 { (@hz / other.hz).ln().abs() }
+
+// How much of the movement is in one line of sensors, from 0 to 1.
+pub fn Pattern.share_in(self, line: Str, channels: [Channel]) -> F64 {
+  math.sum_of_pairs(channels, @shape, (it, part) => if it.line == line { part * part } else { 0.0 })
+}
 
 // The same pattern, with the sign that's nearer to the other's.
 pub fn Pattern.facing(self, other: Pattern) -> Pattern {

@@ -72,12 +72,18 @@ fn findings(compared: Comparison) -> Text {
     "CHANGED: some floors became more flexible, beyond normal variation.\n"
   } else if unseen == total {
     "INCONCLUSIVE: nothing could be compared.\n"
+  } else if not compared.lost_lines.is_empty() {
+    "INCONCLUSIVE: only some of the tower's sway could be compared.\n"
   } else {
     "No change beyond normal variation was measured. That doesn't rule out damage.\n"
   }
 
   if unseen > 0 {
     text.add("{unseen} of the {total} usual patterns couldn't be found.\n")
+  }
+
+  for line in compared.lost_lines {
+    text.add("None of the usual sway was found in line {line}. Its sensors may have failed.\n")
   }
 
   if not suspects.is_empty() {
@@ -171,12 +177,8 @@ fn places_to_show(number: F64, limit: F64, usual: Places) -> Places {
 
 // The line of sensors that has the most of a pattern's movement.
 fn main_line(pattern: Pattern, channels: [Channel]) -> Text {
-  var shares = Map<Text, F64>()
-  for i, channel in channels {
-    shares.get_or_insert(channel.line, 0.0) += pattern.shape[i].powi(2)
-  }
-
-  (shares.entry_list().max_by(entry => entry.value) else panic("a recording has a channel")).key
+  lines = channel.lines_of(channels)
+  lines.max_by(line => pattern.share_in(line, channels)) else panic("a recording has a channel")
 }
 
 fn span_table(spans: [Span]) -> Text {

@@ -180,3 +180,12 @@ test "a square tower whose y sensors only hiss isn't reported as unchanged" with
     expect report.starts_with("INCONCLUSIVE") and report.contains("line y")
   })
 }
+
+test "no channel is blamed for rows that are blank in all of them" with scenarios {
+  with_tool(() => {
+    csv = small_tower().csv(6, 1)
+    write_file("a.csv", spoiled(csv, 1, 3, time => time % 60.0 > 59.0, _ => ""))
+    expect run_command("patterns a.csv")
+      == refused("a.csv: it needs 4 quiet windows of 84 s with no gap in them, and has 0")
+  })
+}

@@ -140,3 +140,49 @@ test "no one channel is blamed if they're all stuck" {
 
   panic("it's refused")
 }
+
+// A late start lacks more readings than scattered blanks do, and yet leaves room for four windows.
+type Health = sound | starts_late | scattered_blanks | dead
+
+fn Health.lacks(self, row: Int) -> Bool {
+  match self {
+    :sound => false
+    :starts_late => row < 700
+    :scattered_blanks => row % 1000 == 999
+    :dead => true
+  }
+}
+
+// What the logger lacks, every channel does.
+test "a channel is blamed for gaps just when leaving out such channels would mend the recording" (
+  sensors: [Health; 3],
+  logger: Health,
+  has_jump: Bool,
+) {
+  set_time_limit(120s)
+  var recording = noise(3, 5 * length, 6)
+  for row, edit it in recording.rows {
+    if has_jump and row >= 700 + 2 * length { it.time += step }
+    for channel, health in sensors {
+      if health.lacks(row) or logger.lacks(row) {
+        recording.readings[3 * row + channel] = F64.nan()
+        it.is_complete = false
+      }
+    }
+  }
+
+  is_usable = sensors[..].map(it => it is :sound | :starts_late and logger is :sound | :starts_late)
+  if not is_usable.has(false) {
+    expect recording.correlations(5.0).coverage.windows >= min_windows
+  } else if not is_usable.has(true) {
+    expect recording.correlations(5.0) fails :too_short(0, _)
+  } else {
+    blamed = recording.channels[is_usable.find(false) else panic("one can't be used")]
+    _ = recording.correlations(5.0) catch e {
+      expect "{e}" == "{Unusable.patchy(blamed)}"
+      return
+    }
+
+    panic("it's refused")
+  }
+}

@@ -31,6 +31,8 @@
   movement is under about half of its last digit is stuck too.
 - A recording is refused if a line is malformed, its times don't rise, its rate varies by over 0.2%
   or is under 2.5 times `--max-hz`, a channel is stuck in half of its windows, or it shows no pattern.
+- If blanks leave too few windows, the channel that spoils the most is named, unless every channel's
+  own blanks leave too few.
 - A file that changes while it's being read may be refused.
 - Compared recordings need the same channels, in any order, and may have different rates. One that's
   given twice is refused. `--ignore` may name a channel that a file doesn't have.

@@ -115,11 +115,11 @@ pub fn correlate(take recording: Digest, max_hz: F64) -> Correlations {
   }
 }
 
-// The channel that lacks the most readings, if there would be enough windows with none lacking.
+// The channel whose blanks leave room for the fewest windows, if another's leave room for enough.
 fn channel_to_blame(recording: Digest, length: Size, timing: Timing) -> Channel? {
-  filled = recording.timeline.filled()
-  if filled.window_starts(length, timing.usual_step).size < min_windows { return none }
-  recording.layout.channels[try recording.lacking.find_max_by(count => count)]
+  rooms = recording.blanks.map(it => recording.timeline.room_beside(it, length, timing.usual_step))
+  if rooms.all(room => room < min_windows) { return none }
+  recording.layout.channels[try rooms.find_min_by(room => room)]
 }
 
 fn median_levels(windows: [Window]) -> List<F64> {

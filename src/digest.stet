@@ -4,7 +4,7 @@
 // guess. They're only given out if they're where the timeline puts them.
 import ./decimals { lanes }
 import ./recording { Group, Layout, Row }
-import ./timeline { Timeline }
+import ./timeline { Stretch, Timeline }
 import ./window { Filter, Window }
 
 // `stride` is the number of rows that make one sample.
@@ -13,12 +13,12 @@ pub data Cutting { stride: Size where it > 0, usual_step: Int }
 // The guess was wrong, and the recording has to be read again with this cutting.
 pub data Miscut { cutting: Cutting }
 
-// `lacking` counts each channel's missing readings. With no `cutting`, there are no windows. Only
-// proofs keep `numbers`, which has the groups of all the rows.
+// `blanks` has the rows in which each channel lacks readings. With no `cutting`, there are no
+// windows. Only proofs keep `numbers`, which has the groups of all the rows.
 pub type Digest {
   pub readonly layout: Layout,
   pub readonly timeline: Timeline = Timeline.new(),
-  pub readonly lacking: List<Int>,
+  pub readonly blanks: List<List<Stretch>>,
   pub readonly numbers: ProofOnly<List<Group>> = proof_only([]),
   cutting: Cutting?,
   filter: Filter? = none,
@@ -48,7 +48,7 @@ spec fn has_reached(filter: Filter, end: Int, numbers: [Group], layout: Layout) 
 pub fn Digest.new(layout: Layout, cutting: Cutting?) -> Digest {
   claim result.timeline.size == 0 and result.layout == layout
 
-  Digest { layout, lacking: List.filled(layout.channels.size, 0), cutting }
+  Digest { layout, blanks: List.filled(layout.channels.size, []), cutting }
 }
 
 pub fn Digest.add(edit self, rows: [Row], groups: [Group]) {
@@ -78,7 +78,7 @@ pub fn Digest.add(edit self, rows: [Row], groups: [Group]) {
 
     numbers = groups[start * width..end * width]
     if edit @filter is some(filter) and (has_jumped or not is_complete) { filter.restart() }
-    if not is_complete { @count_lacking(numbers) }
+    if not is_complete { @find_blanks(numbers) }
     @add_alike(rows[start..end], numbers)
     start = end
   }
@@ -117,11 +117,22 @@ fn Digest.add_alike(edit self, rows: [Row], groups: [Group]) {
   }
 }
 
-fn Digest.count_lacking(edit self, numbers: [Group]) {
-  for row in numbers.chunks(@layout.groups()) {
+// `numbers` has the groups of the rows that come next.
+fn Digest.find_blanks(edit self, numbers: [Group]) {
+  for i, row in numbers.chunks(@layout.groups()) {
+    blank = Stretch { first: @timeline.size + i, end: @timeline.size + i + 1 }
     for channel, column in @layout.columns {
-      if row[column / lanes][column % lanes].is_nan() { @lacking[channel] += 1 }
+      if row[column / lanes][column % lanes].is_nan() { add_blank(edit @blanks[channel], blank) }
     }
+  }
+}
+
+// Blanks that no window could fit between are kept as one, so there are never many.
+fn add_blank(edit blanks: List<Stretch>, blank: Stretch) {
+  if edit blanks.last() is some(last) and blank.first - last.end < window.window_samples {
+    last.end = blank.end
+  } else {
+    blanks.push(blank)
   }
 }
 
@@ -156,8 +167,14 @@ pub fn Digest.join(edit self, take later: Digest) {
 
   @numbers = proof_only(@numbers + numbers)
   @windows.append(windows)
+  for channel, blanks in later.blanks {
+    for it in blanks {
+      moved = Stretch { first: @timeline.size + it.first, end: @timeline.size + it.end }
+      add_blank(edit @blanks[channel], moved)
+    }
+  }
+
   @timeline.extend(later.timeline)
-  for channel, count in later.lacking { @lacking[channel] += count }
   @filter = take later.filter
 }
 

@@ -47,10 +47,12 @@ fn Source.pieces(self) -> List<Piece?> { List.filled_by(@piece_count(1), i => @p
 
 fn Source.in_pieces(self) -> Digest { @joined(@pieces()) }
 
-fn contents(take digest: Digest) -> (List<timeline.Run>, List<Int>, List<window.Window>) {
-  (runs, lacking) = (copy digest.timeline.runs, copy digest.lacking)
+fn contents(
+  take digest: Digest,
+) -> (List<timeline.Run>, List<List<timeline.Stretch>>, List<window.Window>) {
+  (runs, blanks) = (copy digest.timeline.runs, copy digest.blanks)
   starts = digest.timeline.window_starts(length, 1000 * step_ms)
-  (runs, lacking, digest.into_windows(starts, Cutting { stride: 1, usual_step: 1000 * step_ms }))
+  (runs, blanks, digest.into_windows(starts, Cutting { stride: 1, usual_step: 1000 * step_ms }))
 }
 
 test "a file with no gaps is read in pieces that all fit together" {

@@ -44,6 +44,9 @@ spec fn follow_each_other(runs: [Run], size: Int) -> Bool {
 // `usual_step` is the median time between rows, in microseconds. `rate` is in rows a second.
 pub data Timing { usual_step: Int, rate: F64, gaps: Int }
 
+// The rows first..end.
+pub data Stretch { first: Size, end: Size }
+
 pub fn Timeline.new() -> Timeline { Timeline {} }
 
 // Adds the rows of a later part of the recording.
@@ -103,15 +106,6 @@ pub fn Timeline.time_of(self, row: Size) -> Int {
 
   run = @runs[@runs.partition_point(it => it.end <= row)]
   run.time - (run.end - 1 - row) * run.step
-}
-
-// The same times, as if no reading were missing.
-pub fn Timeline.filled(self) -> Timeline {
-  Timeline {
-    runs: @runs.map(run => Run { ..run, is_complete: true }),
-    size: @size,
-    rows: proof_only(@rows.map(row => Row { ..row, is_complete: true })),
-  }
 }
 
 // Returns none if there are too few rows to have a rate.
@@ -249,6 +243,20 @@ pub fn Timeline.window_starts(self, length: Size, usual_step: Int) -> List<Size>
   }
 
   starts
+}
+
+// How many windows there would be, if the only rows that lacked readings were those of `blanks`.
+pub fn Timeline.room_beside(self, blanks: [Stretch], length: Size, usual_step: Int) -> Int {
+  // A window can begin with the row after a jump, and one of a single row can't cross it.
+  jumps = @runs.filter(run => length > 1 and is_jump(run.step, usual_step))
+  gaps = jumps.map(run => Stretch { first: run.first, end: run.end - 1 }) + blanks
+  var count = 0, start = 0
+  for gap in gaps.sorted_by(it => it.first) {
+    count += max(gap.first - start, 0) / length
+    start = max(start, gap.end)
+  }
+
+  count + (@size - start) / length
 }
 
 spec fn Timeline.rows_before(self, run: Int) -> Int {

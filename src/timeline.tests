@@ -38,7 +38,15 @@ test "each unbroken stretch has as many windows as fit" (events: List<Event>, le
     if event != :incomplete { stretches[stretches.size - 1] += 1 }
   }
 
-  expect window_starts(rows, length, 10).size == stretches.sum(size => size / length)
+  count = stretches.sum(size => size / length)
+  expect window_starts(rows, length, 10).size == count
+
+  var blanks = List<Stretch>()
+  for i, row in rows {
+    if not row.is_complete { blanks.push(Stretch { first: i, end: i + 1 }) }
+  }
+
+  expect Timeline.of(rows).room_beside(blanks, length, 10) == count
 }
 
 test "times that are rounded to milliseconds still give the rate" {

@@ -118,3 +118,17 @@ test "a later pattern that fits two usual ones is compared with the nearer one o
   expect result.changes.map(change => change.shift?.hz.later) == [none, 1.25]
   expect result.unpaired.is_empty()
 }
+
+// Five sensors on 20 floors can hardly tell the fifth pattern from the sixth.
+test "a square tower's leftover pattern isn't paired with a faster one that looks like it" {
+  channels = ["5x", "10x", "5y", "10y"].filter_map(name => Channel.parse(name))
+  earlier = List.filled_by(3, day => {
+    off = F64(day) / 1000.0
+    patterns = [square(0.0, 3.7 + off), square(90.0, 3.7 + off), square(0.0, 4.5 + off)]
+    Survey { ..survey_of("day", patterns + [square(80.0, 4.5)].first_items(day % 2)), channels }
+  })
+
+  patterns = [square(0.0, 3.7), square(0.0, 4.5), square(90.0, 4.5)]
+  changes = compare(earlier, Survey { ..survey_of("after", patterns), channels }).changes
+  expect changes.map(change => change.flags()) == [[], [], []]
+}

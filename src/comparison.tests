@@ -1,5 +1,7 @@
+import random
 import ./channel { Channel }
 import ./correlation { Coverage }
+import ./tower { Tower }
 
 // A pattern of two channels, whose shape points this many degrees from the first.
 fn toward(degrees: F64, hz: F64) -> Pattern {
@@ -131,4 +133,47 @@ test "a square tower's leftover pattern isn't paired with a faster one that look
   patterns = [square(0.0, 3.7), square(0.0, 4.5), square(90.0, 4.5)]
   changes = compare(earlier, Survey { ..survey_of("after", patterns), channels }).changes
   expect changes.map(change => change.flags()) == [[], [], []]
+}
+
+// A day of a square tower with these patterns in each direction. At each frequency, the directions
+// are found in some mix, and in all but the first day may be found as one.
+fn mixed_day(each_way: [Pattern], day: Int, edit rng: random.Rng) -> Survey {
+  var patterns = List<Pattern>()
+  for it in each_way {
+    (hz, degrees) = (it.hz * (1.0 + 0.004 * rng.float()), 180.0 * rng.float())
+    patterns.push(square(degrees, hz, it.shape))
+    if day == 0 or rng.below(2) > 0 {
+      patterns.push(square(degrees + 60.0 + 60.0 * rng.float(), hz, it.shape))
+    }
+  }
+
+  floors = each_way[0].shape.size
+  channels = List.filled_by(2 * floors, i => {
+    Channel { floor: i16(1 + i % floors), line: if i < floors { "x" } else { "y" } }
+  })
+
+  Survey { ..survey_of("day{day}", patterns), channels }
+}
+
+type Spacing = Int where 3 <= it <= 6
+type Sensors = Int where 2 <= it <= 5
+
+test "however a square tower's directions mix, its frequencies are flagged just if they moved" (
+  spacing: Spacing,
+  sensors: Sensors,
+  seed: u16,
+  has_softened: Bool,
+) {
+  set_time_limit(120s)
+  tower = Tower {
+    floors: spacing * sensors,
+    sensors: List.filled_by(sensors, i => Size((i + 1) * spacing)),
+  }
+
+  var rng = random.new(seed)
+  usual = tower.exact_patterns(sensors + 1)
+  earlier = List.filled_by(6, day => mixed_day(usual, day, edit rng))
+  now = usual.map(it => Pattern { ..it, hz: if has_softened { 0.85 * it.hz } else { it.hz } })
+  flags = compare(earlier, mixed_day(now, 6, edit rng)).changes.flat_map(it => it.flags())
+  expect flags.any(flag => flag is :slower | :faster) == has_softened
 }

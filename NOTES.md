@@ -43,7 +43,8 @@
 - A pattern is compared only if three of the earlier recordings have it, and at least half of them,
   and it's below 95% of `--max-hz`. Other patterns of the later recording are listed, not flagged.
 - Two patterns fit if their shapes are at least half alike, and their frequencies are within about a
-  factor of two. Between earlier recordings, it's about 15%.
+  factor of two. Between earlier recordings, it's about 15%. It's 10% if the usual pattern's sway is
+  still found at its frequency, and the later one's was found at its own before.
 - A pattern that's not found is flagged only if every earlier recording had it, and it can't have
   merged with one within 3% of its frequency.
 - If nothing is flagged, and no pattern could be compared in a line of sensors that usually shows

@@ -23,6 +23,7 @@ TOWERS = [
     ("12 floors, sensors on all", 12, range(1, 13), []),
     ("12 floors, sensors on 4", 12, [3, 6, 9, 12], []),
     ("The same, with x and y at one frequency", 12, [3, 6, 9, 12], ["--square"]),
+    ("The example, with x and y at one frequency", 20, [4, 8, 12, 16, 20], ["--square"]),
     ("24 floors, sensors on 5, base 3 times as stiff", 24, [3, 8, 14, 19, 24], ["--taper", 3]),
     ("40 floors, sensors on 6", 40, [7, 14, 20, 27, 34, 40], []),
     ("60 floors, sensors on 6, base twice as stiff", 60, range(10, 61, 10), ["--taper", 2]),

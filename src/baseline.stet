@@ -1,6 +1,6 @@
 // Follows each pattern through the earlier recordings.
 import ./measure
-import ./pairing { Matching, is_sighting_of, times_in }
+import ./pairing { Matching, Reach, is_sighting_of, times_in }
 import ./pattern { Pattern }
 
 // Weather and load move a frequency by a few percent, and never by this much.
@@ -66,7 +66,7 @@ fn follow(recordings: [List<Pattern>]) -> List<Track> {
       edit tracks,
       index,
       recordings.size,
-      pairing.match_up(tracks.map(track => track.usual()), patterns, max_detuning),
+      pairing.match_up(tracks.map(track => track.usual()), patterns, Reach { max_detuning }),
     )
   }
 

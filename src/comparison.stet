@@ -3,7 +3,7 @@ import ./baseline { Track }
 import ./channel { Channel }
 import ./floors { Span }
 import ./measure { Measure }
-import ./pairing { Matching, is_sighting_of, times_in }
+import ./pairing { Matching, Reach, is_sighting_of, times_in }
 import ./pattern { Pattern, min_share }
 import ./survey { Survey }
 
@@ -150,21 +150,54 @@ pub fn compare(earlier: [Survey], later: Survey) -> Comparison {
   claim if succeeds {
     every change in result.changes {
       every found in result.unpaired {
-        change.partner is not none or not pairing.fits(change.usual, found, max_detuning)
+        change.partner is not none
+          or not pairing.fits(
+            change.usual,
+            found,
+            reach_of(tracks_of(earlier, later), earlier, later),
+          )
       }
     }
   }
 
   check_comparable(earlier, later)
-  tracks = baseline.tracks_through(earlier.map(survey => survey.patterns), later.max_hz)
+  tracks = tracks_of(earlier, later)
   if tracks.is_empty() { fail Mismatch.no_baseline }
 
-  Matching { partners, unpaired } =
-    pairing.match_up(tracks.map(track => track.usual()), later.patterns, max_detuning)
+  Matching { partners, unpaired } = pairing.match_up(
+    tracks.map(track => track.usual()),
+    later.patterns,
+    reach_of(tracks, earlier, later),
+  )
   changes = List.filled_by(tracks.size, i => change_of(tracks[i], partners[i], later.patterns))
   lost_lines = channel.lines_of(later.channels).filter(it => is_lost(it, later.channels, changes))
   spans = floors.spans_of(later.channels, tracks, partners)
   Comparison { changes, unpaired, lost_lines, spans }
+}
+
+fn tracks_of(earlier: [Survey], later: Survey) -> List<Track> {
+  baseline.tracks_through(earlier.map(survey => survey.patterns), later.max_hz)
+}
+
+// A later pattern is set against all the earlier ones, as not each of those has a track.
+fn reach_of(tracks: [Track], earlier: [Survey], later: Survey) -> Reach {
+  known = earlier.flat_map(survey => copy survey.patterns)
+  staying = tracks.filter(track => is_in_place(track, later.patterns)).map(track => track.usual())
+  familiar = later.patterns.filter(found => {
+    found.unexplained_by(known.filter(it => it.detuning(found) <= merging_detuning))
+      <= merging_remainder
+  })
+
+  Reach { max_detuning, settled: staying + familiar }
+}
+
+// Says that the track's own sway, or a mix of it and its neighbors', is at its usual frequency.
+fn is_in_place(track: Track, later: [Pattern]) -> Bool {
+  usual = track.usual()
+  mixable = [usual] + track.neighbors
+  later.any(found => {
+    found.detuning(usual) <= merging_detuning and found.unexplained_by(mixable) <= merging_remainder
+  })
 }
 
 // The usual share has to be well above the least, so that a line isn't lost by chance.
@@ -199,17 +232,12 @@ fn change_of(track: Track, partner: Pattern?, all_later: [Pattern]) -> Change {
   claim identical(result.track, track) and identical(result.partner, partner)
   claim result.has_own_frequencies() and identical(result.usual, track.usual())
 
-  usual = track.usual()
-  mixable = [usual] + track.neighbors
-  may_have_merged = all_later.any(found => {
-    found.detuning(usual) <= merging_detuning and found.unexplained_by(mixable) <= merging_remainder
-  })
-
+  may_have_merged = is_in_place(track, all_later)
   seen = track.sightings.map(sighting => one_if(sighting is not none))
   Change {
     track,
     partner,
-    usual,
+    usual: track.usual(),
     presence: Measure.of(seen, one_if(partner is not none or may_have_merged), 0.0),
     shift: partner.map(found => shift_of(track.seen(), found, track.neighbors)),
   }

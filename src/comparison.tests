@@ -177,3 +177,11 @@ test "however a square tower's directions mix, its frequencies are flagged just 
   flags = compare(earlier, mixed_day(now, 6, edit rng)).changes.flat_map(it => it.flags())
   expect flags.any(flag => flag is :slower | :faster) == has_softened
 }
+
+test "a leftover pattern isn't paired with one that's too near --max-hz to have a track" {
+  var rng = random.new(1)
+  usual = Tower { floors: 16, sensors: [4, 8, 12, 16] }.exact_patterns(5)
+  earlier = List.filled_by(6, day => mixed_day(usual, day, edit rng))
+  flags = compare(earlier, mixed_day(usual, 6, edit rng)).changes.flat_map(it => it.flags())
+  expect usual[4].hz > 4.75 and not flags.has(:faster)
+}

@@ -4,6 +4,14 @@ import ./pattern { Pattern }
 // Two patterns of one frequency can mix, as in a square tower. A mix is still half like one.
 const min_likeness = 0.5
 
+// Two settled patterns are only paired if their frequencies are this close.
+const settled_detuning = 0.1
+
+// How far apart the frequencies of a pair may be. An earlier pattern is `settled` if its sway is
+// still found at its frequency, and a later one if there was such sway at its frequency before. Two
+// of those that are far apart are left over from mixing, and only happen to look alike.
+pub data Reach { max_detuning: F64, settled: List<Pattern> = [] }
+
 // The positions of two patterns in their lists.
 data Pair { earlier: Size, later: Size }
 
@@ -27,10 +35,10 @@ pub spec fn is_sighting_of(sighting: Pattern?, wanted: Pattern) -> Bool {
   sighting is some(it) and identical(it, wanted)
 }
 
-pub fn match_up(earlier: [Pattern], later: [Pattern], max_detuning: F64) -> Matching {
+pub fn match_up(earlier: [Pattern], later: [Pattern], reach: Reach) -> Matching {
   claim result.partners.size == earlier.size
   claim every i, partner in result.partners {
-    if partner is some(it) { fits(earlier[i], it, max_detuning) }
+    if partner is some(it) { fits(earlier[i], it, reach) }
   }
 
   // Each later pattern is the partner of one earlier pattern, or is unpaired. None is lost.
@@ -41,12 +49,10 @@ pub fn match_up(earlier: [Pattern], later: [Pattern], max_detuning: F64) -> Matc
 
   // Two patterns that fit are never both left over.
   claim every i, partner in result.partners {
-    every found in result.unpaired {
-      partner is not none or not fits(earlier[i], found, max_detuning)
-    }
+    every found in result.unpaired { partner is not none or not fits(earlier[i], found, reach) }
   }
 
-  pairs = pair(earlier, later, max_detuning)
+  pairs = pair(earlier, later, reach)
   var partners = List<Pattern?>.filled(earlier.size, none), unpaired = List<Pattern>()
   for position, found in later {
     invariant partners.size == earlier.size
@@ -56,7 +62,7 @@ pub fn match_up(earlier: [Pattern], later: [Pattern], max_detuning: F64) -> Matc
 
     invariant every left in unpaired {
       every i in 0..earlier.size {
-        if fits(earlier[i], left, max_detuning) { pairs.any(it => it.earlier == i) }
+        if fits(earlier[i], left, reach) { pairs.any(it => it.earlier == i) }
       }
     }
 
@@ -80,43 +86,43 @@ pub fn match_up(earlier: [Pattern], later: [Pattern], max_detuning: F64) -> Matc
 
 // Pairs the closest patterns first, by shape and frequency together, so that two patterns that have
 // traded places in frequency keep their partners.
-fn pair(earlier: [Pattern], later: [Pattern], max_detuning: F64) -> List<Pair> {
+fn pair(earlier: [Pattern], later: [Pattern], reach: Reach) -> List<Pair> {
   claim is_one_to_one(result)
   claim every it in result { it.earlier < earlier.size and it.later < later.size }
-  claim every it in result { fits(earlier[it.earlier], later[it.later], max_detuning) }
+  claim every it in result { fits(earlier[it.earlier], later[it.later], reach) }
 
   // Two patterns that fit are never both left without a partner.
   claim every i in 0..earlier.size {
     every j in 0..later.size {
-      if fits(earlier[i], later[j], max_detuning) {
-        result.any(it => it.earlier == i or it.later == j)
-      }
+      if fits(earlier[i], later[j], reach) { result.any(it => it.earlier == i or it.later == j) }
     }
   }
 
-  candidates = fitting_pairs(earlier, later, max_detuning)
+  candidates = fitting_pairs(earlier, later, reach)
   choose(candidates.sorted_by(it => distance(earlier[it.earlier], later[it.later])))
 }
 
-fn fitting_pairs(earlier: [Pattern], later: [Pattern], max_detuning: F64) -> List<Pair> {
+fn fitting_pairs(earlier: [Pattern], later: [Pattern], reach: Reach) -> List<Pair> {
   var pairs = List<Pair>()
   for i, first in earlier {
     invariant every a in 0..i {
       every b in 0..later.size {
-        if fits(earlier[a], later[b], max_detuning) { pairs.has(Pair { earlier: a, later: b }) }
+        if fits(earlier[a], later[b], reach) { pairs.has(Pair { earlier: a, later: b }) }
       }
     }
 
     for j, second in later {
-      if fits(first, second, max_detuning) { pairs.push(Pair { earlier: i, later: j }) }
+      if fits(first, second, reach) { pairs.push(Pair { earlier: i, later: j }) }
     }
   }
 
   pairs
 }
 
-pub fn fits(first: Pattern, second: Pattern, max_detuning: F64) -> Bool {
-  first.likeness(second) >= min_likeness and first.detuning(second) <= max_detuning
+pub fn fits(first: Pattern, second: Pattern, reach: Reach) -> Bool {
+  are_settled = reach.settled.has(first) and reach.settled.has(second)
+  first.likeness(second) >= min_likeness
+    and first.detuning(second) <= if are_settled { settled_detuning } else { reach.max_detuning }
 }
 
 fn distance(first: Pattern, second: Pattern) -> F64 {

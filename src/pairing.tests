@@ -4,7 +4,9 @@ fn toward(degrees: F64, hz: F64) -> Pattern {
 }
 
 fn paired(earlier: [Pattern], later: [Pattern]) -> List<(Int, Int)> {
-  pair(earlier, later, 0.4).map(it => (Int(it.earlier), Int(it.later))).sorted()
+  pair(earlier, later, Reach { max_detuning: 0.4 })
+    .map(it => (Int(it.earlier), Int(it.later)))
+    .sorted()
 }
 
 test "patterns that trade places in frequency are followed by their shapes" {

@@ -6,6 +6,22 @@
   transform around them? It's taken to: there's a product for each frequency, in place of one over
   the samples, which gives the same correlations for a thirtieth of the arithmetic.
 
+- Rule 7 fails in towers with a stiff core, and for severe damage above the top sensor. README.md
+  has the rates. Is a model that also bends wanted, or should there be a way to name no floors in
+  such towers? Today they're named as in any other.
+- Should a faulty sensor that isn't stuck be refused? Today it's used, and looks like a new shape.
+  On a sound tower, one that only hisses gives CHANGED. A roof sensor that reads 10% high, or that
+  writes -9999 once a minute, also gets floors named. Refusing a channel whose level or shape has
+  changed could turn away a recording of real damage.
+- Should the recordings' dates be checked? Today they aren't, as times may count from any moment. So
+  one recording from after the earthquake among the earlier ones can hide the damage, and so can a
+  trimmed copy of an earlier one that's given as the later one. Both say that no change was
+  measured.
+- Should a later recording that's much shorter than the others be refused? Today the report only
+  warns of it. Six minutes against twenty flagged about a third of ordinary days.
+- Should `--ignore` be refused if no file has that channel? Today a slip such as `12X` for `12x`
+  leaves the broken channel in, and the report doesn't say so.
+
 ## Rules that must always hold
 
 1. The correlations are those of a plain, slow calculation, to within a small tolerance.
@@ -30,7 +46,8 @@
   reading for about four cycles of `--max-hz` or longer, which is 0.8 s at 5 Hz. So a sensor whose
   movement is under about half of its last digit is stuck too.
 - A recording is refused if a line is malformed, its times don't rise, its rate varies by over 0.2%
-  or is under 2.5 times `--max-hz`, a channel is stuck in half of its windows, or it shows no pattern.
+  or is under 2.5 times `--max-hz`, a channel is stuck in half of its windows, or it shows no
+  pattern.
 - If blanks leave too few windows, the channel that spoils the most is named, unless every channel's
   own blanks leave too few.
 - A file that changes while it's being read may be refused.
@@ -49,6 +66,8 @@
   merged with one within 3% of its frequency.
 - If nothing is flagged, and no pattern could be compared in a line of sensors that usually shows
   one, the report is INCONCLUSIVE. Such a line is named, whatever else was found.
+- Where two directions share a frequency, each mix of them that's seen often counts as a usual
+  pattern. So an ordinary day may have several that "couldn't be found".
 - Mixing between patterns within 10% of each other's frequency doesn't count as a new shape.
 - A span of floors is judged against the rest of the tower, in each line by itself. So a line needs
   two spans, and even softening singles out no floor.

@@ -35,6 +35,8 @@ written, **whatever it says**, 2 if the input was refused, and 3 if the report c
 - A channel's name is its floor, with the ground as 0, and then a name for its line of sensors,
   which are above each other and point the same way. All have to use one unit.
 - A blank or `NaN` reading is a gap, and so is a step in time of over 1.5 times the usual one.
+- Don't fill a gap with zeros, the last reading or a number such as -9999. A window is left out if
+  a sensor repeats one reading for seconds, but an odd number may pass for sway.
 - A recording needs four quiet windows with no gap in them. A window is up to 85 s for sway up to
   5 Hz, and 210 s for sway up to 2 Hz. Twenty minutes or more in all is much better.
 - A comparison needs three earlier recordings. Ten or more, from different weather, are much better.
@@ -74,7 +76,8 @@ long. `slow/load.sh tmp/load tmp/sway` repeats it. Some recordings are slower:
   recording's median step after the one before. Its samples are made of those rows and no others,
   however many rows make a sample, and whether the file is read in order or in pieces. Windows are
   cut by a guess, and that they begin at the proved places is checked on every call. The filter's
-  arithmetic, and that a delayed copy stops at its window's end, are only tested.
+  arithmetic, that a delayed copy stops at its window's end, and leaving out loud or stuck windows
+  are only tested.
 - Each row that comes from the parser keeps its own time and readings. It's marked incomplete if,
   and only if, a channel that's used has a missing reading in it. The proof starts from the parsed
   numbers: that a file's text gives the right rows, and that a blank or `NaN` cell always gives a
@@ -89,7 +92,7 @@ long. `slow/load.sh tmp/load tmp/sway` repeats it. Some recordings are slower:
   working out the values, the words for a pattern's flags, laying out the tables, and that rounding
   never hides which side of its range a figure is on are only tested.
 - A span is flagged, or chosen as the weak lead, only if it's marked as placed. That the mark goes
-  to the floors that are really damaged is only tested.
+  to the floors that are really damaged, and that the findings name those spans, are only tested.
 - Every report's text ends with the warning that it can't tell whether the building is safe. That
   no other line reads as an all-clear is only tested.
 
@@ -101,6 +104,9 @@ long. `slow/load.sh tmp/load tmp/sway` repeats it. Some recordings are slower:
 - The fast forms of the parser, the filter, the singular vectors, the eigenvalues and the model of
   floors match plain ones. Reading a file in pieces on several cores matches reading it in order.
 - The frequencies and shapes of simulated towers match the textbook's, and noise has no patterns.
+  They're the same at any rate, and a square tower's mixing doesn't move its frequencies.
+- A sensor that keeps freezing is stuck. A report doesn't say that no change was measured if a whole
+  line of sensors has lost its sway.
 - On towers of drawn heights, sensor spacings and tapers, the first floors named hold the weakened
   story. Poor recordings name that story or no floors, and even softening names none. On a few fixed
   towers, two damaged spans are both named.
@@ -124,6 +130,7 @@ story and loss, or four for the example. `slow/rates.py tmp/sway` repeats it.
 | 12 floors, sensors on all | 0% | 0% | 100% / 0% / 0% | 100% / 0% / 0% |
 | 12 floors, sensors on 4 | 0% | 0% | 100% / 0% / 0% | 100% / 0% / 0% |
 | The same, with x and y at one frequency | 0% | 0% | 100% / 0% / 0% | 100% / 0% / 0% |
+| The example, with x and y at one frequency | 3% | 0% | 100% / 0% / 0% | 100% / 0% / 0% |
 | 24 floors, sensors on 5, base 3 times as stiff | 3% | 0% | 100% / 0% / 0% | 100% / 0% / 0% |
 | 40 floors, sensors on 6 | 7% | 0% | 98% / 2% / 0% | 100% / 0% / 0% |
 | 60 floors, sensors on 6, base twice as stiff | 10% | 0% | 25% / 75% / 0% | 93% / 7% / 0% |
@@ -132,9 +139,10 @@ story and loss, or four for the example. `slow/rates.py tmp/sway` repeats it.
 | The example, with floors 1 to 12 twice as heavy | 0% | 0% | 100% / 0% / 0% | 100% / 0% / 0% |
 
 Wrong floors are rare, but not ruled out. On drawn towers with poor recordings, they were named
-first about once in 10,000 runs, and once in 1,000 if the sensors also saw the tower twist.
+first about once in 10,000 runs, and once in 1,000 if the sensors also saw the tower twist. When a
+story above the top sensor lost 90%, floors below it were named in about one run in five.
 
 **Not tried on a real building.** The model assumes that the tower bends story by story, as a frame
 does. With a stiff core, it mostly names no floors, but named wrong ones in up to 9% of simulated
-runs. A sensor that was moved or recalibrated looks like a new shape, and can get sound floors
-flagged.
+runs, and in up to 25% when a story lost 90%. A sensor that was moved or recalibrated, or that gives
+only noise, looks like a new shape, and can get sound floors flagged.

@@ -1,5 +1,6 @@
 // These tests run the real main on a simulated machine.
 import random
+import time
 import server/scenarios { CommandResult, run_command, write_file }
 import ./tower { Tower }
 
@@ -187,5 +188,70 @@ test "no channel is blamed for rows that are blank in all of them" with scenario
     write_file("a.csv", spoiled(csv, 1, 3, time => time % 60.0 > 59.0, _ => ""))
     expect run_command("patterns a.csv")
       == refused("a.csv: it needs 4 quiet windows of 84 s with no gap in them, and has 0")
+  })
+}
+
+// At a row a second and --max-hz 0.4, it takes just this many rows to make four windows.
+const slow_rows = 4208
+
+// 2027-01-09T02:00:00Z, in seconds.
+const two_o_clock = 1_799_460_000
+
+// The readings in each row of a slow tower, whose lowest story keeps this share of its stiffness.
+fn slow_readings(seed: Int, kept: F64 = 1.0, rows: Size = slow_rows) -> List<Text> {
+  tower = Tower { floors: 6, sensors: [3, 6], lines: [("x", 0.07)], damage: [(1, kept)], rate: 1 }
+  tower.csv(rows.ceil_div(60), seed).lines()[1..=rows].map(row => row[row.find_or_end(',')..])
+}
+
+fn timed(readings: [Text], first_second: Int, is_dated: Bool, header: Str = "10x,20x") -> Text {
+  var csv = "time,{header}\n"
+  for i, cells in readings {
+    second = first_second + i
+    csv.add(if is_dated { time.format(Moment.from_seconds(second)) } else { "{second}" })
+    csv.add("{cells}\n")
+  }
+
+  csv
+}
+
+// Only early.csv and late.csv are dated, and they share one instant. Only late.csv has damage.
+fn write_slow_days() {
+  for i, name in ["a", "b", "c"] {
+    write_file("{name}.csv", timed(slow_readings(1 + i), 5000 * i, false))
+  }
+
+  write_file("early.csv", timed(slow_readings(4), two_o_clock - (slow_rows - 1), true))
+  write_file("late.csv", timed(slow_readings(5, 0.5), two_o_clock, true))
+}
+
+fn compare_slow(arguments: Str) -> CommandResult { run_command("compare --max-hz 0.4 {arguments}") }
+
+test "a recording from after the earthquake can't be among the earlier ones" with scenarios {
+  with_tool(() => {
+    write_slow_days()
+    write_file("next.csv", timed(slow_readings(6, 0.5), two_o_clock + 9000, true))
+    expect compare_slow("--after late.csv a.csv next.csv b.csv c.csv")
+      == refused("next.csv is given as an earlier recording, but was made after late.csv")
+  })
+}
+
+test "a trimmed copy of an earlier recording can't be the later one" with scenarios {
+  with_tool(() => {
+    write_slow_days()
+    readings = slow_readings(6, rows: slow_rows + 600)
+    write_file("whole.csv", timed(readings, two_o_clock, true))
+    write_file("trimmed.csv", timed(readings[600..], two_o_clock + 600, true))
+    expect compare_slow("--after trimmed.csv a.csv b.csv whole.csv")
+      == refused("whole.csv and trimmed.csv overlap in time")
+  })
+}
+
+test "dated recordings overlap if they share one instant" with scenarios {
+  with_tool(() => {
+    write_slow_days()
+    expect compare_slow("--after early.csv a.csv b.csv late.csv")
+      == refused("late.csv and early.csv overlap in time")
+    expect compare_slow("--after c.csv late.csv a.csv early.csv")
+      == refused("late.csv and early.csv overlap in time")
   })
 }

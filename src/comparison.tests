@@ -1,7 +1,7 @@
 import random
 import ./channel { Channel }
-import ./correlation { Coverage }
 import ./tower { Tower }
+import ./whole
 
 // A pattern of two channels, whose shape points this many degrees from the first.
 fn toward(degrees: F64, hz: F64) -> Pattern {
@@ -11,8 +11,9 @@ fn toward(degrees: F64, hz: F64) -> Pattern {
 fn survey_of(name: Str, patterns: [Pattern]) -> Survey {
   Survey {
     name,
+    is_dated: false,
     channels: [Channel { floor: 5, line: "x" }, Channel { floor: 10, line: "x" }],
-    coverage: Coverage { seconds: 600.0, gaps: 0, windows: 7, skipped_windows: 0 },
+    coverage: whole.coverage_of(600),
     max_hz: 5.0,
     patterns: copy patterns,
   }

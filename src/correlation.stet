@@ -4,7 +4,7 @@ import ./digest { Cutting, Digest }
 import ./fourier { Wave, lanes }
 import ./spectrum { Spectrum }
 import ./statistics
-import ./timeline { Timing }
+import ./timeline { Period, Timing }
 import ./window { Window, window_samples }
 
 pub const lags = 128
@@ -22,8 +22,8 @@ const window_blocks = window_samples / lags
 const batch_windows = 3
 const max_summed = 256
 
-// How much of a recording was used.
-pub data Coverage { seconds: F64, gaps: Int, windows: Size, skipped_windows: Size }
+// When a recording was made, and how much of it was used.
+pub data Coverage { period: Period, seconds: F64, gaps: Int, windows: Size, skipped_windows: Size }
 
 // Each channel is divided by its scale, so that a floor that moves little counts like any other.
 // `rate` is in samples a second, and a lag is one sample.
@@ -101,6 +101,7 @@ pub fn correlate(take recording: Digest, max_hz: F64) -> Correlations {
   if windows.size < min_windows { fail Unusable.too_short(windows.size, window_seconds) }
 
   coverage = Coverage {
+    period: rows.period(),
     seconds: F64(windows.size) * window_seconds,
     gaps: timing.gaps,
     windows: windows.size,

@@ -1,5 +1,4 @@
 import random
-import ./correlation { Coverage }
 import ./tower { Tower }
 import ./whole { Recording }
 
@@ -85,7 +84,7 @@ fn correlations_of(patterns: [Pattern], rate: F64) -> Correlations {
     }
   }
 
-  coverage = Coverage { seconds: 600.0, gaps: 0, windows: 7, skipped_windows: 0 }
+  coverage = whole.coverage_of(600)
   Correlations { values, scales: List.filled(channels, 1.0), rate, coverage }
 }
 

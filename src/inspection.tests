@@ -3,11 +3,11 @@
 import random
 import ./channel { Channel }
 import ./comparison
-import ./correlation { Coverage }
 import ./pattern { Pattern }
 import ./report
 import ./survey { Survey }
 import ./tower { Tower }
+import ./whole
 
 type SpanSize = Int where 2 <= it <= 6
 type SpanSizes = List<SpanSize> where 3 <= it.size <= 6
@@ -27,8 +27,9 @@ fn survey_of(patterns: [Pattern], tower: Tower, blur: F64, edit rng: random.Rng)
   weather = 1.0 + 0.005 * rng.normal()
   Survey {
     name: "day",
+    is_dated: false,
     channels: tower.sensors.map(floor => Channel { floor: i16(floor), line: "x" }),
-    coverage: Coverage { seconds: 3600.0, gaps: 0, windows: 40, skipped_windows: 0 },
+    coverage: whole.coverage_of(3600),
     max_hz: 100.0,
     patterns: patterns.map(it => Pattern {
       hz: it.hz * weather * (1.0 + 0.001 * blur * rng.normal()),

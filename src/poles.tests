@@ -1,4 +1,4 @@
-import ./correlation { Coverage }
+import ./whole
 
 // The exact correlations of these patterns, with no noise, and with unequal scales.
 fn ringing(patterns: [Pattern]) -> Correlations {
@@ -12,7 +12,7 @@ fn ringing(patterns: [Pattern]) -> Correlations {
     })
   })
 
-  coverage = Coverage { seconds: 600.0, gaps: 0, windows: 7, skipped_windows: 0 }
+  coverage = whole.coverage_of(600)
   Correlations { values: values.map(it => F32(it)), scales, rate: 12.5, coverage }
 }
 

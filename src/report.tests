@@ -1,12 +1,14 @@
 import ./correlation { Coverage }
+import ./whole
 
 type Outcome = usual | slower | reshaped | missing | extra | short
 
-fn survey_of(name: Str, patterns: [Pattern], seconds: F64 = 1200.0) -> Survey {
+fn survey_of(name: Str, patterns: [Pattern], seconds: Size = 1200) -> Survey {
   Survey {
     name,
+    is_dated: false,
     channels: [Channel { floor: 5, line: "x" }, Channel { floor: 10, line: "x" }],
-    coverage: Coverage { seconds, gaps: 2, windows: 7, skipped_windows: 1 },
+    coverage: Coverage { ..whole.coverage_of(seconds), gaps: 2, skipped_windows: 1 },
     max_hz: 5.0,
     patterns: copy patterns,
   }
@@ -25,7 +27,7 @@ fn report_of(outcome: Outcome) -> Text {
     :reshaped => survey_of("now", [Pattern { ..usual, hz: 0.9, shape: [0.28, 0.96] }])
     :missing => survey_of("now", [other])
     :extra => survey_of("now", [usual, other])
-    :short => survey_of("now", [Pattern { ..usual, hz: 1.005 }], 400.0)
+    :short => survey_of("now", [Pattern { ..usual, hz: 1.005 }], 400)
   }
 
   of_comparison(comparison.compare(earlier, later), earlier, later)

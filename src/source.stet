@@ -183,7 +183,19 @@ fn Source.find_row(self, grid: Grid, row: Size) -> Size? {
 }
 
 pub fn Source.survey_from(self, take pieces: List<Piece?>) -> Survey {
-  Survey.of(@name, @layout.channels, @correlations_from(pieces), @max_hz)
+  Survey.of(@name, @is_dated(), @layout.channels, @correlations_from(pieces), @max_hz)
+}
+
+// Says that the first time is written as a date. A date has a colon, and a number has none.
+fn Source.is_dated(self) -> Bool {
+  // Any number of blank lines may come before the first row.
+  for from in @start..@end by head_bytes {
+    var head = List<u8>()
+    @each_chunk(from, min(from + head_bytes, @end), chunk => head.extend(chunk))
+    if head.first_where(byte => byte is ':' | ',') is some(mark) { return mark == ':' }
+  }
+
+  false
 }
 
 pub fn Source.correlations_from(self, take pieces: List<Piece?>) -> Correlations {

@@ -1,6 +1,8 @@
 import random
 import sim
-import ./timeline
+import time
+import ./timeline { Period }
+import ./tower { Tower }
 
 // At this rate and the usual 5 Hz, a row is a sample.
 const step_ms = 80
@@ -30,6 +32,11 @@ fn source_with(events: [(Int, Event)]) -> Source {
     csv.add("{F64(ms) / 1000.0},{reading}\n{if event == :blank_line { "\n" } else { "" }}")
   }
 
+  source_of(csv)
+}
+
+// `csv` has the lines below the header.
+fn source_of(csv: Str) -> Source {
   var source = Source {
     name: "a.csv",
     bytes: :kept(copy csv.bytes),
@@ -79,4 +86,25 @@ test "pieces give what reading in order gives, wherever the gaps and mistakes ar
   }
 
   expect contents(source.in_pieces()) == contents(in_order)
+}
+
+// The first and last rows lack a reading, so they're in no window.
+test "a survey lasts from the first row to the last, and is dated if the first time is a date" {
+  set_time_limit(120s)
+  (is_first_dated, are_others_dated) = (each(false, true), each(false, true))
+  var csv = " \r\n".repeat(each(0, head_bytes / 3 - 2, head_bytes))
+  tower = Tower { floors: 6, sensors: [6], lines: [("x", 1.1)] }
+  readings = [F64.nan()] + tower.record(6, 1).readings + [F64.nan()]
+  for row, reading in readings {
+    ms = 7000 + 40 * row
+    is_dated = if row == 0 { is_first_dated } else { are_others_dated }
+    csv.add(if is_dated { time.format(Moment.from_ms(ms)) } else { "{F64(ms) / 1000.0}" })
+    csv.add(",{reading.to_fixed(3)}\n")
+  }
+
+  source = source_of(csv + "\n")
+  found = source.survey()
+  expect found.is_dated == is_first_dated
+  expect found.coverage.period == Period { first: 7_000_000, last: 367_040_000 }
+  expect source.survey_from(source.pieces()) == found
 }

@@ -6,9 +6,11 @@ import ./pattern { Pattern }
 
 pub type Hertz = F64 where 0.01 <= it <= 1000.0, "must be from 0.01 to 1000"
 
-// Each pattern's shape has a number for each of `channels`.
+// Each pattern's shape has a number for each of `channels`. A recording `is_dated` if its first
+// time is written as a date. Otherwise its times may count from any moment.
 pub data Survey {
   name: Text,
+  is_dated: Bool,
   channels: List<Channel>,
   coverage: Coverage,
   max_hz: F64,
@@ -25,13 +27,14 @@ pub NoPatterns is Shown {
 
 pub fn Survey.of(
   name: Str,
+  is_dated: Bool,
   channels: List<Channel>,
   correlations: Correlations,
   max_hz: F64,
 ) -> Survey {
   patterns = extraction.patterns_in(correlations, max_hz)
   if patterns.is_empty() { fail NoPatterns { max_hz } }
-  Survey { name, channels, coverage: correlations.coverage, max_hz, patterns }
+  Survey { name, is_dated, channels, coverage: correlations.coverage, max_hz, patterns }
 }
 
 // A tower of n floors sways at about 10 / n Hz, and has about five patterns a direction below ten

@@ -47,6 +47,9 @@ pub data Timing { usual_step: Int, rate: F64, gaps: Int }
 // The rows first..end.
 pub data Stretch { first: Size, end: Size }
 
+// A recording lasts from its first row's time to its last row's, and both instants are part of it.
+pub data Period { first: Micros, last: Micros }
+
 pub fn Timeline.new() -> Timeline { Timeline {} }
 
 // Adds the rows of a later part of the recording.
@@ -106,6 +109,14 @@ pub fn Timeline.time_of(self, row: Size) -> Int {
 
   run = @runs[@runs.partition_point(it => it.end <= row)]
   run.time - (run.end - 1 - row) * run.step
+}
+
+pub fn Timeline.period(self) -> Period {
+  require @size > 0
+
+  claim result.first == @rows[0].time and result.last == @rows[@size - 1].time
+
+  Period { first: @runs[0].time, last: @runs[@runs.size - 1].time }
 }
 
 // Returns none if there are too few rows to have a rate.

@@ -2,6 +2,7 @@
 import unicode { Align }
 import ./channel { Channel }
 import ./comparison { Change, Comparison, Shift }
+import ./filing
 import ./floors { Span }
 import ./measure { Measure }
 import ./pattern { Pattern }
@@ -43,6 +44,10 @@ pub fn of_survey(survey: Survey) -> Text {
 
 // The findings come first, for a reader in a hurry.
 pub fn of_comparison(compared: Comparison, earlier: [Survey], later: Survey) -> Text {
+  // No report uses a misfiled recording.
+  proved require filing.are_apart(earlier, later)
+  proved require filing.are_in_order(earlier, later)
+
   claim result.ends_with(caution)
 
   var sections: List<Text> = [findings(compared), change_table(compared, later.channels)]

@@ -13,10 +13,6 @@
   On a sound tower, one that only hisses gives CHANGED. A roof sensor that reads 10% high, or that
   writes -9999 once a minute, also gets floors named. Refusing a channel whose level or shape has
   changed could turn away a recording of real damage.
-- Should the recordings' dates be checked? Today they aren't, as times may count from any moment. So
-  one recording from after the earthquake among the earlier ones can hide the damage, and so can a
-  trimmed copy of an earlier one that's given as the later one. Both say that no change was
-  measured.
 - Should a later recording that's much shorter than the others be refused? Today the report only
   warns of it. Six minutes against twenty flagged about a third of ordinary days.
 - Should `--ignore` be refused if no file has that channel? Today a slip such as `12X` for `12x`
@@ -33,6 +29,8 @@
 6. A recording that can't be used is refused with the reason, and never passes for "no change".
 7. One badly weakened story doesn't send the engineer first to other floors. Where the recordings
    can't place a change, no floors are named.
+8. No report uses two dated recordings that overlap, or a dated earlier recording that doesn't end
+   before a dated later one begins.
 
 ## Other rules that a user would notice
 
@@ -53,6 +51,8 @@
 - A file that changes while it's being read may be refused.
 - Compared recordings need the same channels, in any order, and may have different rates. One that's
   given twice is refused. `--ignore` may name a channel that a file doesn't have.
+- Times are compared to the microsecond, and only once every recording has been found usable. An
+  overlap is reported before any other misfiling.
 - A recording shows at most about 22 patterns, in all of its lines together. Sway that's well above
   `--max-hz` doesn't count toward that, whatever the recording's rate.
 - A pattern has 0.1% to 15% damping, so a machine's steady hum isn't one. Damping is never flagged,

@@ -1,6 +1,7 @@
 // Compares the patterns after the earthquake with those of the earlier recordings.
 import ./baseline { Track }
 import ./channel { Channel }
+import ./filing
 import ./floors { Span }
 import ./measure { Measure }
 import ./pairing { Matching, Reach, is_sighting_of, times_in }
@@ -46,6 +47,7 @@ pub type Mismatch =
   | too_few
   | channels(name: Text)
   | repeated(first: Text, second: Text)
+  | repeated_in_time(first: Text, second: Text)
   | no_baseline
 
 pub Mismatch is Shown {
@@ -56,6 +58,7 @@ pub Mismatch is Shown {
         "{name} has other channels than the later recording: leave out the odd ones with --ignore"
       }
       :repeated(first, second) => "{first} and {second} are the same recording"
+      :repeated_in_time(first, second) => "{first} and {second} are the same recording, and overlap"
       :no_baseline => "the earlier recordings have no sway pattern in common"
     }
   }
@@ -160,7 +163,12 @@ pub fn compare(earlier: [Survey], later: Survey) -> Comparison {
     }
   }
 
+  claim if succeeds {
+    filing.are_apart(earlier, later) and filing.are_in_order(earlier, later)
+  }
+
   check_comparable(earlier, later)
+  filing.check(earlier, later)
   tracks = tracks_of(earlier, later)
   if tracks.is_empty() { fail Mismatch.no_baseline }
 
@@ -221,10 +229,18 @@ fn check_comparable(earlier: [Survey], later: Survey) {
   if earlier.size < measure.min_earlier { fail Mismatch.too_few }
   for i, survey in earlier {
     if survey.channels != later.channels { fail Mismatch.channels(survey.name) }
-    if survey.patterns == later.patterns { fail Mismatch.repeated(survey.name, later.name) }
+    if survey.patterns == later.patterns { fail repetition(survey, later) }
     if earlier[..i].first_where(other => other.patterns == survey.patterns) is some(twin) {
-      fail Mismatch.repeated(twin.name, survey.name)
+      fail repetition(twin, survey)
     }
+  }
+}
+
+fn repetition(first: Survey, second: Survey) -> Mismatch {
+  if filing.overlap(first, second) {
+    :repeated_in_time(first.name, second.name)
+  } else {
+    :repeated(first.name, second.name)
   }
 }
 

@@ -253,5 +253,18 @@ test "dated recordings overlap if they share one instant" with scenarios {
       == refused("late.csv and early.csv overlap in time")
     expect compare_slow("--after c.csv late.csv a.csv early.csv")
       == refused("late.csv and early.csv overlap in time")
+    expect compare_slow("--after late.csv a.csv b.csv late.csv")
+      == refused("late.csv and late.csv are the same recording, and overlap")
+  })
+}
+
+test "dated recordings in their right places are compared, in any order" with scenarios {
+  with_tool(() => {
+    write_slow_days()
+    write_file("1.csv", timed(slow_readings(6), two_o_clock - 2 * slow_rows, true))
+    write_file("2.csv", timed(slow_readings(7), two_o_clock - slow_rows, true))
+    write_file("undated.csv", timed(slow_readings(8), two_o_clock, false))
+    report = compare_slow("--after late.csv 2.csv a.csv undated.csv 1.csv").stdout
+    expect report.starts_with("CHANGED")
   })
 }

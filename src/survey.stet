@@ -3,6 +3,7 @@ import ./channel { Channel }
 import ./correlation { Correlations, Coverage }
 import ./extraction
 import ./pattern { Pattern }
+import ./recording { Micros }
 
 pub type Hertz = F64 where 0.01 <= it <= 1000.0, "must be from 0.01 to 1000"
 
@@ -36,6 +37,10 @@ pub fn Survey.of(
   if patterns.is_empty() { fail NoPatterns { max_hz } }
   Survey { name, is_dated, channels, coverage: correlations.coverage, max_hz, patterns }
 }
+
+pub fn Survey.begins(self) -> Micros { @coverage.period.first }
+
+pub fn Survey.ends(self) -> Micros { @coverage.period.last }
 
 // A tower of n floors sways at about 10 / n Hz, and has about five patterns a direction below ten
 // times that.

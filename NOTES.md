@@ -30,7 +30,8 @@
 7. One badly weakened story doesn't send the engineer first to other floors. Where the recordings
    can't place a change, no floors are named.
 8. No report uses two dated recordings that overlap, or a dated earlier recording that doesn't end
-   before a dated later one begins.
+   before a dated later one begins. With `--quake`, every recording counts as dated.
+9. With `--quake`, no report uses a recording from the wrong side of the earthquake.
 
 ## Other rules that a user would notice
 

@@ -6,6 +6,7 @@ import ./floors { Span }
 import ./measure { Measure }
 import ./pairing { Matching, Reach, is_sighting_of, times_in }
 import ./pattern { Pattern, min_share }
+import ./recording { Micros }
 import ./survey { Survey }
 
 // This follows a pattern that has lost half of its frequency. Beyond that, it's missing.
@@ -125,7 +126,8 @@ pub spec fn is_outside_range(change: Change, flag: Flag) -> Bool {
   }
 }
 
-pub fn compare(earlier: [Survey], later: Survey) -> Comparison {
+// `quake` is the earthquake's time, if the user gave it.
+pub fn compare(earlier: [Survey], later: Survey, quake: Micros? = none) -> Comparison {
   // Each later pattern is compared with one usual pattern, or is listed as unpaired.
   claim if succeeds {
     every wanted: Pattern {
@@ -163,12 +165,10 @@ pub fn compare(earlier: [Survey], later: Survey) -> Comparison {
     }
   }
 
-  claim if succeeds {
-    filing.are_apart(earlier, later) and filing.are_in_order(earlier, later)
-  }
+  claim if succeeds { filing.is_right(earlier, later, quake) }
 
-  check_comparable(earlier, later)
-  filing.check(earlier, later)
+  check_comparable(earlier, later, quake)
+  filing.check(earlier, later, quake)
   tracks = tracks_of(earlier, later)
   if tracks.is_empty() { fail Mismatch.no_baseline }
 
@@ -225,19 +225,19 @@ spec fn Change.has_own_frequencies(self) -> Bool {
 }
 
 // A repeated earlier recording would shrink the spread, and the later one would hide in it.
-fn check_comparable(earlier: [Survey], later: Survey) {
+fn check_comparable(earlier: [Survey], later: Survey, quake: Micros?) {
   if earlier.size < measure.min_earlier { fail Mismatch.too_few }
   for i, survey in earlier {
     if survey.channels != later.channels { fail Mismatch.channels(survey.name) }
-    if survey.patterns == later.patterns { fail repetition(survey, later) }
+    if survey.patterns == later.patterns { fail repetition(survey, later, quake) }
     if earlier[..i].first_where(other => other.patterns == survey.patterns) is some(twin) {
-      fail repetition(twin, survey)
+      fail repetition(twin, survey, quake)
     }
   }
 }
 
-fn repetition(first: Survey, second: Survey) -> Mismatch {
-  if filing.overlap(first, second) {
+fn repetition(first: Survey, second: Survey, quake: Micros?) -> Mismatch {
+  if filing.overlap(first, second, quake) {
     :repeated_in_time(first.name, second.name)
   } else {
     :repeated(first.name, second.name)

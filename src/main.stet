@@ -5,6 +5,7 @@ import system
 import ./channel { Channel }
 import ./comparison
 import ./crew
+import ./recording
 import ./report
 import ./source { Source }
 import ./survey { Hertz, Survey }
@@ -22,15 +23,20 @@ type Command =
 
 data Compare {
   after: cli.File,  // the recording from after the earthquake
+  quake: Time?,     // refuse a recording that's on the wrong side of this time
 }
 
 type ChannelName = Text where Channel.parse(it) is not none, "must be a channel, such as 12x"
+
+type Time = Text
+  where recording.parse_time(it) is not none,
+    "must be seconds from 1970 UTC, or be written like 2027-01-09T02:00:00Z"
 
 Options is cli.Cli {
   max_hz as "--max-hz HZ", ignore as "--ignore CHANNEL", command as "COMMAND"
 }
 
-Compare is cli.Cli { after as "--after FILE" }
+Compare is cli.Cli { after as "--after FILE", quake as "--quake TIME" }
 
 // Why there's no report, in the user's words.
 data Refusal { message: Text }
@@ -85,8 +91,12 @@ fn run(options: Options) -> Text {
     :compare(before, compare) => {
       surveys = survey_files([compare.after] + before, options)
       (later, earlier) = (surveys[0], surveys[1..])
-      compared = comparison.compare(earlier, later) catch e { fail Refusal { message: "{e}" } }
-      report.of_comparison(compared, earlier, later)
+      quake = compare.quake.map(time => recording.parse_time(time) else panic("a Time is one"))
+      compared = comparison.compare(earlier, later, quake) catch e {
+        fail Refusal { message: "{e}" }
+      }
+
+      report.of_comparison(compared, earlier, later, quake)
     }
   }
 }

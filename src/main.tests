@@ -268,3 +268,46 @@ test "dated recordings in their right places are compared, in any order" with sc
     expect report.starts_with("CHANGED")
   })
 }
+
+test "--quake has to be strictly between the earlier recordings and the later one" with scenarios {
+  set_time_limit(120s)
+  with_tool(() => {
+    write_slow_days()
+    files = "--after late.csv b.csv c.csv a.csv"
+    for quake in ["2027-01-09T01:59:59Z", "14207.000001", "2027-01-09T02:59:59.999999+01:00"] {
+      expect compare_slow("--quake {quake} {files}").stdout.starts_with("CHANGED")
+    }
+
+    for quake in ["14207", "1970-01-01T03:56:47Z", "10000"] {
+      expect compare_slow("--quake {quake} {files}")
+        == refused("c.csv is given as an earlier recording, but doesn't end before the earthquake")
+    }
+
+    for quake in ["2027-01-09T02:00:00Z", "{two_o_clock}", "2030-01-01T00:00:00Z"] {
+      expect compare_slow("--quake {quake} {files}") == refused(
+        "late.csv is given as the later recording, but doesn't begin after the earthquake"
+      )
+    }
+  })
+}
+
+test "undated recordings may overlap, unless there's --quake" with scenarios {
+  with_tool(() => {
+    write_slow_days()
+    write_file("d.csv", timed(slow_readings(6), 1000, false))
+    files = "--after late.csv a.csv c.csv d.csv"
+    expect compare_slow(files).stdout.starts_with("CHANGED")
+    expect compare_slow("--quake 20000 {files}") == refused("a.csv and d.csv overlap in time")
+  })
+}
+
+test "a malformed --quake exits with 2" with scenarios {
+  with_tool(() => {
+    for quake in ["noon", "''", "2027-01-09", "2027-02-30T02:00:00Z", "20000,5", "NaN", "1e13"] {
+      expect_refusal(
+        "compare --quake {quake} --after late.csv a.csv b.csv c.csv",
+        "--quake: must be",
+      )
+    }
+  })
+}

@@ -293,7 +293,7 @@ fn parse_header(header: [u8], ignored: [Channel]) -> Layout {
 
 pub fn time_in(line: [u8]) -> Micros? { parse_time(line.cut(',').0.trim()) }
 
-fn parse_time(cell: [u8]) -> Micros? {
+pub fn parse_time(cell: [u8]) -> Micros? {
   micros_of(cell.to_float() else return Micros.of((try time.parse(cell)).micros()))
 }
 

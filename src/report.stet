@@ -6,6 +6,7 @@ import ./filing
 import ./floors { Span }
 import ./measure { Measure }
 import ./pattern { Pattern }
+import ./recording { Micros }
 import ./survey { Survey }
 
 const caution = """
@@ -43,10 +44,14 @@ pub fn of_survey(survey: Survey) -> Text {
 }
 
 // The findings come first, for a reader in a hurry.
-pub fn of_comparison(compared: Comparison, earlier: [Survey], later: Survey) -> Text {
+pub fn of_comparison(
+  compared: Comparison,
+  earlier: [Survey],
+  later: Survey,
+  quake: Micros? = none,
+) -> Text {
   // No report uses a misfiled recording.
-  proved require filing.are_apart(earlier, later)
-  proved require filing.are_in_order(earlier, later)
+  proved require filing.is_right(earlier, later, quake)
 
   claim result.ends_with(caution)
 

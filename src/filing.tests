@@ -1,0 +1,49 @@
+import ./correlation { Coverage }
+import ./timeline { Period }
+import ./whole
+
+// There are few of these, so that ties are common.
+type Instant = Int where -10 <= it <= 10
+type Length = Int where 1 <= it <= 3
+
+data Slot { first: Instant, length: Length, is_dated: Bool }
+
+fn Slot.instants(self) -> List<Int> { List.filled_by(@length + 1, i => @first + i) }
+
+fn Slot.survey(self, name: Str) -> Survey {
+  period = Period { first: @first, last: @first + @length }
+  coverage = Coverage { ..whole.coverage_of(600), period }
+  Survey { name, is_dated: @is_dated, channels: [], coverage, max_hz: 5.0, patterns: [] }
+}
+
+// That there's a refusal at the right times is proved. The last slot is the later recording's.
+test "a refusal names recordings that are at fault, in the way that it says" (
+  slots: [Slot; 3],
+  quake: Instant?,
+) {
+  surveys = List.filled_by(3, i => slots[i].survey("{i}"))
+  check(surveys[..2], surveys[2], quake.map(it => Micros(it))) catch misfiled {
+    match misfiled {
+      :overlap(first, second) => {
+        expect first != second and (quake is not none or are_dated(slots, [first, second]))
+        expect instants_of(slots, first).any(it => instants_of(slots, second).has(it))
+      }
+      :not_before_quake(name) => {
+        expect name != "2" and instants_of(slots, name).any(it => quake is some(at) and it >= at)
+      }
+      :not_after_quake(name) => {
+        expect name == "2" and instants_of(slots, name).any(it => quake is some(at) and it <= at)
+      }
+      :out_of_order(earlier, later) => {
+        expect later == "2" and are_dated(slots, [earlier, later])
+        expect instants_of(slots, earlier).all(it => slots[2].instants().all(other => it > other))
+      }
+    }
+  }
+}
+
+fn slot_of(slots: [Slot], name: Str) -> Slot { slots[name.to_int() else panic("it's a number")] }
+
+fn instants_of(slots: [Slot], name: Str) -> List<Int> { slot_of(slots, name).instants() }
+
+fn are_dated(slots: [Slot], names: [Text]) -> Bool { names.all(it => slot_of(slots, it).is_dated) }

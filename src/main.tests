@@ -311,3 +311,22 @@ test "a malformed --quake exits with 2" with scenarios {
     }
   })
 }
+
+fn findings_of(result: CommandResult) -> List<Text> {
+  expect result.exit_code == 0 and result.stderr == ""
+  result.stdout.cut_text("\n\n").0.lines().map(line => "{line}")
+}
+
+const no_change = "No change beyond normal variation was measured. That doesn't rule out damage."
+
+test "no change comes with a reminder of --quake, unless that was given" with scenarios {
+  with_tool(() => {
+    write_slow_days()
+    files = "--after early.csv a.csv b.csv c.csv"
+    expect findings_of(compare_slow("--quake 20000 {files}")) == [no_change]
+    expect findings_of(compare_slow(files)) == [
+      no_change,
+      "Give --quake to check that each recording is on the right side of the earthquake.",
+    ]
+  })
+}

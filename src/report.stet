@@ -15,6 +15,9 @@ const caution = """
 
   """
 
+const quake_reminder =
+  "Give --quake to check that each recording is on the right side of the earthquake.\n"
+
 // This is more than an F64 has, for a figure of any usual size.
 const max_places = 30
 
@@ -55,7 +58,10 @@ pub fn of_comparison(
 
   claim result.ends_with(caution)
 
-  var sections: List<Text> = [findings(compared), change_table(compared, later.channels)]
+  var sections: List<Text> = [
+    findings(compared, quake is not none),
+    change_table(compared, later.channels),
+  ]
   if not compared.spans.is_empty() { sections.push(span_table(compared.spans)) }
   sections.push(coverage_table(earlier + [Survey { ..later, name: "{later.name} (after)" }]))
   if earlier.all(survey => survey.coverage.seconds > 2.0 * later.coverage.seconds) {
@@ -65,7 +71,7 @@ pub fn of_comparison(
   with_caution(sections)
 }
 
-fn findings(compared: Comparison) -> Text {
+fn findings(compared: Comparison, has_quake: Bool) -> Text {
   // The headline is CHANGED just when something is flagged.
   claim result.starts_with("CHANGED")
     == (compared.changes.any(change => not change.flags().is_empty())
@@ -86,6 +92,7 @@ fn findings(compared: Comparison) -> Text {
     "INCONCLUSIVE: only some of the tower's sway could be compared.\n"
   } else {
     "No change beyond normal variation was measured. That doesn't rule out damage.\n"
+      + if has_quake { "" } else { quake_reminder }
   }
 
   if unseen > 0 {

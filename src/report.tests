@@ -72,6 +72,18 @@ test "no outcome is worded as an all-clear" {
   }
 }
 
+test "the reminder of --quake comes before the count of patterns that weren't found" {
+  usual = Pattern { hz: 1.0, damping: 0.02, shape: [0.6, 0.8] }
+  other = Pattern { hz: 3.0, damping: 0.02, shape: [0.8, -0.6] }
+  days = List.filled_by(5, day => {
+    found = [Pattern { ..usual, hz: 1.0 + 0.0005 * F64(day) }, other]
+    survey_of("day{day}", found.first_items(if day < 3 { 2 } else { 1 }))
+  })
+
+  report = of_comparison(comparison.compare(days[..4], days[4]), days[..4], days[4])
+  expect report.contains("damage.\n{quake_reminder}1 of the 2 usual patterns couldn't be found.\n")
+}
+
 // The findings and the table of floors, if a pattern has slowed and one span softened this much.
 fn words_for(softening: F64, is_placed: Bool) -> Text {
   usual = Pattern { hz: 1.0, damping: 0.02, shape: [0.6, 0.8] }
@@ -82,7 +94,7 @@ fn words_for(softening: F64, is_placed: Bool) -> Text {
   slowed = comparison.compare(earlier, survey_of("now", [Pattern { ..usual, hz: 0.9 }]))
   measured = Measure.of([0.0, 0.0, 0.0], softening, 0.05)
   span = Span { line: "x", lower: 5, upper: 10, softening: measured, is_placed }
-  findings(Comparison { ..slowed, spans: [span] }) + span_table([span])
+  findings(Comparison { ..slowed, spans: [span] }, false) + span_table([span])
 }
 
 test "a span is named only if it's placed, and flagged only if it's also beyond normal" {
@@ -165,5 +177,6 @@ test "a report says no change only if something was compared in every line" (
 
   report = of_comparison(comparison.compare(days[..5], days[5]), days[..5], days[5])
   expect report.starts_with("No change") == not is_lost.has(true)
+  expect (report.lines()[1] + "\n" == quake_reminder) == not is_lost.has(true)
   for i, line in names { expect report.contains("line {line}") == is_lost[i] }
 }

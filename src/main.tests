@@ -330,3 +330,19 @@ test "no change comes with a reminder of --quake, unless that was given" with sc
     ]
   })
 }
+
+const assumptions = "That assumes no stiff core (see --core), and no damage above the top sensor."
+
+const anywhere =
+  "Floors can't be singled out in a tower with a stiff core, so the change may be anywhere."
+
+test "floors are named along with what that assumes, and not at all with --core" with scenarios {
+  with_tool(() => {
+    write_slow_days()
+    files = "--after late.csv a.csv b.csv c.csv"
+    headline = "CHANGED: 3 of 3 sway patterns moved beyond normal variation."
+    expect findings_of(compare_slow("--quake 2027-01-09T01:59:59Z {files}"))
+      == [headline, "Look first at floors 0 to 10.", assumptions]
+    expect findings_of(compare_slow("--core {files}")) == [headline, anywhere]
+  })
+}

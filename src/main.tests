@@ -346,3 +346,30 @@ test "floors are named along with what that assumes, and not at all with --core"
     expect findings_of(compare_slow("--core {files}")) == [headline, anywhere]
   })
 }
+
+// The slow tower's spans are 0 to 10 and 10 to 20, and no other figures in a report read so.
+fn names_floors(text: Str) -> Bool { text.contains(" to 10") or text.contains(" to 20") }
+
+test "whatever is found, --core takes out the floors and nothing else" with scenarios {
+  set_time_limit(120s)
+  kept = each(1.0, 0.9, 0.8, 0.5, 0.1)
+  with_tool(() => {
+    write_slow_days()
+    write_file("now.csv", timed(slow_readings(6, kept), 20_000, false))
+    files = "--after now.csv a.csv b.csv c.csv"
+    (plain, core) = (compare_slow(files), compare_slow("--core {files}"))
+
+    lines = findings_of(plain)
+    for i, line in lines {
+      expect names_floors(line) == (lines.get(i + 1) == assumptions)
+    }
+
+    var expected = lines.filter(line => not names_floors(line) and line != assumptions)
+    expected.retain(line => not line.starts_with("No floors stand out"))
+    if lines[0].starts_with("CHANGED") { expected.push(anywhere) }
+    expect findings_of(core) == expected and not names_floors(core.stdout)
+
+    tables = plain.stdout.split_text("\n\n").filter(it => not it.starts_with("Floors"))
+    expect core.stdout.split_text("\n\n").list()[1..] == tables[1..]
+  })
+}

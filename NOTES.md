@@ -6,9 +6,6 @@
   transform around them? It's taken to: there's a product for each frequency, in place of one over
   the samples, which gives the same correlations for a thirtieth of the arithmetic.
 
-- Rule 7 fails in towers with a stiff core, and for severe damage above the top sensor. README.md
-  has the rates. Is a model that also bends wanted, or should there be a way to name no floors in
-  such towers? Today they're named as in any other.
 - Should a faulty sensor that isn't stuck be refused? Today it's used, and looks like a new shape.
   On a sound tower, one that only hisses gives CHANGED. A roof sensor that reads 10% high, or that
   writes -9999 once a minute, also gets floors named. Refusing a channel whose level or shape has
@@ -28,10 +25,12 @@
 5. The report never declares a building safe.
 6. A recording that can't be used is refused with the reason, and never passes for "no change".
 7. One badly weakened story doesn't send the engineer first to other floors. Where the recordings
-   can't place a change, no floors are named.
+   can't place a change, no floors are named. This assumes no stiff core, and no damage above the
+   top sensor.
 8. No report uses two dated recordings that overlap, or a dated earlier recording that doesn't end
    before a dated later one begins. With `--quake`, every recording counts as dated.
 9. With `--quake`, no report uses a recording from the wrong side of the earthquake.
+10. With `--core`, no floors are named, and a CHANGED headline is never lost.
 
 ## Other rules that a user would notice
 
@@ -81,3 +80,5 @@
 - A line with no sensor at or below floor 0 starts at the ground, which is taken to be still.
 - If patterns changed but no span is flagged, the most softened of the placed spans is named as a
   weak lead.
+- With `--core`, spans are still judged, so the headline may say that some floors became more
+  flexible. It doesn't say which.

@@ -24,6 +24,7 @@ type Command =
 data Compare {
   after: cli.File,  // the recording from after the earthquake
   quake: Time?,     // refuse a recording that's on the wrong side of this time
+  core: Bool,       // the tower has a stiff core, so name no floors
 }
 
 type ChannelName = Text where Channel.parse(it) is not none, "must be a channel, such as 12x"
@@ -96,7 +97,7 @@ fn run(options: Options) -> Text {
         fail Refusal { message: "{e}" }
       }
 
-      report.of_comparison(compared, earlier, later, quake)
+      report.of_comparison(compared, earlier, later, quake, compare.core)
     }
   }
 }

@@ -18,6 +18,11 @@ const caution = """
 const quake_reminder =
   "Give --quake to check that each recording is on the right side of the earthquake.\n"
 
+const assumptions = "That assumes no stiff core (see --core), and no damage above the top sensor.\n"
+
+const core_advice =
+  "Floors can't be singled out in a tower with a stiff core, so the change may be anywhere.\n"
+
 // This is more than an F64 has, for a figure of any usual size.
 const max_places = 30
 
@@ -46,23 +51,32 @@ pub fn of_survey(survey: Survey) -> Text {
   with_caution(sections)
 }
 
-// The findings come first, for a reader in a hurry.
+// The findings come first, for a reader in a hurry. The model of floors doesn't fit a tower that
+// `has_core`, so its spans count toward the headline, but aren't shown.
 pub fn of_comparison(
   compared: Comparison,
   earlier: [Survey],
   later: Survey,
   quake: Micros? = none,
+  has_core: Bool = false,
 ) -> Text {
   // No report uses a misfiled recording.
   proved require filing.is_right(earlier, later, quake)
 
   claim result.ends_with(caution)
 
+  // The headline is CHANGED just when something is flagged, with a core or without.
+  claim result.starts_with("CHANGED") == has_flag(compared)
+
+  // With a core, no span's floors are put in words.
+  claim if has_core { floors_of never called }
+
   var sections: List<Text> = [
-    findings(compared, quake is not none),
+    findings(compared, quake is not none, has_core),
     change_table(compared, later.channels),
   ]
-  if not compared.spans.is_empty() { sections.push(span_table(compared.spans)) }
+
+  if not has_core and not compared.spans.is_empty() { sections.push(span_table(compared.spans)) }
   sections.push(coverage_table(earlier + [Survey { ..later, name: "{later.name} (after)" }]))
   if earlier.all(survey => survey.coverage.seconds > 2.0 * later.coverage.seconds) {
     sections.push("The later recording is much shorter than the others, so it may vary more.\n")
@@ -71,11 +85,13 @@ pub fn of_comparison(
   with_caution(sections)
 }
 
-fn findings(compared: Comparison, has_quake: Bool) -> Text {
-  // The headline is CHANGED just when something is flagged.
-  claim result.starts_with("CHANGED")
-    == (compared.changes.any(change => not change.flags().is_empty())
-      or compared.spans.any(span => span.is_flagged()))
+spec fn has_flag(compared: Comparison) -> Bool {
+  compared.changes.any(change => not change.flags().is_empty())
+    or compared.spans.any(span => span.is_flagged())
+}
+
+fn findings(compared: Comparison, has_quake: Bool, has_core: Bool) -> Text {
+  claim result.starts_with("CHANGED") == has_flag(compared)
 
   total = compared.changes.size
   changed = compared.changes.count(change => not change.flags().is_empty())
@@ -103,13 +119,15 @@ fn findings(compared: Comparison, has_quake: Bool) -> Text {
     text.add("None of the usual sway was found in line {line}. Its sensors may have failed.\n")
   }
 
-  if not suspects.is_empty() {
+  if has_core {
+    if changed > 0 or not suspects.is_empty() { text.add(core_advice) }
+  } else if not suspects.is_empty() {
     places = Set.of(suspects.map(span => floors_of(span))).keys()
-    text.add("Look first at floors {places.join(", then ")}.\n")
+    text.add("Look first at floors {places.join(", then ")}.\n{assumptions}")
   } else if changed > 0 {
     text.add("No floors stand out beyond normal variation, so the change may be anywhere.\n")
     if compared.weak_lead() is some(lead) {
-      text.add("As a weak lead, floors {floors_of(lead)} softened most.\n")
+      text.add("As a weak lead, floors {floors_of(lead)} softened most.\n{assumptions}")
     }
   }
 

@@ -14,7 +14,7 @@ fn survey_of(name: Str, patterns: [Pattern], seconds: Size = 1200) -> Survey {
   }
 }
 
-fn report_of(outcome: Outcome) -> Text {
+fn report_of(outcome: Outcome, has_core: Bool = false) -> Text {
   usual = Pattern { hz: 1.0, damping: 0.02, shape: [0.6, 0.8] }
   other = Pattern { hz: 3.0, damping: 0.02, shape: [0.8, -0.6] }
   earlier = List.filled_by(3, day => {
@@ -30,7 +30,7 @@ fn report_of(outcome: Outcome) -> Text {
     :short => survey_of("now", [Pattern { ..usual, hz: 1.005 }], 400)
   }
 
-  of_comparison(comparison.compare(earlier, later), earlier, later)
+  of_comparison(comparison.compare(earlier, later), earlier, later, has_core: has_core)
 }
 
 test "a report with damage, in full" { expect report_of(:reshaped) == damage_report }
@@ -38,6 +38,7 @@ test "a report with damage, in full" { expect report_of(:reshaped) == damage_rep
 const damage_report = """
   CHANGED: 1 of 1 sway patterns moved beyond normal variation.
   Look first at floors 5 to 10.
+  That assumes no stiff core (see --core), and no damage above the top sensor.
 
   Pattern  Usual Hz    Normal range  After  Change  Shape change  Normal to
   1 (x)       1.000  0.990 to 1.010  0.900  -10.0%         35.2%       5.0%  SLOWER, NEW SHAPE
@@ -66,7 +67,8 @@ test "each outcome is put in words" {
 }
 
 test "no outcome is worded as an all-clear" {
-  body = report_of(each(Outcome.all)).strip_suffix(caution) else panic("the caution is last")
+  report = report_of(each(Outcome.all), each(false, true)).replace(assumptions, "")
+  body = report.strip_suffix(caution) else panic("the caution is last")
   for word in ["safe", "undamaged", "no damage", "sound", "intact", "clear", "okay", "occupy"] {
     expect not body.lower_ascii().contains(word)
   }
@@ -84,17 +86,18 @@ test "the reminder of --quake comes before the count of patterns that weren't fo
   expect report.contains("damage.\n{quake_reminder}1 of the 2 usual patterns couldn't be found.\n")
 }
 
-// The findings and the table of floors, if a pattern has slowed and one span softened this much.
-fn words_for(softening: F64, is_placed: Bool) -> Text {
+// The report if the pattern is now at `hz` and not 1, and one span softened this much.
+fn words_for(softening: F64, is_placed: Bool, hz: F64 = 0.9, has_core: Bool = false) -> Text {
   usual = Pattern { hz: 1.0, damping: 0.02, shape: [0.6, 0.8] }
   earlier = List.filled_by(3, day => {
     survey_of("day{day}", [Pattern { ..usual, hz: 1.0 + 0.0005 * F64(day) }])
   })
 
-  slowed = comparison.compare(earlier, survey_of("now", [Pattern { ..usual, hz: 0.9 }]))
+  later = survey_of("now", [Pattern { ..usual, hz }])
   measured = Measure.of([0.0, 0.0, 0.0], softening, 0.05)
   span = Span { line: "x", lower: 5, upper: 10, softening: measured, is_placed }
-  findings(Comparison { ..slowed, spans: [span] }, false) + span_table([span])
+  compared = Comparison { ..comparison.compare(earlier, later), spans: [span] }
+  of_comparison(compared, earlier, later, has_core: has_core)
 }
 
 test "a span is named only if it's placed, and flagged only if it's also beyond normal" {
@@ -103,6 +106,18 @@ test "a span is named only if it's placed, and flagged only if it's also beyond 
   expect text.contains("Look first at floors 5 to 10.\n") == (is_placed and is_beyond)
   expect text.contains("SOFTER") == (is_placed and is_beyond)
   expect text.contains("As a weak lead, floors 5 to 10") == (is_placed and not is_beyond)
+
+  naming = if is_beyond { "floors 5 to 10.\n" } else { "floors 5 to 10 softened most.\n" }
+  expect text.contains(naming + assumptions) == is_placed
+  expect text.count(assumptions) == Int(is_placed)
+}
+
+test "a core keeps the headline, even if only a span is flagged, and no span is named" {
+  (softening, is_placed, hz) = (each(0.04, 0.2), each(false, true), each(0.9, 0.999))
+  (plain, core) = (words_for(softening, is_placed, hz), words_for(softening, is_placed, hz, true))
+  headline = plain.lines()[0]
+  advice = if hz == 0.9 or (is_placed and softening == 0.2) { core_advice } else { quake_reminder }
+  expect core.starts_with("{headline}\n{advice}\n") and not core.contains("5 to 10")
 }
 
 // The cells of the table row that begins with `label`.

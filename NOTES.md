@@ -10,8 +10,6 @@
   On a sound tower, one that only hisses gives CHANGED. A roof sensor that reads 10% high, or that
   writes -9999 once a minute, also gets floors named. Refusing a channel whose level or shape has
   changed could turn away a recording of real damage.
-- Should a later recording that's much shorter than the others be refused? Today the report only
-  warns of it. Six minutes against twenty flagged about a third of ordinary days.
 - Should `--ignore` be refused if no file has that channel? Today a slip such as `12X` for `12x`
   leaves the broken channel in, and the report doesn't say so.
 
@@ -53,6 +51,8 @@
   given twice is refused. `--ignore` may name a channel that a file doesn't have.
 - Times are compared to the microsecond, and only once every recording has been found usable. An
   overlap is reported before any other misfiling.
+- A later recording that gave under half as many minutes as each earlier one is still used. The last
+  line of the findings warns of it.
 - A recording shows at most about 22 patterns, in all of its lines together. Sway that's well above
   `--max-hz` doesn't count toward that, whatever the recording's rate.
 - A pattern has 0.1% to 15% damping, so a machine's steady hum isn't one. Damping is never flagged,

@@ -71,17 +71,14 @@ pub fn of_comparison(
   // With a core, no span's floors are put in words.
   claim if has_core { floors_of never called }
 
-  var sections: List<Text> = [
-    findings(compared, quake is not none, has_core),
-    change_table(compared, later.channels),
-  ]
-
-  if not has_core and not compared.spans.is_empty() { sections.push(span_table(compared.spans)) }
-  sections.push(coverage_table(earlier + [Survey { ..later, name: "{later.name} (after)" }]))
+  var opening = findings(compared, quake is not none, has_core)
   if earlier.all(survey => survey.coverage.seconds > 2.0 * later.coverage.seconds) {
-    sections.push("The later recording is much shorter than the others, so it may vary more.\n")
+    opening.add("The later recording is much shorter than the others, so it may vary more.\n")
   }
 
+  var sections: List<Text> = [opening, change_table(compared, later.channels)]
+  if not has_core and not compared.spans.is_empty() { sections.push(span_table(compared.spans)) }
+  sections.push(coverage_table(earlier + [Survey { ..later, name: "{later.name} (after)" }]))
   with_caution(sections)
 }
 

@@ -1,7 +1,7 @@
 import ./correlation { Coverage }
 import ./whole
 
-type Outcome = usual | slower | reshaped | missing | extra | short
+type Outcome = usual | slower | reshaped | missing | extra
 
 fn survey_of(name: Str, patterns: [Pattern], seconds: Size = 1200) -> Survey {
   Survey {
@@ -14,22 +14,22 @@ fn survey_of(name: Str, patterns: [Pattern], seconds: Size = 1200) -> Survey {
   }
 }
 
-fn report_of(outcome: Outcome, has_core: Bool = false) -> Text {
+fn report_of(outcome: Outcome, has_core: Bool = false, seconds: Size = 1200) -> Text {
   usual = Pattern { hz: 1.0, damping: 0.02, shape: [0.6, 0.8] }
   other = Pattern { hz: 3.0, damping: 0.02, shape: [0.8, -0.6] }
   earlier = List.filled_by(3, day => {
     survey_of("day{day}", [Pattern { ..usual, hz: 0.9995 + 0.0005 * F64(day) }])
   })
 
-  later = match outcome {
-    :usual => survey_of("now", [Pattern { ..usual, hz: 1.005 }])
-    :slower => survey_of("now", [Pattern { ..usual, hz: 0.9 }])
-    :reshaped => survey_of("now", [Pattern { ..usual, hz: 0.9, shape: [0.28, 0.96] }])
-    :missing => survey_of("now", [other])
-    :extra => survey_of("now", [usual, other])
-    :short => survey_of("now", [Pattern { ..usual, hz: 1.005 }], 400)
+  found: List<Pattern> = match outcome {
+    :usual => [Pattern { ..usual, hz: 1.005 }]
+    :slower => [Pattern { ..usual, hz: 0.9 }]
+    :reshaped => [Pattern { ..usual, hz: 0.9, shape: [0.28, 0.96] }]
+    :missing => [other]
+    :extra => [usual, other]
   }
 
+  later = survey_of("now", found, seconds)
   of_comparison(comparison.compare(earlier, later), earlier, later, has_core: has_core)
 }
 
@@ -63,11 +63,18 @@ test "each outcome is put in words" {
   expect report_of(:slower).contains("No floors stand out")
   expect report_of(:missing).starts_with("CHANGED") and report_of(:missing).contains("MISSING")
   expect report_of(:extra).contains("no usual pattern to compare: 3.000 Hz")
-  expect report_of(:short).contains("much shorter") and not report_of(:usual).contains("shorter")
+}
+
+test "the warning of a short recording is the last line of the findings, and is nowhere else" {
+  warning = "The later recording is much shorter than the others, so it may vary more.\n"
+  (outcome, has_core) = (each(Outcome.all), each(false, true))
+  (usual, short) = (report_of(outcome, has_core, 600), report_of(outcome, has_core, 599))
+  expect not usual.contains(warning) and short.count(warning) == 1
+  expect short.starts_with("{usual.cut_text("\n\n").0}\n{warning}\n")
 }
 
 test "no outcome is worded as an all-clear" {
-  report = report_of(each(Outcome.all), each(false, true)).replace(assumptions, "")
+  report = report_of(each(Outcome.all), each(false, true), each(1200, 400)).replace(assumptions, "")
   body = report.strip_suffix(caution) else panic("the caution is last")
   for word in ["safe", "undamaged", "no damage", "sound", "intact", "clear", "okay", "occupy"] {
     expect not body.lower_ascii().contains(word)

@@ -373,3 +373,13 @@ test "whatever is found, --core takes out the floors and nothing else" with scen
     expect core.stdout.split_text("\n\n").list()[1..] == tables[1..]
   })
 }
+
+fn unknown(name: Str) -> CommandResult { refused("--ignore {name}: no recording has that channel") }
+
+test "a mistyped --ignore is refused" with scenarios {
+  with_tool(() => {
+    write_slow_days()
+    expect run_command("patterns --max-hz 0.4 --ignore 10X a.csv") == unknown("10X")
+    expect compare_slow("--ignore 10X --after late.csv a.csv b.csv c.csv") == unknown("10X")
+  })
+}

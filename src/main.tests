@@ -383,3 +383,32 @@ test "a mistyped --ignore is refused" with scenarios {
     expect compare_slow("--ignore 10X --after late.csv a.csv b.csv c.csv") == unknown("10X")
   })
 }
+
+// The file that's number `holder` has a stuck channel, 15x, which is refused unless it's ignored.
+test "--ignore is accepted just if one of the given files has each channel" with scenarios {
+  set_time_limit(120s)
+  holder = each(0..5)
+  with_tool(() => {
+    for i in 0..5 {
+      (extra, header) = if i == holder { (",0", "10x,20x,15x") } else { ("", "10x,20x") }
+      write_file("{i}.csv", timed(slow_readings(1 + i).map(it => it + extra), 0, false, header))
+    }
+
+    for (command, given) in [
+      ("patterns 0.csv", 1),
+      ("compare --after 0.csv 1.csv 2.csv 3.csv", 4),
+    ] {
+      for name in ["15x", "015x", "15X", "016x"] {
+        result = run_command("{command} --max-hz 0.4 --ignore {name}")
+        if holder < given and name is "15x" | "015x" {
+          expect result.exit_code == 0
+        } else {
+          expect result == unknown(name)
+        }
+      }
+
+      expect run_command("{command} --max-hz 0.4 --ignore 15x --ignore 5y")
+        == unknown(if holder < given { "5y" } else { "15x" })
+    }
+  })
+}

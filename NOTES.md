@@ -10,8 +10,6 @@
   On a sound tower, one that only hisses gives CHANGED. A roof sensor that reads 10% high, or that
   writes -9999 once a minute, also gets floors named. Refusing a channel whose level or shape has
   changed could turn away a recording of real damage.
-- Should `--ignore` be refused if no file has that channel? Today a slip such as `12X` for `12x`
-  leaves the broken channel in, and the report doesn't say so.
 
 ## Rules that must always hold
 
@@ -48,7 +46,9 @@
   own blanks leave too few.
 - A file that changes while it's being read may be refused.
 - Compared recordings need the same channels, in any order, and may have different rates. One that's
-  given twice is refused. `--ignore` may name a channel that a file doesn't have.
+  given twice is refused.
+- An `--ignore` that no file has is refused before any mistake below a header. If one of the files is
+  a pipe, it's refused once they've all been found usable.
 - Times are compared to the microsecond, and only once every recording has been found usable. An
   overlap is reported before any other misfiling.
 - A later recording that gave under half as many minutes as each earlier one is still used. The last

@@ -73,8 +73,37 @@ fn open_ahead(files: [cli.File], options: Options) -> List<Source> {
   sources
 }
 
-// The first file that can't be used is the one that's refused.
+// Returns none if a header is refused, or a file can only be read once.
+fn channels_ahead(files: [cli.File]) -> List<Channel>? {
+  var channels = List<Channel>()
+  for file in files {
+    {
+      if io.stat(file.path())?.kind != :file { return none }
+      channels.append(source.channels_in(file.path()))
+    } catch _ {
+      return none
+    }
+  }
+
+  channels
+}
+
+// A slip such as 12X for 12x would leave a broken channel in.
+fn check_ignored(names: [ChannelName], found: [Channel]) {
+  for name in names {
+    if not found.any(channel => Channel.parse(name) == channel) {
+      fail Refusal { message: "--ignore {name}: no recording has that channel" }
+    }
+  }
+}
+
+// The first file that can't be used is the one that's refused. A slip in --ignore may be why it
+// can't, so that's looked for first. A pipe's channels aren't known until it's been surveyed.
 fn survey_files(files: [cli.File], options: Options) -> List<Survey> {
+  if not options.ignore.is_empty() and channels_ahead(files) is some(channels) {
+    check_ignored(options.ignore, channels)
+  }
+
   var surveys = List<Survey>()
   while surveys.size < files.size {
     rest = files[surveys.size..]
@@ -83,6 +112,7 @@ fn survey_files(files: [cli.File], options: Options) -> List<Survey> {
     for i, it in found { surveys.push(it else survey_in_order(rest[i], options)) }
   }
 
+  check_ignored(options.ignore, surveys.flat_map(it => copy it.left_out))
   surveys
 }
 

@@ -384,6 +384,17 @@ test "a mistyped --ignore is refused" with scenarios {
   })
 }
 
+test "a mistyped --ignore is named before the readings that it was meant to hide" with scenarios {
+  with_tool(() => {
+    write_file("a.csv", "time,10x,20x\n0,broken,1\n")
+    expect run_command("patterns --ignore 10X a.csv") == unknown("10X")
+
+    // A file that can't be read may be the one that has the channel.
+    expect run_command("compare --ignore 15x --after b.csv a.csv")
+      == refused("b.csv: no such file or folder")
+  })
+}
+
 // The file that's number `holder` has a stuck channel, 15x, which is refused unless it's ignored.
 test "--ignore is accepted just if one of the given files has each channel" with scenarios {
   set_time_limit(120s)

@@ -52,6 +52,12 @@ pub fn Source.open(name: Str, path: Path, ignored: [Channel], chosen_hz: Hertz?)
   source
 }
 
+// Reads just the header.
+pub fn channels_in(path: Path) -> List<Channel> {
+  var reader = io.reader(path)
+  Layout.of(reader.read_until('\n') else [], []).channels
+}
+
 // The lines are parsed as they come, so that a mistake ends even an endless stream.
 fn read_rest(take reader: io.Reader, layout: Layout) -> List<u8> {
   var kept = List<u8>(), parser = Parser.new(layout)
@@ -183,7 +189,7 @@ fn Source.find_row(self, grid: Grid, row: Size) -> Size? {
 }
 
 pub fn Source.survey_from(self, take pieces: List<Piece?>) -> Survey {
-  Survey.of(@name, @is_dated(), @layout.channels, @correlations_from(pieces), @max_hz)
+  Survey.of(@name, @is_dated(), @layout, @correlations_from(pieces), @max_hz)
 }
 
 // Says that the first time is written as a date. A date has a colon, and a number has none.

@@ -3,7 +3,7 @@ import ./channel { Channel }
 import ./correlation { Correlations, Coverage }
 import ./extraction
 import ./pattern { Pattern }
-import ./recording { Micros }
+import ./recording { Layout, Micros }
 
 pub type Hertz = F64 where 0.01 <= it <= 1000.0, "must be from 0.01 to 1000"
 
@@ -13,6 +13,7 @@ pub data Survey {
   name: Text,
   is_dated: Bool,
   channels: List<Channel>,
+  left_out: List<Channel> = [],  // the file's channels that were ignored
   coverage: Coverage,
   max_hz: F64,
   patterns: List<Pattern>,
@@ -29,13 +30,21 @@ pub NoPatterns is Shown {
 pub fn Survey.of(
   name: Str,
   is_dated: Bool,
-  channels: List<Channel>,
+  layout: Layout,
   correlations: Correlations,
   max_hz: F64,
 ) -> Survey {
   patterns = extraction.patterns_in(correlations, max_hz)
   if patterns.is_empty() { fail NoPatterns { max_hz } }
-  Survey { name, is_dated, channels, coverage: correlations.coverage, max_hz, patterns }
+  Survey {
+    name,
+    is_dated,
+    channels: layout.channels,
+    left_out: layout.left_out,
+    coverage: correlations.coverage,
+    max_hz,
+    patterns,
+  }
 }
 
 pub fn Survey.begins(self) -> Micros { @coverage.period.first }

@@ -37,6 +37,12 @@ grep -v '^/dev/stdin' out | tail -n +2 | cmp - from_file
 { echo time,4x; yes 1,1; } | expect_exit 2 "$PROGRAM" patterns /dev/stdin
 expect_text err 'line 3'
 
+# --ignore may name a channel that only a pipe has, but not one that no recording has.
+sed '1s/$/,2x/; 2,$s/$/,0/' after.csv > extra.csv
+cat extra.csv | expect_exit 0 "$PROGRAM" compare --ignore 2x --after /dev/stdin day*.csv
+cat after.csv | expect_exit 2 "$PROGRAM" compare --ignore 12X --after /dev/stdin day*.csv
+expect_text err '--ignore 12X'
+
 expect_exit 2 "$PROGRAM" patterns missing.csv
 expect_text err 'no such file or folder'
 

@@ -2,18 +2,12 @@
 
 ## Open questions
 
-- SPEC.md has the channels correlated "through SIMD matrix products". Does that allow a Fourier
-  transform around them? It's taken to: there's a product for each frequency, in place of one over
-  the samples, which gives the same correlations for a thirtieth of the arithmetic.
-
-- Should a faulty sensor that isn't stuck be refused? Today it's used, and looks like a new shape.
-  On a sound tower, one that only hisses gives CHANGED. A roof sensor that reads 10% high, or that
-  writes -9999 once a minute, also gets floors named. Refusing a channel whose level or shape has
-  changed could turn away a recording of real damage.
+None.
 
 ## Rules that must always hold
 
-1. The correlations are those of a plain, slow calculation, to within a small tolerance.
+1. The correlations are those of a plain, slow calculation, to within a small tolerance. A Fourier
+   transform may be used, so long as that holds.
 2. No averaging window crosses a gap in a recording.
 3. Each sway pattern pairs with at most one earlier pattern, and no earlier pattern is used twice.
 4. A change is flagged only if it's beyond the spread of the earlier recordings. That goes for
@@ -47,10 +41,12 @@
 - A file that changes while it's being read may be refused.
 - Compared recordings need the same channels, in any order, and may have different rates. One that's
   given twice is refused.
-- An `--ignore` that no file has is refused before any mistake below a header. If one of the files is
-  a pipe, it's refused once they've all been found usable.
-- Times are compared to the microsecond, and only once every recording has been found usable. An
-  overlap is reported before any other misfiling.
+- An `--ignore` that no file has is refused before any mistake below a header. If one of the files
+  is a pipe, it's refused once they've all been found usable. One that isn't a channel's name at
+  all, such as `roof`, is refused as a wrong command line, which doesn't repeat the name.
+- Times are compared to the microsecond, and only once every recording has been found usable. A
+  refusal gives one misfiling: an overlap if there is one, and otherwise the first file that's on
+  the wrong side, starting with the later one.
 - A later recording that gave under half as many minutes as each earlier one is still used. The last
   line of the findings warns of it.
 - A recording shows at most about 22 patterns, in all of its lines together. Sway that's well above

@@ -20,10 +20,19 @@ The comparison begins with its findings, and goes on to a table of patterns and 
 
     CHANGED: 3 of 11 sway patterns moved beyond normal variation.
     Look first at floors 8 to 12.
+    That assumes no stiff core (see --core), and no damage above the top sensor.
 
-`--ignore 12x` leaves out a broken channel. `--max-hz 3` sets the fastest sway to look for, which is
-otherwise 100 divided by the top sensor's floor, and at most 5. The exit code is 0 if a report was
-written, **whatever it says**, 2 if the input was refused, and 3 if the report couldn't be written.
+- `compare --quake 2027-01-09T02:00:00Z` gives the earthquake's time, as a date or in seconds from
+  1970 UTC. Every earlier recording then has to end strictly before it, and the later one has to
+  begin strictly after it. Give it if you can, since a misfiled recording can hide damage.
+- `compare --core` says that the tower has a stiff core. The report has the same headline, but names
+  no floors and has no table of them, as they'd often be the wrong ones.
+- `--ignore 12x` leaves out a broken channel. At least one of the files has to have it.
+- `--max-hz 3` sets the fastest sway to look for, which is otherwise 100 divided by the top sensor's
+  floor, and at most 5.
+
+The exit code is 0 if a report was written, **whatever it says**, 2 if the input was refused, and 3
+if the report couldn't be written.
 
 ## Recordings
 
@@ -32,6 +41,12 @@ written, **whatever it says**, 2 if the input was refused, and 3 if the report c
     0.02,0.0010,,0.0009,0.0011
 
 - `time` is in seconds, or is written like `2027-01-09T02:00:00.02Z`.
+- A recording lasts from its first row's time to its last row's, and is *dated* if its first time is
+  written as a date. `compare` refuses two dated recordings that share an instant, and a dated
+  earlier one that doesn't end before a dated later one begins. The earlier files may come in any
+  order.
+- **Undated files aren't checked without `--quake`.** With it, every recording counts as dated, and
+  seconds count from 1970 UTC. So files that each count from 0, as the demo's do, then overlap.
 - A channel's name is its floor, with the ground as 0, and then a name for its line of sensors,
   which are above each other and point the same way. All have to use one unit.
 - A blank or `NaN` reading is a gap, and so is a step in time of over 1.5 times the usual one.
@@ -40,6 +55,8 @@ written, **whatever it says**, 2 if the input was refused, and 3 if the report c
 - A recording needs four quiet windows with no gap in them. A window is up to 85 s for sway up to
   5 Hz, and 210 s for sway up to 2 Hz. Twenty minutes or more in all is much better.
 - A comparison needs three earlier recordings. Ten or more, from different weather, are much better.
+- A much shorter later recording is used, but the findings end with a warning. Six minutes against
+  twenty flagged a quarter to a third of ordinary days.
 
 ## How it works
 
@@ -93,6 +110,14 @@ long. `slow/load.sh tmp/load tmp/sway` repeats it. Some recordings are slower:
   never hides which side of its range a figure is on are only tested.
 - A span is flagged, or chosen as the weak lead, only if it's marked as placed. That the mark goes
   to the floors that are really damaged, and that the findings name those spans, are only tested.
+- No report uses two dated recordings that overlap, or a dated earlier one that doesn't end before a
+  dated later one begins. With `--quake`, that goes for all recordings, and none is from the wrong
+  side of the earthquake. The check of times refuses nothing else. The proof starts from each
+  recording's first and last times and the earthquake's: reading those, telling whether a file is
+  dated, and which files a refusal names are only tested.
+- A report begins with CHANGED just when something is flagged, with `--core` or without. With it,
+  the function that words a span's floors is never called. That nothing else names floors, and that
+  the rest of the headline is the same, are only tested.
 - Every report's text ends with the warning that it can't tell whether the building is safe. That
   no other line reads as an all-clear is only tested.
 
@@ -107,6 +132,7 @@ long. `slow/load.sh tmp/load tmp/sway` repeats it. Some recordings are slower:
   They're the same at any rate, and a square tower's mixing doesn't move its frequencies.
 - A sensor that keeps freezing is stuck. A report doesn't say that no change was measured if a whole
   line of sensors has lost its sway.
+- An `--ignore` is accepted just if one of the given files has that channel.
 - On towers of drawn heights, sensor spacings and tapers, the first floors named hold the weakened
   story. Poor recordings name that story or no floors, and even softening names none. On a few fixed
   towers, two damaged spans are both named.
@@ -144,5 +170,9 @@ story above the top sensor lost 90%, floors below it were named in about one run
 
 **Not tried on a real building.** The model assumes that the tower bends story by story, as a frame
 does. With a stiff core, it mostly names no floors, but named wrong ones in up to 9% of simulated
-runs, and in up to 25% when a story lost 90%. A sensor that was moved or recalibrated, or that gives
-only noise, looks like a new shape, and can get sound floors flagged.
+runs, and in up to 25% when a story lost 90%. In the owner's trials of the stiffest core, 24 of the
+63 reports that named floors began with wrong ones. So give `--core` for such a tower.
+
+**A faulty sensor that isn't stuck is still used.** One that was moved or recalibrated, or that
+gives only noise, looks like a new shape. On a sound tower, it can give CHANGED and get floors
+flagged, as a roof sensor does if it reads 10% high or writes -9999 once a minute.

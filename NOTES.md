@@ -21,6 +21,11 @@ None.
    before a dated later one begins. With `--quake`, every recording counts as dated.
 9. With `--quake`, no report uses a recording from the wrong side of the earthquake.
 10. With `--core`, no floors are named, and a CHANGED headline is never lost.
+11. A report with a sensor set aside names it, and never begins with "No change".
+12. A sensor that's set aside has no effect on any figure, or on the floors named.
+13. With no sensor set aside, the report is just what it would be if none were looked for.
+14. A channel that's kept or ignored is never set aside, and no report has over half of the channels
+    that aren't ignored set aside.
 
 ## Other rules that a user would notice
 
@@ -34,13 +39,23 @@ None.
   reading for about four cycles of `--max-hz` or longer, which is 0.8 s at 5 Hz. So a sensor whose
   movement is under about half of its last digit is stuck too.
 - A recording is refused if a line is malformed, its times don't rise, its rate varies by over 0.2%
-  or is under 2.5 times `--max-hz`, a channel is stuck in half of its windows, or it shows no
-  pattern.
+  or is under 2.5 times `--max-hz`, a channel that's used is stuck in half of its windows, or it
+  shows no pattern.
 - If blanks leave too few windows, the channel that spoils the most is named, unless every channel's
   own blanks leave too few.
 - A file that changes while it's being read may be refused.
-- Compared recordings need the same channels, in any order, and may have different rates. One that's
-  given twice is refused.
+- Compared recordings may have their channels in any order, and different rates. One that's given
+  twice is refused.
+- Channels with no column are set aside first. Then come those that a refusal would name, one at a
+  time, starting with the later recording. Those that disagree come last, once every recording can
+  be used. So a channel stays if its blanks only did harm along with those of one that has gone.
+- A recording in which all the channels that are left are stuck is refused, and names none of them.
+- A malformed reading doesn't set its channel aside, but is passed over if something else does. So
+  `compare` reads a pipe on past one, and stops only at a bad time or a wrong number of cells.
+- If over half of the channels have failed, that's the refusal, whatever else is wrong with the
+  recordings.
+- A line's top sensor is its highest channel that isn't ignored.
+- A `--keep` that no file has is refused before any mistake below a header, even with a pipe.
 - An `--ignore` that no file has is refused before any mistake below a header. If one of the files
   is a pipe, it's refused once they've all been found usable. One that isn't a channel's name at
   all, such as `roof`, is refused as a wrong command line, which doesn't repeat the name.

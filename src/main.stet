@@ -4,10 +4,9 @@ import io
 import system
 import ./channel { Channel }
 import ./comparison
-import ./crew
+import ./input { Input, Refusal }
 import ./recording
 import ./report
-import ./source { Source }
 import ./survey { Hertz, Survey }
 
 // Compares a tower's sway before and after an earthquake. It can't tell that a building is safe.
@@ -39,57 +38,22 @@ Options is cli.Cli {
 
 Compare is cli.Cli { after as "--after FILE", quake as "--quake TIME" }
 
-// Why there's no report, in the user's words.
-data Refusal { message: Text }
+fn channels_of(names: [Text]) -> List<Channel> { names.filter_map(name => Channel.parse(name)) }
 
-// At most this many files are open at once.
-const open_files = 64
-
-fn open(file: cli.File, options: Options) -> Source {
-  ignored = options.ignore.filter_map(name => Channel.parse(name))
-  Source.open(file.text(), file.path(), ignored, options.max_hz)
-}
-
-fn survey_in_order(file: cli.File, options: Options) -> Survey {
-  open(file, options).survey() catch failure {
-    fail Refusal {
-      message: if failure is io.Error(e) { "{e.unquoted()}" } else { "{file.text()}: {failure}" },
-    }
-  }
-}
-
-// Opens the first files, up to one that's refused or that can only be read once.
-fn open_ahead(files: [cli.File], options: Options) -> List<Source> {
-  var sources = List<Source>()
-  for file in files.first_items(open_files) {
-    {
-      if io.stat(file.path())?.kind != :file { return sources }
-      sources.push(open(file, options))
-    } catch _ {
-      return sources
-    }
-  }
-
-  sources
-}
-
-// Returns none if a header is refused, or a file can only be read once.
-fn channels_ahead(files: [cli.File]) -> List<Channel>? {
-  var channels = List<Channel>()
+// Stops at one that can't be read, since a later pipe may never be written to.
+fn open_all(files: [cli.File], is_needed: fn(Channel) -> Bool) -> List<Input> {
+  var inputs = List<Input>()
   for file in files {
-    {
-      if io.stat(file.path())?.kind != :file { return none }
-      channels.append(source.channels_in(file.path()))
-    } catch _ {
-      return none
-    }
+    if inputs.last()?.content is some(:unreadable(_)) { break }
+    inputs.push(Input.open(file.text(), file.path(), is_needed))
   }
 
-  channels
+  inputs
 }
 
 // A slip such as 12X for 12x would leave a broken channel in.
-fn check_ignored(names: [ChannelName], found: [Channel]) {
+fn check_ignored(names: [ChannelName], inputs: [Input]) {
+  found = input.channels_in(inputs) else return
   for name in names {
     if not found.any(channel => Channel.parse(name) == channel) {
       fail Refusal { message: "--ignore {name}: no recording has that channel" }
@@ -97,22 +61,13 @@ fn check_ignored(names: [ChannelName], found: [Channel]) {
   }
 }
 
-// The first file that can't be used is the one that's refused. A slip in --ignore may be why it
-// can't, so that's looked for first. A pipe's channels aren't known until it's been surveyed.
+// A slip in --ignore may be why a file can't be used, so without a pipe it's looked for first.
 fn survey_files(files: [cli.File], options: Options) -> List<Survey> {
-  if not options.ignore.is_empty() and channels_ahead(files) is some(channels) {
-    check_ignored(options.ignore, channels)
-  }
-
-  var surveys = List<Survey>()
-  while surveys.size < files.size {
-    rest = files[surveys.size..]
-    found = crew.survey_all(open_ahead(rest, options))
-    if found.is_empty() { surveys.push(survey_in_order(rest[0], options)) }
-    for i, it in found { surveys.push(it else survey_in_order(rest[i], options)) }
-  }
-
-  check_ignored(options.ignore, surveys.flat_map(it => copy it.left_out))
+  ignored = channels_of(options.ignore)
+  inputs = open_all(files, channel => not ignored.has(channel))
+  if inputs.all(it => it.content is :on_disk) { check_ignored(options.ignore, inputs) }
+  surveys = input.survey_all(inputs, ignored, options.max_hz)
+  check_ignored(options.ignore, inputs)
   surveys
 }
 

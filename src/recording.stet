@@ -28,13 +28,8 @@ pub data Row { time: Micros, is_complete: Bool }
 pub type Group = [F64; lanes]
 
 // `columns` has each channel's column, where the time is column 0. `is_used` says of each column
-// whether it has to be read. `left_out` has the file's other channels, which are ignored.
-pub data Layout {
-  channels: List<Channel>,
-  columns: List<Size>,
-  is_used: List<Bool>,
-  left_out: List<Channel>,
-}
+// whether it has to be read.
+pub data Layout { channels: List<Channel>, columns: List<Size>, is_used: List<Bool> }
 
 pub fn Layout.groups(self) -> Size { @is_used.size.ceil_div(lanes) }
 
@@ -293,7 +288,6 @@ fn parse_header(header: [u8], ignored: [Channel]) -> Layout {
     channels,
     columns: channels.map(channel => 1 + (columns.find(channel) else panic("it came from there"))),
     is_used: [true] + columns.map(channel => not ignored.has(channel)),
-    left_out: columns.filter(channel => ignored.has(channel)),
   }
 }
 

@@ -3,7 +3,7 @@ import io
 import ./channel { Channel }
 import ./correlation { Correlations }
 import ./digest { Cutting, Digest, Miscut }
-import ./recording { Layout, Micros, Parser }
+import ./recording { BadLine, Layout, Micros, Parser }
 import ./survey { Hertz, Survey }
 import ./window
 
@@ -17,8 +17,7 @@ const head_bytes = 1 << 15
 const probe_rows = 16
 const max_jumps = 12
 
-// A pipe can't be read again, so what came through it is kept.
-type Bytes = in_file(io.File) | kept(List<u8>)
+type Bytes = in_file(io.File) | kept(Frozen<List<u8>>)
 
 // Where the rows would be if the file went on as it begins: the first is at `time`, each takes
 // about `row_bytes`, and a window has `length` of them.
@@ -36,42 +35,54 @@ pub type Source {
   grid: Grid? = none,
 }
 
+// What came through a pipe, which can't be read again.
+pub type Pipe { header: List<u8>, rows: Frozen<List<u8>> }
+
+// The lines are parsed as they come, so that a mistake ends even an endless stream. It's kept with
+// the rest, for a survey to find. Only the channels that are needed can have one.
+pub fn Pipe.read(header: [u8], take reader: io.Reader, is_needed: fn(Channel) -> Bool) -> Pipe {
+  var layout = Layout.of(header, [])
+  for i, column in layout.columns { layout.is_used[column] = is_needed(layout.channels[i]) }
+
+  var rows = List<u8>(), parser = Parser.new(layout)
+  for chunk in take reader {
+    rows.extend(chunk)
+    parser.add(chunk, (_, _) => {}) catch BadLine(_) { break }
+  }
+
+  Pipe { header, rows: Frozen.of(rows) }
+}
+
 pub fn Source.open(name: Str, path: Path, ignored: [Channel], chosen_hz: Hertz?) -> Source {
   file = io.open(path)
   var reader = file.reader()
   layout = Layout.of(reader.read_until('\n') else [], ignored)
-  max_hz = if chosen_hz is some(hz) { F64(hz) } else { survey.usual_max_hz(layout.channels) }
-  var source = if reader.size() is some(size) {
-    Source { name, bytes: :in_file(file), layout, start: reader.position(), end: size, max_hz }
-  } else {
-    kept = read_rest(reader, layout)
-    Source { name, start: 0, end: kept.size, bytes: :kept(kept), layout, max_hz }
-  }
+  (start, some(end)) = (reader.position(), reader.size()) else fail Changed {}
+  Source.new(name, :in_file(file), layout, start, end, chosen_hz)
+}
 
+pub fn Source.of_pipe(name: Str, pipe: Pipe, ignored: [Channel], chosen_hz: Hertz?) -> Source {
+  layout = Layout.of(pipe.header, ignored)
+  Source.new(name, :kept(pipe.rows), layout, 0, pipe.rows.value.size, chosen_hz)
+}
+
+fn Source.new(
+  name: Str,
+  take bytes: Bytes,
+  layout: Layout,
+  start: Size,
+  end: Size,
+  chosen_hz: Hertz?,
+) -> Source {
+  max_hz = if chosen_hz is some(hz) { F64(hz) } else { survey.usual_max_hz(layout.channels) }
+  var source = Source { name, bytes, layout, start, end, max_hz }
   source.guess_from_head()
   source
 }
 
-// Reads just the header.
-pub fn channels_in(path: Path) -> List<Channel> {
-  var reader = io.reader(path)
-  Layout.of(reader.read_until('\n') else [], []).channels
-}
-
-// The lines are parsed as they come, so that a mistake ends even an endless stream.
-fn read_rest(take reader: io.Reader, layout: Layout) -> List<u8> {
-  var kept = List<u8>(), parser = Parser.new(layout)
-  for chunk in take reader {
-    parser.add(chunk, (_, _) => {})
-    kept.extend(chunk)
-  }
-
-  kept
-}
-
 fn Source.each_chunk<E>(self, from: Size, to: Size, use: fn([u8]) fails E | io.Error) {
   match @bytes {
-    :kept(bytes) => use(bytes[from..to])
+    :kept(bytes) => use(bytes.value[from..to])
     :in_file(file) => {
       var buffer = List.filled(min(chunk_bytes, to - from), u8(0))
       for at in from..to by chunk_bytes {

@@ -39,7 +39,7 @@ fn source_with(events: [(Int, Event)]) -> Source {
 fn source_of(csv: Str) -> Source {
   var source = Source {
     name: "a.csv",
-    bytes: :kept(copy csv.bytes),
+    bytes: :kept(Frozen.of(copy csv.bytes)),
     layout: Layout.of("time,1x", []),
     start: 0,
     end: csv.size,

@@ -13,7 +13,6 @@ pub data Survey {
   name: Text,
   is_dated: Bool,
   channels: List<Channel>,
-  left_out: List<Channel> = [],  // the file's channels that were ignored
   coverage: Coverage,
   max_hz: F64,
   patterns: List<Pattern>,
@@ -40,7 +39,6 @@ pub fn Survey.of(
     name,
     is_dated,
     channels: layout.channels,
-    left_out: layout.left_out,
     coverage: correlations.coverage,
     max_hz,
     patterns,

@@ -22,7 +22,6 @@ pub fn Recording.layout(self) -> Layout {
     channels: @channels,
     columns: List.filled_by(@channels.size, i => 1 + i),
     is_used: List.filled(1 + @channels.size, true),
-    left_out: [],
   }
 }
 

@@ -36,6 +36,8 @@ cat day1.csv | expect_exit 0 "$PROGRAM" patterns /dev/stdin
 grep -v '^/dev/stdin' out | tail -n +2 | cmp - from_file
 { echo time,4x; yes 1,1; } | expect_exit 2 "$PROGRAM" patterns /dev/stdin
 expect_text err 'line 3'
+{ echo time,4x; seq -f %.0f,bad 1 inf; } | expect_exit 2 "$PROGRAM" patterns /dev/stdin
+expect_text err 'line 2: a reading'
 
 # --ignore may name a channel that only a pipe has, but not one that no recording has.
 sed '1s/$/,2x/; 2,$s/$/,0/' after.csv > extra.csv

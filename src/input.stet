@@ -32,9 +32,10 @@ pub fn Input.open(name: Str, path: Path, is_needed: fn(Channel) -> Bool) -> Inpu
   }
 }
 
-// Each channel that any of the files has, once. Returns none if a header couldn't be read.
-pub fn channels_in(inputs: [Input]) -> List<Channel>? {
-  if inputs.any(it => it.content is :unreadable(_)) { return none }
+pub fn Input.is_readable(self) -> Bool { @content is not :unreadable(_) }
+
+// Each channel that any of the files has, once.
+pub fn channels_in(inputs: [Input]) -> List<Channel> {
   Set.of(inputs.flat_map(it => copy it.channels)).keys()
 }
 

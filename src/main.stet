@@ -7,6 +7,7 @@ import ./comparison
 import ./input { Input, Refusal }
 import ./recording
 import ./report
+import ./screening { Screened }
 import ./survey { Hertz, Survey }
 
 // Compares a tower's sway before and after an earthquake. It can't tell that a building is safe.
@@ -44,7 +45,7 @@ fn channels_of(names: [Text]) -> List<Channel> { names.filter_map(name => Channe
 fn open_all(files: [cli.File], is_needed: fn(Channel) -> Bool) -> List<Input> {
   var inputs = List<Input>()
   for file in files {
-    if inputs.last()?.content is some(:unreadable(_)) { break }
+    if inputs.last() is some(last) and not last.is_readable() { break }
     inputs.push(Input.open(file.text(), file.path(), is_needed))
   }
 
@@ -53,7 +54,8 @@ fn open_all(files: [cli.File], is_needed: fn(Channel) -> Bool) -> List<Input> {
 
 // A slip such as 12X for 12x would leave a broken channel in.
 fn check_ignored(names: [ChannelName], inputs: [Input]) {
-  found = input.channels_in(inputs) else return
+  if not inputs.all(it => it.is_readable()) { return }
+  found = input.channels_in(inputs)
   for name in names {
     if not found.any(channel => Channel.parse(name) == channel) {
       fail Refusal { message: "--ignore {name}: no recording has that channel" }
@@ -61,28 +63,44 @@ fn check_ignored(names: [ChannelName], inputs: [Input]) {
   }
 }
 
-// A slip in --ignore may be why a file can't be used, so without a pipe it's looked for first.
-fn survey_files(files: [cli.File], options: Options) -> List<Survey> {
+fn survey_file(file: cli.File, options: Options) -> Survey {
   ignored = channels_of(options.ignore)
-  inputs = open_all(files, channel => not ignored.has(channel))
+  inputs = open_all([file], channel => not ignored.has(channel))
+  with_ignore_checked(options, inputs, () => input.survey_all(inputs, ignored, options.max_hz)[0])
+}
+
+// Until all of the files have been read, any channel may still be set aside.
+fn screen_files(files: [cli.File], options: Options) -> Screened {
+  inputs = open_all(files, _ => false)
+  with_ignore_checked(options, inputs, () => {
+    screening.screen(inputs, channels_of(options.ignore), options.max_hz)
+  })
+}
+
+// A slip in --ignore may be why a file can't be used, so without a pipe it's looked for first.
+fn with_ignore_checked<T>(
+  options: Options,
+  inputs: [Input],
+  read_all: fn() -> T fails Refusal,
+) -> T {
   if inputs.all(it => it.content is :on_disk) { check_ignored(options.ignore, inputs) }
-  surveys = input.survey_all(inputs, ignored, options.max_hz)
+  found = read_all()
   check_ignored(options.ignore, inputs)
-  surveys
+  found
 }
 
 fn run(options: Options) -> Text {
   match options.command {
-    :patterns(file) => report.of_survey(survey_files([file], options)[0])
+    :patterns(file) => report.of_survey(survey_file(file, options))
     :compare(before, compare) => {
-      surveys = survey_files([compare.after] + before, options)
+      Screened { surveys, faults } = screen_files([compare.after] + before, options)
       (later, earlier) = (surveys[0], surveys[1..])
       quake = compare.quake.map(time => recording.parse_time(time) else panic("a Time is one"))
       compared = comparison.compare(earlier, later, quake) catch e {
         fail Refusal { message: "{e}" }
       }
 
-      report.of_comparison(compared, earlier, later, quake, compare.core)
+      report.of_comparison(compared, earlier, later, quake, compare.core, faults)
     }
   }
 }

@@ -395,7 +395,8 @@ test "a mistyped --ignore is named before the readings that it was meant to hide
   })
 }
 
-// The file that's number `holder` has a stuck channel, 15x, which is refused unless it's ignored.
+// The file that's number `holder` has a stuck channel, 15x, which is refused or set aside
+// unless it's ignored.
 test "--ignore is accepted just if one of the given files has each channel" with scenarios {
   set_time_limit(120s)
   holder = each(0..5)
@@ -421,5 +422,101 @@ test "--ignore is accepted just if one of the given files has each channel" with
       expect run_command("{command} --max-hz 0.4 --ignore 15x --ignore 5y")
         == unknown(if holder < given { "5y" } else { "15x" })
     }
+  })
+}
+
+// The slow tower with four sensors, as a list of rows. Its lowest story keeps this share of its
+// stiffness.
+fn slow_table(seed: Int, kept: F64 = 1.0) -> Table {
+  tower = Tower {
+    floors: 8,
+    sensors: [2, 4, 6, 8],
+    lines: [("x", 0.07)],
+    damage: [(1, kept)],
+    rate: 1,
+  }
+
+  readings = tower.csv(slow_rows.ceil_div(60), seed).lines()[1..=slow_rows].join("\n")
+  lines = "time,5x,10x,15x,20x\n{readings}".lines()
+  Table { rows: lines.map(line => line.split(',').map(it => "{it}")) }
+}
+
+// A recording's cells, with the header first.
+data Table { rows: List<List<Text>> }
+
+fn Table.column(self, name: Str) -> Size { @rows[0].find(name) else panic("it has that channel") }
+
+fn Table.without(take self, name: Str) -> Table {
+  column = @column(name)
+  for edit row in @rows { _ = row.remove(column) }
+  self
+}
+
+// Gives the channel new cells. `cell` is given the second and the old reading.
+fn Table.changed(take self, name: Str, cell: fn(Int, Int) -> Text) -> Table {
+  column = @column(name)
+  for second, edit row in @rows[1..] {
+    row[column] = cell(second, row[column].to_int() else panic("it's a whole number"))
+  }
+
+  self
+}
+
+fn Table.save(self, name: Str) {
+  write_file(name, @rows.map(row => row.join(",") + "\n").join(""))
+}
+
+fn write_four_sensor_days() {
+  for i, name in ["a", "b", "c"] { slow_table(1 + i).save("{name}.csv") }
+}
+
+const four_files = "--after now.csv a.csv b.csv c.csv"
+
+const inconclusive = "INCONCLUSIVE: no change was measured, but not every sensor could be used."
+
+const top_lost = "Line x has lost its top sensor, so damage near the top may be missed."
+
+const check_each = "Damage can break a sensor or look like a fault, so have each one checked."
+
+// Checks the whole report against the one that ignoring the channels gives, which these lines end.
+fn expect_set_aside(arguments: Str, channels: [Str], lines: [Str]) {
+  ignoring = compare_slow("{channels.map(it => "--ignore {it} ").join("")}{arguments}")
+  expect ignoring.exit_code == 0 and not ignoring.stdout.contains("set aside")
+  (findings, some(tables)) = ignoring.stdout.cut_text("\n\n") else panic("it has tables")
+  opening = findings.replace(no_change, inconclusive)
+  expected = "{opening}\n{lines.join("\n")}\n{check_each}\n\n{tables}"
+  expect compare_slow(arguments) == CommandResult { stdout: expected }
+}
+
+test "a channel that one recording lacks is set aside, whatever the others have in it"
+    with scenarios {
+  set_time_limit(120s)
+  lacking = each("now.csv", "b.csv")
+  with_tool(() => {
+    write_four_sensor_days()
+    slow_table(4).save("now.csv")
+    slow_table(5).without("20x").save(lacking)
+    slow_table(1).changed("20x", (_, _) => "broken").save("a.csv")
+    expect_set_aside(
+      four_files,
+      ["20x"],
+      ["Sensor 20x was set aside: it has no column in {lacking}.", top_lost],
+    )
+
+    expect findings_of(compare_slow(four_files))[0] == inconclusive
+  })
+}
+
+test "half of the channels may be set aside, and ignored ones count for nothing" with scenarios {
+  set_time_limit(120s)
+  with_tool(() => {
+    write_four_sensor_days()
+    slow_table(4).without("15x").without("5x").save("now.csv")
+    (low, high) = ("5x has no column in now.csv", "15x has no column in now.csv")
+    lines = [low, high].map(it => "Sensor {it.replace(" has", " was set aside: it has")}.")
+    expect_set_aside(four_files, ["5x", "15x"], [lines[0], lines[1]])
+    expect_set_aside("--ignore 20x --ignore 5x {four_files}", ["15x"], [lines[1], top_lost])
+    expect compare_slow("--ignore 10x {four_files}")
+      == refused("over half of the 3 channels would be set aside: {low}, {high}")
   })
 }

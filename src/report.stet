@@ -2,6 +2,7 @@
 import unicode { Align }
 import ./channel { Channel }
 import ./comparison { Change, Comparison, Shift }
+import ./fault { Fault }
 import ./filing
 import ./floors { Span }
 import ./measure { Measure }
@@ -22,6 +23,14 @@ const assumptions = "That assumes no stiff core (see --core), and no damage abov
 
 const core_advice =
   "Floors can't be singled out in a tower with a stiff core, so the change may be anywhere.\n"
+
+const unchanged_headline =
+  "No change beyond normal variation was measured. That doesn't rule out damage.\n"
+
+const partial_headline =
+  "INCONCLUSIVE: no change was measured, but not every sensor could be used.\n"
+
+const sensor_advice = "Damage can break a sensor or look like a fault, so have each one checked.\n"
 
 // This is more than an F64 has, for a figure of any usual size.
 const max_places = 30
@@ -52,16 +61,21 @@ pub fn of_survey(survey: Survey) -> Text {
 }
 
 // The findings come first, for a reader in a hurry. The model of floors doesn't fit a tower that
-// `has_core`, so its spans count toward the headline, but aren't shown.
+// `has_core`, so its spans count toward the headline, but aren't shown. `faults` has the
+// channels that were set aside.
 pub fn of_comparison(
   compared: Comparison,
   earlier: [Survey],
   later: Survey,
   quake: Micros? = none,
   has_core: Bool = false,
+  faults: [Fault] = [],
 ) -> Text {
   // No report uses a misfiled recording.
   proved require filing.is_right(earlier, later, quake)
+
+  // No figure comes from a channel that was set aside.
+  require faults.all(it => not later.channels.has(it.channel))
 
   claim result.ends_with(caution)
 
@@ -71,7 +85,8 @@ pub fn of_comparison(
   // With a core, no span's floors are put in words.
   claim if has_core { floors_of never called }
 
-  var opening = findings(compared, quake is not none, has_core)
+  var opening = findings(compared, quake is not none, has_core, not faults.is_empty())
+  opening.add(set_aside(faults, later.channels))
   if earlier.all(survey => survey.coverage.seconds > 2.0 * later.coverage.seconds) {
     opening.add("The later recording is much shorter than the others, so it may vary more.\n")
   }
@@ -87,7 +102,7 @@ spec fn has_flag(compared: Comparison) -> Bool {
     or compared.spans.any(span => span.is_flagged())
 }
 
-fn findings(compared: Comparison, has_quake: Bool, has_core: Bool) -> Text {
+fn findings(compared: Comparison, has_quake: Bool, has_core: Bool, has_faults: Bool) -> Text {
   claim result.starts_with("CHANGED") == has_flag(compared)
 
   total = compared.changes.size
@@ -104,7 +119,7 @@ fn findings(compared: Comparison, has_quake: Bool, has_core: Bool) -> Text {
   } else if not compared.lost_lines.is_empty() {
     "INCONCLUSIVE: only some of the tower's sway could be compared.\n"
   } else {
-    "No change beyond normal variation was measured. That doesn't rule out damage.\n"
+    (if has_faults { partial_headline } else { unchanged_headline })
       + if has_quake { "" } else { quake_reminder }
   }
 
@@ -129,6 +144,29 @@ fn findings(compared: Comparison, has_quake: Bool, has_core: Bool) -> Text {
   }
 
   text
+}
+
+// `used` has the channels that are left.
+fn set_aside(faults: [Fault], used: [Channel]) -> Text {
+  if faults.is_empty() { return "" }
+
+  ordered = fault.in_order(faults)
+  var text = ""
+  for it in ordered { text.add(sensor_line(it)) }
+
+  highest = ordered.map(it => it.channel).filter(lost => {
+    not used.any(it => it.line == lost.line and it.floor > lost.floor)
+  })
+
+  for line in channel.lines_of(highest) {
+    text.add("Line {line} has lost its top sensor, so damage near the top may be missed.\n")
+  }
+
+  text + sensor_advice
+}
+
+fn sensor_line(it: Fault) -> Text {
+  "Sensor {it.channel} was set aside: it {it.reason.words} in {it.file}.\n"
 }
 
 fn floors_of(span: Span) -> Text { "{span.lower} to {span.upper}" }

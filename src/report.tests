@@ -14,7 +14,12 @@ fn survey_of(name: Str, patterns: [Pattern], seconds: Size = 1200) -> Survey {
   }
 }
 
-fn report_of(outcome: Outcome, has_core: Bool = false, seconds: Size = 1200) -> Text {
+fn report_of(
+  outcome: Outcome,
+  has_core: Bool = false,
+  seconds: Size = 1200,
+  faults: [Fault] = [],
+) -> Text {
   usual = Pattern { hz: 1.0, damping: 0.02, shape: [0.6, 0.8] }
   other = Pattern { hz: 3.0, damping: 0.02, shape: [0.8, -0.6] }
   earlier = List.filled_by(3, day => {
@@ -30,7 +35,7 @@ fn report_of(outcome: Outcome, has_core: Bool = false, seconds: Size = 1200) -> 
   }
 
   later = survey_of("now", found, seconds)
-  of_comparison(comparison.compare(earlier, later), earlier, later, has_core: has_core)
+  of_comparison(comparison.compare(earlier, later), earlier, later, none, has_core, faults)
 }
 
 test "a report with damage, in full" { expect report_of(:reshaped) == damage_report }
@@ -201,4 +206,31 @@ test "a report says no change only if something was compared in every line" (
   expect report.starts_with("No change") == not is_lost.has(true)
   expect (report.lines()[1] + "\n" == quake_reminder) == not is_lost.has(true)
   for i, line in names { expect report.contains("line {line}") == is_lost[i] }
+}
+
+fn fault_of(name: Str) -> Fault {
+  Fault { channel: Channel.parse(name) else panic("it's one"), reason: :no_column, file: "a.csv" }
+}
+
+// 5x and 10x are left. So line x keeps its top sensor, and lines w and y have lost theirs.
+const faults_text = """
+  Sensor 3w was set aside: it has no column in a.csv.
+  Sensor -1x was set aside: it has no column in a.csv.
+  Sensor 8x was set aside: it has no column in a.csv.
+  Sensor 9y was set aside: it has no column in a.csv.
+  Sensor 10y was set aside: it has no column in a.csv.
+  Line w has lost its top sensor, so damage near the top may be missed.
+  Line y has lost its top sensor, so damage near the top may be missed.
+  Damage can break a sensor or look like a fault, so have each one checked.
+
+  """
+
+test "sensors that were set aside end the findings, and turn no change into inconclusive" {
+  (outcome, has_core, seconds) = (each(Outcome.all), each(false, true), each(1200, 400))
+  faults = ["10y", "8x", "3w", "9y", "-1x"].map(name => fault_of(name))
+  end = if seconds == 400 { "\nThe later recording is much shorter" } else { "\n\nPattern " }
+  expected = report_of(outcome, has_core, seconds).replace(end, "\n{faults_text}{end[1..]}")
+  report = report_of(outcome, has_core, seconds, faults)
+  expect report == expected.replace(unchanged_headline, partial_headline)
+  expect report.contains(faults_text) and not report.starts_with("No change")
 }

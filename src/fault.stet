@@ -1,0 +1,14 @@
+// Why a channel has failed.
+import ./channel { Channel }
+
+pub table Reason | words: Str {
+  no_column      | "has no column"
+}
+
+// `file` is the name of a recording that shows it.
+pub data Fault { channel: Channel, reason: Reason, file: Text }
+
+// By line, and then by rising floor.
+pub fn in_order(faults: [Fault]) -> List<Fault> {
+  faults.sorted_by(it => (it.channel.line[..], it.channel.floor))
+}

@@ -3,6 +3,8 @@ import ./channel { Channel }
 
 pub table Reason | words: Str {
   no_column      | "has no column"
+  stuck          | "is stuck"
+  patchy         | "has too many blanks"
 }
 
 // `file` is the name of a recording that shows it.

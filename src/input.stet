@@ -1,7 +1,9 @@
 // The files that were given. Each can be surveyed more than once, even if it's a pipe.
 import io
 import ./channel { Channel }
+import ./correlation { Unusable }
 import ./crew
+import ./fault { Fault }
 import ./recording { Layout }
 import ./source { Pipe, Source }
 import ./survey { Hertz, Survey }
@@ -9,8 +11,8 @@ import ./survey { Hertz, Survey }
 // At most this many files are open at once.
 const open_files = 64
 
-// Why there's no report, in the user's words.
-pub data Refusal { message: Text }
+// Why there's no report, in the user's words. It has a `fault` if it advises ignoring a channel.
+pub data Refusal { message: Text, fault: Fault? = none }
 
 pub type Content = on_disk | piped(Pipe) | unreadable(Refusal)
 
@@ -52,8 +54,17 @@ fn Input.survey_in_order(self, ignored: [Channel], max_hz: Hertz?) -> Survey {
     fail match failure {
       Refusal(it) => it
       io.Error(e) => Refusal { message: "{e.unquoted()}" }
+      Unusable(it) => Refusal { message: "{@name}: {it}", fault: @fault_in(it) }
       else => Refusal { message: "{@name}: {failure}" }
     }
+  }
+}
+
+fn Input.fault_in(self, unusable: Unusable) -> Fault? {
+  match unusable {
+    :stuck(channel) => Fault { channel, reason: :stuck, file: @name }
+    :patchy(channel) => Fault { channel, reason: :patchy, file: @name }
+    else => none
   }
 }
 

@@ -520,3 +520,106 @@ test "half of the channels may be set aside, and ignored ones count for nothing"
       == refused("over half of the 3 channels would be set aside: {low}, {high}")
   })
 }
+
+fn Table.stuck(take self, name: Str) -> Table { @changed(name, (_, _) => "7") }
+
+// Blanks the channel's reading once in every `period` seconds.
+fn Table.patchy(take self, name: Str, period: Int = 60) -> Table {
+  @changed(name, (second, reading) => if second % period == period / 2 { "" } else { "{reading}" })
+}
+
+test "stuck and patchy channels are set aside, in any recording" with scenarios {
+  set_time_limit(120s)
+  (stuck_in, patchy_in) = (each("now.csv", "c.csv"), each("now.csv", "a.csv"))
+  with_tool(() => {
+    for i, name in ["a.csv", "b.csv", "c.csv", "now.csv"] {
+      var day = slow_table(1 + i, if i == 3 { 0.5 } else { 1.0 })
+      if name == stuck_in { day = day.stuck("20x") }
+      if name == patchy_in { day = day.patchy("10x") }
+      day.save(name)
+    }
+
+    expect_set_aside(
+      each(four_files, "--core {four_files}"),
+      ["10x", "20x"],
+      [
+        "Sensor 10x was set aside: it has too many blanks in {patchy_in}.",
+        "Sensor 20x was set aside: it is stuck in {stuck_in}.",
+        top_lost,
+      ],
+    )
+  })
+}
+
+test "a whole line may be set aside" with scenarios {
+  with_tool(() => {
+    for i, name in ["a", "b", "c", "now"] {
+      cells = if name == "now" { ",7,7" } else { ",1," }
+      readings = slow_readings(1 + i).map(it => it + cells)
+      write_file("{name}.csv", timed(readings, 0, false, "10x,20x,20w,10w"))
+    }
+
+    expect_set_aside(
+      four_files,
+      ["10w", "20w"],
+      [
+        "Sensor 10w was set aside: it is stuck in now.csv.",
+        "Sensor 20w was set aside: it is stuck in now.csv.",
+        "Line w has lost its top sensor, so damage near the top may be missed.",
+      ],
+    )
+  })
+}
+
+test "the refusal of too many failed channels names each of them" with scenarios {
+  with_tool(() => {
+    write_four_sensor_days()
+    slow_table(4).without("5x").patchy("10x").save("now.csv")
+    reasons = "5x has no column in now.csv, 10x has too many blanks in now.csv"
+    expect compare_slow("--ignore 15x {four_files}")
+      == refused("over half of the 3 channels would be set aside: {reasons}")
+
+    slow_table(2).stuck("20x").save("b.csv")
+    expect compare_slow(four_files)
+      == refused("over half of the 4 channels would be set aside: {reasons}, 20x is stuck in b.csv")
+
+    slow_table(4).stuck("5x").stuck("10x").save("now.csv")
+    slow_table(2).stuck("15x").stuck("20x").save("b.csv")
+    for name in ["5x", "10x", "15x", "20x"] {
+      expect_refusal("compare --max-hz 0.4 {four_files}", " {name} is stuck in")
+    }
+  })
+}
+
+test "a refusal that names no channel stays, unless one that's set aside caused it" with scenarios {
+  set_time_limit(120s)
+  with_tool(() => {
+    write_four_sensor_days()
+    slow_table(4).stuck("5x").stuck("10x").stuck("15x").stuck("20x").save("now.csv")
+    expect compare_slow(four_files) == refused("now.csv: all of its channels are stuck")
+
+    slow_table(4).changed("5x", (_, _) => "broken").save("now.csv")
+    slow_table(3).stuck("10x").save("c.csv")
+    expect_refusal("compare --max-hz 0.4 {four_files}", "now.csv: line 2: a reading is")
+    expect compare_slow("--after c.csv a.csv missing.csv b.csv")
+      == refused("missing.csv: no such file or folder")
+
+    slow_table(3).stuck("5x").save("c.csv")
+    expect_set_aside(four_files, ["5x"], ["Sensor 5x was set aside: it is stuck in c.csv."])
+  })
+}
+
+test "the fastest sway to look for goes by the top sensor that's left" with scenarios {
+  with_tool(() => {
+    for i, name in ["a", "b", "c", "now"] {
+      readings = slow_readings(1 + i).map(it => "{it},7")
+      write_file("{name}.csv", timed(readings, 0, false, "125x,250x,251x"))
+    }
+
+    report = run_command("compare {four_files}").stdout
+    expect report.contains("Sensor 251x was set aside: it is stuck in now.csv.")
+    expect report.ends_with(
+      run_command("compare --ignore 251x {four_files}").stdout.cut_text("\n\n").1 else "?"
+    )
+  })
+}

@@ -45,6 +45,20 @@ cat extra.csv | expect_exit 0 "$PROGRAM" compare --ignore 2x --after /dev/stdin 
 cat after.csv | expect_exit 2 "$PROGRAM" compare --ignore 12X --after /dev/stdin day*.csv
 expect_text err '--ignore 12X'
 
+# Failed channels are found in pipes too, even one whose bad readings come before it's known to fail.
+awk -F, -v OFS=, 'NR > 1 { $6 = 7 } 1' day6.csv > stuck.csv
+awk -F, -v OFS=, 'NR > 1 { $6 = "broken" } 1' after.csv > broken.csv
+through_pipes() {
+  cat broken.csv | { cat stuck.csv | "$PROGRAM" compare "$@" --after /dev/fd/3 day[1-5].csv /dev/stdin; } 3<&0
+}
+expect_exit 0 through_pipes --ignore 20x
+mv out ignoring
+expect_exit 0 through_pipes
+expect_text out 'Sensor 20x was set aside: it is stuck in /dev/stdin.'
+grep -Ev '^(Sensor|Line|Damage) ' out | cmp - ignoring
+{ echo time,4x; yes 1,1; } | expect_exit 2 "$PROGRAM" compare --after /dev/stdin
+expect_text err 'line 3'
+
 expect_exit 2 "$PROGRAM" patterns missing.csv
 expect_text err 'no such file or folder'
 

@@ -7,7 +7,7 @@ import ./comparison
 import ./input { Input, Refusal }
 import ./recording
 import ./report
-import ./screening { Screened }
+import ./screening { Choices, Screened }
 import ./survey { Hertz, Survey }
 
 // Compares a tower's sway before and after an earthquake. It can't tell that a building is safe.
@@ -22,9 +22,10 @@ type Command =
   | compare(before: List<cli.File>, Compare)  // compare with three or more earlier recordings
 
 data Compare {
-  after: cli.File,  // the recording from after the earthquake
-  quake: Time?,     // refuse a recording that's on the wrong side of this time
-  core: Bool,       // the tower has a stiff core, so name no floors
+  after: cli.File,   // the recording from after the earthquake
+  quake: Time?,      // refuse a recording that's on the wrong side of this time
+  core: Bool,        // the tower has a stiff core, so name no floors
+  keep: List<Text>,  // never set this channel aside
 }
 
 type ChannelName = Text where Channel.parse(it) is not none, "must be a channel, such as 12x"
@@ -37,7 +38,9 @@ Options is cli.Cli {
   max_hz as "--max-hz HZ", ignore as "--ignore CHANNEL", command as "COMMAND"
 }
 
-Compare is cli.Cli { after as "--after FILE", quake as "--quake TIME" }
+Compare is cli.Cli {
+  after as "--after FILE", quake as "--quake TIME", keep as "--keep CHANNEL"
+}
 
 fn channels_of(names: [Text]) -> List<Channel> { names.filter_map(name => Channel.parse(name)) }
 
@@ -53,12 +56,12 @@ fn open_all(files: [cli.File], is_needed: fn(Channel) -> Bool) -> List<Input> {
 }
 
 // A slip such as 12X for 12x would leave a broken channel in.
-fn check_ignored(names: [ChannelName], inputs: [Input]) {
+fn check_names(option: Str, names: [Text], inputs: [Input]) {
   if not inputs.all(it => it.is_readable()) { return }
   found = input.channels_in(inputs)
   for name in names {
     if not found.any(channel => Channel.parse(name) == channel) {
-      fail Refusal { message: "--ignore {name}: no recording has that channel" }
+      fail Refusal { message: "{option} {name}: no recording has that channel" }
     }
   }
 }
@@ -69,12 +72,23 @@ fn survey_file(file: cli.File, options: Options) -> Survey {
   with_ignore_checked(options, inputs, () => input.survey_all(inputs, ignored, options.max_hz)[0])
 }
 
-// Until all of the files have been read, any channel may still be set aside.
-fn screen_files(files: [cli.File], options: Options) -> Screened {
-  inputs = open_all(files, _ => false)
-  with_ignore_checked(options, inputs, () => {
-    screening.screen(inputs, channels_of(options.ignore), options.max_hz)
-  })
+fn screen_files(files: [cli.File], options: Options, keep: [Text]) -> Screened {
+  choices = Choices {
+    ignored: channels_of(options.ignore),
+    kept: channels_of(keep),
+    max_hz: options.max_hz,
+  }
+
+  for name in keep {
+    if Channel.parse(name) is some(channel) and choices.ignored.has(channel) {
+      fail Refusal { message: "--keep {name}: that channel is also ignored" }
+    }
+  }
+
+  // Until all of the files have been read, any other channel may still be set aside.
+  inputs = open_all(files, channel => choices.kept.has(channel))
+  check_names("--keep", keep, inputs)
+  with_ignore_checked(options, inputs, () => screening.screen(inputs, choices))
 }
 
 // A slip in --ignore may be why a file can't be used, so without a pipe it's looked for first.
@@ -83,9 +97,9 @@ fn with_ignore_checked<T>(
   inputs: [Input],
   read_all: fn() -> T fails Refusal,
 ) -> T {
-  if inputs.all(it => it.content is :on_disk) { check_ignored(options.ignore, inputs) }
+  if inputs.all(it => it.content is :on_disk) { check_names("--ignore", options.ignore, inputs) }
   found = read_all()
-  check_ignored(options.ignore, inputs)
+  check_names("--ignore", options.ignore, inputs)
   found
 }
 
@@ -93,7 +107,7 @@ fn run(options: Options) -> Text {
   match options.command {
     :patterns(file) => report.of_survey(survey_file(file, options))
     :compare(before, compare) => {
-      Screened { surveys, faults } = screen_files([compare.after] + before, options)
+      Screened { surveys, faults } = screen_files([compare.after] + before, options, compare.keep)
       (later, earlier) = (surveys[0], surveys[1..])
       quake = compare.quake.map(time => recording.parse_time(time) else panic("a Time is one"))
       compared = comparison.compare(earlier, later, quake) catch e {

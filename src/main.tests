@@ -623,3 +623,35 @@ test "the fastest sway to look for goes by the top sensor that's left" with scen
     )
   })
 }
+
+test "a channel that's kept is refused as it is, and others are still set aside" with scenarios {
+  set_time_limit(120s)
+  with_tool(() => {
+    write_four_sensor_days()
+    slow_table(4).stuck("20x").save("now.csv")
+    expect compare_slow("--keep 5x --keep 020x {four_files}")
+      == refused("now.csv: channel 20x is stuck: leave it out with --ignore 20x")
+    expect compare_slow("--keep 5x {four_files}") == compare_slow(four_files)
+
+    slow_table(4).without("5x").patchy("10x").save("now.csv")
+    expect compare_slow("--keep 10x {four_files}")
+      == refused("now.csv: channel 10x lacks too many readings: leave it out with --ignore 10x")
+    expect compare_slow("--keep 5x {four_files}") == refused(
+      "a.csv has other channels than the later recording: leave out the odd ones with --ignore"
+    )
+  })
+}
+
+test "a --keep that no file has, or that's also ignored, is refused by name" with scenarios {
+  with_tool(() => {
+    for name in ["now", "a", "b", "c"] { write_file("{name}.csv", "time,10x,15x\n0,broken,1\n") }
+    for name in ["15X", "16x", "roof", "15"] {
+      expect compare_slow("--keep 10x --keep {name} {four_files}")
+        == refused("--keep {name}: no recording has that channel")
+    }
+
+    expect compare_slow("--keep 015x --ignore 15x {four_files}")
+      == refused("--keep 015x: that channel is also ignored")
+    expect run_command("patterns --keep 15x a.csv").exit_code == 2
+  })
+}

@@ -5,6 +5,9 @@ import ./fault { Fault }
 import ./input { Input, Refusal }
 import ./survey { Hertz, Survey }
 
+// What the user asked for. A channel that's `kept` is never set aside.
+pub data Choices { ignored: List<Channel>, kept: List<Channel>, max_hz: Hertz? }
+
 // `faults` has one for each channel that was set aside.
 pub data Screened { surveys: List<Survey>, faults: List<Fault> }
 
@@ -13,11 +16,12 @@ type Round = usable(List<Survey>) | failed(Fault) | refused(Refusal)
 
 // Leaving out a channel changes the windows, and with them what's found in the others. So channels
 // go one at a time, as they would if the user took each refusal's advice.
-pub fn screen(inputs: [Input], ignored: [Channel], max_hz: Hertz?) -> Screened {
-  channels = input.channels_in(inputs).filter(it => not ignored.has(it))
+pub fn screen(inputs: [Input], choices: Choices) -> Screened {
+  channels = input.channels_in(inputs).filter(it => not choices.ignored.has(it))
   var faults = channels.filter_map(it => missing_column(it, inputs))
+  faults.retain(it => not choices.kept.has(it.channel))
   loop {
-    match next_round(inputs, ignored, faults.map(it => it.channel), max_hz) {
+    match next_round(inputs, faults.map(it => it.channel), choices) {
       :failed(found) => faults.push(found)
       _ if 2 * faults.size > channels.size => fail too_many(faults, channels.size)
       :refused(refusal) => fail refusal
@@ -26,14 +30,14 @@ pub fn screen(inputs: [Input], ignored: [Channel], max_hz: Hertz?) -> Screened {
   }
 }
 
-fn next_round(inputs: [Input], ignored: [Channel], aside: [Channel], max_hz: Hertz?) -> Round {
-  surveys = input.survey_all(inputs, ignored + aside, max_hz) catch refusal {
-    if refusal.fault is some(found) { return :failed(found) }
+fn next_round(inputs: [Input], aside: [Channel], choices: Choices) -> Round {
+  surveys = input.survey_all(inputs, choices.ignored + aside, choices.max_hz) catch refusal {
+    if advice_of(refusal, choices) is some(found) { return :failed(found) }
 
     // The file's trouble may be in a channel that another file shows to have failed. Or all of its
     // sound channels may have gone, so that it names none of the rest.
     for one in inputs.chunks(1) {
-      if own_fault(one, ignored, aside, max_hz) is some(found) { return :failed(found) }
+      if own_fault(one, aside, choices) is some(found) { return :failed(found) }
     }
 
     return :refused(refusal)
@@ -42,12 +46,18 @@ fn next_round(inputs: [Input], ignored: [Channel], aside: [Channel], max_hz: Her
   :usable(surveys)
 }
 
+// The fault that the refusal names, unless its channel is kept.
+fn advice_of(refusal: Refusal, choices: Choices) -> Fault? {
+  found = try refusal.fault
+  if choices.kept.has(found.channel) { none } else { found }
+}
+
 // Takes the advice of one file's refusals, until it names a channel that isn't set aside.
-fn own_fault(one: [Input], ignored: [Channel], aside: [Channel], max_hz: Hertz?) -> Fault? {
-  var left_out = copy ignored
+fn own_fault(one: [Input], aside: [Channel], choices: Choices) -> Fault? {
+  var left_out = copy choices.ignored
   loop {
-    _ = input.survey_all(one, left_out, max_hz) catch refusal {
-      found = try refusal.fault
+    _ = input.survey_all(one, left_out, choices.max_hz) catch refusal {
+      found = try advice_of(refusal, choices)
       if not aside.has(found.channel) { return found }
       left_out.push(found.channel)
       continue

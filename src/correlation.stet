@@ -70,6 +70,13 @@ pub inline fn Correlations.row(self, early: Size, lag: Size) -> [F32] {
   @values.chunk(early * lags + lag, @scales.size)
 }
 
+// A lag's weight in a spectrum. This is Parzen's taper, which keeps a strong peak from making
+// ripples.
+pub fn taper(lag: Int) -> F64 {
+  x = F64(lag) / lags
+  if x <= 0.5 { 1.0 - 6.0 * x * x * (1.0 - x) } else { 2.0 * (1.0 - x).powi(3) }
+}
+
 pub fn correlate(take recording: Digest, max_hz: F64) -> Correlations {
   rows = recording.timeline
   timing = rows.timing() else fail Unusable.no_rows

@@ -101,13 +101,11 @@ simd fn autocorrelation(shape: [F64], correlations: Correlations) -> List<F64> {
   )
 }
 
-// The spectrum at `turn` radians a sample. Parzen's taper keeps a strong peak from making ripples.
+// The spectrum at `turn` radians a sample.
 fn power(along: [F64], turn: F64) -> F64 {
   var sum = along[0]
   for lag in 1..lags {
-    x = F64(lag) / lags
-    taper = if x <= 0.5 { 1.0 - 6.0 * x * x * (1.0 - x) } else { 2.0 * (1.0 - x).powi(3) }
-    sum += 2.0 * taper * along[lag] * (turn * F64(lag)).cos()
+    sum += 2.0 * correlation.taper(lag) * along[lag] * (turn * F64(lag)).cos()
   }
 
   sum

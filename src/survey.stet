@@ -3,6 +3,7 @@ import ./channel { Channel }
 import ./correlation { Correlations, Coverage }
 import ./extraction
 import ./pattern { Pattern }
+import ./profile { Profile }
 import ./recording { Layout, Micros }
 
 pub type Hertz = F64 where 0.01 <= it <= 1000.0, "must be from 0.01 to 1000"
@@ -16,6 +17,7 @@ pub data Survey {
   coverage: Coverage,
   max_hz: F64,
   patterns: List<Pattern>,
+  profiles: List<Profile> = [],  // of the lines whose sensors share some sway
 }
 
 pub data NoPatterns { max_hz: F64 }
@@ -42,6 +44,8 @@ pub fn Survey.of(
     coverage: correlations.coverage,
     max_hz,
     patterns,
+    profiles: channel.lines_of(layout.channels)
+      .filter_map(line => Profile.of(line, layout.channels, correlations, max_hz)),
   }
 }
 

@@ -5,6 +5,7 @@ pub table Reason | words: Str {
   no_column      | "has no column"
   stuck          | "is stuck"
   patchy         | "has too many blanks"
+  disagrees      | "disagrees with its line"
 }
 
 // `file` is the name of a recording that shows it.

@@ -425,12 +425,12 @@ test "--ignore is accepted just if one of the given files has each channel" with
   })
 }
 
-// The slow tower with four sensors, as a list of rows. Its lowest story keeps this share of its
-// stiffness.
+// A slow tower with four sensors, whose lowest span keeps this share of its stiffness. It's
+// simulated with one story for each span, as more would sway too fast for a row a second.
 fn slow_table(seed: Int, kept: F64 = 1.0) -> Table {
   tower = Tower {
-    floors: 8,
-    sensors: [2, 4, 6, 8],
+    floors: 4,
+    sensors: [1, 2, 3, 4],
     lines: [("x", 0.07)],
     damage: [(1, kept)],
     rate: 1,
@@ -653,5 +653,62 @@ test "a --keep that no file has, or that's also ignored, is refused by name" wit
     expect compare_slow("--keep 015x --ignore 15x {four_files}")
       == refused("--keep 015x: that channel is also ignored")
     expect run_command("patterns --keep 15x a.csv").exit_code == 2
+  })
+}
+
+type Trouble = reversed | doubled | halved | spiky | hissing | drowned
+
+fn Table.troubled(take self, name: Str, trouble: Trouble) -> Table {
+  var rng = random.new(1)
+  level = @rows[1..].map(row => (row[@column(name)].to_int() else panic("it's whole")).abs()).max()
+  reach = level else panic("it has rows")
+  @changed(name, (second, reading) => {
+    hiss = rng.below(reach) - reach / 2
+    match trouble {
+      :reversed => "{-reading}"
+      :doubled => "{2 * reading}"
+      :halved => "{F64(reading) / 2.0}"
+      :spiky => if second % 60 == 30 { "-999999" } else { "{reading}" }
+      :hissing => "{hiss}"
+      :drowned => "{reading + 4 * hiss}"
+    }
+  })
+}
+
+test "a sensor that disagrees with its line is set aside, in any recording" with scenarios {
+  set_time_limit(120s)
+  (trouble, file) = (each(Trouble.all), each("now.csv", "b.csv"))
+  with_tool(() => {
+    write_four_sensor_days()
+    slow_table(4, 0.7).save("now.csv")
+    (if file == "b.csv" { slow_table(2) } else { slow_table(4, 0.7) }).troubled("15x", trouble)
+      .save(file)
+    line = "Sensor 15x was set aside: it disagrees with its line in {file}."
+    expect_set_aside(four_files, ["15x"], [line])
+    expect findings_of(compare_slow(four_files))[1] == "Look first at floors 0 to 5."
+
+    kept = compare_slow("--keep 15x {four_files}")
+    expect kept.stdout.contains("10 to 15 (x)") and not kept.stdout.contains("set aside")
+  })
+}
+
+test "disagreement is judged only while a line has three channels left" with scenarios {
+  set_time_limit(120s)
+  with_tool(() => {
+    write_four_sensor_days()
+    slow_table(4, 0.7).troubled("15x", :reversed).save("now.csv")
+    slow_table(3).stuck("20x").save("c.csv")
+    stuck = "Sensor 20x was set aside: it is stuck in c.csv."
+    reversed = "Sensor 15x was set aside: it disagrees with its line in now.csv."
+    expect_set_aside(four_files, ["15x", "20x"], [reversed, stuck, top_lost])
+    expect_set_aside("--ignore 5x {four_files}", ["20x"], [stuck, top_lost])
+    expect_set_aside("--core --ignore 15x {four_files}", ["20x"], [stuck, top_lost])
+  })
+}
+
+test "patterns sets nothing aside" with scenarios {
+  with_tool(() => {
+    slow_table(1).troubled("15x", :spiky).save("a.csv")
+    expect run_command("patterns --max-hz 0.4 a.csv").stdout.contains("Shape at 15x")
   })
 }

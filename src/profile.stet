@@ -17,8 +17,8 @@ const peak_bins = 3
 // Sensors that only hiss seem to share some of their power by chance, but far less than this.
 const min_shared = 0.25
 
-// A bin is as steady as a mean of this many independent values for each window.
-const values_per_window = 30.0
+// At a sharp peak, a bin is as steady as a mean of this many independent values for each window.
+const values_per_window = 20.0
 
 type Spectrum = [F32; bins]
 

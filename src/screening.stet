@@ -1,5 +1,6 @@
 // Finds the failed channels in the recordings of a comparison, and sets them aside. The recordings
 // are then surveyed just as if those channels had been ignored.
+import ./agreement
 import ./channel { Channel }
 import ./fault { Fault }
 import ./input { Input, Refusal }
@@ -43,6 +44,7 @@ fn next_round(inputs: [Input], aside: [Channel], choices: Choices) -> Round {
     return :refused(refusal)
   }
 
+  if agreement.first_fault(surveys, choices.kept) is some(found) { return :failed(found) }
   :usable(surveys)
 }
 

@@ -2,7 +2,8 @@
 """Measures the README's table of rates, in about 15 minutes: slow/rates.py tmp/sway
 
 Given several builds, it tries them all on the same recordings. It fails if the last one names wrong
-floors first, or doesn't place a story of the example tower other than the top one.
+floors first, sets a sensor aside, or doesn't place a story of the example tower other than the top
+one.
 """
 import re
 import subprocess
@@ -78,7 +79,7 @@ def measure(pool, folder, programs, name, floors, sensors, extra):
 
     for i in range(len(programs)):
         cells = [share([words in it[i] for it in ordinary]) for words in ("CHANGED", "Look first")]
-        passes = True
+        passes = not any("set aside" in it[i] for runs in [ordinary, *damaged] for it in runs)
         for runs in damaged:
             found = [(verdict(it[i], story), story) for it, (_, story) in zip(runs, cases)]
             cells.append(" / ".join(
@@ -90,8 +91,9 @@ def measure(pool, folder, programs, name, floors, sensors, extra):
     return passes
 
 
-if len(sys.argv) < 2:
-    sys.exit(__doc__)
-with ThreadPoolExecutor(cpu_count()) as pool, tempfile.TemporaryDirectory() as folder:
-    results = [measure(pool, folder, sys.argv[1:], *tower) for tower in TOWERS]
-sys.exit(0 if all(results) else 1)
+if __name__ == "__main__":
+    if len(sys.argv) < 2:
+        sys.exit(__doc__)
+    with ThreadPoolExecutor(cpu_count()) as pool, tempfile.TemporaryDirectory() as folder:
+        results = [measure(pool, folder, sys.argv[1:], *tower) for tower in TOWERS]
+    sys.exit(0 if all(results) else 1)

@@ -81,7 +81,9 @@ fn Day.fault(self, channel: Channel) -> Fault { Fault { channel, reason: :disagr
 fn noisy(sensors: [Sensor]) -> Channel? {
   swaying = sensors.filter(it => it.shared >= 0.5).map(it => it.hiss)
   if swaying.is_empty() { return none }
-  limit = max_hiss * statistics.median(swaying)
+
+  // Of two, the louder is the typical one, as hiss includes some sway that no other sensor shares.
+  limit = max_hiss * swaying.sorted_by(hiss => hiss)[swaying.size / 2]
   (try sensors.first_where(it => it.shared < 0.5 and it.hiss > limit)).channel
 }
 

@@ -126,3 +126,7 @@ test "no sound sensor is blamed on a drawn tower, with a story that lost up to 6
 test "a ground sensor isn't blamed for seeming to sway by chance" {
   expect blamed(drawn_days(150)) == "none"
 }
+
+test "a sensor above a weak story isn't blamed for hissing more than the quieter of two others" {
+  expect blamed(drawn_days(3087)) == "none"
+}

@@ -13,7 +13,7 @@ import ./survey { Survey }
 const min_sensors = 3
 
 // A noisy sensor hisses over this many times as loudly as the line's typical one.
-const max_hiss = 2.0
+const max_hiss = 2.5
 
 // Two sensors clash if their proportion is off by over this factor, and this many standard errors.
 const max_factor = 1.5

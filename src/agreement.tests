@@ -86,12 +86,12 @@ test "a second failed sensor is found beside a kept one, and no sound one is" {
   expect blamed_later([-1.0, 1.3, 0.8, 1.0], [4]) == "none"
 }
 
-test "a sensor is noisy if it shares under half, and hisses over twice as loudly as the rest" {
-  (shared, hiss) = (each(0.49, 0.5), each(0.2, 0.21))
+test "a sensor is noisy if it shares under half, and hisses over 2.5 times as loudly as the rest" {
+  (shared, hiss) = (each(0.49, 0.5), each(0.25, 0.26))
   var days = sound_days()
   edit sensor = days[0].profiles[0].sensors[1]
   (sensor.shared, sensor.hiss) = (shared, hiss)
-  expect blamed(days) == if shared == 0.49 and hiss == 0.21 { "8x in 0" } else { "none" }
+  expect blamed(days) == if shared == 0.49 and hiss == 0.26 { "8x in 0" } else { "none" }
 }
 
 fn survey_of(tower: Tower, seed: Int) -> Survey {
@@ -127,6 +127,6 @@ test "a ground sensor isn't blamed for seeming to sway by chance" {
   expect blamed(drawn_days(150)) == "none"
 }
 
-test "a sensor above a weak story isn't blamed for hissing more than the quieter of two others" {
-  expect blamed(drawn_days(3087)) == "none"
+test "a sensor beside a weak story isn't blamed for sway that it doesn't share" {
+  expect blamed(drawn_days(each(3087, 57687, 64942))) == "none"
 }

@@ -31,6 +31,8 @@ data Proportion { lower: Size, upper: Size, share: F64, error: F64 }
 // The later recording comes first. A channel that's `kept` isn't returned. But if it disagrees, the
 // others are judged without it, so that none is blamed in its place.
 pub fn first_fault(surveys: [Survey], kept: [Channel]) -> Fault? {
+  claim if result is some(found) { not kept.has(found.channel) }
+
   later = try surveys.first()
   if surveys.any(it => it.channels != later.channels) { return none }
   for line in channel.lines_of(later.channels) {

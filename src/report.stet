@@ -82,6 +82,10 @@ pub fn of_comparison(
   // The headline is CHANGED just when something is flagged, with a core or without.
   claim result.starts_with("CHANGED") == has_flag(compared)
 
+  // A report with a sensor set aside names it, and never begins with "No change".
+  claim every it in faults { result.contains(sensor_line(it)) }
+  claim if not faults.is_empty() { not result.starts_with("No change") }
+
   // With a core, no span's floors are put in words.
   claim if has_core { floors_of never called }
 
@@ -104,6 +108,9 @@ spec fn has_flag(compared: Comparison) -> Bool {
 
 fn findings(compared: Comparison, has_quake: Bool, has_core: Bool, has_faults: Bool) -> Text {
   claim result.starts_with("CHANGED") == has_flag(compared)
+  claim if has_faults {
+    result.starts_with("CHANGED") or result.starts_with("INCONCLUSIVE")
+  }
 
   total = compared.changes.size
   changed = compared.changes.count(change => not change.flags().is_empty())
@@ -148,17 +155,25 @@ fn findings(compared: Comparison, has_quake: Bool, has_core: Bool, has_faults: B
 
 // `used` has the channels that are left.
 fn set_aside(faults: [Fault], used: [Channel]) -> Text {
+  claim every it in faults { result.contains(sensor_line(it)) }
+
   if faults.is_empty() { return "" }
 
   ordered = fault.in_order(faults)
   var text = ""
-  for it in ordered { text.add(sensor_line(it)) }
+  for done, next in ordered {
+    invariant every it in ordered[..done] { text.contains(sensor_line(it)) }
+
+    text.add(sensor_line(next))
+  }
 
   highest = ordered.map(it => it.channel).filter(lost => {
     not used.any(it => it.line == lost.line and it.floor > lost.floor)
   })
 
   for line in channel.lines_of(highest) {
+    invariant every it in faults { text.contains(sensor_line(it)) }
+
     text.add("Line {line} has lost its top sensor, so damage near the top may be missed.\n")
   }
 

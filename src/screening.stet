@@ -18,6 +18,26 @@ type Round = usable(List<Survey>) | failed(Fault) | refused(Refusal)
 // Leaving out a channel changes the windows, and with them what's found in the others. So channels
 // go one at a time, as they would if the user took each refusal's advice.
 pub fn screen(inputs: [Input], choices: Choices) -> Screened {
+  // A channel that's kept is never set aside.
+  claim if succeeds {
+    every it in result.faults { not choices.kept.has(it.channel) }
+  }
+
+  // No more than half are.
+  claim if succeeds {
+    2 * result.faults.size <= input.channels_in(inputs).count(it => not choices.ignored.has(it))
+  }
+
+  // The surveys are those that ignoring the channels gives.
+  claim if succeeds {
+    any input.survey_all(given, left_out, max_hz) returned surveys {
+      identical(given, inputs)
+        and identical(max_hz, choices.max_hz)
+        and left_out == choices.ignored + result.faults.map(it => it.channel)
+        and identical(surveys, result.surveys)
+    }
+  }
+
   channels = input.channels_in(inputs).filter(it => not choices.ignored.has(it))
   var faults = channels.filter_map(it => missing_column(it, inputs))
   faults.retain(it => not choices.kept.has(it.channel))

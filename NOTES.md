@@ -49,11 +49,16 @@ None.
 - Channels with no column are set aside first. Then come those that a refusal would name, one at a
   time, starting with the later recording. Those that disagree come last, once every recording can
   be used. So a channel stays if its blanks only did harm along with those of one that has gone.
-- A recording in which all the channels that are left are stuck is refused, and names none of them.
+- A recording whose channels are all stuck, or each have too many blanks, is refused, and none of
+  them is set aside.
 - A malformed reading doesn't set its channel aside, but is passed over if something else does. So
   `compare` reads a pipe on past one, and stops only at a bad time or a wrong number of cells.
 - If over half of the channels have failed, that's the refusal, whatever else is wrong with the
   recordings.
+- A line is judged for proportion only in recordings whose slowest sway is within about 0.6 to 1.6
+  times the usual frequency. With an even number of earlier recordings, the later one breaks a tie
+  over what's usual.
+- If a kept channel disagrees, the rest of its line is judged as if it had been set aside.
 - A line's top sensor is its highest channel that isn't ignored.
 - A `--keep` that no file has is refused before any mistake below a header, even with a pipe.
 - An `--ignore` that no file has is refused before any mistake below a header. If one of the files

@@ -28,6 +28,8 @@ The comparison begins with its findings, and goes on to a table of patterns and 
 - `compare --core` says that the tower has a stiff core. The report has the same headline, but names
   no floors and has no table of them, as they'd often be the wrong ones.
 - `--ignore 12x` leaves out a broken channel. At least one of the files has to have it.
+- `compare --keep 12x` never sets that channel aside (see below), and can be repeated. At least one
+  of the files has to have it, and it can't also be ignored.
 - `--max-hz 3` sets the fastest sway to look for, which is otherwise 100 divided by the top sensor's
   floor, and at most 5.
 
@@ -51,12 +53,80 @@ if the report couldn't be written.
   which are above each other and point the same way. All have to use one unit.
 - A blank or `NaN` reading is a gap, and so is a step in time of over 1.5 times the usual one.
 - Don't fill a gap with zeros, the last reading or a number such as -9999. A window is left out if
-  a sensor repeats one reading for seconds, but an odd number may pass for sway.
+  a sensor repeats one reading for seconds, but an odd number may pass for sway, or get the sensor
+  set aside.
 - A recording needs four quiet windows with no gap in them. A window is up to 85 s for sway up to
   5 Hz, and 210 s for sway up to 2 Hz. Twenty minutes or more in all is much better.
 - A comparison needs three earlier recordings. Ten or more, from different weather, are much better.
 - A much shorter later recording is used, but the findings end with a warning. Six minutes against
   twenty flagged a quarter to a third of ordinary days.
+
+## Failed sensors
+
+`compare` looks for failed channels in all of its recordings, and *sets them aside*. `patterns`
+doesn't. There are four reasons:
+
+- It **has no column** in a recording, though another has it.
+- It **is stuck**, or **has too many blanks**, so that `patterns` would refuse the recording and
+  advise `--ignore` for it.
+- It **disagrees with its line**, by the rule below.
+
+The report, or the refusal, is then what `--ignore` gives for those channels. But a "No change"
+headline becomes INCONCLUSIVE, and the findings name the sensors:
+
+    INCONCLUSIVE: no change was measured, but not every sensor could be used.
+    Give --quake to check that each recording is on the right side of the earthquake.
+    Sensor 20x was set aside: it is stuck in after.csv.
+    Line x has lost its top sensor, so damage near the top may be missed.
+    Damage can break a sensor or look like a fault, so have each one checked.
+
+If over half of the channels that aren't ignored would be set aside, the comparison is refused, and
+each is named. Once a technician has found a sensor sound, give `--keep` for it. It's then used, or
+refused if it's stuck or lacks readings, and no other is blamed in its place.
+
+**The rule.** In a line with three or more channels left, a sensor disagrees if it's noisy or out of
+proportion:
+
+- It's *noisy* if under half of its movement is in step with another sensor of the line, and the
+  rest is over 2.5 times as loud, at a typical frequency, as in the line's typical swaying sensor.
+- It's *out of proportion* if it clashes with over half of the others, unless they all clash as
+  much. Two sensors clash if their ratio in the line's slowest sway is reversed, or is off by over
+  1.5 times from its median in the earlier recordings. That's on top of what a soft story could do,
+  going by how much the sway has slowed, and it has to be beyond chance too.
+
+In this trial on the example tower, one floor's sensor failed in one direction or both. Each figure
+is from 100 runs, with six earlier recordings. The first three columns say how often just the failed
+channels were set aside, and the last how often the first floors named were **right / none /
+wrong**, with the fault in the later recording. `slow/faults.py tmp/sway` repeats it.
+
+| Fault | In the later recording | And a story lost 50% | In an earlier one, and a story lost 50% | Floors named |
+|-|-:|-:|-:|-:|
+| Reversed | 100% | 100% | 100% | 98% / 2% / 0% |
+| Double scale | 100% | 100% | 100% | 98% / 2% / 0% |
+| Half scale | 100% | 97% | 100% | 98% / 2% / 0% |
+| 1,000 times the scale | 100% | 100% | 100% | 98% / 2% / 0% |
+| -9999 once a minute | 100% | 100% | 100% | 98% / 2% / 0% |
+| Only noise, at its usual level | 100% | 100% | 100% | 98% / 2% / 0% |
+| Noise added, at 3 times its level | 100% | 100% | 100% | 98% / 2% / 0% |
+| Noise added, at 1.5 times its level | 100% | 100% | 100% | 98% / 2% / 0% |
+| Reads 30% high | 0% | 0% | 0% | 98% / 0% / 2% |
+
+No sound sensor was set aside in those 2,700 runs, or in any run of the table under "How far to
+trust it". Heavier damage can look like a fault: in exact shapes of drawn towers, a story that lost
+90% got a sound sensor blamed 3% to 5% of the time, and one that lost 80% under 1%.
+
+**What it misses.** A sensor that's missed is still used, and looks like a new shape. On a sound
+tower, it can give CHANGED and get floors flagged, as a roof sensor does if it reads 10% high.
+
+- A small error of scale, under about 1.5 times either way. Damage widens that, so a double or half
+  scale is often missed if the slowest sway has slowed by much more than a tenth.
+- Any disagreement in a line of two, or a fault that half or more of a line has alike, such as -9999
+  in the same rows. If most of a line is reversed, its sound sensors are the ones that are blamed.
+- A reversal or a wrong scale that's in every recording, or in a sensor that hardly sways, as on the
+  ground. If it's in most of the earlier recordings, the channel is right, but a sound file may be
+  named.
+- A hum or a slow drift on top of the sway, unless it's loud at most frequencies.
+- Anything in a recording that's refused for another reason, such as showing no pattern.
 
 ## How it works
 
@@ -83,7 +153,9 @@ long. `slow/load.sh tmp/load tmp/sway` repeats it. Some recordings are slower:
   mislead about its rate is read twice.
 - If the floors don't weigh the same, the model is fitted twice, which takes some 25 ms more for 60
   floors.
-- A pipe is read by one core, and is kept whole in memory.
+- A pipe is read by one core, and all of the pipes are kept whole in memory.
+- The recordings are read again for each channel that's stuck, has too many blanks or disagrees. Two
+  reversed channels take 0.9 s in all, and 20 that are stuck in the last file take 5 s.
 
 ## How far to trust it
 
@@ -118,6 +190,12 @@ long. `slow/load.sh tmp/load tmp/sway` repeats it. Some recordings are slower:
 - A report begins with CHANGED just when something is flagged, with `--core` or without. With it,
   the function that words a span's floors is never called. That nothing else names floors, and that
   the rest of the headline is the same, are only tested.
+- A report has a line for each sensor that was set aside, and then never begins with "No change".
+  The lines' words and order are only tested.
+- The recordings that are compared were surveyed with the channels that were set aside added to the
+  ignored ones. None of those is kept, and they're at most half of the channels that aren't ignored.
+  That the later recording's figures have no such channel is checked on every call. That an ignored
+  channel's readings have no effect, and finding the failed channels, are only tested.
 - Every report's text ends with the warning that it can't tell whether the building is safe. That
   no other line reads as an all-clear is only tested.
 
@@ -132,6 +210,9 @@ long. `slow/load.sh tmp/load tmp/sway` repeats it. Some recordings are slower:
   They're the same at any rate, and a square tower's mixing doesn't move its frequencies.
 - A sensor that keeps freezing is stuck. A report doesn't say that no change was measured if a whole
   line of sensors has lost its sway.
+- For each reason, in the later recording or an earlier one, the whole report is what `--ignore`
+  gives, apart from the headline and the added lines. No sound sensor is blamed on drawn towers with
+  a story that lost up to 60%, and none in place of a kept one.
 - An `--ignore` is accepted just if one of the given files has that channel.
 - On towers of drawn heights, sensor spacings and tapers, the first floors named hold the weakened
   story. Poor recordings name that story or no floors, and even softening names none. On a few fixed
@@ -172,7 +253,3 @@ story above the top sensor lost 90%, floors below it were named in about one run
 does. With a stiff core, it mostly names no floors, but named wrong ones in up to 9% of simulated
 runs, and in up to 25% when a story lost 90%. In the owner's trials of the stiffest core, 24 of the
 63 reports that named floors began with wrong ones. So give `--core` for such a tower.
-
-**A faulty sensor that isn't stuck is still used.** One that was moved or recalibrated, or that
-gives only noise, looks like a new shape. On a sound tower, it can give CHANGED and get floors
-flagged, as a roof sensor does if it reads 10% high or writes -9999 once a minute.

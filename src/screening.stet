@@ -42,6 +42,8 @@ pub fn screen(inputs: [Input], choices: Choices) -> Screened {
   var faults = channels.filter_map(it => missing_column(it, inputs))
   faults.retain(it => not choices.kept.has(it.channel))
   loop {
+    invariant every it in faults { not choices.kept.has(it.channel) }
+
     match next_round(inputs, faults.map(it => it.channel), choices) {
       :failed(found) => faults.push(found)
       _ if 2 * faults.size > channels.size => fail too_many(faults, channels.size)
@@ -52,6 +54,8 @@ pub fn screen(inputs: [Input], choices: Choices) -> Screened {
 }
 
 fn next_round(inputs: [Input], aside: [Channel], choices: Choices) -> Round {
+  claim if result is :failed(found) { not choices.kept.has(found.channel) }
+
   surveys = input.survey_all(inputs, choices.ignored + aside, choices.max_hz) catch refusal {
     if advice_of(refusal, choices) is some(found) { return :failed(found) }
 

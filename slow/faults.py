@@ -1,5 +1,5 @@
 #!/usr/bin/env python3
-"""Measures the README's table of failed sensors, in about 10 minutes: slow/faults.py tmp/sway
+"""Measures the README's table of failed sensors, in about 5 minutes: slow/faults.py tmp/sway
 
 It fails unless nine in ten of each promised kind are caught, and few sound sensors are blamed.
 """
@@ -89,7 +89,8 @@ def measure(pool, folder):
         caught = [[it[0] for it in trials] for trials in runs]
         blamed += [it[1] for trials in runs for it in trials]
         found = [verdict(it[2], story) for it, (story, _) in zip(runs[1], cases)]
-        floors = " / ".join(share([it == kind for it in found]) for kind in ("right", "none", "wrong"))
+        floors = " / ".join(
+            share([it == kind for it in found]) for kind in ("right", "none", "wrong"))
         print("|", " | ".join([name, *map(share, caught), floors]), "|", flush=True)
         if is_promised and min(map(statistics.mean, caught)) < 0.9:
             passes = False

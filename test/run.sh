@@ -45,11 +45,13 @@ cat extra.csv | expect_exit 0 "$PROGRAM" compare --ignore 2x --after /dev/stdin 
 cat after.csv | expect_exit 2 "$PROGRAM" compare --ignore 12X --after /dev/stdin day*.csv
 expect_text err '--ignore 12X'
 
-# Failed channels are found in pipes too, even one whose bad readings come before it's known to fail.
+# Failed channels are found in pipes too, even one whose bad readings come before that's known.
 awk -F, -v OFS=, 'NR > 1 { $6 = 7 } 1' day6.csv > stuck.csv
 awk -F, -v OFS=, 'NR > 1 { $6 = "broken" } 1' after.csv > broken.csv
 through_pipes() {
-  cat broken.csv | { cat stuck.csv | "$PROGRAM" compare "$@" --after /dev/fd/3 day[1-5].csv /dev/stdin; } 3<&0
+  cat broken.csv | {
+    cat stuck.csv | "$PROGRAM" compare "$@" --after /dev/fd/3 day[1-5].csv /dev/stdin
+  } 3<&0
 }
 expect_exit 0 through_pipes --ignore 20x
 mv out ignoring

@@ -2,7 +2,8 @@
 
 ## Open questions
 
-None.
+- A join between two pieces isn't a gap, but what if the logger lost rows there? For now, a step of
+  over 1.5 times the usual one is a gap at a join too, as rule 2 requires.
 
 ## Rules that must always hold
 
@@ -26,6 +27,10 @@ None.
 13. With no sensor set aside, the report is just what it would be if none were looked for.
 14. A channel that's kept or ignored is never set aside, and no report has over half of the channels
     that aren't ignored set aside.
+15. No piece of the later recording is silently dropped. The pieces give what one file with all of
+    their rows would give, apart from the names, or one of them is refused by its own name.
+16. With one `--after`, every report and refusal is what it would be if there could be no more, and
+    is as fast.
 
 ## Other rules that a user would notice
 
@@ -44,6 +49,12 @@ None.
 - If blanks leave too few windows, the channel that spoils the most is named, unless every channel's
   own blanks leave too few.
 - A file that changes while it's being read may be refused.
+- Pieces' headers are compared by their channels, ignored ones included, and not by their spelling.
+  A piece that's missing, or has a wrong header, is refused before any mistake below a header.
+- A piece that begins too early is refused like any row that does, with its line's number. A piece
+  with no header at all is refused too.
+- A recording in pieces is dated if the first of its rows is, whichever piece that's in. Its name
+  has the first and last pieces that were given, even if they have no rows.
 - Compared recordings may have their channels in any order, and different rates. One that's given
   twice is refused.
 - Channels with no column are set aside first. Then come those that a refusal would name, one at a

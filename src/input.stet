@@ -5,7 +5,8 @@ import ./correlation { Unusable }
 import ./crew
 import ./fault { Fault }
 import ./recording { Layout }
-import ./source { Pipe, Source }
+import ./segment { Pipe, Segment }
+import ./source { Source }
 import ./survey { Hertz, Survey }
 
 // At most this many files are open at once.
@@ -42,11 +43,13 @@ pub fn channels_in(inputs: [Input]) -> List<Channel> {
 }
 
 fn Input.source(self, ignored: [Channel], max_hz: Hertz?) -> Source {
-  match @content {
-    :on_disk => Source.open(@name, @path, ignored, max_hz)
-    :piped(pipe) => Source.of_pipe(@name, pipe, ignored, max_hz)
+  rows = match @content {
+    :on_disk => Segment.open(@name, @path, ignored)
+    :piped(pipe) => Segment.of_pipe(@name, pipe, ignored)
     :unreadable(refusal) => fail copy refusal
   }
+
+  Source.new(@name, rows, max_hz)
 }
 
 fn Input.survey_in_order(self, ignored: [Channel], max_hz: Hertz?) -> Survey {

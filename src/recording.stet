@@ -100,7 +100,8 @@ pub fn Parser.new(layout: Layout, last_time: Micros? = none) -> Parser {
   Parser { layout, last_time, formats, sizes: List.filled(layout.groups(), [0; lanes]) }
 }
 
-// Most lines are parsed where they are. Those too near the chunk's ends are copied first.
+// Most lines are parsed where they are. Those too near the chunk's ends are copied first. A line
+// waits until its line feed has come.
 pub fn Parser.add(edit self, chunk: [u8], use: fn([Row], [Group])) {
   var rest = chunk
   if chunk.size > 2 * margin and chunk[margin..chunk.size - margin].find('\n') is some(first) {
@@ -118,11 +119,6 @@ pub fn Parser.add(edit self, chunk: [u8], use: fn([Row], [Group])) {
   }
 
   @pending.extend(rest)
-}
-
-// Parses a last line that has no line feed.
-pub fn Parser.finish(edit self, use: fn([Row], [Group])) {
-  if @pending.size > margin { @add("\n", use) }
 }
 
 fn Parser.parse_pending(edit self, use: fn([Row], [Group])) {

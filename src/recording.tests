@@ -9,7 +9,7 @@ fn parse(csv: [u8], ignored: [Channel] = [], chunk_bytes: Size = 1 << 20) -> Rec
     parser.add(chunk, (rows, groups) => result.extend(layout, rows, groups))
   }
 
-  parser.finish((rows, groups) => result.extend(layout, rows, groups))
+  parser.add("\n", (rows, groups) => result.extend(layout, rows, groups))
   result
 }
 

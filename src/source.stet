@@ -1,14 +1,10 @@
-// A recording's file, which can be read in parts, and more than once.
-import io
-import ./channel { Channel }
+// A recording's rows, which can be surveyed in order, or in pieces on several cores.
 import ./correlation { Correlations }
 import ./digest { Cutting, Digest, Miscut }
-import ./recording { BadLine, Layout, Micros, Parser }
+import ./recording { Layout, Micros }
+import ./segment { Changed, Segment }
 import ./survey { Hertz, Survey }
 import ./window
-
-// A chunk stays in a core's own cache between being read and being parsed.
-const chunk_bytes = 1 << 17
 
 // The cutting is guessed from this many bytes of rows.
 const head_bytes = 1 << 15
@@ -17,96 +13,46 @@ const head_bytes = 1 << 15
 const probe_rows = 16
 const max_jumps = 12
 
-type Bytes = in_file(io.File) | kept(Frozen<List<u8>>)
-
 // Where the rows would be if the file went on as it begins: the first is at `time`, each takes
 // about `row_bytes`, and a window has `length` of them.
 data Grid { time: Int, step: Int, row_bytes: Size, length: Size }
 
-// The rows are the bytes from `start` to `end`.
+// The rows take `size` bytes.
 pub type Source {
   name: Text,
-  bytes: Bytes,
+  segment: Segment,
   pub readonly layout: Layout,
-  start: Size,
-  end: Size,
+  size: Size,
   max_hz: F64,
   guess: Cutting? = none,
   grid: Grid? = none,
 }
 
-// What came through a pipe, which can't be read again.
-pub type Pipe { header: List<u8>, rows: Frozen<List<u8>> }
-
-// The lines are parsed as they come, so that a mistake ends even an endless stream. It's kept with
-// the rest, for a survey to find. Only the channels that are needed can have one.
-pub fn Pipe.read(header: [u8], take reader: io.Reader, is_needed: fn(Channel) -> Bool) -> Pipe {
-  var layout = Layout.of(header, [])
-  for i, column in layout.columns { layout.is_used[column] = is_needed(layout.channels[i]) }
-
-  var rows = List<u8>(), parser = Parser.new(layout)
-  for chunk in take reader {
-    rows.extend(chunk)
-    parser.add(chunk, (_, _) => {}) catch BadLine(_) { break }
-  }
-
-  Pipe { header, rows: Frozen.of(rows) }
-}
-
-pub fn Source.open(name: Str, path: Path, ignored: [Channel], chosen_hz: Hertz?) -> Source {
-  file = io.open(path)
-  var reader = file.reader()
-  layout = Layout.of(reader.read_until('\n') else [], ignored)
-  (start, some(end)) = (reader.position(), reader.size()) else fail Changed {}
-  Source.new(name, :in_file(file), layout, start, end, chosen_hz)
-}
-
-pub fn Source.of_pipe(name: Str, pipe: Pipe, ignored: [Channel], chosen_hz: Hertz?) -> Source {
-  layout = Layout.of(pipe.header, ignored)
-  Source.new(name, :kept(pipe.rows), layout, 0, pipe.rows.value.size, chosen_hz)
-}
-
-fn Source.new(
-  name: Str,
-  take bytes: Bytes,
-  layout: Layout,
-  start: Size,
-  end: Size,
-  chosen_hz: Hertz?,
-) -> Source {
+pub fn Source.new(name: Str, take segment: Segment, chosen_hz: Hertz?) -> Source {
+  (layout, size) = (copy segment.layout, segment.size())
   max_hz = if chosen_hz is some(hz) { F64(hz) } else { survey.usual_max_hz(layout.channels) }
-  var source = Source { name, bytes, layout, start, end, max_hz }
+  var source = Source { name, segment, layout, size, max_hz }
   source.guess_from_head()
   source
 }
 
-fn Source.each_chunk<E>(self, from: Size, to: Size, use: fn([u8]) fails E | io.Error) {
-  match @bytes {
-    :kept(bytes) => use(bytes.value[from..to])
-    :in_file(file) => {
-      var buffer = List.filled(min(chunk_bytes, to - from), u8(0))
-      for at in from..to by chunk_bytes {
-        edit chunk = buffer.first_items(to - at)
-        if file.read_at(at, edit chunk) < chunk.size { fail file.error(:busy) }
-        use(chunk)
-      }
-    }
-  }
+fn Source.bytes(self, from: Size, to: Size) -> List<u8> {
+  var bytes = List<u8>()
+  @segment.each_chunk(from, to, chunk => bytes.extend(chunk))
+  bytes
 }
 
 fn Source.guess_from_head(edit self) {
-  size = min(head_bytes, @end - @start)
-  var parser = Parser.new(@layout), head = Digest.new(@layout, none)
-  @each_chunk(@start, @start + size, chunk => {
-    parser.add(chunk, (rows, groups) => head.add(rows, groups))
-  })
+  size = min(head_bytes, @size)
+  var head = Digest.new(@layout, none)
+  @read_into(edit head, 0, size)
 
   timing = head.timeline.timing() else return
   stride = window.rows_per_sample(timing.rate, @max_hz) else return
 
   // A filter isn't made for a window that the file has no room for.
   length = window.rows_per_window(stride)
-  if length > (@end - @start) / @layout.is_used.size { return }
+  if length > @size / @layout.is_used.size { return }
   @guess = Cutting { stride, usual_step: timing.usual_step }
 
   // A first row is a run by itself, so one more means that all the steps are alike.
@@ -115,24 +61,16 @@ fn Source.guess_from_head(edit self) {
   }
 }
 
-// Adds the rows in from..to, which begin and end with a line.
+// Adds the whole lines in from..to, which begins with one.
 fn Source.read_into(self, edit digest: Digest, from: Size, to: Size) {
-  var parser = Parser.new(digest.layout, digest.timeline.runs.last()?.time)
-  @each_chunk(from, to, chunk => parser.add(chunk, (rows, groups) => digest.add(rows, groups)))
-  parser.finish((rows, groups) => digest.add(rows, groups))
+  @segment.read_into(edit digest, from, to)
   digest.rest()
 }
 
 fn Source.digest(self, cutting: Cutting?) -> Digest {
   var result = Digest.new(@layout, cutting)
-  @read_into(edit result, @start, @end)
+  @read_into(edit result, 0, @size)
   result
-}
-
-pub data Changed {}
-
-pub Changed is Shown {
-  fn text(self) -> Text { "it changed while it was being read" }
 }
 
 // Reads the file in order, so a failure is the first mistake in it.
@@ -151,21 +89,21 @@ fn Grid.piece_rows(self, piece_bytes: Size) -> Size {
 
 pub fn Source.piece_count(self, piece_bytes: Size) -> Size {
   grid = @grid else return 1
-  max((@end - @start) / (grid.piece_rows(piece_bytes) * grid.row_bytes), 1)
+  max(@size / (grid.piece_rows(piece_bytes) * grid.row_bytes), 1)
 }
 
 // Returns none if its first row can't be found. The piece before then goes on to the file's end.
 pub fn Source.piece(self, number: Size, piece_bytes: Size) -> Piece? {
   from = try @piece_start(number, piece_bytes)
-  to = @piece_start(number + 1, piece_bytes) else @end
+  to = @piece_start(number + 1, piece_bytes) else @size
   if to < from { return none }
   var digest = Digest.new(@layout, @guess)
   @read_into(edit digest, from, to)
-  Piece { from, to, digest, is_last: to == @end }
+  Piece { from, to, digest, is_last: to == @size }
 }
 
 fn Source.piece_start(self, number: Size, piece_bytes: Size) -> Size? {
-  if number == 0 { return @start }
+  if number == 0 { return 0 }
   if number >= @piece_count(piece_bytes) { return none }
   grid = try @grid
   @find_row(grid, number * grid.piece_rows(piece_bytes))
@@ -175,13 +113,11 @@ fn Source.piece_start(self, number: Size, piece_bytes: Size) -> Size? {
 // returns is the start of a line.
 fn Source.find_row(self, grid: Grid, row: Size) -> Size? {
   target = try grid.time.checked_add(try row.checked_mul(grid.step))
-  var at = @start + row * grid.row_bytes, row_bytes = F64(grid.row_bytes)
+  var at = 0 + row * grid.row_bytes, row_bytes = F64(grid.row_bytes)
   for _ in 0..max_jumps {
-    from = (at - probe_rows / 2 * grid.row_bytes).clamp(@start, @end)
-    var probe = List<u8>(), seen: Micros? = none
-    @each_chunk(from, min(from + probe_rows * grid.row_bytes, @end), chunk => probe.extend(chunk))
-
-    var start = probe.find_or_end('\n') + 1
+    from = (at - probe_rows / 2 * grid.row_bytes).clamp(0, @size)
+    probe = @bytes(from, min(from + probe_rows * grid.row_bytes, @size))
+    var start = probe.find_or_end('\n') + 1, seen: Micros? = none
     while start < probe.size and probe[start..].find('\n') is some(size) {
       if recording.time_in(probe[start..start + size]) is some(time) {
         if time == target { return from + start }
@@ -192,8 +128,8 @@ fn Source.find_row(self, grid: Grid, row: Size) -> Size? {
     }
 
     rows_before = (F64(try seen) - F64(grid.time)) / F64(grid.step)
-    if rows_before > 0.0 { row_bytes = F64(at - @start) / rows_before }
-    at += try ((F64(row) - rows_before) * row_bytes).to_int(-@end, @end)
+    if rows_before > 0.0 { row_bytes = F64(at) / rows_before }
+    at += try ((F64(row) - rows_before) * row_bytes).to_int(-@size, @size)
   }
 
   none
@@ -206,9 +142,8 @@ pub fn Source.survey_from(self, take pieces: List<Piece?>) -> Survey {
 // Says that the first time is written as a date. A date has a colon, and a number has none.
 fn Source.is_dated(self) -> Bool {
   // Any number of blank lines may come before the first row.
-  for from in @start..@end by head_bytes {
-    var head = List<u8>()
-    @each_chunk(from, min(from + head_bytes, @end), chunk => head.extend(chunk))
+  for from in 0..@size by head_bytes {
+    head = @bytes(from, min(from + head_bytes, @size))
     if head.first_where(byte => byte is ':' | ',') is some(mark) { return mark == ':' }
   }
 
@@ -223,7 +158,7 @@ pub fn Source.correlations_from(self, take pieces: List<Piece?>) -> Correlations
 
 // Joins as many of the pieces as fit together, and reads the rest of the file in order.
 fn Source.joined(self, take pieces: List<Piece?>) -> Digest {
-  var whole = Digest.new(@layout, @guess), end = @start
+  var whole = Digest.new(@layout, @guess), end = 0
   for it in take pieces {
     some(piece) = take it else break
     if piece.from != end or not whole.can_join(piece.digest) { break }
@@ -231,6 +166,6 @@ fn Source.joined(self, take pieces: List<Piece?>) -> Digest {
     whole.join(take piece.digest)
   }
 
-  @read_into(edit whole, end, @end)
+  @read_into(edit whole, end, @size)
   whole
 }

@@ -1,6 +1,7 @@
 import random
 import sim
 import time
+import ./segment { Pipe }
 import ./timeline { Period }
 import ./tower { Tower }
 
@@ -37,17 +38,8 @@ fn source_with(events: [(Int, Event)]) -> Source {
 
 // `csv` has the lines below the header.
 fn source_of(csv: Str) -> Source {
-  var source = Source {
-    name: "a.csv",
-    bytes: :kept(Frozen.of(copy csv.bytes)),
-    layout: Layout.of("time,1x", []),
-    start: 0,
-    end: csv.size,
-    max_hz: 5.0,
-  }
-
-  source.guess_from_head()
-  source
+  pipe = Pipe { header: copy "time,1x".bytes, rows: Frozen.of(copy csv.bytes) }
+  Source.new("a.csv", Segment.of_pipe("a.csv", pipe, []), 5.0)
 }
 
 fn Source.pieces(self) -> List<Piece?> { List.filled_by(@piece_count(1), i => @piece(i, 1)) }
@@ -71,7 +63,7 @@ test "a file with no gaps is read in pieces that all fit together" {
     (end, count) = (piece.to, count + 1)
   }
 
-  expect end == source.end and count >= 5
+  expect end == source.size and count >= 5
 }
 
 test "pieces give what reading in order gives, wherever the gaps and mistakes are" (

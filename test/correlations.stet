@@ -5,6 +5,7 @@ import io
 import random
 import ./plain { Plain }
 import /src/channel { Channel }
+import /src/segment { Segment }
 import /src/source { Source }
 
 const tolerance = 1e-5
@@ -64,7 +65,8 @@ fn Case.csv(self, edit rng: random.Rng) -> Text {
 fn Case.check(self, edit rng: random.Rng) {
   csv = @csv(edit rng)
   io.save("case.csv", csv, durable: false)
-  file = Source.open("case", "case.csv", [Channel { floor: 0, line: "broken" }], @max_hz)
+  rows = Segment.open("case", "case.csv", [Channel { floor: 0, line: "broken" }])
+  file = Source.new("case", rows, @max_hz)
   expected = Plain.of(csv, file.layout.channels.map(it => "{it}"), @stride())
 
   pieces = List.filled_by(file.piece_count(1), i => file.piece(i, 1))

@@ -1,0 +1,80 @@
+// The rows of one file, which can be read in parts, and more than once.
+import io
+import ./channel { Channel }
+import ./digest { Digest }
+import ./recording { BadLine, Layout, Parser }
+
+// A chunk stays in a core's own cache between being read and being parsed.
+const chunk_bytes = 1 << 17
+
+type Bytes = in_file(io.File) | kept(Frozen<List<u8>>)
+
+// The rows are the file's bytes from `start` to `end`.
+pub type Segment { name: Text, pub readonly layout: Layout, bytes: Bytes, start: Size, end: Size }
+
+pub data Changed {}
+
+pub Changed is Shown {
+  fn text(self) -> Text { "it changed while it was being read" }
+}
+
+// What came through a pipe, which can't be read again.
+pub data Pipe { header: List<u8>, rows: Frozen<List<u8>> }
+
+// The lines are parsed as they come, so that a mistake ends even an endless stream. It's kept with
+// the rest, for a survey to find. Only the channels that are needed can have one.
+pub fn Pipe.read(header: [u8], take reader: io.Reader, is_needed: fn(Channel) -> Bool) -> Pipe {
+  var layout = Layout.of(header, [])
+  for i, column in layout.columns { layout.is_used[column] = is_needed(layout.channels[i]) }
+
+  var rows = List<u8>(), parser = Parser.new(layout)
+  for chunk in take reader {
+    rows.extend(chunk)
+    parser.add(chunk, (_, _) => {}) catch BadLine(_) { break }
+  }
+
+  Pipe { header, rows: Frozen.of(rows) }
+}
+
+pub fn Segment.open(name: Str, path: Path, ignored: [Channel]) -> Segment {
+  file = io.open(path)
+  var reader = file.reader()
+  layout = Layout.of(reader.read_until('\n') else [], ignored)
+  (start, some(end)) = (reader.position(), reader.size()) else fail Changed {}
+  Segment { name, layout, bytes: :in_file(file), start, end }
+}
+
+pub fn Segment.of_pipe(name: Str, pipe: Pipe, ignored: [Channel]) -> Segment {
+  layout = Layout.of(pipe.header, ignored)
+  Segment { name, layout, bytes: :kept(pipe.rows), start: 0, end: pipe.rows.value.size }
+}
+
+// A line feed is put after the rows, since the last of them may have none.
+pub fn Segment.size(self) -> Size { @end - @start + 1 }
+
+// Here `from` and `to` count from the first row.
+pub fn Segment.each_chunk<E>(self, from: Size, to: Size, use: fn([u8]) fails E | io.Error) {
+  if from == to { return }
+  (first, end) = (@start + from, min(@start + to, @end))
+  match @bytes {
+    :kept(bytes) => use(bytes.value[first..end])
+    :in_file(file) => each_chunk_in(file, first, end, use)
+  }
+
+  if to == @size() { use("\n") }
+}
+
+fn each_chunk_in<E>(file: io.File, from: Size, to: Size, use: fn([u8]) fails E | io.Error) {
+  var buffer = List.filled(min(chunk_bytes, to - from), u8(0))
+  for at in from..to by chunk_bytes {
+    edit chunk = buffer.first_items(to - at)
+    if file.read_at(at, edit chunk) < chunk.size { fail file.error(:busy) }
+    use(chunk)
+  }
+}
+
+// Adds the rows in from..to, which begins with a line. A line that it cuts short is left out.
+pub fn Segment.read_into(self, edit digest: Digest, from: Size, to: Size) {
+  var parser = Parser.new(digest.layout, digest.timeline.runs.last()?.time)
+  @each_chunk(from, to, chunk => parser.add(chunk, (rows, groups) => digest.add(rows, groups)))
+}

@@ -19,7 +19,7 @@ fn disk() -> FakeDisk {
 with Fs, Disk, FileInfo, FileControl = disk()
 
 fn sources_of(days: [Int]) -> List<Source> {
-  days.map(day => Source.new("{day}.csv", Segment.open("{day}.csv", "./{day}.csv", []), none))
+  days.map(day => Source.new("{day}.csv", [Segment.open("{day}.csv", "./{day}.csv", [])], none))
 }
 
 test "cores that share the pieces give the surveys that one core gives" {

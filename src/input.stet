@@ -5,7 +5,7 @@ import ./correlation { Unusable }
 import ./crew
 import ./fault { Fault }
 import ./recording { Layout }
-import ./segment { Pipe, Segment }
+import ./segment { BadFile, Pipe, Segment }
 import ./source { Source }
 import ./survey { Hertz, Survey }
 
@@ -49,7 +49,7 @@ fn Input.source(self, ignored: [Channel], max_hz: Hertz?) -> Source {
     :unreadable(refusal) => fail copy refusal
   }
 
-  Source.new(@name, rows, max_hz)
+  Source.new(@name, [rows], max_hz)
 }
 
 fn Input.survey_in_order(self, ignored: [Channel], max_hz: Hertz?) -> Survey {
@@ -57,6 +57,7 @@ fn Input.survey_in_order(self, ignored: [Channel], max_hz: Hertz?) -> Survey {
     fail match failure {
       Refusal(it) => it
       io.Error(e) => Refusal { message: "{e.unquoted()}" }
+      BadFile(it) => Refusal { message: "{it}" }
       Unusable(it) => Refusal { message: "{@name}: {it}", fault: @fault_in(it) }
       else => Refusal { message: "{@name}: {failure}" }
     }

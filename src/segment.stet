@@ -1,4 +1,5 @@
-// The rows of one file, which can be read in parts, and more than once.
+// The rows of one file, which can be read in parts, and more than once. A recording has a segment
+// for each file that it was given in.
 import io
 import ./channel { Channel }
 import ./digest { Digest }
@@ -10,12 +11,31 @@ const chunk_bytes = 1 << 17
 type Bytes = in_file(io.File) | kept(Frozen<List<u8>>)
 
 // The rows are the file's bytes from `start` to `end`.
-pub type Segment { name: Text, pub readonly layout: Layout, bytes: Bytes, start: Size, end: Size }
+pub type Segment {
+  pub readonly name: Text,
+  pub readonly layout: Layout,
+  bytes: Bytes,
+  start: Size,
+  end: Size,
+}
+
+// What's wrong with one file, as opposed to the recording that it's a part of.
+pub data BadFile { name: Text, reason: Text }
+
+pub BadFile is Shown {
+  fn text(self) -> Text { "{@name}: {@reason}" }
+}
 
 pub data Changed {}
 
 pub Changed is Shown {
   fn text(self) -> Text { "it changed while it was being read" }
+}
+
+pub fn changed(name: Str) -> BadFile { BadFile { name, reason: "{Changed {}}" } }
+
+pub fn layout_of(name: Str, header: [u8], ignored: [Channel]) -> Layout {
+  Layout.of(header, ignored) catch line { fail BadFile { name, reason: "{line}" } }
 }
 
 // What came through a pipe, which can't be read again.
@@ -39,13 +59,13 @@ pub fn Pipe.read(header: [u8], take reader: io.Reader, is_needed: fn(Channel) ->
 pub fn Segment.open(name: Str, path: Path, ignored: [Channel]) -> Segment {
   file = io.open(path)
   var reader = file.reader()
-  layout = Layout.of(reader.read_until('\n') else [], ignored)
-  (start, some(end)) = (reader.position(), reader.size()) else fail Changed {}
+  layout = layout_of(name, reader.read_until('\n') else [], ignored)
+  (start, some(end)) = (reader.position(), reader.size()) else fail changed(name)
   Segment { name, layout, bytes: :in_file(file), start, end }
 }
 
 pub fn Segment.of_pipe(name: Str, pipe: Pipe, ignored: [Channel]) -> Segment {
-  layout = Layout.of(pipe.header, ignored)
+  layout = layout_of(name, pipe.header, ignored)
   Segment { name, layout, bytes: :kept(pipe.rows), start: 0, end: pipe.rows.value.size }
 }
 
@@ -76,5 +96,9 @@ fn each_chunk_in<E>(file: io.File, from: Size, to: Size, use: fn([u8]) fails E |
 // Adds the rows in from..to, which begins with a line. A line that it cuts short is left out.
 pub fn Segment.read_into(self, edit digest: Digest, from: Size, to: Size) {
   var parser = Parser.new(digest.layout, digest.timeline.runs.last()?.time)
-  @each_chunk(from, to, chunk => parser.add(chunk, (rows, groups) => digest.add(rows, groups)))
+  @each_chunk(from, to, chunk => {
+    parser.add(chunk, (rows, groups) => digest.add(rows, groups)) catch BadLine(line) {
+      fail BadFile { name: @name, reason: "{line}" }
+    }
+  })
 }

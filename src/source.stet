@@ -1,4 +1,5 @@
-// A recording's rows, which can be surveyed in order, or in pieces on several cores.
+// A recording's rows, which can be surveyed in order, or in pieces on several cores. Those pieces
+// go by the windows, and take no notice of where one file ends and the next begins.
 import ./correlation { Correlations }
 import ./digest { Cutting, Digest, Miscut }
 import ./recording { Layout, Micros }
@@ -17,10 +18,10 @@ const max_jumps = 12
 // about `row_bytes`, and a window has `length` of them.
 data Grid { time: Int, step: Int, row_bytes: Size, length: Size }
 
-// The rows take `size` bytes.
+// The rows are the segments' bytes, end to end, and there are `size` of those.
 pub type Source {
   name: Text,
-  segment: Segment,
+  segments: List<Segment>,
   pub readonly layout: Layout,
   size: Size,
   max_hz: F64,
@@ -28,17 +29,36 @@ pub type Source {
   grid: Grid? = none,
 }
 
-pub fn Source.new(name: Str, take segment: Segment, chosen_hz: Hertz?) -> Source {
-  (layout, size) = (copy segment.layout, segment.size())
+pub fn Source.new(name: Str, take segments: List<Segment>, chosen_hz: Hertz?) -> Source {
+  require not segments.is_empty()
+
+  // The headers were alike when they were first read.
+  (layout, size) = (copy segments[0].layout, segments.sum(it => it.size()))
+  if segments.first_where(it => it.layout != layout) is some(odd) { fail segment.changed(odd.name) }
+
   max_hz = if chosen_hz is some(hz) { F64(hz) } else { survey.usual_max_hz(layout.channels) }
-  var source = Source { name, segment, layout, size, max_hz }
+  var source = Source { name, segments, layout, size, max_hz }
   source.guess_from_head()
   source
 }
 
+// Passes on each segment that has some of the bytes from..to, and which of its own those are.
+fn Source.each_segment<E>(self, from: Size, to: Size, use: fn(Segment, Size, Size) fails E) {
+  var start: Size = 0
+  for it in @segments {
+    end = start + it.size()
+    if from < end and start < to { use(it, max(from, start) - start, min(to, end) - start) }
+    start = end
+  }
+}
+
 fn Source.bytes(self, from: Size, to: Size) -> List<u8> {
   var bytes = List<u8>()
-  @segment.each_chunk(from, to, chunk => bytes.extend(chunk))
+  @each_segment(
+    from,
+    to,
+    (it, first, end) => it.each_chunk(first, end, chunk => bytes.extend(chunk)),
+  )
   bytes
 }
 
@@ -63,7 +83,7 @@ fn Source.guess_from_head(edit self) {
 
 // Adds the whole lines in from..to, which begins with one.
 fn Source.read_into(self, edit digest: Digest, from: Size, to: Size) {
-  @segment.read_into(edit digest, from, to)
+  @each_segment(from, to, (it, first, end) => it.read_into(edit digest, first, end))
   digest.rest()
 }
 

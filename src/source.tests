@@ -1,7 +1,7 @@
 import random
 import sim
 import time
-import ./segment { Pipe }
+import ./segment { BadFile, Pipe }
 import ./timeline { Period }
 import ./tower { Tower }
 
@@ -13,7 +13,7 @@ type Event = lost_row | long_gap | blank_reading | blank_line | same_time | bad_
 type Events = List<Event> where it.size <= 2
 
 // Rows grow longer as it goes on, so a search for one has to jump more than once.
-fn source_with(events: [(Int, Event)]) -> Source {
+fn rows_with(events: [(Int, Event)]) -> Text {
   var rng = random.new(1), csv = "", ms = 0
   for row in 0..5 * length + 300 {
     event = events.first_where(it => it.0 == row)?.1
@@ -33,13 +33,22 @@ fn source_with(events: [(Int, Event)]) -> Source {
     csv.add("{F64(ms) / 1000.0},{reading}\n{if event == :blank_line { "\n" } else { "" }}")
   }
 
-  source_of(csv)
+  csv
 }
 
-// `csv` has the lines below the header.
-fn source_of(csv: Str) -> Source {
-  pipe = Pipe { header: copy "time,1x".bytes, rows: Frozen.of(copy csv.bytes) }
-  Source.new("a.csv", Segment.of_pipe("a.csv", pipe, []), 5.0)
+fn source_with(events: [(Int, Event)]) -> Source { source_of([rows_with(events)]) }
+
+// Each of `files` has the lines below a header. They're named 0.csv, 1.csv and so on.
+fn source_of(files: [Text]) -> Source {
+  Source.new(
+    "all",
+    List.filled_by(files.size, i => segment_of("{i}.csv", "time,1x", files[i])),
+    5.0,
+  )
+}
+
+fn segment_of(name: Str, header: Str, rows: Str) -> Segment {
+  Segment.of_pipe(name, Pipe { header: copy header.bytes, rows: Frozen.of(copy rows.bytes) }, [])
 }
 
 fn Source.pieces(self) -> List<Piece?> { List.filled_by(@piece_count(1), i => @piece(i, 1)) }
@@ -73,7 +82,7 @@ test "pieces give what reading in order gives, wherever the gaps and mistakes ar
   placed = events.map(it => ((3 + Sim.below(3)) * length + sim.one_of([-1, 0, 1, 200]), it))
   source = source_with(placed)
   in_order = source.digest(source.guess) catch _ {
-    expect source.in_pieces() fails recording.BadLine { .. }
+    expect source.in_pieces() fails BadFile { .. }
     return
   }
 
@@ -94,9 +103,68 @@ test "a survey lasts from the first row to the last, and is dated if the first t
     csv.add(",{reading.to_fixed(3)}\n")
   }
 
-  source = source_of(csv + "\n")
+  source = source_of([csv + "\n"])
   found = source.survey()
   expect found.is_dated == is_first_dated
   expect found.coverage.period == Period { first: 7_000_000, last: 367_040_000 }
   expect source.survey_from(source.pieces()) == found
+}
+
+// Begins a new file at each of these lines.
+fn cut_at(lines: [Str], cuts: [Int], ending: Str) -> List<Text> {
+  ends = [0] + cuts.sorted() + [lines.size]
+  List.filled_by(cuts.size + 1, i => lines[ends[i]..ends[i + 1]].join("\n") + ending)
+}
+
+fn near_a_window() -> Int { Sim.below(6) * length + sim.one_of([0, 1, 2, 200, 299]) }
+
+test "files give what one with all of their rows gives, wherever it's cut" (events: Events) {
+  set_time_limit(120s)
+  rows = rows_with(events.map(it => (3 * length + near_a_window() % (2 * length), it)))
+  cuts = List.filled_by(Sim.below(12), _ => near_a_window())
+  files = cut_at(rows.lines(), cuts, sim.one_of(["", "\n", "\r\n"]))
+  (whole, source) = (source_of([rows]), source_of(files))
+  expected = whole.digest(whole.guess) catch _ {
+    expect source.digest(source.guess) fails BadFile { .. }
+    expect source.in_pieces() fails BadFile { .. }
+    return
+  }
+
+  found = contents(source.digest(source.guess))
+  expect found == contents(expected) and found == contents(source.in_pieces())
+}
+
+test "the cores share a recording whose files are shorter than a window" {
+  rows = rows_with([])
+  source = source_of(cut_at(rows.lines(), List.filled_by(21, i => i * length / 4), "\n"))
+  pieces = source.pieces().filter_map(it => copy it)
+  expect pieces.size >= 5 and pieces.all(it => it.can_be_followed() or it.is_last)
+}
+
+test "a mistake is given by its own file and line, in the head or beyond it" {
+  (event, row) = (each(Event.same_time, Event.bad_cell), each(10, 4 * length))
+  rows_before = each(0, 1, 7)
+  rows = rows_with([(row, event)])
+  files = cut_at(rows.lines(), [2, row - rows_before, row - rows_before, row + 1], "")
+  mistake: recording.Mistake = if event == :same_time { :time_not_later } else { :bad_reading }
+  _ = source_of(files).survey() catch BadFile(it) {
+    expect it == BadFile { name: "3.csv", reason: "line {2 + rows_before}: {mistake.message}" }
+    return
+  }
+
+  panic("the mistake was missed")
+}
+
+test "a recording is dated by its first row, whichever file that's in" {
+  (date, number) = ("1970-01-01T00:00:05Z,1", "5,1")
+  expect source_of(["", "\n", date, "6,1"]).is_dated()
+  expect not source_of(["", "\n", number, "1970-01-01T00:00:06Z,1"]).is_dated()
+}
+
+test "no file is read by another's header" {
+  segments: List<Segment> = [
+    segment_of("0.csv", "time,1x,2x", ""),
+    segment_of("1.csv", "time,2x,1x", ""),
+  ]
+  expect Source.new("all", segments, 5.0) fails BadFile { name: "1.csv", .. }
 }

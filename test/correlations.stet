@@ -66,7 +66,7 @@ fn Case.check(self, edit rng: random.Rng) {
   csv = @csv(edit rng)
   io.save("case.csv", csv, durable: false)
   rows = Segment.open("case", "case.csv", [Channel { floor: 0, line: "broken" }])
-  file = Source.new("case", rows, @max_hz)
+  file = Source.new("case", [rows], @max_hz)
   expected = Plain.of(csv, file.layout.channels.map(it => "{it}"), @stride())
 
   pieces = List.filled_by(file.piece_count(1), i => file.piece(i, 1))

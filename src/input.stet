@@ -1,4 +1,5 @@
-// The files that were given. Each can be surveyed more than once, even if it's a pipe.
+// The recordings that were given. Each can be surveyed more than once, even if it came by a pipe.
+import cli
 import io
 import ./channel { Channel }
 import ./correlation { Unusable }
@@ -15,27 +16,57 @@ const open_files = 64
 // Why there's no report, in the user's words. It has a `fault` if it advises ignoring a channel.
 pub data Refusal { message: Text, fault: Fault? = none }
 
-pub type Content = on_disk | piped(Pipe) | unreadable(Refusal)
+// The files of one recording, in order. The user knows them as its pieces.
+pub type Files = List<cli.File> where it.size > 0
+
+// A file whose header has been read. It's on disk unless it has a `pipe`.
+pub data Opened { file: cli.File, layout: Layout, pipe: Pipe? }
+
+pub type Content = readable(List<Opened>) | unreadable(Refusal)
 
 // `channels` has all that the header names, even those that are ignored.
-pub data Input { name: Text, path: Path, channels: List<Channel>, content: Content }
+pub data Input { name: Text, channels: List<Channel>, content: Content }
 
-// Reads the header of a file, or the whole of a pipe. A bad reading ends a pipe early if its
+// Reads the header of each file, or the whole of a pipe. A bad reading ends a pipe early if its
 // channel `is_needed`, so those channels mustn't be ignored later.
-pub fn Input.open(name: Str, path: Path, is_needed: fn(Channel) -> Bool) -> Input {
-  {
-    var reader = io.reader(path)
-    header = reader.read_until('\n') else []
-    channels = Layout.of(header, []).channels
-    if reader.size() is not none { return Input { name, path, channels, content: :on_disk } }
-    Input { name, path, channels, content: :piped(Pipe.read(header, reader, is_needed)) }
-  } catch failure {
-    message = if failure is io.Error(e) { "{e.unquoted()}" } else { "{name}: {failure}" }
-    Input { name, path, channels: [], content: :unreadable(Refusal { message }) }
+pub fn Input.open(files: Files, is_needed: fn(Channel) -> Bool) -> Input {
+  var name = "{files[0].text()}", opened = List<Opened>()
+  if files.size > 1 { name.add(" to {files[files.size - 1].text()}") }
+  for file in files {
+    next = Opened.of(file, opened.first()?.layout, is_needed) catch failure {
+      message = if failure is io.Error(e) { "{e.unquoted()}" } else { "{file.text()}: {failure}" }
+      return Input { name, channels: [], content: :unreadable(Refusal { message }) }
+    }
+
+    opened.push(next)
+  }
+
+  Input { name, channels: opened[0].layout.channels, content: :readable(opened) }
+}
+
+data OtherHeader {}
+
+OtherHeader is Shown {
+  fn text(self) -> Text {
+    "it has to have the first piece's channels, in the same order"
   }
 }
 
+// The header is checked first, since a pipe may never end.
+fn Opened.of(file: cli.File, wanted: Layout?, is_needed: fn(Channel) -> Bool) -> Opened {
+  var reader = io.reader(file.path())
+  header = reader.read_until('\n') else []
+  layout = Layout.of(header, [])
+  if wanted is some(first) and layout != first { fail OtherHeader {} }
+  if reader.size() is not none { return Opened { file, layout, pipe: none } }
+  Opened { file, layout, pipe: Pipe.read(header, reader, is_needed) }
+}
+
 pub fn Input.is_readable(self) -> Bool { @content is not :unreadable(_) }
+
+pub fn Input.is_on_disk(self) -> Bool {
+  @content is :readable(files) and files.all(it => it.pipe is none)
+}
 
 // Each channel that any of the files has, once.
 pub fn channels_in(inputs: [Input]) -> List<Channel> {
@@ -43,13 +74,15 @@ pub fn channels_in(inputs: [Input]) -> List<Channel> {
 }
 
 fn Input.source(self, ignored: [Channel], max_hz: Hertz?) -> Source {
-  rows = match @content {
-    :on_disk => Segment.open(@name, @path, ignored)
-    :piped(pipe) => Segment.of_pipe(@name, pipe, ignored)
+  match @content {
+    :readable(files) => Source.new(@name, files.map(it => it.segment(ignored)), max_hz)
     :unreadable(refusal) => fail copy refusal
   }
+}
 
-  Source.new(@name, [rows], max_hz)
+fn Opened.segment(self, ignored: [Channel]) -> Segment {
+  if @pipe is some(pipe) { return Segment.of_pipe(@file.text(), pipe, ignored) }
+  Segment.open(@file.text(), @file.path(), ignored)
 }
 
 fn Input.survey_in_order(self, ignored: [Channel], max_hz: Hertz?) -> Survey {

@@ -4,7 +4,7 @@ import io
 import system
 import ./channel { Channel }
 import ./comparison
-import ./input { Input, Refusal }
+import ./input { Files, Input, Refusal }
 import ./recording
 import ./report
 import ./screening { Choices, Screened }
@@ -22,7 +22,7 @@ type Command =
   | compare(before: List<cli.File>, Compare)  // compare with three or more earlier recordings
 
 data Compare {
-  after: cli.File,   // the recording from after the earthquake
+  after: Files,      // the recording from after the earthquake, or each of its pieces in order
   quake: Time?,      // refuse a recording that's on the wrong side of this time
   core: Bool,        // the tower has a stiff core, so name no floors
   keep: List<Text>,  // never set this channel aside
@@ -45,11 +45,11 @@ Compare is cli.Cli {
 fn channels_of(names: [Text]) -> List<Channel> { names.filter_map(name => Channel.parse(name)) }
 
 // Stops at one that can't be read, since a later pipe may never be written to.
-fn open_all(files: [cli.File], is_needed: fn(Channel) -> Bool) -> List<Input> {
+fn open_all(recordings: [Files], is_needed: fn(Channel) -> Bool) -> List<Input> {
   var inputs = List<Input>()
-  for file in files {
+  for files in recordings {
     if inputs.last() is some(last) and not last.is_readable() { break }
-    inputs.push(Input.open(file.text(), file.path(), is_needed))
+    inputs.push(Input.open(files, is_needed))
   }
 
   inputs
@@ -68,11 +68,11 @@ fn check_names(option: Str, names: [Text], inputs: [Input]) {
 
 fn survey_file(file: cli.File, options: Options) -> Survey {
   ignored = channels_of(options.ignore)
-  inputs = open_all([file], channel => not ignored.has(channel))
+  inputs = open_all([[file]], channel => not ignored.has(channel))
   with_ignore_checked(options, inputs, () => input.survey_all(inputs, ignored, options.max_hz)[0])
 }
 
-fn screen_files(files: [cli.File], options: Options, keep: [Text]) -> Screened {
+fn screen_files(recordings: [Files], options: Options, keep: [Text]) -> Screened {
   choices = Choices {
     ignored: channels_of(options.ignore),
     kept: channels_of(keep),
@@ -86,7 +86,7 @@ fn screen_files(files: [cli.File], options: Options, keep: [Text]) -> Screened {
   }
 
   // Until all of the files have been read, any other channel may still be set aside.
-  inputs = open_all(files, channel => choices.kept.has(channel))
+  inputs = open_all(recordings, channel => choices.kept.has(channel))
   check_names("--keep", keep, inputs)
   with_ignore_checked(options, inputs, () => screening.screen(inputs, choices))
 }
@@ -97,7 +97,7 @@ fn with_ignore_checked<T>(
   inputs: [Input],
   read_all: fn() -> T fails Refusal,
 ) -> T {
-  if inputs.all(it => it.content is :on_disk) { check_names("--ignore", options.ignore, inputs) }
+  if inputs.all(it => it.is_on_disk()) { check_names("--ignore", options.ignore, inputs) }
   found = read_all()
   check_names("--ignore", options.ignore, inputs)
   found
@@ -107,7 +107,8 @@ fn run(options: Options) -> Text {
   match options.command {
     :patterns(file) => report.of_survey(survey_file(file, options))
     :compare(before, compare) => {
-      Screened { surveys, faults } = screen_files([compare.after] + before, options, compare.keep)
+      recordings: List<Files> = [compare.after] + before.map(file => Files([file]))
+      Screened { surveys, faults } = screen_files(recordings, options, compare.keep)
       (later, earlier) = (surveys[0], surveys[1..])
       quake = compare.quake.map(time => recording.parse_time(time) else panic("a Time is one"))
       compared = comparison.compare(earlier, later, quake) catch e {

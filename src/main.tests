@@ -1,7 +1,7 @@
 // These tests run the real main on a simulated machine.
 import random
 import time
-import server/scenarios { CommandResult, run_command, write_file }
+import server/scenarios { CommandResult, read_file, run_command, write_file }
 import ./tower { Tower }
 
 fn with_tool(scene: fn()) { scenarios.run(main, autostart: false, scene) }
@@ -710,5 +710,185 @@ test "patterns sets nothing aside" with scenarios {
   with_tool(() => {
     slow_table(1).troubled("15x", :spiky).save("a.csv")
     expect run_command("patterns --max-hz 0.4 a.csv").stdout.contains("Shape at 15x")
+  })
+}
+
+// Saves the rows as p1.csv, p2.csv and so on, with a new piece at each of the `cuts`. Returns the
+// options that give them.
+fn Table.save_pieces(self, cuts: [Int]) -> Text {
+  ends = [0] + cuts + [@rows.size - 1]
+  for i in 1..ends.size {
+    Table { rows: [@rows[0]] + @rows[1..][ends[i - 1]..ends[i]] }.save("p{i}.csv")
+  }
+
+  List.filled_by(cuts.size + 1, i => "--after p{i + 1}.csv").join(" ")
+}
+
+// A longer name widens a table's column.
+fn words_of(text: Str) -> List<Text> { text.lines().map(line => line.words().list().join(" ")) }
+
+// Checks the report or the refusal against the one that a single file of the same rows gives.
+fn expect_as_one_file(day: Table, cuts: [Int], options: Str = "") -> CommandResult {
+  day.save("now.csv")
+  whole = compare_slow("{options} {four_files}")
+  found = compare_slow("{options} {day.save_pieces(cuts)} a.csv b.csv c.csv")
+  name = "p1.csv to p{cuts.size + 1}.csv"
+  expect found.exit_code == whole.exit_code
+  expect found.stderr == whole.stderr.replace("now.csv", name)
+  expect words_of(found.stdout) == words_of(whole.stdout.replace("now.csv", name))
+  found
+}
+
+test "pieces that are each shorter than a window make one recording, and waste no rows"
+    with scenarios {
+  with_tool(() => {
+    write_four_sensor_days()
+    report = expect_as_one_file(slow_table(4, 0.5), [1000, 2000, 3000, 4000]).stdout
+    expect report.starts_with("CHANGED") and report.contains("Look first at floors 0 to 5.")
+    expect report.contains(
+      "\np1.csv to p5.csv (after)          70.1     0                      0\n\n"
+    )
+  })
+}
+
+test "a piece may have one row or none, and needn't end in a line feed" with scenarios {
+  with_tool(() => {
+    write_four_sensor_days()
+    cuts: List<Int> = [0, 2000, 2001, 2001, slow_rows]
+    report = expect_as_one_file(slow_table(4, 0.5), cuts, "--core")
+    expect report.stdout.starts_with("CHANGED")
+
+    for i in 1..=6 {
+      write_file("p{i}.csv", (read_file("p{i}.csv") else "?").trim_end())
+    }
+
+    pieces = List.filled_by(6, i => "--after p{i + 1}.csv").join(" ")
+    expect compare_slow("--core {pieces} a.csv b.csv c.csv") == report
+  })
+}
+
+test "sensors are judged over all of the pieces" with scenarios {
+  set_time_limit(120s)
+  with_tool(() => {
+    write_four_sensor_days()
+    for (day, reason) in [
+      (slow_table(4).changed("10x", (at, it) => if at < 1000 { "{it}" } else { "7" }), "is stuck"),
+      (slow_table(4).patchy("10x"), "has too many blanks"),
+      (slow_table(4).without("10x"), "has no column"),
+      (slow_table(4).troubled("10x", :reversed), "disagrees with its line"),
+    ] {
+      expect expect_as_one_file(day, [1000]).stdout
+        .contains("Sensor 10x was set aside: it {reason} in p1.csv to p2.csv.")
+    }
+
+    // It's stuck for all of the first piece, but that's only one window of five.
+    var longer = slow_table(4)
+    longer.rows.extend(slow_table(5).rows[1..=1052])
+    for second, edit row in longer.rows[1..] { row[0] = "{second}" }
+    brief = longer.changed("10x", (at, it) => if at < 1000 { "7" } else { "{it}" })
+    expect expect_as_one_file(brief, [1000]).stdout.starts_with("No change")
+  })
+}
+
+test "a refusal of the whole recording names its first and last pieces" with scenarios {
+  set_time_limit(120s)
+  with_tool(() => {
+    write_four_sensor_days()
+    (day, name) = (slow_table(4), "p1.csv to p3.csv")
+    expect expect_as_one_file(Table { rows: day.rows[..=3000] }, [1000, 2000])
+      == refused("{name}: it needs 4 quiet windows of 1051 s with no gap in them, and has 2")
+    expect expect_as_one_file(Table { rows: day.rows[..1] }, [0, 0])
+      == refused("{name}: it has fewer than two rows")
+    expect expect_as_one_file(slow_table(2), [1000, 2000])
+      == refused("b.csv and {name} are the same recording")
+    expect expect_as_one_file(day.stuck("5x"), [1000, 2000], "--keep 5x")
+      == refused("{name}: channel 5x is stuck: leave it out with --ignore 5x")
+  })
+}
+
+test "rows that were lost at a join are still a gap" with scenarios {
+  with_tool(() => {
+    write_four_sensor_days()
+    var day = slow_table(4)
+    for second, edit row in day.rows[1..] {
+      row[0] = "{if second < 2000 { second } else { second + 1 }}"
+    }
+
+    expect expect_as_one_file(day, [2000]).stderr.contains("with no gap in them, and has 3")
+  })
+}
+
+test "a recording in pieces lasts from the first of their rows to the last" with scenarios {
+  with_tool(() => {
+    write_slow_days()
+    readings = slow_readings(6, 0.5)
+    write_file("p1.csv", "time,10x,20x\n")
+    write_file("p2.csv", timed(readings[..1], two_o_clock, true))
+    write_file("p3.csv", timed(readings[1..], two_o_clock + 1, true))
+    write_file("next.csv", timed(slow_readings(7), two_o_clock + slow_rows - 1, true))
+    files = "--after p1.csv --after p2.csv --after p3.csv a.csv b.csv c.csv"
+    expect compare_slow("--quake {two_o_clock - 1} {files}").stdout.starts_with("CHANGED")
+    expect compare_slow("--quake {two_o_clock} {files}") == refused(
+      "p1.csv to p3.csv is given as the later recording, but doesn't begin after the earthquake"
+    )
+
+    for other in ["early.csv", "next.csv"] {
+      expect compare_slow("{files} {other}")
+        == refused("{other} and p1.csv to p3.csv overlap in time")
+    }
+  })
+}
+
+test "a piece that's at fault is refused by its own name, and its own line" with scenarios {
+  with_tool(() => {
+    write_slow_days()
+    write_file("p1.csv", timed(slow_readings(6)[..2000], 20_000, false))
+    write_file("none.csv", "time,10x,20x\n")
+    files = "--after p1.csv --after none.csv --after p3.csv --after none.csv a.csv b.csv c.csv"
+    expect compare_slow(files) == refused("p3.csv: no such file or folder")
+
+    other = "it has to have the first piece's channels, in the same order"
+    not_later = "line 2: the time isn't later than that of the row before"
+    for (csv, reason) in [
+      ("time,20x,10x\n22000,4,9\n", other),
+      ("time,10x\n", other),
+      ("time,10x,20x,30x\n", other),
+      ("time,10x,20y\n", other),
+      ("", "line 1: the header has to begin with the column \"time\""),
+      ("22000,9,4\n", "line 1: the header has to begin with the column \"time\""),
+      ("time,10x,20x\n21999,0,8\n22000,9,4\n", not_later),
+      ("time,10x,20x\n0,0,8", not_later),
+      (
+        "time,10x,20x\n22000,9,4\n22001,3,oops\n",
+        "line 3: {recording.Mistake.bad_reading.message}",
+      ),
+      ("time,10x,20x\n22000,9,4\n\n22001,3", "line 4: the row has fewer cells than the header"),
+    ] {
+      write_file("p3.csv", csv)
+      expect compare_slow(files) == refused("p3.csv: {reason}")
+    }
+
+    expect compare_slow("--after p1.csv --after p1.csv a.csv b.csv c.csv")
+      == refused("p1.csv: {not_later}")
+  })
+}
+
+test "headers are compared by all of their channels, however those are spelled" with scenarios {
+  with_tool(() => {
+    write_file("p1.csv", "time,10x,20x\n")
+    write_file("p2.csv", "\u{feff}Time, \"010x\",20x\r\n")
+    write_file("p3.csv", "time,10x\n")
+    write_file("p4.csv", "time,20x\n")
+    expect compare_slow("--ignore 20x --after p1.csv --after p2.csv --after p3.csv --after p4.csv")
+      == refused("p3.csv: it has to have the first piece's channels, in the same order")
+  })
+}
+
+test "--after is needed, and the help says that it can be repeated" with scenarios {
+  with_tool(() => {
+    expect run_command("compare a.csv b.csv c.csv") == refused("--after is needed (see --help)")
+    expect run_command("compare --help").stdout
+      .lines()
+      .any(it => it.contains("--after") and it.contains("pieces") and it.contains("repeated"))
   })
 }

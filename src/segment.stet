@@ -34,7 +34,7 @@ pub Changed is Shown {
 
 pub fn changed(name: Str) -> BadFile { BadFile { name, reason: "{Changed {}}" } }
 
-pub fn layout_of(name: Str, header: [u8], ignored: [Channel]) -> Layout {
+fn layout_of(name: Str, header: [u8], ignored: [Channel]) -> Layout {
   Layout.of(header, ignored) catch line { fail BadFile { name, reason: "{line}" } }
 }
 

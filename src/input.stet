@@ -75,14 +75,18 @@ pub fn channels_in(inputs: [Input]) -> List<Channel> {
 
 fn Input.source(self, ignored: [Channel], max_hz: Hertz?) -> Source {
   match @content {
-    :readable(files) => Source.new(@name, files.map(it => it.segment(ignored)), max_hz)
+    :readable(files) => {
+      // There may be more pieces than the system lets a program have open.
+      segments = files.map(it => it.segment(ignored, stays_open: files.size == 1))
+      Source.new(@name, segments, max_hz)
+    }
     :unreadable(refusal) => fail copy refusal
   }
 }
 
-fn Opened.segment(self, ignored: [Channel]) -> Segment {
+fn Opened.segment(self, ignored: [Channel], stays_open: Bool) -> Segment {
   if @pipe is some(pipe) { return Segment.of_pipe(@file.text(), pipe, ignored) }
-  Segment.open(@file.text(), @file.path(), ignored)
+  Segment.open(@file.text(), @file.path(), ignored, stays_open)
 }
 
 fn Input.survey_in_order(self, ignored: [Channel], max_hz: Hertz?) -> Survey {

@@ -8,7 +8,8 @@ import ./recording { BadLine, Layout, Parser }
 // A chunk stays in a core's own cache between being read and being parsed.
 const chunk_bytes = 1 << 17
 
-type Bytes = in_file(io.File) | kept(Frozen<List<u8>>)
+// A file that's `closed` is opened for each read, and has to be the one that it was.
+type Bytes = in_file(io.File) | closed(Path, io.Stat) | kept(Frozen<List<u8>>)
 
 // The rows are the file's bytes from `start` to `end`.
 pub type Segment {
@@ -56,12 +57,13 @@ pub fn Pipe.read(header: [u8], take reader: io.Reader, is_needed: fn(Channel) ->
   Pipe { header, rows: Frozen.of(rows) }
 }
 
-pub fn Segment.open(name: Str, path: Path, ignored: [Channel]) -> Segment {
+pub fn Segment.open(name: Str, path: Path, ignored: [Channel], stays_open: Bool = true) -> Segment {
   file = io.open(path)
   var reader = file.reader()
   layout = layout_of(name, reader.read_until('\n') else [], ignored)
   (start, some(end)) = (reader.position(), reader.size()) else fail changed(name)
-  Segment { name, layout, bytes: :in_file(file), start, end }
+  bytes: Bytes = if stays_open { :in_file(file) } else { :closed(path, file.stat()) }
+  Segment { name, layout, bytes, start, end }
 }
 
 pub fn Segment.of_pipe(name: Str, pipe: Pipe, ignored: [Channel]) -> Segment {
@@ -79,6 +81,11 @@ pub fn Segment.each_chunk<E>(self, from: Size, to: Size, use: fn([u8]) fails E |
   match @bytes {
     :kept(bytes) => use(bytes.value[first..end])
     :in_file(file) => each_chunk_in(file, first, end, use)
+    :closed(path, stat) => {
+      file = io.open(path)
+      if not file.stat().is_same_file(stat) { fail changed(@name) }
+      each_chunk_in(file, first, end, use)
+    }
   }
 
   if to == @size() { use("\n") }

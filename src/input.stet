@@ -30,9 +30,16 @@ pub data Input { name: Text, channels: List<Channel>, content: Content }
 // Reads the header of each file, or the whole of a pipe. A bad reading ends a pipe early if its
 // channel `is_needed`, so those channels mustn't be ignored later.
 pub fn Input.open(files: Files, is_needed: fn(Channel) -> Bool) -> Input {
+  // Unless the recording is refused, it has each piece that was given, in order.
+  claim if result.content is :readable(opened) {
+    opened.size == files.size and every i, it in opened { identical(it.file, files[i]) }
+  }
+
   var name = "{files[0].text()}", opened = List<Opened>()
   if files.size > 1 { name.add(" to {files[files.size - 1].text()}") }
-  for file in files {
+  for i, file in files {
+    invariant opened.size == i and every k, it in opened { identical(it.file, files[k]) }
+
     next = Opened.of(file, opened.first()?.layout, is_needed) catch failure {
       message = if failure is io.Error(e) { "{e.unquoted()}" } else { "{file.text()}: {failure}" }
       return Input { name, channels: [], content: :unreadable(Refusal { message }) }
@@ -74,6 +81,13 @@ pub fn channels_in(inputs: [Input]) -> List<Channel> {
 }
 
 fn Input.source(self, ignored: [Channel], max_hz: Hertz?) -> Source {
+  // What's surveyed has a segment for each piece, in order.
+  claim if succeeds {
+    @content is :readable(files)
+      and result.segments.size == files.size
+      and every i, it in result.segments { it.name == files[i].file.text() }
+  }
+
   match @content {
     :readable(files) => {
       // There may be more pieces than the system lets a program have open.

@@ -104,6 +104,8 @@ fn each_chunk_in<E>(file: io.File, from: Size, to: Size, use: fn([u8]) fails E |
 pub fn Segment.read_into(self, edit digest: Digest, from: Size, to: Size) {
   var parser = Parser.new(digest.layout, digest.timeline.runs.last()?.time)
   @each_chunk(from, to, chunk => {
+    invariant parser.layout == digest.layout
+
     parser.add(chunk, (rows, groups) => digest.add(rows, groups)) catch BadLine(line) {
       fail BadFile { name: @name, reason: "{line}" }
     }

@@ -21,7 +21,7 @@ data Grid { time: Int, step: Int, row_bytes: Size, length: Size }
 // The rows are the segments' bytes, end to end, and there are `size` of those.
 pub type Source {
   name: Text,
-  segments: List<Segment>,
+  pub readonly segments: List<Segment>,
   pub readonly layout: Layout,
   size: Size,
   max_hz: F64,
@@ -31,6 +31,12 @@ pub type Source {
 
 pub fn Source.new(name: Str, take segments: List<Segment>, chosen_hz: Hertz?) -> Source {
   require not segments.is_empty()
+
+  // No segment is lost, and each is read by the columns of its own header.
+  claim if succeeds { identical(result.segments, old segments) }
+  claim if succeeds {
+    every it in result.segments { it.layout == result.layout }
+  }
 
   // The headers were alike when they were first read.
   (layout, size) = (copy segments[0].layout, segments.sum(it => it.size()))

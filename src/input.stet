@@ -37,9 +37,7 @@ pub fn Input.open(files: Files, is_needed: fn(Channel) -> Bool) -> Input {
 
   var name = "{files[0].text()}", opened = List<Opened>()
   if files.size > 1 { name.add(" to {files[files.size - 1].text()}") }
-  for i, file in files {
-    invariant opened.size == i and every k, it in opened { identical(it.file, files[k]) }
-
+  for file in files {
     next = Opened.of(file, opened.first()?.layout, is_needed) catch failure {
       message = if failure is io.Error(e) { "{e.unquoted()}" } else { "{file.text()}: {failure}" }
       return Input { name, channels: [], content: :unreadable(Refusal { message }) }

@@ -22,6 +22,7 @@ The comparison begins with its findings, and goes on to a table of patterns and 
     Look first at floors 8 to 12.
     That assumes no stiff core (see --core), and no damage above the top sensor.
 
+- `compare --after` can be repeated, if the later recording is in several files (see below).
 - `compare --quake 2027-01-09T02:00:00Z` gives the earthquake's time, as a date or in seconds from
   1970 UTC. Every earlier recording then has to end strictly before it, and the later one has to
   begin strictly after it. Give it if you can, since a misfiled recording can hide damage.
@@ -60,6 +61,24 @@ if the report couldn't be written.
 - A comparison needs three earlier recordings. Ten or more, from different weather, are much better.
 - A much shorter later recording is used, but the findings end with a warning. Six minutes against
   twenty flagged a quarter to a third of ordinary days.
+
+## A later recording in pieces
+
+If the logger starts a new file every few minutes, give `--after` before each piece, in order:
+
+    tmp/sway compare --after p1.csv --after p2.csv --after p3.csv --after p4.csv tmp/day*.csv
+
+The pieces make one recording, named `p1.csv to p4.csv`. It has one row in the table of recordings,
+and its sensors are judged over the whole of it. Earlier recordings and `patterns` take one file
+each, so `--after p*.csv` would give all but the first piece as earlier recordings.
+
+- A join isn't a gap, so a window carries on across it. But a step of over 1.5 times the usual one
+  is a gap there as anywhere else, as when a piece was left out, and the table counts it.
+- Each piece has its own header, with the same channels in the same order as the first, and its
+  first time has to be later than the last time before it.
+- A piece may have one row, or only its header, and needn't end in a line feed. Any may be a pipe.
+- A piece that breaks these rules, or can't be read, is refused by its own name. A mistake in a line
+  has the line's number within that piece, as in `p2.csv: line 3`.
 
 ## Failed sensors
 
@@ -153,6 +172,7 @@ long. `slow/load.sh tmp/load tmp/sway` repeats it. Some recordings are slower:
   mislead about its rate is read twice.
 - If the floors don't weigh the same, the model is fitted twice, which takes some 25 ms more for 60
   floors.
+- A few pieces take no longer than one file. Cutting the later hour into 3,600 adds 0.1 s and 35 MB.
 - A pipe is read by one core, and all of the pipes are kept whole in memory.
 - The recordings are read again for each channel that's stuck, has too many blanks or disagrees. Two
   reversed channels take 0.9 s in all, and 20 that are stuck in the last file take 5 s.
@@ -163,10 +183,13 @@ long. `slow/load.sh tmp/load tmp/sway` repeats it. Some recordings are slower:
 
 - No averaged window crosses a gap. Its rows lack no reading, and none comes over 1.5 times the
   recording's median step after the one before. Its samples are made of those rows and no others,
-  however many rows make a sample, and whether the file is read in order or in pieces. Windows are
-  cut by a guess, and that they begin at the proved places is checked on every call. The filter's
-  arithmetic, that a delayed copy stops at its window's end, and leaving out loud or stuck windows
-  are only tested.
+  however many rows make a sample, and whether they're in one file or several, read in order or on
+  several cores. Windows are cut by a guess, and that they begin at the proved places is checked on
+  every call. The filter's arithmetic, that a delayed copy stops at its window's end, and leaving
+  out loud or stuck windows are only tested.
+- Unless a recording is refused, opening it keeps every piece, in order, and all are handed on to be
+  read, each by the columns of its own header. That each `--after` gets that far, and that all of a
+  piece's rows are then read, are only tested.
 - Each row that comes from the parser keeps its own time and readings. It's marked incomplete if,
   and only if, a channel that's used has a missing reading in it. The proof starts from the parsed
   numbers: that a file's text gives the right rows, and that a blank or `NaN` cell always gives a
@@ -203,9 +226,11 @@ long. `slow/load.sh tmp/load tmp/sway` repeats it. Some recordings are slower:
 
 - The correlations match a plain version to 1e-5 of the channels' levels. That's tested from a
   file's text, at 50 to 200 rows a second and with up to 60 channels, with gaps of each kind, and
-  both in order and in pieces.
+  both in order and on several cores.
 - The fast forms of the parser, the filter, the singular vectors, the eigenvalues and the model of
-  floors match plain ones. Reading a file in pieces on several cores matches reading it in order.
+  floors match plain ones. Reading a file on several cores matches reading it in order.
+- Pieces give the same windows, report or refusal as one file with all of their rows, wherever it's
+  cut, apart from the names. That's tried with pipes, and with 3,000 pieces.
 - The frequencies and shapes of simulated towers match the textbook's, and noise has no patterns.
   They're the same at any rate, and a square tower's mixing doesn't move its frequencies.
 - A sensor that keeps freezing is stuck. A report doesn't say that no change was measured if a whole

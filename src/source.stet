@@ -139,7 +139,7 @@ fn Source.piece_start(self, number: Size, piece_bytes: Size) -> Size? {
 // returns is the start of a line.
 fn Source.find_row(self, grid: Grid, row: Size) -> Size? {
   target = try grid.time.checked_add(try row.checked_mul(grid.step))
-  var at = 0 + row * grid.row_bytes, row_bytes = F64(grid.row_bytes)
+  var at = row * grid.row_bytes, row_bytes = F64(grid.row_bytes)
   for _ in 0..max_jumps {
     from = (at - probe_rows / 2 * grid.row_bytes).clamp(0, @size)
     probe = @bytes(from, min(from + probe_rows * grid.row_bytes, @size))

@@ -181,46 +181,45 @@ long. `slow/load.sh tmp/load tmp/sway` repeats it. Some recordings are slower:
 
 **Proved**
 
-- No averaged window crosses a gap. Its rows lack no reading, and none comes over 1.5 times the
-  recording's median step after the one before. Its samples are made of those rows and no others,
-  however many rows make a sample, and whether they're in one file or several, read in order or on
-  several cores. Windows are cut by a guess, and that they begin at the proved places is checked on
-  every call. The filter's arithmetic, that a delayed copy stops at its window's end, and leaving
-  out loud or stuck windows are only tested.
-- Unless a recording is refused, opening it keeps every piece, in order, and all are handed on to be
-  read, each by the columns of its own header. That each `--after` gets that far, and that all of a
-  piece's rows are then read, are only tested.
-- Each row that comes from the parser keeps its own time and readings. It's marked incomplete if,
-  and only if, a channel that's used has a missing reading in it. The proof starts from the parsed
-  numbers: that a file's text gives the right rows, and that a blank or `NaN` cell always gives a
-  missing reading, are only tested.
-- Each later pattern is compared with one usual pattern, or is kept as unpaired, and none is lost.
-  No pattern of an earlier recording is part of two usual ones. Two that fit each other are never
-  both left unpaired. What fits, and which fits best, are only tested.
-- A pattern is flagged if, and only if, its later value is outside its normal range, and so is a
-  placed span if it's above its range. That range holds every one of three or more earlier values.
-  The cells of its row in the report are made from that same value and range, and the findings begin
-  with CHANGED just when something is flagged. MISSING has no printed range. How wide a range is,
-  working out the values, the words for a pattern's flags, laying out the tables, and that rounding
-  never hides which side of its range a figure is on are only tested.
-- A span is flagged, or chosen as the weak lead, only if it's marked as placed. That the mark goes
-  to the floors that are really damaged, and that the findings name those spans, are only tested.
-- No report uses two dated recordings that overlap, or a dated earlier one that doesn't end before a
+These are proved of the steps that do the work, and start from numbers that have already been read.
+Three things are only tested throughout: reading numbers, times and blanks from a file's text;
+passing each option, and each step's results, on to the next step; and the report's wording and
+layout.
+
+- **No averaged window crosses a gap.** A window is made of its own rows alone, even across pieces.
+  None of those rows lacks a reading, or comes over 1.5 times the recording's median step after the
+  one before. That each window was cut at its proved place is checked on every call. The filter's
+  arithmetic, that a delayed copy stops at its window's end, and leaving out loud or stuck windows
+  are only tested.
+- **Each row keeps its own time and readings.** It counts as incomplete if, and only if, it lacks a
+  reading for a channel that's used.
+- **No piece is dropped.** What's proved is that, unless the recording is refused, the list of files
+  to read has every piece, in order. Reading each one's own header, and all of its rows, is only
+  tested.
+- **Patterns pair one to one.** Each later pattern is compared with one usual pattern, or is kept as
+  unpaired. No pattern of an earlier recording is part of two usual ones. Two that fit each other
+  are never both left unpaired. What fits, and which fits best, are only tested.
+- **A pattern is flagged if, and only if, it's outside its normal range.** That range holds all of
+  the earlier values, of which there are at least three. The pattern's row in the report uses that
+  same value and range, except that a MISSING one has none to show. Working out the values, how wide
+  a range is, and that rounding never hides which side of it a figure is on are only tested.
+- **A span of floors is flagged if, and only if, it's placed and above its normal range.** A weak
+  lead is always a placed span too. That the placed spans are the damaged ones, and that the
+  findings name them, are only tested.
+- **A report begins with CHANGED if, and only if, something is flagged,** with `--core` or without.
+- **With `--core`, no floors are named.** What's proved is that the usual way of naming a span is
+  never used. That nothing else names floors is only tested.
+- **No report uses dated recordings that overlap,** or a dated earlier one that doesn't end before a
   dated later one begins. With `--quake`, that goes for all recordings, and none is from the wrong
-  side of the earthquake. The check of times refuses nothing else. The proof starts from each
-  recording's first and last times and the earthquake's: reading those, telling whether a file is
-  dated, and which files a refusal names are only tested.
-- A report begins with CHANGED just when something is flagged, with `--core` or without. With it,
-  the function that words a span's floors is never called. That nothing else names floors, and that
-  the rest of the headline is the same, are only tested.
-- A report has a line for each sensor that was set aside, and then never begins with "No change".
-  The lines' words and order are only tested.
-- The recordings that are compared were surveyed with the channels that were set aside added to the
-  ignored ones. None of those is kept, and they're at most half of the channels that aren't ignored.
-  That the later recording's figures have no such channel is checked on every call. That an ignored
-  channel's readings have no effect, and finding the failed channels, are only tested.
-- Every report's text ends with the warning that it can't tell whether the building is safe. That
-  no other line reads as an all-clear is only tested.
+  side of the earthquake. The check of times refuses nothing else. Telling whether a file is dated
+  is only tested.
+- **A sensor that's set aside gets a line in the report,** which then never begins with "No change".
+- **Sensors that are set aside are treated as ignored.** None was given to `--keep`, and they're at
+  most half of the channels that aren't ignored. That the later recording's figures leave them out
+  is checked on every call. Finding the failed sensors, and that an ignored channel's readings have
+  no effect, are only tested.
+- **Every report ends with the warning** that it can't tell whether the building is safe. That no
+  other line reads as an all-clear is only tested.
 
 **Tested**
 

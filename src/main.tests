@@ -892,3 +892,43 @@ test "--after is needed, and the help says that it can be repeated" with scenari
       .any(it => it.contains("--after") and it.contains("pieces") and it.contains("repeated"))
   })
 }
+
+// Saves a damaged recording as p1.csv and p2.csv, each of which is long enough to be used alone.
+// The second begins 60 s after the first ends.
+fn write_long_pieces(is_dated: Bool = false) {
+  readings = slow_readings(6, 0.5, 2 * slow_rows)
+  write_file("p1.csv", timed(readings[..slow_rows], 20_000, is_dated))
+  write_file("p2.csv", timed(readings[slow_rows..], 20_000 + slow_rows + 59, is_dated))
+}
+
+const both_pieces = "--after p1.csv --after p2.csv"
+
+fn is_piece(earlier: Str, piece: Str) -> CommandResult {
+  refused("{earlier} is given as an earlier recording, but is the same as the piece {piece}")
+}
+
+fn follows(earlier: Str, later: Str) -> CommandResult {
+  refused(
+    "{earlier} is given as an earlier recording, but begins just after {later} ends: "
+      + "give --after before each piece"
+  )
+}
+
+test "a piece can't be an earlier recording too, and nor can a copy of it" with scenarios {
+  with_tool(() => {
+    write_slow_days()
+    write_long_pieces()
+    write_file("copy.csv", read_file("p1.csv") else "?")
+    expect compare_slow("{both_pieces} a.csv b.csv c.csv p2.csv") == is_piece("p2.csv", "p2.csv")
+    expect compare_slow("{both_pieces} a.csv b.csv c.csv copy.csv")
+      == is_piece("copy.csv", "p1.csv")
+  })
+}
+
+test "a piece that lacks its --after can't be an earlier recording" with scenarios {
+  with_tool(() => {
+    write_slow_days()
+    write_long_pieces()
+    expect compare_slow("--after p1.csv p2.csv a.csv b.csv c.csv") == follows("p2.csv", "p1.csv")
+  })
+}

@@ -932,3 +932,104 @@ test "a piece that lacks its --after can't be an earlier recording" with scenari
     expect compare_slow("--after p1.csv p2.csv a.csv b.csv c.csv") == follows("p2.csv", "p1.csv")
   })
 }
+
+type Copying = exact | crlf | unended | blank_lines | swapped_columns | from_zero | as_dates
+
+fn copy_of(readings: [Text], first_second: Int, copying: Copying) -> Text {
+  csv = timed(readings, first_second, false)
+  match copying {
+    :exact => csv
+    :crlf => "\u{feff}" + csv.replace("\n", "\r\n")
+    :unended => csv.trim_end()
+    :blank_lines => csv.replace("20x\n", "20x\n\n \n")
+    :swapped_columns => {
+      swapped = readings.map(it => ",{it[1..].split(',').list().reversed().join(".0, ")}")
+      timed(swapped, first_second, false, "20x,10x")
+    }
+    :from_zero => timed(readings, 0, false)
+    :as_dates => timed(readings, first_second, true)
+  }
+}
+
+test "no piece is an earlier recording too, however it was copied" with scenarios {
+  set_time_limit(120s)
+  with_tool(() => {
+    pieces = List.filled_by(3, i => slow_readings(6 + i, 0.5))
+    for i, name in ["a", "b", "c"] {
+      write_file("{name}.csv", timed(slow_readings(1 + i), 0, false))
+      write_file("p{i}.csv", timed(pieces[i], 20_000 + i * slow_rows, false))
+    }
+
+    later = "--after p0.csv --after p1.csv --after p2.csv"
+    for i, readings in pieces {
+      for copying in Copying.all {
+        write_file("d.csv", copy_of(readings, 20_000 + i * slow_rows, copying))
+        var earlier = ["a.csv", "b.csv", "c.csv"].map(it => "{it}")
+        earlier.insert(Int(copying) % 4, "d.csv")
+        expect compare_slow("{later} {earlier.join(" ")}") == is_piece("d.csv", "p{i}.csv")
+      }
+
+      // Another recording may have a piece's times, and even its first rows.
+      other = readings[..100] + slow_readings(4)[100..]
+      write_file("d.csv", timed(other, 20_000 + i * slow_rows, false))
+      expect compare_slow("{later} a.csv b.csv c.csv d.csv").stdout.starts_with("CHANGED")
+    }
+  })
+}
+
+test "a copy of a piece is known by the channels that are used" with scenarios {
+  with_tool(() => {
+    write_four_sensor_days()
+    slow_table(4, 0.5).save("p1.csv")
+    write_file("p2.csv", "time,5x,10x,15x,20x\n")
+    slow_table(4, 0.5).stuck("5x").save("d.csv")
+    more = slow_table(5, 0.5).rows[1..].map(row => ",{row[1..].join(",")}")
+    write_file("p3.csv", timed(more, 5000, false, "5x,10x,15x,20x"))
+    files = "{both_pieces} --after p3.csv a.csv b.csv c.csv d.csv"
+    expect compare_slow("--ignore 5x {files}") == is_piece("d.csv", "p1.csv")
+    expect compare_slow(files) == is_piece("d.csv", "p1.csv")
+  })
+}
+
+test "an earlier recording is refused just if it begins up to 60 s after the later one ends"
+    with scenarios {
+  set_time_limit(120s)
+  (is_dated, is_later_dated) = each((false, false), (true, false), (false, true))
+  with_tool(() => {
+    write_slow_days()
+    write_long_pieces(is_later_dated)
+    (last, rest) = (20_000 + 2 * slow_rows + 58, slow_readings(7))
+    for micros in [-1, 0, 1_000_000, 60_000_000, 60_000_001] {
+      first = 1_000_000 * last + micros
+      moment = Moment.checked_from_micros(first) else panic("it's in 1970")
+      cell = if is_dated { time.format(moment) } else { "{F64(first) / 1e6}" }
+      write_file("d.csv", timed(rest, last + 63, is_dated).replace("20x\n", "20x\n{cell},1,1\n"))
+      result = compare_slow("{both_pieces} a.csv d.csv b.csv c.csv")
+      if 0 <= micros <= 60_000_000 {
+        expect result == follows("d.csv", "p1.csv to p2.csv")
+      } else {
+        expect result.stdout.starts_with("CHANGED")
+      }
+    }
+  })
+}
+
+test "every other refusal comes before that of a piece among the earlier recordings"
+    with scenarios {
+  set_time_limit(120s)
+  later = each(both_pieces, "--after p1.csv")
+  with_tool(() => {
+    write_slow_days()
+    write_long_pieces()
+    expect_refusal("compare --max-hz 0.4 {later} p2.csv a.csv", "it takes 3 earlier")
+    expect_refusal("compare --max-hz 0.4 {later} p2.csv a.csv b.csv d.csv", "d.csv: no such file")
+    expect_refusal("compare --max-hz 0.4 {later} p2.csv a.csv a.csv", "are the same recording")
+    expect_refusal("compare --max-hz 0.4 {later} p2.csv early.csv late.csv", "overlap in time")
+
+    write_long_pieces(true)
+    expect_refusal(
+      "compare --max-hz 0.4 {later} p2.csv a.csv b.csv",
+      if later == both_pieces { "overlap in time" } else { "was made after p1.csv" },
+    )
+  })
+}

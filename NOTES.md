@@ -2,8 +2,7 @@
 
 ## Open questions
 
-- A join between two pieces isn't a gap, but what if the logger lost rows there? For now, a step of
-  over 1.5 times the usual one is a gap at a join too, as rule 2 requires.
+None.
 
 ## Rules that must always hold
 
@@ -31,6 +30,7 @@
     their rows would give, apart from the names, or one of them is refused by its own name.
 16. With one `--after`, every report and refusal is what it would be if there could be no more, and
     is as fast.
+17. No report uses a piece of the later recording as an earlier recording too.
 
 ## Other rules that a user would notice
 
@@ -57,6 +57,8 @@
   has the first and last pieces that were given, even if they have no rows.
 - Compared recordings may have their channels in any order, and different rates. One that's given
   twice is refused.
+- An earlier file is a copy of a piece if it has the same first readings and the very same patterns,
+  in the channels that are used. So its spelling, its order of columns and its clock don't matter.
 - Channels with no column are set aside first. Then come those that a refusal would name, one at a
   time, starting with the later recording. Those that disagree come last, once every recording can
   be used. So a channel stays if its blanks only did harm along with those of one that has gone.

@@ -48,8 +48,9 @@ if the report couldn't be written.
   written as a date. `compare` refuses two dated recordings that share an instant, and a dated
   earlier one that doesn't end before a dated later one begins. The earlier files may come in any
   order.
-- **Undated files aren't checked without `--quake`.** With it, every recording counts as dated, and
-  seconds count from 1970 UTC. So files that each count from 0, as the demo's do, then overlap.
+- **Without `--quake`, undated files are only checked for copies and stray pieces** (see below).
+  With it, every recording counts as dated, and seconds count from 1970 UTC. So files that each
+  count from 0, as the demo's do, then overlap.
 - A channel's name is its floor, with the ground as 0, and then a name for its line of sensors,
   which are above each other and point the same way. All have to use one unit.
 - A blank or `NaN` reading is a gap, and so is a step in time of over 1.5 times the usual one.
@@ -70,7 +71,18 @@ If the logger starts a new file every few minutes, give `--after` before each pi
 
 The pieces make one recording, named `p1.csv to p4.csv`. It has one row in the table of recordings,
 and its sensors are judged over the whole of it. Earlier recordings and `patterns` take one file
-each, so `--after p*.csv` would give all but the first piece as earlier recordings.
+each, so `--after p*.csv` gives all but the first piece as earlier recordings, where they'd hide
+damage. Unless there's another reason to refuse, an earlier file is therefore refused, dated or not,
+if it's one of the pieces or a copy of one, or if it begins 0 to 60 s after the later recording ends.
+
+**Some slips can't be told** if the files are undated and there's no `--quake`:
+
+- A piece with no `--after` of its own, if it begins over 60 s after the later recording ends, if it
+  comes before or between the pieces that were given, or if each piece counts its time from 0.
+- A copy of a piece that was trimmed, joined to another or had its readings changed.
+- Any other recording from after the earthquake that's among the earlier ones.
+
+The rules for pieces are:
 
 - A join isn't a gap, so a window carries on across it. But a step of over 1.5 times the usual one
   is a gap there as anywhere else, as when a piece was left out, and the table counts it.
@@ -211,8 +223,11 @@ layout.
   never used. That nothing else names floors is only tested.
 - **No report uses dated recordings that overlap,** or a dated earlier one that doesn't end before a
   dated later one begins. With `--quake`, that goes for all recordings, and none is from the wrong
-  side of the earthquake. The check of times refuses nothing else. Telling whether a file is dated
-  is only tested.
+  side of the earthquake. That check refuses nothing else. Telling whether a file is dated is only
+  tested.
+- **No report uses an earlier recording that begins 0 to 60 s after the later one ends,** or that
+  has the very patterns of a piece that was surveyed by itself. That each piece with a copy among
+  the earlier files is surveyed so is only tested.
 - **A sensor that's set aside gets a line in the report,** which then never begins with "No change".
 - **Sensors that are set aside are treated as ignored.** None was given to `--keep`, and they're at
   most half of the channels that aren't ignored. That the later recording's figures leave them out

@@ -165,12 +165,15 @@ pub fn compare(earlier: [Survey], later: Survey, quake: Micros? = none) -> Compa
     }
   }
 
-  claim if succeeds { filing.is_right(earlier, later, quake) }
+  claim if succeeds {
+    filing.is_right(earlier, later, quake) and filing.has_no_piece(earlier, later)
+  }
 
   check_comparable(earlier, later, quake)
   filing.check(earlier, later, quake)
   tracks = tracks_of(earlier, later)
   if tracks.is_empty() { fail Mismatch.no_baseline }
+  filing.check_pieces(earlier, later)
 
   Matching { partners, unpaired } = pairing.match_up(
     tracks.map(track => track.usual()),

@@ -1,13 +1,18 @@
-// Goes by the recordings' times to tell whether each was given in its right place. `quake` is the
+// Tells whether each recording was given in its right place, mostly by their times. `quake` is the
 // earthquake's time, if the user gave it. With it, every recording counts as dated.
 import ./recording { Micros }
 import ./survey { Survey }
+
+// A file that begins at most this long after the later recording ends is taken for its next piece.
+const max_join_micros = 60_000_000
 
 pub type Misfiled =
   | overlap(first: Text, second: Text)
   | not_before_quake(name: Text)
   | not_after_quake(name: Text)
   | out_of_order(earlier: Text, later: Text)
+  | is_piece(earlier: Text, piece: Text)
+  | follows(earlier: Text, later: Text)
 
 pub Misfiled is Shown {
   fn text(self) -> Text {
@@ -21,6 +26,13 @@ pub Misfiled is Shown {
       }
       :out_of_order(earlier, later) => {
         "{earlier} is given as an earlier recording, but was made after {later}"
+      }
+      :is_piece(earlier, piece) => {
+        "{earlier} is given as an earlier recording, but is the same as the piece {piece}"
+      }
+      :follows(earlier, later) => {
+        "{earlier} is given as an earlier recording, but begins just after {later} ends: "
+          + "give --after before each piece"
       }
     }
   }
@@ -51,6 +63,21 @@ pub fn check(earlier: [Survey], later: Survey, quake: Micros?) {
   }
 }
 
+// A piece of the later recording would widen the normal range until it held the damage.
+pub fn check_pieces(earlier: [Survey], later: Survey) {
+  claim succeeds == has_no_piece(earlier, later)
+
+  for survey in earlier {
+    if later.pieces.first_where(it => it.patterns == survey.patterns) is some(piece) {
+      fail Misfiled.is_piece(survey.name, piece.name)
+    }
+
+    if 0 <= survey.begins() - later.ends() <= max_join_micros {
+      fail Misfiled.follows(survey.name, later.name)
+    }
+  }
+}
+
 pub fn overlap(one: Survey, other: Survey, quake: Micros?) -> Bool {
   claim result == share_an_instant(one, other, quake)
 
@@ -63,6 +90,16 @@ pub spec fn is_right(earlier: [Survey], later: Survey, quake: Micros?) -> Bool {
   are_apart(earlier, later, quake)
     and are_in_order(earlier, later, quake)
     and if quake is some(time) { are_on_their_sides(earlier, later, time) }
+}
+
+// Says that no earlier recording sways just as a piece does, or begins in the minute after the
+// later one ends, dated or not.
+pub spec fn has_no_piece(earlier: [Survey], later: Survey) -> Bool {
+  every survey in earlier {
+    (begins, end) = (survey.coverage.period.first, later.coverage.period.last)
+    (begins < end or begins > end + 60 * 1_000_000)
+      and every piece in later.pieces { piece.patterns != survey.patterns }
+  }
 }
 
 // Says that no instant is in two dated recordings.

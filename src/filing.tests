@@ -38,6 +38,7 @@ test "a refusal names recordings that are at fault, in the way that it says" (
         expect later == "2" and are_dated(slots, [earlier, later])
         expect instants_of(slots, earlier).all(it => slots[2].instants().all(other => it > other))
       }
+      else => panic("only check_pieces finds a piece")
     }
   }
 }

@@ -8,7 +8,7 @@ import ./fault { Fault }
 import ./recording { Layout }
 import ./segment { BadFile, Pipe, Segment }
 import ./source { Source }
-import ./survey { Hertz, Survey }
+import ./survey { Hertz, NoPatterns, Survey }
 
 // At most this many files are open at once.
 const open_files = 64
@@ -20,7 +20,7 @@ pub data Refusal { message: Text, fault: Fault? = none }
 pub type Files = List<cli.File> where it.size > 0
 
 // A file whose header has been read. It's on disk unless it has a `pipe`.
-pub data Opened { file: cli.File, layout: Layout, pipe: Pipe? }
+pub data Opened { file: cli.File, layout: Layout, first_row: List<u8>, pipe: Pipe? }
 
 pub type Content = readable(List<Opened>) | unreadable(Refusal)
 
@@ -63,8 +63,28 @@ fn Opened.of(file: cli.File, wanted: Layout?, is_needed: fn(Channel) -> Bool) ->
   header = reader.read_until('\n') else []
   layout = Layout.of(header, [])
   if wanted is some(first) and layout != first { fail OtherHeader {} }
-  if reader.size() is not none { return Opened { file, layout, pipe: none } }
-  Opened { file, layout, pipe: Pipe.read(header, reader, is_needed) }
+  if reader.size() is none {
+    pipe = Pipe.read(header, reader, is_needed)
+    row = pipe.rows.value.split('\n').first_where(line => not line.trim().is_empty())
+    return Opened { file, layout, first_row: copy (row else []), pipe }
+  }
+
+  var first_row = List<u8>()
+  while first_row.trim().is_empty() { first_row = reader.read_until('\n') else break }
+  Opened { file, layout, first_row, pipe: none }
+}
+
+// The readings of the first row, in the order of the channels and however they're spelled.
+fn Opened.first_readings(self, ignored: [Channel]) -> List<F64> {
+  cells = @first_row.split(',').list()
+  var readings = List<F64>()
+  for i, channel in @layout.channels {
+    if ignored.has(channel) { continue }
+    cell = cells.get(@layout.columns[i]) else continue
+    if cell.trim().to_float() is some(reading) and not reading.is_nan() { readings.push(reading) }
+  }
+
+  readings
 }
 
 pub fn Input.is_readable(self) -> Bool { @content is not :unreadable(_) }
@@ -144,4 +164,34 @@ pub fn survey_all(inputs: [Input], ignored: [Channel], max_hz: Hertz?) -> List<S
   }
 
   surveys
+}
+
+// Surveys by itself each piece of `later` that may be one of the `earlier` recordings too. That's
+// slow, so it's only done for a piece that begins with the same readings as one of them.
+pub fn survey_twin_pieces(
+  later: Input,
+  earlier: [Input],
+  ignored: [Channel],
+  max_hz: Hertz?,
+) -> List<Survey> {
+  if later.files().size == 1 { return [] }
+
+  beginnings = earlier.flat_map(it => it.files().map(file => file.first_readings(ignored)))
+  later.files().filter_map(it => {
+    if not beginnings.has(it.first_readings(ignored)) { return none }
+    it.survey_alone(ignored, max_hz)
+  })
+}
+
+// The file has been read before, as a piece. Returns none if it's no recording by itself.
+fn Opened.survey_alone(self, ignored: [Channel], max_hz: Hertz?) -> Survey? {
+  name = @file.text()
+  some(Source.new(name, [@segment(ignored, stays_open: true)], max_hz).survey()) catch failure {
+    if failure is Unusable(_) | NoPatterns(_) { return none }
+    fail Refusal { message: "{segment.changed(name)}" }
+  }
+}
+
+fn Input.files(self) -> [Opened] {
+  if @content is :readable(files) { files } else { [] }
 }

@@ -88,7 +88,11 @@ fn screen_files(recordings: [Files], options: Options, keep: [Text]) -> Screened
   // Until all of the files have been read, any other channel may still be set aside.
   inputs = open_all(recordings, channel => choices.kept.has(channel))
   check_names("--keep", keep, inputs)
-  with_ignore_checked(options, inputs, () => screening.screen(inputs, choices))
+  var screened = with_ignore_checked(options, inputs, () => screening.screen(inputs, choices))
+  left_out = choices.ignored + screened.faults.map(it => it.channel)
+  screened.surveys[0].pieces =
+    input.survey_twin_pieces(inputs[0], inputs[1..], left_out, options.max_hz)
+  screened
 }
 
 // A slip in --ignore may be why a file can't be used, so without a pipe it's looked for first.

@@ -72,7 +72,7 @@ pub fn of_comparison(
   faults: [Fault] = [],
 ) -> Text {
   // No report uses a misfiled recording.
-  proved require filing.is_right(earlier, later, quake)
+  proved require filing.is_right(earlier, later, quake) and filing.has_no_piece(earlier, later)
 
   // No figure comes from a channel that was set aside.
   require faults.all(it => not later.channels.has(it.channel))

@@ -62,6 +62,14 @@ cat after.csv | expect_refusal '/dev/stdin: line 1' --after /dev/stdin --after /
 { head -n 1 after.csv; yes "$(tail -n 1 after.csv)"; } |
   expect_refusal '/dev/stdin: line 3' --after p0001.csv --after /dev/stdin
 
+# Ten minutes are enough for an earlier recording, but a piece mustn't pass as one, even by a pipe.
+cut_up half 30000
+expect_refusal 'half0002.csv is given as an earlier recording, but begins just' --after half*.csv
+cat half0002.csv | expect_refusal 'half0002.csv is given as an earlier recording, but is the same' \
+  --after half0001.csv --after /dev/stdin half0002.csv
+cat half0001.csv | expect_refusal '/dev/stdin is given as an earlier recording, but is the same' \
+  --after half0001.csv --after half0002.csv /dev/stdin
+
 cut_up q 20
 (
   ulimit -n 64

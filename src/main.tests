@@ -1033,3 +1033,18 @@ test "every other refusal comes before that of a piece among the earlier recordi
     )
   })
 }
+
+test "an aftershock's --quake doesn't replace the earthquake's" with scenarios {
+  with_tool(() => {
+    write_slow_days()
+    write_long_pieces()
+    expect compare_slow("--quake 14207 --quake 19999 {both_pieces} a.csv b.csv c.csv")
+      == refused("c.csv is given as an earlier recording, but doesn't end before the earthquake")
+    expect compare_slow("--quake 20000 --quake 14208 {both_pieces} a.csv b.csv c.csv") == refused(
+      "p1.csv to p2.csv is given as the later recording, but doesn't begin after the earthquake"
+    )
+
+    expect compare_slow("--quake 19999 --quake 14208 {both_pieces} c.csv a.csv b.csv").stdout
+      .starts_with("CHANGED")
+  })
+}

@@ -1048,3 +1048,23 @@ test "an aftershock's --quake doesn't replace the earthquake's" with scenarios {
       .starts_with("CHANGED")
   })
 }
+
+// The earlier recordings end at 14,207 s, and the later one begins at 20,000 s.
+test "several times of --quake are accepted just if each one is, in any order" with scenarios {
+  set_time_limit(120s)
+  with_tool(() => {
+    write_slow_days()
+    write_file("now.csv", timed(slow_readings(6), 20_000, false))
+    times = ["14207", "1970-01-01T03:56:48Z", "19999.999999", "20000", "noon"]
+    alone = times.map(it => compare_slow("--quake {it} {four_files}"))
+    expect alone.map(it => it.exit_code) == [2, 0, 0, 2, 2]
+
+    others: List<(List<Int>, List<Int>)> = [([1], []), ([], [2]), ([2], [1]), ([1, 1], [2])]
+    for (before, after) in others {
+      for odd, expected in alone {
+        options = (before + [odd] + after).map(it => "--quake {times[it]}")
+        expect compare_slow("{options.join(" ")} {four_files}") == expected
+      }
+    }
+  })
+}

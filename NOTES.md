@@ -19,7 +19,7 @@ None.
    top sensor.
 8. No report uses two dated recordings that overlap, or a dated earlier recording that doesn't end
    before a dated later one begins. With `--quake`, every recording counts as dated.
-9. With `--quake`, no report uses a recording from the wrong side of the earthquake.
+9. No report uses a recording from the wrong side of any `--quake`.
 10. With `--core`, no floors are named, and a CHANGED headline is never lost.
 11. A report with a sensor set aside names it, and never begins with "No change".
 12. A sensor that's set aside has no effect on any figure, or on the floors named.

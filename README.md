@@ -26,6 +26,7 @@ The comparison begins with its findings, and goes on to a table of patterns and 
 - `compare --quake 2027-01-09T02:00:00Z` gives the earthquake's time, as a date or in seconds from
   1970 UTC. Every earlier recording then has to end strictly before it, and the later one has to
   begin strictly after it. Give it if you can, since a misfiled recording can hide damage.
+  It can be repeated, as for an aftershock, and every time has to hold, in any order.
 - `compare --core` says that the tower has a stiff core. The report has the same headline, but names
   no floors and has no table of them, as they'd often be the wrong ones.
 - `--ignore 12x` leaves out a broken channel. At least one of the files has to have it.
@@ -223,7 +224,7 @@ layout.
   never used. That nothing else names floors is only tested.
 - **No report uses dated recordings that overlap,** or a dated earlier one that doesn't end before a
   dated later one begins. With `--quake`, that goes for all recordings, and none is from the wrong
-  side of the earthquake. That check refuses nothing else. Telling whether a file is dated is only
+  side of any of its times. That check refuses nothing else. Telling whether a file is dated is only
   tested.
 - **No report uses an earlier recording that begins 0 to 60 s after the later one ends,** or that
   has the very patterns of a piece that was surveyed by itself. That each piece with a copy among

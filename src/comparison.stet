@@ -126,8 +126,8 @@ pub spec fn is_outside_range(change: Change, flag: Flag) -> Bool {
   }
 }
 
-// `quake` is the earthquake's time, if the user gave it.
-pub fn compare(earlier: [Survey], later: Survey, quake: Micros? = none) -> Comparison {
+// `quakes` has any times of earthquakes that the user gave.
+pub fn compare(earlier: [Survey], later: Survey, quakes: [Micros] = []) -> Comparison {
   // Each later pattern is compared with one usual pattern, or is listed as unpaired.
   claim if succeeds {
     every wanted: Pattern {
@@ -166,11 +166,11 @@ pub fn compare(earlier: [Survey], later: Survey, quake: Micros? = none) -> Compa
   }
 
   claim if succeeds {
-    filing.is_right(earlier, later, quake) and filing.has_no_piece(earlier, later)
+    filing.is_right(earlier, later, quakes) and filing.has_no_piece(earlier, later)
   }
 
-  check_comparable(earlier, later, quake)
-  filing.check(earlier, later, quake)
+  check_comparable(earlier, later, quakes)
+  filing.check(earlier, later, quakes)
   tracks = tracks_of(earlier, later)
   if tracks.is_empty() { fail Mismatch.no_baseline }
   filing.check_pieces(earlier, later)
@@ -228,19 +228,19 @@ spec fn Change.has_own_frequencies(self) -> Bool {
 }
 
 // A repeated earlier recording would shrink the spread, and the later one would hide in it.
-fn check_comparable(earlier: [Survey], later: Survey, quake: Micros?) {
+fn check_comparable(earlier: [Survey], later: Survey, quakes: [Micros]) {
   if earlier.size < measure.min_earlier { fail Mismatch.too_few }
   for i, survey in earlier {
     if survey.channels != later.channels { fail Mismatch.channels(survey.name) }
-    if survey.patterns == later.patterns { fail repetition(survey, later, quake) }
+    if survey.patterns == later.patterns { fail repetition(survey, later, quakes) }
     if earlier[..i].first_where(other => other.patterns == survey.patterns) is some(twin) {
-      fail repetition(twin, survey, quake)
+      fail repetition(twin, survey, quakes)
     }
   }
 }
 
-fn repetition(first: Survey, second: Survey, quake: Micros?) -> Mismatch {
-  if filing.overlap(first, second, quake) {
+fn repetition(first: Survey, second: Survey, quakes: [Micros]) -> Mismatch {
+  if filing.overlap(first, second, quakes) {
     :repeated_in_time(first.name, second.name)
   } else {
     :repeated(first.name, second.name)

@@ -1,5 +1,5 @@
-// Tells whether each recording was given in its right place, mostly by their times. `quake` is the
-// earthquake's time, if the user gave it. With it, every recording counts as dated.
+// Tells whether each recording was given in its right place, mostly by their times. `quakes` has
+// any times of earthquakes that the user gave. With one, every recording counts as dated.
 import ./recording { Micros }
 import ./survey { Survey }
 
@@ -39,20 +39,20 @@ pub Misfiled is Shown {
 }
 
 // The earlier recordings may come in any order.
-pub fn check(earlier: [Survey], later: Survey, quake: Micros?) {
-  claim succeeds == is_right(earlier, later, quake)
+pub fn check(earlier: [Survey], later: Survey, quakes: [Micros]) {
+  claim succeeds == is_right(earlier, later, quakes)
 
   for i, survey in earlier {
-    if overlap(survey, later, quake) { fail Misfiled.overlap(survey.name, later.name) }
-    if earlier[..i].first_where(other => overlap(other, survey, quake)) is some(other) {
+    if overlap(survey, later, quakes) { fail Misfiled.overlap(survey.name, later.name) }
+    if earlier[..i].first_where(other => overlap(other, survey, quakes)) is some(other) {
       fail Misfiled.overlap(other.name, survey.name)
     }
   }
 
-  if quake is some(time) {
-    if later.begins() <= time { fail Misfiled.not_after_quake(later.name) }
+  if not quakes.is_empty() {
+    if quakes.any(time => later.begins() <= time) { fail Misfiled.not_after_quake(later.name) }
     for survey in earlier {
-      if survey.ends() >= time { fail Misfiled.not_before_quake(survey.name) }
+      if quakes.any(time => survey.ends() >= time) { fail Misfiled.not_before_quake(survey.name) }
     }
   } else if later.is_dated {
     for survey in earlier {
@@ -78,18 +78,18 @@ pub fn check_pieces(earlier: [Survey], later: Survey) {
   }
 }
 
-pub fn overlap(one: Survey, other: Survey, quake: Micros?) -> Bool {
-  claim result == share_an_instant(one, other, quake)
+pub fn overlap(one: Survey, other: Survey, quakes: [Micros]) -> Bool {
+  claim result == share_an_instant(one, other, quakes)
 
   (start, end) = (max(one.begins(), other.begins()), min(one.ends(), other.ends()))
   prove (start <= end) == (lasts_through(one, start) and lasts_through(other, start))
-  start <= end and (quake is not none or (one.is_dated and other.is_dated))
+  start <= end and (not quakes.is_empty() or (one.is_dated and other.is_dated))
 }
 
-pub spec fn is_right(earlier: [Survey], later: Survey, quake: Micros?) -> Bool {
-  are_apart(earlier, later, quake)
-    and are_in_order(earlier, later, quake)
-    and if quake is some(time) { are_on_their_sides(earlier, later, time) }
+pub spec fn is_right(earlier: [Survey], later: Survey, quakes: [Micros]) -> Bool {
+  are_apart(earlier, later, quakes)
+    and are_in_order(earlier, later, quakes)
+    and every time in quakes { are_on_their_sides(earlier, later, time) }
 }
 
 // Says that no earlier recording sways just as a piece does, or begins in the minute after the
@@ -103,17 +103,17 @@ pub spec fn has_no_piece(earlier: [Survey], later: Survey) -> Bool {
 }
 
 // Says that no instant is in two dated recordings.
-spec fn are_apart(earlier: [Survey], later: Survey, quake: Micros?) -> Bool {
+spec fn are_apart(earlier: [Survey], later: Survey, quakes: [Micros]) -> Bool {
   every i, survey in earlier {
-    not share_an_instant(survey, later, quake)
-      and every j in 0..i { not share_an_instant(earlier[j], survey, quake) }
+    not share_an_instant(survey, later, quakes)
+      and every j in 0..i { not share_an_instant(earlier[j], survey, quakes) }
   }
 }
 
 // Says that each dated earlier recording ends before a dated later one begins.
-spec fn are_in_order(earlier: [Survey], later: Survey, quake: Micros?) -> Bool {
+spec fn are_in_order(earlier: [Survey], later: Survey, quakes: [Micros]) -> Bool {
   every survey in earlier {
-    if counts_as_dated(survey, quake) and counts_as_dated(later, quake) {
+    if counts_as_dated(survey, quakes) and counts_as_dated(later, quakes) {
       survey.coverage.period.last < later.coverage.period.first
     }
   }
@@ -125,8 +125,8 @@ spec fn are_on_their_sides(earlier: [Survey], later: Survey, quake: Micros) -> B
     and every survey in earlier { survey.coverage.period.last < quake }
 }
 
-spec fn share_an_instant(one: Survey, other: Survey, quake: Micros?) -> Bool {
-  counts_as_dated(one, quake) and counts_as_dated(other, quake) and any instant: Int {
+spec fn share_an_instant(one: Survey, other: Survey, quakes: [Micros]) -> Bool {
+  counts_as_dated(one, quakes) and counts_as_dated(other, quakes) and any instant: Int {
     lasts_through(one, instant) and lasts_through(other, instant)
   }
 }
@@ -135,6 +135,6 @@ spec fn lasts_through(survey: Survey, instant: Int) -> Bool {
   survey.coverage.period.first <= instant <= survey.coverage.period.last
 }
 
-spec fn counts_as_dated(survey: Survey, quake: Micros?) -> Bool {
-  survey.is_dated or quake is not none
+spec fn counts_as_dated(survey: Survey, quakes: [Micros]) -> Bool {
+  survey.is_dated or not quakes.is_empty()
 }

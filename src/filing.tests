@@ -19,20 +19,20 @@ fn Slot.survey(self, name: Str) -> Survey {
 // That there's a refusal at the right times is proved. The last slot is the later recording's.
 test "a refusal names recordings that are at fault, in the way that it says" (
   slots: [Slot; 3],
-  quake: Instant?,
+  quakes: List<Instant>,
 ) {
   surveys = List.filled_by(3, i => slots[i].survey("{i}"))
-  check(surveys[..2], surveys[2], quake.map(it => Micros(it))) catch misfiled {
+  check(surveys[..2], surveys[2], quakes.map(it => Micros(it))) catch misfiled {
     match misfiled {
       :overlap(first, second) => {
-        expect first != second and (quake is not none or are_dated(slots, [first, second]))
+        expect first != second and (not quakes.is_empty() or are_dated(slots, [first, second]))
         expect instants_of(slots, first).any(it => instants_of(slots, second).has(it))
       }
       :not_before_quake(name) => {
-        expect name != "2" and instants_of(slots, name).any(it => quake is some(at) and it >= at)
+        expect name != "2" and instants_of(slots, name).any(it => quakes.any(at => it >= at))
       }
       :not_after_quake(name) => {
-        expect name == "2" and instants_of(slots, name).any(it => quake is some(at) and it <= at)
+        expect name == "2" and instants_of(slots, name).any(it => quakes.any(at => it <= at))
       }
       :out_of_order(earlier, later) => {
         expect later == "2" and are_dated(slots, [earlier, later])

@@ -22,10 +22,10 @@ type Command =
   | compare(before: List<cli.File>, Compare)  // compare with three or more earlier recordings
 
 data Compare {
-  after: Files,      // the recording from after the earthquake, or each of its pieces in order
-  quake: Time?,      // refuse a recording that's on the wrong side of this time
-  core: Bool,        // the tower has a stiff core, so name no floors
-  keep: List<Text>,  // never set this channel aside
+  after: Files,       // the recording from after the earthquake, or each of its pieces in order
+  quake: List<Time>,  // refuse a recording that's on the wrong side of this time
+  core: Bool,         // the tower has a stiff core, so name no floors
+  keep: List<Text>,   // never set this channel aside
 }
 
 type ChannelName = Text where Channel.parse(it) is not none, "must be a channel, such as 12x"
@@ -114,12 +114,12 @@ fn run(options: Options) -> Text {
       recordings: List<Files> = [compare.after] + before.map(file => Files([file]))
       Screened { surveys, faults } = screen_files(recordings, options, compare.keep)
       (later, earlier) = (surveys[0], surveys[1..])
-      quake = compare.quake.map(time => recording.parse_time(time) else panic("a Time is one"))
-      compared = comparison.compare(earlier, later, quake) catch e {
+      quakes = compare.quake.map(time => recording.parse_time(time) else panic("a Time is one"))
+      compared = comparison.compare(earlier, later, quakes) catch e {
         fail Refusal { message: "{e}" }
       }
 
-      report.of_comparison(compared, earlier, later, quake, compare.core, faults)
+      report.of_comparison(compared, earlier, later, quakes, compare.core, faults)
     }
   }
 }

@@ -67,12 +67,12 @@ pub fn of_comparison(
   compared: Comparison,
   earlier: [Survey],
   later: Survey,
-  quake: Micros? = none,
+  quakes: [Micros] = [],
   has_core: Bool = false,
   faults: [Fault] = [],
 ) -> Text {
   // No report uses a misfiled recording.
-  proved require filing.is_right(earlier, later, quake) and filing.has_no_piece(earlier, later)
+  proved require filing.is_right(earlier, later, quakes) and filing.has_no_piece(earlier, later)
 
   // No figure comes from a channel that was set aside.
   require faults.all(it => not later.channels.has(it.channel))
@@ -89,7 +89,7 @@ pub fn of_comparison(
   // With a core, no span's floors are put in words.
   claim if has_core { floors_of never called }
 
-  var opening = findings(compared, quake is not none, has_core, not faults.is_empty())
+  var opening = findings(compared, not quakes.is_empty(), has_core, not faults.is_empty())
   opening.add(set_aside(faults, later.channels))
   if earlier.all(survey => survey.coverage.seconds > 2.0 * later.coverage.seconds) {
     opening.add("The later recording is much shorter than the others, so it may vary more.\n")

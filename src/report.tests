@@ -35,7 +35,7 @@ fn report_of(
   }
 
   later = survey_of("now", found, seconds)
-  of_comparison(comparison.compare(earlier, later), earlier, later, none, has_core, faults)
+  of_comparison(comparison.compare(earlier, later), earlier, later, [], has_core, faults)
 }
 
 test "a report with damage, in full" { expect report_of(:reshaped) == damage_report }

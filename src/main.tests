@@ -1068,3 +1068,20 @@ test "several times of --quake are accepted just if each one is, in any order" w
     }
   })
 }
+
+const top_disagrees =
+  "No floors are singled out, as a top sensor disagrees. Heavy damage just below it can do that."
+
+test "a badly weakened top story doesn't send the engineer downstairs" with scenarios {
+  set_time_limit(120s)
+  with_tool(() => {
+    tower = Tower { floors: 8, sensors: [2, 4, 6, 8], lines: [("x", 0.6), ("y", 0.75)], taper: 3.0 }
+    write_earlier_days(tower)
+    write_file("now.csv", Tower { ..tower, damage: [(8, 0.1)] }.csv(10, 6))
+    findings = findings_of(run_command(compare_all))
+    expect findings.has("Sensor 8x was set aside: it disagrees with its line in now.csv.")
+    expect not findings.any(it => it.contains("floors 0 to") or it.contains("floors 2 to"))
+    expect findings.has(top_disagrees)
+    expect run_command("{compare_all} --keep 8x").stdout.contains("Look first at floors 6 to 8")
+  })
+}

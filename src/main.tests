@@ -482,10 +482,13 @@ const check_each = "Damage can break a sensor or look like a fault, so have each
 fn expect_set_aside(arguments: Str, channels: [Str], lines: [Str]) {
   ignoring = compare_slow("{channels.map(it => "--ignore {it} ").join("")}{arguments}")
   expect ignoring.exit_code == 0 and not ignoring.stdout.contains("set aside")
-  (findings, some(tables)) = ignoring.stdout.cut_text("\n\n") else panic("it has tables")
-  opening = findings.replace(no_change, inconclusive)
-  expected = "{opening}\n{lines.join("\n")}\n{check_each}\n\n{tables}"
+  expected = with_lines(ignoring.stdout, lines.join("\n"))
   expect compare_slow(arguments) == CommandResult { stdout: expected }
+}
+
+fn with_lines(report: Str, lines: Str) -> Text {
+  (findings, some(tables)) = report.cut_text("\n\n") else panic("it has tables")
+  "{findings.replace(no_change, inconclusive)}\n{lines}\n{check_each}\n\n{tables}"
 }
 
 test "a channel that one recording lacks is set aside, whatever the others have in it"
@@ -1083,5 +1086,54 @@ test "a badly weakened top story doesn't send the engineer downstairs" with scen
     expect not findings.any(it => it.contains("floors 0 to") or it.contains("floors 2 to"))
     expect findings.has(top_disagrees)
     expect run_command("{compare_all} --keep 8x").stdout.contains("Look first at floors 6 to 8")
+  })
+}
+
+// The report that `ignoring` has, less all that it says of floors.
+fn without_floors(ignoring: Str) -> Text {
+  sections = ignoring.split_text("\n\n").filter(it => not it.starts_with("Floors  "))
+  var lines =
+    sections[0].lines().filter(it => { not it.contains(" floors ") or it.starts_with("CHANGED") })
+
+  lines.retain(it => it != assumptions)
+  if lines[0].starts_with("CHANGED") and not lines.has(anywhere) { lines.push(top_disagrees) }
+  "{lines.join("\n")}\n\n{sections[1..].join("\n\n")}"
+}
+
+test "the floors are left out just if a top sensor disagrees in the later recording"
+    with scenarios {
+  set_time_limit(120s)
+  (kept, file) = (each(1.0, 0.7), each("now.csv", "b.csv"))
+  with_tool(() => {
+    write_four_sensor_days()
+    slow_table(4, kept).save("now.csv")
+    sound = if file == "b.csv" { slow_table(2) } else { slow_table(4, kept) }
+    for (name, trouble, options, is_top) in [
+      ("20x", Trouble.reversed, "", true),
+      ("20x", Trouble.hissing, "", true),
+      ("20x", Trouble.doubled, "--core", true),
+      ("15x", Trouble.reversed, "--ignore 20x", true),
+      ("15x", Trouble.reversed, "", false),
+      ("5x", Trouble.reversed, "", false),
+    ] {
+      sound.troubled(name, trouble).save(file)
+      var lines = "Sensor {name} was set aside: it disagrees with its line in {file}."
+      if is_top { lines.add("\n{top_lost}") }
+      ignoring = compare_slow("--ignore {name} {options} {four_files}").stdout
+      expect ignoring.contains("\nFloors  ") == (options != "--core")
+
+      expected = if is_top and file == "now.csv" { without_floors(ignoring) } else { ignoring }
+      expect compare_slow("{options} {four_files}").stdout == with_lines(expected, lines)
+    }
+  })
+}
+
+test "a sensor isn't the top one because another above it was set aside" with scenarios {
+  with_tool(() => {
+    write_four_sensor_days()
+    slow_table(4, 0.7).stuck("20x").troubled("15x", :reversed).save("now.csv")
+    reversed = "Sensor 15x was set aside: it disagrees with its line in now.csv."
+    stuck = "Sensor 20x was set aside: it is stuck in now.csv."
+    expect_set_aside(four_files, ["15x", "20x"], [reversed, stuck, top_lost])
   })
 }

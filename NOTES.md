@@ -2,7 +2,9 @@
 
 ## Open questions
 
-None.
+- If a line's top sensor is set aside for another reason, and the one below it disagrees in the
+  later recording, should floors be named? Heavy damage could mislead there too. For now they are,
+  since a line's top sensor is its highest channel that isn't ignored.
 
 ## Rules that must always hold
 
@@ -22,7 +24,8 @@ None.
 9. No report uses a recording from the wrong side of any `--quake`.
 10. With `--core`, no floors are named, and a CHANGED headline is never lost.
 11. A report with a sensor set aside names it, and never begins with "No change".
-12. A sensor that's set aside has no effect on any figure, or on the floors named.
+12. A sensor that's set aside has no effect on any figure, or on the floors named, apart from
+    rule 18.
 13. With no sensor set aside, the report is just what it would be if none were looked for.
 14. A channel that's kept or ignored is never set aside, and no report has over half of the channels
     that aren't ignored set aside.
@@ -31,6 +34,7 @@ None.
 16. With one `--after`, every report and refusal is what it would be if there could be no more, and
     is as fast.
 17. No report uses a piece of the later recording as an earlier recording too.
+18. No floors are named while a top sensor is set aside as disagreeing in the later recording.
 
 ## Other rules that a user would notice
 
@@ -72,7 +76,9 @@ None.
   times the usual frequency. With an even number of earlier recordings, the later one breaks a tie
   over what's usual.
 - If a kept channel disagrees, the rest of its line is judged as if it had been set aside.
-- A line's top sensor is its highest channel that isn't ignored.
+- A line's top sensor is its highest channel that isn't ignored. If it disagrees in any one line, no
+  floors are named in any. That goes by the recording that its line in the report names, so floors
+  are still named if it had already been set aside for what it did in an earlier one.
 - A `--keep` that no file has is refused before any mistake below a header, even with a pipe.
 - An `--ignore` that no file has is refused before any mistake below a header. If one of the files
   is a pipe, it's refused once they've all been found usable. One that isn't a channel's name at

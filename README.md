@@ -112,6 +112,17 @@ headline becomes INCONCLUSIVE, and the findings name the sensors:
     Line x has lost its top sensor, so damage near the top may be missed.
     Damage can break a sensor or look like a fault, so have each one checked.
 
+There's one exception. **If a line's top sensor disagrees in the later recording, no floors are
+named,** and there's no table of them. A story that lost most of its stiffness can make the sound
+sensor above it disagree, and the sensors that are left would then blame lower floors. The
+recordings can't tell that from a fault, so a top sensor that really has failed costs the floors
+too. After CHANGED, the report says this, unless `--core` gives its own line:
+
+    No floors are singled out, as a top sensor disagrees. Heavy damage just below it can do that.
+
+Once the sensor has been checked, `--keep` brings the floors back if it's sound, and `--ignore` does
+if it's broken.
+
 If over half of the channels that aren't ignored would be set aside, the comparison is refused, and
 each is named. Once a technician has found a sensor sound, give `--keep` for it. It's then used, or
 refused if it's stuck or lacks readings, and no other is blamed in its place.
@@ -129,18 +140,19 @@ proportion:
 In this trial on the example tower, one floor's sensor failed in one direction or both. Each figure
 is from 100 runs, with six earlier recordings. The first three columns say how often just the failed
 channels were set aside, and the last how often the first floors named were **right / none /
-wrong**, with the fault in the later recording. `slow/faults.py tmp/sway` repeats it.
+wrong**, with the fault in the later recording. One run in five has it in a top sensor, and those
+are the ones that name none. `slow/faults.py tmp/sway` repeats it.
 
 | Fault | In the later recording | And a story lost 50% | In an earlier one, and a story lost 50% | Floors named |
 |-|-:|-:|-:|-:|
-| Reversed | 100% | 100% | 100% | 98% / 2% / 0% |
-| Double scale | 100% | 100% | 100% | 98% / 2% / 0% |
-| Half scale | 100% | 97% | 100% | 98% / 2% / 0% |
-| 1,000 times the scale | 100% | 100% | 100% | 98% / 2% / 0% |
-| -9999 once a minute | 100% | 100% | 100% | 98% / 2% / 0% |
-| Only noise, at its usual level | 100% | 100% | 100% | 98% / 2% / 0% |
-| Noise added, at 3 times its level | 100% | 100% | 100% | 98% / 2% / 0% |
-| Noise added, at 1.5 times its level | 100% | 100% | 100% | 98% / 2% / 0% |
+| Reversed | 100% | 100% | 100% | 80% / 20% / 0% |
+| Double scale | 100% | 100% | 100% | 80% / 20% / 0% |
+| Half scale | 100% | 97% | 100% | 80% / 20% / 0% |
+| 1,000 times the scale | 100% | 100% | 100% | 80% / 20% / 0% |
+| -9999 once a minute | 100% | 100% | 100% | 80% / 20% / 0% |
+| Only noise, at its usual level | 100% | 100% | 100% | 80% / 20% / 0% |
+| Noise added, at 3 times its level | 100% | 100% | 100% | 80% / 20% / 0% |
+| Noise added, at 1.5 times its level | 100% | 100% | 100% | 80% / 20% / 0% |
 | Reads 30% high | 0% | 0% | 0% | 98% / 0% / 2% |
 
 No sound sensor was set aside in those 2,700 runs, or in any run of the table under "How far to
@@ -220,8 +232,9 @@ layout.
   lead is always a placed span too. That the placed spans are the damaged ones, and that the
   findings name them, are only tested.
 - **A report begins with CHANGED if, and only if, something is flagged,** with `--core` or without.
-- **With `--core`, no floors are named.** What's proved is that the usual way of naming a span is
-  never used. That nothing else names floors is only tested.
+- **No floors are named with `--core`, or if a top sensor is set aside as disagreeing in the later
+  recording.** What's proved is that the usual way of naming a span is never used. That nothing else
+  names floors, and which sensor is above which, are only tested.
 - **No report uses dated recordings that overlap,** or a dated earlier one that doesn't end before a
   dated later one begins. With `--quake`, that goes for all recordings, and none is from the wrong
   side of any of its times. That check refuses nothing else. Telling whether a file is dated is only
@@ -251,8 +264,9 @@ layout.
 - A sensor that keeps freezing is stuck. A report doesn't say that no change was measured if a whole
   line of sensors has lost its sway.
 - For each reason, in the later recording or an earlier one, the whole report is what `--ignore`
-  gives, apart from the headline and the added lines. No sound sensor is blamed on drawn towers with
-  a story that lost up to 60%, and none in place of a kept one.
+  gives, apart from the headline, the added lines and the floors that a top sensor takes out. No
+  sound sensor is blamed on drawn towers with a story that lost up to 60%, and none in place of a
+  kept one.
 - An `--ignore` is accepted just if one of the given files has that channel.
 - On towers of drawn heights, sensor spacings and tapers, the first floors named hold the weakened
   story. Poor recordings name that story or no floors, and even softening names none. On a few fixed

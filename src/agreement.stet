@@ -76,7 +76,9 @@ fn suspect_in(days: [Day]) -> Fault? {
   none
 }
 
-fn Day.fault(self, channel: Channel) -> Fault { Fault { channel, reason: :disagrees, file: @file } }
+fn Day.fault(self, channel: Channel) -> Fault {
+  Fault { channel, reason: if @is_later { :disagrees } else { :disagreed }, file: @file }
+}
 
 // A sensor near the ground has little but hiss, and so does a whole line on a calm day. So it's
 // only noisy if it's louder than those that mostly sway.

@@ -19,6 +19,10 @@ pub fn Channel.parse(name: Str) -> Channel? {
   Channel { floor, line }
 }
 
+pub fn Channel.is_above(self, other: Channel) -> Bool {
+  @line == other.line and @floor > other.floor
+}
+
 // The names of the lines, each once.
 pub fn lines_of(channels: [Channel]) -> List<Text> { Set.of(channels.map(it => it.line)).keys() }
 

@@ -5,7 +5,8 @@ pub table Reason | words: Str {
   no_column      | "has no column"
   stuck          | "is stuck"
   patchy         | "has too many blanks"
-  disagrees      | "disagrees with its line"
+  disagreed      | "disagrees with its line"  // in an earlier recording
+  disagrees      | "disagrees with its line"  // in the later one
 }
 
 // `file` is the name of a recording that shows it.

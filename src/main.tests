@@ -1085,7 +1085,8 @@ test "a badly weakened top story doesn't send the engineer downstairs" with scen
     expect findings.has("Sensor 8x was set aside: it disagrees with its line in now.csv.")
     expect not findings.any(it => it.contains("floors 0 to") or it.contains("floors 2 to"))
     expect findings.has(top_disagrees)
-    expect run_command("{compare_all} --keep 8x").stdout.contains("Look first at floors 6 to 8")
+    expect run_command("{compare_all} --keep 8x --keep 8y").stdout
+      .contains("Look first at floors 6 to 8")
   })
 }
 

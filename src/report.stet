@@ -24,6 +24,9 @@ const assumptions = "That assumes no stiff core (see --core), and no damage abov
 const core_advice =
   "Floors can't be singled out in a tower with a stiff core, so the change may be anywhere.\n"
 
+const top_advice =
+  "No floors are singled out, as a top sensor disagrees. Heavy damage just below it can do that.\n"
+
 const unchanged_headline =
   "No change beyond normal variation was measured. That doesn't rule out damage.\n"
 
@@ -61,8 +64,9 @@ pub fn of_survey(survey: Survey) -> Text {
 }
 
 // The findings come first, for a reader in a hurry. The model of floors doesn't fit a tower that
-// `has_core`, so its spans count toward the headline, but aren't shown. `faults` has the
-// channels that were set aside.
+// `has_core`, so its spans count toward the headline, but aren't shown. The same goes if a top
+// sensor disagrees, since damage above those that are left would be blamed on lower floors.
+// `faults` has the channels that were set aside.
 pub fn of_comparison(
   compared: Comparison,
   earlier: [Survey],
@@ -89,14 +93,24 @@ pub fn of_comparison(
   // With a core, no span's floors are put in words.
   claim if has_core { floors_of never called }
 
-  var opening = findings(compared, not quakes.is_empty(), has_core, not faults.is_empty())
+  // Nor are they if a sensor disagrees in the later recording, and there's none above it.
+  claim every it in faults {
+    if it.reason == :disagrees
+        and every other in later.channels { not other.is_above(it.channel) }
+        and every other in faults { not other.channel.is_above(it.channel) } {
+      floors_of never called
+    }
+  }
+
+  instead = instead_of_floors(has_core, faults, later.channels)
+  var opening = findings(compared, not quakes.is_empty(), instead, not faults.is_empty())
   opening.add(set_aside(faults, later.channels))
   if earlier.all(survey => survey.coverage.seconds > 2.0 * later.coverage.seconds) {
     opening.add("The later recording is much shorter than the others, so it may vary more.\n")
   }
 
   var sections: List<Text> = [opening, change_table(compared, later.channels)]
-  if not has_core and not compared.spans.is_empty() { sections.push(span_table(compared.spans)) }
+  if instead is none and not compared.spans.is_empty() { sections.push(span_table(compared.spans)) }
   sections.push(coverage_table(earlier + [Survey { ..later, name: "{later.name} (after)" }]))
   with_caution(sections)
 }
@@ -106,7 +120,15 @@ spec fn has_flag(compared: Comparison) -> Bool {
     or compared.spans.any(span => span.is_flagged())
 }
 
-fn findings(compared: Comparison, has_quake: Bool, has_core: Bool, has_faults: Bool) -> Text {
+// What to say in place of floors, if none may be named. `used` has the channels that are left.
+fn instead_of_floors(has_core: Bool, faults: [Fault], used: [Channel]) -> Str? {
+  if has_core { return core_advice }
+  all = used + faults.map(it => it.channel)
+  tops = faults.filter(it => not all.any(other => other.is_above(it.channel)))
+  if tops.any(it => it.reason == :disagrees) { top_advice } else { none }
+}
+
+fn findings(compared: Comparison, has_quake: Bool, instead: Str?, has_faults: Bool) -> Text {
   claim result.starts_with("CHANGED") == has_flag(compared)
   claim if has_faults {
     result.starts_with("CHANGED") or result.starts_with("INCONCLUSIVE")
@@ -138,8 +160,8 @@ fn findings(compared: Comparison, has_quake: Bool, has_core: Bool, has_faults: B
     text.add("None of the usual sway was found in line {line}. Its sensors may have failed.\n")
   }
 
-  if has_core {
-    if changed > 0 or not suspects.is_empty() { text.add(core_advice) }
+  if instead is some(advice) {
+    if changed > 0 or not suspects.is_empty() { text.add(advice) }
   } else if not suspects.is_empty() {
     places = Set.of(suspects.map(span => floors_of(span))).keys()
     text.add("Look first at floors {places.join(", then ")}.\n{assumptions}")
@@ -167,10 +189,7 @@ fn set_aside(faults: [Fault], used: [Channel]) -> Text {
     text.add(sensor_line(next))
   }
 
-  highest = ordered.map(it => it.channel).filter(lost => {
-    not used.any(it => it.line == lost.line and it.floor > lost.floor)
-  })
-
+  highest = ordered.map(it => it.channel).filter(lost => not used.any(it => it.is_above(lost)))
   for line in channel.lines_of(highest) {
     invariant every it in faults { text.contains(sensor_line(it)) }
 

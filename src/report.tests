@@ -99,7 +99,13 @@ test "the reminder of --quake comes before the count of patterns that weren't fo
 }
 
 // The report if the pattern is now at `hz` and not 1, and one span softened this much.
-fn words_for(softening: F64, is_placed: Bool, hz: F64 = 0.9, has_core: Bool = false) -> Text {
+fn words_for(
+  softening: F64,
+  is_placed: Bool,
+  hz: F64 = 0.9,
+  has_core: Bool = false,
+  faults: [Fault] = [],
+) -> Text {
   usual = Pattern { hz: 1.0, damping: 0.02, shape: [0.6, 0.8] }
   earlier = List.filled_by(3, day => {
     survey_of("day{day}", [Pattern { ..usual, hz: 1.0 + 0.0005 * F64(day) }])
@@ -109,7 +115,7 @@ fn words_for(softening: F64, is_placed: Bool, hz: F64 = 0.9, has_core: Bool = fa
   measured = Measure.of([0.0, 0.0, 0.0], softening, 0.05)
   span = Span { line: "x", lower: 5, upper: 10, softening: measured, is_placed }
   compared = Comparison { ..comparison.compare(earlier, later), spans: [span] }
-  of_comparison(compared, earlier, later, has_core: has_core)
+  of_comparison(compared, earlier, later, [], has_core, faults)
 }
 
 test "a span is named only if it's placed, and flagged only if it's also beyond normal" {
@@ -233,4 +239,13 @@ test "sensors that were set aside end the findings, and turn no change into inco
   report = report_of(outcome, has_core, seconds, faults)
   expect report == expected.replace(unchanged_headline, partial_headline)
   expect report.contains(faults_text) and not report.starts_with("No change")
+}
+
+// 5x and 10x are left, so 12x is the top of line x, and any channel of line y may be the top of it.
+test "a top sensor that disagrees in any line keeps the headline, and no span is named" {
+  (softening, is_placed, hz) = (each(0.04, 0.2), each(false, true), each(0.9, 0.999))
+  faults = [fault_of("7x"), Fault { ..fault_of(each("12x", "3y")), reason: :disagrees }]
+  core = words_for(softening, is_placed, hz, true, faults)
+  expect words_for(softening, is_placed, hz, false, faults) == core.replace(core_advice, top_advice)
+  expect core.starts_with("CHANGED") == core.contains(core_advice) and not core.contains("5 to 10")
 }

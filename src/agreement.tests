@@ -130,3 +130,25 @@ test "a ground sensor isn't blamed for seeming to sway by chance" {
 test "a sensor beside a weak story isn't blamed for sway that it doesn't share" {
   expect blamed(drawn_days(each(3087, 57687, 64942))) == "none"
 }
+
+type Gain = sound | reversed | doubled | hissing
+
+test "the same sensor is blamed whatever the order of the earlier recordings" (
+  troubles: [(u8, Gain); 6],
+  seed: u16,
+) {
+  var days = sound_days(3, 6), rng = random.new(seed)
+  for i, (pick, gain) in troubles {
+    edit sensor = days[i].profiles[0].sensors[Int(pick) % 3]
+    match gain {
+      :sound => {}
+      :reversed => sensor.movement *= -1.0
+      :doubled => sensor.movement *= 2.0
+      :hissing => (sensor.shared, sensor.hiss) = (0.1, 10.0 * sensor.hiss)
+    }
+  }
+
+  expected = first_fault(days, []).map(it => (copy it.channel, it.reason))
+  rng.shuffle(edit days[1..])
+  expect first_fault(days, []).map(it => (copy it.channel, it.reason)) == expected
+}

@@ -1,5 +1,6 @@
 import random
 import ./channel { Channel }
+import ./report
 import ./tower { Tower }
 import ./whole
 
@@ -185,4 +186,37 @@ test "a leftover pattern isn't paired with one that's too near --max-hz to have 
   earlier = List.filled_by(6, day => mixed_day(usual, day, edit rng))
   flags = compare(earlier, mixed_day(usual, 6, edit rng)).changes.flat_map(it => it.flags())
   expect usual[4].hz > 4.75 and not flags.has(:faster)
+}
+
+// The table of recordings is last, but for the caution.
+fn report_above_recordings(earlier: [Survey], later: Survey) -> Text {
+  report.of_comparison(compare(earlier, later), earlier, later).cut_text("\nRecording  ").0
+}
+
+test "the earlier recordings give the same report in any order, and under any names" (
+  spacing: Spacing,
+  sensors: Sensors,
+  seed: u16,
+  are_tied: Bool,
+) {
+  set_time_limit(120s)
+  tower = Tower {
+    floors: spacing * sensors,
+    sensors: List.filled_by(sensors, i => Size((i + 1) * spacing)),
+  }
+
+  var rng = random.new(seed)
+  usual = tower.exact_patterns(3)
+  var earlier = List.filled_by(6, day => mixed_day(usual, if are_tied { 0 } else { day }, edit rng))
+  if are_tied {
+    for edit day in earlier {
+      for i, edit it in day.patterns { it.hz = usual[i / 2].hz }
+    }
+  }
+
+  later = mixed_day(Tower { ..tower, damage: [(2, 0.8)] }.exact_patterns(3), 6, edit rng)
+  expected = report_above_recordings(earlier, later)
+  rng.shuffle(edit earlier)
+  for i, edit day in earlier { day.name = "{i}" }
+  expect report_above_recordings(earlier, later) == expected
 }

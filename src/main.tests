@@ -427,7 +427,7 @@ test "--ignore is accepted just if one of the given files has each channel" with
 
 // A slow tower with four sensors, whose lowest span keeps this share of its stiffness. It's
 // simulated with one story for each span, as more would sway too fast for a row a second.
-fn slow_table(seed: Int, kept: F64 = 1.0) -> Table {
+fn slow_table(seed: Int, kept: F64 = 1.0, rows: Size = slow_rows) -> Table {
   tower = Tower {
     floors: 4,
     sensors: [1, 2, 3, 4],
@@ -436,7 +436,7 @@ fn slow_table(seed: Int, kept: F64 = 1.0) -> Table {
     rate: 1,
   }
 
-  readings = tower.csv(slow_rows.ceil_div(60), seed).lines()[1..=slow_rows].join("\n")
+  readings = tower.csv(rows.ceil_div(60), seed).lines()[1..=rows].join("\n")
   lines = "time,5x,10x,15x,20x\n{readings}".lines()
   Table { rows: lines.map(line => line.split(',').map(it => "{it}")) }
 }
@@ -1136,5 +1136,49 @@ test "a sensor isn't the top one because another above it was set aside" with sc
     reversed = "Sensor 15x was set aside: it disagrees with its line in now.csv."
     stuck = "Sensor 20x was set aside: it is stuck in now.csv."
     expect_set_aside(four_files, ["15x", "20x"], [reversed, stuck, top_lost])
+  })
+}
+
+// Of five windows, `shared_blanks` leaves three, and would leave four without either channel.
+type Failure =
+  | stuck_10
+  | stuck_15
+  | patchy_10
+  | shared_blanks
+  | broken_15
+  | reversed_5
+  | reversed_10
+
+fn failed_table(seed: Int, failure: Failure) -> Table {
+  day = slow_table(seed, rows: slow_rows / 4 * 5)
+  match failure {
+    :stuck_10 => day.stuck("10x")
+    :stuck_15 => day.stuck("15x")
+    :patchy_10 => day.patchy("10x")
+    :shared_blanks => day
+      .changed("10x", (at, it) => if at == 1051 { "" } else { "{it}" })
+      .changed("15x", (at, it) => if at == 3155 { "" } else { "{it}" })
+    :broken_15 => day.changed("15x", (_, _) => "broken")
+    :reversed_5 => day.troubled("5x", :reversed)
+    :reversed_10 => day.troubled("10x", :reversed)
+  }
+}
+
+test "the same sensors are set aside, for the same reasons, in any order of the files"
+    with scenarios {
+  set_time_limit(120s)
+  first = each(Failure.all)
+  with_tool(() => {
+    for i, name in ["c", "d", "e", "now"] { slow_table(3 + i).save("{name}.csv") }
+    failed_table(1, first).save("a.csv")
+    for second in Failure.all[Int(first) + 1..] {
+      failed_table(2, second).save("b.csv")
+      reports = ["a.csv b.csv c.csv d.csv e.csv", "e.csv b.csv d.csv a.csv c.csv"].map(files => {
+        result = compare_slow("--ignore 20x --after now.csv {files}")
+        (result.exit_code, result.stdout.cut_text("\nRecording  ").0.replace("b.csv", "a.csv"))
+      })
+
+      expect reports[0] == reports[1]
+    }
   })
 }

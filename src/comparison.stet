@@ -139,10 +139,10 @@ pub fn compare(earlier: [Survey], later: Survey, quakes: [Micros] = []) -> Compa
 
   // No earlier pattern is used twice.
   claim if succeeds {
-    every index, survey in earlier {
+    every index, patterns in days_of(earlier) {
       every wanted: Pattern {
         baseline.times_tracked(result.changes.map(it => it.track), index, wanted)
-          <= times_in(survey.patterns, wanted)
+          <= times_in(patterns, wanted)
       }
     }
   }
@@ -159,7 +159,11 @@ pub fn compare(earlier: [Survey], later: Survey, quakes: [Micros] = []) -> Compa
           or not pairing.fits(
             change.usual,
             found,
-            reach_of(tracks_of(earlier, later), earlier, later),
+            reach_of(
+              baseline.tracks_through(days_of(earlier), later.max_hz),
+              days_of(earlier),
+              later,
+            ),
           )
       }
     }
@@ -171,14 +175,15 @@ pub fn compare(earlier: [Survey], later: Survey, quakes: [Micros] = []) -> Compa
 
   check_comparable(earlier, later, quakes)
   filing.check(earlier, later, quakes)
-  tracks = tracks_of(earlier, later)
+  days = days_of(earlier)
+  tracks = baseline.tracks_through(days, later.max_hz)
   if tracks.is_empty() { fail Mismatch.no_baseline }
   filing.check_pieces(earlier, later)
 
   Matching { partners, unpaired } = pairing.match_up(
     tracks.map(track => track.usual()),
     later.patterns,
-    reach_of(tracks, earlier, later),
+    reach_of(tracks, days, later),
   )
   changes = List.filled_by(tracks.size, i => change_of(tracks[i], partners[i], later.patterns))
   lost_lines = channel.lines_of(later.channels).filter(it => is_lost(it, later.channels, changes))
@@ -186,13 +191,23 @@ pub fn compare(earlier: [Survey], later: Survey, quakes: [Micros] = []) -> Compa
   Comparison { changes, unpaired, lost_lines, spans }
 }
 
-fn tracks_of(earlier: [Survey], later: Survey) -> List<Track> {
-  baseline.tracks_through(earlier.map(survey => survey.patterns), later.max_hz)
+// Each recording's patterns. Those that are followed first decide which mixes of a square tower's
+// directions are usual, so the order goes by the patterns alone, and not by how they were given.
+fn days_of(earlier: [Survey]) -> List<List<Pattern>> {
+  claim result.size == earlier.size
+  claim every patterns: List<Pattern> {
+    result.count(it => identical(it, patterns))
+      == earlier.count(it => identical(it.patterns, patterns))
+  }
+
+  earlier
+    .map(survey => survey.patterns)
+    .sorted_by(day => (-day.size, day.flat_map(it => [it.hz, it.damping] + it.shape)))
 }
 
 // A later pattern is set against all the earlier ones, as not each of those has a track.
-fn reach_of(tracks: [Track], earlier: [Survey], later: Survey) -> Reach {
-  known = earlier.flat_map(survey => copy survey.patterns)
+fn reach_of(tracks: [Track], days: [List<Pattern>], later: Survey) -> Reach {
+  known = days.flatten()
   staying = tracks.filter(track => is_in_place(track, later.patterns)).map(track => track.usual())
   familiar = later.patterns.filter(found => {
     found.unexplained_by(known.filter(it => it.detuning(found) <= merging_detuning))

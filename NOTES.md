@@ -35,6 +35,8 @@
     is as fast.
 17. No report uses a piece of the later recording as an earlier recording too.
 18. No floors are named while a top sensor is set aside as disagreeing in the later recording.
+19. The same earlier recordings give the same findings in any order. Neither their order nor their
+    names change a report, apart from its table of recordings and the file named for a failed sensor.
 
 ## Other rules that a user would notice
 
@@ -66,6 +68,8 @@
 - Channels with no column are set aside first. Then come those that a refusal would name, one at a
   time, starting with the later recording. Those that disagree come last, once every recording can
   be used. So a channel stays if its blanks only did harm along with those of one that has gone.
+- Among the faults of the earlier recordings, a stuck channel goes before one with blanks, and
+  otherwise they go by line and rising floor. The first given file that shows the fault is named.
 - A recording whose channels are all stuck, or each have too many blanks, is refused, and none of
   them is set aside.
 - A malformed reading doesn't set its channel aside, but is passed over if something else does. So

@@ -48,7 +48,8 @@ if the report couldn't be written.
 - A recording lasts from its first row's time to its last row's, and is *dated* if its first time is
   written as a date. `compare` refuses two dated recordings that share an instant, and a dated
   earlier one that doesn't end before a dated later one begins. The earlier files may come in any
-  order.
+  order. Neither that nor their names change a report, apart from its table of recordings and the
+  file that's named for a failed sensor.
 - **Without `--quake`, undated files are only checked for copies and stray pieces** (see below).
   With it, every recording counts as dated, and seconds count from 1970 UTC. So files that each
   count from 0, as the demo's do, then overlap.
@@ -199,8 +200,9 @@ long. `slow/load.sh tmp/load tmp/sway` repeats it. Some recordings are slower:
   floors.
 - A few pieces take no longer than one file. Cutting the later hour into 3,600 adds 0.1 s and 35 MB.
 - A pipe is read by one core, and all of the pipes are kept whole in memory.
-- The recordings are read again for each channel that's stuck, has too many blanks or disagrees. Two
-  reversed channels take 0.9 s in all, and 20 that are stuck in the last file take 5 s.
+- Recordings are read again for each channel that's stuck, has too many blanks or disagrees. Two
+  reversed channels take 0.9 s in all, and 20 that are stuck in one earlier file take 2 s. That time
+  is taken again for each earlier file that they're stuck in, unless they're stuck in the later one.
 
 ## How far to trust it
 
@@ -267,6 +269,8 @@ layout.
   gives, apart from the headline, the added lines and the floors that a top sensor takes out. No
   sound sensor is blamed on drawn towers with a story that lost up to 60%, and none in place of a
   kept one.
+- The order and the names of the earlier recordings change nothing else in a report, on drawn square
+  towers, and with failed sensors of each kind in two of the files.
 - An `--ignore` is accepted just if one of the given files has that channel.
 - On towers of drawn heights, sensor spacings and tapers, the first floors named hold the weakened
   story. Poor recordings name that story or no floors, and even softening names none. On a few fixed

@@ -60,8 +60,8 @@ fn days_of(line: Str, surveys: [Survey]) -> List<Day> {
 
 fn suspect_in(days: [Day]) -> Fault? {
   if (try days.first()).profile.sensors.size < min_sensors { return none }
-  for day in days {
-    if noisy(day.profile.sensors) is some(it) { return day.fault(it) }
+  if fault.foremost(days.filter_map(day => day.fault(try noisy(day.profile.sensors)))) is some(it) {
+    return it
   }
 
   earlier_hz = days.filter(day => not day.is_later).map(day => day.profile.hz)
@@ -69,11 +69,7 @@ fn suspect_in(days: [Day]) -> Fault? {
   usual_hz = statistics.median(earlier_hz)
   alike = days.filter(day => (day.profile.hz / usual_hz).ln().abs() <= max_detuning)
   usual = try usual_proportions(alike)
-  for day in alike {
-    if misfit(day.profile, usual, usual_hz) is some(it) { return day.fault(it) }
-  }
-
-  none
+  fault.foremost(alike.filter_map(day => day.fault(try misfit(day.profile, usual, usual_hz))))
 }
 
 fn Day.fault(self, channel: Channel) -> Fault {

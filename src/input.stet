@@ -14,7 +14,8 @@ import ./survey { Hertz, NoPatterns, Survey }
 const open_files = 64
 
 // Why there's no report, in the user's words. It has a `fault` if it advises ignoring a channel.
-pub data Refusal { message: Text, fault: Fault? = none }
+// If one of several recordings is refused, `position` says which.
+pub data Refusal { message: Text, fault: Fault? = none, position: Size = 0 }
 
 // The files of one recording, in order. The user knows them as its pieces.
 pub type Files = List<cli.File> where it.size > 0
@@ -157,9 +158,13 @@ pub fn survey_all(inputs: [Input], ignored: [Channel], max_hz: Hertz?) -> List<S
   while surveys.size < inputs.size {
     rest = inputs[surveys.size..]
     found = crew.survey_all(open_ahead(rest, ignored, max_hz))
-    if found.is_empty() { surveys.push(rest[0].survey_in_order(ignored, max_hz)) }
-    for i, it in found {
-      surveys.push(it else rest[i].survey_in_order(ignored, max_hz))
+    {
+      if found.is_empty() { surveys.push(rest[0].survey_in_order(ignored, max_hz)) }
+      for i, it in found {
+        surveys.push(it else rest[i].survey_in_order(ignored, max_hz))
+      }
+    } catch refusal {
+      fail Refusal { ..refusal, position: surveys.size }
     }
   }
 

@@ -2,7 +2,7 @@
 // were weakened and what the report says, so they hold for any way of ranking floors.
 import random
 import ./channel { Channel }
-import ./comparison
+import ./comparison { Comparison }
 import ./pattern { Pattern }
 import ./report
 import ./survey { Survey }
@@ -41,11 +41,27 @@ fn survey_of(patterns: [Pattern], tower: Tower, blur: F64, edit rng: random.Rng)
 
 // The floors that the report names, in its order, whether to look at first or as a weak lead.
 fn named(before: Tower, after: Tower, seed: Int, blur: F64 = 1.0, count: Size = 5) -> List<Text> {
+  (usual, found) = (before.exact_patterns(count), after.exact_patterns(count))
+  named_in(compare_days(before, usual, found, seed, blur).1)
+}
+
+// Compares one day of the `found` patterns with six of the `usual` ones, and adds the report.
+fn compare_days(
+  tower: Tower,
+  usual: [Pattern],
+  found: [Pattern],
+  seed: Int,
+  blur: F64 = 1.0,
+) -> (Comparison, Text) {
   var rng = random.new(seed)
-  usual = before.exact_patterns(count)
-  earlier = List.filled_by(6, _ => survey_of(usual, before, blur, edit rng))
-  later = survey_of(after.exact_patterns(count), after, blur, edit rng)
-  for line in report.of_comparison(comparison.compare(earlier, later), earlier, later).lines() {
+  earlier = List.filled_by(6, _ => survey_of(usual, tower, blur, edit rng))
+  later = survey_of(found, tower, blur, edit rng)
+  compared = comparison.compare(earlier, later)
+  (compared, report.of_comparison(compared, earlier, later))
+}
+
+fn named_in(text: Str) -> List<Text> {
+  for line in text.lines() {
     if line.strip_prefix("Look first at floors ") is some(rest) {
       return rest.trim_suffix(".").split_text(", then ").map(floors => "{floors}")
     }
@@ -191,4 +207,55 @@ test "a plant floor, a podium or a setback doesn't mislead" {
   )
 
   expect named(tower, tower.weakened([story], loss), seed).first() == tower.floors_around(story)
+}
+
+type LongSpan = Int where 4 <= it <= 12
+type FewSpans = List<LongSpan> where 2 <= it.size <= 3
+type EvenLoss = Int where 15 <= it <= 80
+
+// A tower with so few sensors that several of its patterns look alike.
+data Sparse { spans: FewSpans, taper: Taper, seed: u16 }
+
+fn Sparse.tower(self) -> Tower {
+  sensors = List.filled_by(@spans.size, i => Size(@spans[..i + 1].sum(it => Int(it))))
+  tower_with(sensors, F64(@taper))
+}
+
+fn Tower.softened(self, loss: Int) -> Tower { Tower { ..self, stiffness: 1.0 - F64(loss) / 100.0 } }
+
+// A recording shows the patterns up to 5 Hz, so more of them come into view as the tower softens.
+fn Tower.patterns_in_view(self) -> List<Pattern> {
+  @exact_patterns(min(@floors, 12)).filter(it => it.hz <= 5.0)
+}
+
+test "with few sensors, even softening slows every pattern alike, and names no floors" (
+  design: Sparse,
+  loss: EvenLoss,
+  is_slowest_unseen: Bool,
+) {
+  set_time_limit(120s)
+  tower = design.tower()
+  found = tower.softened(loss).patterns_in_view()[Int(is_slowest_unseen)..]
+  (compared, text) = compare_days(tower, tower.patterns_in_view(), found, design.seed)
+  expect named_in(text).is_empty()
+
+  kept = (1.0 - F64(loss) / 100.0).sqrt()
+  for change in compared.changes[Int(is_slowest_unseen)..] {
+    expect change.flags().has(:slower)
+    expect change.shift is some(it) and (it.hz.later / it.hz.mean / kept - 1.0).abs() < 0.03
+  }
+}
+
+test "with few sensors and even softening, a weakened story is named first, or no floors are" (
+  design: Sparse,
+  even_loss: EvenLoss,
+  pick: u8,
+  loss: Loss,
+) {
+  set_time_limit(120s)
+  tower = design.tower()
+  story = 1 + Int(pick) % tower.floors
+  found = tower.weakened([story], loss).softened(even_loss).patterns_in_view()
+  first = named_in(compare_days(tower, tower.patterns_in_view(), found, design.seed).1).first()
+  expect first is none or first == tower.floors_around(story)
 }

@@ -7,9 +7,11 @@ import ./measure { Measure }
 import ./pairing { Matching, Reach, is_sighting_of, times_in }
 import ./pattern { Pattern, min_share }
 import ./recording { Micros }
+import ./slowing
 import ./survey { Survey }
 
-// This follows a pattern that has lost half of its frequency. Beyond that, it's missing.
+// This follows a pattern that has lost half of its frequency, on top of what its whole line has.
+// Beyond that, it's missing.
 const max_detuning = 0.7
 
 // However well the earlier recordings agree, smaller changes than these are within normal.
@@ -205,16 +207,22 @@ fn days_of(earlier: [Survey]) -> List<List<Pattern>> {
     .sorted_by(day => (-day.size, day.flat_map(it => [it.hz, it.damping] + it.shape)))
 }
 
-// A later pattern is set against all the earlier ones, as not each of those has a track.
+// A later pattern is set against all the earlier ones, as not each of those has a track. One that
+// has come down from above the fastest sway that they could show was presumably there too.
 fn reach_of(tracks: [Track], days: [List<Pattern>], later: Survey) -> Reach {
   known = days.flatten()
-  staying = tracks.filter(track => is_in_place(track, later.patterns)).map(track => track.usual())
-  familiar = later.patterns.filter(found => {
-    found.unexplained_by(known.filter(it => it.detuning(found) <= merging_detuning))
-      <= merging_remainder
+  slowings = slowing.by_channel(later.channels, tracks.map(track => track.usual()), later.patterns)
+  reach = Reach { max_detuning, slowings }
+  restored = later.patterns.map(it => reach.restored(it))
+  staying = tracks.filter(track => is_in_place(track, restored)).map(track => track.usual())
+  familiar = later.patterns.filter(slowed => {
+    found = reach.restored(slowed)
+    found.hz > later.max_hz
+      or found.unexplained_by(known.filter(it => it.detuning(found) <= merging_detuning))
+        <= merging_remainder
   })
 
-  Reach { max_detuning, settled: staying + familiar }
+  Reach { ..reach, settled: staying + familiar }
 }
 
 // Says that the track's own sway, or a mix of it and its neighbors', is at its usual frequency.

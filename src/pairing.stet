@@ -1,5 +1,7 @@
 // Decides which earlier pattern each later one is.
+import math
 import ./pattern { Pattern }
+import ./slowing { min_slowing }
 
 // Two patterns of one frequency can mix, as in a square tower. A mix is still half like one.
 const min_likeness = 0.5
@@ -7,10 +9,29 @@ const min_likeness = 0.5
 // Two settled patterns are only paired if their frequencies are this close.
 const settled_detuning = 0.1
 
+// A pattern whose line has slowed may be at most this many times as fast as it was.
+const max_quickening = 1.03
+
 // How far apart the frequencies of a pair may be. An earlier pattern is `settled` if its sway is
 // still found at its frequency, and a later one if there was such sway at its frequency before. Two
 // of those that are far apart are left over from mixing, and only happen to look alike.
-pub data Reach { max_detuning: F64, settled: List<Pattern> = [] }
+// Frequencies are compared with the `slowings` undone. That has one for each channel, or none.
+pub data Reach { max_detuning: F64, settled: List<Pattern> = [], slowings: List<F64> = [] }
+
+// A pattern has each line's slowing, as far as its movement is in that line.
+fn Reach.slowing_of(self, later: Pattern) -> F64 {
+  if @slowings.is_empty() { return 0.0 }
+  math.sum_of_pairs(@slowings, later.shape, (slowing, part) => slowing * part * part)
+}
+
+fn Reach.detuning(self, earlier: Pattern, later: Pattern) -> F64 {
+  ((earlier.hz / later.hz).ln() - @slowing_of(later)).abs()
+}
+
+// The later pattern as it would be if its line hadn't slowed.
+pub fn Reach.restored(self, later: Pattern) -> Pattern {
+  Pattern { ..later, hz: later.hz * @slowing_of(later).exp() }
+}
 
 // The positions of two patterns in their lists.
 data Pair { earlier: Size, later: Size }
@@ -99,7 +120,7 @@ fn pair(earlier: [Pattern], later: [Pattern], reach: Reach) -> List<Pair> {
   }
 
   candidates = fitting_pairs(earlier, later, reach)
-  choose(candidates.sorted_by(it => distance(earlier[it.earlier], later[it.later])))
+  choose(candidates.sorted_by(it => distance(earlier[it.earlier], later[it.later], reach)))
 }
 
 fn fitting_pairs(earlier: [Pattern], later: [Pattern], reach: Reach) -> List<Pair> {
@@ -120,13 +141,18 @@ fn fitting_pairs(earlier: [Pattern], later: [Pattern], reach: Reach) -> List<Pai
 }
 
 pub fn fits(first: Pattern, second: Pattern, reach: Reach) -> Bool {
+  if reach.slowing_of(second) >= min_slowing and second.hz > max_quickening * first.hz {
+    return false
+  }
+
   are_settled = reach.settled.has(first) and reach.settled.has(second)
   first.likeness(second) >= min_likeness
-    and first.detuning(second) <= if are_settled { settled_detuning } else { reach.max_detuning }
+    and reach.detuning(first, second)
+      <= if are_settled { settled_detuning } else { reach.max_detuning }
 }
 
-fn distance(first: Pattern, second: Pattern) -> F64 {
-  1.0 - first.likeness(second) + first.detuning(second)
+fn distance(first: Pattern, second: Pattern, reach: Reach) -> F64 {
+  1.0 - first.likeness(second) + reach.detuning(first, second)
 }
 
 fn choose(best_first: [Pair]) -> List<Pair> {

@@ -259,3 +259,32 @@ test "with few sensors and even softening, a weakened story is named first, or n
   first = named_in(compare_days(tower, tower.patterns_in_view(), found, design.seed).1).first()
   expect first is none or first == tower.floors_around(story)
 }
+
+// Patterns that have slowed a lot aren't measured just as they were. Here they're about 1% off.
+test "heavy even softening names no floors, even if it isn't measured quite evenly" {
+  tower = tower_with([8, 15], each(1.0, 3.0))
+  var found = tower.softened(each(60, 70, 80)).patterns_in_view()
+  (usual, error) = (tower.patterns_in_view(), each(-0.01, 0.01))
+  for edit it in found {
+    it.hz *= 1.0 + error * (it.hz / 2.0).powi(2)
+    it.shape = pattern.unit_shape([it.shape[0] + 2.0 * error] + it.shape[1..])
+  }
+
+  expect named_in(compare_days(tower, usual, found, 1).1).is_empty()
+}
+
+test "a story that's weakened on top of even softening is still named" {
+  tower = tower_with([10, 20], 1.0)
+  story = each(1, 4, 9, 12, 16)
+  found = tower.weakened([story], 70).softened(40).patterns_in_view()
+  text = compare_days(tower, tower.patterns_in_view(), found, 1).1
+  expect named_in(text).first() == tower.floors_around(story)
+}
+
+// The top story's own sway has a new shape, so the third pattern looks more like the usual second.
+test "a look-alike from above doesn't get sound floors named for a badly weakened story" {
+  tower = Tower { ..tower_with([5, 8], 1.0), lines: [("x", 1.2)] }
+  found = tower.weakened([8], each(90, 95)).patterns_in_view()
+  first = named_in(compare_days(tower, tower.patterns_in_view(), found, 1).1).first()
+  expect first is none or first == "5 to 8"
+}

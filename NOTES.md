@@ -117,6 +117,8 @@
   clearly better.
 - A change is placed in a span if the best account of the patterns that spares the span is 400 times
   less likely. A span isn't placed while a worse one in its line is in doubt.
+- In a line that has slowed together, a span isn't placed unless it has softened by a fifth as much,
+  in logarithms. That's 5% after an even loss of 40%, and 13% after one of 70%.
 - A span is flagged only if it's placed and beyond its normal range. The table lists the placed
   spans first, and otherwise the most softened.
 - A line with no sensor at or below floor 0 starts at the ground, which is taken to be still.

@@ -182,14 +182,11 @@ pub fn compare(earlier: [Survey], later: Survey, quakes: [Micros] = []) -> Compa
   if tracks.is_empty() { fail Mismatch.no_baseline }
   filing.check_pieces(earlier, later)
 
-  Matching { partners, unpaired } = pairing.match_up(
-    tracks.map(track => track.usual()),
-    later.patterns,
-    reach_of(tracks, days, later),
-  )
+  (usual, reach) = (tracks.map(track => track.usual()), reach_of(tracks, days, later))
+  Matching { partners, unpaired } = pairing.match_up(usual, later.patterns, reach)
   changes = List.filled_by(tracks.size, i => change_of(tracks[i], partners[i], later.patterns))
   lost_lines = channel.lines_of(later.channels).filter(it => is_lost(it, later.channels, changes))
-  spans = floors.spans_of(later.channels, tracks, partners)
+  spans = floors.spans_of(later.channels, tracks, partners, reach.slowings)
   Comparison { changes, unpaired, lost_lines, spans }
 }
 

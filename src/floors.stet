@@ -12,6 +12,10 @@ import ./pattern { Pattern, min_share }
 // However well the earlier recordings agree, a smaller rise in flexibility is within normal.
 const min_margin = 0.05
 
+// Patterns that have slowed aren't measured just as they were. So a span that has softened by less
+// than this share of its line's slowing can't be told from even softening.
+const min_slowing_share = 0.2
+
 // The stories between two sensors of a line, or between the ground and its lowest sensor.
 // `softening` is the logarithm of how many times more flexible they are than usual. Unless the span
 // `is_placed`, other floors may be what softened, so it mustn't be named.
@@ -27,14 +31,24 @@ pub fn Span.is_flagged(self) -> Bool {
 // A line's floors from the bottom up, each with its channel's position. The ground has no channel.
 data Stack { floors: List<i16>, channels: List<Size?> }
 
-// `partners` has the later pattern of each track. Returns the spans that can be judged, with the
-// placed ones first, and otherwise the most softened.
-pub fn spans_of(channels: [Channel], tracks: [Track], partners: [Pattern?]) -> List<Span> {
-  require tracks.size == partners.size
+// `partners` has the later pattern of each track, and `slowings` has that of each channel's line.
+// Returns the spans that can be judged, with the placed ones first, and otherwise the most
+// softened.
+pub fn spans_of(
+  channels: [Channel],
+  tracks: [Track],
+  partners: [Pattern?],
+  slowings: [F64],
+) -> List<Span> {
+  require tracks.size == partners.size, slowings.size == channels.size
 
   lines = channel.lines_of(channels)
-  spans =
-    parallel.map(lines, line => Stack.of(line, channels).spans(line, tracks, partners) else [])
+  spans = parallel.map(lines, line => {
+    slowing =
+      slowings[channels.find_where(it => it.line == line) else panic("a line has a channel")]
+    Stack.of(line, channels).spans(line, tracks, partners, slowing) else []
+  })
+
   spans.flatten().sorted_by(span => (not span.is_placed, -span.softening.later))
 }
 
@@ -55,7 +69,13 @@ fn Stack.of(line: Str, channels: [Channel]) -> Stack {
 }
 
 // Returns none if there's no second span to judge against, or too little to judge by.
-fn Stack.spans(self, line: Str, tracks: [Track], partners: [Pattern?]) -> List<Span>? {
+fn Stack.spans(
+  self,
+  line: Str,
+  tracks: [Track],
+  partners: [Pattern?],
+  slowing: F64,
+) -> List<Span>? {
   if @floors.size < 3 { return none }
 
   recordings = (try tracks.first()).sightings.size
@@ -74,7 +94,7 @@ fn Stack.spans(self, line: Str, tracks: [Track], partners: [Pattern?]) -> List<S
       lower: @floors[i],
       upper: @floors[i + 1],
       softening: Measure.of(it.earlier, it.later, min_margin),
-      is_placed: it.is_placed,
+      is_placed: it.is_placed and it.later >= min_slowing_share * slowing,
     })
   }
 

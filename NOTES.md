@@ -111,6 +111,7 @@
 - Where two directions share a frequency, each mix of them that's seen often counts as a usual
   pattern. So an ordinary day may have several that "couldn't be found".
 - Mixing between patterns within 10% of each other's frequency doesn't count as a new shape.
+- If any pattern is SLOWER, one that seems over 5% faster has no say in which floors are named.
 - A span of floors is judged against the rest of the tower, in each line by itself. So a line needs
   two spans, and even softening singles out no floor.
 - Floors are taken to weigh the same, unless weights of their own fit a line's usual patterns

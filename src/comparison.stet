@@ -24,6 +24,9 @@ const merging_detuning = 0.03
 // What's found is then a mix of their shapes, with at most this much left over.
 const merging_remainder = 0.5
 
+// The weather never makes a pattern this many times as fast.
+const max_credible_rise = 1.05
+
 // How the pattern of a `track` differs in its later `partner`. `presence` is 1 for a recording that
 // has the pattern or one it may have merged with, or else 0.
 pub data Change {
@@ -186,7 +189,7 @@ pub fn compare(earlier: [Survey], later: Survey, quakes: [Micros] = []) -> Compa
   Matching { partners, unpaired } = pairing.match_up(usual, later.patterns, reach)
   changes = List.filled_by(tracks.size, i => change_of(tracks[i], partners[i], later.patterns))
   lost_lines = channel.lines_of(later.channels).filter(it => is_lost(it, later.channels, changes))
-  spans = floors.spans_of(later.channels, tracks, partners, reach.slowings)
+  spans = floors.spans_of(later.channels, tracks, credible_partners(changes), reach.slowings)
   Comparison { changes, unpaired, lost_lines, spans }
 }
 
@@ -228,6 +231,16 @@ fn is_in_place(track: Track, later: [Pattern]) -> Bool {
   mixable = [usual] + track.neighbors
   later.any(found => {
     found.detuning(usual) <= merging_detuning and found.unexplained_by(mixable) <= merging_remainder
+  })
+}
+
+// Where patterns have slowed, a partner that's much faster is a higher pattern that only looks like
+// the usual one. It would point to the wrong floors.
+fn credible_partners(changes: [Change]) -> List<Pattern?> {
+  has_slowed = changes.any(it => it.flags().has(:slower))
+  changes.map(it => {
+    found = try it.partner
+    if has_slowed and found.hz > max_credible_rise * it.usual.hz { none } else { some(found) }
   })
 }
 

@@ -117,6 +117,8 @@ fn advice_of(refusal: Refusal, choices: Choices) -> Fault? {
 
 // Takes the advice of one file's refusals, until it names a channel that isn't set aside.
 fn own_fault(one: [Input], aside: [Channel], choices: Choices) -> Fault? {
+  claim if result is some(found) { not choices.kept.has(found.channel) }
+
   var left_out = copy choices.ignored
   loop {
     found = try advice_of(try refusal_of(one, left_out, choices), choices)

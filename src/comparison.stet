@@ -204,7 +204,7 @@ fn days_of(earlier: [Survey]) -> List<List<Pattern>> {
 
   earlier
     .map(survey => survey.patterns)
-    .sorted_by(day => (-day.size, day.flat_map(it => [it.hz, it.damping] + it.shape)))
+    .sorted_by(day => (day.size, day.flat_map(it => [it.hz, it.damping] + it.shape)))
 }
 
 // A later pattern is set against all the earlier ones, as not each of those has a track. One that

@@ -36,7 +36,8 @@
 17. No report uses a piece of the later recording as an earlier recording too.
 18. No floors are named while a top sensor is set aside as disagreeing in the later recording.
 19. The same earlier recordings give the same findings in any order. Neither their order nor their
-    names change a report, apart from its table of recordings and the file named for a failed sensor.
+    names change a report, apart from its table of recordings and the file named for a failed
+    sensor.
 
 ## Other rules that a user would notice
 
@@ -69,7 +70,7 @@
   time, starting with the later recording. Those that disagree come last, once every recording can
   be used. So a channel stays if its blanks only did harm along with those of one that has gone.
 - Among the faults of the earlier recordings, a stuck channel goes before one with blanks, and
-  otherwise they go by line and rising floor. The first given file that shows the fault is named.
+  otherwise they go by line and rising floor. The first given file that has that fault is named.
 - A recording whose channels are all stuck, or each have too many blanks, is refused, and none of
   them is set aside.
 - A malformed reading doesn't set its channel aside, but is passed over if something else does. So
@@ -102,8 +103,8 @@
   factor of two. Between earlier recordings, it's about 15%. It's 10% if the usual pattern's sway is
   still found at its frequency, and the later one's was found at its own before.
 - If a line's patterns have clearly slowed together, by over 5%, they're paired as if that were
-  undone, and none is paired with a usual one that's over 3% slower. One that has come down from above
-  `--max-hz` counts as found before.
+  undone, and none is paired with a usual one that's over 3% slower. One that has come down from
+  above `--max-hz` counts as found before.
 - A pattern that's not found is flagged only if every earlier recording had it, and it can't have
   merged with one within 3% of its frequency.
 - If nothing is flagged, and no pattern could be compared in a line of sensors that usually shows

@@ -181,6 +181,9 @@ and each frequency takes a SIMD matrix product. Stochastic subspace identificati
 the correlations into frequencies and shapes. A normal range is the 99% prediction interval of the
 earlier recordings.
 
+To a few sensors, several patterns have the same shape. So the slowing that a line's patterns share
+is found first, and they're paired with the usual ones as if it were undone.
+
 To place a change, a model of floors and springs is fitted to each line's usual patterns. Its floors
 weigh the same, unless the patterns clearly say otherwise. Each story of it is weakened in turn,
 alone and along with others, to see which best accounts for the later frequencies and shapes. A span
@@ -277,11 +280,32 @@ layout.
   towers, two damaged spans are both named.
 - With a podium, a setback, a plant floor, or floors of drawn weights, the weakened story is named
   first, or no floors are. Even softening names none.
+- With two or three sensors, an even loss of 15% to 80% slows every pattern alike and names no
+  floors. A story that's weakened as well is named first, or no floors are.
 
 **Where recordings can't place a change, the report names no floors.** It then says that the change
 may be anywhere, or that none was measured. That's likely when one story is a small part of a tall
 tower, when only one or two patterns a direction are found, or when the damage is above the top
 sensor. It never means that the floors are sound.
+
+**Even softening can hide a weak story.** Once a whole line has slowed, a span is only named if it
+stands well out from the rest: by 5% after an even loss of 40%, and by 13% after one of 70%. The
+recordings can't tell less than that from even softening, so no floors are named. On 452 drawn
+towers, half of them with two sensors a direction, the first floors named were:
+
+| Damage | Right | None | Wrong |
+|-|-:|-:|-:|
+| Every story lost 20%, 35%, 45%, 60% or 70% | | 100% | 0% |
+| Every story lost 80% | | 99% | 1% |
+| Every story lost 45%, in one direction | | 99.8% | 0.2% |
+| Every story lost 40%, and one lost 70% | 94% | 6% | 0% |
+| Every story lost 40%, and one lost 92% | 99% | 1% | 0% |
+| Every story lost 20%, and one lost 92% | 99% | 0.4% | 0.4% |
+| One story lost 95% | 95% | 4% | 1% |
+
+Their simulator isn't in the repository. Beside a story that lost most of its stiffness, higher
+patterns take new shapes, so the table may set them against the wrong usual ones, or call them
+FASTER. Sound floors may also be named after the first.
 
 In this trial, each story of a simulated tower was weakened in turn, and there were six earlier
 recordings of 20 minutes. The last two columns say how often the first floors named, to look at or

@@ -43,11 +43,10 @@ pub fn by_channel(channels: [Channel], usual: [Pattern], later: [Pattern]) -> Li
 // Leaves out the other lines' movements, since a square tower's come in a new mix each day.
 fn seen_by(line: Str, channels: [Channel], patterns: [Pattern]) -> List<Pattern> {
   patterns.filter(it => it.share_in(line, channels) >= min_share).map(it => {
-    own = List.filled_by(channels.size, i => if channels[i].line == line {
-      it.shape[i]
-    } else {
-      0.0
-    })
+    var own = copy it.shape
+    for i, channel in channels {
+      if channel.line != line { own[i] = 0.0 }
+    }
 
     Pattern { ..it, shape: pattern.unit_shape(own) }
   })

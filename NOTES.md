@@ -104,7 +104,7 @@
   still found at its frequency, and the later one's was found at its own before.
 - If a line's patterns have clearly slowed together, by over 5%, they're paired as if that were
   undone, and none is paired with a usual one that's over 3% slower. One that has come down from
-  above `--max-hz` counts as found before.
+  above `--max-hz` counts as found before. A line hasn't slowed if its slowest sway is where it was.
 - A pattern that's not found is flagged only if every earlier recording had it, and it can't have
   merged with one within 3% of its frequency.
 - If nothing is flagged, and no pattern could be compared in a line of sensors that usually shows

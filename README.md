@@ -296,7 +296,7 @@ towers, half of them with two sensors a direction, the first floors named were:
 | Damage | Right | None | Wrong |
 |-|-:|-:|-:|
 | Every story lost 20%, 35%, 45%, 60% or 70% | | 100% | 0% |
-| Every story lost 80% | | 99% | 1% |
+| Every story lost 80% | | 99.6% | 0.4% |
 | Every story lost 45%, in one direction | | 99.8% | 0.2% |
 | Every story lost 40%, and one lost 70% | 94% | 6% | 0% |
 | Every story lost 40%, and one lost 92% | 99% | 1% | 0% |

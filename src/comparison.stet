@@ -211,18 +211,23 @@ fn days_of(earlier: [Survey]) -> List<List<Pattern>> {
 // has come down from above the fastest sway that they could show was presumably there too.
 fn reach_of(tracks: [Track], days: [List<Pattern>], later: Survey) -> Reach {
   known = days.flatten()
-  slowings = slowing.by_channel(later.channels, tracks.map(track => track.usual()), later.patterns)
+  usual = tracks.map(track => track.usual())
+  slowings = slowing.by_channel(later.channels, usual, later.patterns, it => is_among(it, known))
   reach = Reach { max_detuning, slowings }
   restored = later.patterns.map(it => reach.restored(it))
   staying = tracks.filter(track => is_in_place(track, restored)).map(track => track.usual())
-  familiar = later.patterns.filter(slowed => {
-    found = reach.restored(slowed)
-    found.hz > later.max_hz
-      or found.unexplained_by(known.filter(it => it.detuning(found) <= merging_detuning))
-        <= merging_remainder
+  familiar = later.patterns.filter(it => {
+    found = reach.restored(it)
+    found.hz > later.max_hz or is_among(found, known)
   })
 
   Reach { ..reach, settled: staying + familiar }
+}
+
+// Says that the pattern is a mix of the known ones that have its frequency.
+fn is_among(found: Pattern, known: [Pattern]) -> Bool {
+  found.unexplained_by(known.filter(it => it.detuning(found) <= merging_detuning))
+    <= merging_remainder
 }
 
 // Says that the track's own sway, or a mix of it and its neighbors', is at its usual frequency.

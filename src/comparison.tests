@@ -167,6 +167,15 @@ test "however a square tower's directions mix, its frequencies are flagged just 
   has_softened: Bool,
 ) {
   set_time_limit(120s)
+  expect flags_a_frequency(spacing, sensors, seed, has_softened) == has_softened
+}
+
+// By chance, one line has little of the slowest sway on these days, and none of the fastest.
+test "a square tower hasn't slowed because its patterns were found in the other line" {
+  expect not flags_a_frequency(4, 2, each(307, 12_049, 12_421, 13_146, 13_547), false)
+}
+
+fn flags_a_frequency(spacing: Spacing, sensors: Sensors, seed: Int, has_softened: Bool) -> Bool {
   tower = Tower {
     floors: spacing * sensors,
     sensors: List.filled_by(sensors, i => Size((i + 1) * spacing)),
@@ -177,7 +186,7 @@ test "however a square tower's directions mix, its frequencies are flagged just 
   earlier = List.filled_by(6, day => mixed_day(usual, day, edit rng))
   now = usual.map(it => Pattern { ..it, hz: if has_softened { 0.85 * it.hz } else { it.hz } })
   flags = compare(earlier, mixed_day(now, 6, edit rng)).changes.flat_map(it => it.flags())
-  expect flags.any(flag => flag is :slower | :faster) == has_softened
+  flags.any(flag => flag is :slower | :faster)
 }
 
 test "a leftover pattern isn't paired with one that's too near --max-hz to have a track" {

@@ -13,7 +13,10 @@ pub const min_slowing = 0.05
 // A pattern belongs to a line if this much of its movement is there.
 const min_share = 0.3
 
-// A usual pattern counts as lost if no later one is nearer than this, in shape and frequency.
+// Patterns this near in shape and frequency are one.
+const same_distance = 0.05
+
+// A usual pattern counts as lost if no later one is nearer than this.
 const max_distance = 0.4
 
 // A slowing has to bring the usual patterns this much nearer to later ones, in all.
@@ -27,10 +30,17 @@ const even_tolerance = 0.04
 data Offset { slowing: F64, unlikeness: F64 }
 
 // Returns the slowing of each channel's line, which is 0 unless it's clear. The patterns go lowest
-// first.
-pub fn by_channel(channels: [Channel], usual: [Pattern], later: [Pattern]) -> List<F64> {
+// first. A later one `is_familiar` if there was such sway at its frequency before.
+pub fn by_channel(
+  channels: [Channel],
+  usual: [Pattern],
+  later: [Pattern],
+  is_familiar: fn(Pattern) -> Bool,
+) -> List<F64> {
   var slowings = List.filled(channels.size, 0.0)
   for line in channel.lines_of(channels) {
+    slowest = later.first_where(it => it.share_in(line, channels) >= min_share) else continue
+    if is_familiar(slowest) { continue }
     found = of_line(seen_by(line, channels, usual), seen_by(line, channels, later)) else continue
     for i, channel in channels {
       if channel.line == line { slowings[i] = found }
@@ -40,16 +50,23 @@ pub fn by_channel(channels: [Channel], usual: [Pattern], later: [Pattern]) -> Li
   slowings
 }
 
-// Leaves out the other lines' movements, since a square tower's come in a new mix each day.
+// A square tower's directions come in a new mix each day, or in several. So the other lines'
+// movements are left out, and mixes that are then one pattern count once.
 fn seen_by(line: Str, channels: [Channel], patterns: [Pattern]) -> List<Pattern> {
-  patterns.filter(it => it.share_in(line, channels) >= min_share).map(it => {
-    var own = copy it.shape
+  var seen = List<Pattern>()
+  for it in patterns.filter(it => it.share_in(line, channels) >= min_share) {
+    var shape = copy it.shape
     for i, channel in channels {
-      if channel.line != line { own[i] = 0.0 }
+      if channel.line != line { shape[i] = 0.0 }
     }
 
-    Pattern { ..it, shape: pattern.unit_shape(own) }
-  })
+    own = Pattern { ..it, shape: pattern.unit_shape(shape) }
+    if not seen.any(other => offset_of(own, other).distance(0.0) <= same_distance) {
+      seen.push(own)
+    }
+  }
+
+  seen
 }
 
 fn of_line(usual: [Pattern], later: [Pattern]) -> F64? {
@@ -57,15 +74,18 @@ fn of_line(usual: [Pattern], later: [Pattern]) -> F64? {
   best = try best_fit(offsets, F64.infinity())
   if is_even(best, usual, later) { return best }
 
-  // A weak story's patterns may fit a large slowing by chance. But the slowest pattern has slowed
-  // at least as much as the whole tower, unless it wasn't found.
-  slowest = offsets[0][0].slowing
-  if slowest < -min_slowing { best } else { best_fit(offsets, slowest + min_slowing) }
+  // A weak story's patterns may fit a large slowing by chance. But the slowest that was found is
+  // taken for the next usual one up, and the whole tower has slowed no more than that.
+  slowest = try offsets.map(it => it[0].slowing).first_where(it => it >= -min_slowing)
+  best_fit(offsets, slowest + min_slowing)
 }
 
 fn offset_of(found: Pattern, usual: Pattern) -> Offset {
   Offset { slowing: (usual.hz / found.hz).ln(), unlikeness: 1.0 - usual.likeness(found) }
 }
+
+// How far apart the two patterns are, once this slowing is undone.
+fn Offset.distance(self, slowing: F64) -> F64 { @unlikeness + (@slowing - slowing).abs() }
 
 // `offsets` has a list for each usual pattern. Returns none if no slowing clearly helps.
 fn best_fit(offsets: [List<Offset>], most: F64) -> F64? {
@@ -78,10 +98,7 @@ fn best_fit(offsets: [List<Offset>], most: F64) -> F64? {
 fn misfit(offsets: [List<Offset>], slowing: F64) -> F64 {
   math.sum_of(offsets, of_one => {
     var nearest = max_distance
-    for it in of_one {
-      nearest = min(nearest, it.unlikeness + (it.slowing - slowing).abs())
-    }
-
+    for it in of_one { nearest = min(nearest, it.distance(slowing)) }
     nearest
   })
 }

@@ -75,7 +75,7 @@ The pieces make one recording, named `p1.csv to p4.csv`. It has one row in the t
 and its sensors are judged over the whole of it. Earlier recordings and `patterns` take one file
 each, so `--after p*.csv` gives all but the first piece as earlier recordings, where they'd hide
 damage. Unless there's another reason to refuse, an earlier file is therefore refused, dated or not,
-if it's one of the pieces or a copy of one, or if it begins 0 to 60 s after the later recording ends.
+if it's one of the pieces or a copy of one, or if it begins 0 to 60 s after the later one ends.
 
 **Some slips can't be told** if the files are undated and there's no `--quake`:
 
@@ -141,8 +141,8 @@ proportion:
 In this trial on the example tower, one floor's sensor failed in one direction or both. Each figure
 is from 100 runs, with six earlier recordings. The first three columns say how often just the failed
 channels were set aside, and the last how often the first floors named were **right / none /
-wrong**, with the fault in the later recording. One run in five has it in a top sensor, and those
-are the ones that name none. `slow/faults.py tmp/sway` repeats it.
+wrong**, with the fault in the later recording. One run in five has it in a top sensor, and none
+are named if that's caught. `slow/faults.py tmp/sway` repeats it.
 
 | Fault | In the later recording | And a story lost 50% | In an earlier one, and a story lost 50% | Floors named |
 |-|-:|-:|-:|-:|
@@ -154,7 +154,7 @@ are the ones that name none. `slow/faults.py tmp/sway` repeats it.
 | Only noise, at its usual level | 100% | 100% | 100% | 80% / 20% / 0% |
 | Noise added, at 3 times its level | 100% | 100% | 100% | 80% / 20% / 0% |
 | Noise added, at 1.5 times its level | 100% | 100% | 100% | 80% / 20% / 0% |
-| Reads 30% high | 0% | 0% | 0% | 98% / 0% / 2% |
+| Reads 30% high | 0% | 0% | 0% | 97% / 1% / 2% |
 
 No sound sensor was set aside in those 2,700 runs, or in any run of the table under "How far to
 trust it". Heavier damage can look like a fault: in exact shapes of drawn towers, a story that lost
@@ -321,7 +321,7 @@ story and loss, or four for the example. `slow/rates.py tmp/sway` repeats it.
 | The same, with x and y at one frequency | 0% | 0% | 100% / 0% / 0% | 100% / 0% / 0% |
 | The example, with x and y at one frequency | 3% | 0% | 100% / 0% / 0% | 100% / 0% / 0% |
 | 24 floors, sensors on 5, base 3 times as stiff | 3% | 0% | 100% / 0% / 0% | 100% / 0% / 0% |
-| 40 floors, sensors on 6 | 7% | 0% | 98% / 2% / 0% | 100% / 0% / 0% |
+| 40 floors, sensors on 6 | 3% | 0% | 98% / 2% / 0% | 100% / 0% / 0% |
 | 60 floors, sensors on 6, base twice as stiff | 10% | 0% | 25% / 75% / 0% | 93% / 7% / 0% |
 | The example, with floors 1 to 5 three times as heavy | 3% | 0% | 100% / 0% / 0% | 100% / 0% / 0% |
 | The example, with floor 10 three times as heavy | 0% | 0% | 100% / 0% / 0% | 100% / 0% / 0% |

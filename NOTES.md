@@ -1,11 +1,5 @@
 # Notes
 
-## Open questions
-
-- If a line's top sensor is set aside for another reason, and the one below it disagrees in the
-  later recording, should floors be named? Heavy damage could mislead there too. For now they are,
-  since a line's top sensor is its highest channel that isn't ignored.
-
 ## Rules that must always hold
 
 1. The correlations are those of a plain, slow calculation, to within a small tolerance. A Fourier
@@ -19,23 +13,17 @@
 7. One badly weakened story doesn't send the engineer first to other floors. Where the recordings
    can't place a change, no floors are named. This assumes no stiff core, and no damage above the
    top sensor.
-8. No report uses two dated recordings that overlap, or a dated earlier recording that doesn't end
-   before a dated later one begins. With `--quake`, every recording counts as dated.
-9. No report uses a recording from the wrong side of any `--quake`.
-10. With `--core`, no floors are named, and a CHANGED headline is never lost.
-11. A report with a sensor set aside names it, and never begins with "No change".
-12. A sensor that's set aside has no effect on any figure, or on the floors named, apart from
-    rule 18.
-13. With no sensor set aside, the report is just what it would be if none were looked for.
-14. A channel that's kept or ignored is never set aside, and no report has over half of the channels
-    that aren't ignored set aside.
-15. No piece of the later recording is silently dropped. The pieces give what one file with all of
+8. No report uses a misfiled recording: one that's on the wrong side of any `--quake`, a piece of
+   the later recording that's given as an earlier one too, two dated ones that overlap, or a dated
+   earlier one that doesn't end before a dated later one begins. With `--quake`, all count as dated.
+9. No floors are named with `--core`, or while a top sensor is set aside as disagreeing in the later
+   recording. Neither ever costs a CHANGED headline.
+10. A report is what `--ignore` gives for the sensors that were set aside, apart from rule 9, except
+    that it names each of them and then never begins with "No change". None of them is kept or
+    ignored, and they're at most half of the channels that aren't ignored.
+11. No piece of the later recording is silently dropped. The pieces give what one file with all of
     their rows would give, apart from the names, or one of them is refused by its own name.
-16. With one `--after`, every report and refusal is what it would be if there could be no more, and
-    is as fast.
-17. No report uses a piece of the later recording as an earlier recording too.
-18. No floors are named while a top sensor is set aside as disagreeing in the later recording.
-19. The same earlier recordings give the same findings in any order. Neither their order nor their
+12. The same earlier recordings give the same findings in any order. Neither their order nor their
     names change a report, apart from its table of recordings and the file named for a failed
     sensor.
 
@@ -81,9 +69,9 @@
   times the usual frequency. With an even number of earlier recordings, the later one breaks a tie
   over what's usual.
 - If a kept channel disagrees, the rest of its line is judged as if it had been set aside.
-- A line's top sensor is its highest channel that isn't ignored. If it disagrees in any one line, no
-  floors are named in any. That goes by the recording that its line in the report names, so floors
-  are still named if it had already been set aside for what it did in an earlier one.
+- If the top sensor disagrees in any one line, no floors are named in any. That goes by the
+  recording that its line in the report names, so floors are still named if it had already been set
+  aside for what it did in an earlier one.
 - A `--keep` that no file has is refused before any mistake below a header, even with a pipe.
 - An `--ignore` that no file has is refused before any mistake below a header. If one of the files
   is a pipe, it's refused once they've all been found usable. One that isn't a channel's name at
@@ -91,8 +79,8 @@
 - Times are compared to the microsecond, and only once every recording has been found usable. A
   refusal gives one misfiling: an overlap if there is one, and otherwise the first file that's on
   the wrong side, starting with the later one.
-- A later recording that gave under half as many minutes as each earlier one is still used. The last
-  line of the findings warns of it.
+- The later recording is called much shorter if it gave under half as many minutes as each earlier
+  one.
 - A recording shows at most about 22 patterns, in all of its lines together. Sway that's well above
   `--max-hz` doesn't count toward that, whatever the recording's rate.
 - A pattern has 0.1% to 15% damping, so a machine's steady hum isn't one. Damping is never flagged,
@@ -115,16 +103,11 @@
 - If any pattern is SLOWER, one that seems over 5% faster has no say in which floors are named.
 - A span of floors is judged against the rest of the tower, in each line by itself. So a line needs
   two spans, and even softening singles out no floor.
-- Floors are taken to weigh the same, unless weights of their own fit a line's usual patterns
-  clearly better.
 - A change is placed in a span if the best account of the patterns that spares the span is 400 times
   less likely. A span isn't placed while a worse one in its line is in doubt.
 - In a line that has slowed together, a span isn't placed unless it has softened by a fifth as much,
-  in logarithms. That's 5% after an even loss of 40%, and 13% after one of 70%.
-- A span is flagged only if it's placed and beyond its normal range. The table lists the placed
-  spans first, and otherwise the most softened.
+  in logarithms.
+- The table of floors lists the placed spans first, and otherwise the most softened.
 - A line with no sensor at or below floor 0 starts at the ground, which is taken to be still.
 - If patterns changed but no span is flagged, the most softened of the placed spans is named as a
   weak lead.
-- With `--core`, spans are still judged, so the headline may say that some floors became more
-  flexible. It doesn't say which.

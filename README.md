@@ -121,6 +121,9 @@ too. After CHANGED, the report says this, unless `--core` gives its own line:
 
     No floors are singled out, as a top sensor disagrees. Heavy damage just below it can do that.
 
+A line's top sensor is its highest channel that isn't ignored. So floors are still named if that one
+is stuck and the one below it disagrees.
+
 Once the sensor has been checked, `--keep` brings the floors back if it's sound, and `--ignore` does
 if it's broken.
 

@@ -2,11 +2,14 @@
 import random
 import time
 import server/scenarios { CommandResult, read_file, run_command, write_file }
+import ./command/csv { Csv, Trouble, four_sensors, slow_rows, two_sensors }
 import ./tower { Tower }
 
 fn with_tool(scene: fn()) { scenarios.run(main, autostart: false, scene) }
 
 fn small_tower() -> Tower { Tower { floors: 6, sensors: [2, 4, 6], lines: [("x", 1.1)] } }
+
+const rows_a_minute = 1500
 
 fn refused(message: Str) -> CommandResult {
   CommandResult { exit_code: 2, stderr: "sway: {message}\n" }
@@ -32,7 +35,7 @@ const patterns_report = """
 
 test "patterns lists a recording's frequencies and shapes" with scenarios {
   with_tool(() => {
-    write_file("a.csv", small_tower().csv(6, 1))
+    Csv.of(small_tower(), 6, 1).save("a.csv")
     expect run_command("patterns a.csv") == CommandResult { stdout: patterns_report }
     expect not run_command("patterns a.csv --ignore 4x").stdout.contains("4x")
   })
@@ -52,7 +55,7 @@ test "a recording that can't be used gives the reason and no report" with scenar
     expect run_command("patterns a.csv --max-hz 4")
       == refused("a.csv: it needs 4 quiet windows of 105 s with no gap in them, and has 0")
 
-    write_file("a.csv", Tower { ..small_tower(), noise: 1000.0 }.csv(6, 1))
+    Csv.of(Tower { ..small_tower(), noise: 1000.0 }, 6, 1).save("a.csv")
     expect run_command("patterns a.csv")
       == refused("a.csv: no sway pattern stands out of the noise below 5.00 Hz")
   })
@@ -60,10 +63,9 @@ test "a recording that can't be used gives the reason and no report" with scenar
 
 test "a recording whose first rows are much slower gives the same patterns" with scenarios {
   with_tool(() => {
-    csv = small_tower().csv(6, 1)
-    (header, some(rows)) = csv.cut('\n') else panic("it has rows")
-    slow = List.filled_by(2000, i => "{F64(i - 3000) * 0.08},1.000,2.000,\n").join("")
-    write_file("a.csv", "{header}\n{slow}{rows}")
+    day = Csv.of(small_tower(), 6, 1)
+    slow = Csv { ..day, rows: List.filled(2000, ["", "1.000", "2.000", ""]) }
+    slow.timed(row => "{F64(row - 3000) * 0.08}").followed_by(day).save("a.csv")
     expect run_command("patterns a.csv") == CommandResult { stdout: patterns_report }
   })
 }
@@ -104,7 +106,7 @@ test "a wrong command line exits with 2" with scenarios {
 
 fn write_earlier_days(tower: Tower) {
   for day in 1..=5 {
-    write_file("{day}.csv", Tower { ..tower, stiffness: 0.985 + 0.005 * F64(day) }.csv(10, day))
+    Csv.of(Tower { ..tower, stiffness: 0.985 + 0.005 * F64(day) }, 10, day).save("{day}.csv")
   }
 }
 
@@ -115,12 +117,12 @@ test "compare points to the damaged floors, and flags nothing on an ordinary day
   with_tool(() => {
     write_earlier_days(small_tower())
 
-    write_file("now.csv", Tower { ..small_tower(), damage: [(3, 0.5)] }.csv(10, 6))
+    Csv.of(Tower { ..small_tower(), damage: [(3, 0.5)] }, 10, 6).save("now.csv")
     damaged = run_command(compare_all)
     expect damaged.exit_code == 0 and damaged.stdout.starts_with("CHANGED")
     expect damaged.stdout.contains("Look first at floors 2 to 4.\n")
 
-    write_file("now.csv", small_tower().csv(10, 7))
+    Csv.of(small_tower(), 10, 7).save("now.csv")
     ordinary = run_command(compare_all)
     expect ordinary.exit_code == 0 and ordinary.stdout.starts_with("No change beyond normal")
 
@@ -136,33 +138,20 @@ test "an ordinary day that's recorded at a lower rate isn't flagged" with scenar
   with_tool(() => {
     tower = Tower { floors: 20, sensors: [4, 8, 12, 16, 20], lines: [("x", 0.42), ("y", 0.51)] }
     write_earlier_days(tower)
-    write_file("now.csv", Tower { ..tower, rate: 24 }.csv(10, 6))
+    Csv.of(Tower { ..tower, rate: 24 }, 10, 6).save("now.csv")
     expect run_command(compare_all).stdout.starts_with("No change beyond normal")
   })
 }
 
-// Replaces the cells of each row for which `is_hit` of its time, in the columns from `first` to
-// `last`. `cell` is given what that column had in the row before.
-fn spoiled(
-  csv: Str,
-  first: Size,
-  last: Size,
-  is_hit: fn(F64) -> Bool,
-  cell: fn(Str) -> Text,
-) -> Text {
-  var rows = csv.lines().map(line => line.split(',').map(it => "{it}"))
-  for i in 2..rows.size {
-    if not is_hit(rows[i][0].to_float() else panic("a row has a time")) { continue }
-    for column in first..=last { rows[i][column] = cell(rows[i - 1][column]) }
-  }
-
-  rows.map(row => row.join(",") + "\n").join("")
-}
-
 test "a sensor that's frozen for most of each minute is refused" with scenarios {
   with_tool(() => {
-    csv = small_tower().csv(6, 1)
-    write_file("a.csv", spoiled(csv, 2, 2, time => time % 60.0 > 10.0, before => "{before}"))
+    var held = 0
+    frozen = Csv.of(small_tower(), 6, 1).changed("4x", (row, reading) => {
+      if row % rows_a_minute <= rows_a_minute / 6 { held = reading }
+      "{held}"
+    })
+
+    frozen.save("a.csv")
     expect run_command("patterns a.csv")
       == refused("a.csv: channel 4x is stuck: leave it out with --ignore 4x")
   })
@@ -174,9 +163,9 @@ test "a square tower whose y sensors only hiss isn't reported as unchanged" with
     tower = Tower { ..small_tower(), lines: [("x", 1.1), ("y", 1.1)] }
     write_earlier_days(tower)
 
-    var rng = random.new(1)
-    hissing = spoiled(tower.csv(10, 6), 4, 6, _ => true, _ => "{rng.below(1000)}")
-    write_file("now.csv", hissing)
+    var rng = random.new(1), day = Csv.of(tower, 10, 6)
+    for name in ["2y", "4y", "6y"] { day = day.changed(name, (_, _) => "{rng.below(1000)}") }
+    day.save("now.csv")
     report = run_command(compare_all).stdout
     expect report.starts_with("INCONCLUSIVE") and report.contains("line y")
   })
@@ -184,44 +173,26 @@ test "a square tower whose y sensors only hiss isn't reported as unchanged" with
 
 test "no channel is blamed for rows that are blank in all of them" with scenarios {
   with_tool(() => {
-    csv = small_tower().csv(6, 1)
-    write_file("a.csv", spoiled(csv, 1, 3, time => time % 60.0 > 59.0, _ => ""))
+    var day = Csv.of(small_tower(), 6, 1)
+    for name in ["2x", "4x", "6x"] {
+      day = day.blank_where(name, row => row % rows_a_minute > 59 * rows_a_minute / 60)
+    }
+
+    day.save("a.csv")
     expect run_command("patterns a.csv")
       == refused("a.csv: it needs 4 quiet windows of 84 s with no gap in them, and has 0")
   })
 }
 
-// At a row a second and --max-hz 0.4, it takes just this many rows to make four windows.
-const slow_rows = 4208
-
 // 2027-01-09T02:00:00Z, in seconds.
 const two_o_clock = 1_799_460_000
 
-// The readings in each row of a slow tower, whose lowest story keeps this share of its stiffness.
-fn slow_readings(seed: Int, kept: F64 = 1.0, rows: Size = slow_rows) -> List<Text> {
-  tower = Tower { floors: 6, sensors: [3, 6], lines: [("x", 0.07)], damage: [(1, kept)], rate: 1 }
-  tower.csv(rows.ceil_div(60), seed).lines()[1..=rows].map(row => row[row.find_or_end(',')..])
-}
-
-fn timed(readings: [Text], first_second: Int, is_dated: Bool, header: Str = "10x,20x") -> Text {
-  var csv = "time,{header}\n"
-  for i, cells in readings {
-    second = first_second + i
-    csv.add(if is_dated { time.format(Moment.from_seconds(second)) } else { "{second}" })
-    csv.add("{cells}\n")
-  }
-
-  csv
-}
-
 // Only early.csv and late.csv are dated, and they share one instant. Only late.csv has damage.
 fn write_slow_days() {
-  for i, name in ["a", "b", "c"] {
-    write_file("{name}.csv", timed(slow_readings(1 + i), 5000 * i, false))
-  }
+  for i, name in ["a", "b", "c"] { two_sensors(1 + i).starting_at(5000 * i).save("{name}.csv") }
 
-  write_file("early.csv", timed(slow_readings(4), two_o_clock - (slow_rows - 1), true))
-  write_file("late.csv", timed(slow_readings(5, 0.5), two_o_clock, true))
+  two_sensors(4).starting_at(two_o_clock - (slow_rows - 1), is_dated: true).save("early.csv")
+  two_sensors(5, 0.5).starting_at(two_o_clock, is_dated: true).save("late.csv")
 }
 
 fn compare_slow(arguments: Str) -> CommandResult { run_command("compare --max-hz 0.4 {arguments}") }
@@ -229,7 +200,7 @@ fn compare_slow(arguments: Str) -> CommandResult { run_command("compare --max-hz
 test "a recording from after the earthquake can't be among the earlier ones" with scenarios {
   with_tool(() => {
     write_slow_days()
-    write_file("next.csv", timed(slow_readings(6, 0.5), two_o_clock + 9000, true))
+    two_sensors(6, 0.5).starting_at(two_o_clock + 9000, is_dated: true).save("next.csv")
     expect compare_slow("--after late.csv a.csv next.csv b.csv c.csv")
       == refused("next.csv is given as an earlier recording, but was made after late.csv")
   })
@@ -238,9 +209,9 @@ test "a recording from after the earthquake can't be among the earlier ones" wit
 test "a trimmed copy of an earlier recording can't be the later one" with scenarios {
   with_tool(() => {
     write_slow_days()
-    readings = slow_readings(6, rows: slow_rows + 600)
-    write_file("whole.csv", timed(readings, two_o_clock, true))
-    write_file("trimmed.csv", timed(readings[600..], two_o_clock + 600, true))
+    whole = two_sensors(6, rows: slow_rows + 600).starting_at(two_o_clock, is_dated: true)
+    whole.save("whole.csv")
+    whole.cut(600, slow_rows + 600).save("trimmed.csv")
     expect compare_slow("--after trimmed.csv a.csv b.csv whole.csv")
       == refused("whole.csv and trimmed.csv overlap in time")
   })
@@ -261,9 +232,9 @@ test "dated recordings overlap if they share one instant" with scenarios {
 test "dated recordings in their right places are compared, in any order" with scenarios {
   with_tool(() => {
     write_slow_days()
-    write_file("1.csv", timed(slow_readings(6), two_o_clock - 2 * slow_rows, true))
-    write_file("2.csv", timed(slow_readings(7), two_o_clock - slow_rows, true))
-    write_file("undated.csv", timed(slow_readings(8), two_o_clock, false))
+    two_sensors(6).starting_at(two_o_clock - 2 * slow_rows, is_dated: true).save("1.csv")
+    two_sensors(7).starting_at(two_o_clock - slow_rows, is_dated: true).save("2.csv")
+    two_sensors(8).starting_at(two_o_clock).save("undated.csv")
     report = compare_slow("--after late.csv 2.csv a.csv undated.csv 1.csv").stdout
     expect report.starts_with("CHANGED")
   })
@@ -294,7 +265,7 @@ test "--quake has to be strictly between the earlier recordings and the later on
 test "undated recordings may overlap, unless there's --quake" with scenarios {
   with_tool(() => {
     write_slow_days()
-    write_file("d.csv", timed(slow_readings(6), 1000, false))
+    two_sensors(6).starting_at(1000).save("d.csv")
     files = "--after late.csv a.csv c.csv d.csv"
     expect compare_slow(files).stdout.starts_with("CHANGED")
     expect compare_slow("--quake 20000 {files}") == refused("a.csv and d.csv overlap in time")
@@ -355,7 +326,7 @@ test "whatever is found, --core takes out the floors and nothing else" with scen
   kept = each(1.0, 0.9, 0.8, 0.5, 0.1)
   with_tool(() => {
     write_slow_days()
-    write_file("now.csv", timed(slow_readings(6, kept), 20_000, false))
+    two_sensors(6, kept).starting_at(20_000).save("now.csv")
     files = "--after now.csv a.csv b.csv c.csv"
     (plain, core) = (compare_slow(files), compare_slow("--core {files}"))
 
@@ -402,8 +373,8 @@ test "--ignore is accepted just if one of the given files has each channel" with
   holder = each(0..5)
   with_tool(() => {
     for i in 0..5 {
-      (extra, header) = if i == holder { (",0", "10x,20x,15x") } else { ("", "10x,20x") }
-      write_file("{i}.csv", timed(slow_readings(1 + i).map(it => it + extra), 0, false, header))
+      day = two_sensors(1 + i)
+      (if i == holder { day.with_channel("15x", "0") } else { day }).save("{i}.csv")
     }
 
     for (command, given) in [
@@ -425,49 +396,8 @@ test "--ignore is accepted just if one of the given files has each channel" with
   })
 }
 
-// A slow tower with four sensors, whose lowest span keeps this share of its stiffness. It's
-// simulated with one story for each span, as more would sway too fast for a row a second.
-fn slow_table(seed: Int, kept: F64 = 1.0, rows: Size = slow_rows) -> Table {
-  tower = Tower {
-    floors: 4,
-    sensors: [1, 2, 3, 4],
-    lines: [("x", 0.07)],
-    damage: [(1, kept)],
-    rate: 1,
-  }
-
-  readings = tower.csv(rows.ceil_div(60), seed).lines()[1..=rows].join("\n")
-  lines = "time,5x,10x,15x,20x\n{readings}".lines()
-  Table { rows: lines.map(line => line.split(',').map(it => "{it}")) }
-}
-
-// A recording's cells, with the header first.
-data Table { rows: List<List<Text>> }
-
-fn Table.column(self, name: Str) -> Size { @rows[0].find(name) else panic("it has that channel") }
-
-fn Table.without(take self, name: Str) -> Table {
-  column = @column(name)
-  for edit row in @rows { _ = row.remove(column) }
-  self
-}
-
-// Gives the channel new cells. `cell` is given the second and the old reading.
-fn Table.changed(take self, name: Str, cell: fn(Int, Int) -> Text) -> Table {
-  column = @column(name)
-  for second, edit row in @rows[1..] {
-    row[column] = cell(second, row[column].to_int() else panic("it's a whole number"))
-  }
-
-  self
-}
-
-fn Table.save(self, name: Str) {
-  write_file(name, @rows.map(row => row.join(",") + "\n").join(""))
-}
-
 fn write_four_sensor_days() {
-  for i, name in ["a", "b", "c"] { slow_table(1 + i).save("{name}.csv") }
+  for i, name in ["a", "b", "c"] { four_sensors(1 + i).save("{name}.csv") }
 }
 
 const four_files = "--after now.csv a.csv b.csv c.csv"
@@ -497,9 +427,9 @@ test "a channel that one recording lacks is set aside, whatever the others have 
   lacking = each("now.csv", "b.csv")
   with_tool(() => {
     write_four_sensor_days()
-    slow_table(4).save("now.csv")
-    slow_table(5).without("20x").save(lacking)
-    slow_table(1).changed("20x", (_, _) => "broken").save("a.csv")
+    four_sensors(4).save("now.csv")
+    four_sensors(5).without("20x").save(lacking)
+    four_sensors(1).broken("20x").save("a.csv")
     expect_set_aside(
       four_files,
       ["20x"],
@@ -514,7 +444,7 @@ test "half of the channels may be set aside, and ignored ones count for nothing"
   set_time_limit(120s)
   with_tool(() => {
     write_four_sensor_days()
-    slow_table(4).without("15x").without("5x").save("now.csv")
+    four_sensors(4).without("15x").without("5x").save("now.csv")
     (low, high) = ("5x has no column in now.csv", "15x has no column in now.csv")
     lines = [low, high].map(it => "Sensor {it.replace(" has", " was set aside: it has")}.")
     expect_set_aside(four_files, ["5x", "15x"], [lines[0], lines[1]])
@@ -524,19 +454,12 @@ test "half of the channels may be set aside, and ignored ones count for nothing"
   })
 }
 
-fn Table.stuck(take self, name: Str) -> Table { @changed(name, (_, _) => "7") }
-
-// Blanks the channel's reading once in every `period` seconds.
-fn Table.patchy(take self, name: Str, period: Int = 60) -> Table {
-  @changed(name, (second, reading) => if second % period == period / 2 { "" } else { "{reading}" })
-}
-
 test "stuck and patchy channels are set aside, in any recording" with scenarios {
   set_time_limit(120s)
   (stuck_in, patchy_in) = (each("now.csv", "c.csv"), each("now.csv", "a.csv"))
   with_tool(() => {
     for i, name in ["a.csv", "b.csv", "c.csv", "now.csv"] {
-      var day = slow_table(1 + i, if i == 3 { 0.5 } else { 1.0 })
+      var day = four_sensors(1 + i, if i == 3 { 0.5 } else { 1.0 })
       if name == stuck_in { day = day.stuck("20x") }
       if name == patchy_in { day = day.patchy("10x") }
       day.save(name)
@@ -557,9 +480,8 @@ test "stuck and patchy channels are set aside, in any recording" with scenarios 
 test "a whole line may be set aside" with scenarios {
   with_tool(() => {
     for i, name in ["a", "b", "c", "now"] {
-      cells = if name == "now" { ",7,7" } else { ",1," }
-      readings = slow_readings(1 + i).map(it => it + cells)
-      write_file("{name}.csv", timed(readings, 0, false, "10x,20x,20w,10w"))
+      (high, low) = if name == "now" { ("7", "7") } else { ("1", "") }
+      two_sensors(1 + i).with_channel("20w", high).with_channel("10w", low).save("{name}.csv")
     }
 
     expect_set_aside(
@@ -577,17 +499,17 @@ test "a whole line may be set aside" with scenarios {
 test "the refusal of too many failed channels names each of them" with scenarios {
   with_tool(() => {
     write_four_sensor_days()
-    slow_table(4).without("5x").patchy("10x").save("now.csv")
+    four_sensors(4).without("5x").patchy("10x").save("now.csv")
     reasons = "5x has no column in now.csv, 10x has too many blanks in now.csv"
     expect compare_slow("--ignore 15x {four_files}")
       == refused("over half of the 3 channels would be set aside: {reasons}")
 
-    slow_table(2).stuck("20x").save("b.csv")
+    four_sensors(2).stuck("20x").save("b.csv")
     expect compare_slow(four_files)
       == refused("over half of the 4 channels would be set aside: {reasons}, 20x is stuck in b.csv")
 
-    slow_table(4).stuck("5x").stuck("10x").save("now.csv")
-    slow_table(2).stuck("15x").stuck("20x").save("b.csv")
+    four_sensors(4).stuck("5x").stuck("10x").save("now.csv")
+    four_sensors(2).stuck("15x").stuck("20x").save("b.csv")
     for name in ["5x", "10x", "15x", "20x"] {
       expect_refusal("compare --max-hz 0.4 {four_files}", " {name} is stuck in")
     }
@@ -598,16 +520,16 @@ test "a refusal that names no channel stays, unless one that's set aside caused 
   set_time_limit(120s)
   with_tool(() => {
     write_four_sensor_days()
-    slow_table(4).stuck("5x").stuck("10x").stuck("15x").stuck("20x").save("now.csv")
+    four_sensors(4).stuck("5x").stuck("10x").stuck("15x").stuck("20x").save("now.csv")
     expect compare_slow(four_files) == refused("now.csv: all of its channels are stuck")
 
-    slow_table(4).changed("5x", (_, _) => "broken").save("now.csv")
-    slow_table(3).stuck("10x").save("c.csv")
+    four_sensors(4).broken("5x").save("now.csv")
+    four_sensors(3).stuck("10x").save("c.csv")
     expect_refusal("compare --max-hz 0.4 {four_files}", "now.csv: line 2: a reading is")
     expect compare_slow("--after c.csv a.csv missing.csv b.csv")
       == refused("missing.csv: no such file or folder")
 
-    slow_table(3).stuck("5x").save("c.csv")
+    four_sensors(3).stuck("5x").save("c.csv")
     expect_set_aside(four_files, ["5x"], ["Sensor 5x was set aside: it is stuck in c.csv."])
   })
 }
@@ -615,8 +537,7 @@ test "a refusal that names no channel stays, unless one that's set aside caused 
 test "the fastest sway to look for goes by the top sensor that's left" with scenarios {
   with_tool(() => {
     for i, name in ["a", "b", "c", "now"] {
-      readings = slow_readings(1 + i).map(it => "{it},7")
-      write_file("{name}.csv", timed(readings, 0, false, "125x,250x,251x"))
+      two_sensors(1 + i).named(["125x", "250x"]).with_channel("251x", "7").save("{name}.csv")
     }
 
     report = run_command("compare {four_files}").stdout
@@ -631,12 +552,12 @@ test "a channel that's kept is refused as it is, and others are still set aside"
   set_time_limit(120s)
   with_tool(() => {
     write_four_sensor_days()
-    slow_table(4).stuck("20x").save("now.csv")
+    four_sensors(4).stuck("20x").save("now.csv")
     expect compare_slow("--keep 5x --keep 020x {four_files}")
       == refused("now.csv: channel 20x is stuck: leave it out with --ignore 20x")
     expect compare_slow("--keep 5x {four_files}") == compare_slow(four_files)
 
-    slow_table(4).without("5x").patchy("10x").save("now.csv")
+    four_sensors(4).without("5x").patchy("10x").save("now.csv")
     expect compare_slow("--keep 10x {four_files}")
       == refused("now.csv: channel 10x lacks too many readings: leave it out with --ignore 10x")
     expect compare_slow("--keep 5x {four_files}") == refused(
@@ -659,32 +580,13 @@ test "a --keep that no file has, or that's also ignored, is refused by name" wit
   })
 }
 
-type Trouble = reversed | doubled | halved | spiky | hissing | drowned
-
-fn Table.troubled(take self, name: Str, trouble: Trouble) -> Table {
-  var rng = random.new(1)
-  level = @rows[1..].map(row => (row[@column(name)].to_int() else panic("it's whole")).abs()).max()
-  reach = level else panic("it has rows")
-  @changed(name, (second, reading) => {
-    hiss = rng.below(reach) - reach / 2
-    match trouble {
-      :reversed => "{-reading}"
-      :doubled => "{2 * reading}"
-      :halved => "{F64(reading) / 2.0}"
-      :spiky => if second % 60 == 30 { "-999999" } else { "{reading}" }
-      :hissing => "{hiss}"
-      :drowned => "{reading + 4 * hiss}"
-    }
-  })
-}
-
 test "a sensor that disagrees with its line is set aside, in any recording" with scenarios {
   set_time_limit(120s)
   (trouble, file) = (each(Trouble.all), each("now.csv", "b.csv"))
   with_tool(() => {
     write_four_sensor_days()
-    slow_table(4, 0.7).save("now.csv")
-    (if file == "b.csv" { slow_table(2) } else { slow_table(4, 0.7) }).troubled("15x", trouble)
+    four_sensors(4, 0.7).save("now.csv")
+    (if file == "b.csv" { four_sensors(2) } else { four_sensors(4, 0.7) }).troubled("15x", trouble)
       .save(file)
     line = "Sensor 15x was set aside: it disagrees with its line in {file}."
     expect_set_aside(four_files, ["15x"], [line])
@@ -699,8 +601,8 @@ test "disagreement is judged only while a line has three channels left" with sce
   set_time_limit(120s)
   with_tool(() => {
     write_four_sensor_days()
-    slow_table(4, 0.7).troubled("15x", :reversed).save("now.csv")
-    slow_table(3).stuck("20x").save("c.csv")
+    four_sensors(4, 0.7).troubled("15x", :reversed).save("now.csv")
+    four_sensors(3).stuck("20x").save("c.csv")
     stuck = "Sensor 20x was set aside: it is stuck in c.csv."
     reversed = "Sensor 15x was set aside: it disagrees with its line in now.csv."
     expect_set_aside(four_files, ["15x", "20x"], [reversed, stuck, top_lost])
@@ -711,27 +613,16 @@ test "disagreement is judged only while a line has three channels left" with sce
 
 test "patterns sets nothing aside" with scenarios {
   with_tool(() => {
-    slow_table(1).troubled("15x", :spiky).save("a.csv")
+    four_sensors(1).troubled("15x", :spiky).save("a.csv")
     expect run_command("patterns --max-hz 0.4 a.csv").stdout.contains("Shape at 15x")
   })
-}
-
-// Saves the rows as p1.csv, p2.csv and so on, with a new piece at each of the `cuts`. Returns the
-// options that give them.
-fn Table.save_pieces(self, cuts: [Int]) -> Text {
-  ends = [0] + cuts + [@rows.size - 1]
-  for i in 1..ends.size {
-    Table { rows: [@rows[0]] + @rows[1..][ends[i - 1]..ends[i]] }.save("p{i}.csv")
-  }
-
-  List.filled_by(cuts.size + 1, i => "--after p{i + 1}.csv").join(" ")
 }
 
 // A longer name widens a table's column.
 fn words_of(text: Str) -> List<Text> { text.lines().map(line => line.words().list().join(" ")) }
 
 // Checks the report or the refusal against the one that a single file of the same rows gives.
-fn expect_as_one_file(day: Table, cuts: [Int], options: Str = "") -> CommandResult {
+fn expect_as_one_file(day: Csv, cuts: [Int], options: Str = "") -> CommandResult {
   day.save("now.csv")
   whole = compare_slow("{options} {four_files}")
   found = compare_slow("{options} {day.save_pieces(cuts)} a.csv b.csv c.csv")
@@ -746,7 +637,7 @@ test "pieces that are each shorter than a window make one recording, and waste n
     with scenarios {
   with_tool(() => {
     write_four_sensor_days()
-    report = expect_as_one_file(slow_table(4, 0.5), [1000, 2000, 3000, 4000]).stdout
+    report = expect_as_one_file(four_sensors(4, 0.5), [1000, 2000, 3000, 4000]).stdout
     expect report.starts_with("CHANGED") and report.contains("Look first at floors 0 to 5.")
     expect report.contains(
       "\np1.csv to p5.csv (after)          70.1     0                      0\n\n"
@@ -758,7 +649,7 @@ test "a piece may have one row or none, and needn't end in a line feed" with sce
   with_tool(() => {
     write_four_sensor_days()
     cuts: List<Int> = [0, 2000, 2001, 2001, slow_rows]
-    report = expect_as_one_file(slow_table(4, 0.5), cuts, "--core")
+    report = expect_as_one_file(four_sensors(4, 0.5), cuts, "--core")
     expect report.stdout.starts_with("CHANGED")
 
     for i in 1..=6 {
@@ -775,19 +666,20 @@ test "sensors are judged over all of the pieces" with scenarios {
   with_tool(() => {
     write_four_sensor_days()
     for (day, reason) in [
-      (slow_table(4).changed("10x", (at, it) => if at < 1000 { "{it}" } else { "7" }), "is stuck"),
-      (slow_table(4).patchy("10x"), "has too many blanks"),
-      (slow_table(4).without("10x"), "has no column"),
-      (slow_table(4).troubled("10x", :reversed), "disagrees with its line"),
+      (
+        four_sensors(4).changed("10x", (at, it) => if at < 1000 { "{it}" } else { "7" }),
+        "is stuck",
+      ),
+      (four_sensors(4).patchy("10x"), "has too many blanks"),
+      (four_sensors(4).without("10x"), "has no column"),
+      (four_sensors(4).troubled("10x", :reversed), "disagrees with its line"),
     ] {
       expect expect_as_one_file(day, [1000]).stdout
         .contains("Sensor 10x was set aside: it {reason} in p1.csv to p2.csv.")
     }
 
     // It's stuck for all of the first piece, but that's only one window of five.
-    var longer = slow_table(4)
-    longer.rows.extend(slow_table(5).rows[1..=1052])
-    for second, edit row in longer.rows[1..] { row[0] = "{second}" }
+    longer = four_sensors(4).followed_by(four_sensors(5).cut(0, 1052)).starting_at(0)
     brief = longer.changed("10x", (at, it) => if at < 1000 { "7" } else { "{it}" })
     expect expect_as_one_file(brief, [1000]).stdout.starts_with("No change")
   })
@@ -797,12 +689,12 @@ test "a refusal of the whole recording names its first and last pieces" with sce
   set_time_limit(120s)
   with_tool(() => {
     write_four_sensor_days()
-    (day, name) = (slow_table(4), "p1.csv to p3.csv")
-    expect expect_as_one_file(Table { rows: day.rows[..=3000] }, [1000, 2000])
+    (day, name) = (four_sensors(4), "p1.csv to p3.csv")
+    expect expect_as_one_file(day.cut(0, 3000), [1000, 2000])
       == refused("{name}: it needs 4 quiet windows of 1051 s with no gap in them, and has 2")
-    expect expect_as_one_file(Table { rows: day.rows[..1] }, [0, 0])
+    expect expect_as_one_file(day.cut(0, 0), [0, 0])
       == refused("{name}: it has fewer than two rows")
-    expect expect_as_one_file(slow_table(2), [1000, 2000])
+    expect expect_as_one_file(four_sensors(2), [1000, 2000])
       == refused("b.csv and {name} are the same recording")
     expect expect_as_one_file(day.stuck("5x"), [1000, 2000], "--keep 5x")
       == refused("{name}: channel 5x is stuck: leave it out with --ignore 5x")
@@ -812,11 +704,7 @@ test "a refusal of the whole recording names its first and last pieces" with sce
 test "rows that were lost at a join are still a gap" with scenarios {
   with_tool(() => {
     write_four_sensor_days()
-    var day = slow_table(4)
-    for second, edit row in day.rows[1..] {
-      row[0] = "{if second < 2000 { second } else { second + 1 }}"
-    }
-
+    day = four_sensors(4).timed(row => "{if row < 2000 { row } else { row + 1 }}")
     expect expect_as_one_file(day, [2000]).stderr.contains("with no gap in them, and has 3")
   })
 }
@@ -824,12 +712,9 @@ test "rows that were lost at a join are still a gap" with scenarios {
 test "a recording in pieces lasts from the first of their rows to the last" with scenarios {
   with_tool(() => {
     write_slow_days()
-    readings = slow_readings(6, 0.5)
-    write_file("p1.csv", "time,10x,20x\n")
-    write_file("p2.csv", timed(readings[..1], two_o_clock, true))
-    write_file("p3.csv", timed(readings[1..], two_o_clock + 1, true))
-    write_file("next.csv", timed(slow_readings(7), two_o_clock + slow_rows - 1, true))
-    files = "--after p1.csv --after p2.csv --after p3.csv a.csv b.csv c.csv"
+    pieces = two_sensors(6, 0.5).starting_at(two_o_clock, is_dated: true).save_pieces([0, 1])
+    two_sensors(7).starting_at(two_o_clock + slow_rows - 1, is_dated: true).save("next.csv")
+    files = "{pieces} a.csv b.csv c.csv"
     expect compare_slow("--quake {two_o_clock - 1} {files}").stdout.starts_with("CHANGED")
     expect compare_slow("--quake {two_o_clock} {files}") == refused(
       "p1.csv to p3.csv is given as the later recording, but doesn't begin after the earthquake"
@@ -845,7 +730,7 @@ test "a recording in pieces lasts from the first of their rows to the last" with
 test "a piece that's at fault is refused by its own name, and its own line" with scenarios {
   with_tool(() => {
     write_slow_days()
-    write_file("p1.csv", timed(slow_readings(6)[..2000], 20_000, false))
+    two_sensors(6).cut(0, 2000).starting_at(20_000).save("p1.csv")
     write_file("none.csv", "time,10x,20x\n")
     files = "--after p1.csv --after none.csv --after p3.csv --after none.csv a.csv b.csv c.csv"
     expect compare_slow(files) == refused("p3.csv: no such file or folder")
@@ -899,9 +784,9 @@ test "--after is needed, and the help says that it can be repeated" with scenari
 // Saves a damaged recording as p1.csv and p2.csv, each of which is long enough to be used alone.
 // The second begins 60 s after the first ends.
 fn write_long_pieces(is_dated: Bool = false) {
-  readings = slow_readings(6, 0.5, 2 * slow_rows)
-  write_file("p1.csv", timed(readings[..slow_rows], 20_000, is_dated))
-  write_file("p2.csv", timed(readings[slow_rows..], 20_000 + slow_rows + 59, is_dated))
+  day = two_sensors(6, 0.5, 2 * slow_rows)
+  day.cut(0, slow_rows).starting_at(20_000, is_dated).save("p1.csv")
+  day.cut(slow_rows, 2 * slow_rows).starting_at(20_000 + slow_rows + 59, is_dated).save("p2.csv")
 }
 
 const both_pieces = "--after p1.csv --after p2.csv"
@@ -938,43 +823,43 @@ test "a piece that lacks its --after can't be an earlier recording" with scenari
 
 type Copying = exact | crlf | unended | blank_lines | swapped_columns | from_zero | as_dates
 
-fn copy_of(readings: [Text], first_second: Int, copying: Copying) -> Text {
-  csv = timed(readings, first_second, false)
+fn copy_of(day: Csv, first_second: Int, copying: Copying) -> Text {
+  piece = day.starting_at(first_second)
   match copying {
-    :exact => csv
-    :crlf => "\u{feff}" + csv.replace("\n", "\r\n")
-    :unended => csv.trim_end()
-    :blank_lines => csv.replace("20x\n", "20x\n\n \n")
+    :exact => piece.text()
+    :crlf => "\u{feff}" + piece.text().replace("\n", "\r\n")
+    :unended => piece.text().trim_end()
+    :blank_lines => piece.text().replace("20x\n", "20x\n\n \n")
     :swapped_columns => {
-      swapped = readings.map(it => ",{it[1..].split(',').list().reversed().join(".0, ")}")
-      timed(swapped, first_second, false, "20x,10x")
+      rows: List<List<Text>> = piece.rows.map(row => [row[0], "{row[2]}.0", " {row[1]}"])
+      Csv { channels: piece.channels.reversed(), rows }.text()
     }
-    :from_zero => timed(readings, 0, false)
-    :as_dates => timed(readings, first_second, true)
+    :from_zero => day.starting_at(0).text()
+    :as_dates => day.starting_at(first_second, is_dated: true).text()
   }
 }
 
 test "no piece is an earlier recording too, however it was copied" with scenarios {
   set_time_limit(120s)
   with_tool(() => {
-    pieces = List.filled_by(3, i => slow_readings(6 + i, 0.5))
+    pieces = List.filled_by(3, i => two_sensors(6 + i, 0.5))
     for i, name in ["a", "b", "c"] {
-      write_file("{name}.csv", timed(slow_readings(1 + i), 0, false))
-      write_file("p{i}.csv", timed(pieces[i], 20_000 + i * slow_rows, false))
+      two_sensors(1 + i).save("{name}.csv")
+      pieces[i].starting_at(20_000 + i * slow_rows).save("p{i}.csv")
     }
 
     later = "--after p0.csv --after p1.csv --after p2.csv"
-    for i, readings in pieces {
+    for i, piece in pieces {
       for copying in Copying.all {
-        write_file("d.csv", copy_of(readings, 20_000 + i * slow_rows, copying))
+        write_file("d.csv", copy_of(piece, 20_000 + i * slow_rows, copying))
         var earlier = ["a.csv", "b.csv", "c.csv"].map(it => "{it}")
         earlier.insert(Int(copying) % 4, "d.csv")
         expect compare_slow("{later} {earlier.join(" ")}") == is_piece("d.csv", "p{i}.csv")
       }
 
       // Another recording may have a piece's times, and even its first rows.
-      other = readings[..100] + slow_readings(4)[100..]
-      write_file("d.csv", timed(other, 20_000 + i * slow_rows, false))
+      other = piece.cut(0, 100).followed_by(two_sensors(4).cut(100, slow_rows))
+      other.starting_at(20_000 + i * slow_rows).save("d.csv")
       expect compare_slow("{later} a.csv b.csv c.csv d.csv").stdout.starts_with("CHANGED")
     }
   })
@@ -983,11 +868,10 @@ test "no piece is an earlier recording too, however it was copied" with scenario
 test "a copy of a piece is known by the channels that are used" with scenarios {
   with_tool(() => {
     write_four_sensor_days()
-    slow_table(4, 0.5).save("p1.csv")
+    four_sensors(4, 0.5).save("p1.csv")
     write_file("p2.csv", "time,5x,10x,15x,20x\n")
-    slow_table(4, 0.5).stuck("5x").save("d.csv")
-    more = slow_table(5, 0.5).rows[1..].map(row => ",{row[1..].join(",")}")
-    write_file("p3.csv", timed(more, 5000, false, "5x,10x,15x,20x"))
+    four_sensors(4, 0.5).stuck("5x").save("d.csv")
+    four_sensors(5, 0.5).starting_at(5000).save("p3.csv")
     files = "{both_pieces} --after p3.csv a.csv b.csv c.csv d.csv"
     expect compare_slow("--ignore 5x {files}") == is_piece("d.csv", "p1.csv")
     expect compare_slow(files) == is_piece("d.csv", "p1.csv")
@@ -1001,12 +885,13 @@ test "an earlier recording is refused just if it begins up to 60 s after the lat
   with_tool(() => {
     write_slow_days()
     write_long_pieces(is_later_dated)
-    (last, rest) = (20_000 + 2 * slow_rows + 58, slow_readings(7))
+    last = 20_000 + 2 * slow_rows + 58
+    rest = two_sensors(7).starting_at(last + 63, is_dated)
     for micros in [-1, 0, 1_000_000, 60_000_000, 60_000_001] {
       first = 1_000_000 * last + micros
       moment = Moment.checked_from_micros(first) else panic("it's in 1970")
       cell = if is_dated { time.format(moment) } else { "{F64(first) / 1e6}" }
-      write_file("d.csv", timed(rest, last + 63, is_dated).replace("20x\n", "20x\n{cell},1,1\n"))
+      Csv { ..rest, rows: [[cell, "1", "1"]] }.followed_by(rest).save("d.csv")
       result = compare_slow("{both_pieces} a.csv d.csv b.csv c.csv")
       if 0 <= micros <= 60_000_000 {
         expect result == follows("d.csv", "p1.csv to p2.csv")
@@ -1057,7 +942,7 @@ test "several times of --quake are accepted just if each one is, in any order" w
   set_time_limit(120s)
   with_tool(() => {
     write_slow_days()
-    write_file("now.csv", timed(slow_readings(6), 20_000, false))
+    two_sensors(6).starting_at(20_000).save("now.csv")
     times = ["14207", "1970-01-01T03:56:48Z", "19999.999999", "20000", "noon"]
     alone = times.map(it => compare_slow("--quake {it} {four_files}"))
     expect alone.map(it => it.exit_code) == [2, 0, 0, 2, 2]
@@ -1080,7 +965,7 @@ test "a badly weakened top story doesn't send the engineer downstairs" with scen
   with_tool(() => {
     tower = Tower { floors: 8, sensors: [2, 4, 6, 8], lines: [("x", 0.6), ("y", 0.75)], taper: 3.0 }
     write_earlier_days(tower)
-    write_file("now.csv", Tower { ..tower, damage: [(8, 0.1)] }.csv(10, 6))
+    Csv.of(Tower { ..tower, damage: [(8, 0.1)] }, 10, 6).save("now.csv")
     findings = findings_of(run_command(compare_all))
     expect findings.has("Sensor 8x was set aside: it disagrees with its line in now.csv.")
     expect not findings.any(it => it.contains("floors 0 to") or it.contains("floors 2 to"))
@@ -1107,8 +992,8 @@ test "the floors are left out just if a top sensor disagrees in the later record
   (kept, file) = (each(1.0, 0.7), each("now.csv", "b.csv"))
   with_tool(() => {
     write_four_sensor_days()
-    slow_table(4, kept).save("now.csv")
-    sound = if file == "b.csv" { slow_table(2) } else { slow_table(4, kept) }
+    four_sensors(4, kept).save("now.csv")
+    sound = if file == "b.csv" { four_sensors(2) } else { four_sensors(4, kept) }
     for (name, trouble, options, is_top) in [
       ("20x", Trouble.reversed, "", true),
       ("20x", Trouble.hissing, "", true),
@@ -1132,7 +1017,7 @@ test "the floors are left out just if a top sensor disagrees in the later record
 test "a sensor isn't the top one because another above it was set aside" with scenarios {
   with_tool(() => {
     write_four_sensor_days()
-    slow_table(4, 0.7).stuck("20x").troubled("15x", :reversed).save("now.csv")
+    four_sensors(4, 0.7).stuck("20x").troubled("15x", :reversed).save("now.csv")
     reversed = "Sensor 15x was set aside: it disagrees with its line in now.csv."
     stuck = "Sensor 20x was set aside: it is stuck in now.csv."
     expect_set_aside(four_files, ["15x", "20x"], [reversed, stuck, top_lost])
@@ -1149,16 +1034,15 @@ type Failure =
   | reversed_5
   | reversed_10
 
-fn failed_table(seed: Int, failure: Failure) -> Table {
-  day = slow_table(seed, rows: slow_rows / 4 * 5)
+fn failed_day(seed: Int, failure: Failure) -> Csv {
+  day = four_sensors(seed, rows: slow_rows / 4 * 5)
   match failure {
     :stuck_10 => day.stuck("10x")
     :stuck_15 => day.stuck("15x")
     :patchy_10 => day.patchy("10x")
-    :shared_blanks => day
-      .changed("10x", (at, it) => if at == 1051 { "" } else { "{it}" })
-      .changed("15x", (at, it) => if at == 3155 { "" } else { "{it}" })
-    :broken_15 => day.changed("15x", (_, _) => "broken")
+    :shared_blanks =>
+      day.blank_where("10x", row => row == 1051).blank_where("15x", row => row == 3155)
+    :broken_15 => day.broken("15x")
     :reversed_5 => day.troubled("5x", :reversed)
     :reversed_10 => day.troubled("10x", :reversed)
   }
@@ -1169,10 +1053,10 @@ test "the same sensors are set aside, for the same reasons, in any order of the 
   set_time_limit(120s)
   first = each(Failure.all)
   with_tool(() => {
-    for i, name in ["c", "d", "e", "now"] { slow_table(3 + i).save("{name}.csv") }
-    failed_table(1, first).save("a.csv")
+    for i, name in ["c", "d", "e", "now"] { four_sensors(3 + i).save("{name}.csv") }
+    failed_day(1, first).save("a.csv")
     for second in Failure.all[Int(first) + 1..] {
-      failed_table(2, second).save("b.csv")
+      failed_day(2, second).save("b.csv")
       reports = ["a.csv b.csv c.csv d.csv e.csv", "e.csv b.csv d.csv a.csv c.csv"].map(files => {
         result = compare_slow("--ignore 20x --after now.csv {files}")
         (result.exit_code, result.stdout.cut_text("\nRecording  ").0.replace("b.csv", "a.csv"))

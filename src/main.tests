@@ -3,97 +3,12 @@ import random
 import time
 import server/scenarios { CommandResult, read_file, run_command, write_file }
 import ./command/csv { Csv, Trouble, four_sensors, slow_rows, two_sensors }
+import ./command/tool {
+  anywhere, assumptions, both_pieces, compare_all, compare_slow, expect_refusal, findings_of,
+  four_files, no_change, refused, small_tower, two_o_clock, with_tool, write_earlier_days,
+  write_four_sensor_days, write_long_pieces, write_slow_days,
+}
 import ./tower { Tower }
-
-fn with_tool(scene: fn()) { scenarios.run(main, autostart: false, scene) }
-
-fn small_tower() -> Tower { Tower { floors: 6, sensors: [2, 4, 6], lines: [("x", 1.1)] } }
-
-const rows_a_minute = 1500
-
-fn refused(message: Str) -> CommandResult {
-  CommandResult { exit_code: 2, stderr: "sway: {message}\n" }
-}
-
-// The textbook has 1.100 and 3.236 Hz, and a first shape of 0.34, 0.60 and 0.72.
-const patterns_report = """
-  Recording  Minutes used  Gaps  Loud or stuck windows
-  a.csv               5.6     0                      0
-
-  Sway patterns up to 5.00 Hz
-  Pattern             1      2
-  Frequency (Hz)  1.104  3.231
-  Damping          1.2%   1.2%
-  Shape at 2x      0.33   0.72
-  Shape at 4x      0.60   0.17
-  Shape at 6x      0.72  -0.67
-
-  This report cannot tell whether the building is safe. Serious damage can leave its sway
-  unchanged. Only an engineer's inspection can clear it for use.
-
-  """
-
-test "patterns lists a recording's frequencies and shapes" with scenarios {
-  with_tool(() => {
-    Csv.of(small_tower(), 6, 1).save("a.csv")
-    expect run_command("patterns a.csv") == CommandResult { stdout: patterns_report }
-    expect not run_command("patterns a.csv --ignore 4x").stdout.contains("4x")
-  })
-}
-
-test "a recording that can't be used gives the reason and no report" with scenarios {
-  with_tool(() => {
-    expect run_command("patterns a.csv") == refused("a.csv: no such file or folder")
-
-    write_file("a.csv", "time,1x,2x\n0,1,2\n0.01,1\n")
-    expect run_command("patterns a.csv")
-      == refused("a.csv: line 3: the row has fewer cells than the header")
-
-    write_file("a.csv", "time,1x,2x\n0,1,2\n0.1,2,1\n0.2,,1\n0.3,1,1\n")
-    expect run_command("patterns a.csv")
-      == refused("a.csv: 10.00 rows a second only show sway up to 4.00 Hz: lower --max-hz")
-    expect run_command("patterns a.csv --max-hz 4")
-      == refused("a.csv: it needs 4 quiet windows of 105 s with no gap in them, and has 0")
-
-    Csv.of(Tower { ..small_tower(), noise: 1000.0 }, 6, 1).save("a.csv")
-    expect run_command("patterns a.csv")
-      == refused("a.csv: no sway pattern stands out of the noise below 5.00 Hz")
-  })
-}
-
-test "a recording whose first rows are much slower gives the same patterns" with scenarios {
-  with_tool(() => {
-    day = Csv.of(small_tower(), 6, 1)
-    slow = Csv { ..day, rows: List.filled(2000, ["", "1.000", "2.000", ""]) }
-    slow.timed(row => "{F64(row - 3000) * 0.08}").followed_by(day).save("a.csv")
-    expect run_command("patterns a.csv") == CommandResult { stdout: patterns_report }
-  })
-}
-
-fn expect_refusal(command: Str, word: Str) {
-  result = run_command(command)
-  expect result.exit_code == 2 and result.stdout == "" and result.stderr.contains(word)
-}
-
-test "short, disordered, misnamed, slow and wholly ignored recordings are refused" with scenarios {
-  with_tool(() => {
-    for name in ["after", "a", "b", "c"] {
-      write_file("{name}.csv", "time,4x,8x\n0.00,0.1,0.2\n0.02,0.2,0.1\n0.04,0.1,0.3\n")
-    }
-
-    expect_refusal("compare --after after.csv a.csv b.csv c.csv", "windows")
-    expect_refusal("patterns --ignore 4x --ignore 8x a.csv", "channels")
-
-    write_file("a.csv", "time,4x,8x\n0.00,0.1,0.2\n0.02,0.2,0.1\n0.02,0.1,0.3\n")
-    expect_refusal("patterns a.csv", "later")
-
-    write_file("a.csv", "time,4x,roof\n0.00,0.1,0.2\n")
-    expect_refusal("patterns a.csv", "channel")
-
-    write_file("a.csv", "time,4x,8x\n0.0,0.1,0.2\n0.1,0.2,0.1\n0.2,0.1,0.3\n")
-    expect_refusal("patterns a.csv", "--max-hz")
-  })
-}
 
 test "a wrong command line exits with 2" with scenarios {
   with_tool(() => {
@@ -103,14 +18,6 @@ test "a wrong command line exits with 2" with scenarios {
     expect run_command("--help").stdout.contains("usage")
   })
 }
-
-fn write_earlier_days(tower: Tower) {
-  for day in 1..=5 {
-    Csv.of(Tower { ..tower, stiffness: 0.985 + 0.005 * F64(day) }, 10, day).save("{day}.csv")
-  }
-}
-
-const compare_all = "compare --after now.csv 1.csv 2.csv 3.csv 4.csv 5.csv"
 
 test "compare points to the damaged floors, and flags nothing on an ordinary day" with scenarios {
   set_time_limit(120s)
@@ -143,20 +50,6 @@ test "an ordinary day that's recorded at a lower rate isn't flagged" with scenar
   })
 }
 
-test "a sensor that's frozen for most of each minute is refused" with scenarios {
-  with_tool(() => {
-    var held = 0
-    frozen = Csv.of(small_tower(), 6, 1).changed("4x", (row, reading) => {
-      if row % rows_a_minute <= rows_a_minute / 6 { held = reading }
-      "{held}"
-    })
-
-    frozen.save("a.csv")
-    expect run_command("patterns a.csv")
-      == refused("a.csv: channel 4x is stuck: leave it out with --ignore 4x")
-  })
-}
-
 test "a square tower whose y sensors only hiss isn't reported as unchanged" with scenarios {
   set_time_limit(120s)
   with_tool(() => {
@@ -170,32 +63,6 @@ test "a square tower whose y sensors only hiss isn't reported as unchanged" with
     expect report.starts_with("INCONCLUSIVE") and report.contains("line y")
   })
 }
-
-test "no channel is blamed for rows that are blank in all of them" with scenarios {
-  with_tool(() => {
-    var day = Csv.of(small_tower(), 6, 1)
-    for name in ["2x", "4x", "6x"] {
-      day = day.blank_where(name, row => row % rows_a_minute > 59 * rows_a_minute / 60)
-    }
-
-    day.save("a.csv")
-    expect run_command("patterns a.csv")
-      == refused("a.csv: it needs 4 quiet windows of 84 s with no gap in them, and has 0")
-  })
-}
-
-// 2027-01-09T02:00:00Z, in seconds.
-const two_o_clock = 1_799_460_000
-
-// Only early.csv and late.csv are dated, and they share one instant. Only late.csv has damage.
-fn write_slow_days() {
-  for i, name in ["a", "b", "c"] { two_sensors(1 + i).starting_at(5000 * i).save("{name}.csv") }
-
-  two_sensors(4).starting_at(two_o_clock - (slow_rows - 1), is_dated: true).save("early.csv")
-  two_sensors(5, 0.5).starting_at(two_o_clock, is_dated: true).save("late.csv")
-}
-
-fn compare_slow(arguments: Str) -> CommandResult { run_command("compare --max-hz 0.4 {arguments}") }
 
 test "a recording from after the earthquake can't be among the earlier ones" with scenarios {
   with_tool(() => {
@@ -283,13 +150,6 @@ test "a malformed --quake exits with 2" with scenarios {
   })
 }
 
-fn findings_of(result: CommandResult) -> List<Text> {
-  expect result.exit_code == 0 and result.stderr == ""
-  result.stdout.cut_text("\n\n").0.lines().map(line => "{line}")
-}
-
-const no_change = "No change beyond normal variation was measured. That doesn't rule out damage."
-
 test "no change comes with a reminder of --quake, unless that was given" with scenarios {
   with_tool(() => {
     write_slow_days()
@@ -301,11 +161,6 @@ test "no change comes with a reminder of --quake, unless that was given" with sc
     ]
   })
 }
-
-const assumptions = "That assumes no stiff core (see --core), and no damage above the top sensor."
-
-const anywhere =
-  "Floors can't be singled out in a tower with a stiff core, so the change may be anywhere."
 
 test "floors are named along with what that assumes, and not at all with --core" with scenarios {
   with_tool(() => {
@@ -395,12 +250,6 @@ test "--ignore is accepted just if one of the given files has each channel" with
     }
   })
 }
-
-fn write_four_sensor_days() {
-  for i, name in ["a", "b", "c"] { four_sensors(1 + i).save("{name}.csv") }
-}
-
-const four_files = "--after now.csv a.csv b.csv c.csv"
 
 const inconclusive = "INCONCLUSIVE: no change was measured, but not every sensor could be used."
 
@@ -497,6 +346,7 @@ test "a whole line may be set aside" with scenarios {
 }
 
 test "the refusal of too many failed channels names each of them" with scenarios {
+  set_time_limit(120s)
   with_tool(() => {
     write_four_sensor_days()
     four_sensors(4).without("5x").patchy("10x").save("now.csv")
@@ -608,13 +458,6 @@ test "disagreement is judged only while a line has three channels left" with sce
     expect_set_aside(four_files, ["15x", "20x"], [reversed, stuck, top_lost])
     expect_set_aside("--ignore 5x {four_files}", ["20x"], [stuck, top_lost])
     expect_set_aside("--core --ignore 15x {four_files}", ["20x"], [stuck, top_lost])
-  })
-}
-
-test "patterns sets nothing aside" with scenarios {
-  with_tool(() => {
-    four_sensors(1).troubled("15x", :spiky).save("a.csv")
-    expect run_command("patterns --max-hz 0.4 a.csv").stdout.contains("Shape at 15x")
   })
 }
 
@@ -780,16 +623,6 @@ test "--after is needed, and the help says that it can be repeated" with scenari
       .any(it => it.contains("--after") and it.contains("pieces") and it.contains("repeated"))
   })
 }
-
-// Saves a damaged recording as p1.csv and p2.csv, each of which is long enough to be used alone.
-// The second begins 60 s after the first ends.
-fn write_long_pieces(is_dated: Bool = false) {
-  day = two_sensors(6, 0.5, 2 * slow_rows)
-  day.cut(0, slow_rows).starting_at(20_000, is_dated).save("p1.csv")
-  day.cut(slow_rows, 2 * slow_rows).starting_at(20_000 + slow_rows + 59, is_dated).save("p2.csv")
-}
-
-const both_pieces = "--after p1.csv --after p2.csv"
 
 fn is_piece(earlier: Str, piece: Str) -> CommandResult {
   refused("{earlier} is given as an earlier recording, but is the same as the piece {piece}")

@@ -60,13 +60,3 @@ pub fn write_four_sensor_days() {
 }
 
 pub const four_files = "--after now.csv a.csv b.csv c.csv"
-
-// Saves a damaged recording as p1.csv and p2.csv, each of which is long enough to be used alone.
-// The second begins 60 s after the first ends.
-pub fn write_long_pieces(is_dated: Bool = false) {
-  day = two_sensors(6, 0.5, 2 * slow_rows)
-  day.cut(0, slow_rows).starting_at(20_000, is_dated).save("p1.csv")
-  day.cut(slow_rows, 2 * slow_rows).starting_at(20_000 + slow_rows + 59, is_dated).save("p2.csv")
-}
-
-pub const both_pieces = "--after p1.csv --after p2.csv"

@@ -1,6 +1,6 @@
 import random
+import ./made_up { survey_of }
 import ./tower { Tower }
-import ./whole
 
 // A day of five sensors in their usual proportions, each of which reads with its own gain.
 fn day_with(name: Str, gains: [F64], hz: F64 = 1.0) -> Survey {
@@ -17,12 +17,8 @@ fn day_with(name: Str, gains: [F64], hz: F64 = 1.0) -> Survey {
 
 fn survey_with(name: Str, profile: Profile) -> Survey {
   Survey {
-    name,
-    is_dated: false,
+    ..survey_of(name, []),
     channels: profile.sensors.map(it => it.channel),
-    coverage: whole.coverage_of(1200),
-    max_hz: 5.0,
-    patterns: [],
     profiles: [profile],
   }
 }
@@ -94,7 +90,7 @@ test "a sensor is noisy if it shares under half, and hisses over 2.5 times as lo
   expect blamed(days) == if shared == 0.49 and hiss == 0.26 { "8x in 0" } else { "none" }
 }
 
-fn survey_of(tower: Tower, seed: Int) -> Survey {
+fn recorded_day(tower: Tower, seed: Int) -> Survey {
   recording = tower.record(6, seed)
   found = Profile.of("x", recording.channels, recording.correlations(5.0), 5.0)
   survey_with("{seed}", found else panic("the tower sways"))
@@ -115,7 +111,7 @@ fn drawn_days(seed: Int) -> List<Survey> {
   }
 
   damaged = Tower { ..tower, damage: [(1 + rng.below(floors), 0.4 + 0.6 * rng.float())] }
-  List.filled_by(4, i => survey_of(if i == 0 { damaged } else { tower }, 4 * seed + i))
+  List.filled_by(4, i => recorded_day(if i == 0 { damaged } else { tower }, 4 * seed + i))
 }
 
 test "no sound sensor is blamed on a drawn tower, with a story that lost up to 60%" (seed: u16) {

@@ -1,24 +1,8 @@
 import random
 import ./channel { Channel }
+import ./made_up { survey_of, toward }
 import ./report
 import ./tower { Tower }
-import ./whole
-
-// A pattern of two channels, whose shape points this many degrees from the first.
-fn toward(degrees: F64, hz: F64) -> Pattern {
-  Pattern { hz, damping: 0.02, shape: [degrees.to_radians().cos(), degrees.to_radians().sin()] }
-}
-
-fn survey_of(name: Str, patterns: [Pattern]) -> Survey {
-  Survey {
-    name,
-    is_dated: false,
-    channels: [Channel { floor: 5, line: "x" }, Channel { floor: 10, line: "x" }],
-    coverage: whole.coverage_of(600),
-    max_hz: 5.0,
-    patterns: copy patterns,
-  }
-}
 
 // Five recordings of two patterns. The first varies by 1% and the second by 5%.
 fn usual_days() -> List<Survey> {

@@ -1,6 +1,7 @@
 import random
 import ./tower { Tower }
 import ./whole { Recording }
+import ./made_up
 
 fn found_in(recording: Recording, max_hz: F64 = 5.0) -> List<Pattern> {
   patterns_in(recording.correlations(max_hz), max_hz)
@@ -84,7 +85,7 @@ fn correlations_of(patterns: [Pattern], rate: F64) -> Correlations {
     }
   }
 
-  coverage = whole.coverage_of(600)
+  coverage = made_up.coverage_of(600)
   Correlations { values, scales: List.filled(channels, 1.0), rate, coverage }
 }
 

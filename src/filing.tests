@@ -1,6 +1,5 @@
-import ./correlation { Coverage }
+import ./made_up { survey_of }
 import ./timeline { Period }
-import ./whole
 
 // There are few of these, so that ties are common.
 type Instant = Int where -10 <= it <= 10
@@ -11,9 +10,9 @@ data Slot { first: Instant, length: Length, is_dated: Bool }
 fn Slot.instants(self) -> List<Int> { List.filled_by(@length + 1, i => @first + i) }
 
 fn Slot.survey(self, name: Str) -> Survey {
-  period = Period { first: @first, last: @first + @length }
-  coverage = Coverage { ..whole.coverage_of(600), period }
-  Survey { name, is_dated: @is_dated, channels: [], coverage, max_hz: 5.0, patterns: [] }
+  var survey = Survey { ..survey_of(name, []), is_dated: @is_dated }
+  survey.coverage.period = Period { first: @first, last: @first + @length }
+  survey
 }
 
 // That there's a refusal at the right times is proved. The last slot is the later recording's.

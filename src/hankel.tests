@@ -1,5 +1,5 @@
 import random
-import ./whole
+import ./made_up
 
 test "the products are those of the matrix that's written out" {
   set_time_limit(120s)
@@ -9,7 +9,7 @@ test "the products are those of the matrix that's written out" {
     values: List.filled_by(channels * lags * channels, _ => F32(rng.normal())),
     scales: List.filled(channels, 1.0),
     rate: 12.5,
-    coverage: whole.coverage_of(600),
+    coverage: made_up.coverage_of(600),
   }
 
   size = block_rows * channels

@@ -3,11 +3,11 @@
 import random
 import ./channel { Channel }
 import ./comparison { Comparison }
+import ./made_up { survey_of }
 import ./pattern { Pattern }
 import ./report
 import ./survey { Survey }
 import ./tower { Tower }
-import ./whole
 
 type SpanSize = Int where 2 <= it <= 6
 type SpanSizes = List<SpanSize> where 3 <= it.size <= 6
@@ -23,20 +23,16 @@ fn Design.tower(self) -> Tower {
 }
 
 // What a day's recording shows of the patterns. With a `blur` of 1, it's about as exact as an hour.
-fn survey_of(patterns: [Pattern], tower: Tower, blur: F64, edit rng: random.Rng) -> Survey {
+fn blurred_day(patterns: [Pattern], tower: Tower, blur: F64, edit rng: random.Rng) -> Survey {
   weather = 1.0 + 0.005 * rng.normal()
-  Survey {
-    name: "day",
-    is_dated: false,
-    channels: tower.sensors.map(floor => Channel { floor: i16(floor), line: "x" }),
-    coverage: whole.coverage_of(3600),
-    max_hz: 100.0,
-    patterns: patterns.map(it => Pattern {
-      hz: it.hz * weather * (1.0 + 0.001 * blur * rng.normal()),
-      damping: it.damping,
-      shape: pattern.unit_shape(it.shape.map(movement => movement + 0.003 * blur * rng.normal())),
-    }),
-  }
+  found = patterns.map(it => Pattern {
+    hz: it.hz * weather * (1.0 + 0.001 * blur * rng.normal()),
+    damping: it.damping,
+    shape: pattern.unit_shape(it.shape.map(movement => movement + 0.003 * blur * rng.normal())),
+  })
+
+  channels = tower.sensors.map(floor => Channel { floor: i16(floor), line: "x" })
+  Survey { ..survey_of("day", found), channels, max_hz: 100.0 }
 }
 
 // The floors that the report names, in its order, whether to look at first or as a weak lead.
@@ -54,8 +50,8 @@ fn compare_days(
   blur: F64 = 1.0,
 ) -> (Comparison, Text) {
   var rng = random.new(seed)
-  earlier = List.filled_by(6, _ => survey_of(usual, tower, blur, edit rng))
-  later = survey_of(found, tower, blur, edit rng)
+  earlier = List.filled_by(6, _ => blurred_day(usual, tower, blur, edit rng))
+  later = blurred_day(found, tower, blur, edit rng)
   compared = comparison.compare(earlier, later)
   (compared, report.of_comparison(compared, earlier, later))
 }

@@ -1,7 +1,4 @@
-// A pattern of two channels, whose shape points this many degrees from the first.
-fn toward(degrees: F64, hz: F64) -> Pattern {
-  Pattern { hz, damping: 0.02, shape: [degrees.to_radians().cos(), degrees.to_radians().sin()] }
-}
+import ./made_up { toward }
 
 fn paired(earlier: [Pattern], later: [Pattern]) -> List<(Int, Int)> {
   pair(earlier, later, Reach { max_detuning: 0.4 })

@@ -1,4 +1,4 @@
-import ./whole
+import ./made_up
 
 // The exact correlations of these patterns, with no noise, and with unequal scales.
 fn ringing(patterns: [Pattern]) -> Correlations {
@@ -12,7 +12,7 @@ fn ringing(patterns: [Pattern]) -> Correlations {
     })
   })
 
-  coverage = whole.coverage_of(600)
+  coverage = made_up.coverage_of(600)
   Correlations { values: values.map(it => F32(it)), scales, rate: 12.5, coverage }
 }
 

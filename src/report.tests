@@ -1,18 +1,6 @@
-import ./correlation { Coverage }
-import ./whole
+import ./made_up { survey_of }
 
 type Outcome = usual | slower | reshaped | missing | extra
-
-fn survey_of(name: Str, patterns: [Pattern], seconds: Size = 1200) -> Survey {
-  Survey {
-    name,
-    is_dated: false,
-    channels: [Channel { floor: 5, line: "x" }, Channel { floor: 10, line: "x" }],
-    coverage: Coverage { ..whole.coverage_of(seconds), gaps: 2, skipped_windows: 1 },
-    max_hz: 5.0,
-    patterns: copy patterns,
-  }
-}
 
 fn report_of(
   outcome: Outcome,

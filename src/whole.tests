@@ -1,10 +1,9 @@
 // A recording that's held whole in memory, so that tests can make one up and change it.
 import ./decimals { lanes }
 import ./channel { Channel }
-import ./correlation { Correlations, Coverage }
+import ./correlation { Correlations }
 import ./digest { Cutting, Digest, Miscut }
 import ./recording { Group, Layout, Row }
-import ./timeline { Period }
 
 // `readings` has a number for each channel, row by row. One that's missing is a NaN.
 pub data Recording { channels: List<Channel>, rows: List<Row> = [], readings: List<F64> = [] }
@@ -48,10 +47,4 @@ pub fn Recording.correlations(self, max_hz: F64) -> Correlations {
   correlation.correlate(@digest(none), max_hz) catch Miscut(wanted) {
     correlation.correlate(@digest(wanted.cutting), max_hz)
   }
-}
-
-// For a recording that's made up with no rows.
-pub fn coverage_of(seconds: Size) -> Coverage {
-  period = Period { first: 0, last: seconds * 1_000_000 }
-  Coverage { period, seconds: F64(seconds), gaps: 0, windows: 7, skipped_windows: 0 }
 }

@@ -2,9 +2,7 @@
 # Weakens one story of the README's tower, and checks which floors the report names first. A story
 # that's next to a sensor is the hardest to place.
 set -eu
-
-tower=
-record() { python3 "$(dirname "$0")/../demo/record.py" "$@" $tower; }
+. "$(dirname "$0")/common.sh"
 
 failed=0
 expect_first() {
@@ -17,7 +15,7 @@ expect_first() {
   fi
 }
 
-for day in 1 2 3 4 5 6; do record $day > day$day.csv; done
+record_days 6
 
 expect_first 8 40 '4 to 8'
 expect_first 9 40 '8 to 12'
@@ -28,7 +26,7 @@ expect_first 20 40 '16 to 20'
 
 # The same tower, with a podium of heavy floors.
 tower='--odd-floors 1 2 3 4 5'
-for day in 1 2 3 4 5 6; do record $day > day$day.csv; done
+record_days 6
 
 expect_first 3 40 '0 to 4'
 expect_first 6 40 '4 to 8'

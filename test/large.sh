@@ -2,8 +2,9 @@
 # Runs four hours of 40 channels, about 200 MB, through the built program. It's one ten-minute
 # recording, repeated after a gap each time, with each channel under four names.
 set -eu
+. "$(dirname "$0")/common.sh"
 
-python3 "$(dirname "$0")/../demo/record.py" 1 --minutes 10 > short.csv
+record 1 --minutes 10 > short.csv
 awk '
   NR == 1 {
     count = split($0, names, ",")

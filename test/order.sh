@@ -2,12 +2,13 @@
 # A square tower's two directions mix differently each day, so slight damage is easily lost. Checks
 # that the order of the earlier files doesn't decide that.
 set -eu
+. "$(dirname "$0")/common.sh"
 
-record() { python3 "$(dirname "$0")/../demo/record.py" "$@" --square; }
+tower=--square
 
 report() { "$PROGRAM" compare --after after.csv $(printf 'day%s.csv ' "$@") | grep -v '^day'; }
 
-for day in 1 2 3 4 5 6; do record $day > day$day.csv; done
+record_days 6
 record 13 --damage 10 --loss 20 > after.csv
 
 report 1 2 3 4 5 6 > forward

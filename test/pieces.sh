@@ -2,8 +2,7 @@
 # Gives the built program, $PROGRAM, a later recording in pieces: through pipes, and in more files
 # than it may have open. It runs in an empty folder.
 set -eu
-
-record() { python3 "$(dirname "$0")/../demo/record.py" "$@"; }
+. "$(dirname "$0")/common.sh"
 
 # Cuts after.csv into files of $2 rows, whose names begin with $1.
 cut_up() {
@@ -32,7 +31,7 @@ expect_refusal() {
   fi
 }
 
-for day in 1 2 3; do record $day > day$day.csv; done
+record_days 3
 record 8 --damage 10 > after.csv
 "$PROGRAM" compare --after after.csv day*.csv | tr -s ' ' > whole
 grep -q '^CHANGED' whole

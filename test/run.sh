@@ -1,6 +1,7 @@
 #!/bin/sh
 # Tests the output and exit codes of the built program, $PROGRAM. It runs in an empty folder.
 set -eu
+. "$(dirname "$0")/common.sh"
 
 # Runs a command, saves what it prints in the files out and err, and checks its exit code.
 expect_exit() {
@@ -18,9 +19,7 @@ expect_text() {
   grep -qF -- "$2" "$1" || { echo "expected '$2' in $1, but got: $(cat "$1")"; exit 1; }
 }
 
-record() { python3 "$(dirname "$0")/../demo/record.py" "$@"; }
-
-for day in 1 2 3 4 5 6; do record $day > day$day.csv; done
+record_days 6
 record 8 --damage 10 > after.csv
 
 expect_exit 0 "$PROGRAM" compare --after after.csv day*.csv

@@ -1,10 +1,10 @@
 #!/bin/sh
 # Softens every story of a tower with two sensors, to which several patterns look alike.
 set -eu
+. "$(dirname "$0")/common.sh"
 
-record() { python3 "$(dirname "$0")/../demo/record.py" "$@" --sensors 10 20; }
-
-for day in 1 2 3 4 5 6; do record $day > day$day.csv; done
+tower='--sensors 10 20'
+record_days 6
 
 # A loss of 40% slows each of the 11 patterns by 23%.
 record 8 --damage $(seq 20) --loss 40 > even.csv

@@ -149,6 +149,21 @@ test "a piece can't be an earlier recording too, and nor can a copy of it" with 
   })
 }
 
+test "a copy of a piece is refused even if the next piece is short, once there are enough files"
+    with scenarios {
+  with_tool(() => {
+    write_slow_days()
+    day = two_sensors(6, 0.5, slow_rows + 1052)
+    pieces = day.save_pieces([slow_rows])
+    write_file("copy.csv", copy_of(day.cut(0, slow_rows), 9000, :swapped_columns))
+    expect compare_slow("{pieces} a.csv b.csv c.csv copy.csv") == is_piece("copy.csv", "p1.csv")
+    expect compare_slow("{pieces} copy.csv a.csv")
+      == refused("it takes 3 earlier recordings to know the normal variation")
+    expect compare_slow("--after p1.csv a.csv b.csv c.csv a.csv")
+      == refused("a.csv and a.csv are the same recording")
+  })
+}
+
 test "a piece that lacks its --after can't be an earlier recording" with scenarios {
   with_tool(() => {
     write_slow_days()

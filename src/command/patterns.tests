@@ -32,6 +32,18 @@ test "patterns lists a recording's frequencies and shapes" with scenarios {
   })
 }
 
+test "a lost row and a blank are counted as gaps, and a loud window is left out" with scenarios {
+  with_tool(() => {
+    four_sensors(3, rows: 5400)
+      .timed(row => "{if row < 1070 { row } else { row + 1 }}")
+      .changed("5x", (row, reading) => "{if 3300 <= row < 4200 { 10 * reading } else { reading }}")
+      .blank_where("10x", row => row == 2149)
+      .save("c.csv")
+    report = run_command("patterns --max-hz 0.4 c.csv").stdout
+    expect report.lines()[1] == "c.csv              70.1     2                      1"
+  })
+}
+
 test "a recording whose first rows are much slower gives the same patterns" with scenarios {
   with_tool(() => {
     day = Csv.of(small_tower(), 6, 1)

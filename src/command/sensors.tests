@@ -267,6 +267,26 @@ test "a sensor isn't the top one because another above it was set aside" with sc
     reversed = "Sensor 15x was set aside: it disagrees with its line in now.csv."
     stuck = "Sensor 20x was set aside: it is stuck in now.csv."
     expect_set_aside(four_files, ["15x", "20x"], [reversed, stuck, top_lost])
+    expect findings_of(compare_slow(four_files)).has("As a weak lead, floors 0 to 5 softened most.")
+  })
+}
+
+test "a fault names the later recording, or else the first earlier one where the channel is stuck"
+    with scenarios {
+  set_time_limit(120s)
+  with_tool(() => {
+    four_sensors(1).patchy("10x").save("a.csv")
+    four_sensors(2).stuck("10x").save("b.csv")
+    four_sensors(3).stuck("10x").save("c.csv")
+    four_sensors(4, 0.7).save("now.csv")
+    for (files, named) in [("a.csv b.csv c.csv", "b.csv"), ("c.csv b.csv a.csv", "c.csv")] {
+      line = "Sensor 10x was set aside: it is stuck in {named}."
+      expect_set_aside("--after now.csv {files}", ["10x"], [line])
+    }
+
+    four_sensors(4, 0.7).patchy("10x").save("now.csv")
+    line = "Sensor 10x was set aside: it has too many blanks in now.csv."
+    expect_set_aside(four_files, ["10x"], [line])
   })
 }
 

@@ -22,29 +22,30 @@ fn sources_of(days: [Int]) -> List<Source> {
   days.map(day => Source.new("{day}.csv", [Segment.open("{day}.csv", "./{day}.csv", [])], none))
 }
 
-test "cores that share the pieces give the surveys that one core gives" {
+test "cores that share the portions give the surveys that one core gives" {
   set_time_limit(120s)
   sources = sources_of([1, 2, 3])
-  expect sources.all(it => it.piece_count(1) >= 4)
+  expect sources.all(it => it.portion_count(1) >= 4)
   expect survey_all(sources, 1) == sources.map(it => some(it.survey()))
 }
 
-test "a file with a mistake has no survey, and those before it have theirs" {
+test "a recording with a mistake has no survey, and those before it have theirs" {
   set_time_limit(120s)
   found = survey_all(sources_of([1, 4, 3]), 1)
   expect found[0] is not none and found[1] is none
 }
 
-test "the pieces may come in any order, and the last one gets them all" {
+test "the portions may come in any order, and the last one gets them all" {
   sources = sources_of([2])
   source = sources[0]
-  count = source.piece_count(1)
+  count = source.portion_count(1)
   var shelf = Piles { piles: [Pile.new(count)], failed: 1 }
-  for piece in reverse 1..count {
-    expect shelf.put(Job { file: 0, piece }, source.piece(piece, 1)) is none
+  for portion in reverse 1..count {
+    expect shelf.put(Job { recording: 0, portion }, source.portion(portion, 1)) is none
   }
 
-  expect not shelf.is_wanted(Job { file: 0, piece: 3 })
-  pieces = shelf.put(Job { file: 0, piece: 0 }, source.piece(0, 1)) else panic("it's the last")
-  expect source.survey_from(pieces) == source.survey()
+  expect not shelf.is_wanted(Job { recording: 0, portion: 3 })
+  portions =
+    shelf.put(Job { recording: 0, portion: 0 }, source.portion(0, 1)) else panic("it's the last")
+  expect source.survey_from(portions) == source.survey()
 }

@@ -1,7 +1,7 @@
 // Looks for the fewest changed stories that account for a recording, and for rival accounts of it.
 //
-// A stretch is the stories between one sensor and the next below, and has that sensor's number.
-// Where a story is within its stretch decides which patterns it changes, so each story is tried.
+// A span is the stories between one sensor and the next below, and has that sensor's number.
+// Where a story is within its span decides which patterns it changes, so each story is tried.
 import math
 import parallel
 import ./fitting
@@ -13,7 +13,7 @@ import ./model { Evidence, Model, Sightings }
 const place_cost = 10.0
 const stiffening_cost = 20.0
 
-// A change is placed in a stretch if every rival that spares the stretch costs this much more,
+// A change is placed in a span if every rival that spares the span costs this much more,
 // which is odds of 400 to 1.
 const min_evidence = 12.0
 
@@ -23,12 +23,12 @@ const min_saving = 0.1
 // A place is first tried with this size.
 const first_size = 0.2
 
-// `later` and `earlier` are the logarithm of how many times more flexible a stretch is than usual,
+// `later` and `earlier` are the logarithm of how many times more flexible a span is than usual,
 // apart from what the whole tower did. If it isn't placed, other stories may be what changed.
 pub data Finding { earlier: List<F64>, later: F64, is_placed: Bool }
 
-// The stories first..end of the frame, which are in one stretch.
-data Place { stretch: Size, first: Size, end: Size }
+// The stories first..end of the frame, which are in one span.
+data Place { span: Size, first: Size, end: Size }
 
 // `size` is the logarithm of how many times more flexible the place has become.
 data Change { place: Place, size: F64 }
@@ -39,17 +39,17 @@ data Account { changes: List<Change>, shift: F64, cost: F64 }
 // One recording to account for.
 data Case { model: read Model, evidence: read Evidence }
 
-// Returns a finding for the stretch below each sensor, or none if `later` has no modeled pattern.
+// Returns a finding for the span below each sensor, or none if `later` has no modeled pattern.
 pub fn assess(model: Model, earlier: [Sightings], later: Sightings) -> List<Finding>? {
   evidence = model.evidence(later)
   case = Case { model, evidence }
   best = case.best_account(case.fit([], try model.typical_shift(later)))
-  placed = case.placed_stretches(best)
+  placed = case.placed_spans(best)
   days = earlier.filter_map(it => (model.evidence(it), try model.typical_shift(it)))
-  parallel.filled_by(model.frame.sensors.size, stretch => {
+  parallel.filled_by(model.frame.sensors.size, span => {
     var changes = copy best.changes
-    if not changes.any(it => it.place.stretch == stretch) {
-      changes.push(Change { place: whole_stretch(model.frame, stretch), size: 0.0 })
+    if not changes.any(it => it.place.span == span) {
+      changes.push(Change { place: whole_span(model.frame, span), size: 0.0 })
     }
 
     // The earlier recordings are measured at the same places, so that their spread is a fair one.
@@ -57,29 +57,29 @@ pub fn assess(model: Model, earlier: [Sightings], later: Sightings) -> List<Find
     Finding {
       earlier: days.map(((day, shift)) => {
         account = Case { model, evidence: day }.fit(unchanged, shift)
-        softening(model.frame, account, stretch)
+        softening(model.frame, account, span)
       }),
-      later: softening(model.frame, case.fit(changes, best.shift), stretch),
-      is_placed: placed.has(stretch),
+      later: softening(model.frame, case.fit(changes, best.shift), span),
+      is_placed: placed.has(span),
     }
   })
 }
 
-// The stretch after the last sensor's is what's above that sensor, which may be nothing.
-fn whole_stretch(frame: Frame, stretch: Size) -> Place {
+// The span after the last sensor's is what's above that sensor, which may be nothing.
+fn whole_span(frame: Frame, span: Size) -> Place {
   Place {
-    stretch,
-    first: if stretch == 0 { 0 } else { frame.sensors[stretch - 1] + 1 },
-    end: if stretch < frame.sensors.size { frame.sensors[stretch] + 1 } else { frame.stories.size },
+    span,
+    first: if span == 0 { 0 } else { frame.sensors[span - 1] + 1 },
+    end: if span < frame.sensors.size { frame.sensors[span] + 1 } else { frame.stories.size },
   }
 }
 
-// Each story by itself, and each stretch as a whole.
+// Each story by itself, and each span as a whole.
 fn places_in(frame: Frame) -> List<Place> {
   var places = List<Place>()
-  for stretch in 0..=frame.sensors.size {
-    whole = whole_stretch(frame, stretch)
-    for first in whole.first..whole.end { places.push(Place { stretch, first, end: first + 1 }) }
+  for span in 0..=frame.sensors.size {
+    whole = whole_span(frame, span)
+    for first in whole.first..whole.end { places.push(Place { span, first, end: first + 1 }) }
     if whole.end - whole.first > 1 { places.push(whole) }
   }
 
@@ -96,8 +96,8 @@ fn changed(frame: Frame, changes: [Change]) -> Frame {
   result
 }
 
-fn softening(frame: Frame, account: Account, stretch: Size) -> F64 {
-  Place { first, end, .. } = whole_stretch(frame, stretch)
+fn softening(frame: Frame, account: Account, span: Size) -> F64 {
+  Place { first, end, .. } = whole_span(frame, span)
   after = changed(frame, account.changes)
   (
     math.sum_of(after.stories[first..end], story => story.flexibility)
@@ -159,17 +159,17 @@ fn Case.best_account(self, unchanged: Account) -> Account {
   }
 }
 
-// The softened stretches that the recording can't be accounted for without. They end at the first
+// The softened spans that the recording can't be accounted for without. They end at the first
 // that's in doubt, so that a lesser change never draws the engineer away from a worse one.
-fn Case.placed_stretches(self, best: Account) -> List<Size> {
-  suspects = Set.of(best.changes.map(it => it.place.stretch)).keys()
+fn Case.placed_spans(self, best: Account) -> List<Size> {
+  suspects = Set.of(best.changes.map(it => it.place.span)).keys()
   var placed = List<Size>()
-  for stretch in suspects.sorted_by(it => -softening(@model.frame, best, it)) {
-    if not (softening(@model.frame, best, stretch) > 0.0) { break }
-    others = @fit(best.changes.filter(it => it.place.stretch != stretch), best.shift)
-    rival = @grow(others, places_in(@model.frame).filter(place => place.stretch != stretch))
+  for span in suspects.sorted_by(it => -softening(@model.frame, best, it)) {
+    if not (softening(@model.frame, best, span) > 0.0) { break }
+    others = @fit(best.changes.filter(it => it.place.span != span), best.shift)
+    rival = @grow(others, places_in(@model.frame).filter(place => place.span != span))
     if not (rival.cost - best.cost >= min_evidence) { break }
-    placed.push(stretch)
+    placed.push(span)
   }
 
   placed

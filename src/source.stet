@@ -1,5 +1,5 @@
-// A recording's rows, which can be surveyed in order, or in pieces on several cores. Those pieces
-// go by the windows, and take no notice of where one file ends and the next begins.
+// A recording's rows, which can be surveyed in order, or in portions on several cores. A portion is
+// some whole windows, and takes no notice of where one piece of the recording ends.
 import ./correlation { Correlations }
 import ./digest { Cutting, Digest, Miscut }
 import ./recording { Layout, Micros }
@@ -14,8 +14,8 @@ const head_bytes = 1 << 15
 const probe_rows = 16
 const max_jumps = 12
 
-// Where the rows would be if the file went on as it begins: the first is at `time`, each takes
-// about `row_bytes`, and a window has `length` of them.
+// Where the rows would be if the recording went on as it begins: the first is at `time`, each
+// takes about `row_bytes`, and a window has `length` of them.
 data Grid { time: Int, step: Int, row_bytes: Size, length: Size }
 
 // The rows are the segments' bytes, end to end, and there are `size` of those.
@@ -76,7 +76,7 @@ fn Source.guess_from_head(edit self) {
   timing = head.timeline.timing() else return
   stride = window.rows_per_sample(timing.rate, @max_hz) else return
 
-  // A filter isn't made for a window that the file has no room for.
+  // A filter isn't made for a window that the recording has no room for.
   length = window.rows_per_window(stride)
   if length > @size / @layout.is_used.size { return }
   @guess = Cutting { stride, usual_step: timing.usual_step }
@@ -99,40 +99,40 @@ fn Source.digest(self, cutting: Cutting?) -> Digest {
   result
 }
 
-// Reads the file in order, so a failure is the first mistake in it.
+// Reads the recording in order, so a failure is the first mistake in it.
 pub fn Source.survey(self) -> Survey { @survey_from([]) }
 
 // The rows of the bytes from..to, as if they were a recording by themselves.
-pub type Piece { from: Size, to: Size, digest: Digest, is_last: Bool }
+pub type Portion { from: Size, to: Size, digest: Digest, is_last: Bool }
 
-// After a gap, the windows are no longer where the later pieces expect them.
-pub fn Piece.can_be_followed(self) -> Bool { not @is_last and @digest.is_between_windows() }
+// After a gap, the windows are no longer where the later portions expect them.
+pub fn Portion.can_be_followed(self) -> Bool { not @is_last and @digest.is_between_windows() }
 
-// Each piece has as many whole windows as make about `piece_bytes`, and at least one.
-fn Grid.piece_rows(self, piece_bytes: Size) -> Size {
-  max(piece_bytes / (@length * @row_bytes), 1) * @length
+// Each portion has as many whole windows as make about `portion_bytes`, and at least one.
+fn Grid.portion_rows(self, portion_bytes: Size) -> Size {
+  max(portion_bytes / (@length * @row_bytes), 1) * @length
 }
 
-pub fn Source.piece_count(self, piece_bytes: Size) -> Size {
+pub fn Source.portion_count(self, portion_bytes: Size) -> Size {
   grid = @grid else return 1
-  max(@size / (grid.piece_rows(piece_bytes) * grid.row_bytes), 1)
+  max(@size / (grid.portion_rows(portion_bytes) * grid.row_bytes), 1)
 }
 
-// Returns none if its first row can't be found. The piece before then goes on to the file's end.
-pub fn Source.piece(self, number: Size, piece_bytes: Size) -> Piece? {
-  from = try @piece_start(number, piece_bytes)
-  to = @piece_start(number + 1, piece_bytes) else @size
+// Returns none if its first row can't be found. The portion before then has all of the rest.
+pub fn Source.portion(self, number: Size, portion_bytes: Size) -> Portion? {
+  from = try @portion_start(number, portion_bytes)
+  to = @portion_start(number + 1, portion_bytes) else @size
   if to < from { return none }
   var digest = Digest.new(@layout, @guess)
   @read_into(edit digest, from, to)
-  Piece { from, to, digest, is_last: to == @size }
+  Portion { from, to, digest, is_last: to == @size }
 }
 
-fn Source.piece_start(self, number: Size, piece_bytes: Size) -> Size? {
+fn Source.portion_start(self, number: Size, portion_bytes: Size) -> Size? {
   if number == 0 { return 0 }
-  if number >= @piece_count(piece_bytes) { return none }
+  if number >= @portion_count(portion_bytes) { return none }
   grid = try @grid
-  @find_row(grid, number * grid.piece_rows(piece_bytes))
+  @find_row(grid, number * grid.portion_rows(portion_bytes))
 }
 
 // Looks for the line that has this row's time, by jumping as far as the times say. Whatever it
@@ -161,8 +161,8 @@ fn Source.find_row(self, grid: Grid, row: Size) -> Size? {
   none
 }
 
-pub fn Source.survey_from(self, take pieces: List<Piece?>) -> Survey {
-  Survey.of(@name, @is_dated(), @layout, @correlations_from(pieces), @max_hz)
+pub fn Source.survey_from(self, take portions: List<Portion?>) -> Survey {
+  Survey.of(@name, @is_dated(), @layout, @correlations_from(portions), @max_hz)
 }
 
 // Says that the first time is written as a date. A date has a colon, and a number has none.
@@ -176,20 +176,20 @@ fn Source.is_dated(self) -> Bool {
   false
 }
 
-pub fn Source.correlations_from(self, take pieces: List<Piece?>) -> Correlations {
-  correlation.correlate(@joined(pieces), @max_hz) catch Miscut(wanted) {
+pub fn Source.correlations_from(self, take portions: List<Portion?>) -> Correlations {
+  correlation.correlate(@joined(portions), @max_hz) catch Miscut(wanted) {
     correlation.correlate(@digest(wanted.cutting), @max_hz) catch Miscut(_) { fail Changed {} }
   }
 }
 
-// Joins as many of the pieces as fit together, and reads the rest of the file in order.
-fn Source.joined(self, take pieces: List<Piece?>) -> Digest {
+// Joins as many of the portions as fit together, and reads the rest of the recording in order.
+fn Source.joined(self, take portions: List<Portion?>) -> Digest {
   var whole = Digest.new(@layout, @guess), end = 0
-  for it in take pieces {
-    some(piece) = take it else break
-    if piece.from != end or not whole.can_join(piece.digest) { break }
-    end = piece.to
-    whole.join(take piece.digest)
+  for it in take portions {
+    some(portion) = take it else break
+    if portion.from != end or not whole.can_join(portion.digest) { break }
+    end = portion.to
+    whole.join(take portion.digest)
   }
 
   @read_into(edit whole, end, @size)

@@ -51,9 +51,11 @@ fn segment_of(name: Str, header: Str, rows: Str) -> Segment {
   Segment.of_pipe(name, Pipe { header: copy header.bytes, rows: Frozen.of(copy rows.bytes) }, [])
 }
 
-fn Source.pieces(self) -> List<Piece?> { List.filled_by(@piece_count(1), i => @piece(i, 1)) }
+fn Source.portions(self) -> List<Portion?> {
+  List.filled_by(@portion_count(1), i => @portion(i, 1))
+}
 
-fn Source.in_pieces(self) -> Digest { @joined(@pieces()) }
+fn Source.in_portions(self) -> Digest { @joined(@portions()) }
 
 fn contents(
   take digest: Digest,
@@ -63,30 +65,30 @@ fn contents(
   (runs, blanks, digest.into_windows(starts, Cutting { stride: 1, usual_step: 1000 * step_ms }))
 }
 
-test "a file with no gaps is read in pieces that all fit together" {
+test "a recording with no gaps is read in portions that all fit together" {
   source = source_with([])
   var end = 0, count = 0
-  for it in source.pieces() {
-    piece = it else break
-    expect piece.from == end and (piece.can_be_followed() or piece.is_last)
-    (end, count) = (piece.to, count + 1)
+  for it in source.portions() {
+    portion = it else break
+    expect portion.from == end and (portion.can_be_followed() or portion.is_last)
+    (end, count) = (portion.to, count + 1)
   }
 
   expect end == source.size and count >= 5
 }
 
-test "pieces give what reading in order gives, wherever the gaps and mistakes are" (
+test "portions give what reading in order gives, wherever the gaps and mistakes are" (
   events: Events,
 ) {
   set_time_limit(120s)
   placed = events.map(it => ((3 + Sim.below(3)) * length + sim.one_of([-1, 0, 1, 200]), it))
   source = source_with(placed)
   in_order = source.digest(source.guess) catch _ {
-    expect source.in_pieces() fails BadFile { .. }
+    expect source.in_portions() fails BadFile { .. }
     return
   }
 
-  expect contents(source.in_pieces()) == contents(in_order)
+  expect contents(source.in_portions()) == contents(in_order)
 }
 
 // The first and last rows lack a reading, so they're in no window.
@@ -107,7 +109,7 @@ test "a survey lasts from the first row to the last, and is dated if the first t
   found = source.survey()
   expect found.is_dated == is_first_dated
   expect found.coverage.period == Period { first: 7_000_000, last: 367_040_000 }
-  expect source.survey_from(source.pieces()) == found
+  expect source.survey_from(source.portions()) == found
 }
 
 // Begins a new file at each of these lines.
@@ -126,19 +128,19 @@ test "files give what one with all of their rows gives, wherever it's cut" (even
   (whole, source) = (source_of([rows]), source_of(files))
   expected = whole.digest(whole.guess) catch _ {
     expect source.digest(source.guess) fails BadFile { .. }
-    expect source.in_pieces() fails BadFile { .. }
+    expect source.in_portions() fails BadFile { .. }
     return
   }
 
   found = contents(source.digest(source.guess))
-  expect found == contents(expected) and found == contents(source.in_pieces())
+  expect found == contents(expected) and found == contents(source.in_portions())
 }
 
 test "the cores share a recording whose files are shorter than a window" {
   rows = rows_with([])
   source = source_of(cut_at(rows.lines(), List.filled_by(21, i => i * length / 4), "\n"))
-  pieces = source.pieces().filter_map(it => copy it)
-  expect pieces.size >= 5 and pieces.all(it => it.can_be_followed() or it.is_last)
+  portions = source.portions().filter_map(it => copy it)
+  expect portions.size >= 5 and portions.all(it => it.can_be_followed() or it.is_last)
 }
 
 test "a mistake is given by its own file and line, in the head or beyond it" {

@@ -116,9 +116,9 @@ fn Tower.shake(self, lowest_hz: F64, count: Size, edit rng: random.Rng) -> List<
     for _ in 0..steps_per_row {
       var above = 0.0
       for floor in reverse 1..@floors + 1 {
-        stretch = places[floor] - places[floor - 1] + friction * (speeds[floor] - speeds[floor - 1])
-        pulls[floor] = (above - springs[floor] * stretch) / masses[floor] - drag * speeds[floor]
-        above = springs[floor] * stretch
+        drift = places[floor] - places[floor - 1] + friction * (speeds[floor] - speeds[floor - 1])
+        pulls[floor] = (above - springs[floor] * drift) / masses[floor] - drag * speeds[floor]
+        above = springs[floor] * drift
       }
 
       for floor in 1..=@floors {

@@ -61,7 +61,7 @@ fn Case.csv(self, edit rng: random.Rng) -> Text {
   csv
 }
 
-// Reads the file in order, and then in pieces of one window each.
+// Reads the file in order, and then in portions of one window each.
 fn Case.check(self, edit rng: random.Rng) {
   csv = @csv(edit rng)
   io.save("case.csv", csv, durable: false)
@@ -69,14 +69,14 @@ fn Case.check(self, edit rng: random.Rng) {
   file = Source.new("case", [rows], @max_hz)
   expected = Plain.of(csv, file.layout.channels.map(it => "{it}"), @stride())
 
-  pieces = List.filled_by(file.piece_count(1), i => file.piece(i, 1))
+  portions = List.filled_by(file.portion_count(1), i => file.portion(i, 1))
   is_even = 1000 % @rate == 0 and @slow_rows == 0 and @gaps.all(it => it.0 > @window_rows())
-  if is_even and not (pieces[0] is some(first) and first.can_be_followed()) {
-    fail error.other("{self} isn't read in pieces")
+  if is_even and not (portions[0] is some(first) and first.can_be_followed()) {
+    fail error.other("{self} isn't read in portions")
   }
 
   found = file.correlations_from([])
-  if file.correlations_from(pieces) != found { fail error.other("{self} differs in pieces") }
+  if file.correlations_from(portions) != found { fail error.other("{self} differs in portions") }
 
   worst = expected.worst_error((early, late, lag) => {
     found.at(early, late, lag) * found.scales[early] * found.scales[late]
@@ -87,7 +87,7 @@ fn Case.check(self, edit rng: random.Rng) {
   }
 }
 
-// Most gaps are within a sample of where a window, and so a piece, would begin.
+// Most gaps are within a sample of where a window, and so a portion, would begin.
 fn drawn_case(edit rng: random.Rng) -> Case {
   var case = Case {
     rate: [50, 64, 100, 125, 128, 200][rng.below(6)],

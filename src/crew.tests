@@ -1,5 +1,5 @@
 import system { FakeDisk }
-import ./segment { Segment }
+import ./piece { PieceRows }
 import ./tower { Tower }
 
 fn disk() -> FakeDisk {
@@ -19,7 +19,7 @@ fn disk() -> FakeDisk {
 with Fs, Disk, FileInfo, FileControl = disk()
 
 fn sources_of(days: [Int]) -> List<Source> {
-  days.map(day => Source.new("{day}.csv", [Segment.open("{day}.csv", "./{day}.csv", [])], none))
+  days.map(day => Source.new("{day}.csv", [PieceRows.open("{day}.csv", "./{day}.csv", [])], none))
 }
 
 test "cores that share the portions give the surveys that one core gives" {

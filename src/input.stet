@@ -5,121 +5,73 @@ import ./channel { Channel }
 import ./correlation { Unusable }
 import ./crew
 import ./fault { Fault }
-import ./recording { Layout }
-import ./segment { BadFile, Pipe, Segment }
+import ./piece { BadFile, Piece }
 import ./source { Source }
 import ./survey { Hertz, NoPatterns, Survey }
 
-// At most this many files are open at once.
-const open_files = 64
+// At most this many recordings are open at once.
+const max_open = 64
 
 // Why there's no report, in the user's words. It has a `fault` if it advises ignoring a channel.
 // If one of several recordings is refused, `position` says which.
 pub data Refusal { message: Text, fault: Fault? = none, position: Size = 0 }
 
-// The files of one recording, in order. The user knows them as its pieces.
-pub type Files = List<cli.File> where it.size > 0
+// The file of each of a recording's pieces, in order.
+pub type PieceFiles = List<cli.File> where it.size > 0
 
-// A file whose header has been read. It's on disk unless it has a `pipe`.
-pub data Opened { file: cli.File, layout: Layout, first_row: List<u8>, pipe: Pipe? }
-
-pub type Content = readable(List<Opened>) | unreadable(Refusal)
+pub type Content = readable(List<Piece>) | unreadable(Refusal)
 
 // `channels` has all that the header names, even those that are ignored.
 pub data Input { name: Text, channels: List<Channel>, content: Content }
 
-// Reads the header of each file, or the whole of a pipe. A bad reading ends a pipe early if its
+// Reads the header of each piece, or the whole of a pipe. A bad reading ends a pipe early if its
 // channel `is_needed`, so those channels mustn't be ignored later.
-pub fn Input.open(files: Files, is_needed: fn(Channel) -> Bool) -> Input {
+pub fn Input.open(files: PieceFiles, is_needed: fn(Channel) -> Bool) -> Input {
   // Unless the recording is refused, it has each piece that was given, in order.
-  claim if result.content is :readable(opened) {
-    opened.size == files.size and every i, it in opened { identical(it.file, files[i]) }
+  claim if result.content is :readable(pieces) {
+    pieces.size == files.size and every i, it in pieces { identical(it.file, files[i]) }
   }
 
-  var name = "{files[0].text()}", opened = List<Opened>()
+  var name = "{files[0].text()}", pieces = List<Piece>()
   if files.size > 1 { name.add(" to {files[files.size - 1].text()}") }
   for file in files {
-    next = Opened.of(file, opened.first()?.layout, is_needed) catch failure {
+    next = Piece.of(file, pieces.first()?.layout, is_needed) catch failure {
       message = if failure is io.Error(e) { "{e.unquoted()}" } else { "{file.text()}: {failure}" }
       return Input { name, channels: [], content: :unreadable(Refusal { message }) }
     }
 
-    opened.push(next)
+    pieces.push(next)
   }
 
-  Input { name, channels: opened[0].layout.channels, content: :readable(opened) }
-}
-
-data OtherHeader {}
-
-OtherHeader is Shown {
-  fn text(self) -> Text {
-    "it has to have the first piece's channels, in the same order"
-  }
-}
-
-// The header is checked first, since a pipe may never end.
-fn Opened.of(file: cli.File, wanted: Layout?, is_needed: fn(Channel) -> Bool) -> Opened {
-  var reader = io.reader(file.path())
-  header = reader.read_until('\n') else []
-  layout = Layout.of(header, [])
-  if wanted is some(first) and layout != first { fail OtherHeader {} }
-  if reader.size() is none {
-    pipe = Pipe.read(header, reader, is_needed)
-    row = pipe.rows.value.split('\n').first_where(line => not line.trim().is_empty())
-    return Opened { file, layout, first_row: copy (row else []), pipe }
-  }
-
-  var first_row = List<u8>()
-  while first_row.trim().is_empty() { first_row = reader.read_until('\n') else break }
-  Opened { file, layout, first_row, pipe: none }
-}
-
-// The readings of the first row, in the order of the channels and however they're spelled.
-fn Opened.first_readings(self, ignored: [Channel]) -> List<F64> {
-  cells = @first_row.split(',').list()
-  var readings = List<F64>()
-  for i, channel in @layout.channels {
-    if ignored.has(channel) { continue }
-    cell = cells.get(@layout.columns[i]) else continue
-    if cell.trim().to_float() is some(reading) and not reading.is_nan() { readings.push(reading) }
-  }
-
-  readings
+  Input { name, channels: pieces[0].layout.channels, content: :readable(pieces) }
 }
 
 pub fn Input.is_readable(self) -> Bool { @content is not :unreadable(_) }
 
 pub fn Input.is_on_disk(self) -> Bool {
-  @content is :readable(files) and files.all(it => it.pipe is none)
+  @content is :readable(pieces) and pieces.all(it => it.pipe is none)
 }
 
-// Each channel that any of the files has, once.
+// Each channel that any of the recordings has, once.
 pub fn channels_in(inputs: [Input]) -> List<Channel> {
   Set.of(inputs.flat_map(it => copy it.channels)).keys()
 }
 
 fn Input.source(self, ignored: [Channel], max_hz: Hertz?) -> Source {
-  // What's surveyed has a segment for each piece, in order.
+  // What's surveyed has the rows of each piece, in order.
   claim if succeeds {
-    @content is :readable(files)
-      and result.segments.size == files.size
-      and every i, it in result.segments { it.name == files[i].file.text() }
+    @content is :readable(pieces)
+      and result.pieces.size == pieces.size
+      and every i, it in result.pieces { it.name == pieces[i].file.text() }
   }
 
   match @content {
-    :readable(files) => {
+    :readable(pieces) => {
       // There may be more pieces than the system lets a program have open.
-      segments = files.map(it => it.segment(ignored, stays_open: files.size == 1))
-      Source.new(@name, segments, max_hz)
+      Source.new(@name, pieces.map(it => it.rows(ignored, stays_open: pieces.size == 1)), max_hz)
     }
     :unreadable(refusal) => fail copy refusal
   }
-}
-
-fn Opened.segment(self, ignored: [Channel], stays_open: Bool) -> Segment {
-  if @pipe is some(pipe) { return Segment.of_pipe(@file.text(), pipe, ignored) }
-  Segment.open(@file.text(), @file.path(), ignored, stays_open)
 }
 
 fn Input.survey_in_order(self, ignored: [Channel], max_hz: Hertz?) -> Survey {
@@ -142,17 +94,17 @@ fn Input.fault_in(self, unusable: Unusable) -> Fault? {
   }
 }
 
-// Opens the first files, up to one that's refused.
+// Opens the first recordings, up to one that's refused.
 fn open_ahead(inputs: [Input], ignored: [Channel], max_hz: Hertz?) -> List<Source> {
   var sources = List<Source>()
-  for it in inputs.first_items(open_files) {
+  for it in inputs.first_items(max_open) {
     sources.push(it.source(ignored, max_hz) catch _ { return sources })
   }
 
   sources
 }
 
-// The first file that can't be used is the one that's refused.
+// The first recording that can't be used is the one that's refused.
 pub fn survey_all(inputs: [Input], ignored: [Channel], max_hz: Hertz?) -> List<Survey> {
   var surveys = List<Survey>()
   while surveys.size < inputs.size {
@@ -179,24 +131,24 @@ pub fn survey_twin_pieces(
   ignored: [Channel],
   max_hz: Hertz?,
 ) -> List<Survey> {
-  if later.files().size == 1 { return [] }
+  if later.pieces().size == 1 { return [] }
 
-  beginnings = earlier.flat_map(it => it.files().map(file => file.first_readings(ignored)))
-  later.files().filter_map(it => {
+  beginnings = earlier.flat_map(it => it.pieces().map(whole => whole.first_readings(ignored)))
+  later.pieces().filter_map(it => {
     if not beginnings.has(it.first_readings(ignored)) { return none }
-    it.survey_alone(ignored, max_hz)
+    survey_alone(it, ignored, max_hz)
   })
 }
 
-// The file has been read before, as a piece. Returns none if it's no recording by itself.
-fn Opened.survey_alone(self, ignored: [Channel], max_hz: Hertz?) -> Survey? {
-  name = @file.text()
-  some(Source.new(name, [@segment(ignored, stays_open: true)], max_hz).survey()) catch failure {
+// The piece has been read before. Returns none if it's no recording by itself.
+fn survey_alone(alone: Piece, ignored: [Channel], max_hz: Hertz?) -> Survey? {
+  name = alone.file.text()
+  some(Source.new(name, [alone.rows(ignored, stays_open: true)], max_hz).survey()) catch failure {
     if failure is Unusable(_) | NoPatterns(_) { return none }
-    fail Refusal { message: "{segment.changed(name)}" }
+    fail Refusal { message: "{piece.changed(name)}" }
   }
 }
 
-fn Input.files(self) -> [Opened] {
-  if @content is :readable(files) { files } else { [] }
+fn Input.pieces(self) -> [Piece] {
+  if @content is :readable(pieces) { pieces } else { [] }
 }

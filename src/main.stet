@@ -4,7 +4,7 @@ import io
 import system
 import ./channel { Channel }
 import ./comparison
-import ./input { Files, Input, Refusal }
+import ./input { PieceFiles, Input, Refusal }
 import ./recording
 import ./report
 import ./screening { Choices, Screened }
@@ -22,7 +22,7 @@ type Command =
   | compare(before: List<cli.File>, Compare)  // compare with three or more earlier recordings
 
 data Compare {
-  after: Files,       // the recording from after the earthquake, or each of its pieces in order
+  after: PieceFiles,  // the recording from after the earthquake, or each of its pieces in order
   quake: List<Time>,  // refuse a recording that's on the wrong side of this time
   core: Bool,         // the tower has a stiff core, so name no floors
   keep: List<Text>,   // never set this channel aside
@@ -45,7 +45,7 @@ Compare is cli.Cli {
 fn channels_of(names: [Text]) -> List<Channel> { names.filter_map(name => Channel.parse(name)) }
 
 // Stops at one that can't be read, since a later pipe may never be written to.
-fn open_all(recordings: [Files], is_needed: fn(Channel) -> Bool) -> List<Input> {
+fn open_all(recordings: [PieceFiles], is_needed: fn(Channel) -> Bool) -> List<Input> {
   var inputs = List<Input>()
   for files in recordings {
     if inputs.last() is some(last) and not last.is_readable() { break }
@@ -72,7 +72,7 @@ fn survey_file(file: cli.File, options: Options) -> Survey {
   with_ignore_checked(options, inputs, () => input.survey_all(inputs, ignored, options.max_hz)[0])
 }
 
-fn screen_files(recordings: [Files], options: Options, keep: [Text]) -> Screened {
+fn screen_files(recordings: [PieceFiles], options: Options, keep: [Text]) -> Screened {
   choices = Choices {
     ignored: channels_of(options.ignore),
     kept: channels_of(keep),
@@ -111,7 +111,7 @@ fn run(options: Options) -> Text {
   match options.command {
     :patterns(file) => report.of_survey(survey_file(file, options))
     :compare(before, compare) => {
-      recordings: List<Files> = [compare.after] + before.map(file => Files([file]))
+      recordings: List<PieceFiles> = [compare.after] + before.map(file => PieceFiles([file]))
       Screened { surveys, faults } = screen_files(recordings, options, compare.keep)
       (later, earlier) = (surveys[0], surveys[1..])
       quakes = compare.quake.map(time => recording.parse_time(time) else panic("a Time is one"))

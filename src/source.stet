@@ -3,7 +3,7 @@
 import ./correlation { Correlations }
 import ./digest { Cutting, Digest, Miscut }
 import ./recording { Layout, Micros }
-import ./segment { Changed, Segment }
+import ./piece { Changed, PieceRows }
 import ./survey { Hertz, Survey }
 import ./window
 
@@ -18,10 +18,10 @@ const max_jumps = 12
 // takes about `row_bytes`, and a window has `length` of them.
 data Grid { time: Int, step: Int, row_bytes: Size, length: Size }
 
-// The rows are the segments' bytes, end to end, and there are `size` of those.
+// The rows are the pieces' bytes, end to end, and there are `size` of those.
 pub type Source {
   name: Text,
-  pub readonly segments: List<Segment>,
+  pub readonly pieces: List<PieceRows>,
   pub readonly layout: Layout,
   size: Size,
   max_hz: F64,
@@ -29,29 +29,29 @@ pub type Source {
   grid: Grid? = none,
 }
 
-pub fn Source.new(name: Str, take segments: List<Segment>, chosen_hz: Hertz?) -> Source {
-  require not segments.is_empty()
+pub fn Source.new(name: Str, take pieces: List<PieceRows>, chosen_hz: Hertz?) -> Source {
+  require not pieces.is_empty()
 
-  // No segment is lost, and each is read by the columns of its own header.
-  claim if succeeds { identical(result.segments, old segments) }
+  // No piece is lost, and each is read by the columns of its own header.
+  claim if succeeds { identical(result.pieces, old pieces) }
   claim if succeeds {
-    every it in result.segments { it.layout == result.layout }
+    every it in result.pieces { it.layout == result.layout }
   }
 
   // The headers were alike when they were first read.
-  (layout, size) = (copy segments[0].layout, segments.sum(it => it.size()))
-  if segments.first_where(it => it.layout != layout) is some(odd) { fail segment.changed(odd.name) }
+  (layout, size) = (copy pieces[0].layout, pieces.sum(it => it.size()))
+  if pieces.first_where(it => it.layout != layout) is some(odd) { fail piece.changed(odd.name) }
 
   max_hz = if chosen_hz is some(hz) { F64(hz) } else { survey.usual_max_hz(layout.channels) }
-  var source = Source { name, segments, layout, size, max_hz }
+  var source = Source { name, pieces, layout, size, max_hz }
   source.guess_from_head()
   source
 }
 
-// Passes on each segment that has some of the bytes from..to, and which of its own those are.
-fn Source.each_segment<E>(self, from: Size, to: Size, use: fn(Segment, Size, Size) fails E) {
+// Passes on each piece that has some of the bytes from..to, and which of its own those are.
+fn Source.each_piece<E>(self, from: Size, to: Size, use: fn(PieceRows, Size, Size) fails E) {
   var start: Size = 0
-  for it in @segments {
+  for it in @pieces {
     end = start + it.size()
     if from < end and start < to { use(it, max(from, start) - start, min(to, end) - start) }
     start = end
@@ -60,11 +60,7 @@ fn Source.each_segment<E>(self, from: Size, to: Size, use: fn(Segment, Size, Siz
 
 fn Source.bytes(self, from: Size, to: Size) -> List<u8> {
   var bytes = List<u8>()
-  @each_segment(
-    from,
-    to,
-    (it, first, end) => it.each_chunk(first, end, chunk => bytes.extend(chunk)),
-  )
+  @each_piece(from, to, (it, first, end) => it.each_chunk(first, end, chunk => bytes.extend(chunk)))
   bytes
 }
 
@@ -89,7 +85,7 @@ fn Source.guess_from_head(edit self) {
 
 // Adds the whole lines in from..to, which begins with one.
 fn Source.read_into(self, edit digest: Digest, from: Size, to: Size) {
-  @each_segment(from, to, (it, first, end) => it.read_into(edit digest, first, end))
+  @each_piece(from, to, (it, first, end) => it.read_into(edit digest, first, end))
   digest.rest()
 }
 

@@ -1,7 +1,7 @@
 import random
 import sim
 import time
-import ./segment { BadFile, Pipe }
+import ./piece { BadFile, Pipe }
 import ./timeline { Period }
 import ./tower { Tower }
 
@@ -38,17 +38,17 @@ fn rows_with(events: [(Int, Event)]) -> Text {
 
 fn source_with(events: [(Int, Event)]) -> Source { source_of([rows_with(events)]) }
 
-// Each of `files` has the lines below a header. They're named 0.csv, 1.csv and so on.
-fn source_of(files: [Text]) -> Source {
+// Each of `pieces` has the lines below a header. They're named 0.csv, 1.csv and so on.
+fn source_of(pieces: [Text]) -> Source {
   Source.new(
     "all",
-    List.filled_by(files.size, i => segment_of("{i}.csv", "time,1x", files[i])),
+    List.filled_by(pieces.size, i => piece_of("{i}.csv", "time,1x", pieces[i])),
     5.0,
   )
 }
 
-fn segment_of(name: Str, header: Str, rows: Str) -> Segment {
-  Segment.of_pipe(name, Pipe { header: copy header.bytes, rows: Frozen.of(copy rows.bytes) }, [])
+fn piece_of(name: Str, header: Str, rows: Str) -> PieceRows {
+  PieceRows.of_pipe(name, Pipe { header: copy header.bytes, rows: Frozen.of(copy rows.bytes) }, [])
 }
 
 fn Source.portions(self) -> List<Portion?> {
@@ -112,7 +112,7 @@ test "a survey lasts from the first row to the last, and is dated if the first t
   expect source.survey_from(source.portions()) == found
 }
 
-// Begins a new file at each of these lines.
+// Begins a new piece at each of these lines.
 fn cut_at(lines: [Str], cuts: [Int], ending: Str) -> List<Text> {
   ends = [0] + cuts.sorted() + [lines.size]
   List.filled_by(cuts.size + 1, i => lines[ends[i]..ends[i + 1]].join("\n") + ending)
@@ -120,12 +120,12 @@ fn cut_at(lines: [Str], cuts: [Int], ending: Str) -> List<Text> {
 
 fn near_a_window() -> Int { Sim.below(6) * length + sim.one_of([0, 1, 2, 200, 299]) }
 
-test "files give what one with all of their rows gives, wherever it's cut" (events: Events) {
+test "pieces give what one file with all of their rows gives, wherever it's cut" (events: Events) {
   set_time_limit(120s)
   rows = rows_with(events.map(it => (3 * length + near_a_window() % (2 * length), it)))
   cuts = List.filled_by(Sim.below(12), _ => near_a_window())
-  files = cut_at(rows.lines(), cuts, sim.one_of(["", "\n", "\r\n"]))
-  (whole, source) = (source_of([rows]), source_of(files))
+  pieces = cut_at(rows.lines(), cuts, sim.one_of(["", "\n", "\r\n"]))
+  (whole, source) = (source_of([rows]), source_of(pieces))
   expected = whole.digest(whole.guess) catch _ {
     expect source.digest(source.guess) fails BadFile { .. }
     expect source.in_portions() fails BadFile { .. }
@@ -136,20 +136,20 @@ test "files give what one with all of their rows gives, wherever it's cut" (even
   expect found == contents(expected) and found == contents(source.in_portions())
 }
 
-test "the cores share a recording whose files are shorter than a window" {
+test "the cores share a recording whose pieces are shorter than a window" {
   rows = rows_with([])
   source = source_of(cut_at(rows.lines(), List.filled_by(21, i => i * length / 4), "\n"))
   portions = source.portions().filter_map(it => copy it)
   expect portions.size >= 5 and portions.all(it => it.can_be_followed() or it.is_last)
 }
 
-test "a mistake is given by its own file and line, in the head or beyond it" {
+test "a mistake is given by its own piece and line, in the head or beyond it" {
   (event, row) = (each(Event.same_time, Event.bad_cell), each(10, 4 * length))
   rows_before = each(0, 1, 7)
   rows = rows_with([(row, event)])
-  files = cut_at(rows.lines(), [2, row - rows_before, row - rows_before, row + 1], "")
+  pieces = cut_at(rows.lines(), [2, row - rows_before, row - rows_before, row + 1], "")
   mistake: recording.Mistake = if event == :same_time { :time_not_later } else { :bad_reading }
-  _ = source_of(files).survey() catch BadFile(it) {
+  _ = source_of(pieces).survey() catch BadFile(it) {
     expect it == BadFile { name: "3.csv", reason: "line {2 + rows_before}: {mistake.message}" }
     return
   }
@@ -157,16 +157,16 @@ test "a mistake is given by its own file and line, in the head or beyond it" {
   panic("the mistake was missed")
 }
 
-test "a recording is dated by its first row, whichever file that's in" {
+test "a recording is dated by its first row, whichever piece that's in" {
   (date, number) = ("1970-01-01T00:00:05Z,1", "5,1")
   expect source_of(["", "\n", date, "6,1"]).is_dated()
   expect not source_of(["", "\n", number, "1970-01-01T00:00:06Z,1"]).is_dated()
 }
 
-test "no file is read by another's header" {
-  segments: List<Segment> = [
-    segment_of("0.csv", "time,1x,2x", ""),
-    segment_of("1.csv", "time,2x,1x", ""),
+test "no piece is read by another's header" {
+  pieces: List<PieceRows> = [
+    piece_of("0.csv", "time,1x,2x", ""),
+    piece_of("1.csv", "time,2x,1x", ""),
   ]
-  expect Source.new("all", segments, 5.0) fails BadFile { name: "1.csv", .. }
+  expect Source.new("all", pieces, 5.0) fails BadFile { name: "1.csv", .. }
 }

@@ -5,7 +5,7 @@ import io
 import random
 import ./plain { Plain }
 import /src/channel { Channel }
-import /src/segment { Segment }
+import /src/piece { PieceRows }
 import /src/source { Source }
 
 const tolerance = 1e-5
@@ -65,7 +65,7 @@ fn Case.csv(self, edit rng: random.Rng) -> Text {
 fn Case.check(self, edit rng: random.Rng) {
   csv = @csv(edit rng)
   io.save("case.csv", csv, durable: false)
-  rows = Segment.open("case", "case.csv", [Channel { floor: 0, line: "broken" }])
+  rows = PieceRows.open("case", "case.csv", [Channel { floor: 0, line: "broken" }])
   file = Source.new("case", [rows], @max_hz)
   expected = Plain.of(csv, file.layout.channels.map(it => "{it}"), @stride())
 

@@ -1,5 +1,5 @@
-// The rows of one file, which can be read in parts, and more than once. A recording has a segment
-// for each file that it was given in.
+// One file of a recording. Only the later recording may be given in more than one.
+import cli
 import io
 import ./channel { Channel }
 import ./digest { Digest }
@@ -8,11 +8,58 @@ import ./recording { BadLine, Layout, Parser }
 // A chunk stays in a core's own cache between being read and being parsed.
 const chunk_bytes = 1 << 17
 
+// A piece whose header has been read. It's on disk unless it has a `pipe`.
+pub data Piece { file: cli.File, layout: Layout, first_row: List<u8>, pipe: Pipe? }
+
+pub data OtherHeader {}
+
+pub OtherHeader is Shown {
+  fn text(self) -> Text {
+    "it has to have the first piece's channels, in the same order"
+  }
+}
+
+// The header is checked first, since a pipe may never end.
+pub fn Piece.of(file: cli.File, wanted: Layout?, is_needed: fn(Channel) -> Bool) -> Piece {
+  var reader = io.reader(file.path())
+  header = reader.read_until('\n') else []
+  layout = Layout.of(header, [])
+  if wanted is some(first) and layout != first { fail OtherHeader {} }
+  if reader.size() is none {
+    pipe = Pipe.read(header, reader, is_needed)
+    row = pipe.rows.value.split('\n').first_where(line => not line.trim().is_empty())
+    return Piece { file, layout, first_row: copy (row else []), pipe }
+  }
+
+  var first_row = List<u8>()
+  while first_row.trim().is_empty() { first_row = reader.read_until('\n') else break }
+  Piece { file, layout, first_row, pipe: none }
+}
+
+// The readings of the first row, in the order of the channels and however they're spelled.
+pub fn Piece.first_readings(self, ignored: [Channel]) -> List<F64> {
+  cells = @first_row.split(',').list()
+  var readings = List<F64>()
+  for i, channel in @layout.channels {
+    if ignored.has(channel) { continue }
+    cell = cells.get(@layout.columns[i]) else continue
+    if cell.trim().to_float() is some(reading) and not reading.is_nan() { readings.push(reading) }
+  }
+
+  readings
+}
+
+pub fn Piece.rows(self, ignored: [Channel], stays_open: Bool) -> PieceRows {
+  if @pipe is some(pipe) { return PieceRows.of_pipe(@file.text(), pipe, ignored) }
+  PieceRows.open(@file.text(), @file.path(), ignored, stays_open)
+}
+
 // A file that's `closed` is opened for each read, and has to be the one that it was.
 type Bytes = in_file(io.File) | closed(Path, io.Stat) | kept(Frozen<List<u8>>)
 
-// The rows are the file's bytes from `start` to `end`.
-pub type Segment {
+// A piece's rows, which can be read in parts, and more than once. They're its bytes from `start` to
+// `end`.
+pub type PieceRows {
   pub readonly name: Text,
   pub readonly layout: Layout,
   bytes: Bytes,
@@ -20,7 +67,7 @@ pub type Segment {
   end: Size,
 }
 
-// What's wrong with one file, as opposed to the recording that it's a part of.
+// What's wrong with one piece, as opposed to the recording that it's a part of.
 pub data BadFile { name: Text, reason: Text }
 
 pub BadFile is Shown {
@@ -57,25 +104,30 @@ pub fn Pipe.read(header: [u8], take reader: io.Reader, is_needed: fn(Channel) ->
   Pipe { header, rows: Frozen.of(rows) }
 }
 
-pub fn Segment.open(name: Str, path: Path, ignored: [Channel], stays_open: Bool = true) -> Segment {
+pub fn PieceRows.open(
+  name: Str,
+  path: Path,
+  ignored: [Channel],
+  stays_open: Bool = true,
+) -> PieceRows {
   file = io.open(path)
   var reader = file.reader()
   layout = layout_of(name, reader.read_until('\n') else [], ignored)
   (start, some(end)) = (reader.position(), reader.size()) else fail changed(name)
   bytes: Bytes = if stays_open { :in_file(file) } else { :closed(path, file.stat()) }
-  Segment { name, layout, bytes, start, end }
+  PieceRows { name, layout, bytes, start, end }
 }
 
-pub fn Segment.of_pipe(name: Str, pipe: Pipe, ignored: [Channel]) -> Segment {
+pub fn PieceRows.of_pipe(name: Str, pipe: Pipe, ignored: [Channel]) -> PieceRows {
   layout = layout_of(name, pipe.header, ignored)
-  Segment { name, layout, bytes: :kept(pipe.rows), start: 0, end: pipe.rows.value.size }
+  PieceRows { name, layout, bytes: :kept(pipe.rows), start: 0, end: pipe.rows.value.size }
 }
 
 // A line feed is put after the rows, since the last of them may have none.
-pub fn Segment.size(self) -> Size { @end - @start + 1 }
+pub fn PieceRows.size(self) -> Size { @end - @start + 1 }
 
 // Here `from` and `to` count from the first row.
-pub fn Segment.each_chunk<E>(self, from: Size, to: Size, use: fn([u8]) fails E | io.Error) {
+pub fn PieceRows.each_chunk<E>(self, from: Size, to: Size, use: fn([u8]) fails E | io.Error) {
   if from == to { return }
   (first, end) = (@start + from, min(@start + to, @end))
   match @bytes {
@@ -101,7 +153,7 @@ fn each_chunk_in<E>(file: io.File, from: Size, to: Size, use: fn([u8]) fails E |
 }
 
 // Adds the rows in from..to, which begins with a line. A line that it cuts short is left out.
-pub fn Segment.read_into(self, edit digest: Digest, from: Size, to: Size) {
+pub fn PieceRows.read_into(self, edit digest: Digest, from: Size, to: Size) {
   var parser = Parser.new(digest.layout, digest.timeline.runs.last()?.time)
   @each_chunk(from, to, chunk => {
     invariant parser.layout == digest.layout

@@ -20,7 +20,7 @@ const max_factor = 1.5
 const max_errors = 4.0
 
 // Sway that's further from the usual frequency may be another pattern's.
-const max_detuning = 0.5
+const max_slowest_detuning = 0.5
 
 // One recording of a line.
 data Day { file: Text, profile: Profile, is_later: Bool }
@@ -67,7 +67,7 @@ fn suspect_in(days: [Day]) -> Fault? {
   earlier_hz = days.filter(day => not day.is_later).map(day => day.profile.hz)
   if earlier_hz.is_empty() { return none }
   usual_hz = statistics.median(earlier_hz)
-  alike = days.filter(day => (day.profile.hz / usual_hz).ln().abs() <= max_detuning)
+  alike = days.filter(day => (day.profile.hz / usual_hz).ln().abs() <= max_slowest_detuning)
   usual = try usual_proportions(alike)
   fault.foremost(alike.filter_map(day => day.fault(try misfit(day.profile, usual, usual_hz))))
 }

@@ -2,9 +2,8 @@
 import ./measure
 import ./pairing { Matching, Reach, is_sighting_of, times_in }
 import ./pattern { Pattern }
-
-// Weather and load move a frequency by a few percent, and never by this much.
-const max_detuning = 0.15
+import ./survey { Survey }
+import ./track { Track }
 
 // A pattern above this share of the highest frequency could drift out of view, and seem to vanish.
 const band_share = 0.95
@@ -12,15 +11,38 @@ const band_share = 0.95
 // Patterns this close in frequency leak into each other's shapes, in a different mix each time.
 const mixing_detuning = 0.1
 
-// One pattern, with what each earlier recording showed of it, and the others that it may mix with.
-pub data Track { sightings: List<Pattern?>, neighbors: List<Pattern> = [] }
+// `tracks` has the usual patterns. `known` has every pattern of every earlier recording, as not
+// each of those has a track.
+pub data Baseline { tracks: List<Track>, known: List<Pattern> }
 
-pub fn Track.seen(self) -> List<Pattern> { @sightings.filter_map(sighting => copy sighting) }
+pub fn Baseline.of(earlier: [Survey], max_hz: F64) -> Baseline {
+  // No earlier pattern is used twice.
+  claim every index, patterns in days_of(earlier) {
+    every wanted: Pattern {
+      times_tracked(result.tracks, index, wanted) <= times_in(patterns, wanted)
+    }
+  }
 
-pub fn Track.usual(self) -> Pattern { pattern.average(@seen()) }
+  days = days_of(earlier)
+  Baseline { tracks: tracks_through(days, max_hz), known: days.flatten() }
+}
+
+// Each recording's patterns. Those that are followed first decide which mixes of a square tower's
+// directions are usual, so the order goes by the patterns alone, and not by how they were given.
+pub fn days_of(earlier: [Survey]) -> List<List<Pattern>> {
+  claim result.size == earlier.size
+  claim every patterns: List<Pattern> {
+    result.count(it => identical(it, patterns))
+      == earlier.count(it => identical(it.patterns, patterns))
+  }
+
+  earlier
+    .map(survey => survey.patterns)
+    .sorted_by(day => (day.size, day.flat_map(it => [it.hz, it.damping] + it.shape)))
+}
 
 // Returns the patterns that were seen often enough to know their spread, lowest first.
-pub fn tracks_through(recordings: [List<Pattern>], max_hz: F64) -> List<Track> {
+fn tracks_through(recordings: [List<Pattern>], max_hz: F64) -> List<Track> {
   claim every track in result { track.sightings.size == recordings.size }
 
   // No pattern of a recording is in two tracks, and a track has none from elsewhere.
@@ -66,7 +88,7 @@ fn follow(recordings: [List<Pattern>]) -> List<Track> {
       edit tracks,
       index,
       recordings.size,
-      pairing.match_up(tracks.map(track => track.usual()), patterns, Reach { max_detuning }),
+      pairing.match_up(tracks.map(track => track.usual()), patterns, Reach.between_days()),
     )
   }
 

@@ -1,28 +1,19 @@
 // Compares the patterns after the earthquake with those of the earlier recordings.
-import ./baseline { Track }
+import ./baseline { Baseline }
 import ./channel { Channel }
 import ./filing
 import ./floors { Span }
 import ./measure { Measure }
 import ./pairing { Matching, Reach, is_sighting_of, times_in }
-import ./pattern { Pattern, min_share }
+import ./pattern { Pattern, min_telling_share }
 import ./recording { Micros }
 import ./slowing
 import ./survey { Survey }
-
-// This follows a pattern that has lost half of its frequency, on top of what its whole line has.
-// Beyond that, it's missing.
-const max_detuning = 0.7
+import ./track { Track }
 
 // However well the earlier recordings agree, smaller changes than these are within normal.
 const min_frequency_margin = 0.01
 const min_shape_margin = 0.05
-
-// Two patterns this close in frequency, as in a square tower, may be found as one.
-const merging_detuning = 0.03
-
-// What's found is then a mix of their shapes, with at most this much left over.
-const merging_remainder = 0.5
 
 // The weather never makes a pattern this many times as fast.
 const max_credible_rise = 1.05
@@ -144,7 +135,7 @@ pub fn compare(earlier: [Survey], later: Survey, quakes: [Micros] = []) -> Compa
 
   // No earlier pattern is used twice.
   claim if succeeds {
-    every index, patterns in days_of(earlier) {
+    every index, patterns in baseline.days_of(earlier) {
       every wanted: Pattern {
         baseline.times_tracked(result.changes.map(it => it.track), index, wanted)
           <= times_in(patterns, wanted)
@@ -161,15 +152,7 @@ pub fn compare(earlier: [Survey], later: Survey, quakes: [Micros] = []) -> Compa
     every change in result.changes {
       every found in result.unpaired {
         change.partner is not none
-          or not pairing.fits(
-            change.usual,
-            found,
-            reach_of(
-              baseline.tracks_through(days_of(earlier), later.max_hz),
-              days_of(earlier),
-              later,
-            ),
-          )
+          or not pairing.fits(change.usual, found, reach_between(earlier, later))
       }
     }
   }
@@ -180,63 +163,30 @@ pub fn compare(earlier: [Survey], later: Survey, quakes: [Micros] = []) -> Compa
 
   check_comparable(earlier, later, quakes)
   filing.check(earlier, later, quakes)
-  days = days_of(earlier)
-  tracks = baseline.tracks_through(days, later.max_hz)
+  Baseline { tracks, known } = Baseline.of(earlier, later.max_hz)
   if tracks.is_empty() { fail Mismatch.no_baseline }
   filing.check_pieces(earlier, later)
 
-  (usual, reach) = (tracks.map(track => track.usual()), reach_of(tracks, days, later))
+  usual = tracks.map(track => track.usual())
+  slowings = slowing.by_channel(later.channels, usual, later.patterns, known)
+  reach = Reach.to_later(later, tracks, known, slowings)
   Matching { partners, unpaired } = pairing.match_up(usual, later.patterns, reach)
   changes = List.filled_by(tracks.size, i => change_of(tracks[i], partners[i], later.patterns))
   lost_lines = channel.lines_of(later.channels).filter(it => is_lost(it, later.channels, changes))
-  spans = floors.spans_of(later.channels, tracks, credible_partners(changes), reach.slowings)
+  spans = floors.spans_of(later.channels, tracks, credible_partners(changes), slowings)
   Comparison { changes, unpaired, lost_lines, spans }
 }
 
-// Each recording's patterns. Those that are followed first decide which mixes of a square tower's
-// directions are usual, so the order goes by the patterns alone, and not by how they were given.
-fn days_of(earlier: [Survey]) -> List<List<Pattern>> {
-  claim result.size == earlier.size
-  claim every patterns: List<Pattern> {
-    result.count(it => identical(it, patterns))
-      == earlier.count(it => identical(it.patterns, patterns))
-  }
-
-  earlier
-    .map(survey => survey.patterns)
-    .sorted_by(day => (day.size, day.flat_map(it => [it.hz, it.damping] + it.shape)))
-}
-
-// A later pattern is set against all the earlier ones, as not each of those has a track. One that
-// has come down from above the fastest sway that they could show was presumably there too.
-fn reach_of(tracks: [Track], days: [List<Pattern>], later: Survey) -> Reach {
-  known = days.flatten()
+// How far apart a usual pattern and a later one may be, and still fit.
+spec fn reach_between(earlier: [Survey], later: Survey) -> Reach {
+  Baseline { tracks, known } = Baseline.of(earlier, later.max_hz)
   usual = tracks.map(track => track.usual())
-  slowings = slowing.by_channel(later.channels, usual, later.patterns, it => is_among(it, known))
-  reach = Reach { max_detuning, slowings }
-  restored = later.patterns.map(it => reach.restored(it))
-  staying = tracks.filter(track => is_in_place(track, restored)).map(track => track.usual())
-  familiar = later.patterns.filter(it => {
-    found = reach.restored(it)
-    found.hz > later.max_hz or is_among(found, known)
-  })
-
-  Reach { ..reach, settled: staying + familiar }
-}
-
-// Says that the pattern is a mix of the known ones that have its frequency.
-fn is_among(found: Pattern, known: [Pattern]) -> Bool {
-  found.unexplained_by(known.filter(it => it.detuning(found) <= merging_detuning))
-    <= merging_remainder
-}
-
-// Says that the track's own sway, or a mix of it and its neighbors', is at its usual frequency.
-fn is_in_place(track: Track, later: [Pattern]) -> Bool {
-  usual = track.usual()
-  mixable = [usual] + track.neighbors
-  later.any(found => {
-    found.detuning(usual) <= merging_detuning and found.unexplained_by(mixable) <= merging_remainder
-  })
+  Reach.to_later(
+    later,
+    tracks,
+    known,
+    slowing.by_channel(later.channels, usual, later.patterns, known),
+  )
 }
 
 // Where patterns have slowed, a partner that's much faster is a higher pattern that only looks like
@@ -251,9 +201,9 @@ fn credible_partners(changes: [Change]) -> List<Pattern?> {
 
 // The usual share has to be well above the least, so that a line isn't lost by chance.
 fn is_lost(line: Str, channels: [Channel], changes: [Change]) -> Bool {
-  changes.any(it => it.usual.share_in(line, channels) >= 2.0 * min_share)
+  changes.any(it => it.usual.share_in(line, channels) >= 2.0 * min_telling_share)
     and not changes.any(
-      it => it.partner is some(found) and found.share_in(line, channels) >= min_share
+      it => it.partner is some(found) and found.share_in(line, channels) >= min_telling_share
     )
 }
 
@@ -289,7 +239,7 @@ fn change_of(track: Track, partner: Pattern?, all_later: [Pattern]) -> Change {
   claim identical(result.track, track) and identical(result.partner, partner)
   claim result.has_own_frequencies() and identical(result.usual, track.usual())
 
-  may_have_merged = is_in_place(track, all_later)
+  may_have_merged = track.is_in_place(all_later)
   seen = track.sightings.map(sighting => one_if(sighting is not none))
   Change {
     track,

@@ -2,12 +2,12 @@
 // sensors is judged by itself, against a model of the tower that's fitted to its usual patterns.
 import math
 import parallel
-import ./baseline { Track }
 import ./channel { Channel }
 import ./damage
 import ./measure { Measure }
 import ./model { Model, Sightings }
-import ./pattern { Pattern, min_share }
+import ./pattern { Pattern, min_telling_share }
+import ./track { Track }
 
 // However well the earlier recordings agree, a smaller rise in flexibility is within normal.
 const min_margin = 0.05
@@ -106,7 +106,7 @@ fn Stack.view(self, patterns: [Pattern?]) -> Sightings {
   patterns.map(sighting => {
     found = try sighting
     movements = @channels.filter_map(channel => found.shape[try channel])
-    if math.dot(movements, movements) < min_share { return none }
+    if math.dot(movements, movements) < min_telling_share { return none }
     some(Pattern { ..found, shape: pattern.unit_shape(movements) })
   })
 }

@@ -2,9 +2,18 @@
 import math
 import ./pattern { Pattern }
 import ./slowing { min_slowing }
+import ./survey { Survey }
+import ./track { Track }
 
 // Two patterns of one frequency can mix, as in a square tower. A mix is still half like one.
 const min_likeness = 0.5
+
+// Weather and load move a frequency by a few percent, and never by this much.
+const weather_detuning = 0.15
+
+// This follows a pattern that has lost half of its frequency, on top of what its whole line has.
+// Beyond that, it's missing.
+const damage_detuning = 0.7
 
 // Two settled patterns are only paired if their frequencies are this close.
 const settled_detuning = 0.1
@@ -15,13 +24,31 @@ const max_quickening = 1.03
 // How far apart the frequencies of a pair may be. An earlier pattern is `settled` if its sway is
 // still found at its frequency, and a later one if there was such sway at its frequency before. Two
 // of those that are far apart are left over from mixing, and only happen to look alike.
-// Frequencies are compared with the `slowings` undone. That has one for each channel, or none.
-pub data Reach { max_detuning: F64, settled: List<Pattern> = [], slowings: List<F64> = [] }
+// Frequencies are compared with any `slowings` undone. Those are by channel.
+pub type Reach { max_detuning: F64, settled: List<Pattern> = [], slowings: List<F64>? = none }
+
+// From one earlier recording to another.
+pub fn Reach.between_days() -> Reach { Reach { max_detuning: weather_detuning } }
+
+// From the tracks to the later recording. `known` has all the patterns of the earlier ones. A
+// pattern that has come down from above the fastest sway that they could show was presumably there
+// too.
+pub fn Reach.to_later(later: Survey, tracks: [Track], known: [Pattern], slowings: [F64]) -> Reach {
+  reach = Reach { max_detuning: damage_detuning, slowings: copy slowings }
+  restored = later.patterns.map(it => reach.restored(it))
+  staying = tracks.filter(track => track.is_in_place(restored)).map(track => track.usual())
+  familiar = later.patterns.filter(it => {
+    found = reach.restored(it)
+    found.hz > later.max_hz or found.is_among(known)
+  })
+
+  Reach { ..reach, settled: staying + familiar }
+}
 
 // A pattern has each line's slowing, as far as its movement is in that line.
 fn Reach.slowing_of(self, later: Pattern) -> F64 {
-  if @slowings.is_empty() { return 0.0 }
-  math.sum_of_pairs(@slowings, later.shape, (slowing, part) => slowing * part * part)
+  slowings = @slowings else return 0.0
+  math.sum_of_pairs(slowings, later.shape, (slowing, part) => slowing * part * part)
 }
 
 fn Reach.detuning(self, earlier: Pattern, later: Pattern) -> F64 {
@@ -29,7 +56,7 @@ fn Reach.detuning(self, earlier: Pattern, later: Pattern) -> F64 {
 }
 
 // The later pattern as it would be if its line hadn't slowed.
-pub fn Reach.restored(self, later: Pattern) -> Pattern {
+fn Reach.restored(self, later: Pattern) -> Pattern {
   Pattern { ..later, hz: later.hz * @slowing_of(later).exp() }
 }
 

@@ -5,7 +5,13 @@ import ./channel { Channel }
 const min_novelty = 0.2
 
 // A pattern with less of its movement in a line says nothing about that line.
-pub const min_share = 0.1
+pub const min_telling_share = 0.1
+
+// Two patterns this close in frequency, as in a square tower, may be found as one.
+pub const merging_detuning = 0.03
+
+// What's found is then a mix of their shapes, with at most this much left over.
+pub const merging_remainder = 0.5
 
 // A natural way for the tower to sway. `damping` is a share of critical damping. `shape` says how
 // far each channel moves. It has length 1, and its overall sign means nothing.
@@ -53,6 +59,11 @@ pub fn Pattern.unexplained_by(self, others: [Pattern]) -> F64 {
 
   rest = without(@shape, axes)
   math.dot(rest, rest).sqrt()
+}
+
+// Says that the pattern is a mix of the known ones that have its frequency.
+pub fn Pattern.is_among(self, known: [Pattern]) -> Bool {
+  @unexplained_by(known.filter(it => it.detuning(self) <= merging_detuning)) <= merging_remainder
 }
 
 fn without(shape: [F64], axes: [List<F64>]) -> List<F64> {

@@ -11,7 +11,7 @@ import ./pattern { Pattern }
 pub const min_slowing = 0.05
 
 // A pattern belongs to a line if this much of its movement is there.
-const min_share = 0.3
+const min_home_share = 0.3
 
 // Patterns this near in shape and frequency are one.
 const same_distance = 0.05
@@ -30,17 +30,17 @@ const even_tolerance = 0.04
 data Offset { slowing: F64, unlikeness: F64 }
 
 // Returns the slowing of each channel's line, which is 0 unless it's clear. The patterns go lowest
-// first. A later one `is_familiar` if there was such sway at its frequency before.
+// first. `known` has all the patterns of the earlier recordings.
 pub fn by_channel(
   channels: [Channel],
   usual: [Pattern],
   later: [Pattern],
-  is_familiar: fn(Pattern) -> Bool,
+  known: [Pattern],
 ) -> List<F64> {
   var slowings = List.filled(channels.size, 0.0)
   for line in channel.lines_of(channels) {
-    slowest = later.first_where(it => it.share_in(line, channels) >= min_share) else continue
-    if is_familiar(slowest) { continue }
+    slowest = later.first_where(it => it.share_in(line, channels) >= min_home_share) else continue
+    if slowest.is_among(known) { continue }
     found = of_line(seen_by(line, channels, usual), seen_by(line, channels, later)) else continue
     for i, channel in channels {
       if channel.line == line { slowings[i] = found }
@@ -54,7 +54,7 @@ pub fn by_channel(
 // movements are left out, and mixes that are then one pattern count once.
 fn seen_by(line: Str, channels: [Channel], patterns: [Pattern]) -> List<Pattern> {
   var seen = List<Pattern>()
-  for it in patterns.filter(it => it.share_in(line, channels) >= min_share) {
+  for it in patterns.filter(it => it.share_in(line, channels) >= min_home_share) {
     var shape = copy it.shape
     for i, channel in channels {
       if channel.line != line { shape[i] = 0.0 }

@@ -10,8 +10,7 @@ fn in_x(frequencies: [F64]) -> List<Pattern> {
 // The share of its frequencies that each channel's line has kept.
 fn kept(later: [Pattern]) -> List<F64> {
   channels = ["10x", "20x", "10y", "20y"].filter_map(name => Channel.parse(name))
-  by_channel(channels, in_x([1.0, 3.0, 5.0, 7.0]), later, _ => false)
-    .map(it => (-it).exp().round_to(2))
+  by_channel(channels, in_x([1.0, 3.0, 5.0, 7.0]), later, []).map(it => (-it).exp().round_to(2))
 }
 
 test "a line's slowing is found, even if it brings look-alikes to the usual frequencies" {

@@ -1,4 +1,5 @@
 import random
+import ./change { Flag }
 import ./channel { Channel }
 import ./made_up { survey_of, toward }
 import ./report

@@ -2,6 +2,7 @@
 // sensors is judged by itself, against a model of the tower that's fitted to its usual patterns.
 import math
 import parallel
+import ./change { Change }
 import ./channel { Channel }
 import ./damage
 import ./measure { Measure }
@@ -15,6 +16,9 @@ const min_margin = 0.05
 // Patterns that have slowed aren't measured just as they were. So a span that has softened by less
 // than this share of its line's slowing can't be told from even softening.
 const min_slowing_share = 0.2
+
+// The weather never makes a pattern this many times as fast.
+const max_credible_rise = 1.05
 
 // The stories between two sensors of a line, or between the ground and its lowest sensor.
 // `softening` is the logarithm of how many times more flexible they are than usual. Unless the span
@@ -31,10 +35,24 @@ pub fn Span.is_flagged(self) -> Bool {
 // A line's floors from the bottom up, each with its channel's position. The ground has no channel.
 data Stack { floors: List<i16>, channels: List<Size?> }
 
-// `partners` has the later pattern of each track, and `slowings` has that of each channel's line.
-// Returns the spans that can be judged, with the placed ones first, and otherwise the most
-// softened.
-pub fn spans_of(
+// `slowings` has that of each channel's line. Returns the spans that can be judged, with the placed
+// ones first, and otherwise the most softened.
+pub fn spans_of(channels: [Channel], changes: [Change], slowings: [F64]) -> List<Span> {
+  spans_between(channels, changes.map(it => it.track), credible_partners(changes), slowings)
+}
+
+// Where patterns have slowed, a partner that's much faster is a higher pattern that only looks like
+// the usual one. It would point to the wrong floors.
+fn credible_partners(changes: [Change]) -> List<Pattern?> {
+  has_slowed = changes.any(it => it.flags().has(:slower))
+  changes.map(it => {
+    found = try it.partner
+    if has_slowed and found.hz > max_credible_rise * it.usual.hz { none } else { some(found) }
+  })
+}
+
+// `partners` has the later pattern of each track.
+fn spans_between(
   channels: [Channel],
   tracks: [Track],
   partners: [Pattern?],

@@ -24,7 +24,7 @@ fn spans_after(stories: [F64]) -> List<Span> {
     some(lowest_pattern(List.filled(stories.size, 1.0 + 0.03 * F64(day))))
   })
 
-  spans_of(channels, [Track { sightings }], [lowest_pattern(stories)], channels.map(_ => 0.0))
+  spans_between(channels, [Track { sightings }], [lowest_pattern(stories)], channels.map(_ => 0.0))
 }
 
 test "a story that loses a fifth of its stiffness is a quarter more flexible, and comes first" {
@@ -50,7 +50,7 @@ test "one sensor, or a pattern that's gone, says nothing about floors" {
 
   channels = [Channel { floor: 1, line: "x" }, Channel { floor: 2, line: "x" }]
   track = Track { sightings: List.filled(3, some(lowest_pattern([1.0, 1.0]))) }
-  expect spans_of(channels, [track], [none], channels.map(_ => 0.0)).is_empty()
+  expect spans_between(channels, [track], [none], channels.map(_ => 0.0)).is_empty()
 }
 
 // A line whose sensors are on these floors, and stand on every second story of a tower of eight.
@@ -58,7 +58,12 @@ fn spans_on(floors: [i16], damage: [(Size, F64)]) -> List<Span> {
   tower = Tower { floors: 8, sensors: [2, 4, 6, 8] }
   tracks = tower.exact_patterns(3).map(it => Track { sightings: List.filled(3, some(copy it)) })
   later = Tower { ..tower, damage: copy damage }.exact_patterns(3).map(it => some(copy it))
-  spans_of(floors.map(floor => Channel { floor, line: "x" }), tracks, later, floors.map(_ => 0.0))
+  spans_between(
+    floors.map(floor => Channel { floor, line: "x" }),
+    tracks,
+    later,
+    floors.map(_ => 0.0),
+  )
 }
 
 test "with a sensor in the basement, the spans start there, and softer soil isn't blamed on them" {
@@ -77,7 +82,7 @@ test "any shapes on any floors give numbers, or no spans" (floors: [i16; 3], noi
   })
 
   tracks = [Track { sightings: patterns[..3] }, Track { sightings: patterns[4..7] }]
-  spans = spans_of(channels, tracks, [patterns[3], patterns[7]], channels.map(_ => 0.0))
+  spans = spans_between(channels, tracks, [patterns[3], patterns[7]], channels.map(_ => 0.0))
   expect spans.all(span => span.softening.later.is_finite() and span.softening.high.is_finite())
 }
 

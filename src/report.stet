@@ -1,7 +1,8 @@
 // Words the results for people.
 import unicode { Align }
+import ./change { Change, Shift }
 import ./channel { Channel }
-import ./comparison { Change, Comparison, Shift }
+import ./comparison { Comparison }
 import ./fault { Fault }
 import ./filing
 import ./floors { Span }

@@ -2,12 +2,10 @@
 import ./baseline { Baseline }
 import ./change { Change }
 import ./channel { Channel }
-import ./filing
+import ./filing { Recordings }
 import ./floors { Span }
-import ./measure
 import ./pairing { Matching, Reach, is_sighting_of, times_in }
 import ./pattern { Pattern, min_telling_share }
-import ./recording { Micros }
 import ./slowing
 import ./survey { Survey }
 
@@ -18,27 +16,6 @@ pub data Comparison {
   unpaired: List<Pattern>,
   lost_lines: List<Text>,
   spans: List<Span>,
-}
-
-pub type Mismatch =
-  | too_few
-  | channels(name: Text)
-  | repeated(first: Text, second: Text)
-  | repeated_in_time(first: Text, second: Text)
-  | no_baseline
-
-pub Mismatch is Shown {
-  fn text(self) -> Text {
-    match self {
-      :too_few => "it takes {measure.min_earlier} earlier recordings to know the normal variation"
-      :channels(name) => {
-        "{name} has other channels than the later recording: leave out the odd ones with --ignore"
-      }
-      :repeated(first, second) => "{first} and {second} are the same recording"
-      :repeated_in_time(first, second) => "{first} and {second} are the same recording, and overlap"
-      :no_baseline => "the earlier recordings have no sway pattern in common"
-    }
-  }
 }
 
 // The spans to inspect, in order.
@@ -59,20 +36,19 @@ pub fn Comparison.weak_lead(self) -> Span? {
   copy @spans.first_where(span => span.is_placed)
 }
 
-// `quakes` has any times of earthquakes that the user gave.
-pub fn compare(earlier: [Survey], later: Survey, quakes: [Micros] = []) -> Comparison {
+pub fn compare(given: Recordings) -> Comparison {
   // Each later pattern is compared with one usual pattern, or is listed as unpaired.
   claim if succeeds {
     every wanted: Pattern {
       result.changes.count(it => is_sighting_of(it.partner, wanted))
           + times_in(result.unpaired, wanted)
-        == times_in(later.patterns, wanted)
+        == times_in(given.later.patterns, wanted)
     }
   }
 
   // No earlier pattern is used twice.
   claim if succeeds {
-    every index, patterns in baseline.days_of(earlier) {
+    every index, patterns in baseline.days_of(given.earlier) {
       every wanted: Pattern {
         baseline.times_tracked(result.changes.map(it => it.track), index, wanted)
           <= times_in(patterns, wanted)
@@ -89,21 +65,15 @@ pub fn compare(earlier: [Survey], later: Survey, quakes: [Micros] = []) -> Compa
     every change in result.changes {
       every found in result.unpaired {
         change.partner is not none
-          or not pairing.fits(change.usual, found, reach_between(earlier, later))
+          or not pairing.fits(change.usual, found, reach_between(given.earlier, given.later))
       }
     }
   }
 
-  claim if succeeds {
-    filing.is_right(earlier, later, quakes) and filing.has_no_piece(earlier, later)
-  }
+  claim if succeeds { given.are_well_filed() }
 
-  check_comparable(earlier, later, quakes)
-  filing.check(earlier, later, quakes)
-  Baseline { tracks, known } = Baseline.of(earlier, later.max_hz)
-  if tracks.is_empty() { fail Mismatch.no_baseline }
-  filing.check_pieces(earlier, later)
-
+  Baseline { tracks, known } = filing.baseline_of(given)
+  later = given.later
   usual = tracks.map(track => track.usual())
   slowings = slowing.by_channel(later.channels, usual, later.patterns, known)
   reach = Reach.to_later(later, tracks, known, slowings)
@@ -132,24 +102,4 @@ fn is_lost(line: Str, channels: [Channel], changes: [Change]) -> Bool {
     and not changes.any(
       it => it.partner is some(found) and found.share_in(line, channels) >= min_telling_share
     )
-}
-
-// A repeated earlier recording would shrink the spread, and the later one would hide in it.
-fn check_comparable(earlier: [Survey], later: Survey, quakes: [Micros]) {
-  if earlier.size < measure.min_earlier { fail Mismatch.too_few }
-  for i, survey in earlier {
-    if survey.channels != later.channels { fail Mismatch.channels(survey.name) }
-    if survey.patterns == later.patterns { fail repetition(survey, later, quakes) }
-    if earlier[..i].first_where(other => other.patterns == survey.patterns) is some(twin) {
-      fail repetition(twin, survey, quakes)
-    }
-  }
-}
-
-fn repetition(first: Survey, second: Survey, quakes: [Micros]) -> Mismatch {
-  if filing.overlap(first, second, quakes) {
-    :repeated_in_time(first.name, second.name)
-  } else {
-    :repeated(first.name, second.name)
-  }
 }

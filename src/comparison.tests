@@ -13,8 +13,12 @@ fn usual_days() -> List<Survey> {
   })
 }
 
+fn compared(earlier: [Survey], later: Survey) -> Comparison {
+  compare(Recordings { earlier, later })
+}
+
 fn flags_after(patterns: [Pattern], earlier: [Survey]) -> List<List<Flag>> {
-  compare(earlier, survey_of("after", patterns)).changes.map(change => change.flags())
+  compared(earlier, survey_of("after", patterns)).changes.map(change => change.flags())
 }
 
 test "a drop is flagged in a steady pattern, and not in one that often varies as much" {
@@ -35,7 +39,7 @@ test "a missing pattern is flagged only if every earlier recording has it" {
 }
 
 test "a second pattern like a usual one is left unpaired" {
-  result = compare(usual_days(), survey_of("after", [toward(60.0, 0.9), toward(60.0, 1.0)]))
+  result = compared(usual_days(), survey_of("after", [toward(60.0, 0.9), toward(60.0, 1.0)]))
   expect result.unpaired == [toward(60.0, 0.9)] and result.changes[0].flags().is_empty()
 }
 
@@ -55,15 +59,15 @@ test "a later recording that's like an earlier one is never flagged" (
 test "recordings that can't be compared are refused" {
   days = usual_days()
   after = survey_of("after", [toward(60.0, 1.0)])
-  expect compare(days[..2], after) fails :too_few
-  expect compare(days, days[3]) fails :repeated("day3", "day3")
-  expect compare(days + [days[1]], after) fails :repeated("day1", "day1")
-  expect compare(days, Survey { ..after, channels: after.channels.reversed() }) fails :channels(
+  expect compared(days[..2], after) fails :too_few
+  expect compared(days, days[3]) fails :repeated("day3", "day3")
+  expect compared(days + [days[1]], after) fails :repeated("day1", "day1")
+  expect compared(days, Survey { ..after, channels: after.channels.reversed() }) fails :channels(
     "day0"
   )
 
   strangers = List.filled_by(3, i => survey_of("day{i}", [toward(0.0, F64(i + 1))]))
-  expect compare(strangers, after) fails :no_baseline
+  expect compared(strangers, after) fails :no_baseline
 }
 
 // A square tower's two directions, x and y, with two floors each. The mix turns x toward y.
@@ -80,7 +84,7 @@ test "a square tower's patterns may mix or merge, but a new shape up its height 
   })
 
   for (patterns, flags) in square_cases() {
-    changes = compare(earlier, Survey { ..survey_of("after", patterns), channels }).changes
+    changes = compared(earlier, Survey { ..survey_of("after", patterns), channels }).changes
     expect changes.map(change => change.flags()) == flags
   }
 }
@@ -103,7 +107,7 @@ test "a later pattern that fits two usual ones is compared with the nearer one o
     survey_of("day", [toward(60.0, 1.0 + F64(day) / 1000.0), toward(60.0, 1.3)])
   })
 
-  result = compare(earlier, survey_of("after", [toward(60.0, 1.25)]))
+  result = compared(earlier, survey_of("after", [toward(60.0, 1.25)]))
   expect result.changes.map(change => change.shift?.hz.later) == [none, 1.25]
   expect result.unpaired.is_empty()
 }
@@ -118,7 +122,7 @@ test "a square tower's leftover pattern isn't paired with a faster one that look
   })
 
   patterns = [square(0.0, 3.7), square(0.0, 4.5), square(90.0, 4.5)]
-  changes = compare(earlier, Survey { ..survey_of("after", patterns), channels }).changes
+  changes = compared(earlier, Survey { ..survey_of("after", patterns), channels }).changes
   expect changes.map(change => change.flags()) == [[], [], []]
 }
 
@@ -170,7 +174,7 @@ fn flags_a_frequency(spacing: Spacing, sensors: Sensors, seed: Int, has_softened
   usual = tower.exact_patterns(sensors + 1)
   earlier = List.filled_by(6, day => mixed_day(usual, day, edit rng))
   now = usual.map(it => Pattern { ..it, hz: if has_softened { 0.85 * it.hz } else { it.hz } })
-  flags = compare(earlier, mixed_day(now, 6, edit rng)).changes.flat_map(it => it.flags())
+  flags = compared(earlier, mixed_day(now, 6, edit rng)).changes.flat_map(it => it.flags())
   flags.any(flag => flag is :slower | :faster)
 }
 
@@ -178,13 +182,14 @@ test "a leftover pattern isn't paired with one that's too near --max-hz to have 
   var rng = random.new(1)
   usual = Tower { floors: 16, sensors: [4, 8, 12, 16] }.exact_patterns(5)
   earlier = List.filled_by(6, day => mixed_day(usual, day, edit rng))
-  flags = compare(earlier, mixed_day(usual, 6, edit rng)).changes.flat_map(it => it.flags())
+  flags = compared(earlier, mixed_day(usual, 6, edit rng)).changes.flat_map(it => it.flags())
   expect usual[4].hz > 4.75 and not flags.has(:faster)
 }
 
 // The table of recordings is last, but for the caution.
 fn report_above_recordings(earlier: [Survey], later: Survey) -> Text {
-  report.of_comparison(compare(earlier, later), earlier, later).cut_text("\nRecording  ").0
+  given = Recordings { earlier, later }
+  report.of_comparison(compare(given), given).cut_text("\nRecording  ").0
 }
 
 test "the earlier recordings give the same report in any order, and under any names" (

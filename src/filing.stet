@@ -1,22 +1,45 @@
-// Tells whether each recording was given in its right place, mostly by their times. `quakes` has
-// any times of earthquakes that the user gave. With one, every recording counts as dated.
+// Decides whether the surveyed recordings can be compared: there are enough of them, and each was
+// given once, and in its right place.
+import ./baseline { Baseline }
+import ./measure
 import ./recording { Micros }
 import ./survey { Survey }
 
 // A file that begins at most this long after the later recording ends is taken for its next piece.
 const max_join_micros = 60_000_000
 
+// `quakes` has any times of earthquakes that the user gave. With one, every recording counts as
+// dated. `suspect_pieces` has a survey of each piece of `later` that an earlier file may be a copy
+// of.
+pub data Recordings {
+  earlier: List<Survey>,
+  later: Survey,
+  quakes: List<Micros> = [],
+  suspect_pieces: List<Survey> = [],
+}
+
 pub type Misfiled =
+  | too_few
+  | channels(name: Text)
+  | repeated(first: Text, second: Text)
+  | repeated_in_time(first: Text, second: Text)
   | overlap(first: Text, second: Text)
   | not_before_quake(name: Text)
   | not_after_quake(name: Text)
   | out_of_order(earlier: Text, later: Text)
+  | no_baseline
   | is_piece(earlier: Text, piece: Text)
   | follows(earlier: Text, later: Text)
 
 pub Misfiled is Shown {
   fn text(self) -> Text {
     match self {
+      :too_few => "it takes {measure.min_earlier} earlier recordings to know the normal variation"
+      :channels(name) => {
+        "{name} has other channels than the later recording: leave out the odd ones with --ignore"
+      }
+      :repeated(first, second) => "{first} and {second} are the same recording"
+      :repeated_in_time(first, second) => "{first} and {second} are the same recording, and overlap"
       :overlap(first, second) => "{first} and {second} overlap in time"
       :not_before_quake(name) => {
         "{name} is given as an earlier recording, but doesn't end before the earthquake"
@@ -27,6 +50,7 @@ pub Misfiled is Shown {
       :out_of_order(earlier, later) => {
         "{earlier} is given as an earlier recording, but was made after {later}"
       }
+      :no_baseline => "the earlier recordings have no sway pattern in common"
       :is_piece(earlier, piece) => {
         "{earlier} is given as an earlier recording, but is the same as the piece {piece}"
       }
@@ -38,8 +62,45 @@ pub Misfiled is Shown {
   }
 }
 
+// Returns the baseline, unless there's a reason to refuse. The first that's found is the one that's
+// given. A baseline needs recordings with the same channels, so it's made after they're checked. A
+// stray piece is only inferred, and so it's the reason only if there's no plainer one.
+pub fn baseline_of(given: Recordings) -> Baseline {
+  claim if succeeds {
+    given.are_well_filed() and identical(result, Baseline.of(given.earlier, given.later.max_hz))
+  }
+
+  Recordings { earlier, later, quakes, suspect_pieces } = given
+  check_comparable(earlier, later, quakes)
+  check_times(earlier, later, quakes)
+  usual = Baseline.of(earlier, later.max_hz)
+  if usual.tracks.is_empty() { fail Misfiled.no_baseline }
+  check_pieces(earlier, later, suspect_pieces)
+  usual
+}
+
+// A repeated earlier recording would shrink the spread, and the later one would hide in it.
+fn check_comparable(earlier: [Survey], later: Survey, quakes: [Micros]) {
+  if earlier.size < measure.min_earlier { fail Misfiled.too_few }
+  for i, survey in earlier {
+    if survey.channels != later.channels { fail Misfiled.channels(survey.name) }
+    if survey.patterns == later.patterns { fail repetition(survey, later, quakes) }
+    if earlier[..i].first_where(other => other.patterns == survey.patterns) is some(twin) {
+      fail repetition(twin, survey, quakes)
+    }
+  }
+}
+
+fn repetition(first: Survey, second: Survey, quakes: [Micros]) -> Misfiled {
+  if overlap(first, second, quakes) {
+    :repeated_in_time(first.name, second.name)
+  } else {
+    :repeated(first.name, second.name)
+  }
+}
+
 // The earlier recordings may come in any order.
-pub fn check(earlier: [Survey], later: Survey, quakes: [Micros]) {
+fn check_times(earlier: [Survey], later: Survey, quakes: [Micros]) {
   claim succeeds == is_right(earlier, later, quakes)
 
   for i, survey in earlier {
@@ -64,11 +125,11 @@ pub fn check(earlier: [Survey], later: Survey, quakes: [Micros]) {
 }
 
 // A piece of the later recording would widen the normal range until it held the damage.
-pub fn check_pieces(earlier: [Survey], later: Survey) {
-  claim succeeds == has_no_piece(earlier, later)
+fn check_pieces(earlier: [Survey], later: Survey, pieces: [Survey]) {
+  claim succeeds == has_no_piece(earlier, later, pieces)
 
   for survey in earlier {
-    if later.pieces.first_where(it => it.patterns == survey.patterns) is some(piece) {
+    if pieces.first_where(it => it.patterns == survey.patterns) is some(piece) {
       fail Misfiled.is_piece(survey.name, piece.name)
     }
 
@@ -78,7 +139,7 @@ pub fn check_pieces(earlier: [Survey], later: Survey) {
   }
 }
 
-pub fn overlap(one: Survey, other: Survey, quakes: [Micros]) -> Bool {
+fn overlap(one: Survey, other: Survey, quakes: [Micros]) -> Bool {
   claim result == share_an_instant(one, other, quakes)
 
   (start, end) = (max(one.begins(), other.begins()), min(one.ends(), other.ends()))
@@ -86,7 +147,11 @@ pub fn overlap(one: Survey, other: Survey, quakes: [Micros]) -> Bool {
   start <= end and (not quakes.is_empty() or (one.is_dated and other.is_dated))
 }
 
-pub spec fn is_right(earlier: [Survey], later: Survey, quakes: [Micros]) -> Bool {
+pub spec fn Recordings.are_well_filed(self) -> Bool {
+  is_right(@earlier, @later, @quakes) and has_no_piece(@earlier, @later, @suspect_pieces)
+}
+
+spec fn is_right(earlier: [Survey], later: Survey, quakes: [Micros]) -> Bool {
   are_apart(earlier, later, quakes)
     and are_in_order(earlier, later, quakes)
     and every time in quakes { are_on_their_sides(earlier, later, time) }
@@ -94,11 +159,11 @@ pub spec fn is_right(earlier: [Survey], later: Survey, quakes: [Micros]) -> Bool
 
 // Says that no earlier recording sways just as a piece does, or begins in the minute after the
 // later one ends, dated or not.
-pub spec fn has_no_piece(earlier: [Survey], later: Survey) -> Bool {
+spec fn has_no_piece(earlier: [Survey], later: Survey, pieces: [Survey]) -> Bool {
   every survey in earlier {
     (begins, end) = (survey.coverage.period.first, later.coverage.period.last)
     (begins < end or begins > end + 60 * 1_000_000)
-      and every piece in later.pieces { piece.patterns != survey.patterns }
+      and every piece in pieces { piece.patterns != survey.patterns }
   }
 }
 

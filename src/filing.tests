@@ -1,4 +1,4 @@
-import ./made_up { survey_of }
+import ./made_up { survey_of, toward }
 import ./timeline { Period }
 
 // There are few of these, so that ties are common.
@@ -21,7 +21,7 @@ test "a refusal names recordings that are at fault, in the way that it says" (
   quakes: List<Instant>,
 ) {
   surveys = List.filled_by(3, i => slots[i].survey("{i}"))
-  check(surveys[..2], surveys[2], quakes.map(it => Micros(it))) catch misfiled {
+  check_times(surveys[..2], surveys[2], quakes.map(it => Micros(it))) catch misfiled {
     match misfiled {
       :overlap(first, second) => {
         expect first != second and (not quakes.is_empty() or are_dated(slots, [first, second]))
@@ -37,7 +37,7 @@ test "a refusal names recordings that are at fault, in the way that it says" (
         expect later == "2" and are_dated(slots, [earlier, later])
         expect instants_of(slots, earlier).all(it => slots[2].instants().all(other => it > other))
       }
-      else => panic("only check_pieces finds a piece")
+      else => panic("check_times only goes by the times")
     }
   }
 }
@@ -47,3 +47,12 @@ fn slot_of(slots: [Slot], name: Str) -> Slot { slots[name.to_int() else panic("i
 fn instants_of(slots: [Slot], name: Str) -> List<Int> { slot_of(slots, name).instants() }
 
 fn are_dated(slots: [Slot], names: [Text]) -> Bool { names.all(it => slot_of(slots, it).is_dated) }
+
+test "earlier recordings with nothing in common are refused for that, even if one is a piece" {
+  strangers = List.filled_by(3, i => survey_of("day{i}", [toward(0.0, F64(i + 1))]))
+  alike = List.filled_by(3, i => survey_of("day{i}", [toward(0.0, 1.0 + F64(i) / 100.0)]))
+  later = survey_of("after", [toward(60.0, 1.0)])
+  given = Recordings { earlier: alike, later, suspect_pieces: [Survey { ..alike[0], name: "p1" }] }
+  expect baseline_of(given) fails :is_piece("day0", "p1")
+  expect baseline_of(Recordings { ..given, earlier: strangers }) fails :no_baseline
+}

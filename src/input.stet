@@ -125,7 +125,7 @@ pub fn survey_all(inputs: [Input], ignored: [Channel], max_hz: Hertz?) -> List<S
 
 // Surveys by itself each piece of `later` that may be one of the `earlier` recordings too. That's
 // slow, so it's only done for a piece that begins with the same readings as one of them.
-pub fn survey_twin_pieces(
+pub fn survey_suspect_pieces(
   later: Input,
   earlier: [Input],
   ignored: [Channel],

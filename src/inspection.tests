@@ -3,6 +3,7 @@
 import random
 import ./channel { Channel }
 import ./comparison { Comparison }
+import ./filing { Recordings }
 import ./made_up { survey_of }
 import ./pattern { Pattern }
 import ./report
@@ -52,8 +53,9 @@ fn compare_days(
   var rng = random.new(seed)
   earlier = List.filled_by(6, _ => blurred_day(usual, tower, blur, edit rng))
   later = blurred_day(found, tower, blur, edit rng)
-  compared = comparison.compare(earlier, later)
-  (compared, report.of_comparison(compared, earlier, later))
+  given = Recordings { earlier, later }
+  compared = comparison.compare(given)
+  (compared, report.of_comparison(compared, given))
 }
 
 fn named_in(text: Str) -> List<Text> {

@@ -4,6 +4,7 @@ import io
 import system
 import ./channel { Channel }
 import ./comparison
+import ./filing { Recordings }
 import ./input { PieceFiles, Input, Refusal }
 import ./recording
 import ./report
@@ -72,27 +73,36 @@ fn survey_file(file: cli.File, options: Options) -> Survey {
   with_ignore_checked(options, inputs, () => input.survey_all(inputs, ignored, options.max_hz)[0])
 }
 
-fn screen_files(recordings: [PieceFiles], options: Options, keep: [Text]) -> Screened {
+fn compare_files(before: [cli.File], compare: Compare, options: Options) -> Text {
   choices = Choices {
     ignored: channels_of(options.ignore),
-    kept: channels_of(keep),
+    kept: channels_of(compare.keep),
     max_hz: options.max_hz,
   }
 
-  for name in keep {
+  for name in compare.keep {
     if Channel.parse(name) is some(channel) and choices.ignored.has(channel) {
       fail Refusal { message: "--keep {name}: that channel is also ignored" }
     }
   }
 
+  recordings: List<PieceFiles> = [compare.after] + before.map(file => PieceFiles([file]))
+
   // Until all of the files have been read, any other channel may still be set aside.
   inputs = open_all(recordings, channel => choices.kept.has(channel))
-  check_names("--keep", keep, inputs)
-  var screened = with_ignore_checked(options, inputs, () => screening.screen(inputs, choices))
-  left_out = choices.ignored + screened.faults.map(it => it.channel)
-  screened.surveys[0].pieces =
-    input.survey_twin_pieces(inputs[0], inputs[1..], left_out, options.max_hz)
-  screened
+  check_names("--keep", compare.keep, inputs)
+  Screened { surveys, faults } =
+    with_ignore_checked(options, inputs, () => screening.screen(inputs, choices))
+  left_out = choices.ignored + faults.map(it => it.channel)
+  given = Recordings {
+    earlier: surveys[1..],
+    later: surveys[0],
+    quakes: compare.quake.map(time => recording.parse_time(time) else panic("a Time is one")),
+    suspect_pieces: input.survey_suspect_pieces(inputs[0], inputs[1..], left_out, options.max_hz),
+  }
+
+  compared = comparison.compare(given) catch e { fail Refusal { message: "{e}" } }
+  report.of_comparison(compared, given, compare.core, faults)
 }
 
 // A slip in --ignore may be why a file can't be used, so without a pipe it's looked for first.
@@ -110,17 +120,7 @@ fn with_ignore_checked<T>(
 fn run(options: Options) -> Text {
   match options.command {
     :patterns(file) => report.of_survey(survey_file(file, options))
-    :compare(before, compare) => {
-      recordings: List<PieceFiles> = [compare.after] + before.map(file => PieceFiles([file]))
-      Screened { surveys, faults } = screen_files(recordings, options, compare.keep)
-      (later, earlier) = (surveys[0], surveys[1..])
-      quakes = compare.quake.map(time => recording.parse_time(time) else panic("a Time is one"))
-      compared = comparison.compare(earlier, later, quakes) catch e {
-        fail Refusal { message: "{e}" }
-      }
-
-      report.of_comparison(compared, earlier, later, quakes, compare.core, faults)
-    }
+    :compare(before, compare) => compare_files(before, compare, options)
   }
 }
 

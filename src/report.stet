@@ -4,11 +4,10 @@ import ./change { Change, Shift }
 import ./channel { Channel }
 import ./comparison { Comparison }
 import ./fault { Fault }
-import ./filing
+import ./filing { Recordings }
 import ./floors { Span }
 import ./measure { Measure }
 import ./pattern { Pattern }
-import ./recording { Micros }
 import ./survey { Survey }
 
 const caution = """
@@ -70,17 +69,15 @@ pub fn of_survey(survey: Survey) -> Text {
 // `faults` has the channels that were set aside.
 pub fn of_comparison(
   compared: Comparison,
-  earlier: [Survey],
-  later: Survey,
-  quakes: [Micros] = [],
+  given: Recordings,
   has_core: Bool = false,
   faults: [Fault] = [],
 ) -> Text {
   // No report uses a misfiled recording.
-  proved require filing.is_right(earlier, later, quakes) and filing.has_no_piece(earlier, later)
+  proved require given.are_well_filed()
 
   // No figure comes from a channel that was set aside.
-  require faults.all(it => not later.channels.has(it.channel))
+  require faults.all(it => not given.later.channels.has(it.channel))
 
   claim result.ends_with(caution)
 
@@ -97,12 +94,13 @@ pub fn of_comparison(
   // Nor are they if a sensor disagrees in the later recording, and there's none above it.
   claim every it in faults {
     if it.reason == :disagrees
-        and every other in later.channels { not other.is_above(it.channel) }
+        and every other in given.later.channels { not other.is_above(it.channel) }
         and every other in faults { not other.channel.is_above(it.channel) } {
       floors_of never called
     }
   }
 
+  Recordings { earlier, later, quakes, .. } = given
   instead = instead_of_floors(has_core, faults, later.channels)
   var opening = findings(compared, not quakes.is_empty(), instead, not faults.is_empty())
   opening.add(set_aside(faults, later.channels))

@@ -2,6 +2,16 @@ import ./made_up { survey_of }
 
 type Outcome = usual | slower | reshaped | missing | extra
 
+fn report_on(
+  earlier: [Survey],
+  later: Survey,
+  has_core: Bool = false,
+  faults: [Fault] = [],
+) -> Text {
+  given = Recordings { earlier, later }
+  of_comparison(comparison.compare(given), given, has_core, faults)
+}
+
 fn report_of(
   outcome: Outcome,
   has_core: Bool = false,
@@ -23,7 +33,7 @@ fn report_of(
   }
 
   later = survey_of("now", found, seconds)
-  of_comparison(comparison.compare(earlier, later), earlier, later, [], has_core, faults)
+  report_on(earlier, later, has_core, faults)
 }
 
 test "a report with damage, in full" { expect report_of(:reshaped) == damage_report }
@@ -82,7 +92,7 @@ test "the reminder of --quake comes before the count of patterns that weren't fo
     survey_of("day{day}", found.first_items(if day < 3 { 2 } else { 1 }))
   })
 
-  report = of_comparison(comparison.compare(days[..4], days[4]), days[..4], days[4])
+  report = report_on(days[..4], days[4])
   expect report.contains("damage.\n{quake_reminder}1 of the 2 usual patterns couldn't be found.\n")
 }
 
@@ -102,8 +112,8 @@ fn words_for(
   later = survey_of("now", [Pattern { ..usual, hz }])
   measured = Measure.of([0.0, 0.0, 0.0], softening, 0.05)
   span = Span { line: "x", lower: 5, upper: 10, softening: measured, is_placed }
-  compared = Comparison { ..comparison.compare(earlier, later), spans: [span] }
-  of_comparison(compared, earlier, later, [], has_core, faults)
+  given = Recordings { earlier, later }
+  of_comparison(Comparison { ..comparison.compare(given), spans: [span] }, given, has_core, faults)
 }
 
 test "a span is named only if it's placed, and flagged only if it's also beyond normal" {
@@ -151,7 +161,7 @@ test "a pattern is flagged just when its printed figure is outside the printed r
   edge = usual.hz * if is_low { 0.99 } else { 1.01 }
   found = Pattern { ..usual, hz: near(edge, hz.0 / 4, hz.1), shape: [angle.cos(), angle.sin()] }
   later = survey_of("now", [found])
-  report = of_comparison(comparison.compare(earlier, later), earlier, later)
+  report = report_on(earlier, later)
 
   cells = cells_of(report, "1 (x)")
   (low, some(high)) = cells[2].cut_text(" to ") else panic("it's a range")
@@ -196,7 +206,7 @@ test "a report says no change only if something was compared in every line" (
     Survey { ..survey_of("day{day}", patterns.flatten() + [own]), channels }
   })
 
-  report = of_comparison(comparison.compare(days[..5], days[5]), days[..5], days[5])
+  report = report_on(days[..5], days[5])
   expect report.starts_with("No change") == not is_lost.has(true)
   expect (report.lines()[1] + "\n" == quake_reminder) == not is_lost.has(true)
   for i, line in names { expect report.contains("line {line}") == is_lost[i] }

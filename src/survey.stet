@@ -18,7 +18,6 @@ pub data Survey {
   max_hz: F64,
   patterns: List<Pattern>,
   profiles: List<Profile> = [],  // of the lines whose sensors share some sway
-  pieces: List<Survey> = [],     // those of its own that may have been given as recordings too
 }
 
 pub data NoPatterns { max_hz: F64 }

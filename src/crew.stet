@@ -2,8 +2,13 @@
 // only a few recordings are in memory at once. Whichever core finishes a recording's last portion
 // goes on to find its patterns, while the others begin the next recording.
 import cores
+import ./correlation { Unusable }
 import ./source { Portion, Source }
 import ./survey { Survey }
+
+// A portion doesn't know its line numbers, so any other failure is `unknown`, and the caller finds
+// the reason with `Source.survey`.
+pub type Outcome = surveyed(Survey) | unusable(Unusable) | unknown
 
 // The portions of one recording that have come in. Those from `wanted` on can't be used.
 data Pile { portions: List<Portion?>, wanted: Size, waiting: Size }
@@ -37,10 +42,8 @@ fn Piles.put(edit self, job: Job, take portion: Portion?) -> List<Portion?>? {
 
 fn Piles.give_up(edit self, recording: Size) { @failed = min(@failed, recording) }
 
-// A survey is none if anything went wrong with that recording, and may be if it did with an earlier
-// one. A portion doesn't know its line numbers, so the caller finds the reason with
-// `Source.survey`.
-pub fn survey_all(sources: [Source], portion_bytes: Size = 1 << 22) -> List<Survey?> {
+// Once a recording has failed, the outcomes of those after it may be unknown.
+pub fn survey_all(sources: [Source], portion_bytes: Size = 1 << 22) -> List<Outcome> {
   var jobs = List<Job>(), piles = List<Pile>()
   for recording, it in sources {
     count = it.portion_count(portion_bytes)
@@ -48,24 +51,25 @@ pub fn survey_all(sources: [Source], portion_bytes: Size = 1 << 22) -> List<Surv
     piles.push(Pile.new(count))
   }
 
-  var surveys = List<Survey?>.filled(sources.size, none)
+  var outcomes = List<Outcome>.filled(sources.size, :unknown)
   with Shelf = Piles { piles, failed: sources.size } {
     results = cores.map(jobs, job => {
-      work_on(sources[job.recording], job, portion_bytes) catch _ {
+      work_on(sources[job.recording], job, portion_bytes) catch failure {
         Shelf.give_up(job.recording)
-        none
+        if failure is Unusable(reason) { some(Outcome.unusable(reason)) } else { none }
       }
     })
 
     for i, job in jobs {
-      if results[i] is some(found) { surveys[job.recording] = found }
+      if results[i] is some(found) { outcomes[job.recording] = found }
     }
   }
 
-  surveys
+  outcomes
 }
 
-fn work_on(source: Source, job: Job, portion_bytes: Size) -> Survey? {
+// Only the job that brings a recording's last portion has an outcome.
+fn work_on(source: Source, job: Job, portion_bytes: Size) -> Outcome? {
   portion = if Shelf.is_wanted(job) { source.portion(job.portion, portion_bytes) } else { none }
-  source.survey_from(try Shelf.put(job, portion))
+  Outcome.surveyed(source.survey_from(try Shelf.put(job, portion)))
 }

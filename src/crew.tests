@@ -13,6 +13,14 @@ fn disk() -> FakeDisk {
   _ = lines.remove(5000)
   result.files["2.csv"] = lines.join("\n").into_bytes()
   result.files["4.csv"] = (tower.csv(8, 1) + "0,1,1\n").into_bytes()
+
+  // The fifth has a stuck channel, and the sixth has one with a blank every 40 s.
+  rows = tower.csv(8, 1).lines().map(line => "{line}")
+  var stuck = copy rows, patchy = copy rows
+  for i in 1..rows.size { stuck[i] = "{rows[i].cut_last(',').0},7" }
+  for i in 500..rows.size by 1000 { patchy[i] = "{rows[i].cut_last(',').0}," }
+  result.files["5.csv"] = stuck.join("\n").into_bytes()
+  result.files["6.csv"] = patchy.join("\n").into_bytes()
   result
 }
 
@@ -26,13 +34,20 @@ test "cores that share the portions give the surveys that one core gives" {
   set_time_limit(120s)
   sources = sources_of([1, 2, 3])
   expect sources.all(it => it.portion_count(1) >= 4)
-  expect survey_all(sources, 1) == sources.map(it => some(it.survey()))
+  expect survey_all(sources, 1) == sources.map(it => Outcome.surveyed(it.survey()))
 }
 
 test "a recording with a mistake has no survey, and those before it have theirs" {
   set_time_limit(120s)
   found = survey_all(sources_of([1, 4, 3]), 1)
-  expect found[0] is not none and found[1] is none
+  expect found[0] is :surveyed(_) and found[1] is :unknown
+}
+
+test "cores find a recording unusable for the reason that one core finds" {
+  set_time_limit(120s)
+  sources = sources_of([each(5, 6)])
+  [:unusable(reason)] = survey_all(sources, 1) else panic("it has a failed channel")
+  expect sources[0].survey() fails Unusable(found) and found == reason
 }
 
 test "the portions may come in any order, and the last one gets them all" {

@@ -80,10 +80,14 @@ fn Input.survey_in_order(self, ignored: [Channel], max_hz: Hertz?) -> Survey {
       Refusal(it) => it
       io.Error(e) => Refusal { message: "{e.unquoted()}" }
       BadFile(it) => Refusal { message: "{it}" }
-      Unusable(it) => Refusal { message: "{@name}: {it}", fault: @fault_in(it) }
+      Unusable(it) => @refusal_for(it)
       else => Refusal { message: "{@name}: {failure}" }
     }
   }
+}
+
+fn Input.refusal_for(self, unusable: Unusable) -> Refusal {
+  Refusal { message: "{@name}: {unusable}", fault: @fault_in(unusable) }
 }
 
 fn Input.fault_in(self, unusable: Unusable) -> Fault? {
@@ -113,7 +117,11 @@ pub fn survey_all(inputs: [Input], ignored: [Channel], max_hz: Hertz?) -> List<S
     {
       if found.is_empty() { surveys.push(rest[0].survey_in_order(ignored, max_hz)) }
       for i, it in found {
-        surveys.push(it else rest[i].survey_in_order(ignored, max_hz))
+        match it {
+          :surveyed(survey) => surveys.push(survey)
+          :unusable(reason) => fail rest[i].refusal_for(reason)
+          :unknown => surveys.push(rest[i].survey_in_order(ignored, max_hz))
+        }
       }
     } catch refusal {
       fail Refusal { ..refusal, position: surveys.size }

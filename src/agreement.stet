@@ -3,7 +3,7 @@
 // Damage changes the shape of the slowest sway least, and only as far as it slows that sway. So a
 // sensor that's far out of proportion in it has failed.
 import ./channel { Channel }
-import ./fault { Fault }
+import ./fault { Fault, Side }
 import ./measure
 import ./profile { Profile, Sensor }
 import ./statistics
@@ -23,20 +23,20 @@ const max_errors = 4.0
 const max_slowest_detuning = 0.5
 
 // One recording of a line.
-data Day { file: Text, profile: Profile, is_later: Bool }
+data Day { file: Text, profile: Profile, side: Side }
 
 // How far a lower sensor usually moves, as a share of an upper one's movement.
 data Proportion { lower: Size, upper: Size, share: F64, error: F64 }
 
-// The later recording comes first. A channel that's `kept` isn't returned. But if it disagrees, the
-// others are judged without it, so that none is blamed in its place.
-pub fn first_fault(surveys: [Survey], kept: [Channel]) -> Fault? {
+// A channel that's `kept` isn't returned. But if it disagrees, the others are judged without it, so
+// that none is blamed in its place.
+pub fn first_fault(earlier: [Survey], later: Survey, kept: [Channel]) -> Fault? {
   claim if result is some(found) { not kept.has(found.channel) }
 
-  later = try surveys.first()
-  if surveys.any(it => it.channels != later.channels) { return none }
+  if earlier.any(it => it.channels != later.channels) { return none }
   for line in channel.lines_of(later.channels) {
-    var days = days_of(line, surveys)
+    var days = earlier.filter_map(it => Day.of(line, it, :earlier))
+    if Day.of(line, later, :later) is some(day) { days.insert(0, day) }
     while suspect_in(days) is some(found) {
       if not kept.has(found.channel) { return found }
       for edit day in days {
@@ -48,14 +48,9 @@ pub fn first_fault(surveys: [Survey], kept: [Channel]) -> Fault? {
   none
 }
 
-fn days_of(line: Str, surveys: [Survey]) -> List<Day> {
-  var days = List<Day>()
-  for i, survey in surveys {
-    profile = survey.profiles.first_where(it => it.sensors[0].channel.line == line) else continue
-    days.push(Day { file: survey.name, profile, is_later: i == 0 })
-  }
-
-  days
+fn Day.of(line: Str, survey: Survey, side: Side) -> Day? {
+  profile = try survey.profiles.first_where(it => it.sensors[0].channel.line == line)
+  Day { file: survey.name, profile, side }
 }
 
 fn suspect_in(days: [Day]) -> Fault? {
@@ -64,7 +59,7 @@ fn suspect_in(days: [Day]) -> Fault? {
     return it
   }
 
-  earlier_hz = days.filter(day => not day.is_later).map(day => day.profile.hz)
+  earlier_hz = days.filter(day => day.side == :earlier).map(day => day.profile.hz)
   if earlier_hz.is_empty() { return none }
   usual_hz = statistics.median(earlier_hz)
   alike = days.filter(day => (day.profile.hz / usual_hz).ln().abs() <= max_slowest_detuning)
@@ -73,7 +68,7 @@ fn suspect_in(days: [Day]) -> Fault? {
 }
 
 fn Day.fault(self, channel: Channel) -> Fault {
-  Fault { channel, reason: if @is_later { :disagrees } else { :disagreed }, file: @file }
+  Fault { channel, reason: :disagrees, file: @file, side: @side }
 }
 
 // A sensor near the ground has little but hiss, and so does a whole line on a calm day. So it's
@@ -90,7 +85,7 @@ fn noisy(sensors: [Sensor]) -> Channel? {
 // These are the medians of the earlier recordings, and the later one only breaks a tie. Returns
 // none if there are too few.
 fn usual_proportions(days: [Day]) -> List<Proportion>? {
-  earlier = days.filter(day => not day.is_later)
+  earlier = days.filter(day => day.side == :earlier)
   voters = if earlier.size % 2 == 1 { earlier[..] } else { days }
   if voters.size < measure.min_earlier { return none }
 

@@ -30,7 +30,7 @@ fn sound_days(sensors: Size = 5, count: Size = 4) -> List<Survey> {
 
 fn blamed(surveys: [Survey], kept: [Int] = []) -> Text {
   channels = kept.map(floor => Channel { floor: i16(floor), line: "x" })
-  first_fault(surveys, channels).map(it => "{it.channel} in {it.file}") else "none"
+  first_fault(surveys[1..], surveys[0], channels).map(it => "{it.channel} in {it.file}") else "none"
 }
 
 fn blamed_later(gains: [F64], kept: [Int] = [], hz: F64 = 1.0) -> Text {
@@ -144,7 +144,7 @@ test "the same sensor is blamed whatever the order of the earlier recordings" (
     }
   }
 
-  expected = first_fault(days, []).map(it => (copy it.channel, it.reason))
+  expected = first_fault(days[1..], days[0], []).map(it => (copy it.channel, it.side))
   rng.shuffle(edit days[1..])
-  expect first_fault(days, []).map(it => (copy it.channel, it.reason)) == expected
+  expect first_fault(days[1..], days[0], []).map(it => (copy it.channel, it.side)) == expected
 }

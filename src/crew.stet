@@ -13,8 +13,7 @@ pub type Outcome = surveyed(Survey) | unusable(Unusable) | unknown
 // The portions of one recording that have come in. Those from `wanted` on can't be used.
 data Pile { portions: List<Portion?>, wanted: Size, waiting: Size }
 
-// `failed` is the first recording that couldn't be surveyed. Those after it needn't be.
-type Piles { piles: List<Pile>, failed: Size }
+type Piles { piles: List<Pile> }
 
 locked port Shelf = Piles { is_wanted, put, give_up }
 
@@ -24,26 +23,29 @@ fn Pile.new(count: Size) -> Pile {
   Pile { portions: List.filled_by(count, _ => none), wanted: count, waiting: count }
 }
 
-fn Piles.is_wanted(self, job: Job) -> Bool {
-  job.recording < @failed and job.portion < @piles[job.recording].wanted
-}
+fn Piles.is_wanted(self, job: Job) -> Bool { job.portion < @piles[job.recording].wanted }
 
 // Returns all of the recording's portions, if this is the last to come.
 fn Piles.put(edit self, job: Job, take portion: Portion?) -> List<Portion?>? {
   edit pile = @piles[job.recording]
+  if pile.wanted == 0 { return none }
   if portion is some(it) and not it.can_be_followed() {
     pile.wanted = min(pile.wanted, job.portion + 1)
   }
 
   pile.portions[job.portion] = portion
   pile.waiting -= 1
-  if pile.waiting == 0 and job.recording < @failed { replace(edit pile.portions, []) } else { none }
+  if pile.waiting == 0 { replace(edit pile.portions, []) } else { none }
 }
 
-fn Piles.give_up(edit self, recording: Size) { @failed = min(@failed, recording) }
+// Drops the recordings first..end.
+fn Piles.give_up(edit self, first: Size, end: Size) {
+  for edit pile in @piles[first..end] { pile = Pile.new(0) }
+}
 
-// Once a recording has failed, the outcomes of those after it may be unknown.
-pub fn survey_all(sources: [Source], portion_bytes: Size = 1 << 22) -> List<Outcome> {
+// If one of the first `vital` recordings fails, those after it needn't be surveyed, and their
+// outcomes may be unknown.
+pub fn survey_all(sources: [Source], vital: Size, portion_bytes: Size = 1 << 22) -> List<Outcome> {
   var jobs = List<Job>(), piles = List<Pile>()
   for recording, it in sources {
     count = it.portion_count(portion_bytes)
@@ -52,10 +54,11 @@ pub fn survey_all(sources: [Source], portion_bytes: Size = 1 << 22) -> List<Outc
   }
 
   var outcomes = List<Outcome>.filled(sources.size, :unknown)
-  with Shelf = Piles { piles, failed: sources.size } {
+  with Shelf = Piles { piles } {
     results = cores.map(jobs, job => {
       work_on(sources[job.recording], job, portion_bytes) catch failure {
-        Shelf.give_up(job.recording)
+        end = if job.recording < vital { sources.size } else { job.recording + 1 }
+        Shelf.give_up(job.recording, end)
         if failure is Unusable(reason) { some(Outcome.unusable(reason)) } else { none }
       }
     })

@@ -34,19 +34,23 @@ test "cores that share the portions give the surveys that one core gives" {
   set_time_limit(120s)
   sources = sources_of([1, 2, 3])
   expect sources.all(it => it.portion_count(1) >= 4)
-  expect survey_all(sources, 1) == sources.map(it => Outcome.surveyed(it.survey()))
+  expect survey_all(sources, vital: 0, portion_bytes: 1)
+    == sources.map(it => Outcome.surveyed(it.survey()))
 }
 
-test "a recording with a mistake has no survey, and those before it have theirs" {
+test "a recording with a mistake has no survey, and the others have theirs unless it's vital" {
   set_time_limit(120s)
-  found = survey_all(sources_of([1, 4, 3]), 1)
+  vital = each(1, 2)
+  found = survey_all(sources_of([1, 4, 3]), vital, portion_bytes: 1)
   expect found[0] is :surveyed(_) and found[1] is :unknown
+  if vital == 1 { expect found[2] is :surveyed(_) }
 }
 
 test "cores find a recording unusable for the reason that one core finds" {
   set_time_limit(120s)
   sources = sources_of([each(5, 6)])
-  [:unusable(reason)] = survey_all(sources, 1) else panic("it has a failed channel")
+  [:unusable(reason)] =
+    survey_all(sources, vital: 0, portion_bytes: 1) else panic("it has a failed channel")
   expect sources[0].survey() fails Unusable(found) and found == reason
 }
 
@@ -54,7 +58,7 @@ test "the portions may come in any order, and the last one gets them all" {
   sources = sources_of([2])
   source = sources[0]
   count = source.portion_count(1)
-  var shelf = Piles { piles: [Pile.new(count)], failed: 1 }
+  var shelf = Piles { piles: [Pile.new(count)] }
   for portion in reverse 1..count {
     expect shelf.put(Job { recording: 0, portion }, source.portion(portion, 1)) is none
   }

@@ -4,7 +4,7 @@ import io
 import ./channel { Channel }
 import ./correlation { Unusable }
 import ./crew
-import ./fault { Fault }
+import ./fault { Side }
 import ./piece { BadFile, Piece }
 import ./source { Source }
 import ./survey { Hertz, NoPatterns, Survey }
@@ -12,9 +12,8 @@ import ./survey { Hertz, NoPatterns, Survey }
 // At most this many recordings are open at once.
 const max_open = 64
 
-// Why there's no report, in the user's words. It has a `fault` if it advises ignoring a channel.
-// If one of several recordings is refused, `position` says which.
-pub data Refusal { message: Text, fault: Fault? = none, position: Size = 0 }
+// Why there's no report, in the user's words.
+pub data Refusal { message: Text }
 
 // The file of each of a recording's pieces, in order.
 pub type PieceFiles = List<cli.File> where it.size > 0
@@ -23,6 +22,18 @@ pub type Content = readable(List<Piece>) | unreadable(Refusal)
 
 // `channels` has all that the header names, even those that are ignored.
 pub data Input { name: Text, channels: List<Channel>, content: Content }
+
+// The recordings of a comparison, as they were given and once they've been surveyed.
+pub data Inputs { earlier: List<Input>, later: Input }
+pub data Surveys { earlier: List<Survey>, later: Survey }
+
+// A recording that can't be used. It has `unusable` if it could be read to its end.
+pub data Refused { input: Input, refusal: Refusal, unusable: Unusable? = none }
+
+// This has the later recording, or if that can be used, each earlier one that can't.
+pub data Unsurveyed { side: Side, refused: List<Refused> }
+
+type Attempt = surveyed(Survey) | refused(Refused)
 
 // Reads the header of each piece, or the whole of a pipe. A bad reading ends a pipe early if its
 // channel `is_needed`, so those channels mustn't be ignored later.
@@ -48,9 +59,13 @@ pub fn Input.open(files: PieceFiles, is_needed: fn(Channel) -> Bool) -> Input {
 
 pub fn Input.is_readable(self) -> Bool { @content is not :unreadable(_) }
 
+pub fn Input.lacks(self, channel: Channel) -> Bool { @is_readable() and not @channels.has(channel) }
+
 pub fn Input.is_on_disk(self) -> Bool {
   @content is :readable(pieces) and pieces.all(it => it.pipe is none)
 }
+
+pub fn Inputs.all(self) -> List<Input> { [@later] + @earlier }
 
 // Each channel that any of the recordings has, once.
 pub fn channels_in(inputs: [Input]) -> List<Channel> {
@@ -74,28 +89,27 @@ fn Input.source(self, ignored: [Channel], max_hz: Hertz?) -> Source {
   }
 }
 
-fn Input.survey_in_order(self, ignored: [Channel], max_hz: Hertz?) -> Survey {
-  @source(ignored, max_hz).survey() catch failure {
-    fail match failure {
-      Refusal(it) => it
-      io.Error(e) => Refusal { message: "{e.unquoted()}" }
-      BadFile(it) => Refusal { message: "{it}" }
-      Unusable(it) => @refusal_for(it)
-      else => Refusal { message: "{@name}: {failure}" }
+// Finishes what the cores left undone.
+fn Input.attempt(self, outcome: crew.Outcome, ignored: [Channel], max_hz: Hertz?) -> Attempt {
+  match outcome {
+    :surveyed(survey) => :surveyed(survey)
+    :unusable(reason) => :refused(@refused_as(reason))
+    :unknown => Attempt.surveyed(@source(ignored, max_hz).survey()) catch failure {
+      message = match failure {
+        Unusable(reason) => return :refused(@refused_as(reason))
+        Refusal(it) => it.message
+        io.Error(e) => "{e.unquoted()}"
+        BadFile(it) => "{it}"
+        else => "{@name}: {failure}"
+      }
+
+      :refused(Refused { input: self, refusal: Refusal { message } })
     }
   }
 }
 
-fn Input.refusal_for(self, unusable: Unusable) -> Refusal {
-  Refusal { message: "{@name}: {unusable}", fault: @fault_in(unusable) }
-}
-
-fn Input.fault_in(self, unusable: Unusable) -> Fault? {
-  match unusable {
-    :stuck(channel) => Fault { channel, reason: :stuck, file: @name }
-    :patchy(channel) => Fault { channel, reason: :patchy, file: @name }
-    else => none
-  }
+fn Input.refused_as(self, unusable: Unusable) -> Refused {
+  Refused { input: self, refusal: Refusal { message: "{@name}: {unusable}" }, unusable }
 }
 
 // Opens the first recordings, up to one that's refused.
@@ -108,37 +122,59 @@ fn open_ahead(inputs: [Input], ignored: [Channel], max_hz: Hertz?) -> List<Sourc
   sources
 }
 
-// The first recording that can't be used is the one that's refused.
-pub fn survey_all(inputs: [Input], ignored: [Channel], max_hz: Hertz?) -> List<Survey> {
-  var surveys = List<Survey>()
-  while surveys.size < inputs.size {
-    rest = inputs[surveys.size..]
-    found = crew.survey_all(open_ahead(rest, ignored, max_hz))
-    {
-      if found.is_empty() { surveys.push(rest[0].survey_in_order(ignored, max_hz)) }
-      for i, it in found {
-        match it {
-          :surveyed(survey) => surveys.push(survey)
-          :unusable(reason) => fail rest[i].refusal_for(reason)
-          :unknown => surveys.push(rest[i].survey_in_order(ignored, max_hz))
-        }
-      }
-    } catch refusal {
-      fail Refusal { ..refusal, position: surveys.size }
+// Tries each recording, but stops if one of the first `vital` is refused.
+fn attempt_all(inputs: [Input], vital: Size, ignored: [Channel], max_hz: Hertz?) -> List<Attempt> {
+  var attempts = List<Attempt>()
+  while attempts.size < inputs.size {
+    sources = open_ahead(inputs[attempts.size..], ignored, max_hz)
+    var outcomes = crew.survey_all(sources, max(vital - attempts.size, 0))
+    if outcomes.is_empty() { outcomes.push(:unknown) }
+    for outcome in outcomes {
+      attempts.push(inputs[attempts.size].attempt(outcome, ignored, max_hz))
+      if attempts.size <= vital and attempts.last() is some(:refused(_)) { return attempts }
     }
   }
 
-  surveys
+  attempts
 }
 
-// Surveys by itself each piece of `later` that may be one of the `earlier` recordings too. That's
+pub fn Input.survey(self, ignored: [Channel], max_hz: Hertz?) -> Survey {
+  match attempt_all([self], vital: 1, ignored, max_hz)[0] {
+    :surveyed(survey) => survey
+    :refused(it) => fail copy it.refusal
+  }
+}
+
+// The cores take all of the recordings as one job, so that none of them waits for the later one.
+pub fn survey_all(inputs: Inputs, ignored: [Channel], max_hz: Hertz?) -> Surveys {
+  attempts = attempt_all([inputs.later] + inputs.earlier, vital: 1, ignored, max_hz)
+  later = match attempts[0] {
+    :surveyed(survey) => survey
+    :refused(it) => fail Unsurveyed { side: :later, refused: [it] }
+  }
+
+  refused = refused_in(attempts)
+  if not refused.is_empty() { fail Unsurveyed { side: :earlier, refused } }
+  Surveys { earlier: attempts[1..].filter_map(it => it.survey()), later }
+}
+
+// Those of the recordings that can't be used, in their order.
+pub fn refused_of(inputs: [Input], ignored: [Channel], max_hz: Hertz?) -> List<Refused> {
+  refused_in(attempt_all(inputs, vital: 0, ignored, max_hz))
+}
+
+fn refused_in(attempts: [Attempt]) -> List<Refused> {
+  attempts.filter_map(attempt => if attempt is :refused(it) { some(copy it) } else { none })
+}
+
+fn Attempt.survey(self) -> Survey? {
+  if self is :surveyed(survey) { survey } else { none }
+}
+
+// Surveys by itself each piece of the later recording that may be an earlier one too. That's
 // slow, so it's only done for a piece that begins with the same readings as one of them.
-pub fn survey_suspect_pieces(
-  later: Input,
-  earlier: [Input],
-  ignored: [Channel],
-  max_hz: Hertz?,
-) -> List<Survey> {
+pub fn survey_suspect_pieces(inputs: Inputs, ignored: [Channel], max_hz: Hertz?) -> List<Survey> {
+  Inputs { earlier, later } = inputs
   if later.pieces().size == 1 { return [] }
 
   beginnings = earlier.flat_map(it => it.pieces().map(whole => whole.first_readings(ignored)))

@@ -5,7 +5,7 @@ import system
 import ./channel { Channel }
 import ./comparison
 import ./filing { Recordings }
-import ./input { PieceFiles, Input, Refusal }
+import ./input { Input, Inputs, PieceFiles, Refusal }
 import ./recording
 import ./report
 import ./screening { Choices, Screened }
@@ -45,12 +45,13 @@ Compare is cli.Cli {
 
 fn channels_of(names: [Text]) -> List<Channel> { names.filter_map(name => Channel.parse(name)) }
 
-// Stops at one that can't be read, since a later pipe may never be written to.
-fn open_all(recordings: [PieceFiles], is_needed: fn(Channel) -> Bool) -> List<Input> {
-  var inputs = List<Input>()
-  for files in recordings {
-    if inputs.last() is some(last) and not last.is_readable() { break }
-    inputs.push(Input.open(files, is_needed))
+// Stops at one that can't be read, since the next may be a pipe that's never written to.
+fn open_all(before: [cli.File], after: PieceFiles, is_needed: fn(Channel) -> Bool) -> Inputs {
+  var inputs = Inputs { earlier: [], later: Input.open(after, is_needed) }
+  if not inputs.later.is_readable() { return inputs }
+  for file in before {
+    inputs.earlier.push(Input.open([file], is_needed))
+    if inputs.earlier.last() is some(last) and not last.is_readable() { break }
   }
 
   inputs
@@ -69,8 +70,8 @@ fn check_names(option: Str, names: [Text], inputs: [Input]) {
 
 fn survey_file(file: cli.File, options: Options) -> Survey {
   ignored = channels_of(options.ignore)
-  inputs = open_all([[file]], channel => not ignored.has(channel))
-  with_ignore_checked(options, inputs, () => input.survey_all(inputs, ignored, options.max_hz)[0])
+  opened = Input.open([file], channel => not ignored.has(channel))
+  with_ignore_checked(options, [opened], () => opened.survey(ignored, options.max_hz))
 }
 
 fn compare_files(before: [cli.File], compare: Compare, options: Options) -> Text {
@@ -86,19 +87,17 @@ fn compare_files(before: [cli.File], compare: Compare, options: Options) -> Text
     }
   }
 
-  recordings: List<PieceFiles> = [compare.after] + before.map(file => PieceFiles([file]))
-
   // Until all of the files have been read, any other channel may still be set aside.
-  inputs = open_all(recordings, channel => choices.kept.has(channel))
-  check_names("--keep", compare.keep, inputs)
+  inputs = open_all(before, compare.after, channel => choices.kept.has(channel))
+  check_names("--keep", compare.keep, inputs.all())
   Screened { surveys, faults } =
-    with_ignore_checked(options, inputs, () => screening.screen(inputs, choices))
+    with_ignore_checked(options, inputs.all(), () => screening.screen(inputs, choices))
   left_out = choices.ignored + faults.map(it => it.channel)
   given = Recordings {
-    earlier: surveys[1..],
-    later: surveys[0],
+    earlier: surveys.earlier,
+    later: surveys.later,
     quakes: compare.quake.map(time => recording.parse_time(time) else panic("a Time is one")),
-    suspect_pieces: input.survey_suspect_pieces(inputs[0], inputs[1..], left_out, options.max_hz),
+    suspect_pieces: input.survey_suspect_pieces(inputs, left_out, options.max_hz),
   }
 
   compared = comparison.compare(given) catch e { fail Refusal { message: "{e}" } }

@@ -213,7 +213,8 @@ test "a report says no change only if something was compared in every line" (
 }
 
 fn fault_of(name: Str) -> Fault {
-  Fault { channel: Channel.parse(name) else panic("it's one"), reason: :no_column, file: "a.csv" }
+  channel = Channel.parse(name) else panic("it's one")
+  Fault { channel, reason: :no_column, file: "a.csv", side: :later }
 }
 
 // 5x and 10x are left. So line x keeps its top sensor, and lines w and y have lost theirs.

@@ -68,7 +68,7 @@ fn suspect_in(days: [Day]) -> Fault? {
 }
 
 fn Day.fault(self, channel: Channel) -> Fault {
-  Fault { channel, reason: :disagrees, file: @file, side: @side }
+  Fault { channel, reason: :disagrees(@side), file: @file }
 }
 
 // A sensor near the ground has little but hiss, and so does a whole line on a calm day. So it's

@@ -144,7 +144,7 @@ test "the same sensor is blamed whatever the order of the earlier recordings" (
     }
   }
 
-  expected = first_fault(days[1..], days[0], []).map(it => (copy it.channel, it.side))
+  expected = first_fault(days[1..], days[0], []).map(it => (copy it.channel, it.reason))
   rng.shuffle(edit days[1..])
-  expect first_fault(days[1..], days[0], []).map(it => (copy it.channel, it.side)) == expected
+  expect first_fault(days[1..], days[0], []).map(it => (copy it.channel, it.reason)) == expected
 }

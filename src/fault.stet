@@ -1,24 +1,34 @@
 // Why a channel has failed.
 import ./channel { Channel }
 
-// Of several faults, the one whose reason comes first here is set aside first.
-pub table Reason | words: Str {
-  no_column      | "has no column"
-  stuck          | "is stuck"
-  patchy         | "has too many blanks"
-  disagrees      | "disagrees with its line"
-}
-
 // A recording is the later one, or one of the earlier ones.
 pub type Side = later | earlier
 
-// `file` is the name of a recording that shows it, and `side` is that recording's.
-pub data Fault { channel: Channel, reason: Reason, file: Text, side: Side }
+// A channel that disagrees in the later recording may be sound, and on a damaged story.
+pub type Reason = no_column | stuck | patchy | disagrees(Side)
 
-// The one to set aside first. Of two with one reason, that's the later recording's. The order of
-// the faults only decides which file it names.
+pub table words_of(reason: Reason) -> Str {
+  :no_column    => "has no column"
+  :stuck        => "is stuck"
+  :patchy       => "has too many blanks"
+  :disagrees(_) => "disagrees with its line"
+}
+
+// Of several faults, the one with the lowest rank is set aside first.
+table rank_of(reason: Reason) -> Int {
+  :no_column           => 0
+  :stuck               => 1
+  :patchy              => 2
+  :disagrees(:later)   => 3
+  :disagrees(:earlier) => 4
+}
+
+// `file` is the name of a recording that shows it.
+pub data Fault { channel: Channel, reason: Reason, file: Text }
+
+// The one to set aside first. It's the same channel and reason in any order of the faults.
 pub fn foremost(faults: [Fault]) -> Fault? {
-  copy faults.min_by(it => (Int(it.reason), Int(it.side), it.channel.line[..], it.channel.floor))
+  copy faults.min_by(it => (rank_of(it.reason), it.channel.line[..], it.channel.floor))
 }
 
 // By line, and then by rising floor.

@@ -4,7 +4,7 @@ import io
 import ./channel { Channel }
 import ./correlation { Unusable }
 import ./crew
-import ./fault { Side }
+import ./fault { Fault }
 import ./piece { BadFile, Piece }
 import ./source { Source }
 import ./survey { Hertz, NoPatterns, Survey }
@@ -12,8 +12,8 @@ import ./survey { Hertz, NoPatterns, Survey }
 // At most this many recordings are open at once.
 const max_open = 64
 
-// Why there's no report, in the user's words.
-pub data Refusal { message: Text }
+// Why there's no report, in the user's words. It has a `fault` if it advises ignoring a channel.
+pub data Refusal { message: Text, fault: Fault? = none }
 
 // The file of each of a recording's pieces, in order.
 pub type PieceFiles = List<cli.File> where it.size > 0
@@ -27,13 +27,10 @@ pub data Input { name: Text, channels: List<Channel>, content: Content }
 pub data Inputs { earlier: List<Input>, later: Input }
 pub data Surveys { earlier: List<Survey>, later: Survey }
 
-// A recording that can't be used. It has `unusable` if it could be read to its end.
-pub data Refused { input: Input, refusal: Refusal, unusable: Unusable? = none }
+// The later recording's refusal, or else those of some earlier ones, by their positions.
+pub type Unsurveyed = later(Refusal) | earlier(Map<Size, Refusal>)
 
-// This has the later recording, or if that can be used, each earlier one that can't.
-pub data Unsurveyed { side: Side, refused: List<Refused> }
-
-type Attempt = surveyed(Survey) | refused(Refused)
+type Attempt = surveyed(Survey) | refused(Refusal)
 
 // Reads the header of each piece, or the whole of a pipe. A bad reading ends a pipe early if its
 // channel `is_needed`, so those channels mustn't be ignored later.
@@ -59,12 +56,11 @@ pub fn Input.open(files: PieceFiles, is_needed: fn(Channel) -> Bool) -> Input {
 
 pub fn Input.is_readable(self) -> Bool { @content is not :unreadable(_) }
 
-pub fn Input.lacks(self, channel: Channel) -> Bool { @is_readable() and not @channels.has(channel) }
-
 pub fn Input.is_on_disk(self) -> Bool {
   @content is :readable(pieces) and pieces.all(it => it.pipe is none)
 }
 
+// The later recording is first.
 pub fn Inputs.all(self) -> List<Input> { [@later] + @earlier }
 
 // Each channel that any of the recordings has, once.
@@ -93,23 +89,31 @@ fn Input.source(self, ignored: [Channel], max_hz: Hertz?) -> Source {
 fn Input.attempt(self, outcome: crew.Outcome, ignored: [Channel], max_hz: Hertz?) -> Attempt {
   match outcome {
     :surveyed(survey) => :surveyed(survey)
-    :unusable(reason) => :refused(@refused_as(reason))
-    :unknown => Attempt.surveyed(@source(ignored, max_hz).survey()) catch failure {
-      message = match failure {
-        Unusable(reason) => return :refused(@refused_as(reason))
-        Refusal(it) => it.message
-        io.Error(e) => "{e.unquoted()}"
-        BadFile(it) => "{it}"
-        else => "{@name}: {failure}"
-      }
+    :unusable(reason) => :refused(@refusal_for(reason))
+    :unknown => Attempt.surveyed(@survey_in_order(ignored, max_hz)) catch it { :refused(it) }
+  }
+}
 
-      :refused(Refused { input: self, refusal: Refusal { message } })
+fn Input.survey_in_order(self, ignored: [Channel], max_hz: Hertz?) -> Survey {
+  @source(ignored, max_hz).survey() catch failure {
+    fail match failure {
+      Refusal(it) => it
+      io.Error(e) => Refusal { message: "{e.unquoted()}" }
+      BadFile(it) => Refusal { message: "{it}" }
+      Unusable(it) => @refusal_for(it)
+      else => Refusal { message: "{@name}: {failure}" }
     }
   }
 }
 
-fn Input.refused_as(self, unusable: Unusable) -> Refused {
-  Refused { input: self, refusal: Refusal { message: "{@name}: {unusable}" }, unusable }
+fn Input.refusal_for(self, unusable: Unusable) -> Refusal {
+  fault: Fault? = match unusable {
+    :stuck(channel) => Fault { channel, reason: :stuck, file: @name }
+    :patchy(channel) => Fault { channel, reason: :patchy, file: @name }
+    else => none
+  }
+
+  Refusal { message: "{@name}: {unusable}", fault }
 }
 
 // Opens the first recordings, up to one that's refused.
@@ -141,34 +145,57 @@ fn attempt_all(inputs: [Input], vital: Size, ignored: [Channel], max_hz: Hertz?)
 pub fn Input.survey(self, ignored: [Channel], max_hz: Hertz?) -> Survey {
   match attempt_all([self], vital: 1, ignored, max_hz)[0] {
     :surveyed(survey) => survey
-    :refused(it) => fail copy it.refusal
+    :refused(it) => fail copy it
   }
 }
 
-// The cores take all of the recordings as one job, so that none of them waits for the later one.
-pub fn survey_all(inputs: Inputs, ignored: [Channel], max_hz: Hertz?) -> Surveys {
-  attempts = attempt_all([inputs.later] + inputs.earlier, vital: 1, ignored, max_hz)
-  later = match attempts[0] {
+pub fn Input.refusal(self, ignored: [Channel], max_hz: Hertz?) -> Refusal? {
+  _ = @survey(ignored, max_hz) catch refusal { return refusal }
+  none
+}
+
+// `suspects` has the positions of some earlier recordings, in order. Those are read first, and if
+// the refusal of one `is_enough`, no others are. The later recording comes next, and its refusal is
+// always enough. Otherwise each earlier recording is read, so that the failure has every refusal.
+pub fn survey_all(
+  inputs: Inputs,
+  ignored: [Channel],
+  max_hz: Hertz?,
+  suspects: [Size],
+  is_enough: fn(Refusal) -> Bool,
+) -> Surveys {
+  first = attempt_all(suspects.map(it => inputs.earlier[it]), vital: 0, ignored, max_hz)
+  refusals = refusals_in(first, i => suspects[i])
+  if refusals.any((_, it) => is_enough(it)) { fail Unsurveyed.earlier(refusals) }
+
+  // The cores take the rest as one job, so that none of them waits for the later recording.
+  var rest: List<Input> = [inputs.later]
+  for position, it in inputs.earlier {
+    if not suspects.has(position) { rest.push(it) }
+  }
+
+  var attempts = attempt_all(rest, vital: 1, ignored, max_hz)
+  later = match attempts.remove(0) {
     :surveyed(survey) => survey
-    :refused(it) => fail Unsurveyed { side: :later, refused: [it] }
+    :refused(refusal) => fail Unsurveyed.later(refusal)
   }
 
-  refused = refused_in(attempts)
-  if not refused.is_empty() { fail Unsurveyed { side: :earlier, refused } }
-  Surveys { earlier: attempts[1..].filter_map(it => it.survey()), later }
+  for i, position in suspects { attempts.insert(position, first[i]) }
+  earlier = attempts.map(it => {
+    :surveyed(survey) = it else fail Unsurveyed.earlier(refusals_in(attempts, i => i))
+    copy survey
+  })
+
+  Surveys { earlier, later }
 }
 
-// Those of the recordings that can't be used, in their order.
-pub fn refused_of(inputs: [Input], ignored: [Channel], max_hz: Hertz?) -> List<Refused> {
-  refused_in(attempt_all(inputs, vital: 0, ignored, max_hz))
-}
+fn refusals_in(attempts: [Attempt], position_of: fn(Size) -> Size) -> Map<Size, Refusal> {
+  var refusals = Map<Size, Refusal>()
+  for i, it in attempts {
+    if it is :refused(refusal) { refusals[position_of(i)] = refusal }
+  }
 
-fn refused_in(attempts: [Attempt]) -> List<Refused> {
-  attempts.filter_map(attempt => if attempt is :refused(it) { some(copy it) } else { none })
-}
-
-fn Attempt.survey(self) -> Survey? {
-  if self is :surveyed(survey) { survey } else { none }
+  refusals
 }
 
 // Surveys by itself each piece of the later recording that may be an earlier one too. That's

@@ -93,8 +93,7 @@ pub fn of_comparison(
 
   // Nor are they if a sensor disagrees in the later recording, and there's none above it.
   claim every it in faults {
-    if it.reason == :disagrees
-        and it.side == :later
+    if it.reason == :disagrees(:later)
         and every other in given.later.channels { not other.is_above(it.channel) }
         and every other in faults { not other.channel.is_above(it.channel) } {
       floors_of never called
@@ -125,7 +124,7 @@ fn instead_of_floors(has_core: Bool, faults: [Fault], used: [Channel]) -> Str? {
   if has_core { return core_advice }
   all = used + faults.map(it => it.channel)
   tops = faults.filter(it => not all.any(other => other.is_above(it.channel)))
-  if tops.any(it => it.reason == :disagrees and it.side == :later) { top_advice } else { none }
+  if tops.any(it => it.reason == :disagrees(:later)) { top_advice } else { none }
 }
 
 fn findings(compared: Comparison, has_quake: Bool, instead: Str?, has_faults: Bool) -> Text {
@@ -200,7 +199,7 @@ fn set_aside(faults: [Fault], used: [Channel]) -> Text {
 }
 
 fn sensor_line(it: Fault) -> Text {
-  "Sensor {it.channel} was set aside: it {it.reason.words} in {it.file}.\n"
+  "Sensor {it.channel} was set aside: it {fault.words_of(it.reason)} in {it.file}.\n"
 }
 
 fn floors_of(span: Span) -> Text { "{span.lower} to {span.upper}" }

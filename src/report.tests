@@ -213,8 +213,7 @@ test "a report says no change only if something was compared in every line" (
 }
 
 fn fault_of(name: Str) -> Fault {
-  channel = Channel.parse(name) else panic("it's one")
-  Fault { channel, reason: :no_column, file: "a.csv", side: :later }
+  Fault { channel: Channel.parse(name) else panic("it's one"), reason: :no_column, file: "a.csv" }
 }
 
 // 5x and 10x are left. So line x keeps its top sensor, and lines w and y have lost theirs.
@@ -243,7 +242,7 @@ test "sensors that were set aside end the findings, and turn no change into inco
 // 5x and 10x are left, so 12x is the top of line x, and any channel of line y may be the top of it.
 test "a top sensor that disagrees in any line keeps the headline, and no span is named" {
   (softening, is_placed, hz) = (each(0.04, 0.2), each(false, true), each(0.9, 0.999))
-  faults = [fault_of("7x"), Fault { ..fault_of(each("12x", "3y")), reason: :disagrees }]
+  faults = [fault_of("7x"), Fault { ..fault_of(each("12x", "3y")), reason: :disagrees(:later) }]
   core = words_for(softening, is_placed, hz, true, faults)
   expect words_for(softening, is_placed, hz, false, faults) == core.replace(core_advice, top_advice)
   expect core.starts_with("CHANGED") == core.contains(core_advice) and not core.contains("5 to 10")

@@ -290,6 +290,25 @@ test "a fault names the later recording, or else the first earlier one where the
   })
 }
 
+// 15x is stuck in half of the later recording, but that only shows once 10x and its blanks have
+// gone.
+test "an earlier recording's advice is taken to its end before the later one is read again"
+    with scenarios {
+  set_time_limit(120s)
+  with_tool(() => {
+    write_four_sensor_days()
+    four_sensors(2).stuck("10x").stuck("15x").save("b.csv")
+    four_sensors(4, rows: 2 * slow_rows)
+      .blank_where("10x", row => row >= slow_rows)
+      .changed("15x", (row, reading) => if row >= slow_rows { "7" } else { "{reading}" })
+      .save("now.csv")
+    (low, high) =
+      ("Sensor 10x was set aside: it is stuck in", "Sensor 15x was set aside: it is stuck in")
+    expect_set_aside(four_files, ["10x", "15x"], ["{low} b.csv.", "{high} b.csv."])
+    expect_set_aside("--ignore 10x {four_files}", ["15x"], ["{high} now.csv."])
+  })
+}
+
 // Of five windows, `shared_blanks` leaves three, and would leave four without either channel.
 type Failure =
   | stuck_10

@@ -31,6 +31,13 @@ pub fn foremost(faults: [Fault]) -> Fault? {
   copy faults.min_by(it => (rank_of(it.reason), it.channel.line[..], it.channel.floor))
 }
 
+// The faults of the top sensors, by line. A line's top sensor is its highest channel that isn't
+// ignored, so it's the highest of those that are `used` or have a fault.
+pub fn in_top_sensors(faults: [Fault], used: [Channel]) -> List<Fault> {
+  all = used + faults.map(it => it.channel)
+  in_order(faults.filter(it => not all.any(other => other.is_above(it.channel))))
+}
+
 // By line, and then by rising floor.
 pub fn in_order(faults: [Fault]) -> List<Fault> {
   faults.sorted_by(it => (it.channel.line[..], it.channel.floor))

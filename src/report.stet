@@ -21,24 +21,25 @@ const quake_reminder =
 
 const assumptions = "That assumes no stiff core (see --core), and no damage above the top sensor.\n"
 
-const core_advice =
-  "Floors can't be singled out in a tower with a stiff core, so the change may be anywhere.\n"
-
-const top_advice =
-  "No floors are singled out, as a top sensor disagrees. Heavy damage just below it can do that.\n"
-
-const unchanged_headline =
-  "No change beyond normal variation was measured. That doesn't rule out damage.\n"
-
-const partial_headline =
-  "INCONCLUSIVE: no change was measured, but not every sensor could be used.\n"
-
 const sensor_advice = "Damage can break a sensor or look like a fault, so have each one checked.\n"
 
 // This is more than an F64 has, for a figure of any usual size.
 const max_places = 30
 
 type Places = Int where 0 <= it <= max_places
+
+// What a comparison comes to. It's `incomplete` if nothing changed, but a sensor was set aside.
+type Verdict =
+  | patterns_changed(count: Size, total: Size)
+  | floors_changed
+  | nothing_compared
+  | line_lost
+  | incomplete
+  | unchanged
+
+// Why no floors may be named. The model of floors doesn't fit a tower with a core. And if a top
+// sensor disagrees, damage above those that are left would be blamed on lower floors.
+type Objection = core | top_sensor
 
 // Lists one recording's patterns, with a column for each.
 pub fn of_survey(survey: Survey) -> Text {
@@ -63,10 +64,8 @@ pub fn of_survey(survey: Survey) -> Text {
   with_caution(sections)
 }
 
-// The findings come first, for a reader in a hurry. The model of floors doesn't fit a tower that
-// `has_core`, so its spans count toward the headline, but aren't shown. The same goes if a top
-// sensor disagrees, since damage above those that are left would be blamed on lower floors.
-// `faults` has the channels that were set aside.
+// The findings come first, for a reader in a hurry. If no floors may be named, the spans still
+// count toward the headline, but aren't shown. `faults` has the channels that were set aside.
 pub fn of_comparison(
   compared: Comparison,
   given: Recordings,
@@ -101,15 +100,25 @@ pub fn of_comparison(
   }
 
   Recordings { earlier, later, quakes, .. } = given
-  instead = instead_of_floors(has_core, faults, later.channels)
-  var opening = findings(compared, not quakes.is_empty(), instead, not faults.is_empty())
-  opening.add(set_aside(faults, later.channels))
+  tops = fault.in_top_sensors(faults, later.channels)
+  (verdict, objection) = (verdict_of(compared, faults), objection_to_floors(has_core, tops))
+  var opening = headline(verdict)
+  if verdict is :incomplete | :unchanged and quakes.is_empty() { opening.add(quake_reminder) }
+  opening.add(not_compared(compared))
+  if verdict.is_change() {
+    opening.add(if objection is some(it) { advice_for(it) } else { where_to_look(compared) })
+  }
+
+  opening.add(set_aside(faults, tops))
   if earlier.all(survey => survey.coverage.seconds > 2.0 * later.coverage.seconds) {
     opening.add("The later recording is much shorter than the others, so it may vary more.\n")
   }
 
   var sections: List<Text> = [opening, change_table(compared, later.channels)]
-  if instead is none and not compared.spans.is_empty() { sections.push(span_table(compared.spans)) }
+  if objection is none and not compared.spans.is_empty() {
+    sections.push(span_table(compared.spans))
+  }
+
   sections.push(coverage_table(earlier + [Survey { ..later, name: "{later.name} (after)" }]))
   with_caution(sections)
 }
@@ -119,63 +128,84 @@ spec fn has_flag(compared: Comparison) -> Bool {
     or compared.spans.any(span => span.is_flagged())
 }
 
-// What to say in place of floors, if none may be named. `used` has the channels that are left.
-fn instead_of_floors(has_core: Bool, faults: [Fault], used: [Channel]) -> Str? {
-  if has_core { return core_advice }
-  all = used + faults.map(it => it.channel)
-  tops = faults.filter(it => not all.any(other => other.is_above(it.channel)))
-  if tops.any(it => it.reason == :disagrees(:later)) { top_advice } else { none }
+fn verdict_of(compared: Comparison, faults: [Fault]) -> Verdict {
+  claim result.is_change() == has_flag(compared)
+  claim if not faults.is_empty() { result != :unchanged }
+
+  changed = compared.changes.count(change => not change.flags().is_empty())
+  if changed > 0 { return :patterns_changed(changed, compared.changes.size) }
+  if not compared.flagged_spans().is_empty() { return :floors_changed }
+  if compared.changes.all(change => change.shift is none) { return :nothing_compared }
+  if not compared.lost_lines.is_empty() { return :line_lost }
+  if faults.is_empty() { :unchanged } else { :incomplete }
 }
 
-fn findings(compared: Comparison, has_quake: Bool, instead: Str?, has_faults: Bool) -> Text {
-  claim result.starts_with("CHANGED") == has_flag(compared)
-  claim if has_faults {
-    result.starts_with("CHANGED") or result.starts_with("INCONCLUSIVE")
-  }
+fn Verdict.is_change(self) -> Bool { self is :patterns_changed(_, _) | :floors_changed }
 
-  total = compared.changes.size
-  changed = compared.changes.count(change => not change.flags().is_empty())
+fn headline(verdict: Verdict) -> Text {
+  claim result.starts_with("CHANGED") == verdict.is_change()
+  claim verdict.is_change()
+    or result.starts_with(if verdict == :unchanged { "No change" } else { "INCONCLUSIVE" })
+
+  match verdict {
+    :patterns_changed(count, total) => {
+      "CHANGED: {count} of {total} sway patterns moved beyond normal variation.\n"
+    }
+    :floors_changed => "CHANGED: some floors became more flexible, beyond normal variation.\n"
+    :nothing_compared => "INCONCLUSIVE: nothing could be compared.\n"
+    :line_lost => "INCONCLUSIVE: only some of the tower's sway could be compared.\n"
+    :incomplete => "INCONCLUSIVE: no change was measured, but not every sensor could be used.\n"
+    :unchanged => "No change beyond normal variation was measured. That doesn't rule out damage.\n"
+  }
+}
+
+fn not_compared(compared: Comparison) -> Text {
+  var text = ""
   unseen = compared.changes.count(change => change.shift is none)
-  suspects = compared.flagged_spans()
-
-  var text = if changed > 0 {
-    "CHANGED: {changed} of {total} sway patterns moved beyond normal variation.\n"
-  } else if not suspects.is_empty() {
-    "CHANGED: some floors became more flexible, beyond normal variation.\n"
-  } else if unseen == total {
-    "INCONCLUSIVE: nothing could be compared.\n"
-  } else if not compared.lost_lines.is_empty() {
-    "INCONCLUSIVE: only some of the tower's sway could be compared.\n"
-  } else {
-    (if has_faults { partial_headline } else { unchanged_headline })
-      + if has_quake { "" } else { quake_reminder }
-  }
-
   if unseen > 0 {
-    text.add("{unseen} of the {total} usual patterns couldn't be found.\n")
+    text.add("{unseen} of the {compared.changes.size} usual patterns couldn't be found.\n")
   }
 
   for line in compared.lost_lines {
     text.add("None of the usual sway was found in line {line}. Its sensors may have failed.\n")
   }
 
-  if instead is some(advice) {
-    if changed > 0 or not suspects.is_empty() { text.add(advice) }
-  } else if not suspects.is_empty() {
-    places = Set.of(suspects.map(span => floors_of(span))).keys()
-    text.add("Look first at floors {places.join(", then ")}.\n{assumptions}")
-  } else if changed > 0 {
-    text.add("No floors stand out beyond normal variation, so the change may be anywhere.\n")
-    if compared.weak_lead() is some(lead) {
-      text.add("As a weak lead, floors {floors_of(lead)} softened most.\n{assumptions}")
+  text
+}
+
+// `tops` has the faults of the top sensors.
+fn objection_to_floors(has_core: Bool, tops: [Fault]) -> Objection? {
+  if has_core { return :core }
+  if tops.any(it => it.reason == :disagrees(:later)) { :top_sensor } else { none }
+}
+
+fn advice_for(objection: Objection) -> Text {
+  match objection {
+    :core => {
+      "Floors can't be singled out in a tower with a stiff core, so the change may be anywhere.\n"
     }
+    :top_sensor => {
+      "No floors are singled out, as a top sensor disagrees. "
+        + "Heavy damage just below it can do that.\n"
+    }
+  }
+}
+
+fn where_to_look(compared: Comparison) -> Text {
+  places = Set.of(compared.flagged_spans().map(span => floors_of(span))).keys()
+  if not places.is_empty() {
+    return "Look first at floors {places.join(", then ")}.\n{assumptions}"
+  }
+
+  var text = "No floors stand out beyond normal variation, so the change may be anywhere.\n"
+  if compared.weak_lead() is some(lead) {
+    text.add("As a weak lead, floors {floors_of(lead)} softened most.\n{assumptions}")
   }
 
   text
 }
 
-// `used` has the channels that are left.
-fn set_aside(faults: [Fault], used: [Channel]) -> Text {
+fn set_aside(faults: [Fault], tops: [Fault]) -> Text {
   claim every it in faults { result.contains(sensor_line(it)) }
 
   if faults.is_empty() { return "" }
@@ -188,10 +218,10 @@ fn set_aside(faults: [Fault], used: [Channel]) -> Text {
     text.add(sensor_line(next))
   }
 
-  highest = ordered.map(it => it.channel).filter(lost => not used.any(it => it.is_above(lost)))
-  for line in channel.lines_of(highest) {
+  for top in tops {
     invariant every it in faults { text.contains(sensor_line(it)) }
 
+    line = top.channel.line
     text.add("Line {line} has lost its top sensor, so damage near the top may be missed.\n")
   }
 

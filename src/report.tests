@@ -131,9 +131,14 @@ test "a span is named only if it's placed, and flagged only if it's also beyond 
 test "a core keeps the headline, even if only a span is flagged, and no span is named" {
   (softening, is_placed, hz) = (each(0.04, 0.2), each(false, true), each(0.9, 0.999))
   (plain, core) = (words_for(softening, is_placed, hz), words_for(softening, is_placed, hz, true))
-  headline = plain.lines()[0]
-  advice = if hz == 0.9 or (is_placed and softening == 0.2) { core_advice } else { quake_reminder }
-  expect core.starts_with("{headline}\n{advice}\n") and not core.contains("5 to 10")
+  first = plain.lines()[0]
+  advice = if hz == 0.9 or (is_placed and softening == 0.2) {
+    advice_for(:core)
+  } else {
+    quake_reminder
+  }
+
+  expect core.starts_with("{first}\n{advice}\n") and not core.contains("5 to 10")
 }
 
 // The cells of the table row that begins with `label`.
@@ -235,7 +240,7 @@ test "sensors that were set aside end the findings, and turn no change into inco
   end = if seconds == 400 { "\nThe later recording is much shorter" } else { "\n\nPattern " }
   expected = report_of(outcome, has_core, seconds).replace(end, "\n{faults_text}{end[1..]}")
   report = report_of(outcome, has_core, seconds, faults)
-  expect report == expected.replace(unchanged_headline, partial_headline)
+  expect report == expected.replace(headline(:unchanged), headline(:incomplete))
   expect report.contains(faults_text) and not report.starts_with("No change")
 }
 
@@ -244,6 +249,8 @@ test "a top sensor that disagrees in any line keeps the headline, and no span is
   (softening, is_placed, hz) = (each(0.04, 0.2), each(false, true), each(0.9, 0.999))
   faults = [fault_of("7x"), Fault { ..fault_of(each("12x", "3y")), reason: :disagrees(:later) }]
   core = words_for(softening, is_placed, hz, true, faults)
-  expect words_for(softening, is_placed, hz, false, faults) == core.replace(core_advice, top_advice)
-  expect core.starts_with("CHANGED") == core.contains(core_advice) and not core.contains("5 to 10")
+  expect words_for(softening, is_placed, hz, false, faults)
+    == core.replace(advice_for(:core), advice_for(:top_sensor))
+  expect core.starts_with("CHANGED") == core.contains(advice_for(:core))
+    and not core.contains("5 to 10")
 }

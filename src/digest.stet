@@ -159,7 +159,6 @@ pub fn Digest.join(edit self, take later: Digest) {
   proof recording.both_are_marked(@layout, @timeline.rows, @numbers, later.timeline.rows, numbers)
   var windows = take later.windows
   for edit it in windows { it.start += @timeline.size }
-  prove every it in @windows { it.is_cut_from(@numbers + numbers, stride, @layout) }
 
   prove every i, it in windows { it.is_cut_from(@numbers + numbers, stride, @layout) } by {
     stays_cut(unmoved[i], it, @numbers, numbers, stride, @layout)

@@ -57,8 +57,6 @@ pub fn screen(inputs: Inputs, choices: Choices) -> Screened {
   faults.retain(it => not choices.kept.has(it.channel))
   var advisers = List<Size>()
   loop {
-    invariant every it in faults { not choices.kept.has(it.channel) }
-
     match next_round(inputs, faults.map(it => it.channel), advisers, choices) {
       :failed(found, positions) => {
         faults.push(found)

@@ -154,24 +154,25 @@ pub fn Input.refusal(self, ignored: [Channel], max_hz: Hertz?) -> Refusal? {
   none
 }
 
-// `suspects` has the positions of some earlier recordings, in order. Those are read first, and if
-// the refusal of one `is_enough`, no others are. The later recording comes next, and its refusal is
-// always enough. Otherwise each earlier recording is read, so that the failure has every refusal.
+// The earlier recordings at the positions in `read_first`, which rise, are read before the rest,
+// and if the refusal of one `is_enough`, no others are. The later recording comes next, and its
+// refusal is always enough. Otherwise each earlier recording is read, so that the failure has every
+// refusal.
 pub fn survey_all(
   inputs: Inputs,
   ignored: [Channel],
   max_hz: Hertz?,
-  suspects: [Size],
+  read_first: [Size],
   is_enough: fn(Refusal) -> Bool,
 ) -> Surveys {
-  first = attempt_all(suspects.map(it => inputs.earlier[it]), vital: 0, ignored, max_hz)
-  refusals = refusals_in(first, i => suspects[i])
+  first = attempt_all(read_first.map(it => inputs.earlier[it]), vital: 0, ignored, max_hz)
+  refusals = refusals_in(first, i => read_first[i])
   if refusals.any((_, it) => is_enough(it)) { fail Unsurveyed.earlier(refusals) }
 
   // The cores take the rest as one job, so that none of them waits for the later recording.
   var rest: List<Input> = [inputs.later]
   for position, it in inputs.earlier {
-    if not suspects.has(position) { rest.push(it) }
+    if not read_first.has(position) { rest.push(it) }
   }
 
   var attempts = attempt_all(rest, vital: 1, ignored, max_hz)
@@ -180,7 +181,7 @@ pub fn survey_all(
     :refused(refusal) => fail Unsurveyed.later(refusal)
   }
 
-  for i, position in suspects { attempts.insert(position, first[i]) }
+  for i, position in read_first { attempts.insert(position, first[i]) }
   earlier = attempts.map(it => {
     :surveyed(survey) = it else fail Unsurveyed.earlier(refusals_in(attempts, i => i))
     copy survey

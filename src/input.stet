@@ -18,7 +18,8 @@ pub data Refusal { message: Text, fault: Fault? = none }
 // The file of each of a recording's pieces, in order.
 pub type PieceFiles = List<cli.File> where it.size > 0
 
-pub type Content = readable(List<Piece>) | unreadable(Refusal)
+// There may be thousands of pieces, so copies of an input share them.
+pub type Content = readable(Frozen<List<Piece>>) | unreadable(Refusal)
 
 // `channels` has all that the header names, even those that are ignored.
 pub data Input { name: Text, channels: List<Channel>, content: Content }
@@ -51,7 +52,7 @@ pub fn Input.open(files: PieceFiles, is_needed: fn(Channel) -> Bool) -> Input {
     pieces.push(next)
   }
 
-  Input { name, channels: pieces[0].layout.channels, content: :readable(pieces) }
+  Input { name, channels: pieces[0].layout.channels, content: :readable(Frozen.of(pieces)) }
 }
 
 pub fn Input.is_readable(self) -> Bool { @content is not :unreadable(_) }

@@ -44,6 +44,10 @@
 - If blanks leave too few windows, the channel that spoils the most is named, unless every channel's
   own blanks leave too few.
 - A file that changes while it's being read may be refused.
+- A join between pieces isn't a gap, so a window carries on across it, unless the step in time there
+  is one. A piece may have one row, or only its header, and needn't end in a line feed.
+- A piece that can't be read is refused by its own name, and a mistake has the line's number within
+  that piece. Sensors are judged over all of the pieces together.
 - Pieces' headers are compared by their channels, ignored ones included, and not by their spelling.
   A piece that's missing, or has a wrong header, is refused before any mistake below a header.
 - A piece that begins too early is refused like any row that does, with its line's number. A piece
@@ -54,6 +58,8 @@
   twice is refused.
 - An earlier file is a copy of a piece if it has the same first readings and the very same patterns,
   in the channels that are used. So its spelling, its order of columns and its clock don't matter.
+- A channel is set aside as stuck, or for its blanks, if `patterns` would refuse the recording and
+  advise `--ignore` for it. `patterns` itself sets nothing aside.
 - Channels with no column are set aside first. Then come those that a refusal would name, one at a
   time, starting with the later recording. Those that disagree come last, once every recording can
   be used. So a channel stays if its blanks only did harm along with those of one that has gone.
@@ -64,18 +70,28 @@
 - A malformed reading doesn't set its channel aside, but is passed over if something else does. So
   `compare` reads a pipe on past one, and stops only at a bad time or a wrong number of cells.
 - If over half of the channels have failed, that's the refusal, whatever else is wrong with the
-  recordings.
+  recordings. It names each of them.
+- Disagreement is only judged in a line with three or more channels left. A sensor is noisy if under
+  half of its movement is in step with another of the line, and the rest is over 2.5 times as loud,
+  at a typical frequency, as in the line's typical swaying sensor.
+- A sensor is out of proportion if it clashes with over half of the others, unless they all clash as
+  much. Two sensors clash if their ratio in the line's slowest sway is reversed, or is off by over
+  1.5 times from its median in the earlier recordings. That's on top of what a soft story could do,
+  going by how much the sway has slowed, and it has to be beyond chance too.
 - A line is judged for proportion only in recordings whose slowest sway is within about 0.6 to 1.6
   times the usual frequency. With an even number of earlier recordings, the later one breaks a tie
   over what's usual.
-- If a kept channel disagrees, the rest of its line is judged as if it had been set aside.
-- If the top sensor disagrees in any one line, no floors are named in any. That goes by the
-  recording that its line in the report names, so floors are still named if it had already been set
-  aside for what it did in an earlier one.
+- A kept channel that's stuck or lacks readings gets its recording refused. If one disagrees, the
+  rest of its line is judged as if it had been set aside.
+- If the top sensor disagrees in any one line, no floors are named in any, and there's no table of
+  them. That goes by the recording that its line in the report names, so floors are still named if
+  it had already been set aside for what it did in an earlier one.
 - A `--keep` that no file has is refused before any mistake below a header, even with a pipe.
 - An `--ignore` that no file has is refused before any mistake below a header. If one of the files
   is a pipe, it's refused once they've all been found usable. One that isn't a channel's name at
   all, such as `roof`, is refused as a wrong command line, which doesn't repeat the name.
+- A recording lasts from its first row's time to its last row's, and two overlap if they share an
+  instant. A stray piece is the reason for a refusal only if there's no other.
 - Times are compared to the microsecond, and only once every recording has been found usable. A
   refusal gives one misfiling: an overlap if there is one, and otherwise the first file that's on
   the wrong side, starting with the later one.

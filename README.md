@@ -1,223 +1,184 @@
 # sway
 
-Finds a tower's natural sway patterns in recordings from its floor sensors, and compares them before
-and after an earthquake. It reports the changes that are beyond normal variation, and the floors
-that an engineer should look at first. **It cannot tell that a building is safe.**
+After an earthquake, the staff of a high-rise want to know whether the building moves differently.
+`sway` finds the tower's natural sway patterns in recordings from its floor sensors, and compares a
+later recording with several from before the earthquake. It reports the changes that are beyond
+normal variation, and the floors that an engineer should look at first.
 
-## Running it
+**It cannot tell that a building is safe,** and it hasn't been tried on a real one. Read the
+[limits](#limits) before you rely on a report.
+
+## Running a comparison
+
+Run these commands in this folder. They build the program, make up six ordinary days and one with a
+weakened story below floor 10, and compare them. Making up the recordings needs Python 3.
 
     stet build -o tmp/sway
-
-To try it, make up six ordinary days, and one with a weakened story below floor 10:
-
     for day in 1 2 3 4 5 6; do python3 demo/record.py $day > tmp/day$day.csv; done
     python3 demo/record.py 8 --damage 10 > tmp/after.csv
-
-    tmp/sway patterns tmp/day1.csv
     tmp/sway compare --after tmp/after.csv tmp/day*.csv
 
-The comparison begins with its findings, and goes on to a table of patterns and one of floors:
+The report begins with its findings:
 
     CHANGED: 3 of 11 sway patterns moved beyond normal variation.
     Look first at floors 8 to 12.
     That assumes no stiff core (see --core), and no damage above the top sensor.
 
-- `compare --after` can be repeated, if the later recording is in several files (see below).
-- `compare --quake 2027-01-09T02:00:00Z` gives the earthquake's time, as a date or in seconds from
-  1970 UTC. Every earlier recording then has to end strictly before it, and the later one has to
-  begin strictly after it. Give it if you can, since a misfiled recording can hide damage.
-  It can be repeated, as for an aftershock, and every time has to hold, in any order.
-- `compare --core` says that the tower has a stiff core. The report has the same headline, but names
-  no floors and has no table of them, as they'd often be the wrong ones.
-- `--ignore 12x` leaves out a broken channel. At least one of the files has to have it.
-- `compare --keep 12x` never sets that channel aside (see below), and can be repeated. At least one
-  of the files has to have it, and it can't also be ignored.
-- `--max-hz 3` sets the fastest sway to look for, which is otherwise 100 divided by the top sensor's
+Tables of the patterns, the floors and the recordings follow. The first line begins in one of three
+ways:
+
+- **CHANGED** means that a pattern or a span of floors is outside its normal range. A span is the
+  stories between two sensors, or between the ground and the lowest one.
+- **No change** means that nothing was outside its range, which doesn't rule out damage.
+- **INCONCLUSIVE** means that no change was found, but that some sway or some sensor couldn't be
+  compared.
+
+The exit code is 0 if a report was written, **whatever it says**. It's 2 if the input was refused,
+and 3 if the report couldn't be written.
+
+To list the patterns of one recording, run `tmp/sway patterns tmp/day1.csv`.
+
+### Options
+
+The first four are only for `compare`. You can repeat `--after`, `--quake`, `--keep` and `--ignore`.
+
+- `--after FILE` gives the later recording, or one of its pieces.
+- `--quake 2027-01-09T02:00:00Z` gives the earthquake's time, as a date or in seconds from 1970 UTC.
+  Every earlier recording then has to end strictly before it, and the later one has to begin
+  strictly after it. Give it if you can, since a misfiled recording can hide damage. If you add an
+  aftershock's time, both have to hold.
+- `--core` says that the tower has a stiff core. The report has the same headline, but names no
+  floors and has no table of them, as they'd often be the wrong ones.
+- `--keep 12x` stops that channel from being set aside as failed. One of the files has to have it,
+  and it can't also be ignored.
+- `--ignore 12x` leaves out a broken channel. One of the files has to have it.
+- `--max-hz 3` sets the fastest sway to look for. Without it, that's 100 divided by the top sensor's
   floor, and at most 5.
 
-The exit code is 0 if a report was written, **whatever it says**, 2 if the input was refused, and 3
-if the report couldn't be written.
+### Recordings
 
-## Recordings
+A recording is a CSV file from a quiet time, with a column for each channel:
 
     time,4x,8x,4y,8y
     0.00,0.0012,-0.0031,0.0007,0.0015
     0.02,0.0010,,0.0009,0.0011
 
-- `time` is in seconds, or is written like `2027-01-09T02:00:00.02Z`.
-- A recording lasts from its first row's time to its last row's, and is *dated* if its first time is
-  written as a date. `compare` refuses two dated recordings that share an instant, and a dated
-  earlier one that doesn't end before a dated later one begins. The earlier files may come in any
-  order. Neither that nor their names change a report, apart from its table of recordings and the
-  file that's named for a failed sensor.
-- **Without `--quake`, undated files are only checked for copies and stray pieces** (see below).
-  With it, every recording counts as dated, and seconds count from 1970 UTC. So files that each
-  count from 0, as the demo's do, then overlap.
-- A channel's name is its floor, with the ground as 0, and then a name for its line of sensors,
+- A channel's name is its floor, with the ground as 0, and then a name for its *line* of sensors,
   which are above each other and point the same way. All have to use one unit.
-- A blank or `NaN` reading is a gap, and so is a step in time of over 1.5 times the usual one.
-- Don't fill a gap with zeros, the last reading or a number such as -9999. A window is left out if
-  a sensor repeats one reading for seconds, but an odd number may pass for sway, or get the sensor
-  set aside.
+- `time` is in seconds, or is written like `2027-01-09T02:00:00.02Z`. A recording is *dated* if its
+  first time is written as a date. Dated recordings mustn't overlap, and the earlier ones have to
+  end before the later one begins.
+- With `--quake`, every recording counts as dated, and seconds count from 1970 UTC. So files that
+  each count from 0, as the example's do, then overlap and are refused.
+- A blank or `NaN` reading is a gap, and so is a step in time of over 1.5 times the usual one. Leave
+  a gap blank, and don't fill it with zeros, the last reading or a number such as -9999.
 - A recording needs four quiet windows with no gap in them. A window is up to 85 s for sway up to
   5 Hz, and 210 s for sway up to 2 Hz. Twenty minutes or more in all is much better.
-- A comparison needs three earlier recordings. Ten or more, from different weather, are much better.
-- A much shorter later recording is used, but the findings end with a warning. Six minutes against
-  twenty flagged a quarter to a third of ordinary days.
+- A comparison needs three earlier recordings, which may come in any order. Ten or more, from
+  different weather, are much better.
 
-## A later recording in pieces
+If the logger starts a new file every few minutes, give `--after` before each *piece* of the later
+recording, in order:
 
-If the logger starts a new file every few minutes, give `--after` before each piece, in order:
+    tmp/sway compare --after p1.csv --after p2.csv --after p3.csv tmp/day*.csv
 
-    tmp/sway compare --after p1.csv --after p2.csv --after p3.csv --after p4.csv tmp/day*.csv
+The pieces make one recording, named `p1.csv to p3.csv`. Each has its own header, with the same
+channels in the same order, and any may be a pipe. Don't write `--after p*.csv`, which gives all but
+the first piece as earlier recordings, where they'd hide damage. To catch that, an earlier file is
+refused if it's a piece or a copy of one, or if it begins 0 to 60 s after the later recording ends.
 
-The pieces make one recording, named `p1.csv to p4.csv`. It has one row in the table of recordings,
-and its sensors are judged over the whole of it. Earlier recordings and `patterns` take one file
-each, so `--after p*.csv` gives all but the first piece as earlier recordings, where they'd hide
-damage. Unless there's another reason to refuse, an earlier file is therefore refused, dated or not,
-if it's one of the pieces or a copy of one, or if it begins 0 to 60 s after the later one ends.
+### Failed sensors
 
-**Some slips can't be told** if the files are undated and there's no `--quake`:
+`compare` *sets a channel aside* if, in any of the recordings, it has no column, is stuck, has too
+many blanks, or disagrees with its line by being noisy or out of proportion. The report is then what
+`--ignore` gives for those channels. But "No change" becomes INCONCLUSIVE, and the findings name
+them:
 
-- A piece with no `--after` of its own, if it begins over 60 s after the later recording ends, if it
-  comes before or between the pieces that were given, or if each piece counts its time from 0.
-- A copy of a piece that was trimmed, joined to another or had its readings changed.
-- Any other recording from after the earthquake that's among the earlier ones.
-
-The rules for pieces are:
-
-- A join isn't a gap, so a window carries on across it. But a step of over 1.5 times the usual one
-  is a gap there as anywhere else, as when a piece was left out, and the table counts it.
-- Each piece has its own header, with the same channels in the same order as the first, and its
-  first time has to be later than the last time before it.
-- A piece may have one row, or only its header, and needn't end in a line feed. Any may be a pipe.
-- A piece that breaks these rules, or can't be read, is refused by its own name. A mistake in a line
-  has the line's number within that piece, as in `p2.csv: line 3`.
-
-## Failed sensors
-
-`compare` looks for failed channels in all of its recordings, and *sets them aside*. `patterns`
-doesn't. There are four reasons:
-
-- It **has no column** in a recording, though another has it.
-- It **is stuck**, or **has too many blanks**, so that `patterns` would refuse the recording and
-  advise `--ignore` for it.
-- It **disagrees with its line**, by the rule below.
-
-The report, or the refusal, is then what `--ignore` gives for those channels. But a "No change"
-headline becomes INCONCLUSIVE, and the findings name the sensors:
-
-    INCONCLUSIVE: no change was measured, but not every sensor could be used.
-    Give --quake to check that each recording is on the right side of the earthquake.
     Sensor 20x was set aside: it is stuck in after.csv.
     Line x has lost its top sensor, so damage near the top may be missed.
     Damage can break a sensor or look like a fault, so have each one checked.
 
-There's one exception. **If a line's top sensor disagrees in the later recording, no floors are
-named,** and there's no table of them. A story that lost most of its stiffness can make the sound
-sensor above it disagree, and the sensors that are left would then blame lower floors. The
-recordings can't tell that from a fault, so a top sensor that really has failed costs the floors
-too. After CHANGED, the report says this, unless `--core` gives its own line:
+If over half of the channels that aren't ignored would be set aside, the comparison is refused.
 
-    No floors are singled out, as a top sensor disagrees. Heavy damage just below it can do that.
+**If a line's top sensor disagrees in the later recording, no floors are named.** A story that lost
+most of its stiffness can make the sound sensor above it disagree, and the other sensors would then
+blame lower floors. Once the sensor has been checked, `--keep` brings the floors back if it's sound,
+and `--ignore` does if it's broken.
 
-A line's top sensor is its highest channel that isn't ignored. So floors are still named if that one
-is stuck and the one below it disagrees.
+## Limits
 
-Once the sensor has been checked, `--keep` brings the floors back if it's sound, and `--ignore` does
-if it's broken.
+The figures here come from simulated towers. [TRIALS.md](TRIALS.md) has the tables, and the speed.
 
-If over half of the channels that aren't ignored would be set aside, the comparison is refused, and
-each is named. Once a technician has found a sensor sound, give `--keep` for it. It's then used, or
-refused if it's stuck or lacks readings, and no other is blamed in its place.
+### What a report can't tell
 
-**The rule.** In a line with three or more channels left, a sensor disagrees if it's noisy or out of
-proportion:
+- **It hasn't been tried on a real building.** The model assumes that the tower bends story by
+  story, as a frame does.
+- **A stiff core can get the wrong floors named,** so give `--core` for such a tower. That happened
+  in up to 9% of runs, and in up to 25% when a story lost 90%. In the owner's trials of the stiffest
+  core, 24 of the 63 reports that named floors began with wrong ones. A very stiff core can also
+  hide a badly weakened story, so that no change is measured.
+- **A report that names no floors doesn't mean that they're sound.** The recordings often can't
+  place a change when one story is a small part of a tall tower, when only one or two patterns a
+  direction are found, or when the damage is above the top sensor.
+- **Wrong floors are rare, but not ruled out.** With poor recordings they were named first about
+  once in 10,000 runs, and once in 1,000 if the sensors also saw the tower twist. When a story above
+  the top sensor lost 90%, floors below it were named in about one run in five.
+- Beside a story that lost most of its stiffness, higher patterns take new shapes. The table may
+  then set them against the wrong usual ones, or call them FASTER, and sound floors may be named
+  after the first.
+- **Even softening can hide a weak story.** Once a whole line has slowed, a span is only named if it
+  stands well out from the rest: by 5% after an even loss of 40%, and by 13% after one of 70%.
+- An ordinary day is sometimes CHANGED. That was up to one day in ten on the towers of TRIALS.md,
+  and about one in seven on drawn towers that twist.
+- A much shorter later recording is used with a warning, and varies more. Six minutes against twenty
+  flagged a quarter to a third of ordinary days.
 
-- It's *noisy* if under half of its movement is in step with another sensor of the line, and the
-  rest is over 2.5 times as loud, at a typical frequency, as in the line's typical swaying sensor.
-- It's *out of proportion* if it clashes with over half of the others, unless they all clash as
-  much. Two sensors clash if their ratio in the line's slowest sway is reversed, or is off by over
-  1.5 times from its median in the earlier recordings. That's on top of what a soft story could do,
-  going by how much the sway has slowed, and it has to be beyond chance too.
+### Sensors
 
-In this trial on the example tower, one floor's sensor failed in one direction or both. Each figure
-is from 100 runs, with six earlier recordings. The first three columns say how often just the failed
-channels were set aside, and the last how often the first floors named were **right / none /
-wrong**, with the fault in the later recording. One run in five has it in a top sensor, and none
-are named if that's caught. `slow/faults.py tmp/sway` repeats it.
+- **On a tower that twists, sound sensors can be set aside, or the comparison refused.** `--keep`
+  gives the right report.
+- Heavy damage can look like a fault. In exact shapes of drawn towers, a story that lost 90% got a
+  sound sensor blamed 3% to 5% of the time, and one that lost 80% under 1%.
+- A top sensor that really has failed, by disagreeing in the later recording, costs the report its
+  floors too, since the recordings can't tell that from damage.
+- A line's top sensor is its highest channel that isn't ignored. So floors are still named if that
+  one is stuck and the one below it disagrees.
+- **Sensors that clip can get sound floors named.**
+- A sensor that flickers in its last digit can get a short recording refused, without being named.
+- An odd number that fills a gap may pass for sway, or get the sensor set aside.
 
-| Fault | In the later recording | And a story lost 50% | In an earlier one, and a story lost 50% | Floors named |
-|-|-:|-:|-:|-:|
-| Reversed | 100% | 100% | 100% | 80% / 20% / 0% |
-| Double scale | 100% | 100% | 100% | 80% / 20% / 0% |
-| Half scale | 100% | 97% | 100% | 80% / 20% / 0% |
-| 1,000 times the scale | 100% | 100% | 100% | 80% / 20% / 0% |
-| -9999 once a minute | 100% | 100% | 100% | 80% / 20% / 0% |
-| Only noise, at its usual level | 100% | 100% | 100% | 80% / 20% / 0% |
-| Noise added, at 3 times its level | 100% | 100% | 100% | 80% / 20% / 0% |
-| Noise added, at 1.5 times its level | 100% | 100% | 100% | 80% / 20% / 0% |
-| Reads 30% high | 0% | 0% | 0% | 97% / 1% / 2% |
+A failed sensor that's missed is still used, and looks like a new shape. On a sound tower it can
+give CHANGED and get floors named, as a roof sensor does if it reads 10% high. These are missed:
 
-No sound sensor was set aside in those 2,700 runs, or in any run of the table under "How far to
-trust it". Heavier damage can look like a fault: in exact shapes of drawn towers, a story that lost
-90% got a sound sensor blamed 3% to 5% of the time, and one that lost 80% under 1%.
+- An error of scale is missed if it's under about 1.5 times either way. Damage widens that, so a
+  double or half scale is often missed if the slowest sway has slowed by much more than a tenth.
+- No disagreement is seen in a line of two, or if half or more of a line has the same fault, such as
+  -9999 in the same rows. If most of a line is reversed, its sound sensors are blamed.
+- A reversal or a wrong scale is missed if it's in every recording, or in a sensor that hardly
+  sways, as on the ground. If it's in most of the earlier recordings, the right channel is set
+  aside, but a sound file may be named.
+- A hum or a slow drift on top of the sway is missed, unless it's loud at most frequencies.
+- Nothing is found in a recording that's refused for another reason, such as showing no pattern.
 
-**What it misses.** A sensor that's missed is still used, and looks like a new shape. On a sound
-tower, it can give CHANGED and get floors flagged, as a roof sensor does if it reads 10% high.
+### Files and options
 
-- A small error of scale, under about 1.5 times either way. Damage widens that, so a double or half
-  scale is often missed if the slowest sway has slowed by much more than a tenth.
-- Any disagreement in a line of two, or a fault that half or more of a line has alike, such as -9999
-  in the same rows. If most of a line is reversed, its sound sensors are the ones that are blamed.
-- A reversal or a wrong scale that's in every recording, or in a sensor that hardly sways, as on the
-  ground. If it's in most of the earlier recordings, the channel is right, but a sound file may be
-  named.
-- A hum or a slow drift on top of the sway, unless it's loud at most frequencies.
-- Anything in a recording that's refused for another reason, such as showing no pattern.
+- **Without `--quake`, undated files are only checked for copies and stray pieces.** So a recording
+  from after the earthquake can pass as an earlier one, and hide the damage. So can a copy of a
+  piece that was trimmed, joined to another or had its readings changed.
+- An undated piece that lacks its own `--after` can pass too. That happens if it begins over 60 s
+  after the later recording ends, if it comes before or between the pieces that were given, or if
+  each piece counts its time from 0.
+- A piece at half the others' rate adds only gaps.
+- A last line that lacks cells refuses the whole recording.
+- A bad line in a piped piece can hang the program, if one writer feeds the pipes in turn.
+- A repeated `--max-hz` keeps only the last.
 
-## How it works
+## What is proved
 
-Rows are filtered and downsampled as they're read, and only the windows are kept. Every channel is
-then correlated with every other at 128 delays: blocks of samples go through a Fourier transform,
-and each frequency takes a SIMD matrix product. Stochastic subspace identification (SSI-COV) turns
-the correlations into frequencies and shapes. A normal range is the 99% prediction interval of the
-earlier recordings.
-
-To a few sensors, several patterns have the same shape. So the slowing that a line's patterns share
-is found first, and they're paired with the usual ones as if it were undone.
-
-To place a change, a model of floors and springs is fitted to each line's usual patterns. Its floors
-weigh the same, unless the patterns clearly say otherwise. Each story of it is weakened in turn,
-alone and along with others, to see which best accounts for the later frequencies and shapes. A span
-of floors is *placed* if no account that spares it comes close, and only placed spans are named. So
-a span can be above its normal range in the table, and not be marked SOFTER.
-
-## Speed
-
-On four cores with AVX-512, comparing 13 recordings of an hour of 60 channels at 100 Hz (2.1 GB,
-in the system's cache) takes 0.2 to 0.3 s and 33 MB of memory. With AVX2 it takes about twice as
-long. `slow/load.sh tmp/load tmp/sway` repeats it. Some recordings are slower:
-
-- Cells of over eight characters, or with an exponent, take several times as long to read.
-- After a gap, or with uneven times, the rest of a file is read by one core. A file whose first rows
-  mislead about its rate is read twice.
-- If the floors don't weigh the same, the model is fitted twice, which takes some 25 ms more for 60
-  floors.
-- A few pieces take no longer than one file. Cutting the later hour into 3,600 adds 0.1 s and 35 MB.
-- A pipe is read by one core, and all of the pipes are kept whole in memory.
-- Recordings are read again for each channel that's stuck, has too many blanks or disagrees. Two
-  reversed channels take 0.9 s in all, and 20 that are stuck in one earlier file take 2 s. That time
-  is taken again for each earlier file that they're stuck in, unless they're stuck in the later one.
-
-## How far to trust it
-
-**Proved**
-
-These are proved of the steps that do the work, and start from numbers that have already been read.
-Three things are only tested throughout: reading numbers, times and blanks from a file's text;
-passing each option, and each step's results, on to the next step; and the report's wording and
-layout.
+A proof covers every input. These rules are proved of the steps that do the work, starting from
+numbers that have already been read. Three things are only tested throughout: reading numbers, times
+and blanks from a file's text; passing each option, and each step's results, on to the next step;
+and the report's wording and layout.
 
 - **No averaged window crosses a gap.** A window is made of its own rows alone, even across pieces.
   None of those rows lacks a reading, or comes over 1.5 times the recording's median step after the
@@ -258,7 +219,9 @@ layout.
 - **Every report ends with the warning** that it can't tell whether the building is safe. That no
   other line reads as an all-clear is only tested.
 
-**Tested**
+## What is only tested
+
+A test covers the cases that it tries, many of which are drawn at random.
 
 - The correlations match a plain version to 1e-5 of the channels' levels. That's tested from a
   file's text, at 50 to 200 rows a second and with up to 60 channels, with gaps of each kind, and
@@ -286,55 +249,34 @@ layout.
 - With two or three sensors, an even loss of 15% to 80% slows every pattern alike and names no
   floors. A story that's weakened as well is named first, or no floors are.
 
-**Where recordings can't place a change, the report names no floors.** It then says that the change
-may be anywhere, or that none was measured. That's likely when one story is a small part of a tall
-tower, when only one or two patterns a direction are found, or when the damage is above the top
-sensor. It never means that the floors are sound.
+## How it works
 
-**Even softening can hide a weak story.** Once a whole line has slowed, a span is only named if it
-stands well out from the rest: by 5% after an even loss of 40%, and by 13% after one of 70%. The
-recordings can't tell less than that from even softening, so no floors are named. On 452 drawn
-towers, half of them with two sensors a direction, the first floors named were:
+Rows are filtered and downsampled as they're read, and only the windows are kept. Every channel is
+then correlated with every other at 128 delays: blocks of samples go through a Fourier transform,
+and each frequency takes a SIMD matrix product. Stochastic subspace identification (SSI-COV) turns
+the correlations into frequencies and shapes. A normal range is the 99% prediction interval of the
+earlier recordings.
 
-| Damage | Right | None | Wrong |
-|-|-:|-:|-:|
-| Every story lost 20%, 35%, 45%, 60% or 70% | | 100% | 0% |
-| Every story lost 80% | | 99.6% | 0.4% |
-| Every story lost 45%, in one direction | | 99.8% | 0.2% |
-| Every story lost 40%, and one lost 70% | 94% | 6% | 0% |
-| Every story lost 40%, and one lost 92% | 99% | 1% | 0% |
-| Every story lost 20%, and one lost 92% | 99% | 0.4% | 0.4% |
-| One story lost 95% | 95% | 4% | 1% |
+To a few sensors, several patterns have the same shape. So the slowing that a line's patterns share
+is found first, and they're paired with the usual ones as if it were undone.
 
-Their simulator isn't in the repository. Beside a story that lost most of its stiffness, higher
-patterns take new shapes, so the table may set them against the wrong usual ones, or call them
-FASTER. Sound floors may also be named after the first.
+To place a change, a model of floors and springs is fitted to each line's usual patterns. Its floors
+weigh the same, unless the patterns clearly say otherwise. Each story of it is weakened in turn,
+alone and along with others, to see which best accounts for the later frequencies and shapes. A span
+of floors is *placed* if no account that spares it comes close, and only placed spans are named. So
+a span can be above its normal range in the table, and not be marked SOFTER.
 
-In this trial, each story of a simulated tower was weakened in turn, and there were six earlier
-recordings of 20 minutes. The last two columns say how often the first floors named, to look at or
-as a weak lead, were **right / none / wrong**. Each tower had 30 ordinary days, and one run for each
-story and loss, or four for the example. `slow/rates.py tmp/sway` repeats it.
+[NOTES.md](NOTES.md) has the rules that must always hold, and the finer ones that aren't given here.
+To check a change, run `stet prove --thorough` and then `stet test --thorough --scripts`.
 
-| Tower | Ordinary day flagged | With floors flagged | Story lost 40% | Story lost 60% |
-|-|-:|-:|-:|-:|
-| 20 floors, sensors on 5 (the example) | 3% | 0% | 100% / 0% / 0% | 100% / 0% / 0% |
-| 20 floors, sensors on 2 | 0% | 0% | 100% / 0% / 0% | 100% / 0% / 0% |
-| 12 floors, sensors on all | 0% | 0% | 100% / 0% / 0% | 100% / 0% / 0% |
-| 12 floors, sensors on 4 | 0% | 0% | 100% / 0% / 0% | 100% / 0% / 0% |
-| The same, with x and y at one frequency | 0% | 0% | 100% / 0% / 0% | 100% / 0% / 0% |
-| The example, with x and y at one frequency | 3% | 0% | 100% / 0% / 0% | 100% / 0% / 0% |
-| 24 floors, sensors on 5, base 3 times as stiff | 3% | 0% | 100% / 0% / 0% | 100% / 0% / 0% |
-| 40 floors, sensors on 6 | 3% | 0% | 98% / 2% / 0% | 100% / 0% / 0% |
-| 60 floors, sensors on 6, base twice as stiff | 10% | 0% | 25% / 75% / 0% | 93% / 7% / 0% |
-| The example, with floors 1 to 5 three times as heavy | 3% | 0% | 100% / 0% / 0% | 100% / 0% / 0% |
-| The example, with floor 10 three times as heavy | 0% | 0% | 100% / 0% / 0% | 100% / 0% / 0% |
-| The example, with floors 1 to 12 twice as heavy | 0% | 0% | 100% / 0% / 0% | 100% / 0% / 0% |
+In src/, a comparison goes through these modules in turn. Each module's tests are beside it, and
+those of the whole command are in src/command/, by subject.
 
-Wrong floors are rare, but not ruled out. On drawn towers with poor recordings, they were named
-first about once in 10,000 runs, and once in 1,000 if the sensors also saw the tower twist. When a
-story above the top sensor lost 90%, floors below it were named in about one run in five.
-
-**Not tried on a real building.** The model assumes that the tower bends story by story, as a frame
-does. With a stiff core, it mostly names no floors, but named wrong ones in up to 9% of simulated
-runs, and in up to 25% when a story lost 90%. In the owner's trials of the stiffest core, 24 of the
-63 reports that named floors began with wrong ones. So give `--core` for such a tower.
+| Step | Modules |
+|-|-|
+| Open the files, and set failed channels aside | `input`, `piece`, `screening`, `agreement` |
+| Turn each recording into a survey of its patterns | `crew`, `source`, `digest`, `correlation`, `extraction` |
+| Refuse misfiled recordings, and find the usual patterns | `filing`, `baseline` |
+| Pair the patterns, and judge each one's change | `comparison`, `slowing`, `pairing`, `change` |
+| Place the change among the floors | `floors`, `model`, `damage` |
+| Put it in words | `report` |

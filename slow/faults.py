@@ -1,5 +1,5 @@
 #!/usr/bin/env python3
-"""Measures the README's table of failed sensors, in about 5 minutes: slow/faults.py tmp/sway
+"""Measures TRIALS.md's table of failed sensors, in about 5 minutes: slow/faults.py tmp/sway
 
 It fails unless nine in ten of each promised kind are caught, and few sound sensors are blamed.
 """

@@ -1,5 +1,5 @@
 #!/usr/bin/env python3
-"""Measures the README's table of rates, in about 15 minutes: slow/rates.py tmp/sway
+"""Measures TRIALS.md's table of rates, in about 15 minutes: slow/rates.py tmp/sway
 
 Given several builds, it tries them all on the same recordings. It fails if the last one names wrong
 floors first, sets a sensor aside, or doesn't place a story of the example tower other than the top

@@ -22,7 +22,9 @@ expect_text() {
 record_days 6
 record 8 --damage 10 > after.csv
 
+# This is README.md's example.
 expect_exit 0 "$PROGRAM" compare --after after.csv day*.csv
+expect_text out 'CHANGED: 3 of 11 sway patterns moved beyond normal variation.'
 expect_text out 'Look first at floors 8 to 12.'
 
 expect_exit 0 "$PROGRAM" patterns day1.csv

@@ -38,7 +38,7 @@ pub fn screen(inputs: Inputs, choices: Choices) -> Screened {
   // No more than half are.
   claim if succeeds {
     2 * result.faults.size
-      <= input.channels_in(inputs.all()).count(it => not choices.ignored.has(it))
+      <= input.channels_in([inputs.later] + inputs.earlier).count(it => not choices.ignored.has(it))
   }
 
   // The surveys are those that ignoring the channels gives.
